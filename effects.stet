@@ -1,0 +1,71 @@
+// What the game reports about a move, and the ways in which a report can be wrong.
+
+// The game chooses these numbers, and the library only compares them. So a board can have any
+// shape.
+pub type Piece = Int
+pub type Cell = Int
+
+// Where a piece is when the level begins.
+pub data Placement { piece: Piece, cell: Cell }
+
+// One piece going from one cell to another. `from` is none for a piece that appears, and `to` is
+// none for one that leaves the board.
+pub data Motion { piece: Piece, from: Cell?, to: Cell? }
+
+// One thing that happened in a move.
+pub data Effect {
+  // These pieces move together, as in a push or a swap.
+  motions: List<Motion> = [],
+  // Other pieces that are involved, such as one that's bumped.
+  pieces: List<Piece> = [],
+  // Other cells that are involved, such as those that a slide passes through.
+  cells: List<Cell> = [],
+  // The positions in this move of the earlier effects that caused this one.
+  causes: List<Int> = [],
+  // How long it takes at normal speed, which may be 0.
+  duration: Duration,
+  // The game's own number for what to draw.
+  animation: Int = 0,
+  // The game's own number for a sound to play as it starts.
+  sound: Int? = none,
+}
+
+// A piece, and the position in its move of the effect that mentions it.
+pub data Mention { effect: Size, piece: Piece }
+
+// Why a call was refused. A refused call changes nothing.
+pub type Problem =
+  | placed_twice(Piece)
+  | negative_duration(Size)
+  | bad_cause(Size)
+  | moved_twice(Mention)
+  | wrong_origin(Mention)
+
+Problem is Shown {
+  fn text(self) -> Text {
+    match self {
+      :placed_twice(piece) => "piece {piece} is placed twice"
+      :negative_duration(effect) => "effect {effect} has a negative duration"
+      :bad_cause(effect) => "effect {effect} has a cause that isn't an earlier effect of its move"
+      :moved_twice(it) => "effect {it.effect} moves piece {it.piece} twice"
+      :wrong_origin(it) => "effect {it.effect} moves piece {it.piece} from where it isn't"
+    }
+  }
+}
+
+// Fails unless each effect makes sense, whatever is on the board.
+pub fn check_effects(effects: [Effect]) fails Problem {
+  for index, effect in effects {
+    if effect.duration < 0s { fail :negative_duration(index) }
+    if not effect.causes.all(cause => 0 <= cause < index) { fail :bad_cause(index) }
+
+    var moved = Set<Piece>()
+    for motion in effect.motions {
+      if moved.has(motion.piece) {
+        fail :moved_twice(Mention { effect: index, piece: motion.piece })
+      }
+
+      moved.add(motion.piece)
+    }
+  }
+}

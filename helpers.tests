@@ -1,0 +1,14 @@
+// Short ways to write effects in tests.
+
+import ./effects { Cell, Effect, Motion, Piece, Placement }
+
+// Pieces 1, 2 and 3, in cells 10, 20 and 30.
+pub fn three_pieces() -> List<Placement> {
+  List.filled_by(3, i => Placement { piece: i + 1, cell: (i + 1) * 10 })
+}
+
+pub fn slide(piece: Piece, from: Cell?, to: Cell?, duration: Duration = 100ms) -> Effect {
+  Effect { motions: [Motion { piece, from, to }], duration }
+}
+
+pub fn caused_by(cause: Int, effect: Effect) -> Effect { Effect { ..effect, causes: [cause] } }

@@ -1,18 +1,37 @@
 // Schedules the animations for puzzle moves that have already happened.
 
 import ./board { Board }
+import ./cues { Cue, MoveNumber }
 import ./effects { Effect, Placement, Problem, check_effects }
+import ./steps
+import ./timeline { Timeline }
 
 // The animations of one level.
-pub type Conductor { board: Board }
+pub type Conductor { board: Board, timeline: Timeline, next_move: MoveNumber = 0 }
 
 // Begins a level, with its pieces at rest.
 export fn Conductor.new(placements: [Placement]) -> Conductor fails Problem {
-  Conductor { board: Board.new(placements) }
+  Conductor { board: Board.new(placements), timeline: Timeline.new() }
 }
 
-// Takes a move's effects, in the order that they happened.
-export fn Conductor.report(edit self, effects: [Effect]) fails Problem {
+// Queues a move's effects, which are listed in the order that they happened, and returns the move's
+// number.
+export fn Conductor.report(edit self, effects: [Effect]) -> MoveNumber fails Problem {
   check_effects(effects)
   @board.apply(@board.destinations(effects))
+
+  move = @next_move
+  @next_move += 1
+  @timeline.add(steps.forward(move, effects))
+  move
 }
+
+// Call this once a frame, with the time since the last call. It returns what has happened, in
+// order.
+export fn Conductor.advance(edit self, elapsed: Duration) -> List<Cue> fails Problem {
+  if elapsed < 0s { fail :negative_time }
+  @timeline.play(elapsed)
+}
+
+// Returns true if there's nothing left to show.
+export fn Conductor.is_idle(self) -> Bool { @timeline.entries.is_empty() }

@@ -36,6 +36,7 @@ pub data Mention { effect: Size, piece: Piece }
 // Why a call was refused. A refused call changes nothing.
 pub type Problem =
   | placed_twice(Piece)
+  | negative_time
   | negative_duration(Size)
   | bad_cause(Size)
   | moved_twice(Mention)
@@ -45,6 +46,7 @@ Problem is Shown {
   fn text(self) -> Text {
     match self {
       :placed_twice(piece) => "piece {piece} is placed twice"
+      :negative_time => "a length of time is negative"
       :negative_duration(effect) => "effect {effect} has a negative duration"
       :bad_cause(effect) => "effect {effect} has a cause that isn't an earlier effect of its move"
       :moved_twice(it) => "effect {it.effect} moves piece {it.piece} twice"

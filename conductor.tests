@@ -1,0 +1,84 @@
+import ./effects { Motion }
+import ./helpers { caused_by, slide, three_pieces }
+
+fn level(moves: [List<Effect>] = []) -> Conductor {
+  var conductor = Conductor.new(three_pieces())
+  for move in moves { _ = conductor.report(move) }
+  conductor
+}
+
+// Advances, and lists the cues. "start 1.0" is the start of move 1's first effect.
+fn Conductor.after(edit self, elapsed: Duration) -> Text {
+  @advance(elapsed).map(cue => "{cue.kind.name} {cue.clip.move}.{cue.clip.index}").join(", ")
+}
+
+test "unrelated effects play together, in a move and across moves" {
+  var conductor = level([[slide(1, 10, 11), slide(2, 20, 21, 50ms)], [slide(3, 30, 31)]])
+  expect conductor.after(0s) == "start 0.0, start 0.1, start 1.0"
+  expect conductor.after(99ms) == "finish 0.1"
+  expect not conductor.is_idle()
+  expect conductor.after(1ms) == "finish 0.0, finish 1.0"
+  expect conductor.is_idle()
+}
+
+test "an effect waits for all of its causes" {
+  last = Effect { ..slide(3, 30, 31), causes: [0, 1] }
+  var conductor = level([[slide(1, 10, 11), slide(2, 20, 21, 50ms), last]])
+  expect conductor.after(99ms) == "start 0.0, start 0.1, finish 0.1"
+  expect conductor.after(1ms) == "finish 0.0, start 0.2"
+}
+
+test "effects that share a piece or a cell take turns" {
+  second = each(
+    slide(1, 11, 12),
+    slide(2, 20, 10),
+    slide(2, 20, 11),
+    Effect { ..slide(2, 20, 21), pieces: [1] },
+    Effect { ..slide(2, 20, 21), cells: [15] },
+  )
+  var conductor = level([[Effect { ..slide(1, 10, 11), cells: [15] }], [second]])
+  expect conductor.after(99ms) == "start 0.0"
+  expect conductor.after(1ms) == "finish 0.0, start 1.0"
+}
+
+test "a move doesn't begin ahead of an unrelated one that's still waiting" {
+  var conductor = level([[slide(1, 10, 11)], [slide(1, 11, 12)], [slide(2, 20, 21)]])
+  expect conductor.after(99ms) == "start 0.0"
+  expect conductor.after(1ms) == "finish 0.0, start 1.0, start 2.0"
+}
+
+test "a move doesn't wait for an unrelated chain reaction" {
+  var conductor = level([[slide(1, 10, 11), caused_by(0, slide(2, 20, 21))], [slide(3, 30, 31)]])
+  expect conductor.after(0s) == "start 0.0, start 1.0"
+}
+
+test "two pieces can swap in one effect" {
+  motions = [Motion { piece: 1, from: 10, to: 20 }, Motion { piece: 2, from: 20, to: 10 }]
+  var conductor = level([[Effect { motions, duration: 100ms }]])
+  expect conductor.after(100ms) == "start 0.0, finish 0.0"
+}
+
+test "one long frame has every cue, in order, with the effects as they were reported" {
+  thud = Effect { causes: [0], duration: 0s, animation: 4, sound: 7 }
+  var conductor = level([[slide(1, 10, 11), thud], [slide(1, 11, 12)]])
+  var twin = copy conductor
+  expect conductor.after(1h)
+    == "start 0.0, finish 0.0, start 0.1, sound 0.1, finish 0.1, start 1.0, finish 1.0"
+  expect twin.advance(1h)[3].clip.effect == thud
+}
+
+test "time that passed while idle isn't taken from the next move" {
+  var conductor = level()
+  expect conductor.after(Duration.from_ms(Int.max_value())) == ""
+  _ = conductor.report([slide(1, 10, 11)])
+  expect conductor.after(99ms) == "start 0.0"
+}
+
+test "a refused call changes nothing" {
+  var conductor = level([[slide(1, 10, 11)]])
+  before = copy conductor
+  expect conductor.report([slide(2, 20, 21), slide(1, 10, 12)]) fails :wrong_origin(_)
+  expect conductor.report([caused_by(0, slide(2, 20, 21))]) fails :bad_cause(0)
+  expect conductor.advance(-1us) fails :negative_time
+  expect conductor == before
+}

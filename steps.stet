@@ -1,0 +1,36 @@
+// Decides which effects are related. A step waits for each earlier step that holds one of the keys
+// that it needs, and any two steps that aren't linked in that way may play together.
+
+import ./cues { Clip, MoveNumber }
+import ./effects { Cell, Effect, Piece }
+
+pub type Key = piece(Piece) | cell(Cell) | effect(MoveNumber, Int)
+
+pub data Step { clip: Clip, needs: List<Key>, holds: List<Key> }
+
+pub fn forward(move: MoveNumber, effects: [Effect]) -> List<Step> {
+  var steps = List<Step>()
+  for index, effect in effects {
+    subjects = subjects_of(effect)
+    steps.push(Step {
+      clip: Clip { move, index, effect },
+      needs: subjects + effect.causes.map(cause => Key.effect(move, cause)),
+      holds: subjects + [Key.effect(move, index)],
+    })
+  }
+
+  steps
+}
+
+// Returns every piece and cell that an effect involves.
+fn subjects_of(effect: Effect) -> List<Key> {
+  var keys = effect.motions.map(motion => Key.piece(motion.piece))
+  for motion in effect.motions {
+    if motion.from is some(cell) { keys.push(:cell(cell)) }
+    if motion.to is some(cell) { keys.push(:cell(cell)) }
+  }
+
+  for piece in effect.pieces { keys.push(:piece(piece)) }
+  for cell in effect.cells { keys.push(:cell(cell)) }
+  keys
+}

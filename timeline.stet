@@ -1,0 +1,92 @@
+// The queue. Each step is given its start and its end when it's added, and a playhead moves over
+// those. All times here are at normal speed, and count from when the queue was last empty.
+
+import ./cues { Cue, CueKind }
+import ./steps { Key, Step }
+
+pub data Entry {
+  step: Step,
+  start: Duration,
+  end: Duration,
+  // Whether the game has had its cue to start.
+  has_started: Bool = false,
+  // Whether this is one of the steps that its move begins with, and not one that follows from them.
+  is_opening: Bool,
+}
+
+pub type Timeline {
+  pub readonly now: Duration = 0s,
+  // The steps that haven't finished, in the order that they were added.
+  pub readonly entries: List<Entry> = [],
+  // For each key that an entry holds, the end of the last one that does.
+  held_until: Map<Key, Duration> = Map(),
+  // When the last opening step starts. A new move can't begin before then.
+  opened_at: Duration = 0s,
+}
+
+pub fn Timeline.new() -> Timeline { Timeline {} }
+
+// Schedules a move's steps, each as early as it can be.
+pub fn Timeline.add(edit self, take steps: List<Step>) {
+  earliest = max(@now, @opened_at)
+  for step in take steps {
+    start = @free_at(step.needs, earliest)
+    end = start + step.clip.effect.duration
+    is_opening = not step.needs.any(key => key is :effect(_, _) and @held_until.has(key))
+    @push(Entry { step, start, end, is_opening })
+  }
+}
+
+// Returns the first time, from `earliest` on, by which these keys have all been let go.
+fn Timeline.free_at(self, keys: [Key], earliest: Duration) -> Duration {
+  var time = earliest
+  for key in keys {
+    if @held_until.get(key) is some(end) { time = max(time, end) }
+  }
+
+  time
+}
+
+fn Timeline.push(edit self, take entry: Entry) {
+  for key in entry.step.holds { @held_until[key] = @free_at([key], entry.end) }
+  if entry.is_opening { @opened_at = max(@opened_at, entry.start) }
+  @entries.push(entry)
+}
+
+// Moves the playhead, and returns the cues that it passed, in order.
+pub fn Timeline.play(edit self, length: Duration) -> List<Cue> {
+  require length >= 0s
+
+  now = @now + length
+  cues = @cues_until(now)
+
+  @entries.retain(entry => entry.end > now)
+  for edit entry in @entries { entry.has_started = entry.start <= now }
+  @held_until.retain((_, end) => end > now)
+  @now = now
+
+  if @entries.is_empty() { self = Timeline {} }
+  cues
+}
+
+data Event { time: Duration, kind: CueKind, entry: Size }
+
+fn Timeline.cues_until(self, now: Duration) -> List<Cue> {
+  var events = List<Event>()
+  for at, entry in @entries {
+    if not entry.has_started and entry.start <= now {
+      events.push(Event { time: entry.start, kind: :start, entry: at })
+      if entry.step.clip.effect.sound is not none {
+        events.push(Event { time: entry.start, kind: :sound, entry: at })
+      }
+    }
+
+    if entry.end <= now {
+      events.push(Event { time: entry.end, kind: :finish, entry: at })
+    }
+  }
+
+  // The sort is stable, so in a tie a step finishes before any that was waiting for it starts.
+  events.sort_by(event => event.time)
+  events.map(event => Cue { kind: event.kind, clip: @entries[event.entry].step.clip })
+}

@@ -3,6 +3,7 @@
 import ./board { Board }
 import ./cues { Cue, MoveNumber }
 import ./effects { Effect, Placement, Problem, check_effects }
+import ./picture { Animation, Pose }
 import ./steps
 import ./timeline { Timeline }
 
@@ -32,6 +33,12 @@ export fn Conductor.advance(edit self, elapsed: Duration) -> List<Cue> fails Pro
   if elapsed < 0s { fail :negative_time }
   @timeline.play(elapsed)
 }
+
+// Returns where to draw each piece that's in view, in order of their numbers.
+export fn Conductor.poses(self) -> List<Pose> { picture.poses(@board, @timeline) }
+
+// Returns the effects that are playing, including those that move nothing.
+export fn Conductor.animations(self) -> List<Animation> { picture.animations(@timeline) }
 
 // Returns true if there's nothing left to show.
 export fn Conductor.is_idle(self) -> Bool { @timeline.entries.is_empty() }

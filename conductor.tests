@@ -12,6 +12,20 @@ fn Conductor.after(edit self, elapsed: Duration) -> Text {
   @advance(elapsed).map(cue => "{cue.kind.name} {cue.clip.move}.{cue.clip.index}").join(", ")
 }
 
+// Lists the poses. "1:10" is piece 1 in cell 10, and "1:10>11@0.5" is halfway from there to 11.
+fn Conductor.view(self) -> Text {
+  @poses()
+    .map(pose => match pose.position {
+      :resting(cell) => "{pose.piece}:{cell}"
+      :moving(it) => "{pose.piece}:{cell_name(it.from)}>{cell_name(it.to)}@{it.progress}"
+    })
+    .join(" ")
+}
+
+fn cell_name(cell: Int?) -> Text {
+  if cell is some(number) { "{number}" } else { "off" }
+}
+
 test "unrelated effects play together, in a move and across moves" {
   var conductor = level([[slide(1, 10, 11), slide(2, 20, 21, 50ms)], [slide(3, 30, 31)]])
   expect conductor.after(0s) == "start 0.0, start 0.1, start 1.0"
@@ -81,4 +95,32 @@ test "a refused call changes nothing" {
   expect conductor.report([caused_by(0, slide(2, 20, 21))]) fails :bad_cause(0)
   expect conductor.advance(-1us) fails :negative_time
   expect conductor == before
+}
+
+test "a piece is shown where its animations have got to, and ends in the reported cell" {
+  var conductor = level([[slide(1, 10, 11), caused_by(0, slide(2, 20, 21))], [slide(1, 11, 12)]])
+  expect conductor.view() == "1:10 2:20 3:30"
+  _ = conductor.advance(25ms)
+  expect conductor.view() == "1:10>11@0.25 2:20 3:30"
+  _ = conductor.advance(125ms)
+  expect conductor.view() == "1:11>12@0.5 2:20>21@0.5 3:30"
+  _ = conductor.advance(50ms)
+  expect conductor.view() == "1:12 2:21 3:30"
+}
+
+test "a piece stays in view until it has left, and a new one waits for its turn to appear" {
+  var conductor = level([[slide(2, 20, none), slide(0, none, 20)]])
+  _ = conductor.advance(50ms)
+  expect conductor.view() == "1:10 2:20>off@0.5 3:30"
+  _ = conductor.advance(100ms)
+  expect conductor.view() == "0:off>20@0.5 1:10 3:30"
+  _ = conductor.advance(50ms)
+  expect conductor.view() == "0:20 1:10 3:30"
+}
+
+test "the animations are the effects that are playing, whether or not they move anything" {
+  door = Effect { cells: [50], duration: 400ms, animation: 9 }
+  var conductor = level([[slide(1, 10, 11), door, slide(1, 11, 12)]])
+  _ = conductor.advance(50ms)
+  expect conductor.animations().map(it => (it.clip.index, it.progress)) == [(0, 0.5), (1, 0.125)]
 }

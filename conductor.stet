@@ -42,3 +42,6 @@ export fn Conductor.animations(self) -> List<Animation> { picture.animations(@ti
 
 // Returns true if there's nothing left to show.
 export fn Conductor.is_idle(self) -> Bool { @timeline.entries.is_empty() }
+
+// Returns a sentence for the programmer about a refused call.
+export fn explain(problem: Problem) -> Text { problem.text() }

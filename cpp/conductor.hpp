@@ -1,0 +1,237 @@
+// The conductor for C++17. This only converts values and frees memory. The library behind
+// conductor.h makes every decision, and a game that has no exceptions can call that directly.
+#pragma once
+
+#include <algorithm>
+#include <chrono>
+#include <cstdint>
+#include <optional>
+#include <stdexcept>
+#include <string>
+#include <utility>
+#include <vector>
+
+// Without this the C types are hidden, and GCC warns about each class that holds one.
+#ifndef STET_HIDES_NOTHING
+#define STET_HIDES_NOTHING
+#endif
+#include "conductor.h"
+
+namespace conductor {
+
+// The game chooses these numbers, and the library only compares them.
+using Piece = std::int64_t;
+using Cell = std::int64_t;
+
+using MoveNumber = std::int64_t;  // Counts from 0, in the order of the reports.
+using Duration = std::chrono::microseconds;
+
+struct Placement {
+  Piece piece;
+  Cell cell;
+};
+
+struct Motion {
+  Piece piece;
+  std::optional<Cell> from;  // Empty for a piece that appears.
+  std::optional<Cell> to;    // Empty for a piece that leaves the board.
+};
+
+// One thing that happened in a move.
+struct Effect {
+  std::vector<Motion> motions;        // These move together, as in a push or a swap.
+  std::vector<Piece> pieces;          // Other pieces that are involved.
+  std::vector<Cell> cells;            // Other cells that are involved.
+  std::vector<std::int64_t> causes;   // Positions of earlier effects in this move.
+  Duration duration{};                // At normal speed.
+  std::int64_t animation = 0;         // The game's own number for what to draw.
+  std::optional<std::int64_t> sound;  // The game's own number for what to play as it starts.
+};
+
+// An effect that's being shown.
+struct Clip {
+  MoveNumber move;
+  std::int64_t index;  // The effect's position in its move.
+  Effect effect;       // Just as it was reported.
+};
+
+enum class CueKind : conductor_CueKind {
+  start = conductor_CueKind_start,    // Begin the effect's animation.
+  sound = conductor_CueKind_sound,    // Play the effect's sound.
+  finish = conductor_CueKind_finish,  // The animation is over.
+};
+
+struct Cue {
+  CueKind kind;
+  Clip clip;
+};
+
+struct Animation {
+  Clip clip;
+  double progress;  // From 0 to 1, with no easing.
+};
+
+// Where to draw a piece. One that's at rest has its cell in both `from` and `to`.
+struct Pose {
+  Piece piece;
+  bool is_moving;
+  std::optional<Cell> from;
+  std::optional<Cell> to;
+  double progress;         // 0 at `from`, and 1 at `to`.
+  std::int64_t animation;  // The effect's number, or 0 at rest.
+};
+
+// Thrown for a call that makes no sense. The call has changed nothing.
+struct Refused : std::invalid_argument {
+  using std::invalid_argument::invalid_argument;
+};
+
+namespace detail {
+
+// Frees one of the library's results at the end of a scope, even if copying it throws.
+template <class T>
+struct Owned {
+  T value;
+  void (*drop)(T*);
+  ~Owned() { drop(&value); }
+};
+
+template <class Result>
+auto ok_or_throw(const Result& result, int ok_kind) {
+  if (result.kind == ok_kind) return result.ok;
+  Owned<conductor_Text> text{conductor_explain(&result.failed), conductor_drop_Text};
+  throw Refused(std::string(text.value.data, text.value.size));
+}
+
+// The library's times end at about 36,000 years, so Duration::max() is passed as that.
+inline conductor_Duration to_c(Duration duration) {
+  constexpr conductor_Duration forever = conductor_Duration{1} << 60;
+  return std::clamp<conductor_Duration>(duration.count(), -forever, forever);
+}
+
+inline conductor_IntOrNone to_c(std::optional<std::int64_t> number) {
+  return {number.has_value(), number.value_or(0)};
+}
+
+// The library only reads a list whose capacity is 0.
+inline conductor_IntList lend(const std::vector<std::int64_t>& numbers) {
+  return {const_cast<std::int64_t*>(numbers.data()), numbers.size(), 0};
+}
+
+inline std::optional<std::int64_t> from_c(conductor_IntOrNone number) {
+  return number.is_some ? std::optional(number.value) : std::nullopt;
+}
+
+inline std::vector<std::int64_t> from_c(const conductor_IntList& numbers) {
+  return {numbers.data, numbers.data + numbers.size};
+}
+
+inline Clip from_c(const conductor_Clip& clip) {
+  const conductor_Effect& source = clip.effect;
+  Effect effect;
+  for (std::size_t i = 0; i < source.motions.size; i++) {
+    const conductor_Motion& motion = source.motions.data[i];
+    effect.motions.push_back({motion.piece, from_c(motion.from), from_c(motion.to)});
+  }
+  effect.pieces = from_c(source.pieces);
+  effect.cells = from_c(source.cells);
+  effect.causes = from_c(source.causes);
+  effect.duration = Duration(source.duration);
+  effect.animation = source.animation;
+  effect.sound = from_c(source.sound);
+  return {clip.move, clip.index, std::move(effect)};
+}
+
+inline Cue from_c(const conductor_Cue& cue) { return {CueKind(cue.kind), from_c(cue.clip)}; }
+
+inline Animation from_c(const conductor_Animation& animation) {
+  return {from_c(animation.clip), animation.progress};
+}
+
+inline Pose from_c(const conductor_Pose& pose) {
+  if (pose.position.kind == conductor_Position_resting) {
+    return {pose.piece, false, pose.position.resting, pose.position.resting, 0, 0};
+  }
+  const conductor_Travel& travel = pose.position.moving;
+  return {pose.piece, true, from_c(travel.from), from_c(travel.to), travel.progress, travel.animation};
+}
+
+template <class List>
+auto take_list(List list, void (*drop)(List*)) {
+  Owned<List> owned{list, drop};
+  std::vector<decltype(from_c(*list.data))> items;
+  items.reserve(list.size);
+  for (std::size_t i = 0; i < list.size; i++) items.push_back(from_c(list.data[i]));
+  return items;
+}
+
+}  // namespace detail
+
+// The animations of one level. Use it from one thread at a time.
+class Conductor {
+ public:
+  explicit Conductor(const std::vector<Placement>& placements) {
+    std::vector<conductor_Placement> c_placements;
+    for (const Placement& placement : placements) c_placements.push_back({placement.piece, placement.cell});
+    handle_ = detail::ok_or_throw(conductor_Conductor_new({c_placements.data(), c_placements.size()}),
+                                  conductor_ConductorOrProblem_ok);
+  }
+
+  Conductor(const Conductor&) = delete;
+  Conductor& operator=(const Conductor&) = delete;
+
+  // These leave `other` usable, so `level = Conductor(placements)` starts a new level.
+  Conductor(Conductor&& other) : Conductor(std::vector<Placement>()) { std::swap(handle_, other.handle_); }
+  Conductor& operator=(Conductor&& other) noexcept {
+    std::swap(handle_, other.handle_);
+    return *this;
+  }
+
+  ~Conductor() { conductor_drop_Conductor(&handle_); }
+
+  // Queues a move's effects, which are listed in the order that they happened.
+  MoveNumber report(const std::vector<Effect>& effects) {
+    using detail::lend, detail::to_c;
+    std::vector<std::vector<conductor_Motion>> motions(effects.size());
+    std::vector<conductor_Effect> c_effects(effects.size());
+    for (std::size_t i = 0; i < effects.size(); i++) {
+      const Effect& effect = effects[i];
+      for (const Motion& motion : effect.motions) {
+        motions[i].push_back({motion.piece, to_c(motion.from), to_c(motion.to)});
+      }
+      c_effects[i].motions = {motions[i].data(), motions[i].size(), 0};
+      c_effects[i].pieces = lend(effect.pieces);
+      c_effects[i].cells = lend(effect.cells);
+      c_effects[i].causes = lend(effect.causes);
+      c_effects[i].duration = to_c(effect.duration);
+      c_effects[i].animation = effect.animation;
+      c_effects[i].sound = to_c(effect.sound);
+    }
+    return detail::ok_or_throw(conductor_Conductor_report(&handle_, {c_effects.data(), c_effects.size()}),
+                               conductor_IntOrProblem_ok);
+  }
+
+  // Call this once a frame, with the time since the last call. It returns what has happened, in order.
+  std::vector<Cue> advance(Duration elapsed) {
+    auto result = conductor_Conductor_advance(&handle_, detail::to_c(elapsed));
+    return detail::take_list(detail::ok_or_throw(result, conductor_CueListOrProblem_ok), conductor_drop_CueList);
+  }
+
+  // Where to draw each piece that's in view, in order of their numbers.
+  std::vector<Pose> poses() const {
+    return detail::take_list(conductor_Conductor_poses(&handle_), conductor_drop_PoseList);
+  }
+
+  // The effects that are playing, including those that move nothing.
+  std::vector<Animation> animations() const {
+    return detail::take_list(conductor_Conductor_animations(&handle_), conductor_drop_AnimationList);
+  }
+
+  // True if there's nothing left to show.
+  bool is_idle() const { return conductor_Conductor_is_idle(&handle_); }
+
+ private:
+  conductor_Conductor handle_;
+};
+
+}  // namespace conductor

@@ -1,0 +1,86 @@
+// Tests that every value gets between C++ and the library unharmed.
+#include "conductor.hpp"
+
+#include "check.hpp"
+
+using namespace conductor;
+using namespace std::chrono_literals;
+using Numbers = std::vector<std::int64_t>;
+
+static Effect slide(Piece piece, std::optional<Cell> from, std::optional<Cell> to) {
+  Effect effect;
+  effect.motions = {{piece, from, to}};
+  effect.duration = 100ms;
+  return effect;
+}
+
+template <class Call>
+static std::string refusal_of(Call call) {
+  try {
+    call();
+  } catch (const Refused& refused) {
+    return refused.what();
+  }
+  return "";
+}
+
+static void an_effect_comes_back_as_it_was_reported() {
+  Conductor level({{1, 10}, {2, 20}});
+  Effect fall = slide(2, 20, std::nullopt);
+  fall.pieces = {1};
+  fall.cells = {-5, INT64_MAX};
+  fall.causes = {0};
+  fall.animation = 8;
+  fall.sound = 0;
+  CHECK(level.report({}) == 0);
+  CHECK(level.report({slide(1, 10, 11), fall}) == 1);
+
+  std::vector<Cue> cues = level.advance(125ms);
+  CHECK(cues.size() == 4);
+  CHECK(cues[0].kind == CueKind::start && !cues[0].clip.effect.sound);
+  CHECK(cues[1].kind == CueKind::finish && cues[2].kind == CueKind::start && cues[3].kind == CueKind::sound);
+
+  const Clip& clip = cues[3].clip;
+  CHECK(clip.move == 1 && clip.index == 1 && clip.effect.motions.size() == 1);
+  CHECK(clip.effect.motions[0].piece == 2 && clip.effect.motions[0].from == 20 && !clip.effect.motions[0].to);
+  CHECK(clip.effect.pieces == Numbers{1} && clip.effect.cells == fall.cells && clip.effect.causes == Numbers{0});
+  CHECK(clip.effect.duration == 100ms && clip.effect.animation == 8 && clip.effect.sound == 0);
+
+  std::vector<Pose> poses = level.poses();
+  CHECK(poses.size() == 2);
+  CHECK(poses[0].piece == 1 && !poses[0].is_moving && poses[0].from == 11 && poses[0].to == 11);
+  CHECK(poses[1].piece == 2 && poses[1].is_moving && poses[1].from == 20 && !poses[1].to);
+  CHECK(poses[1].progress == 0.25 && poses[1].animation == 8);
+
+  std::vector<Animation> playing = level.animations();
+  CHECK(playing.size() == 1 && playing[0].clip.index == 1 && playing[0].progress == 0.25);
+
+  CHECK(!level.is_idle());
+  CHECK(level.advance(Duration::max()).size() == 1);
+  CHECK(level.is_idle() && level.poses().size() == 1);
+}
+
+static void a_refusal_says_why() {
+  CHECK(refusal_of([] { Conductor({{1, 10}, {1, 11}}); }) == "piece 1 is placed twice");
+
+  Conductor level({{1, 10}});
+  CHECK(refusal_of([&] { level.report({slide(1, 9, 8)}); }) == "effect 0 moves piece 1 from where it isn't");
+  CHECK(refusal_of([&] { level.advance(Duration::min()); }) == "a length of time is negative");
+  CHECK(level.is_idle());
+}
+
+static void a_level_can_be_moved_and_replaced() {
+  Conductor first({{1, 10}});
+  first.report({slide(1, 10, 11)});
+  Conductor second = std::move(first);
+  CHECK(!second.is_idle() && first.poses().empty());
+
+  second = Conductor({{5, 50}});
+  CHECK(second.is_idle() && second.poses()[0].piece == 5);
+}
+
+int main() {
+  an_effect_comes_back_as_it_was_reported();
+  a_refusal_says_why();
+  a_level_can_be_moved_and_replaced();
+}

@@ -3,16 +3,32 @@
 import ./board { Board }
 import ./cues { Cue, MoveNumber }
 import ./effects { Effect, Placement, Problem, check_effects }
+import ./hurry { Hurry }
 import ./picture { Animation, Pose }
 import ./steps
 import ./timeline { Timeline }
 
+// How hard to hurry.
+pub data Pace {
+  // The longest that a move waits for earlier ones, on the game's clock.
+  max_lag: Duration,
+}
+
+export fn Pace.standard() -> Pace { Pace { max_lag: 100ms } }
+
 // The animations of one level.
-pub type Conductor { board: Board, timeline: Timeline, next_move: MoveNumber = 0 }
+pub type Conductor {
+  pace: Pace,
+  board: Board,
+  timeline: Timeline = Timeline.new(),
+  hurry: Hurry = Hurry.new(),
+  next_move: MoveNumber = 0,
+}
 
 // Begins a level, with its pieces at rest.
-export fn Conductor.new(placements: [Placement]) -> Conductor fails Problem {
-  Conductor { board: Board.new(placements), timeline: Timeline.new() }
+export fn Conductor.new(placements: [Placement], pace: Pace) -> Conductor fails Problem {
+  if pace.max_lag < 0s { fail :negative_time }
+  Conductor { pace, board: Board.new(placements) }
 }
 
 // Queues a move's effects, which are listed in the order that they happened, and returns the move's
@@ -24,6 +40,7 @@ export fn Conductor.report(edit self, effects: [Effect]) -> MoveNumber fails Pro
   move = @next_move
   @next_move += 1
   @timeline.add(steps.forward(move, effects))
+  @hurry.plan(@timeline.backlog(), @pace.max_lag)
   move
 }
 
@@ -31,7 +48,7 @@ export fn Conductor.report(edit self, effects: [Effect]) -> MoveNumber fails Pro
 // order.
 export fn Conductor.advance(edit self, elapsed: Duration) -> List<Cue> fails Problem {
   if elapsed < 0s { fail :negative_time }
-  @timeline.play(elapsed)
+  @timeline.play(@hurry.spend(elapsed))
 }
 
 // Returns where to draw each piece that's in view, in order of their numbers.

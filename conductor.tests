@@ -1,8 +1,10 @@
 import ./effects { Motion }
 import ./helpers { caused_by, slide, three_pieces }
 
-fn level(moves: [List<Effect>] = []) -> Conductor {
-  var conductor = Conductor.new(three_pieces())
+const unhurried = Pace { max_lag: 1h }
+
+fn level(moves: [List<Effect>] = [], pace: Pace = unhurried) -> Conductor {
+  var conductor = Conductor.new(three_pieces(), pace)
   for move in moves { _ = conductor.report(move) }
   conductor
 }
@@ -123,4 +125,38 @@ test "the animations are the effects that are playing, whether or not they move 
   var conductor = level([[slide(1, 10, 11), door, slide(1, 11, 12)]])
   _ = conductor.advance(50ms)
   expect conductor.animations().map(it => (it.clip.index, it.progress)) == [(0, 0.5), (1, 0.125)]
+}
+
+// Moves of 100 ms that take piece 1 along from cell 10.
+fn walk(count: Size) -> List<List<Effect>> {
+  List.filled_by(count, i => [slide(1, 10 + i, 11 + i)])
+}
+
+test "a backlog is played within the lag, and the newest move at normal speed" {
+  var conductor = level(walk(5), Pace.standard())
+  expect conductor.after(25ms) == "start 0.0, finish 0.0, start 1.0"
+  expect conductor.after(75ms)
+    == "finish 1.0, start 2.0, finish 2.0, start 3.0, finish 3.0, start 4.0"
+  _ = conductor.advance(50ms)
+  expect conductor.view() == "1:14>15@0.5 2:20 3:30"
+}
+
+test "a long move isn't hurried until it holds up another" {
+  var conductor = level([[slide(1, 10, 11, 1s)], [slide(2, 20, 21)]], Pace.standard())
+  _ = conductor.advance(200ms)
+  expect conductor.view() == "1:10>11@0.2 2:21 3:30"
+  _ = conductor.report([slide(1, 11, 12)])
+  _ = conductor.advance(50ms)
+  expect conductor.view() == "1:10>11@0.6 2:21 3:30"
+}
+
+test "a move is hurried if only its later effects are held up" {
+  held_up = [slide(2, 20, 21, 10ms), caused_by(0, slide(1, 11, 12))]
+  var conductor = level([[slide(1, 10, 11, 1s)], held_up], Pace.standard())
+  _ = conductor.advance(150ms)
+  expect conductor.view() == "1:11>12@0.5 2:21 3:30"
+}
+
+test "a negative lag is refused" {
+  expect Conductor.new([], Pace { ..unhurried, max_lag: -1us }) fails :negative_time
 }

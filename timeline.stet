@@ -22,13 +22,23 @@ pub type Timeline {
   held_until: Map<Key, Duration> = Map(),
   // When the last opening step starts. A new move can't begin before then.
   opened_at: Duration = 0s,
+  // When no move has an earlier one left to wait for.
+  caught_up_at: Duration = 0s,
 }
 
 pub fn Timeline.new() -> Timeline { Timeline {} }
 
+// Returns how much has to be played before no move is waiting for an earlier one. A long move
+// isn't a backlog until the player makes another that it holds up.
+pub fn Timeline.backlog(self) -> Duration { max(@caught_up_at - @now, 0s) }
+
 // Schedules a move's steps, each as early as it can be.
 pub fn Timeline.add(edit self, take steps: List<Step>) {
   earliest = max(@now, @opened_at)
+  for step in steps {
+    @caught_up_at = max(@caught_up_at, @free_at(step.needs, earliest))
+  }
+
   for step in take steps {
     start = @free_at(step.needs, earliest)
     end = start + step.clip.effect.duration

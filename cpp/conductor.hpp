@@ -81,6 +81,12 @@ struct Pose {
   std::int64_t animation;  // The effect's number, or 0 at rest.
 };
 
+// How hard to hurry.
+struct Pace {
+  // The longest that a move waits for earlier ones. Duration::max() never hurries.
+  Duration max_lag{conductor_Pace_standard().max_lag};
+};
+
 // Thrown for a call that makes no sense. The call has changed nothing.
 struct Refused : std::invalid_argument {
   using std::invalid_argument::invalid_argument;
@@ -170,10 +176,12 @@ auto take_list(List list, void (*drop)(List*)) {
 // The animations of one level. Use it from one thread at a time.
 class Conductor {
  public:
-  explicit Conductor(const std::vector<Placement>& placements) {
+  explicit Conductor(const std::vector<Placement>& placements, Pace pace = {}) {
     std::vector<conductor_Placement> c_placements;
     for (const Placement& placement : placements) c_placements.push_back({placement.piece, placement.cell});
-    handle_ = detail::ok_or_throw(conductor_Conductor_new({c_placements.data(), c_placements.size()}),
+    conductor_Pace c_pace{};
+    c_pace.max_lag = detail::to_c(pace.max_lag);
+    handle_ = detail::ok_or_throw(conductor_Conductor_new({c_placements.data(), c_placements.size()}, &c_pace),
                                   conductor_ConductorOrProblem_ok);
   }
 

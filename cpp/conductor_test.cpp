@@ -60,6 +60,17 @@ static void an_effect_comes_back_as_it_was_reported() {
   CHECK(level.is_idle() && level.poses().size() == 1);
 }
 
+static void the_pace_reaches_the_library() {
+  auto cell_left_after_150ms = [](Pace pace) {
+    Conductor level({{1, 0}}, pace);
+    for (Cell cell = 0; cell < 10; cell++) level.report({slide(1, cell, cell + 1)});
+    level.advance(150ms);
+    return level.poses()[0].from;
+  };
+  CHECK(cell_left_after_150ms({}) == 9);
+  CHECK(cell_left_after_150ms({Duration::max()}) == 1);
+}
+
 static void a_refusal_says_why() {
   CHECK(refusal_of([] { Conductor({{1, 10}, {1, 11}}); }) == "piece 1 is placed twice");
 
@@ -81,6 +92,7 @@ static void a_level_can_be_moved_and_replaced() {
 
 int main() {
   an_effect_comes_back_as_it_was_reported();
+  the_pace_reaches_the_library();
   a_refusal_says_why();
   a_level_can_be_moved_and_replaced();
 }

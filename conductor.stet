@@ -12,9 +12,11 @@ import ./timeline { Timeline }
 pub data Pace {
   // The longest that a move waits for earlier ones, on the game's clock.
   max_lag: Duration,
+  // With more backlog than this, measured at normal speed, earlier moves lose their decoration.
+  max_decorated_backlog: Duration,
 }
 
-export fn Pace.standard() -> Pace { Pace { max_lag: 100ms } }
+export fn Pace.standard() -> Pace { Pace { max_lag: 100ms, max_decorated_backlog: 200ms } }
 
 // The animations of one level.
 pub type Conductor {
@@ -23,11 +25,13 @@ pub type Conductor {
   timeline: Timeline = Timeline.new(),
   hurry: Hurry = Hurry.new(),
   next_move: MoveNumber = 0,
+  // Cues that arose between frames. The game gets them with the next frame's.
+  pending: List<Cue> = [],
 }
 
 // Begins a level, with its pieces at rest.
 export fn Conductor.new(placements: [Placement], pace: Pace) -> Conductor fails Problem {
-  if pace.max_lag < 0s { fail :negative_time }
+  if pace.max_lag < 0s or pace.max_decorated_backlog < 0s { fail :negative_time }
   Conductor { pace, board: Board.new(placements) }
 }
 
@@ -40,15 +44,21 @@ export fn Conductor.report(edit self, effects: [Effect]) -> MoveNumber fails Pro
   move = @next_move
   @next_move += 1
   @timeline.add(steps.forward(move, effects))
-  @hurry.plan(@timeline.backlog(), @pace.max_lag)
+  @catch_up(move)
   move
+}
+
+fn Conductor.catch_up(edit self, newest: MoveNumber) {
+  backlog = @timeline.backlog()
+  @hurry.plan(backlog, @pace.max_lag)
+  if backlog > @pace.max_decorated_backlog { @pending.append(@timeline.drop_decoration(newest)) }
 }
 
 // Call this once a frame, with the time since the last call. It returns what has happened, in
 // order.
 export fn Conductor.advance(edit self, elapsed: Duration) -> List<Cue> fails Problem {
   if elapsed < 0s { fail :negative_time }
-  @timeline.play(@hurry.spend(elapsed))
+  replace(edit @pending, []) + @timeline.play(@hurry.spend(elapsed))
 }
 
 // Returns where to draw each piece that's in view, in order of their numbers.
@@ -57,8 +67,8 @@ export fn Conductor.poses(self) -> List<Pose> { picture.poses(@board, @timeline)
 // Returns the effects that are playing, including those that move nothing.
 export fn Conductor.animations(self) -> List<Animation> { picture.animations(@timeline) }
 
-// Returns true if there's nothing left to show.
-export fn Conductor.is_idle(self) -> Bool { @timeline.entries.is_empty() }
+// Returns true if there's nothing left to show, and no cue left to return.
+export fn Conductor.is_idle(self) -> Bool { @timeline.entries.is_empty() and @pending.is_empty() }
 
 // Returns a sentence for the programmer about a refused call.
 export fn explain(problem: Problem) -> Text { problem.text() }

@@ -1,7 +1,7 @@
 import ./effects { Motion }
-import ./helpers { caused_by, slide, three_pieces }
+import ./helpers { caused_by, slide, sparkle, three_pieces }
 
-const unhurried = Pace { max_lag: 1h }
+const unhurried = Pace { max_lag: 1h, max_decorated_backlog: 1h }
 
 fn level(moves: [List<Effect>] = [], pace: Pace = unhurried) -> Conductor {
   var conductor = Conductor.new(three_pieces(), pace)
@@ -157,6 +157,44 @@ test "a move is hurried if only its later effects are held up" {
   expect conductor.view() == "1:11>12@0.5 2:21 3:30"
 }
 
-test "a negative lag is refused" {
+test "a negative pace is refused" {
   expect Conductor.new([], Pace { ..unhurried, max_lag: -1us }) fails :negative_time
+  expect Conductor.new([], Pace { ..unhurried, max_decorated_backlog: -1us }) fails :negative_time
+}
+
+test "decoration waits for its cell, but holds nothing up" {
+  var conductor =
+    level([[slide(1, 10, 11), sparkle(11, 1s)], [slide(2, 20, 21)], [slide(1, 11, 12)]])
+  expect conductor.after(99ms) == "start 0.0, start 1.0"
+  expect conductor.after(1ms) == "finish 0.0, start 0.1, sound 0.1, finish 1.0, start 2.0"
+}
+
+test "decoration that has to wait isn't a reason to hurry" {
+  var conductor = level([[slide(1, 10, 11, 1s)], [sparkle(11)]], Pace.standard())
+  _ = conductor.advance(100ms)
+  expect conductor.view() == "1:10>11@0.1 2:20 3:30"
+}
+
+test "a long backlog drops the decoration that's waiting, apart from the newest move's" {
+  moves: List<List<Effect>> =
+    List.filled_by(4, i => [slide(1, 10 + i, 11 + i), caused_by(0, sparkle(11 + i))])
+  var conductor = level(moves[..3], Pace.standard())
+  expect conductor.after(0s) == "start 0.0"
+  _ = conductor.report(moves[3])
+  expect conductor.after(0s) == "drop 0.1, drop 1.1, drop 2.1"
+  expect conductor.after(1s).ends_with("finish 3.0, start 3.1, sound 3.1, finish 3.1")
+}
+
+test "decoration that has started is played to its end" {
+  var conductor = level([[sparkle(50)]], Pace.standard())
+  _ = conductor.advance(0s)
+  for move in walk(5) { _ = conductor.report(move) }
+  expect conductor.after(25ms) == "start 1.0, finish 0.0, finish 1.0, start 2.0"
+}
+
+test "an effect that moves a piece or causes another isn't dropped, whatever it's marked" {
+  drift = Effect { ..slide(2, 20, 21), is_decoration: true }
+  var conductor =
+    level([[drift, sparkle(50), caused_by(1, sparkle(51))]] + walk(5), Pace.standard())
+  expect conductor.after(0s) == "drop 0.2, start 0.0, start 0.1, sound 0.1, start 1.0"
 }

@@ -21,5 +21,7 @@ pub type CueKind =
   | sound
   // The animation is over.
   | finish
+  // The effect will never start.
+  | drop
 
 pub data Cue { kind: CueKind, clip: Clip }

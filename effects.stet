@@ -28,6 +28,9 @@ pub data Effect {
   animation: Int = 0,
   // The game's own number for a sound to play as it starts.
   sound: Int? = none,
+  // Decoration holds nothing up, and hurrying may drop it. This is ignored for an effect that moves
+  // a piece or causes another.
+  is_decoration: Bool = false,
 }
 
 // A piece, and the position in its move of the effect that mentions it.

@@ -12,3 +12,8 @@ pub fn slide(piece: Piece, from: Cell?, to: Cell?, duration: Duration = 100ms) -
 }
 
 pub fn caused_by(cause: Int, effect: Effect) -> Effect { Effect { ..effect, causes: [cause] } }
+
+// Decoration in a cell.
+pub fn sparkle(cell: Cell, duration: Duration = 100ms) -> Effect {
+  Effect { cells: [cell], duration, sound: 1, is_decoration: true }
+}

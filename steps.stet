@@ -6,16 +6,19 @@ import ./effects { Cell, Effect, Piece }
 
 pub type Key = piece(Piece) | cell(Cell) | effect(MoveNumber, Int)
 
-pub data Step { clip: Clip, needs: List<Key>, holds: List<Key> }
+pub data Step { clip: Clip, is_droppable: Bool, needs: List<Key>, holds: List<Key> }
 
 pub fn forward(move: MoveNumber, effects: [Effect]) -> List<Step> {
+  causes = Set.of(effects.flat_map(effect => effect.causes))
   var steps = List<Step>()
   for index, effect in effects {
     subjects = subjects_of(effect)
+    is_droppable = effect.is_decoration and effect.motions.is_empty() and not causes.has(index)
     steps.push(Step {
       clip: Clip { move, index, effect },
+      is_droppable,
       needs: subjects + effect.causes.map(cause => Key.effect(move, cause)),
-      holds: subjects + [Key.effect(move, index)],
+      holds: if is_droppable { [] } else { subjects + [Key.effect(move, index)] },
     })
   }
 

@@ -1,7 +1,7 @@
 // The queue. Each step is given its start and its end when it's added, and a playhead moves over
 // those. All times here are at normal speed, and count from when the queue was last empty.
 
-import ./cues { Cue, CueKind }
+import ./cues { Cue, CueKind, MoveNumber }
 import ./steps { Key, Step }
 
 pub data Entry {
@@ -12,6 +12,12 @@ pub data Entry {
   has_started: Bool = false,
   // Whether this is one of the steps that its move begins with, and not one that follows from them.
   is_opening: Bool,
+}
+
+fn Entry.cue(self, kind: CueKind) -> Cue { Cue { kind, clip: @step.clip } }
+
+fn Entry.is_spare(self, newest: MoveNumber) -> Bool {
+  @step.is_droppable and not @has_started and @step.clip.move != newest
 }
 
 pub type Timeline {
@@ -36,13 +42,16 @@ pub fn Timeline.backlog(self) -> Duration { max(@caught_up_at - @now, 0s) }
 pub fn Timeline.add(edit self, take steps: List<Step>) {
   earliest = max(@now, @opened_at)
   for step in steps {
-    @caught_up_at = max(@caught_up_at, @free_at(step.needs, earliest))
+    if not step.is_droppable {
+      @caught_up_at = max(@caught_up_at, @free_at(step.needs, earliest))
+    }
   }
 
   for step in take steps {
     start = @free_at(step.needs, earliest)
     end = start + step.clip.effect.duration
-    is_opening = not step.needs.any(key => key is :effect(_, _) and @held_until.has(key))
+    follows_another = step.needs.any(key => key is :effect(_, _) and @held_until.has(key))
+    is_opening = not step.is_droppable and not follows_another
     @push(Entry { step, start, end, is_opening })
   }
 }
@@ -61,6 +70,14 @@ fn Timeline.push(edit self, take entry: Entry) {
   for key in entry.step.holds { @held_until[key] = @free_at([key], entry.end) }
   if entry.is_opening { @opened_at = max(@opened_at, entry.start) }
   @entries.push(entry)
+}
+
+// Drops the decoration that hasn't started, apart from the newest move's. It held nothing up, so no
+// other step's times change.
+pub fn Timeline.drop_decoration(edit self, newest: MoveNumber) -> List<Cue> {
+  cues = @entries.filter(entry => entry.is_spare(newest)).map(entry => entry.cue(:drop))
+  @entries.retain(entry => not entry.is_spare(newest))
+  cues
 }
 
 // Moves the playhead, and returns the cues that it passed, in order.
@@ -98,5 +115,5 @@ fn Timeline.cues_until(self, now: Duration) -> List<Cue> {
 
   // The sort is stable, so in a tie a step finishes before any that was waiting for it starts.
   events.sort_by(event => event.time)
-  events.map(event => Cue { kind: event.kind, clip: @entries[event.entry].step.clip })
+  events.map(event => @entries[event.entry].cue(event.kind))
 }

@@ -46,6 +46,9 @@ struct Effect {
   Duration duration{};                // At normal speed.
   std::int64_t animation = 0;         // The game's own number for what to draw.
   std::optional<std::int64_t> sound;  // The game's own number for what to play as it starts.
+  // Decoration holds nothing up, and hurrying may drop it. This is ignored for an effect that moves
+  // a piece or causes another.
+  bool is_decoration = false;
 };
 
 // An effect that's being shown.
@@ -59,6 +62,7 @@ enum class CueKind : conductor_CueKind {
   start = conductor_CueKind_start,    // Begin the effect's animation.
   sound = conductor_CueKind_sound,    // Play the effect's sound.
   finish = conductor_CueKind_finish,  // The animation is over.
+  drop = conductor_CueKind_drop,      // The effect will never start.
 };
 
 struct Cue {
@@ -85,6 +89,8 @@ struct Pose {
 struct Pace {
   // The longest that a move waits for earlier ones. Duration::max() never hurries.
   Duration max_lag{conductor_Pace_standard().max_lag};
+  // With more backlog than this, measured at normal speed, earlier moves lose their decoration.
+  Duration max_decorated_backlog{conductor_Pace_standard().max_decorated_backlog};
 };
 
 // Thrown for a call that makes no sense. The call has changed nothing.
@@ -145,6 +151,7 @@ inline Clip from_c(const conductor_Clip& clip) {
   effect.duration = Duration(source.duration);
   effect.animation = source.animation;
   effect.sound = from_c(source.sound);
+  effect.is_decoration = source.is_decoration;
   return {clip.move, clip.index, std::move(effect)};
 }
 
@@ -181,6 +188,7 @@ class Conductor {
     for (const Placement& placement : placements) c_placements.push_back({placement.piece, placement.cell});
     conductor_Pace c_pace{};
     c_pace.max_lag = detail::to_c(pace.max_lag);
+    c_pace.max_decorated_backlog = detail::to_c(pace.max_decorated_backlog);
     handle_ = detail::ok_or_throw(conductor_Conductor_new({c_placements.data(), c_placements.size()}, &c_pace),
                                   conductor_ConductorOrProblem_ok);
   }
@@ -214,6 +222,7 @@ class Conductor {
       c_effects[i].duration = to_c(effect.duration);
       c_effects[i].animation = effect.animation;
       c_effects[i].sound = to_c(effect.sound);
+      c_effects[i].is_decoration = effect.is_decoration;
     }
     return detail::ok_or_throw(conductor_Conductor_report(&handle_, {c_effects.data(), c_effects.size()}),
                                conductor_IntOrProblem_ok);
@@ -235,7 +244,7 @@ class Conductor {
     return detail::take_list(conductor_Conductor_animations(&handle_), conductor_drop_AnimationList);
   }
 
-  // True if there's nothing left to show.
+  // True if there's nothing left to show, and no cue left to return.
   bool is_idle() const { return conductor_Conductor_is_idle(&handle_); }
 
  private:

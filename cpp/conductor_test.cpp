@@ -71,6 +71,19 @@ static void the_pace_reaches_the_library() {
   CHECK(cell_left_after_150ms({Duration::max()}) == 1);
 }
 
+static void decoration_is_dropped_as_the_pace_says() {
+  auto first_cue = [](Duration max_decorated_backlog) {
+    Effect sparkle;
+    sparkle.is_decoration = true;
+    Conductor level({{1, 0}}, {1h, max_decorated_backlog});
+    level.report({sparkle, slide(1, 0, 1)});
+    level.report({slide(1, 1, 2)});
+    return level.advance(0ms)[0];
+  };
+  CHECK(first_cue(100ms).kind == CueKind::start);
+  CHECK(first_cue(99ms).kind == CueKind::drop && first_cue(99ms).clip.effect.is_decoration);
+}
+
 static void a_refusal_says_why() {
   CHECK(refusal_of([] { Conductor({{1, 10}, {1, 11}}); }) == "piece 1 is placed twice");
 
@@ -93,6 +106,7 @@ static void a_level_can_be_moved_and_replaced() {
 int main() {
   an_effect_comes_back_as_it_was_reported();
   the_pace_reaches_the_library();
+  decoration_is_dropped_as_the_pace_says();
   a_refusal_says_why();
   a_level_can_be_moved_and_replaced();
 }

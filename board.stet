@@ -37,6 +37,13 @@ pub fn Board.destinations(self, effects: [Effect]) -> Changes fails Problem {
   changes
 }
 
+// Returns the changes that would undo these ones.
+pub fn Board.origins(self, changes: Changes) -> Changes {
+  var origins = Changes()
+  for piece, _ in changes { origins[piece] = @cell_of(piece) }
+  origins
+}
+
 pub fn Board.apply(edit self, changes: Changes) {
   for piece, destination in changes {
     if destination is some(cell) { @cells[piece] = cell } else { _ = @cells.swap_remove(piece) }

@@ -1,6 +1,6 @@
 // Schedules the animations for puzzle moves that have already happened.
 
-import ./board { Board }
+import ./board { Board, Changes }
 import ./cues { Cue, MoveNumber }
 import ./effects { Effect, Placement, Problem, check_effects }
 import ./hurry { Hurry }
@@ -18,6 +18,9 @@ pub data Pace {
 
 export fn Pace.standard() -> Pace { Pace { max_lag: 100ms, max_decorated_backlog: 200ms } }
 
+// What it takes to undo a move.
+data PastMove { move: MoveNumber, effects: List<Effect>, origins: Changes }
+
 // The animations of one level.
 pub type Conductor {
   pace: Pace,
@@ -25,6 +28,8 @@ pub type Conductor {
   timeline: Timeline = Timeline.new(),
   hurry: Hurry = Hurry.new(),
   next_move: MoveNumber = 0,
+  // The moves that can be undone, with the latest last.
+  history: List<PastMove> = [],
   // Cues that arose between frames. The game gets them with the next frame's.
   pending: List<Cue> = [],
 }
@@ -39,14 +44,29 @@ export fn Conductor.new(placements: [Placement], pace: Pace) -> Conductor fails 
 // number.
 export fn Conductor.report(edit self, effects: [Effect]) -> MoveNumber fails Problem {
   check_effects(effects)
-  @board.apply(@board.destinations(effects))
+  destinations = @board.destinations(effects)
 
   move = @next_move
   @next_move += 1
+  @history.push(PastMove { move, effects, origins: @board.origins(destinations) })
+  @board.apply(destinations)
   @timeline.add(steps.forward(move, effects))
   @catch_up(move)
   move
 }
+
+// Call this when the game has undone its latest move. It returns that move's number, or none if
+// there are no moves to undo. To redo a move, report it again.
+export fn Conductor.undo(edit self) -> MoveNumber? {
+  past = try @history.pop()
+  @board.apply(past.origins)
+  @pending.append(@timeline.rewind(past.move, steps.forward(past.move, past.effects)))
+  @catch_up(past.move)
+  past.move
+}
+
+// Frees the memory that's kept for undoing the moves so far. They're still shown.
+export fn Conductor.forget_history(edit self) { @history.clear() }
 
 fn Conductor.catch_up(edit self, newest: MoveNumber) {
   backlog = @timeline.backlog()

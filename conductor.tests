@@ -9,9 +9,15 @@ fn level(moves: [List<Effect>] = [], pace: Pace = unhurried) -> Conductor {
   conductor
 }
 
-// Advances, and lists the cues. "start 1.0" is the start of move 1's first effect.
+// Advances, and lists the cues. "start 1.0" is the start of move 1's first effect, and "start 1.0<"
+// is the start of that effect going backward.
 fn Conductor.after(edit self, elapsed: Duration) -> Text {
-  @advance(elapsed).map(cue => "{cue.kind.name} {cue.clip.move}.{cue.clip.index}").join(", ")
+  @advance(elapsed).map(cue_name).join(", ")
+}
+
+fn cue_name(cue: Cue) -> Text {
+  direction = if cue.clip.is_backward { "<" } else { "" }
+  "{cue.kind.name} {cue.clip.move}.{cue.clip.index}{direction}"
 }
 
 // Lists the poses. "1:10" is piece 1 in cell 10, and "1:10>11@0.5" is halfway from there to 11.
@@ -197,4 +203,82 @@ test "an effect that moves a piece or causes another isn't dropped, whatever it'
   var conductor =
     level([[drift, sparkle(50), caused_by(1, sparkle(51))]] + walk(5), Pace.standard())
   expect conductor.after(0s) == "drop 0.2, start 0.0, start 0.1, sound 0.1, start 1.0"
+}
+
+test "undo turns a half-finished effect around where it is" {
+  var conductor = level([[slide(1, 10, 11)]])
+  _ = conductor.advance(75ms)
+  expect conductor.undo() == 0
+  expect conductor.view() == "1:10>11@0.75 2:20 3:30"
+  expect conductor.after(50ms) == "turn_around 0.0<"
+  expect conductor.view() == "1:10>11@0.25 2:20 3:30"
+  expect conductor.after(25ms) == "finish 0.0<"
+  expect conductor.view() == "1:10 2:20 3:30" and conductor.is_idle()
+}
+
+test "undo drops a move that hasn't started, and the hurry that it caused" {
+  var conductor = level([[slide(1, 10, 11, 1s)], [slide(1, 11, 12)]], Pace.standard())
+  expect conductor.undo() == 1
+  expect conductor.after(100ms) == "drop 1.0, start 0.0"
+  expect conductor.view() == "1:10>11@0.1 2:20 3:30"
+}
+
+test "the conductor isn't idle while it has a cue to return" {
+  var conductor = level([[slide(1, 10, 11)]])
+  _ = conductor.undo()
+  expect not conductor.is_idle()
+  expect conductor.after(0s) == "drop 0.0" and conductor.is_idle()
+}
+
+test "undo plays a finished move backward, effects before causes, with no sound or decoration" {
+  fall = Effect { ..slide(2, 20, none), causes: [0], sound: 3 }
+  var conductor = level([[slide(1, 10, 11), fall, caused_by(1, sparkle(20))]])
+  _ = conductor.advance(1s)
+  _ = conductor.undo()
+  expect conductor.view() == "1:11 3:30"
+  expect conductor.after(1s) == "start 0.1<, finish 0.1<, start 0.0<, finish 0.0<"
+  expect conductor.view() == "1:10 2:20 3:30"
+}
+
+test "undo in the middle of a chain reaction unwinds it from there, at normal speed" {
+  chain = [slide(1, 10, 11), caused_by(0, slide(2, 20, 21, 1s)), caused_by(1, slide(3, 30, 31))]
+  var conductor = level([chain], Pace.standard())
+  _ = conductor.advance(600ms)
+  _ = conductor.undo()
+  expect conductor.after(499ms) == "drop 0.2, turn_around 0.1<"
+  expect conductor.after(1ms) == "finish 0.1<, start 0.0<"
+}
+
+test "undo turns decoration around too, even if its cell is in use" {
+  var conductor = level([[sparkle(11, 1s)], [slide(1, 10, 11)]])
+  _ = conductor.advance(200ms)
+  expect conductor.undo() == 1 and conductor.undo() == 0
+  expect conductor.after(50ms) == "turn_around 0.0<, start 1.0<"
+  expect conductor.animations().map(it => it.progress) == [0.5, 0.15]
+}
+
+test "a move that's made during an undo waits for the piece to get back" {
+  var conductor = level([[slide(1, 10, 11)]])
+  _ = conductor.advance(40ms)
+  _ = conductor.undo()
+  expect conductor.report([slide(1, 10, 9)]) == 1
+  expect conductor.after(39ms) == "turn_around 0.0<"
+  expect conductor.after(1ms) == "finish 0.0<, start 1.0"
+}
+
+test "many undos are hurried like many moves" {
+  var conductor = level(walk(5), Pace.standard())
+  _ = conductor.advance(1s)
+  for move in reverse 0..5 { expect conductor.undo() == move }
+  _ = conductor.advance(125ms)
+  expect conductor.view() == "1:10>11@0.75 2:20 3:30"
+}
+
+test "a move with no effects can be undone, but a forgotten one can't" {
+  var conductor = level([[slide(1, 10, 11)], []])
+  expect conductor.undo() == 1
+  conductor.forget_history()
+  expect conductor.undo() is none
+  _ = conductor.advance(1s)
+  expect conductor.view() == "1:11 2:20 3:30"
 }

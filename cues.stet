@@ -12,16 +12,20 @@ pub data Clip {
   index: Size,
   // The effect, just as it was reported.
   effect: Effect,
+  // Whether it's being played from its end toward its start, because its move was undone.
+  is_backward: Bool = false,
 }
 
 pub type CueKind =
   // Begin the effect's animation.
   | start
-  // Play the effect's sound.
+  // Play the effect's sound. An effect that plays backward has none.
   | sound
+  // An animation that was playing now goes backward from where it is.
+  | turn_around
   // The animation is over.
   | finish
-  // The effect will never start.
+  // The effect will never start, because of a hurry or an undo.
   | drop
 
 pub data Cue { kind: CueKind, clip: Clip }

@@ -9,7 +9,8 @@ import ./timeline { Entry, Timeline }
 // An effect that's playing.
 pub data Animation {
   clip: Clip,
-  // How far it has got, from 0 to 1. Any easing is up to the game.
+  // From 0 at its start to 1 at its end, so it falls while the effect plays backward. Any easing is
+  // up to the game.
   progress: F64,
 }
 
@@ -17,7 +18,7 @@ pub data Animation {
 pub data Travel {
   from: Cell?,
   to: Cell?,
-  // 0 at `from`, and 1 at `to`.
+  // 0 at `from`, and 1 at `to`. On an undo those stay as they were reported, and this falls.
   progress: F64,
   // The effect's number for what to draw.
   animation: Int,
@@ -71,7 +72,8 @@ fn lagging_pieces(timeline: Timeline) -> Map<Piece, Position?> {
           animation: effect.animation,
         })
       } else {
-        motion.from.map(cell => Position.resting(cell))
+        origin = if entry.step.clip.is_backward { motion.to } else { motion.from }
+        origin.map(cell => Position.resting(cell))
       }
     }
   }
@@ -81,5 +83,6 @@ fn lagging_pieces(timeline: Timeline) -> Map<Piece, Position?> {
 
 // An effect that takes no time starts and finishes in one call, so it never gets here.
 fn progress(entry: Entry, now: Duration) -> F64 {
-  F64((now - entry.start).micros()) / F64(entry.step.clip.effect.duration.micros())
+  played = if entry.step.clip.is_backward { entry.end - now } else { now - entry.start }
+  F64(played.micros()) / F64(entry.step.clip.effect.duration.micros())
 }

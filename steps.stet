@@ -25,6 +25,18 @@ pub fn forward(move: MoveNumber, effects: [Effect]) -> List<Step> {
   steps
 }
 
+// Returns the step that undoes this one. Going backward, a cause waits for its effects, so the two
+// lists of keys change places. Decoration only goes backward when it turns around, which can't
+// wait.
+pub fn Step.backward(self) -> Step {
+  Step {
+    clip: Clip { ..@clip, is_backward: true },
+    is_droppable: @is_droppable,
+    needs: @holds,
+    holds: if @is_droppable { [] } else { @needs },
+  }
+}
+
 // Returns every piece and cell that an effect involves.
 fn subjects_of(effect: Effect) -> List<Key> {
   var keys = effect.motions.map(motion => Key.piece(motion.piece))

@@ -6,6 +6,8 @@ import ./steps { Key, Step }
 
 pub data Entry {
   step: Step,
+  // When its move has no earlier one left to wait for.
+  ready_at: Duration,
   start: Duration,
   end: Duration,
   // Whether the game has had its cue to start.
@@ -15,6 +17,10 @@ pub data Entry {
 }
 
 fn Entry.cue(self, kind: CueKind) -> Cue { Cue { kind, clip: @step.clip } }
+
+fn Entry.is_forward_in(self, move: MoveNumber) -> Bool {
+  @step.clip.move == move and not @step.clip.is_backward
+}
 
 fn Entry.is_spare(self, newest: MoveNumber) -> Bool {
   @step.is_droppable and not @has_started and @step.clip.move != newest
@@ -39,20 +45,75 @@ pub fn Timeline.new() -> Timeline { Timeline {} }
 pub fn Timeline.backlog(self) -> Duration { max(@caught_up_at - @now, 0s) }
 
 // Schedules a move's steps, each as early as it can be.
-pub fn Timeline.add(edit self, take steps: List<Step>) {
-  earliest = max(@now, @opened_at)
-  for step in steps {
-    if not step.is_droppable {
-      @caught_up_at = max(@caught_up_at, @free_at(step.needs, earliest))
-    }
+pub fn Timeline.add(edit self, take steps: List<Step>) { @schedule(steps, @ready_at(steps)) }
+
+// Undoes a move, given its steps. It has to be the latest that hasn't been undone. What's waiting
+// is dropped, what's playing turns around, and what has finished is scheduled backward.
+pub fn Timeline.rewind(edit self, move: MoveNumber, steps: [Step]) -> List<Cue> {
+  unfinished = @withdraw(move)
+  indexes = Set.of(unfinished.map(entry => entry.step.clip.index))
+  var finished = List<Step>()
+  for step in reverse steps {
+    if not step.is_droppable and not indexes.has(step.clip.index) { finished.push(step.backward()) }
   }
 
+  // This comes first, since waiting for a step of the same move isn't a backlog.
+  ready_at = @ready_at(finished)
+
+  var cues = List<Cue>()
+  for entry in reverse unfinished {
+    cues.push(if entry.has_started { @turn_around(entry) } else { entry.cue(:drop) })
+  }
+
+  @schedule(finished, ready_at)
+  cues
+}
+
+// Removes and returns the steps of a move that are still going forward.
+fn Timeline.withdraw(edit self, move: MoveNumber) -> List<Entry> {
+  if not @entries.any(entry => entry.is_forward_in(move)) { return [] }
+
+  // The other fields summarize the entries, so they're built again from those that are left.
+  before = replace(edit self, Timeline { now: @now })
+  var withdrawn = List<Entry>()
+  for entry in take before.entries {
+    if entry.is_forward_in(move) { withdrawn.push(entry) } else { @push(entry) }
+  }
+
+  withdrawn
+}
+
+fn Timeline.turn_around(edit self, entry: Entry) -> Cue {
+  step = entry.step.backward()
+
+  // Any related step that came before this one had finished when it started. Any that came after
+  // was still waiting for it, and so has been dropped and not reversed.
+  if step.needs.any(key => @held_until.has(key)) { panic("nothing holds up a step that's playing") }
+
+  end = @now + (@now - entry.start)
+  turned = Entry { step, ready_at: @now, start: @now, end, has_started: true, is_opening: false }
+  @push(turned)
+  turned.cue(:turn_around)
+}
+
+// Returns when a new move with these steps would have no earlier move left to wait for.
+fn Timeline.ready_at(self, steps: [Step]) -> Duration {
+  var time = @now
+  for step in steps {
+    if not step.is_droppable { time = @free_at(step.needs, max(time, @opened_at)) }
+  }
+
+  time
+}
+
+fn Timeline.schedule(edit self, take steps: List<Step>, ready_at: Duration) {
+  earliest = max(@now, @opened_at)
   for step in take steps {
     start = @free_at(step.needs, earliest)
     end = start + step.clip.effect.duration
     follows_another = step.needs.any(key => key is :effect(_, _) and @held_until.has(key))
     is_opening = not step.is_droppable and not follows_another
-    @push(Entry { step, start, end, is_opening })
+    @push(Entry { step, ready_at, start, end, is_opening })
   }
 }
 
@@ -69,6 +130,7 @@ fn Timeline.free_at(self, keys: [Key], earliest: Duration) -> Duration {
 fn Timeline.push(edit self, take entry: Entry) {
   for key in entry.step.holds { @held_until[key] = @free_at([key], entry.end) }
   if entry.is_opening { @opened_at = max(@opened_at, entry.start) }
+  @caught_up_at = max(@caught_up_at, entry.ready_at)
   @entries.push(entry)
 }
 
@@ -103,7 +165,7 @@ fn Timeline.cues_until(self, now: Duration) -> List<Cue> {
   for at, entry in @entries {
     if not entry.has_started and entry.start <= now {
       events.push(Event { time: entry.start, kind: :start, entry: at })
-      if entry.step.clip.effect.sound is not none {
+      if entry.step.clip.effect.sound is not none and not entry.step.clip.is_backward {
         events.push(Event { time: entry.start, kind: :sound, entry: at })
       }
     }

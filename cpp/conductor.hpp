@@ -56,13 +56,15 @@ struct Clip {
   MoveNumber move;
   std::int64_t index;  // The effect's position in its move.
   Effect effect;       // Just as it was reported.
+  bool is_backward;    // Whether it's being undone.
 };
 
 enum class CueKind : conductor_CueKind {
-  start = conductor_CueKind_start,    // Begin the effect's animation.
-  sound = conductor_CueKind_sound,    // Play the effect's sound.
-  finish = conductor_CueKind_finish,  // The animation is over.
-  drop = conductor_CueKind_drop,      // The effect will never start.
+  start = conductor_CueKind_start,              // Begin the effect's animation.
+  sound = conductor_CueKind_sound,              // Play the effect's sound.
+  turn_around = conductor_CueKind_turn_around,  // The animation now goes backward from where it is.
+  finish = conductor_CueKind_finish,            // The animation is over.
+  drop = conductor_CueKind_drop,                // The effect will never start.
 };
 
 struct Cue {
@@ -72,7 +74,7 @@ struct Cue {
 
 struct Animation {
   Clip clip;
-  double progress;  // From 0 to 1, with no easing.
+  double progress;  // From 0 to 1, with no easing. It falls while the effect plays backward.
 };
 
 // Where to draw a piece. One that's at rest has its cell in both `from` and `to`.
@@ -81,7 +83,7 @@ struct Pose {
   bool is_moving;
   std::optional<Cell> from;
   std::optional<Cell> to;
-  double progress;         // 0 at `from`, and 1 at `to`.
+  double progress;         // 0 at `from`, and 1 at `to`. On an undo only this changes direction.
   std::int64_t animation;  // The effect's number, or 0 at rest.
 };
 
@@ -152,7 +154,7 @@ inline Clip from_c(const conductor_Clip& clip) {
   effect.animation = source.animation;
   effect.sound = from_c(source.sound);
   effect.is_decoration = source.is_decoration;
-  return {clip.move, clip.index, std::move(effect)};
+  return {clip.move, clip.index, std::move(effect), clip.is_backward};
 }
 
 inline Cue from_c(const conductor_Cue& cue) { return {CueKind(cue.kind), from_c(cue.clip)}; }
@@ -227,6 +229,12 @@ class Conductor {
     return detail::ok_or_throw(conductor_Conductor_report(&handle_, {c_effects.data(), c_effects.size()}),
                                conductor_IntOrProblem_ok);
   }
+
+  // Call this when the game has undone its latest move. It returns that move's number, if there was one.
+  std::optional<MoveNumber> undo() { return detail::from_c(conductor_Conductor_undo(&handle_)); }
+
+  // Frees the memory that's kept for undoing the moves so far. They're still shown.
+  void forget_history() { conductor_Conductor_forget_history(&handle_); }
 
   // Call this once a frame, with the time since the last call. It returns what has happened, in order.
   std::vector<Cue> advance(Duration elapsed) {

@@ -84,6 +84,21 @@ static void decoration_is_dropped_as_the_pace_says() {
   CHECK(first_cue(99ms).kind == CueKind::drop && first_cue(99ms).clip.effect.is_decoration);
 }
 
+static void undo_turns_a_piece_around() {
+  Conductor level({{1, 10}});
+  level.report({slide(1, 10, 11)});
+  CHECK(!level.advance(75ms)[0].clip.is_backward);
+  CHECK(level.undo() == 0);
+
+  std::vector<Cue> cues = level.advance(25ms);
+  CHECK(cues.size() == 1 && cues[0].kind == CueKind::turn_around && cues[0].clip.is_backward);
+  CHECK(level.poses()[0].progress == 0.5);
+
+  level.report({slide(1, 10, 9)});
+  level.forget_history();
+  CHECK(!level.undo());
+}
+
 static void a_refusal_says_why() {
   CHECK(refusal_of([] { Conductor({{1, 10}, {1, 11}}); }) == "piece 1 is placed twice");
 
@@ -107,6 +122,7 @@ int main() {
   an_effect_comes_back_as_it_was_reported();
   the_pace_reaches_the_library();
   decoration_is_dropped_as_the_pace_says();
+  undo_turns_a_piece_around();
   a_refusal_says_why();
   a_level_can_be_moved_and_replaced();
 }

@@ -1,0 +1,66 @@
+// A game with no rules, which makes random moves. It has few pieces and cells, so they often clash.
+
+import random
+import ../effects { Cell, Effect, Motion, Piece, Placement }
+
+// Every effect lasts a whole number of these.
+pub const tick = 10ms
+
+pub type Game {
+  rng: random.Rng,
+  pub readonly cells: Map<Piece, Cell>,
+  earlier: List<Map<Piece, Cell>> = [],
+}
+
+pub fn Game.new(seed: Int) -> Game {
+  Game { rng: random.new(seed), cells: Map.of_pairs([(0, 0), (1, 1), (2, 2), (3, 3)]) }
+}
+
+pub fn Game.below(edit self, limit: Int) -> Int { @rng.below(limit) }
+
+pub fn Game.placements(self) -> List<Placement> {
+  @cells.map((piece, cell) => Placement { piece, cell })
+}
+
+pub fn Game.undo(edit self) {
+  if @earlier.pop() is some(cells) { @cells = cells }
+}
+
+pub fn Game.move(edit self) -> List<Effect> {
+  @earlier.push(@cells)
+  var effects = List<Effect>()
+  for index in 0..@below(5) {
+    var effect = Effect { duration: tick * @below(8), is_decoration: @below(3) == 0 }
+    first = @below(6)
+    for offset in 0..@below(3) { effect.motions.push(@motion((first + offset) % 6)) }
+    if @below(5) == 0 { effect.pieces.push(@below(6)) }
+    if @below(3) == 0 { effect.cells.push(@below(20)) }
+    if @below(3) == 0 { effect.sound = index }
+    for cause in 0..index {
+      if @below(3) == 0 { effect.causes.push(cause) }
+    }
+
+    effects.push(effect)
+  }
+
+  effects
+}
+
+fn Game.motion(edit self, piece: Piece) -> Motion {
+  from: Cell? = @cells.get(piece)
+  if @below(8) == 0 {
+    _ = @cells.swap_remove(piece)
+    return Motion { piece, from, to: none }
+  }
+
+  to = @below(20)
+  @cells[piece] = to
+  Motion { piece, from, to }
+}
+
+// Says whether the library may drop an effect.
+pub fn is_dispensable(effects: [Effect], index: Size) -> Bool {
+  effects[index].is_decoration
+    and effects[index].motions.is_empty()
+    and not effects.any(effect => effect.causes.has(index))
+}

@@ -1,0 +1,175 @@
+// Watches random play at any pace and frame rate, and checks the rules in NOTES.md from outside. It
+// knows nothing about scheduling, and sees only the cues and the poses.
+
+import ../conductor { Conductor, Pace }
+import ../cues { Clip, Cue }
+import ../effects { Cell, Effect, Piece }
+import ./game { Game, is_dispensable }
+
+type Stage = waiting | playing | played | rewinding | rewound | dropped
+
+data SeenMove {
+  effects: List<Effect>,
+  stages: List<Stage>,
+  reported_at: Duration,
+  is_undone: Bool = false,
+}
+
+type Spectator {
+  clock: Duration = 0s,
+  moves: List<SeenMove> = [],
+  // Where the cues have left each piece that isn't moving.
+  resting: Map<Piece, Cell>,
+  moving: Set<Piece> = Set(),
+}
+
+fn Spectator.see(edit self, cue: Cue) {
+  clip = cue.clip
+  move = copy @moves[clip.move]
+  expect clip.effect == move.effects[clip.index]
+  expect move.is_undone or not clip.is_backward
+
+  next: Stage = match (move.stages[clip.index], cue.kind, clip.is_backward) {
+    (:waiting, :start, false) => :playing
+    (:waiting, :drop, false) => :dropped
+    (:playing, :sound, false) => :playing
+    (:playing, :finish, false) => :played
+    (:playing, :turn_around, true) | (:played, :start, true) => :rewinding
+    (:rewinding, :finish, true) => :rewound
+    else => panic("a cue is out of turn")
+  }
+
+  @moves[clip.move].stages[clip.index] = next
+
+  match cue.kind {
+    :start => @see_start(clip)
+    :finish => @see_finish(clip)
+    :drop => {
+      expect move.is_undone or is_dispensable(move.effects, clip.index)
+    }
+    :sound | :turn_around => {}
+  }
+}
+
+fn Spectator.see_start(edit self, clip: Clip) {
+  move = copy @moves[clip.move]
+  if clip.is_backward {
+    // What it caused has been taken back first.
+    for index, effect in move.effects {
+      if effect.causes.has(clip.index) and not is_dispensable(move.effects, index) {
+        expect move.stages[index] is :rewound | :dropped
+      }
+    }
+  } else {
+    // Rules 1 and 4.
+    expect clip.effect.causes.all(cause => move.stages[cause] == :played)
+    expect @moves[..clip.move].all(has_begun)
+  }
+
+  // Rules 2 and 5.
+  for motion in clip.effect.motions {
+    expect not @moving.has(motion.piece)
+    expect @resting.swap_remove(motion.piece)
+      == (if clip.is_backward { motion.to } else { motion.from })
+    @moving.add(motion.piece)
+  }
+}
+
+fn Spectator.see_finish(edit self, clip: Clip) {
+  for motion in clip.effect.motions {
+    _ = @moving.swap_remove(motion.piece)
+    end = if clip.is_backward { motion.from } else { motion.to }
+    if end is some(cell) { @resting[motion.piece] = cell }
+  }
+}
+
+// Says whether all that a key press did directly has started, apart from decoration.
+fn has_begun(move: SeenMove) -> Bool {
+  for index, effect in move.effects {
+    is_direct = effect.causes.is_empty() and not is_dispensable(move.effects, index)
+    if is_direct and move.stages[index] == :waiting { return false }
+  }
+
+  true
+}
+
+fn Spectator.watch_frame(edit self, edit conductor: Conductor, elapsed: Duration) {
+  @clock += elapsed
+  for cue in conductor.advance(elapsed) { @see(cue) }
+
+  poses = conductor.poses()
+  expect poses.size == @resting.size + @moving.size
+  for pose in poses {
+    match pose.position {
+      :resting(cell) => { expect @resting.get(pose.piece) == cell }
+      :moving(travel) => {
+        expect @moving.has(pose.piece) and 0.0 <= travel.progress <= 1.0
+      }
+    }
+  }
+}
+
+// Rule 6. A move's first effect waits for nothing but earlier moves.
+fn Spectator.expect_no_lag(self, max_lag: Duration) {
+  for move in @moves {
+    if move.effects.is_empty() or is_dispensable(move.effects, 0) { continue }
+    expect move.stages[0] != :waiting or @clock - move.reported_at < max_lag
+  }
+}
+
+test "the rules hold at any pace and frame rate" (seed: Int) {
+  var game = Game.new(seed)
+  pace = Pace { max_lag: game.below(6) * 17ms, max_decorated_backlog: game.below(4) * 50ms }
+  var conductor = Conductor.new(game.placements(), pace)
+  var spectator = Spectator { resting: game.cells }
+  frame_share = 1 + game.below(6)
+
+  for _ in 0..200 {
+    before = conductor.poses()
+    match game.below(3 + frame_share) {
+      0..=1 => {
+        effects = game.move()
+        _ = conductor.report(effects)
+        stages = effects.map(_ => Stage.waiting)
+        spectator.moves.push(SeenMove { effects, stages, reported_at: spectator.clock })
+        expect conductor.poses() == before  // Rule 5.
+      }
+      2 => for _ in 0..=game.below(3) {
+        game.undo()
+        if conductor.undo() is some(move) { spectator.moves[move].is_undone = true }
+        expect conductor.poses() == before  // Rule 5.
+      }
+      else => {
+        spectator.watch_frame(edit conductor, game.below(4) * game.below(15_000) * 1us)
+        spectator.expect_no_lag(pace.max_lag)
+        if conductor.is_idle() { expect spectator.resting == game.cells }  // Rule 3.
+      }
+    }
+  }
+
+  // Rule 6. After the lag, no more is left than a move's own length, which is under 300 ms.
+  spectator.watch_frame(edit conductor, pace.max_lag + 300ms)
+  expect conductor.is_idle()
+  expect spectator.resting == game.cells
+  for move in spectator.moves {
+    expect move.stages.all(stage => stage is :played | :rewound | :dropped)
+  }
+}
+
+test "hurrying changes the cues only by dropping decoration" (seed: Int) {
+  var game = Game.new(seed)
+  var calm = Conductor.new(game.placements(), Pace { max_lag: 1h, max_decorated_backlog: 1h })
+  var hurried = Conductor.new(game.placements(), Pace.standard())
+  for _ in 0..30 {
+    effects = game.move()
+    expect calm.report(effects) == hurried.report(effects)
+  }
+
+  var cues = List<Cue>()
+  while not hurried.is_idle() { cues.append(hurried.advance(game.below(20_000) * 1us)) }
+
+  dropped = cues.filter(cue => cue.kind == :drop).map(cue => cue.clip)
+  expect dropped.all(clip => clip.effect.is_decoration)
+  expect cues.filter(cue => cue.kind != :drop)
+    == calm.advance(1h).filter(cue => not dropped.has(cue.clip))
+}

@@ -15,3 +15,8 @@ compile() {
 # The sanitizers catch a result that's freed twice, or never.
 compile conductor_test -g -fsanitize=address,undefined -fno-sanitize-recover=all
 dist/conductor_test
+
+compile demo -O2
+dist/demo > dist/demo.txt
+grep -q 'move 0: drop splash' dist/demo.txt
+grep -q 'move 7: turn around penguin slide' dist/demo.txt

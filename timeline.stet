@@ -26,10 +26,8 @@ fn Entry.is_spare(self, newest: MoveNumber) -> Bool {
   @step.is_droppable and not @has_started and @step.clip.move != newest
 }
 
-pub type Timeline {
-  pub readonly now: Duration = 0s,
-  // The steps that haven't finished, in the order that they were added.
-  pub readonly entries: List<Entry> = [],
+// What a new step has to know about the entries, kept so that it needn't search them.
+data Summary {
   // For each key that an entry holds, the end of the last one that does.
   held_until: Map<Key, Duration> = Map(),
   // When the last opening step starts. A new move can't begin before then.
@@ -38,11 +36,44 @@ pub type Timeline {
   caught_up_at: Duration = 0s,
 }
 
+fn Summary.of(entries: [Entry]) -> Summary {
+  var summary = Summary {}
+  for entry in entries { summary.add(entry) }
+  summary
+}
+
+fn Summary.add(edit self, entry: Entry) {
+  for key in entry.step.holds {
+    edit end = @held_until.get_or_insert(key, entry.end)
+    end = max(end, entry.end)
+  }
+
+  if entry.is_opening { @opened_at = max(@opened_at, entry.start) }
+  @caught_up_at = max(@caught_up_at, entry.ready_at)
+}
+
+// Returns the first time, from `earliest` on, by which these keys have all been let go.
+fn Summary.free_at(self, keys: [Key], earliest: Duration) -> Duration {
+  var time = earliest
+  for key in keys {
+    if @held_until.get(key) is some(end) { time = max(time, end) }
+  }
+
+  time
+}
+
+pub type Timeline {
+  pub readonly now: Duration = 0s,
+  // The steps that haven't finished, in the order that they were added.
+  pub readonly entries: List<Entry> = [],
+  summary: Summary = Summary {},
+}
+
 pub fn Timeline.new() -> Timeline { Timeline {} }
 
 // Returns how much has to be played before no move is waiting for an earlier one. A long move
 // isn't a backlog until the player makes another that it holds up.
-pub fn Timeline.backlog(self) -> Duration { max(@caught_up_at - @now, 0s) }
+pub fn Timeline.backlog(self) -> Duration { max(@summary.caught_up_at - @now, 0s) }
 
 // Schedules a move's steps, each as early as it can be.
 pub fn Timeline.add(edit self, take steps: List<Step>) { @schedule(steps, @ready_at(steps)) }
@@ -71,13 +102,10 @@ pub fn Timeline.rewind(edit self, move: MoveNumber, steps: [Step]) -> List<Cue> 
 
 // Removes and returns the steps of a move that are still going forward.
 fn Timeline.withdraw(edit self, move: MoveNumber) -> List<Entry> {
-  if not @entries.any(entry => entry.is_forward_in(move)) { return [] }
-
-  // The other fields summarize the entries, so they're built again from those that are left.
-  before = replace(edit self, Timeline { now: @now })
-  var withdrawn = List<Entry>()
-  for entry in take before.entries {
-    if entry.is_forward_in(move) { withdrawn.push(entry) } else { @push(entry) }
+  withdrawn = @entries.filter(entry => entry.is_forward_in(move))
+  if not withdrawn.is_empty() {
+    @entries.retain(entry => not entry.is_forward_in(move))
+    @summary = Summary.of(@entries)
   }
 
   withdrawn
@@ -88,7 +116,9 @@ fn Timeline.turn_around(edit self, entry: Entry) -> Cue {
 
   // Any related step that came before this one had finished when it started. Any that came after
   // was still waiting for it, and so has been dropped and not reversed.
-  if step.needs.any(key => @held_until.has(key)) { panic("nothing holds up a step that's playing") }
+  if step.needs.any(key => @summary.held_until.has(key)) {
+    panic("nothing holds up a step that's playing")
+  }
 
   end = @now + (@now - entry.start)
   turned = Entry { step, ready_at: @now, start: @now, end, has_started: true, is_opening: false }
@@ -100,37 +130,27 @@ fn Timeline.turn_around(edit self, entry: Entry) -> Cue {
 fn Timeline.ready_at(self, steps: [Step]) -> Duration {
   var time = @now
   for step in steps {
-    if not step.is_droppable { time = @free_at(step.needs, max(time, @opened_at)) }
+    if not step.is_droppable {
+      time = @summary.free_at(step.needs, max(time, @summary.opened_at))
+    }
   }
 
   time
 }
 
 fn Timeline.schedule(edit self, take steps: List<Step>, ready_at: Duration) {
-  earliest = max(@now, @opened_at)
+  earliest = max(@now, @summary.opened_at)
   for step in take steps {
-    start = @free_at(step.needs, earliest)
+    start = @summary.free_at(step.needs, earliest)
     end = start + step.clip.effect.duration
-    follows_another = step.needs.any(key => key is :effect(_, _) and @held_until.has(key))
+    follows_another = step.needs.any(key => key is :effect(_, _) and @summary.held_until.has(key))
     is_opening = not step.is_droppable and not follows_another
     @push(Entry { step, ready_at, start, end, is_opening })
   }
 }
 
-// Returns the first time, from `earliest` on, by which these keys have all been let go.
-fn Timeline.free_at(self, keys: [Key], earliest: Duration) -> Duration {
-  var time = earliest
-  for key in keys {
-    if @held_until.get(key) is some(end) { time = max(time, end) }
-  }
-
-  time
-}
-
 fn Timeline.push(edit self, take entry: Entry) {
-  for key in entry.step.holds { @held_until[key] = @free_at([key], entry.end) }
-  if entry.is_opening { @opened_at = max(@opened_at, entry.start) }
-  @caught_up_at = max(@caught_up_at, entry.ready_at)
+  @summary.add(entry)
   @entries.push(entry)
 }
 
@@ -151,7 +171,7 @@ pub fn Timeline.play(edit self, length: Duration) -> List<Cue> {
 
   @entries.retain(entry => entry.end > now)
   for edit entry in @entries { entry.has_started = entry.start <= now }
-  @held_until.retain((_, end) => end > now)
+  @summary.held_until.retain((_, end) => end > now)
   @now = now
 
   if @entries.is_empty() { self = Timeline {} }

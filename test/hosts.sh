@@ -20,3 +20,6 @@ compile demo -O2
 dist/demo > dist/demo.txt
 grep -q 'move 0: drop splash' dist/demo.txt
 grep -q 'move 7: turn around penguin slide' dist/demo.txt
+
+compile load_test -O2
+dist/load_test

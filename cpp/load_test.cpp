@@ -1,0 +1,124 @@
+// Runs long and large games through the built library, checks where the pieces end, and prints the times.
+#include <random>
+
+#include "check.hpp"
+#include "conductor.hpp"
+#include "rink.hpp"
+
+using namespace conductor;
+using namespace std::chrono_literals;
+
+constexpr Duration frame = 16667us;
+
+static Effect slide(Piece piece, Cell from, Cell to) {
+  Effect effect;
+  effect.motions = {{piece, from, to}};
+  effect.duration = 100ms;
+  return effect;
+}
+
+static std::map<Piece, Cell> resting_cells(const Conductor& level) {
+  std::map<Piece, Cell> cells;
+  for (const Pose& pose : level.poses()) {
+    CHECK(!pose.is_moving);
+    cells[pose.piece] = *pose.from;
+  }
+  return cells;
+}
+
+static void mash_keys_on_the_rink() {
+  std::mt19937 random(1);
+  const Cell steps[] = {1, -1, Rink::width, -Rink::width};
+  for (int game = 0; game < 1000; game++) {
+    Rink rink;
+    Conductor level(rink.placements());
+    for (int key = 0; key < 200; key++) {
+      if (random() % 5 < 2) {
+        rink.undo();
+        level.undo();
+      } else {
+        level.report(rink.move(steps[random() % 4]));
+      }
+      for (int frames = random() % 6; frames > 0; frames--) level.advance(frame);
+      if (level.is_idle()) CHECK(resting_cells(level) == rink.cells());
+    }
+    level.advance(2s);
+    CHECK(level.is_idle() && resting_cells(level) == rink.cells());
+  }
+}
+
+static void replay_and_undo_a_solution() {
+  constexpr Cell moves = 10'000;
+  Conductor level({{1, 0}});
+  for (Cell cell = 0; cell < moves; cell++) level.report({slide(1, cell, cell + 1)});
+  CHECK(level.advance(200ms).size() == 2 * moves);
+  CHECK(resting_cells(level).at(1) == moves);
+
+  while (level.undo()) continue;
+  CHECK(level.advance(200ms).size() == 2 * moves);
+  CHECK(resting_cells(level).at(1) == 0);
+}
+
+// Each of these undos goes over the whole queue, so the time grows with the square of `moves`.
+static void undo_a_solution_before_it_is_shown() {
+  constexpr Cell moves = 2000;
+  Conductor level({{1, 0}});
+  for (Cell cell = 0; cell < moves; cell++) level.report({slide(1, cell, cell + 1)});
+  while (level.undo()) continue;
+  CHECK(level.advance(0ms).size() == moves);
+  CHECK(level.is_idle() && resting_cells(level).at(1) == 0);
+}
+
+static void topple_dominoes() {
+  constexpr Piece count = 100'000;
+  std::vector<Placement> placements;
+  std::vector<Effect> effects;
+  for (Piece piece = 0; piece < count; piece++) {
+    placements.push_back({piece, 2 * piece});
+    effects.push_back(slide(piece, 2 * piece, 2 * piece + 1));
+    if (piece > 0) effects.back().causes = {piece - 1};
+  }
+
+  Conductor level(placements);
+  level.report(effects);
+  CHECK(level.advance(100ms * (count / 2) + 50ms).size() == count + 1);
+  level.undo();
+  level.advance(100ms * count);
+  for (auto [piece, cell] : resting_cells(level)) CHECK(cell == 2 * piece);
+}
+
+static void tilt_a_full_board() {
+  constexpr Piece count = 1000;
+  std::vector<Placement> placements;
+  for (Piece piece = 0; piece < count; piece++) placements.push_back({piece, 2 * piece});
+
+  Conductor level(placements);
+  for (int tilt = 0; tilt < 200; tilt++) {
+    std::vector<Effect> effects;
+    for (Piece piece = 0; piece < count; piece++) {
+      effects.push_back(slide(piece, 2 * piece + tilt % 2, 2 * piece + (tilt + 1) % 2));
+    }
+    level.report(effects);
+    for (int frames = 0; frames < 5; frames++) {
+      level.advance(frame);
+      CHECK(level.poses().size() == count);
+    }
+  }
+  level.advance(200ms);
+  for (auto [piece, cell] : resting_cells(level)) CHECK(cell == 2 * piece);
+}
+
+static void timed(const char* title, void (*test)()) {
+  auto start = std::chrono::steady_clock::now();
+  test();
+  std::chrono::duration<double> time = std::chrono::steady_clock::now() - start;
+  std::printf("%6.2f s  %s\n", time.count(), title);
+}
+
+int main() {
+  timed("200,000 random keys on the rink", mash_keys_on_the_rink);
+  timed("10,000 moves in one frame, and then 10,000 undos in another", replay_and_undo_a_solution);
+  timed("2,000 moves and 2,000 undos in the same frame", undo_a_solution_before_it_is_shown);
+  timed("a chain of 100,000 effects, undone halfway", topple_dominoes);
+  timed("1,000 frames with 1,000 pieces moving", tilt_a_full_board);
+}

@@ -85,7 +85,22 @@ export fn Conductor.advance(edit self, elapsed: Duration) -> List<Cue> fails Pro
 export fn Conductor.poses(self) -> List<Pose> { picture.poses(@board, @timeline) }
 
 // Returns the effects that are playing, including those that move nothing.
-export fn Conductor.animations(self) -> List<Animation> { picture.animations(@timeline) }
+export fn Conductor.animations(self) -> List<Animation> {
+  // No piece is in two movement animations at once.
+  claim every j in 0..result.size {
+    every i in 0..j {
+      not move_same_piece(result[i].clip.effect, result[j].clip.effect)
+    }
+  }
+
+  picture.animations(@timeline)
+}
+
+spec fn move_same_piece(a: Effect, b: Effect) -> Bool {
+  any one in a.motions {
+    any other in b.motions { one.piece == other.piece }
+  }
+}
 
 // Returns true if there's nothing left to show, and no cue left to return.
 export fn Conductor.is_idle(self) -> Bool { @timeline.entries.is_empty() and @pending.is_empty() }

@@ -30,14 +30,9 @@ pub type Position = resting(Cell) | moving(Travel)
 pub data Pose { piece: Piece, position: Position }
 
 pub fn animations(timeline: Timeline) -> List<Animation> {
-  var playing = List<Animation>()
-  for entry in timeline.entries {
-    if entry.has_started {
-      playing.push(Animation { clip: entry.step.clip, progress: progress(entry, timeline.now) })
-    }
-  }
-
-  playing
+  timeline.entries
+    .filter(entry => entry.has_started)
+    .map(entry => Animation { clip: entry.step.clip, progress: progress(entry, timeline.now) })
 }
 
 pub fn poses(board: Board, timeline: Timeline) -> List<Pose> {

@@ -6,7 +6,24 @@ import ./effects { Cell, Effect, Piece }
 
 pub type Key = piece(Piece) | cell(Cell) | effect(MoveNumber, Int)
 
-pub data Step { clip: Clip, is_droppable: Bool, needs: List<Key>, holds: List<Key> }
+pub type Step {
+  pub readonly clip: Clip,
+  pub readonly is_droppable: Bool,
+  pub readonly needs: List<Key>,
+  pub readonly holds: List<Key>,
+}
+  // Only decoration that moves nothing can be dropped.
+  claim if @is_droppable {
+    @clip.effect.is_decoration and @clip.effect.motions.is_empty()
+  }
+  // So any two steps that move the same piece are linked.
+  claim every motion in @clip.effect.motions {
+    @needs.has(:piece(motion.piece)) and @holds.has(:piece(motion.piece))
+  }
+
+pub spec fn is_linked(earlier: Step, later: Step) -> Bool {
+  any key in later.needs { earlier.holds.has(key) }
+}
 
 pub fn forward(move: MoveNumber, effects: [Effect]) -> List<Step> {
   causes = Set.of(effects.flat_map(effect => effect.causes))
@@ -39,6 +56,8 @@ pub fn Step.backward(self) -> Step {
 
 // Returns every piece and cell that an effect involves.
 fn subjects_of(effect: Effect) -> List<Key> {
+  claim every motion in effect.motions { result.has(:piece(motion.piece)) }
+
   var keys = effect.motions.map(motion => Key.piece(motion.piece))
   for motion in effect.motions {
     if motion.from is some(cell) { keys.push(:cell(cell)) }

@@ -2,7 +2,7 @@
 // those. All times here are at normal speed, and count from when the queue was last empty.
 
 import ./cues { Cue, CueKind, MoveNumber }
-import ./steps { Key, Step }
+import ./steps { Key, Step, is_linked }
 
 pub data Entry {
   step: Step,
@@ -36,13 +36,22 @@ data Summary {
   caught_up_at: Duration = 0s,
 }
 
+spec fn Summary.covers(self, entry: Entry) -> Bool {
+  every key in entry.step.holds { @held_until.get(key) is some(end) and entry.end <= end }
+}
+
 fn Summary.of(entries: [Entry]) -> Summary {
+  claim every entry in entries { result.covers(entry) }
+
   var summary = Summary {}
   for entry in entries { summary.add(entry) }
   summary
 }
 
 fn Summary.add(edit self, entry: Entry) {
+  claim @covers(entry)
+  claim every key, end in old @held_until { @held_until.get(key) is some(later) and end <= later }
+
   for key in entry.step.holds {
     edit end = @held_until.get_or_insert(key, entry.end)
     end = max(end, entry.end)
@@ -54,6 +63,11 @@ fn Summary.add(edit self, entry: Entry) {
 
 // Returns the first time, from `earliest` on, by which these keys have all been let go.
 fn Summary.free_at(self, keys: [Key], earliest: Duration) -> Duration {
+  claim result >= earliest
+  claim every key in keys {
+    if @held_until.get(key) is some(end) { end <= result }
+  }
+
   var time = earliest
   for key in keys {
     if @held_until.get(key) is some(end) { time = max(time, end) }
@@ -67,6 +81,15 @@ pub type Timeline {
   // The steps that haven't finished, in the order that they were added.
   pub readonly entries: List<Entry> = [],
   summary: Summary = Summary {},
+}
+  claim every entry in @entries { @summary.covers(entry) }
+  claim every j in 0..@entries.size {
+    every i in 0..j { may_follow(@entries[i], @entries[j]) }
+  }
+
+// What holds between any two entries, given in the order that they were added.
+spec fn may_follow(earlier: Entry, later: Entry) -> Bool {
+  if is_linked(earlier.step, later.step) { earlier.end <= later.start and not later.has_started }
 }
 
 pub fn Timeline.new() -> Timeline { Timeline {} }
@@ -150,6 +173,8 @@ fn Timeline.schedule(edit self, take steps: List<Step>, ready_at: Duration) {
 }
 
 fn Timeline.push(edit self, take entry: Entry) {
+  proved require every earlier in @entries { may_follow(earlier, entry) }
+
   @summary.add(entry)
   @entries.push(entry)
 }

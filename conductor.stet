@@ -1,7 +1,7 @@
 // Schedules the animations for puzzle moves that have already happened.
 
 import ./board { Board, Changes }
-import ./cues { Cue, MoveNumber }
+import ./cues { Cue, MoveNumber, is_cause }
 import ./effects { Effect, Placement, Problem, check_effects }
 import ./hurry { Hurry }
 import ./picture { Animation, Pose }
@@ -33,6 +33,9 @@ pub type Conductor {
   // Cues that arose between frames. The game gets them with the next frame's.
   pending: List<Cue> = [],
 }
+  claim every entry in @timeline.entries {
+    entry.step.clip.is_backward or entry.step.clip.move < @next_move
+  }
 
 // Begins a level, with its pieces at rest.
 export fn Conductor.new(placements: [Placement], pace: Pace) -> Conductor fails Problem {
@@ -91,6 +94,11 @@ export fn Conductor.animations(self) -> List<Animation> {
     every i in 0..j {
       not move_same_piece(result[i].clip.effect, result[j].clip.effect)
     }
+  }
+
+  // An effect doesn't play while any of its causes is still playing or waiting.
+  claim every playing in result {
+    every entry in @timeline.entries { not is_cause(entry.step.clip, playing.clip) }
   }
 
   picture.animations(@timeline)

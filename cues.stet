@@ -29,3 +29,9 @@ pub type CueKind =
   | drop
 
 pub data Cue { kind: CueKind, clip: Clip }
+
+// Says whether the game reported one effect as a cause of another, and neither is being undone.
+pub spec fn is_cause(cause: Clip, later: Clip) -> Bool {
+  is_same_move = cause.move == later.move and not cause.is_backward and not later.is_backward
+  is_same_move and cause.index != later.index and later.effect.causes.has(cause.index)
+}

@@ -58,8 +58,16 @@ Problem is Shown {
   }
 }
 
+pub spec fn has_causes_first(effects: [Effect]) -> Bool {
+  every index in 0..effects.size {
+    every cause in effects[index].causes { 0 <= cause < index }
+  }
+}
+
 // Fails unless each effect makes sense, whatever is on the board.
 pub fn check_effects(effects: [Effect]) fails Problem {
+  claim if succeeds { has_causes_first(effects) }
+
   for index, effect in effects {
     if effect.duration < 0s { fail :negative_duration(index) }
     if not effect.causes.all(cause => 0 <= cause < index) { fail :bad_cause(index) }

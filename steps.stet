@@ -1,8 +1,8 @@
 // Decides which effects are related. A step waits for each earlier step that holds one of the keys
 // that it needs, and any two steps that aren't linked in that way may play together.
 
-import ./cues { Clip, MoveNumber }
-import ./effects { Cell, Effect, Piece }
+import ./cues { Clip, MoveNumber, is_cause }
+import ./effects { Cell, Effect, Piece, has_causes_first }
 
 pub type Key = piece(Piece) | cell(Cell) | effect(MoveNumber, Int)
 
@@ -25,21 +25,47 @@ pub spec fn is_linked(earlier: Step, later: Step) -> Bool {
   any key in later.needs { earlier.holds.has(key) }
 }
 
-pub fn forward(move: MoveNumber, effects: [Effect]) -> List<Step> {
-  causes = Set.of(effects.flat_map(effect => effect.causes))
-  var steps = List<Step>()
-  for index, effect in effects {
-    subjects = subjects_of(effect)
-    is_droppable = effect.is_decoration and effect.motions.is_empty() and not causes.has(index)
-    steps.push(Step {
-      clip: Clip { move, index, effect },
-      is_droppable,
-      needs: subjects + effect.causes.map(cause => Key.effect(move, cause)),
-      holds: if is_droppable { [] } else { subjects + [Key.effect(move, index)] },
+// An effect comes after its cause and is linked to it, and the cause can't be dropped.
+pub spec fn is_in_causal_order(earlier: Step, later: Step) -> Bool {
+  not is_cause(later.clip, earlier.clip)
+    and (if is_cause(earlier.clip, later.clip) {
+      is_linked(earlier, later) and not earlier.is_droppable
     })
+}
+
+pub spec fn are_in_causal_order(steps: [Step]) -> Bool {
+  every j in 0..steps.size {
+    every i in 0..j { is_in_causal_order(steps[i], steps[j]) }
+  }
+}
+
+pub fn forward(move: MoveNumber, effects: [Effect]) -> List<Step> {
+  claim result.size == effects.size
+  claim every i in 0..result.size {
+    result[i].clip == Clip { move, index: i, effect: effects[i] }
   }
 
-  steps
+  claim if has_causes_first(effects) { are_in_causal_order(result) }
+
+  causes = Set.of(effects.flat_map(effect => effect.causes))
+  List.filled_by(effects.size, index => Step.new(move, index, effects[index], causes.has(index)))
+}
+
+fn Step.new(move: MoveNumber, index: Size, effect: Effect, causes_another: Bool) -> Step {
+  claim result.clip == Clip { move, index, effect }
+  claim every cause in effect.causes { result.needs.has(:effect(move, cause)) }
+  claim if causes_another {
+    not result.is_droppable and result.holds.has(:effect(move, index))
+  }
+
+  subjects = subjects_of(effect)
+  is_droppable = effect.is_decoration and effect.motions.is_empty() and not causes_another
+  Step {
+    clip: Clip { move, index, effect },
+    is_droppable,
+    needs: subjects + effect.causes.map(cause => Key.effect(move, cause)),
+    holds: if is_droppable { [] } else { subjects + [Key.effect(move, index)] },
+  }
 }
 
 // Returns the step that undoes this one. Going backward, a cause waits for its effects, so the two

@@ -2,7 +2,7 @@
 // those. All times here are at normal speed, and count from when the queue was last empty.
 
 import ./cues { Cue, CueKind, MoveNumber }
-import ./steps { Key, Step, is_linked }
+import ./steps { Key, Step, are_in_causal_order, is_in_causal_order, is_linked }
 
 pub data Entry {
   step: Step,
@@ -89,7 +89,10 @@ pub type Timeline {
 
 // What holds between any two entries, given in the order that they were added.
 spec fn may_follow(earlier: Entry, later: Entry) -> Bool {
-  if is_linked(earlier.step, later.step) { earlier.end <= later.start and not later.has_started }
+  is_in_causal_order(earlier.step, later.step)
+    and if is_linked(earlier.step, later.step) {
+      earlier.end <= later.start and not later.has_started
+    }
 }
 
 pub fn Timeline.new() -> Timeline { Timeline {} }
@@ -99,11 +102,23 @@ pub fn Timeline.new() -> Timeline { Timeline {} }
 pub fn Timeline.backlog(self) -> Duration { max(@summary.caught_up_at - @now, 0s) }
 
 // Schedules a move's steps, each as early as it can be.
-pub fn Timeline.add(edit self, take steps: List<Step>) { @schedule(steps, @ready_at(steps)) }
+pub fn Timeline.add(edit self, take steps: List<Step>) {
+  proved require @can_take(steps)
+
+  @schedule(steps, @ready_at(steps))
+}
+
+spec fn Timeline.can_take(self, steps: [Step]) -> Bool {
+  are_in_causal_order(steps) and every step in steps {
+    every entry in @entries { is_in_causal_order(entry.step, step) }
+  }
+}
 
 // Undoes a move, given its steps. It has to be the latest that hasn't been undone. What's waiting
 // is dropped, what's playing turns around, and what has finished is scheduled backward.
 pub fn Timeline.rewind(edit self, move: MoveNumber, steps: [Step]) -> List<Cue> {
+  claim every entry in @entries { entry.step.clip.is_backward or (old @entries).has(entry) }
+
   unfinished = @withdraw(move)
   indexes = Set.of(unfinished.map(entry => entry.step.clip.index))
   var finished = List<Step>()
@@ -116,6 +131,8 @@ pub fn Timeline.rewind(edit self, move: MoveNumber, steps: [Step]) -> List<Cue> 
 
   var cues = List<Cue>()
   for entry in reverse unfinished {
+    invariant every kept in @entries { kept.step.clip.is_backward or (old @entries).has(kept) }
+
     cues.push(if entry.has_started { @turn_around(entry) } else { entry.cue(:drop) })
   }
 
@@ -135,6 +152,8 @@ fn Timeline.withdraw(edit self, move: MoveNumber) -> List<Entry> {
 }
 
 fn Timeline.turn_around(edit self, entry: Entry) -> Cue {
+  claim every kept in @entries { kept.step.clip.is_backward or (old @entries).has(kept) }
+
   step = entry.step.backward()
 
   // Any related step that came before this one had finished when it started. Any that came after
@@ -162,8 +181,17 @@ fn Timeline.ready_at(self, steps: [Step]) -> Duration {
 }
 
 fn Timeline.schedule(edit self, take steps: List<Step>, ready_at: Duration) {
+  proved require @can_take(steps)
+  claim @entries.size == old @entries.size + steps.size
+  claim @entries[..old @entries.size] == old @entries
+  claim every i in 0..steps.size { @entries[old @entries.size + i].step == steps[i] }
+
   earliest = max(@now, @summary.opened_at)
-  for step in take steps {
+  for at, step in take steps {
+    invariant @entries.size == old @entries.size + at
+    invariant @entries[..old @entries.size] == old @entries
+    invariant every i in 0..at { @entries[old @entries.size + i].step == (old steps)[i] }
+
     start = @summary.free_at(step.needs, earliest)
     end = start + step.clip.effect.duration
     follows_another = step.needs.any(key => key is :effect(_, _) and @summary.held_until.has(key))
@@ -174,6 +202,7 @@ fn Timeline.schedule(edit self, take steps: List<Step>, ready_at: Duration) {
 
 fn Timeline.push(edit self, take entry: Entry) {
   proved require every earlier in @entries { may_follow(earlier, entry) }
+  claim @entries == old @entries + [entry]
 
   @summary.add(entry)
   @entries.push(entry)

@@ -1,7 +1,7 @@
 // Schedules the animations for puzzle moves that have already happened.
 
 import ./board { Board, Changes }
-import ./cues { Cue, MoveNumber, is_cause }
+import ./cues { Cue, MoveNumber, is_cause, is_earlier_move }
 import ./effects { Effect, Placement, Problem, check_effects }
 import ./hurry { Hurry }
 import ./picture { Animation, Pose }
@@ -72,6 +72,13 @@ export fn Conductor.undo(edit self) -> MoveNumber? {
 export fn Conductor.forget_history(edit self) { @history.clear() }
 
 fn Conductor.catch_up(edit self, newest: MoveNumber) {
+  // Hurrying drops only decoration, and changes nothing's place in the schedule.
+  claim every entry in old @timeline.entries {
+    entry.step.is_droppable or @timeline.entries.has(entry)
+  }
+
+  claim every entry in @timeline.entries { (old @timeline.entries).has(entry) }
+
   backlog = @timeline.backlog()
   @hurry.plan(backlog, @pace.max_lag)
   if backlog > @pace.max_decorated_backlog { @pending.append(@timeline.drop_decoration(newest)) }
@@ -99,6 +106,15 @@ export fn Conductor.animations(self) -> List<Animation> {
   // An effect doesn't play while any of its causes is still playing or waiting.
   claim every playing in result {
     every entry in @timeline.entries { not is_cause(entry.step.clip, playing.clip) }
+  }
+
+  // Nor while an earlier move has yet to begin.
+  claim every playing in result {
+    every entry in @timeline.entries {
+      if entry.step.is_direct() and is_earlier_move(entry.step.clip, playing.clip) {
+        entry.has_started
+      }
+    }
   }
 
   picture.animations(@timeline)

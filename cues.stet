@@ -35,3 +35,8 @@ pub spec fn is_cause(cause: Clip, later: Clip) -> Bool {
   is_same_move = cause.move == later.move and not cause.is_backward and not later.is_backward
   is_same_move and cause.index != later.index and later.effect.causes.has(cause.index)
 }
+
+// Says whether one effect is from an earlier move than another, and neither is being undone.
+pub spec fn is_earlier_move(a: Clip, b: Clip) -> Bool {
+  a.move < b.move and not a.is_backward and not b.is_backward
+}

@@ -1,7 +1,7 @@
 // Decides which effects are related. A step waits for each earlier step that holds one of the keys
 // that it needs, and any two steps that aren't linked in that way may play together.
 
-import ./cues { Clip, MoveNumber, is_cause }
+import ./cues { Clip, MoveNumber, is_cause, is_earlier_move }
 import ./effects { Cell, Effect, Piece, has_causes_first }
 
 pub type Key = piece(Piece) | cell(Cell) | effect(MoveNumber, Int)
@@ -16,6 +16,9 @@ pub type Step {
   claim if @is_droppable {
     @clip.effect.is_decoration and @clip.effect.motions.is_empty()
   }
+  claim if @is_direct() {
+    every key in @needs { key is not :effect(_, _) }
+  }
   // So any two steps that move the same piece are linked.
   claim every motion in @clip.effect.motions {
     @needs.has(:piece(motion.piece)) and @holds.has(:piece(motion.piece))
@@ -25,17 +28,24 @@ pub spec fn is_linked(earlier: Step, later: Step) -> Bool {
   any key in later.needs { earlier.holds.has(key) }
 }
 
-// An effect comes after its cause and is linked to it, and the cause can't be dropped.
-pub spec fn is_in_causal_order(earlier: Step, later: Step) -> Bool {
-  not is_cause(later.clip, earlier.clip)
-    and (if is_cause(earlier.clip, later.clip) {
-      is_linked(earlier, later) and not earlier.is_droppable
-    })
+// Says whether a step is something that a key press did directly, and isn't decoration.
+pub spec fn Step.is_direct(self) -> Bool {
+  not @clip.is_backward and not @is_droppable and @clip.effect.causes.is_empty()
 }
 
-pub spec fn are_in_causal_order(steps: [Step]) -> Bool {
+// Moves come in the order that they were made. An effect comes after its cause and is linked to it,
+// and the cause can't be dropped.
+pub spec fn is_in_order(earlier: Step, later: Step) -> Bool {
+  is_secured = is_linked(earlier, later) and not earlier.is_droppable
+  keeps_causes = is_secured or not is_cause(earlier.clip, later.clip)
+  keeps_causes
+    and not is_cause(later.clip, earlier.clip)
+    and not is_earlier_move(later.clip, earlier.clip)
+}
+
+pub spec fn are_in_order(steps: [Step]) -> Bool {
   every j in 0..steps.size {
-    every i in 0..j { is_in_causal_order(steps[i], steps[j]) }
+    every i in 0..j { is_in_order(steps[i], steps[j]) }
   }
 }
 
@@ -45,7 +55,7 @@ pub fn forward(move: MoveNumber, effects: [Effect]) -> List<Step> {
     result[i].clip == Clip { move, index: i, effect: effects[i] }
   }
 
-  claim if has_causes_first(effects) { are_in_causal_order(result) }
+  claim if has_causes_first(effects) { are_in_order(result) }
 
   causes = Set.of(effects.flat_map(effect => effect.causes))
   List.filled_by(effects.size, index => Step.new(move, index, effects[index], causes.has(index)))
@@ -83,6 +93,7 @@ pub fn Step.backward(self) -> Step {
 // Returns every piece and cell that an effect involves.
 fn subjects_of(effect: Effect) -> List<Key> {
   claim every motion in effect.motions { result.has(:piece(motion.piece)) }
+  claim every key in result { key is not :effect(_, _) }
 
   var keys = effect.motions.map(motion => Key.piece(motion.piece))
   for motion in effect.motions {

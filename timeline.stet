@@ -1,8 +1,8 @@
 // The queue. Each step is given its start and its end when it's added, and a playhead moves over
 // those. All times here are at normal speed, and count from when the queue was last empty.
 
-import ./cues { Cue, CueKind, MoveNumber }
-import ./steps { Key, Step, are_in_causal_order, is_in_causal_order, is_linked }
+import ./cues { Cue, CueKind, MoveNumber, is_earlier_move }
+import ./steps { Key, Step, are_in_order, is_in_order, is_linked }
 
 pub data Entry {
   step: Step,
@@ -37,7 +37,8 @@ data Summary {
 }
 
 spec fn Summary.covers(self, entry: Entry) -> Bool {
-  every key in entry.step.holds { @held_until.get(key) is some(end) and entry.end <= end }
+  (entry.start <= @opened_at or not entry.is_opening)
+    and every key in entry.step.holds { @held_until.get(key) is some(end) and entry.end <= end }
 }
 
 fn Summary.of(entries: [Entry]) -> Summary {
@@ -49,7 +50,7 @@ fn Summary.of(entries: [Entry]) -> Summary {
 }
 
 fn Summary.add(edit self, entry: Entry) {
-  claim @covers(entry)
+  claim @covers(entry) and @opened_at >= old @opened_at
   claim every key, end in old @held_until { @held_until.get(key) is some(later) and end <= later }
 
   for key in entry.step.holds {
@@ -83,16 +84,23 @@ pub type Timeline {
   summary: Summary = Summary {},
 }
   claim every entry in @entries { @summary.covers(entry) }
+  claim every entry in @entries {
+    if entry.step.is_direct() { entry.is_opening }
+  }
   claim every j in 0..@entries.size {
     every i in 0..j { may_follow(@entries[i], @entries[j]) }
   }
 
 // What holds between any two entries, given in the order that they were added.
 spec fn may_follow(earlier: Entry, later: Entry) -> Bool {
-  is_in_causal_order(earlier.step, later.step)
-    and if is_linked(earlier.step, later.step) {
-      earlier.end <= later.start and not later.has_started
-    }
+  waits_for_end = earlier.end <= later.start and not later.has_started
+  waits_for_start = earlier.start <= later.start and (earlier.has_started or not later.has_started)
+  opens_earlier_move =
+    earlier.step.is_direct() and is_earlier_move(earlier.step.clip, later.step.clip)
+
+  is_in_order(earlier.step, later.step)
+    and (waits_for_end or not is_linked(earlier.step, later.step))
+    and (waits_for_start or not opens_earlier_move)
 }
 
 pub fn Timeline.new() -> Timeline { Timeline {} }
@@ -109,9 +117,13 @@ pub fn Timeline.add(edit self, take steps: List<Step>) {
 }
 
 spec fn Timeline.can_take(self, steps: [Step]) -> Bool {
-  are_in_causal_order(steps) and every step in steps {
-    every entry in @entries { is_in_causal_order(entry.step, step) }
-  }
+  are_in_order(steps)
+    and (every a in steps {
+      every b in steps { not is_earlier_move(a.clip, b.clip) }
+    })
+    and every step in steps {
+      every entry in @entries { is_in_order(entry.step, step) }
+    }
 }
 
 // Undoes a move, given its steps. It has to be the latest that hasn't been undone. What's waiting
@@ -202,6 +214,7 @@ fn Timeline.schedule(edit self, take steps: List<Step>, ready_at: Duration) {
 
 fn Timeline.push(edit self, take entry: Entry) {
   proved require every earlier in @entries { may_follow(earlier, entry) }
+  proved require if entry.step.is_direct() { entry.is_opening }
   claim @entries == old @entries + [entry]
 
   @summary.add(entry)
@@ -219,6 +232,12 @@ pub fn Timeline.drop_decoration(edit self, newest: MoveNumber) -> List<Cue> {
 // Moves the playhead, and returns the cues that it passed, in order.
 pub fn Timeline.play(edit self, length: Duration) -> List<Cue> {
   require length >= 0s
+
+  // Whatever the speed, a step stays until its end, and keeps its times.
+  claim every entry in old @entries {
+    now = old @now + length
+    entry.end <= now or @entries.has(Entry { ..entry, has_started: entry.start <= now })
+  }
 
   now = @now + length
   cues = @cues_until(now)

@@ -2,7 +2,7 @@
 
 import ./board { Board, Changes }
 import ./cues { Cue, MoveNumber, is_cause, is_earlier_move }
-import ./effects { Effect, Placement, Problem, check_effects }
+import ./effects { Effect, Piece, Placement, Problem, cell_after, check_effects }
 import ./hurry { Hurry }
 import ./picture { Animation, Pose }
 import ./steps
@@ -46,6 +46,13 @@ export fn Conductor.new(placements: [Placement], pace: Pace) -> Conductor fails 
 // Queues a move's effects, which are listed in the order that they happened, and returns the move's
 // number.
 export fn Conductor.report(edit self, effects: [Effect]) -> MoveNumber fails Problem {
+  claim if fails { identical(self, old self) }
+  claim if succeeds {
+    every piece: Piece {
+      @board.cell_of(piece) == cell_after(effects, piece, (old @board).cell_of(piece))
+    }
+  }
+
   check_effects(effects)
   destinations = @board.destinations(effects)
 
@@ -87,12 +94,30 @@ fn Conductor.catch_up(edit self, newest: MoveNumber) {
 // Call this once a frame, with the time since the last call. It returns what has happened, in
 // order.
 export fn Conductor.advance(edit self, elapsed: Duration) -> List<Cue> fails Problem {
+  claim fails == (elapsed < 0s)
+  claim identical(@board, old @board) and identical(@history, old @history)
+
   if elapsed < 0s { fail :negative_time }
   replace(edit @pending, []) + @timeline.play(@hurry.spend(elapsed))
 }
 
 // Returns where to draw each piece that's in view, in order of their numbers.
-export fn Conductor.poses(self) -> List<Pose> { picture.poses(@board, @timeline) }
+export fn Conductor.poses(self) -> List<Pose> {
+  // When the queue is empty, the pieces are in exactly the cells that the game reported.
+  claim if @is_idle() {
+    every pose in result {
+      pose.position is :resting(cell) and @board.cell_of(pose.piece) == cell
+    }
+  }
+
+  claim if @is_idle() {
+    every piece, _ in @board.cells {
+      any pose in result { pose.piece == piece }
+    }
+  }
+
+  picture.poses(@board, @timeline)
+}
 
 // Returns the effects that are playing, including those that move nothing.
 export fn Conductor.animations(self) -> List<Animation> {
@@ -131,3 +156,17 @@ export fn Conductor.is_idle(self) -> Bool { @timeline.entries.is_empty() and @pe
 
 // Returns a sentence for the programmer about a refused call.
 export fn explain(problem: Problem) -> Text { problem.text() }
+
+// Only here to be proved. An undo puts back the cells and the history that its move found, however
+// much of the move has been shown.
+pub fn undo_takes_back_a_move(edit conductor: Conductor, effects: [Effect], elapsed: Duration) {
+  claim if succeeds {
+    identical(conductor.history, old conductor.history) and every piece: Piece {
+      conductor.board.cell_of(piece) == (old conductor.board).cell_of(piece)
+    }
+  }
+
+  _ = conductor.report(effects)
+  _ = conductor.advance(elapsed)
+  _ = conductor.undo()
+}

@@ -58,6 +58,22 @@ Problem is Shown {
   }
 }
 
+// Where a piece is once a move's effects have happened: at the end of its last motion, if it has
+// one.
+pub spec fn cell_after(effects: [Effect], piece: Piece, before: Cell?) -> Cell? {
+  last = effects.last() else return before
+  cell_after_motions(last.motions, piece, cell_after(effects[..effects.size - 1], piece, before))
+}
+
+pub spec fn cell_after_motions(motions: [Motion], piece: Piece, before: Cell?) -> Cell? {
+  last = motions.last() else return before
+  if last.piece == piece {
+    last.to
+  } else {
+    cell_after_motions(motions[..motions.size - 1], piece, before)
+  }
+}
+
 pub spec fn has_causes_first(effects: [Effect]) -> Bool {
   every index in 0..effects.size {
     every cause in effects[index].causes { 0 <= cause < index }

@@ -1,5 +1,8 @@
 // Schedules the animations for puzzle moves that have already happened.
 
+// A panic would end the game, so every index, sum and contract has to be proved.
+must only panic explicitly
+
 import ./board { Board, Changes }
 import ./cues { Cue, MoveNumber, is_cause, is_earlier_move }
 import ./effects { Effect, Piece, Placement, Problem, cell_after, check_effects }
@@ -33,6 +36,7 @@ pub type Conductor {
   // Cues that arose between frames. The game gets them with the next frame's.
   pending: List<Cue> = [],
 }
+  claim @pace.max_lag >= 0s
   claim every entry in @timeline.entries {
     entry.step.clip.is_backward or entry.step.clip.move < @next_move
   }

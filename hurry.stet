@@ -3,6 +3,7 @@
 
 // A plan to play `backlog` of the timeline in `time_left` of the game's time, at a steady speed.
 pub type Hurry { pub readonly backlog: Duration = 0s, pub readonly time_left: Duration = 0s }
+  claim 0s <= @time_left <= @backlog
 
 pub fn Hurry.new() -> Hurry { Hurry {} }
 
@@ -10,6 +11,7 @@ pub fn Hurry.new() -> Hurry { Hurry {} }
 // off the moves that were already waiting.
 pub fn Hurry.plan(edit self, backlog: Duration, max_lag: Duration) {
   require backlog >= 0s, max_lag >= 0s
+  claim @backlog == backlog and @time_left <= max_lag
 
   at_same_speed = if @backlog == 0s {
     backlog
@@ -23,6 +25,8 @@ pub fn Hurry.plan(edit self, backlog: Duration, max_lag: Duration) {
 // Returns how much of the timeline to play in `elapsed`. Past the backlog, that's at normal speed.
 pub fn Hurry.spend(edit self, elapsed: Duration) -> Duration {
   require elapsed >= 0s
+  claim result >= elapsed
+  claim if elapsed >= old @time_left { result >= old @backlog }
 
   if elapsed >= @time_left {
     length = @backlog + (elapsed - @time_left)

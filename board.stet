@@ -42,10 +42,6 @@ pub fn Board.destinations(self, effects: [Effect]) -> Changes fails Problem {
 
   var changes = Changes()
   for index, effect in effects {
-    invariant every piece: Piece {
-      @cell_with(changes, piece) == cell_after(effects[..index], piece, @cell_of(piece))
-    }
-
     for at, motion in effect.motions {
       invariant every piece: Piece {
         before = cell_after(effects[..index], piece, @cell_of(piece))

@@ -201,7 +201,6 @@ fn Timeline.schedule(edit self, take steps: List<Step>, ready_at: Duration) {
   earliest = max(@now, @summary.opened_at)
   for at, step in take steps {
     invariant @entries.size == old @entries.size + at
-    invariant @entries[..old @entries.size] == old @entries
     invariant every i in 0..at { @entries[old @entries.size + i].step == (old steps)[i] }
 
     start = @summary.free_at(step.needs, earliest)

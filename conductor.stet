@@ -4,7 +4,7 @@
 must only panic explicitly
 
 import ./board { Board, Changes }
-import ./cues { Cue, MoveNumber, is_cause, is_earlier_move }
+import ./cues { Clip, Cue, MoveNumber, is_cause, is_earlier_move }
 import ./effects { Effect, Piece, Placement, Problem, cell_after, check_effects }
 import ./hurry { Hurry }
 import ./picture { Animation, Pose }
@@ -57,6 +57,14 @@ export fn Conductor.report(edit self, effects: [Effect]) -> MoveNumber fails Pro
     }
   }
 
+  // Every effect is queued, so the rules about the queue leave none out.
+  claim if succeeds {
+    every index in 0..effects.size {
+      clip = Clip { move: result, index, effect: effects[index] }
+      any entry in @timeline.entries { entry.step.clip == clip }
+    }
+  }
+
   check_effects(effects)
   destinations = @board.destinations(effects)
 
@@ -85,7 +93,7 @@ export fn Conductor.forget_history(edit self) { @history.clear() }
 fn Conductor.catch_up(edit self, newest: MoveNumber) {
   // Hurrying drops only decoration, and changes nothing's place in the schedule.
   claim every entry in old @timeline.entries {
-    entry.step.is_droppable or @timeline.entries.has(entry)
+    (entry.step.is_droppable and entry.step.clip.move != newest) or @timeline.entries.has(entry)
   }
 
   claim every entry in @timeline.entries { (old @timeline.entries).has(entry) }

@@ -282,3 +282,24 @@ test "a move with no effects can be undone, but a forgotten one can't" {
   _ = conductor.advance(1s)
   expect conductor.view() == "1:11 2:20 3:30"
 }
+
+test "times of any size leave the pieces in the reported cells" (
+  max_lag: Duration,
+  presses: List<(Duration, Duration, Bool)>,
+) {
+  var conductor = level([], Pace { ..unhurried, max_lag: max_lag.abs() }), cell = 10
+  for (duration, elapsed, is_undo) in presses {
+    if not is_undo {
+      _ = conductor.report([slide(1, cell, cell + 1, duration.abs())])
+      cell += 1
+    } else if conductor.undo() is not none {
+      cell -= 1
+    }
+
+    _ = conductor.advance(elapsed.abs())
+    expect conductor.animations().all(it => 0.0 <= it.progress <= 1.0)
+  }
+
+  _ = conductor.advance(Duration.from_ms(Int.max_value()))
+  expect conductor.is_idle() and conductor.view() == "1:{cell} 2:20 3:30"
+}

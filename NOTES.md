@@ -12,3 +12,15 @@
 4. My moves are shown in the order that I made them. Hurrying only ever drops decoration.
 5. A piece never jumps. If I undo while it's moving, it turns around where it is.
 6. However fast I play, the picture catches up with me.
+
+## Other rules
+- A move has begun once all of its effects that have no cause have started, apart from decoration. Later moves wait for that, but not for the rest of its chain reaction.
+- Related effects of one move play in the order that they're listed. Two slides through the same cell take turns, so a row that moves as one should be one effect.
+- Several pieces may share a cell. That's for the game's rules to allow or forbid.
+- A move with no effects gets a number and can be undone, so the library's undo stays in step with the game's.
+- A hurry speeds up everything that's playing, related or not. It doesn't slow down until its backlog has been played or undone.
+- Decoration that has started isn't cut short by a hurry. Decoration may still be playing in a cell when the next effect starts there.
+- An undo takes its turn like a move, and is hurried like one, except that what's playing turns around at once.
+- A move that's reported during an undo waits for its pieces to get back, even if it repeats the move that was undone.
+- A long frame loses no cues, and repeated sounds aren't merged.
+- Times end at about 36,000 years. The C++ header passes a longer one as that. Through the C header, a longer one stops the process.

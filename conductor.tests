@@ -116,6 +116,16 @@ test "a piece is shown where its animations have got to, and ends in the reporte
   expect conductor.view() == "1:12 2:21 3:30"
 }
 
+test "each piece of a push is shown on its own way, and turns around there" {
+  motions = [Motion { piece: 1, from: 10, to: 20 }, Motion { piece: 2, from: 20, to: 21 }]
+  var conductor = level([[Effect { motions, duration: 100ms }]])
+  _ = conductor.advance(75ms)
+  expect conductor.view() == "1:10>20@0.75 2:20>21@0.75 3:30"
+  _ = conductor.undo()
+  _ = conductor.advance(50ms)
+  expect conductor.view() == "1:10>20@0.25 2:20>21@0.25 3:30"
+}
+
 test "a piece stays in view until it has left, and a new one waits for its turn to appear" {
   var conductor = level([[slide(2, 20, none), slide(0, none, 20)]])
   _ = conductor.advance(50ms)

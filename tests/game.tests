@@ -31,6 +31,7 @@ pub fn Game.move(edit self) -> List<Effect> {
   var effects = List<Effect>()
   for index in 0..@below(5) {
     var effect = Effect { duration: tick * @below(8), is_decoration: @below(3) == 0 }
+    effect.animation = @below(100)
     first = @below(6)
     for offset in 0..@below(3) { effect.motions.push(@motion((first + offset) % 6)) }
     if @below(5) == 0 { effect.pieces.push(@below(6)) }

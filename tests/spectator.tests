@@ -1,9 +1,10 @@
 // Watches random play at any pace and frame rate, and checks the rules in NOTES.md from outside. It
-// knows nothing about scheduling, and sees only the cues and the poses.
+// knows nothing about scheduling, and sees only what a game would.
 
 import ../conductor { Conductor, Pace }
 import ../cues { Clip, Cue }
 import ../effects { Cell, Effect, Piece }
+import ../picture { Animation, Pose, Travel }
 import ./game { Game, is_dispensable }
 
 type Stage = waiting | playing | played | rewinding | rewound | dropped
@@ -21,6 +22,8 @@ type Spectator {
   // Where the cues have left each piece that isn't moving.
   resting: Map<Piece, Cell>,
   moving: Set<Piece> = Set(),
+  // How far each effect had got when it was last seen playing, by its move and its index.
+  progress: Map<(Int, Int), F64> = Map(),
 }
 
 fn Spectator.see(edit self, cue: Cue) {
@@ -76,6 +79,7 @@ fn Spectator.see_start(edit self, clip: Clip) {
 }
 
 fn Spectator.see_finish(edit self, clip: Clip) {
+  _ = @progress.swap_remove((clip.move, clip.index))
   for motion in clip.effect.motions {
     _ = @moving.swap_remove(motion.piece)
     end = if clip.is_backward { motion.from } else { motion.to }
@@ -97,16 +101,48 @@ fn Spectator.watch_frame(edit self, edit conductor: Conductor, elapsed: Duration
   @clock += elapsed
   for cue in conductor.advance(elapsed) { @see(cue) }
 
-  poses = conductor.poses()
-  expect poses.size == @resting.size + @moving.size
-  for pose in poses {
-    match pose.position {
-      :resting(cell) => { expect @resting.get(pose.piece) == cell }
-      :moving(travel) => {
-        expect @moving.has(pose.piece) and 0.0 <= travel.progress <= 1.0
-      }
+  playing = conductor.animations()
+  @see_progress(playing, elapsed)
+  expect conductor.poses() == @expected_poses(playing)
+}
+
+// What's playing is what the cues have started, and it keeps going the way that they said.
+fn Spectator.see_progress(edit self, playing: [Animation], elapsed: Duration) {
+  expect playing.size
+    == @moves.sum(move => move.stages.count(stage => stage is :playing | :rewinding))
+
+  for animation in playing {
+    Animation { clip, progress } = animation
+    expect @moves[clip.move].stages[clip.index]
+      == (if clip.is_backward { Stage.rewinding } else { :playing })
+    expect 0.0 <= progress <= 1.0
+
+    // Rule 5.
+    if @progress.put((clip.move, clip.index), progress) is some(before) {
+      expect (progress == before and elapsed == 0s)
+        or (if clip.is_backward { progress < before } else { progress > before })
     }
   }
+}
+
+// Rule 5. A piece is where the cues left it, or on the path of the effect that's moving it.
+fn Spectator.expected_poses(self, playing: [Animation]) -> List<Pose> {
+  var poses = @resting.map((piece, cell) => Pose { piece, position: :resting(cell) })
+  for animation in playing {
+    Animation { clip, progress } = animation
+    for motion in clip.effect.motions {
+      travel = Travel {
+        from: motion.from,
+        to: motion.to,
+        progress,
+        animation: clip.effect.animation,
+      }
+
+      poses.push(Pose { piece: motion.piece, position: :moving(travel) })
+    }
+  }
+
+  poses.sorted_by(pose => pose.piece)
 }
 
 // Rule 6. A move's first effect waits for nothing but earlier moves.

@@ -88,7 +88,11 @@ export fn Conductor.undo(edit self) -> MoveNumber? {
 }
 
 // Frees the memory that's kept for undoing the moves so far. They're still shown.
-export fn Conductor.forget_history(edit self) { @history.clear() }
+export fn Conductor.forget_history(edit self) {
+  claim identical(self, Conductor { ..old self, history: [] })
+
+  @history.clear()
+}
 
 fn Conductor.catch_up(edit self, newest: MoveNumber) {
   // Hurrying drops only decoration, and changes nothing's place in the schedule.

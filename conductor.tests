@@ -293,6 +293,30 @@ test "a move with no effects can be undone, but a forgotten one can't" {
   expect conductor.view() == "1:11 2:20 3:30"
 }
 
+test "forgetting the history keeps the cues that are waiting to be returned" {
+  var conductor = level([[slide(1, 10, 11)]])
+  _ = conductor.undo()
+  conductor.forget_history()
+  expect conductor.after(0s) == "drop 0.0"
+}
+
+test "forgetting the history doesn't end a hurry" {
+  var conductor = level(walk(5), Pace.standard())
+  conductor.forget_history()
+  _ = conductor.advance(150ms)
+  expect conductor.view() == "1:14>15@0.5 2:20 3:30"
+}
+
+test "moves after a forgotten one get new numbers, and undo goes back as far as it" {
+  var conductor = level([[slide(1, 10, 11)]])
+  _ = conductor.advance(each(0s, 1s))
+  conductor.forget_history()
+  expect conductor.report([slide(1, 11, 12)]) == 1
+  expect conductor.undo() == 1 and conductor.undo() is none
+  _ = conductor.advance(1s)
+  expect conductor.view() == "1:11 2:20 3:30"
+}
+
 test "times of any size leave the pieces in the reported cells" (
   max_lag: Duration,
   presses: List<(Duration, Duration, Bool)>,

@@ -26,6 +26,8 @@ pub fn Game.undo(edit self) {
   if @earlier.pop() is some(cells) { @cells = cells }
 }
 
+pub fn Game.forget_history(edit self) { @earlier.clear() }
+
 pub fn Game.move(edit self) -> List<Effect> {
   @earlier.push(@cells)
   var effects = List<Effect>()

@@ -134,6 +134,12 @@ test "the library gives the model's cues and progress in every frame" (seed: Int
   var game = Game.new(seed), model = Model {}
   var conductor = Conductor.new(game.placements(), Pace { max_lag: 1h, max_decorated_backlog: 1h })
   for _ in 0..200 {
+    if game.below(40) == 0 {
+      game.forget_history()
+      conductor.forget_history()
+      model.undoable.clear()
+    }
+
     match game.below(8) {
       0..=1 => {
         effects = game.move()

@@ -162,6 +162,11 @@ test "the rules hold at any pace and frame rate" (seed: Int) {
 
   for _ in 0..200 {
     before = conductor.poses()
+    if game.below(40) == 0 {
+      game.forget_history()
+      conductor.forget_history()
+    }
+
     match game.below(3 + frame_share) {
       0..=1 => {
         effects = game.move()

@@ -284,6 +284,19 @@ test "many undos are hurried like many moves" {
   expect conductor.view() == "1:10>11@0.75 2:20 3:30"
 }
 
+test "a long backlog of undos drops the decoration that's waiting" {
+  var conductor = level([[slide(2, 20, 21, 10s), caused_by(0, sparkle(21))]], Pace.standard())
+  for move in walk(4) {
+    _ = conductor.report(move)
+    _ = conductor.advance(100ms)
+  }
+
+  for _ in 0..3 { _ = conductor.undo() }
+  expect conductor.after(0s) == "start 4.0<"
+  _ = conductor.undo()
+  expect conductor.after(0s) == "drop 0.1"
+}
+
 test "a move with no effects can be undone, but a forgotten one can't" {
   var conductor = level([[slide(1, 10, 11)], []])
   expect conductor.undo() == 1

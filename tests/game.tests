@@ -67,3 +67,22 @@ pub fn is_dispensable(effects: [Effect], index: Size) -> Bool {
     and effects[index].motions.is_empty()
     and not effects.any(effect => effect.causes.has(index))
 }
+
+// Says whether two effects involve the same piece or the same cell.
+pub fn are_related(a: Effect, b: Effect) -> Bool {
+  a.pieces.any(piece => involves_piece(b, piece))
+    or a.cells.any(cell => involves_cell(b, cell))
+    or a.motions.any(motion => {
+      involves_piece(b, motion.piece)
+        or (motion.from is some(from) and involves_cell(b, from))
+        or (motion.to is some(to) and involves_cell(b, to))
+    })
+}
+
+fn involves_piece(effect: Effect, piece: Piece) -> Bool {
+  effect.pieces.has(piece) or effect.motions.any(motion => motion.piece == piece)
+}
+
+fn involves_cell(effect: Effect, cell: Cell) -> Bool {
+  effect.cells.has(cell) or effect.motions.any(motion => motion.from == cell or motion.to == cell)
+}

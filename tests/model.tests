@@ -1,10 +1,11 @@
-// Compares the library, unhurried, with a slow model. The model has no timetable. At each tick it
-// looks through everything that's unfinished, and starts whatever nothing is in the way of.
+// Compares the library with a slow model. The model has no timetable. Whenever an effect finishes
+// it looks through everything that's unfinished, and starts whatever nothing is in the way of. To
+// measure a backlog, it plays a copy of itself until it has caught up.
 
 import ../conductor { Conductor, Pace }
 import ../cues { Clip, Cue }
 import ../effects { Effect }
-import ./game { Game, is_dispensable, tick }
+import ./game { Game, are_related, is_dispensable, tick }
 
 data Job {
   clip: Clip,
@@ -17,11 +18,15 @@ data Job {
 }
 
 type Model {
+  pace: Pace,
   jobs: List<Job> = [],
   moves: List<List<Effect>> = [],
   undoable: List<Size> = [],
   presses: Int = 0,
   cues: List<Cue> = [],
+  // The microseconds of backlog that are left, and those that the game's clock has to play them in.
+  backlog: Int = 0,
+  time_left: Int = 0,
 }
 
 fn Model.report(edit self, effects: [Effect]) {
@@ -38,6 +43,7 @@ fn Model.report(edit self, effects: [Effect]) {
 
   @undoable.push(@moves.size)
   @moves.push(effects)
+  @hurry()
 }
 
 fn Model.undo(edit self) {
@@ -68,21 +74,74 @@ fn Model.undo(edit self) {
       played: effect.duration,
     })
   }
+
+  @hurry()
 }
 
-fn Model.advance(edit self, ticks: Int) -> List<Cue> {
-  @start_and_finish()
-  for _ in 0..ticks {
-    for edit job in @jobs {
-      if job.has_started {
-        job.played += if job.clip.is_backward { -tick } else { tick }
-      }
-    }
+// A move and an undo are hurried alike.
+fn Model.hurry(edit self) {
+  backlog = @measure_backlog()
+  at_same_speed = if @backlog == 0 { backlog } else { backlog * @time_left / @backlog }
+  @time_left = min(at_same_speed, @pace.max_lag.micros())
+  @backlog = backlog
 
-    @start_and_finish()
+  if backlog <= @pace.max_decorated_backlog.micros() { return }
+  for job in replace(edit @jobs, []) {
+    if job.is_dispensable and not job.has_started and job.press != @presses {
+      @cues.push(Cue { kind: :drop, clip: job.clip })
+    } else {
+      @jobs.push(job)
+    }
+  }
+}
+
+fn Model.measure_backlog(self) -> Int {
+  var future = Model { pace: @pace, jobs: @jobs }, total = 0s
+  future.start_and_finish()
+  while future.is_behind() { total += future.play_to_next_finish(1h) }
+  total.micros()
+}
+
+// Says whether one key press is holding up another.
+fn Model.is_behind(self) -> Bool {
+  for at, job in reverse @jobs {
+    if job.has_started or job.is_dispensable { continue }
+    if @jobs[..at].any(earlier => earlier.press != job.press and is_in_the_way(earlier, job)) {
+      return true
+    }
   }
 
+  false
+}
+
+fn Model.advance(edit self, elapsed: Duration) -> List<Cue> {
+  hurried = min(elapsed.micros(), @time_left)
+  cleared = if hurried == @time_left { @backlog } else { (@backlog * hurried).ceil_div(@time_left) }
+  @backlog -= cleared
+  @time_left -= hurried
+
+  var left = elapsed + (cleared - hurried) * 1us
+  @start_and_finish()
+  while left > 0s { left -= @play_to_next_finish(left) }
   replace(edit @cues, [])
+}
+
+// Returns how much it played.
+fn Model.play_to_next_finish(edit self, limit: Duration) -> Duration {
+  var length = limit
+  for job in @jobs {
+    left = if job.clip.is_backward { job.played } else { job.clip.effect.duration - job.played }
+    if job.has_started { length = min(length, left) }
+  }
+
+  for edit job in @jobs {
+    if job.has_started {
+      job.played += if job.clip.is_backward { -length } else { length }
+    }
+  }
+
+  @start_and_finish()
+  length
 }
 
 fn Model.start_and_finish(edit self) {
@@ -111,28 +170,27 @@ fn is_in_the_way(earlier: Job, later: Job) -> Bool {
   if earlier.is_dispensable { return false }
   if earlier.press != later.press and earlier.is_opening and not earlier.has_started { return true }
   if is_cause(earlier.clip, later.clip) or is_cause(later.clip, earlier.clip) { return true }
-  things(earlier.clip.effect).has_any(things(later.clip.effect))
+  are_related(earlier.clip.effect, later.clip.effect)
 }
 
 fn is_cause(cause: Clip, result: Clip) -> Bool {
   cause.move == result.move and result.effect.causes.has(cause.index)
 }
 
-fn things(effect: Effect) -> Set<Text> {
-  var names =
-    Set.of(effect.pieces.map(piece => "piece {piece}") + effect.cells.map(cell => "cell {cell}"))
-  for motion in effect.motions {
-    names.add("piece {motion.piece}")
-    if motion.from is some(cell) { names.add("cell {cell}") }
-    if motion.to is some(cell) { names.add("cell {cell}") }
-  }
-
-  names
+test "the library gives the model's cues and progress in every frame" (seed: Int) {
+  var game = Game.new(seed)
+  compare(edit game, Pace { max_lag: 1h, max_decorated_backlog: 1h }, tick)
 }
 
-test "the library gives the model's cues and progress in every frame" (seed: Int) {
-  var game = Game.new(seed), model = Model {}
-  var conductor = Conductor.new(game.placements(), Pace { max_lag: 1h, max_decorated_backlog: 1h })
+test "the library hurries as the model does, after moves and after undos" (seed: Int) {
+  var game = Game.new(seed)
+  pace = Pace { max_lag: game.below(6) * 17ms, max_decorated_backlog: game.below(8) * tick }
+  compare(edit game, pace, (1 + game.below(15_000)) * 1us)
+}
+
+// Each frame lasts a whole number of `unit`s.
+fn compare(edit game: Game, pace: Pace, unit: Duration) {
+  var conductor = Conductor.new(game.placements(), pace), model = Model { pace }
   for _ in 0..200 {
     if game.below(40) == 0 {
       game.forget_history()
@@ -152,8 +210,8 @@ test "the library gives the model's cues and progress in every frame" (seed: Int
         model.undo()
       }
       else => {
-        ticks = game.below(6)
-        expect conductor.advance(tick * ticks) == model.advance(ticks)
+        elapsed = unit * game.below(6)
+        expect conductor.advance(elapsed) == model.advance(elapsed)
       }
     }
 

@@ -5,14 +5,15 @@ import ../conductor { Conductor, Pace }
 import ../cues { Clip, Cue }
 import ../effects { Cell, Effect, Piece }
 import ../picture { Animation, Pose, Travel }
-import ./game { Game, is_dispensable }
+import ./game { Game, are_related, is_dispensable }
 
 type Stage = waiting | playing | played | rewinding | rewound | dropped
 
 data SeenMove {
   effects: List<Effect>,
   stages: List<Stage>,
-  reported_at: Duration,
+  // When it was reported, or when it was undone.
+  pressed_at: Duration,
   is_undone: Bool = false,
 }
 
@@ -145,12 +146,34 @@ fn Spectator.expected_poses(self, playing: [Animation]) -> List<Pose> {
   poses.sorted_by(pose => pose.piece)
 }
 
-// Rule 6. A move's first effect waits for nothing but earlier moves.
+// Rule 6. Once the lag is over, no effect of a move or an undo is waiting for an earlier one.
 fn Spectator.expect_no_lag(self, max_lag: Duration) {
   for move in @moves {
-    if move.effects.is_empty() or is_dispensable(move.effects, 0) { continue }
-    expect move.stages[0] != :waiting or @clock - move.reported_at < max_lag
+    if @clock - move.pressed_at < max_lag { continue }
+    for index in 0..move.effects.size {
+      if move.is_due(index) { expect move.is_held_up_by_itself(index) }
+    }
   }
+}
+
+// Says whether an effect that has to be shown has yet to start, in the way that its move is going.
+fn SeenMove.is_due(self, index: Size) -> Bool {
+  @stages[index] == (if @is_undone { Stage.played } else { :waiting })
+    and not is_dispensable(@effects, index)
+}
+
+fn SeenMove.is_held_up_by_itself(self, index: Size) -> Bool {
+  for other in 0..@effects.size {
+    is_ahead = if @is_undone { other > index } else { other < index }
+    is_unfinished = @is_due(other) or @stages[other] is :playing | :rewinding
+    is_linked = are_related(@effects[index], @effects[other])
+      or @effects[max(index, other)].causes.has(min(index, other))
+    if is_ahead and is_unfinished and is_linked and not is_dispensable(@effects, other) {
+      return true
+    }
+  }
+
+  false
 }
 
 test "the rules hold at any pace and frame rate" (seed: Int) {
@@ -172,12 +195,16 @@ test "the rules hold at any pace and frame rate" (seed: Int) {
         effects = game.move()
         _ = conductor.report(effects)
         stages = effects.map(_ => Stage.waiting)
-        spectator.moves.push(SeenMove { effects, stages, reported_at: spectator.clock })
+        spectator.moves.push(SeenMove { effects, stages, pressed_at: spectator.clock })
         expect conductor.poses() == before  // Rule 5.
       }
       2 => for _ in 0..=game.below(3) {
         game.undo()
-        if conductor.undo() is some(move) { spectator.moves[move].is_undone = true }
+        if conductor.undo() is some(move) {
+          spectator.moves[move].is_undone = true
+          spectator.moves[move].pressed_at = spectator.clock
+        }
+
         expect conductor.poses() == before  // Rule 5.
       }
       else => {

@@ -184,13 +184,15 @@ test "the library gives the model's cues and progress in every frame" (seed: Int
 
 test "the library hurries as the model does, after moves and after undos" (seed: Int) {
   var game = Game.new(seed)
-  pace = Pace { max_lag: game.below(6) * 17ms, max_decorated_backlog: game.below(8) * tick }
-  compare(edit game, pace, (1 + game.below(15_000)) * 1us)
+  pace = Pace { max_lag: game.below(6) * 17ms, max_decorated_backlog: game.below(8) * 25ms }
+  compare(edit game, pace, (1 + game.below(30_000)) * 1us)
 }
 
 // Each frame lasts a whole number of `unit`s.
 fn compare(edit game: Game, pace: Pace, unit: Duration) {
   var conductor = Conductor.new(game.placements(), pace), model = Model { pace }
+  frame_share = 4 + 4 * game.below(3)
+  undo_run = 1 + game.below(8)
   for _ in 0..200 {
     if game.below(40) == 0 {
       game.forget_history()
@@ -198,16 +200,26 @@ fn compare(edit game: Game, pace: Pace, unit: Duration) {
       model.undoable.clear()
     }
 
-    match game.below(8) {
+    match game.below(4 + frame_share) {
       0..=1 => {
-        effects = game.move()
+        var effects = game.move()
+
+        // This decoration is still waiting when later moves have been shown and undone.
+        if game.below(5) == 0 {
+          effects.push(Effect { duration: 1s })
+          effects.push(Effect { causes: [effects.size - 1], duration: tick, is_decoration: true })
+        }
+
         expect conductor.report(effects) == model.moves.size
         model.report(effects)
       }
-      2..=3 => {
-        game.undo()
-        expect conductor.undo() == model.undoable.last()
-        model.undo()
+      // Longer runs of undos are rarer, so that there are moves for them to undo.
+      2..=3 => if game.below(undo_run) == 0 {
+        for _ in 0..undo_run {
+          game.undo()
+          expect conductor.undo() == model.undoable.last()
+          model.undo()
+        }
       }
       else => {
         elapsed = unit * game.below(6)

@@ -15,6 +15,10 @@ pub fn Board.new(placements: [Placement]) -> Board fails Problem {
       and every placement in placements { result.cell_of(placement.piece) == placement.cell }
   }
 
+  claim if succeeds {
+    every piece, cell in result.cells { placements.has(Placement { piece, cell }) }
+  }
+
   var cells = Map<Piece, Cell>()
   for placement in placements {
     if cells.has(placement.piece) { fail :placed_twice(placement.piece) }

@@ -3,9 +3,10 @@
 // A panic would end the game, so every index, sum and contract has to be proved.
 must only panic explicitly
 
-import ./board { Board, Changes }
+import ./board { Board }
 import ./cues { Clip, Cue, MoveNumber, is_cause, is_earlier_move }
-import ./effects { Effect, Piece, Placement, Problem, cell_after, check_effects }
+import ./effects { Cell, Effect, Piece, Placement, Problem, cell_after, check_effects }
+import ./history { PastMove, can_take_back, cell_after_moves }
 import ./hurry { Hurry }
 import ./picture { Animation, Pose }
 import ./steps
@@ -21,9 +22,6 @@ pub data Pace {
 
 export fn Pace.standard() -> Pace { Pace { max_lag: 100ms, max_decorated_backlog: 200ms } }
 
-// What it takes to undo a move.
-data PastMove { move: MoveNumber, effects: List<Effect>, origins: Changes }
-
 // The animations of one level.
 pub type Conductor {
   pace: Pace,
@@ -33,6 +31,8 @@ pub type Conductor {
   next_move: MoveNumber = 0,
   // The moves that can be undone, with the latest last.
   history: List<PastMove> = [],
+  // Where the pieces were before those moves.
+  first_board: ProofOnly<Board>,
   // Cues that arose between frames. The game gets them with the next frame's.
   pending: List<Cue> = [],
 }
@@ -40,11 +40,31 @@ pub type Conductor {
   claim every entry in @timeline.entries {
     entry.step.clip.is_backward or entry.step.clip.move < @next_move
   }
+  claim every piece: Piece { @board.cell_of(piece) == @reported_cell(piece) }
+  claim every piece: Piece { can_take_back(@history, piece, @first_board.cell_of(piece)) }
+
+// Where the game has put a piece, by its placements and the moves that it hasn't undone.
+spec fn Conductor.reported_cell(self, piece: Piece) -> Cell? {
+  cell_after_moves(@history, piece, @first_board.cell_of(piece))
+}
 
 // Begins a level, with its pieces at rest.
 export fn Conductor.new(placements: [Placement], pace: Pace) -> Conductor fails Problem {
+  claim if succeeds {
+    result.is_idle() and result.history.is_empty() and result.pace == pace
+  }
+
+  claim if succeeds {
+    every piece: Piece {
+      every cell: Cell {
+        (result.reported_cell(piece) == cell) == placements.has(Placement { piece, cell })
+      }
+    }
+  }
+
   if pace.max_lag < 0s or pace.max_decorated_backlog < 0s { fail :negative_time }
-  Conductor { pace, board: Board.new(placements) }
+  board = Board.new(placements)
+  Conductor { pace, board, first_board: proof_only(board) }
 }
 
 // Queues a move's effects, which are listed in the order that they happened, and returns the move's
@@ -56,6 +76,16 @@ export fn Conductor.report(edit self, effects: [Effect]) -> MoveNumber fails Pro
       @board.cell_of(piece) == cell_after(effects, piece, (old @board).cell_of(piece))
     }
   }
+
+  claim if succeeds {
+    @history.last() is some(past)
+      and past.move == result
+      and past.effects == effects
+      and identical(@history, old @history + [past])
+  }
+
+  claim if succeeds { result == old @next_move and @next_move == result + 1 }
+  claim identical(@first_board, old @first_board)
 
   // Every effect is queued, so the rules about the queue leave none out.
   claim if succeeds {
@@ -80,6 +110,15 @@ export fn Conductor.report(edit self, effects: [Effect]) -> MoveNumber fails Pro
 // Call this when the game has undone its latest move. It returns that move's number, or none if
 // there are no moves to undo. To redo a move, report it again.
 export fn Conductor.undo(edit self) -> MoveNumber? {
+  // So after any run of undos, `reported_cell` goes by just the moves that are left.
+  claim if (old @history).last() is some(latest) {
+    result == latest.move and identical(@history + [latest], old @history)
+  } else {
+    result is none and identical(self, old self)
+  }
+
+  claim identical(@first_board, old @first_board) and @next_move == old @next_move
+
   past = try @history.pop()
   @board.apply(past.origins)
   @pending.append(@timeline.rewind(past.move, steps.forward(past.move, past.effects)))
@@ -89,8 +128,9 @@ export fn Conductor.undo(edit self) -> MoveNumber? {
 
 // Frees the memory that's kept for undoing the moves so far. They're still shown.
 export fn Conductor.forget_history(edit self) {
-  claim identical(self, Conductor { ..old self, history: [] })
+  claim identical(self, Conductor { ..old self, history: [], first_board: @first_board })
 
+  @first_board = proof_only(@board)
   @history.clear()
 }
 
@@ -112,6 +152,7 @@ fn Conductor.catch_up(edit self, newest: MoveNumber) {
 export fn Conductor.advance(edit self, elapsed: Duration) -> List<Cue> fails Problem {
   claim fails == (elapsed < 0s)
   claim identical(@board, old @board) and identical(@history, old @history)
+  claim identical(@first_board, old @first_board) and @next_move == old @next_move
 
   if elapsed < 0s { fail :negative_time }
   replace(edit @pending, []) + @timeline.play(@hurry.spend(elapsed))
@@ -122,13 +163,13 @@ export fn Conductor.poses(self) -> List<Pose> {
   // When the queue is empty, the pieces are in exactly the cells that the game reported.
   claim if @is_idle() {
     every pose in result {
-      pose.position is :resting(cell) and @board.cell_of(pose.piece) == cell
+      pose.position is :resting(cell) and @reported_cell(pose.piece) == cell
     }
   }
 
   claim if @is_idle() {
-    every piece, _ in @board.cells {
-      any pose in result { pose.piece == piece }
+    every piece: Piece {
+      @reported_cell(piece) is none or any pose in result { pose.piece == piece }
     }
   }
 

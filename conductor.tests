@@ -102,7 +102,10 @@ test "a refused call changes nothing" {
   expect conductor.report([slide(2, 20, 21), slide(1, 10, 12)]) fails :wrong_origin(_)
   expect conductor.report([caused_by(0, slide(2, 20, 21))]) fails :bad_cause(0)
   expect conductor.advance(-1us) fails :negative_time
-  expect conductor == before
+  expect conductor.board == before.board and conductor.history == before.history
+  expect conductor.timeline == before.timeline and conductor.pending == before.pending
+  expect conductor.pace == before.pace and conductor.hurry == before.hurry
+  expect conductor.next_move == before.next_move
 }
 
 test "a piece is shown where its animations have got to, and ends in the reported cell" {
@@ -295,6 +298,15 @@ test "a long backlog of undos drops the decoration that's waiting" {
   expect conductor.after(0s) == "start 4.0<"
   _ = conductor.undo()
   expect conductor.after(0s) == "drop 0.1"
+}
+
+test "a long run of undos goes back through each move's cells" {
+  var conductor = level(walk(100), Pace.standard())
+  for move in reverse 0..100 {
+    expect conductor.undo() == move
+    _ = conductor.advance(1s)
+    expect conductor.view() == "1:{10 + move} 2:20 3:30"
+  }
 }
 
 test "a move with no effects can be undone, but a forgotten one can't" {

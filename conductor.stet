@@ -5,7 +5,10 @@ must only panic explicitly
 
 import ./board { Board }
 import ./cues { Clip, Cue, MoveNumber, is_cause, is_earlier_move }
-import ./effects { Cell, Effect, Piece, Placement, Problem, cell_after, check_effects }
+import ./effects {
+  Cell, Effect, Piece, Placement, Problem, cell_after, check_effects, have_durations,
+  move_same_piece,
+}
 import ./history { PastMove, can_take_back, cell_after_moves }
 import ./hurry { Hurry }
 import ./picture { Animation, Pose }
@@ -40,6 +43,7 @@ pub type Conductor {
   claim every entry in @timeline.entries {
     entry.step.clip.is_backward or entry.step.clip.move < @next_move
   }
+  claim every past in @history { have_durations(past.effects) }
   claim every piece: Piece { @board.cell_of(piece) == @reported_cell(piece) }
   claim every piece: Piece { can_take_back(@history, piece, @first_board.cell_of(piece)) }
 
@@ -200,12 +204,6 @@ export fn Conductor.animations(self) -> List<Animation> {
   }
 
   picture.animations(@timeline)
-}
-
-spec fn move_same_piece(a: Effect, b: Effect) -> Bool {
-  any one in a.motions {
-    any other in b.motions { one.piece == other.piece }
-  }
 }
 
 // Returns true if there's nothing left to show, and no cue left to return.

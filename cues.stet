@@ -30,6 +30,11 @@ pub type CueKind =
 
 pub data Cue { kind: CueKind, clip: Clip }
 
+// Says whether an effect is something that a key press did directly, and isn't mere decoration.
+pub spec fn Clip.is_direct(self) -> Bool {
+  @effect.causes.is_empty() and not (@effect.is_decoration and @effect.motions.is_empty())
+}
+
 // Says whether the game reported one effect as a cause of another, and neither is being undone.
 pub spec fn is_cause(cause: Clip, later: Clip) -> Bool {
   is_same_move = cause.move == later.move and not cause.is_backward and not later.is_backward

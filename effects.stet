@@ -80,9 +80,19 @@ pub spec fn has_causes_first(effects: [Effect]) -> Bool {
   }
 }
 
+pub spec fn have_durations(effects: [Effect]) -> Bool {
+  every effect in effects { effect.duration >= 0s }
+}
+
+pub spec fn move_same_piece(a: Effect, b: Effect) -> Bool {
+  any one in a.motions {
+    any other in b.motions { one.piece == other.piece }
+  }
+}
+
 // Fails unless each effect makes sense, whatever is on the board.
 pub fn check_effects(effects: [Effect]) fails Problem {
-  claim if succeeds { has_causes_first(effects) }
+  claim if succeeds { has_causes_first(effects) and have_durations(effects) }
 
   for index, effect in effects {
     if effect.duration < 0s { fail :negative_duration(index) }

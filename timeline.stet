@@ -1,7 +1,10 @@
 // The queue. Each step is given its start and its end when it's added, and a playhead moves over
 // those. All times here are at normal speed, and count from when the queue was last empty.
 
-import ./cues { Cue, CueKind, MoveNumber, is_earlier_move }
+part events, proofs/events
+
+import ./cues { Cue, CueKind, MoveNumber, is_cause, is_earlier_move }
+import ./effects { move_same_piece }
 import ./steps { Key, Step, are_in_order, is_in_order, is_linked }
 
 pub data Entry {
@@ -17,6 +20,10 @@ pub data Entry {
 }
 
 fn Entry.cue(self, kind: CueKind) -> Cue { Cue { kind, clip: @step.clip } }
+
+spec fn Entry.is_timely(self, now: Duration) -> Bool {
+  @start <= @end and (@start <= now or not @has_started)
+}
 
 fn Entry.is_forward_in(self, move: MoveNumber) -> Bool {
   @step.clip.move == move and not @step.clip.is_backward
@@ -84,6 +91,7 @@ pub type Timeline {
   summary: Summary = Summary {},
 }
   claim every entry in @entries { @summary.covers(entry) }
+  claim every entry in @entries { entry.is_timely(@now) }
   claim every entry in @entries {
     if entry.step.is_direct() { entry.is_opening }
   }
@@ -164,6 +172,7 @@ fn Timeline.withdraw(edit self, move: MoveNumber) -> List<Entry> {
 }
 
 fn Timeline.turn_around(edit self, entry: Entry) -> Cue {
+  proved require entry.start <= @now
   claim every kept in @entries { kept.step.clip.is_backward or (old @entries).has(kept) }
 
   step = entry.step.backward()
@@ -214,6 +223,7 @@ fn Timeline.schedule(edit self, take steps: List<Step>, ready_at: Duration) {
 fn Timeline.push(edit self, take entry: Entry) {
   proved require every earlier in @entries { may_follow(earlier, entry) }
   proved require if entry.step.is_direct() { entry.is_opening }
+  proved require entry.is_timely(@now)
   claim @entries == old @entries + [entry]
 
   @summary.add(entry)
@@ -238,6 +248,8 @@ pub fn Timeline.play(edit self, length: Duration) -> List<Cue> {
     entry.end <= now or @entries.has(Entry { ..entry, has_started: entry.start <= now })
   }
 
+  claim are_cues_until(result, old @entries, old @now + length)
+
   now = @now + length
   cues = @cues_until(now)
 
@@ -248,26 +260,4 @@ pub fn Timeline.play(edit self, length: Duration) -> List<Cue> {
 
   if @entries.is_empty() { self = Timeline {} }
   cues
-}
-
-data Event { time: Duration, kind: CueKind, entry: Size }
-
-fn Timeline.cues_until(self, now: Duration) -> List<Cue> {
-  var events = List<Event>()
-  for at, entry in @entries {
-    if not entry.has_started and entry.start <= now {
-      events.push(Event { time: entry.start, kind: :start, entry: at })
-      if entry.step.clip.effect.sound is not none and not entry.step.clip.is_backward {
-        events.push(Event { time: entry.start, kind: :sound, entry: at })
-      }
-    }
-
-    if entry.end <= now {
-      events.push(Event { time: entry.end, kind: :finish, entry: at })
-    }
-  }
-
-  // The sort is stable, so in a tie a step finishes before any that was waiting for it starts.
-  events.sort_by(event => event.time)
-  events.map(event => @entries[event.entry].cue(event.kind))
 }

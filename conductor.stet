@@ -14,6 +14,7 @@ import ./hurry { Hurry }
 import ./picture { Animation, Pose }
 import ./steps
 import ./timeline { Timeline }
+import ./transcript
 
 // How hard to hurry.
 pub data Pace {
@@ -38,7 +39,16 @@ pub type Conductor {
   first_board: ProofOnly<Board>,
   // Cues that arose between frames. The game gets them with the next frame's.
   pending: List<Cue> = [],
+  // Every cue that the game has been given, in order.
+  given: ProofOnly<List<Cue>> = proof_only([]),
 }
+  claim transcript.has_causes_first(@given)
+  claim transcript.has_one_movement_at_a_time(@given)
+  claim transcript.has_moves_in_order(@given)
+  claim transcript.accounts_for_causes(@given, @timeline.entries)
+  claim transcript.accounts_for_starts(@given, @timeline.entries)
+  claim transcript.accounts_for_moves(@given, @timeline.entries, @next_move)
+  claim every cue in @pending { cue.kind is :drop | :turn_around }
   claim @pace.max_lag >= 0s
   claim every entry in @timeline.entries {
     entry.step.clip.is_backward or entry.step.clip.move < @next_move
@@ -106,7 +116,11 @@ export fn Conductor.report(edit self, effects: [Effect]) -> MoveNumber fails Pro
   @next_move += 1
   @history.push(PastMove { move, effects, origins: @board.origins(destinations) })
   @board.apply(destinations)
-  @timeline.add(steps.forward(move, effects))
+  new_steps = steps.forward(move, effects)
+  spec added = new_steps
+  spec queued = @timeline.entries
+  @timeline.add(new_steps)
+  proof transcript.report_keeps_causes(@given, queued, @timeline.entries, added, move, effects)
   @catch_up(move)
   move
 }
@@ -158,8 +172,25 @@ export fn Conductor.advance(edit self, elapsed: Duration) -> List<Cue> fails Pro
   claim identical(@board, old @board) and identical(@history, old @history)
   claim identical(@first_board, old @first_board) and @next_move == old @next_move
 
+  claim if fails { identical(self, old self) } else { @given == old @given + result }
+
   if elapsed < 0s { fail :negative_time }
-  replace(edit @pending, []) + @timeline.play(@hurry.spend(elapsed))
+  length = @hurry.spend(elapsed)
+  spec before = @timeline
+  pending = replace(edit @pending, [])
+  played = @timeline.play(length)
+  proof transcript.frame_keeps_rules(
+    @given,
+    pending,
+    played,
+    before,
+    @timeline.entries,
+    before.now + length,
+    @next_move,
+  )
+  cues = pending + played
+  @given = proof_only(@given + cues)
+  cues
 }
 
 // Returns where to draw each piece that's in view, in order of their numbers.

@@ -3,7 +3,7 @@
 
 part events, proofs/events
 
-import ./cues { Cue, CueKind, MoveNumber, is_cause, is_earlier_move }
+import ./cues { Clip, Cue, CueKind, MoveNumber, is_cause, is_earlier_move }
 import ./effects { move_same_piece }
 import ./steps { Key, Step, are_in_order, is_in_order, is_linked }
 
@@ -23,6 +23,13 @@ fn Entry.cue(self, kind: CueKind) -> Cue { Cue { kind, clip: @step.clip } }
 
 spec fn Entry.is_timely(self, now: Duration) -> Bool {
   @start <= @end and (@start <= now or not @has_started)
+}
+
+// Says whether this entry plays another backward, from where that had got to.
+pub spec fn Entry.is_turned(self, entry: Entry, now: Duration) -> Bool {
+  @has_started
+    and @step.clip == Clip { ..entry.step.clip, is_backward: true }
+    and @end == now + (now - entry.start)
 }
 
 fn Entry.is_forward_in(self, move: MoveNumber) -> Bool {
@@ -120,8 +127,18 @@ pub fn Timeline.backlog(self) -> Duration { max(@summary.caught_up_at - @now, 0s
 // Schedules a move's steps, each as early as it can be.
 pub fn Timeline.add(edit self, take steps: List<Step>) {
   proved require @can_take(steps)
+  claim is_extended(@entries, old @entries, steps)
 
   @schedule(steps, @ready_at(steps))
+}
+
+// Says whether a queue is an earlier one with these steps waiting at its end.
+pub spec fn is_extended(after: [Entry], before: [Entry], steps: [Step]) -> Bool {
+  after.size == before.size + steps.size
+    and after[..before.size] == before
+    and every i in 0..steps.size {
+      after[before.size + i].step == steps[i] and not after[before.size + i].has_started
+    }
 }
 
 spec fn Timeline.can_take(self, steps: [Step]) -> Bool {
@@ -137,7 +154,19 @@ spec fn Timeline.can_take(self, steps: [Step]) -> Bool {
 // Undoes a move, given its steps. It has to be the latest that hasn't been undone. What's waiting
 // is dropped, what's playing turns around, and what has finished is scheduled backward.
 pub fn Timeline.rewind(edit self, move: MoveNumber, steps: [Step]) -> List<Cue> {
-  claim every entry in @entries { entry.step.clip.is_backward or (old @entries).has(entry) }
+  claim every entry in @entries {
+    entry.step.clip.is_backward or ((old @entries).has(entry) and not entry.is_forward_in(move))
+  }
+
+  claim every entry in old @entries {
+    if not entry.is_forward_in(move) {
+      @entries.has(entry)
+    } else if entry.has_started {
+      any turned in @entries { turned.is_turned(entry, @now) }
+    }
+  }
+
+  claim every cue in result { cue.kind is :drop | :turn_around }
 
   unfinished = @withdraw(move)
   indexes = Set.of(unfinished.map(entry => entry.step.clip.index))
@@ -150,8 +179,16 @@ pub fn Timeline.rewind(edit self, move: MoveNumber, steps: [Step]) -> List<Cue> 
   ready_at = @ready_at(finished)
 
   var cues = List<Cue>()
-  for entry in reverse unfinished {
-    invariant every kept in @entries { kept.step.clip.is_backward or (old @entries).has(kept) }
+  spec others = @entries
+  for at, entry in reverse unfinished {
+    invariant @now == old @now
+    invariant every kept in @entries { kept.step.clip.is_backward or others.has(kept) }
+    invariant every kept in others { @entries.has(kept) }
+    invariant every cue in cues { cue.kind is :drop | :turn_around }
+    invariant every k in at..unfinished.size {
+      not unfinished[k].has_started
+        or any turned in @entries { turned.is_turned(unfinished[k], @now) }
+    }
 
     cues.push(if entry.has_started { @turn_around(entry) } else { entry.cue(:drop) })
   }
@@ -173,7 +210,10 @@ fn Timeline.withdraw(edit self, move: MoveNumber) -> List<Entry> {
 
 fn Timeline.turn_around(edit self, entry: Entry) -> Cue {
   proved require entry.start <= @now
-  claim every kept in @entries { kept.step.clip.is_backward or (old @entries).has(kept) }
+  claim @now == old @now and result.kind is :turn_around
+  claim @entries.last() is some(turned)
+    and turned.is_turned(entry, @now)
+    and @entries == old @entries + [turned]
 
   step = entry.step.backward()
 
@@ -203,14 +243,11 @@ fn Timeline.ready_at(self, steps: [Step]) -> Duration {
 
 fn Timeline.schedule(edit self, take steps: List<Step>, ready_at: Duration) {
   proved require @can_take(steps)
-  claim @entries.size == old @entries.size + steps.size
-  claim @entries[..old @entries.size] == old @entries
-  claim every i in 0..steps.size { @entries[old @entries.size + i].step == steps[i] }
+  claim is_extended(@entries, old @entries, steps)
 
   earliest = max(@now, @summary.opened_at)
   for at, step in take steps {
-    invariant @entries.size == old @entries.size + at
-    invariant every i in 0..at { @entries[old @entries.size + i].step == (old steps)[i] }
+    invariant is_extended(@entries, old @entries, (old steps)[..at])
 
     start = @summary.free_at(step.needs, earliest)
     end = start + step.clip.effect.duration
@@ -242,12 +279,7 @@ pub fn Timeline.drop_decoration(edit self, newest: MoveNumber) -> List<Cue> {
 pub fn Timeline.play(edit self, length: Duration) -> List<Cue> {
   require length >= 0s
 
-  // Whatever the speed, a step stays until its end, and keeps its times.
-  claim every entry in old @entries {
-    now = old @now + length
-    entry.end <= now or @entries.has(Entry { ..entry, has_started: entry.start <= now })
-  }
-
+  claim is_played_until(@entries, old @entries, old @now + length)
   claim are_cues_until(result, old @entries, old @now + length)
 
   now = @now + length
@@ -261,3 +293,13 @@ pub fn Timeline.play(edit self, length: Duration) -> List<Cue> {
   if @entries.is_empty() { self = Timeline {} }
   cues
 }
+
+// Whatever the speed, a step stays until its end, and keeps its times.
+pub spec fn is_played_until(after: [Entry], before: [Entry], now: Duration) -> Bool {
+  (every entry in before { entry.end <= now or after.has(entry.at(now)) })
+    and every entry in after {
+      entry.end > now and any earlier in before { entry == earlier.at(now) }
+    }
+}
+
+spec fn Entry.at(self, now: Duration) -> Entry { Entry { ..self, has_started: @start <= now } }

@@ -1,0 +1,104 @@
+// Why each call keeps the rules about the transcript.
+
+part of transcript
+
+pub proof fn frame_keeps_rules(
+  transcript: [Cue],
+  pending: [Cue],
+  cues: [Cue],
+  before: Timeline,
+  after: [Entry],
+  now: Duration,
+  next_move: MoveNumber,
+) {
+  require now >= before.now
+  require are_cues_until(cues, before.entries, now), is_played_until(after, before.entries, now)
+  require every cue in pending { cue.kind is :drop | :turn_around }
+  require every entry in before.entries {
+    entry.step.clip.is_backward or entry.step.clip.move < next_move
+  }
+
+  require has_causes_first(transcript), accounts_for_causes(transcript, before.entries)
+  require has_one_movement_at_a_time(transcript), accounts_for_starts(transcript, before.entries)
+  require has_moves_in_order(transcript), accounts_for_moves(transcript, before.entries, next_move)
+
+  spec longer = transcript + (pending + cues)
+  claim has_causes_first(longer) and accounts_for_causes(longer, after)
+  claim has_one_movement_at_a_time(longer) and accounts_for_starts(longer, after)
+  claim has_moves_in_order(longer) and accounts_for_moves(longer, after, next_move)
+
+  frame_keeps_causes(transcript + pending, cues, before, after, now)
+  frame_keeps_turns(transcript + pending, cues, before, after, now)
+  frame_keeps_moves(transcript + pending, cues, before, after, now, next_move)
+  prove longer == transcript + pending + cues
+}
+
+proof fn frame_keeps_causes(
+  transcript: [Cue],
+  cues: [Cue],
+  before: Timeline,
+  after: [Entry],
+  now: Duration,
+) {
+  require are_cues_until(cues, before.entries, now), is_played_until(after, before.entries, now)
+  require has_causes_first(transcript), accounts_for_causes(transcript, before.entries)
+  claim has_causes_first(transcript + cues)
+  claim accounts_for_causes(transcript + cues, after)
+}
+
+proof fn frame_keeps_turns(
+  transcript: [Cue],
+  cues: [Cue],
+  before: Timeline,
+  after: [Entry],
+  now: Duration,
+) {
+  require now >= before.now
+  require are_cues_until(cues, before.entries, now), is_played_until(after, before.entries, now)
+  require has_one_movement_at_a_time(transcript), accounts_for_starts(transcript, before.entries)
+  claim has_one_movement_at_a_time(transcript + cues)
+  claim accounts_for_starts(transcript + cues, after)
+}
+
+proof fn frame_keeps_moves(
+  transcript: [Cue],
+  cues: [Cue],
+  before: Timeline,
+  after: [Entry],
+  now: Duration,
+  next_move: MoveNumber,
+) {
+  require now >= before.now
+  require are_cues_until(cues, before.entries, now), is_played_until(after, before.entries, now)
+  require every entry in before.entries {
+    entry.step.clip.is_backward or entry.step.clip.move < next_move
+  }
+
+  require has_moves_in_order(transcript), accounts_for_moves(transcript, before.entries, next_move)
+  claim has_moves_in_order(transcript + cues)
+  claim accounts_for_moves(transcript + cues, after, next_move)
+}
+
+pub proof fn report_keeps_causes(
+  transcript: [Cue],
+  before: [Entry],
+  after: [Entry],
+  steps: [Step],
+  move: MoveNumber,
+  reported: [Effect],
+) {
+  require accounts_for_causes(transcript, before), is_extended(after, before, steps)
+  require effects.has_causes_first(reported), steps.size == reported.size
+  require every i in 0..steps.size {
+    steps[i].clip == Clip { move, index: i, effect: reported[i] }
+  }
+
+  claim accounts_for_causes(transcript, after)
+
+  prove every i in 0..steps.size {
+    every cause in reported[i].causes {
+      other = after[before.size + cause].step.clip
+      other.index == cause and is_cause(other, after[before.size + i].step.clip)
+    }
+  }
+}

@@ -13,7 +13,7 @@ import ./history { PastMove, can_take_back, cell_after_moves }
 import ./hurry { Hurry }
 import ./picture { Animation, Pose }
 import ./steps
-import ./timeline { Timeline }
+import ./timeline { Entry, Timeline }
 import ./transcript
 
 // How hard to hurry.
@@ -109,6 +109,10 @@ export fn Conductor.report(edit self, effects: [Effect]) -> MoveNumber fails Pro
     }
   }
 
+  claim if succeeds {
+    @keeps_others(old self, result) and @has_shed_decoration(result)
+  }
+
   check_effects(effects)
   destinations = @board.destinations(effects)
 
@@ -137,6 +141,15 @@ export fn Conductor.undo(edit self) -> MoveNumber? {
 
   claim identical(@first_board, old @first_board) and @next_move == old @next_move
 
+  claim if result is some(move) { @keeps_others(old self, move) and @has_shed_decoration(move) }
+
+  // What was playing turns around where it is, and what was waiting is dropped.
+  claim if result is some(move) {
+    every entry in old @timeline.entries {
+      if is_forward_in(entry, move) { @pending.has(entry.undo_cue()) }
+    }
+  }
+
   past = try @history.pop()
   @board.apply(past.origins)
   @pending.append(@timeline.rewind(past.move, steps.forward(past.move, past.effects)))
@@ -153,6 +166,8 @@ export fn Conductor.forget_history(edit self) {
 }
 
 fn Conductor.catch_up(edit self, newest: MoveNumber) {
+  claim @keeps_others(old self, newest) and @has_shed_decoration(newest)
+
   // Hurrying drops only decoration, and changes nothing's place in the schedule.
   claim every entry in old @timeline.entries {
     (entry.step.is_droppable and entry.step.clip.move != newest) or @timeline.entries.has(entry)
@@ -163,6 +178,32 @@ fn Conductor.catch_up(edit self, newest: MoveNumber) {
   backlog = @timeline.backlog()
   @hurry.plan(backlog, @pace.max_lag)
   if backlog > @pace.max_decorated_backlog { @pending.append(@timeline.drop_decoration(newest)) }
+  proof transcript.hurry_keeps_causes(@given, old @timeline, @timeline.entries)
+}
+
+// Says whether a key press for one move has lost no cue, and has left the other moves' effects as
+// they were. The exception is decoration that's waiting behind a long backlog, which gets a cue.
+spec fn Conductor.keeps_others(self, before: Conductor, move: MoveNumber) -> Bool {
+  before.pending.is_prefix_of(@pending) and every entry in before.timeline.entries {
+    is_shed = @is_far_behind()
+      and may_shed(entry, move)
+      and @pending.has(Cue { kind: :drop, clip: entry.step.clip })
+    is_forward_in(entry, move) or is_shed or @timeline.entries.has(entry)
+  }
+}
+
+spec fn Conductor.has_shed_decoration(self, newest: MoveNumber) -> Bool {
+  not @is_far_behind() or every entry in @timeline.entries { not may_shed(entry, newest) }
+}
+
+spec fn Conductor.is_far_behind(self) -> Bool { @timeline.backlog() > @pace.max_decorated_backlog }
+
+spec fn may_shed(entry: Entry, newest: MoveNumber) -> Bool {
+  entry.step.is_droppable and not entry.has_started and entry.step.clip.move != newest
+}
+
+spec fn is_forward_in(entry: Entry, move: MoveNumber) -> Bool {
+  entry.step.clip.move == move and not entry.step.clip.is_backward
 }
 
 // Call this once a frame, with the time since the last call. It returns what has happened, in
@@ -173,6 +214,18 @@ export fn Conductor.advance(edit self, elapsed: Duration) -> List<Cue> fails Pro
   claim identical(@first_board, old @first_board) and @next_move == old @next_move
 
   claim if fails { identical(self, old self) } else { @given == old @given + result }
+
+  // No cue is lost, and an effect only leaves the queue with its cue to finish.
+  claim if succeeds { (old @pending).is_prefix_of(result) and @pending.is_empty() }
+  claim if succeeds {
+    every entry in old @timeline.entries {
+      clip = entry.step.clip
+      is_told = entry.has_started or result.has(Cue { kind: :start, clip })
+      (is_told and result.has(Cue { kind: :finish, clip })) or any kept in @timeline.entries {
+        kept.step == entry.step and (is_told or not kept.has_started)
+      }
+    }
+  }
 
   if elapsed < 0s { fail :negative_time }
   length = @hurry.spend(elapsed)

@@ -32,6 +32,14 @@ pub spec fn Entry.is_turned(self, entry: Entry, now: Duration) -> Bool {
     and @end == now + (now - entry.start)
 }
 
+pub spec fn Entry.undo_cue(self) -> Cue {
+  if @has_started {
+    Cue { kind: :turn_around, clip: Clip { ..@step.clip, is_backward: true } }
+  } else {
+    Cue { kind: :drop, clip: @step.clip }
+  }
+}
+
 fn Entry.is_forward_in(self, move: MoveNumber) -> Bool {
   @step.clip.move == move and not @step.clip.is_backward
 }
@@ -167,6 +175,9 @@ pub fn Timeline.rewind(edit self, move: MoveNumber, steps: [Step]) -> List<Cue> 
   }
 
   claim every cue in result { cue.kind is :drop | :turn_around }
+  claim every entry in old @entries {
+    not entry.is_forward_in(move) or result.has(entry.undo_cue())
+  }
 
   unfinished = @withdraw(move)
   indexes = Set.of(unfinished.map(entry => entry.step.clip.index))
@@ -185,6 +196,7 @@ pub fn Timeline.rewind(edit self, move: MoveNumber, steps: [Step]) -> List<Cue> 
     invariant every kept in @entries { kept.step.clip.is_backward or others.has(kept) }
     invariant every kept in others { @entries.has(kept) }
     invariant every cue in cues { cue.kind is :drop | :turn_around }
+    invariant every k in at..unfinished.size { cues.has(unfinished[k].undo_cue()) }
     invariant every k in at..unfinished.size {
       not unfinished[k].has_started
         or any turned in @entries { turned.is_turned(unfinished[k], @now) }
@@ -210,7 +222,8 @@ fn Timeline.withdraw(edit self, move: MoveNumber) -> List<Entry> {
 
 fn Timeline.turn_around(edit self, entry: Entry) -> Cue {
   proved require entry.start <= @now
-  claim @now == old @now and result.kind is :turn_around
+  claim @now == old @now
+  claim result == Cue { kind: :turn_around, clip: Clip { ..entry.step.clip, is_backward: true } }
   claim @entries.last() is some(turned)
     and turned.is_turned(entry, @now)
     and @entries == old @entries + [turned]

@@ -102,3 +102,10 @@ pub proof fn report_keeps_causes(
     }
   }
 }
+
+pub proof fn hurry_keeps_causes(transcript: [Cue], before: Timeline, after: [Entry]) {
+  require accounts_for_causes(transcript, before.entries)
+  require every entry in before.entries { entry.step.is_droppable or after.has(entry) }
+  require every entry in after { before.entries.has(entry) }
+  claim accounts_for_causes(transcript, after)
+}

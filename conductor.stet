@@ -56,6 +56,14 @@ pub type Conductor {
   claim every past in @history { have_durations(past.effects) }
   claim every piece: Piece { @board.cell_of(piece) == @reported_cell(piece) }
   claim every piece: Piece { can_take_back(@history, piece, @first_board.cell_of(piece)) }
+  claim every pub method {
+    if (old self).is_on_time() { @is_on_time() }
+  }
+
+// Says whether the hurry will clear the whole backlog within the allowed lag.
+spec fn Conductor.is_on_time(self) -> Bool {
+  @timeline.backlog() <= @hurry.backlog and @hurry.time_left <= @pace.max_lag
+}
 
 // Where the game has put a piece, by its placements and the moves that it hasn't undone.
 spec fn Conductor.reported_cell(self, piece: Piece) -> Cell? {
@@ -65,7 +73,7 @@ spec fn Conductor.reported_cell(self, piece: Piece) -> Cell? {
 // Begins a level, with its pieces at rest.
 export fn Conductor.new(placements: [Placement], pace: Pace) -> Conductor fails Problem {
   claim if succeeds {
-    result.is_idle() and result.history.is_empty() and result.pace == pace
+    result.is_idle() and result.history.is_empty() and result.pace == pace and result.is_on_time()
   }
 
   claim if succeeds {
@@ -166,6 +174,7 @@ export fn Conductor.forget_history(edit self) {
 }
 
 fn Conductor.catch_up(edit self, newest: MoveNumber) {
+  claim @is_on_time()
   claim @keeps_others(old self, newest) and @has_shed_decoration(newest)
 
   // Hurrying drops only decoration, and changes nothing's place in the schedule.
@@ -214,6 +223,12 @@ export fn Conductor.advance(edit self, elapsed: Duration) -> List<Cue> fails Pro
   claim identical(@first_board, old @first_board) and @next_move == old @next_move
 
   claim if fails { identical(self, old self) } else { @given == old @given + result }
+
+  // Frames use up the hurry's time, and when that's gone, no key press is holding up another.
+  claim if succeeds { @hurry.time_left == max(old @hurry.time_left - elapsed, 0s) }
+  claim if succeeds and (old self).is_on_time() and @hurry.time_left == 0s {
+    timeline.is_caught_up(@timeline.entries)
+  }
 
   // No cue is lost, and an effect only leaves the queue with its cue to finish.
   claim if succeeds { (old @pending).is_prefix_of(result) and @pending.is_empty() }

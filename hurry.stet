@@ -12,6 +12,8 @@ pub fn Hurry.new() -> Hurry { Hurry {} }
 pub fn Hurry.plan(edit self, backlog: Duration, max_lag: Duration) {
   require backlog >= 0s, max_lag >= 0s
   claim @backlog == backlog and @time_left <= max_lag
+  claim @time_left.micros() * (old @backlog).micros()
+    <= backlog.micros() * (old @time_left).micros()
 
   at_same_speed = if @backlog == 0s {
     backlog
@@ -27,6 +29,9 @@ pub fn Hurry.spend(edit self, elapsed: Duration) -> Duration {
   require elapsed >= 0s
   claim result >= elapsed
   claim if elapsed >= old @time_left { result >= old @backlog }
+  claim @backlog == max(old @backlog - result, 0s)
+    and @time_left == max(old @time_left - elapsed, 0s)
+  claim if @time_left == 0s { @backlog == 0s }
 
   if elapsed >= @time_left {
     length = @backlog + (elapsed - @time_left)

@@ -60,6 +60,7 @@ data Summary {
 
 spec fn Summary.covers(self, entry: Entry) -> Bool {
   (entry.start <= @opened_at or not entry.is_opening)
+    and entry.ready_at <= @caught_up_at
     and every key in entry.step.holds { @held_until.get(key) is some(end) and entry.end <= end }
 }
 
@@ -72,7 +73,7 @@ fn Summary.of(entries: [Entry]) -> Summary {
 }
 
 fn Summary.add(edit self, entry: Entry) {
-  claim @covers(entry) and @opened_at >= old @opened_at
+  claim @covers(entry) and @opened_at >= old @opened_at and @caught_up_at >= old @caught_up_at
   claim every key, end in old @held_until { @held_until.get(key) is some(later) and end <= later }
 
   for key in entry.step.holds {
@@ -105,6 +106,7 @@ pub type Timeline {
   pub readonly entries: List<Entry> = [],
   summary: Summary = Summary {},
 }
+  claim @now >= 0s
   claim every entry in @entries { @summary.covers(entry) }
   claim every entry in @entries { entry.is_timely(@now) }
   claim every entry in @entries {
@@ -113,6 +115,44 @@ pub type Timeline {
   claim every j in 0..@entries.size {
     every i in 0..j { may_follow(@entries[i], @entries[j]) }
   }
+  claim every j in 0..@entries.size {
+    every i in 0..j { counts_wait(@entries[i], @entries[j]) }
+  }
+
+// Says whether all the time that an entry waits for an earlier key press is counted as backlog.
+spec fn counts_wait(earlier: Entry, later: Entry) -> Bool {
+  not may_lag_behind(earlier, later) or is_clear_by(earlier, later.step, later.ready_at)
+}
+
+// Says whether one entry is from another key press than a later one, which is waiting and isn't
+// decoration.
+spec fn may_lag_behind(earlier: Entry, later: Entry) -> Bool {
+  not later.has_started
+    and not later.step.is_droppable
+    and not is_same_press(earlier.step, later.step)
+}
+
+spec fn is_same_press(a: Step, b: Step) -> Bool {
+  a.clip.move == b.clip.move and a.clip.is_backward == b.clip.is_backward
+}
+
+spec fn is_clear_by(entry: Entry, step: Step, time: Duration) -> Bool {
+  (entry.end <= time or not is_linked(entry.step, step))
+    and (entry.start <= time or not entry.is_opening)
+}
+
+// Says whether no effect is waiting for an earlier key press to begin, or to let go of a piece or a
+// cell.
+pub spec fn is_caught_up(queue: [Entry]) -> Bool {
+  every j in 0..queue.size {
+    every i in 0..j {
+      if may_lag_behind(queue[i], queue[j]) {
+        not is_linked(queue[i].step, queue[j].step)
+          and (queue[i].has_started or not queue[i].is_opening)
+      }
+    }
+  }
+}
 
 // What holds between any two entries, given in the order that they were added.
 spec fn may_follow(earlier: Entry, later: Entry) -> Bool {
@@ -152,7 +192,7 @@ pub spec fn is_extended(after: [Entry], before: [Entry], steps: [Step]) -> Bool 
 spec fn Timeline.can_take(self, steps: [Step]) -> Bool {
   are_in_order(steps)
     and (every a in steps {
-      every b in steps { not is_earlier_move(a.clip, b.clip) }
+      every b in steps { is_same_press(a, b) }
     })
     and every step in steps {
       every entry in @entries { is_in_order(entry.step, step) }
@@ -162,6 +202,7 @@ spec fn Timeline.can_take(self, steps: [Step]) -> Bool {
 // Undoes a move, given its steps. It has to be the latest that hasn't been undone. What's waiting
 // is dropped, what's playing turns around, and what has finished is scheduled backward.
 pub fn Timeline.rewind(edit self, move: MoveNumber, steps: [Step]) -> List<Cue> {
+  proved require every step in steps { step.clip.move == move }
   claim every entry in @entries {
     entry.step.clip.is_backward or ((old @entries).has(entry) and not entry.is_forward_in(move))
   }
@@ -180,37 +221,69 @@ pub fn Timeline.rewind(edit self, move: MoveNumber, steps: [Step]) -> List<Cue> 
   }
 
   unfinished = @withdraw(move)
+  finished = finished_backward(steps, unfinished)
+
+  // This comes first, since waiting for a step of the same move isn't a backlog.
+  ready_at = @ready_at(finished)
+  cues = @turn_or_drop(unfinished)
+  @schedule(finished, ready_at)
+  cues
+}
+
+// Returns the steps that undo what a move has finished, apart from its decoration.
+fn finished_backward(steps: [Step], unfinished: [Entry]) -> List<Step> {
+  claim every step in result {
+    step.clip.is_backward and any forward in steps { forward.clip.move == step.clip.move }
+  }
+
   indexes = Set.of(unfinished.map(entry => entry.step.clip.index))
   var finished = List<Step>()
   for step in reverse steps {
     if not step.is_droppable and not indexes.has(step.clip.index) { finished.push(step.backward()) }
   }
 
-  // This comes first, since waiting for a step of the same move isn't a backlog.
-  ready_at = @ready_at(finished)
+  finished
+}
+
+fn Timeline.turn_or_drop(edit self, unfinished: [Entry]) -> List<Cue> {
+  proved require every entry in unfinished { entry.is_timely(@now) }
+  claim @now == old @now
+  claim has_turned(@entries, old @entries, unfinished, @now)
+  claim every entry in unfinished { result.has(entry.undo_cue()) }
+  claim every cue in result { cue.kind is :drop | :turn_around }
 
   var cues = List<Cue>()
-  spec others = @entries
   for at, entry in reverse unfinished {
     invariant @now == old @now
-    invariant every kept in @entries { kept.step.clip.is_backward or others.has(kept) }
-    invariant every kept in others { @entries.has(kept) }
-    invariant every cue in cues { cue.kind is :drop | :turn_around }
+    invariant has_turned(@entries, old @entries, unfinished[at..], @now)
     invariant every k in at..unfinished.size { cues.has(unfinished[k].undo_cue()) }
-    invariant every k in at..unfinished.size {
-      not unfinished[k].has_started
-        or any turned in @entries { turned.is_turned(unfinished[k], @now) }
-    }
+    invariant every cue in cues { cue.kind is :drop | :turn_around }
 
     cues.push(if entry.has_started { @turn_around(entry) } else { entry.cue(:drop) })
   }
 
-  @schedule(finished, ready_at)
   cues
+}
+
+// Says whether a queue is an earlier one, plus those of some entries that were playing, turned
+// around.
+spec fn has_turned(after: [Entry], before: [Entry], unfinished: [Entry], now: Duration) -> Bool {
+  (every kept in before { after.has(kept) })
+    and (every entry in unfinished {
+      not entry.has_started or any turned in after { turned.is_turned(entry, now) }
+    })
+    and every kept in after {
+      before.has(kept)
+        or any entry in unfinished { entry.has_started and kept.is_turned(entry, now) }
+    }
 }
 
 // Removes and returns the steps of a move that are still going forward.
 fn Timeline.withdraw(edit self, move: MoveNumber) -> List<Entry> {
+  claim @now == old @now
+  claim result == (old @entries).filter(entry => entry.is_forward_in(move))
+  claim @entries == (old @entries).filter(entry => not entry.is_forward_in(move))
+
   withdrawn = @entries.filter(entry => entry.is_forward_in(move))
   if not withdrawn.is_empty() {
     @entries.retain(entry => not entry.is_forward_in(move))
@@ -244,6 +317,10 @@ fn Timeline.turn_around(edit self, entry: Entry) -> Cue {
 
 // Returns when a new move with these steps would have no earlier move left to wait for.
 fn Timeline.ready_at(self, steps: [Step]) -> Duration {
+  claim every step in steps {
+    every entry in @entries { step.is_droppable or is_clear_by(entry, step, result) }
+  }
+
   var time = @now
   for step in steps {
     if not step.is_droppable {
@@ -256,6 +333,12 @@ fn Timeline.ready_at(self, steps: [Step]) -> Duration {
 
 fn Timeline.schedule(edit self, take steps: List<Step>, ready_at: Duration) {
   proved require @can_take(steps)
+  proved require every step in steps {
+    every entry in @entries {
+      step.is_droppable or is_same_press(entry.step, step) or is_clear_by(entry, step, ready_at)
+    }
+  }
+
   claim is_extended(@entries, old @entries, steps)
 
   earliest = max(@now, @summary.opened_at)
@@ -271,7 +354,10 @@ fn Timeline.schedule(edit self, take steps: List<Step>, ready_at: Duration) {
 }
 
 fn Timeline.push(edit self, take entry: Entry) {
-  proved require every earlier in @entries { may_follow(earlier, entry) }
+  proved require every earlier in @entries {
+    may_follow(earlier, entry) and counts_wait(earlier, entry)
+  }
+
   proved require if entry.step.is_direct() { entry.is_opening }
   proved require entry.is_timely(@now)
   claim @entries == old @entries + [entry]
@@ -293,6 +379,8 @@ pub fn Timeline.play(edit self, length: Duration) -> List<Cue> {
   require length >= 0s
 
   claim is_played_until(@entries, old @entries, old @now + length)
+  claim @backlog() <= max(old @backlog() - length, 0s)
+  claim if @backlog() == 0s { is_caught_up(@entries) }
   claim are_cues_until(result, old @entries, old @now + length)
 
   now = @now + length

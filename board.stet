@@ -10,6 +10,7 @@ pub type Changes = Map<Piece, Cell?>
 pub type Board { pub readonly cells: Map<Piece, Cell> }
 
 pub fn Board.new(placements: [Placement]) -> Board fails Problem {
+  claim succeeds == places_each_once(placements)
   claim if succeeds {
     result.cells.size == placements.size
       and every placement in placements { result.cell_of(placement.piece) == placement.cell }
@@ -20,12 +21,32 @@ pub fn Board.new(placements: [Placement]) -> Board fails Problem {
   }
 
   var cells = Map<Piece, Cell>()
-  for placement in placements {
+  for at, placement in placements {
+    invariant every piece, _ in cells {
+      any earlier in placements[..at] { earlier.piece == piece }
+    }
+
     if cells.has(placement.piece) { fail :placed_twice(placement.piece) }
     cells[placement.piece] = placement.cell
   }
 
   Board { cells }
+}
+
+pub spec fn places_each_once(placements: [Placement]) -> Bool {
+  every j in 0..placements.size {
+    every i in 0..j { placements[i].piece != placements[j].piece }
+  }
+}
+
+// Says whether each of a move's motions begins where its piece is by then.
+pub spec fn Board.can_play(self, effects: [Effect]) -> Bool {
+  every index, effect in effects {
+    every at, motion in effect.motions {
+      before = cell_after(effects[..index], motion.piece, @cell_of(motion.piece))
+      motion.from == cell_after_motions(effect.motions[..at], motion.piece, before)
+    }
+  }
 }
 
 pub fn Board.cell_of(self, piece: Piece) -> Cell? { @cells.get(piece) }
@@ -38,6 +59,7 @@ pub fn Board.cell_with(self, changes: Changes, piece: Piece) -> Cell? {
 // Returns where a move leaves the pieces that it moves. It fails if a motion doesn't begin where
 // its piece is, since the piece would jump.
 pub fn Board.destinations(self, effects: [Effect]) -> Changes fails Problem {
+  claim succeeds == @can_play(effects)
   claim if succeeds {
     every piece: Piece {
       @cell_with(result, piece) == cell_after(effects, piece, @cell_of(piece))

@@ -3,11 +3,11 @@
 // A panic would end the game, so every index, sum and contract has to be proved.
 must only panic explicitly
 
-import ./board { Board }
+import ./board { Board, places_each_once }
 import ./cues { Clip, Cue, MoveNumber, is_cause, is_earlier_move }
 import ./effects {
-  Cell, Effect, Piece, Placement, Problem, cell_after, check_effects, have_durations,
-  move_same_piece,
+  Cell, Effect, Piece, Placement, Problem, cell_after, check_effects, has_causes_first,
+  are_playable, move_same_piece,
 }
 import ./history { PastMove, can_take_back, cell_after_moves }
 import ./hurry { Hurry }
@@ -53,7 +53,7 @@ pub type Conductor {
   claim every entry in @timeline.entries {
     entry.step.clip.is_backward or entry.step.clip.move < @next_move
   }
-  claim every past in @history { have_durations(past.effects) }
+  claim every past in @history { are_playable(past.effects) }
   claim every piece: Piece { @board.cell_of(piece) == @reported_cell(piece) }
   claim every piece: Piece { can_take_back(@history, piece, @first_board.cell_of(piece)) }
   claim every pub method {
@@ -72,6 +72,8 @@ spec fn Conductor.reported_cell(self, piece: Piece) -> Cell? {
 
 // Begins a level, with its pieces at rest.
 export fn Conductor.new(placements: [Placement], pace: Pace) -> Conductor fails Problem {
+  claim succeeds
+    == (pace.max_lag >= 0s and pace.max_decorated_backlog >= 0s and places_each_once(placements))
   claim if succeeds {
     result.is_idle() and result.history.is_empty() and result.pace == pace and result.is_on_time()
   }
@@ -92,6 +94,8 @@ export fn Conductor.new(placements: [Placement], pace: Pace) -> Conductor fails 
 // Queues a move's effects, which are listed in the order that they happened, and returns the move's
 // number.
 export fn Conductor.report(edit self, effects: [Effect]) -> MoveNumber fails Problem {
+  claim succeeds
+    == (has_causes_first(effects) and are_playable(effects) and (old @board).can_play(effects))
   claim if fails { identical(self, old self) }
   claim if succeeds {
     every piece: Piece {

@@ -80,8 +80,14 @@ pub spec fn has_causes_first(effects: [Effect]) -> Bool {
   }
 }
 
-pub spec fn have_durations(effects: [Effect]) -> Bool {
-  every effect in effects { effect.duration >= 0s }
+pub spec fn are_playable(effects: [Effect]) -> Bool {
+  every effect in effects { effect.is_playable() }
+}
+
+pub spec fn Effect.is_playable(self) -> Bool {
+  @duration >= 0s and every j in 0..@motions.size {
+    every i in 0..j { @motions[i].piece != @motions[j].piece }
+  }
 }
 
 pub spec fn move_same_piece(a: Effect, b: Effect) -> Bool {
@@ -92,14 +98,18 @@ pub spec fn move_same_piece(a: Effect, b: Effect) -> Bool {
 
 // Fails unless each effect makes sense, whatever is on the board.
 pub fn check_effects(effects: [Effect]) fails Problem {
-  claim if succeeds { has_causes_first(effects) and have_durations(effects) }
+  claim succeeds == (has_causes_first(effects) and are_playable(effects))
 
   for index, effect in effects {
     if effect.duration < 0s { fail :negative_duration(index) }
     if not effect.causes.all(cause => 0 <= cause < index) { fail :bad_cause(index) }
 
     var moved = Set<Piece>()
-    for motion in effect.motions {
+    for at, motion in effect.motions {
+      invariant every piece: Piece {
+        moved.has(piece) == effect.motions[..at].any(it => it.piece == piece)
+      }
+
       if moved.has(motion.piece) {
         fail :moved_twice(Mention { effect: index, piece: motion.piece })
       }

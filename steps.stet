@@ -2,7 +2,7 @@
 // that it needs, and any two steps that aren't linked in that way may play together.
 
 import ./cues { Clip, MoveNumber, is_cause, is_earlier_move }
-import ./effects { Cell, Effect, Piece, has_causes_first, have_durations }
+import ./effects { Cell, Effect, Piece, has_causes_first, are_playable }
 
 pub type Key = piece(Piece) | cell(Cell) | effect(MoveNumber, Int)
 
@@ -12,7 +12,7 @@ pub type Step {
   pub readonly needs: List<Key>,
   pub readonly holds: List<Key>,
 }
-  claim @clip.effect.duration >= 0s
+  claim @clip.effect.is_playable()
   // Only decoration that moves nothing can be dropped.
   claim if @is_droppable {
     @clip.effect.is_decoration and @clip.effect.motions.is_empty()
@@ -51,7 +51,7 @@ pub spec fn are_in_order(steps: [Step]) -> Bool {
 }
 
 pub fn forward(move: MoveNumber, effects: [Effect]) -> List<Step> {
-  proved require have_durations(effects)
+  proved require are_playable(effects)
   claim result.size == effects.size
   claim every i in 0..result.size {
     result[i].clip == Clip { move, index: i, effect: effects[i] }
@@ -64,7 +64,7 @@ pub fn forward(move: MoveNumber, effects: [Effect]) -> List<Step> {
 }
 
 fn Step.new(move: MoveNumber, index: Size, effect: Effect, causes_another: Bool) -> Step {
-  proved require effect.duration >= 0s
+  proved require effect.is_playable()
   claim result.clip == Clip { move, index, effect }
   claim every cause in effect.causes { result.needs.has(:effect(move, cause)) }
   claim if causes_another {

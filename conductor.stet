@@ -155,10 +155,14 @@ export fn Conductor.undo(edit self) -> MoveNumber? {
 
   claim if result is some(move) { @keeps_others(old self, move) and @has_shed_decoration(move) }
 
+  claim @timeline.now == old @timeline.now
+
   // What was playing turns around where it is, and what was waiting is dropped.
   claim if result is some(move) {
     every entry in old @timeline.entries {
-      if is_forward_in(entry, move) { @pending.has(entry.undo_cue()) }
+      if is_forward_in(entry, move) {
+        @pending.has(entry.undo_cue()) and (not entry.has_started or @has_turned(entry))
+      }
     }
   }
 
@@ -203,6 +207,10 @@ spec fn Conductor.keeps_others(self, before: Conductor, move: MoveNumber) -> Boo
       and @pending.has(Cue { kind: :drop, clip: entry.step.clip })
     is_forward_in(entry, move) or is_shed or @timeline.entries.has(entry)
   }
+}
+
+spec fn Conductor.has_turned(self, entry: Entry) -> Bool {
+  any turned in @timeline.entries { turned.is_turned(entry, @timeline.now) }
 }
 
 spec fn Conductor.has_shed_decoration(self, newest: MoveNumber) -> Bool {
@@ -280,7 +288,36 @@ export fn Conductor.poses(self) -> List<Pose> {
     }
   }
 
-  picture.poses(@board, @timeline)
+  // At any time, a piece is shown once, where its first motion in the queue has it.
+  claim every pose in result {
+    picture.is_shown_right(pose.position, pose.piece, @board, @timeline)
+  }
+
+  claim every piece: Piece {
+    picture.is_shown_right(none, piece, @board, @timeline)
+      or any pose in result { pose.piece == piece }
+  }
+
+  claim every j in 0..result.size {
+    every i in 0..j { result[i].piece < result[j].piece }
+  }
+
+  // So each piece that a playing effect moves is seen to move, from and to the reported cells.
+  claim every playing in @animations() {
+    every motion in playing.clip.effect.motions {
+      any pose in result {
+        pose.piece == motion.piece
+          and pose.position is :moving(travel)
+          and travel.from == motion.from
+          and travel.to == motion.to
+          and identical(travel.progress, playing.progress)
+      }
+    }
+  }
+
+  shown = picture.poses(@board, @timeline)
+  proof picture.playing_pieces_move(shown, @board, @timeline)
+  shown
 }
 
 // Returns the effects that are playing, including those that move nothing.

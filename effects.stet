@@ -96,6 +96,19 @@ pub spec fn move_same_piece(a: Effect, b: Effect) -> Bool {
   }
 }
 
+pub spec fn are_related(a: Effect, b: Effect) -> Bool {
+  (any piece: Piece { a.involves_piece(piece) and b.involves_piece(piece) })
+    or any cell: Cell { a.involves_cell(cell) and b.involves_cell(cell) }
+}
+
+pub spec fn Effect.involves_piece(self, piece: Piece) -> Bool {
+  @pieces.has(piece) or any motion in @motions { motion.piece == piece }
+}
+
+pub spec fn Effect.involves_cell(self, cell: Cell) -> Bool {
+  @cells.has(cell) or any motion in @motions { motion.from == cell or motion.to == cell }
+}
+
 // Fails unless each effect makes sense, whatever is on the board.
 pub fn check_effects(effects: [Effect]) fails Problem {
   claim succeeds == (has_causes_first(effects) and are_playable(effects))

@@ -24,6 +24,13 @@ pub type Step {
   claim every motion in @clip.effect.motions {
     @needs.has(:piece(motion.piece)) and @holds.has(:piece(motion.piece))
   }
+  // And so are any two that involve the same piece or cell, unless one is decoration.
+  claim @is_droppable or (has_subjects(@needs, @clip.effect) and has_subjects(@holds, @clip.effect))
+
+spec fn has_subjects(keys: [Key], effect: Effect) -> Bool {
+  (every piece: Piece { keys.has(:piece(piece)) == effect.involves_piece(piece) })
+    and every cell: Cell { keys.has(:cell(cell)) == effect.involves_cell(cell) }
+}
 
 pub spec fn is_linked(earlier: Step, later: Step) -> Bool {
   any key in later.needs { earlier.holds.has(key) }
@@ -96,10 +103,16 @@ pub fn Step.backward(self) -> Step {
 // Returns every piece and cell that an effect involves.
 fn subjects_of(effect: Effect) -> List<Key> {
   claim every motion in effect.motions { result.has(:piece(motion.piece)) }
+  claim has_subjects(result, effect)
   claim every key in result { key is not :effect(_, _) }
 
   var keys = effect.motions.map(motion => Key.piece(motion.piece))
-  for motion in effect.motions {
+  for at, motion in effect.motions {
+    invariant every cell: Cell {
+      keys.has(:cell(cell))
+        == any done in effect.motions[..at] { done.from == cell or done.to == cell }
+    }
+
     if motion.from is some(cell) { keys.push(:cell(cell)) }
     if motion.to is some(cell) { keys.push(:cell(cell)) }
   }

@@ -4,7 +4,7 @@
 part events, proofs/events
 
 import ./cues { Clip, Cue, CueKind, MoveNumber, is_cause, is_earlier_move }
-import ./effects { move_same_piece }
+import ./effects { are_related, move_same_piece }
 import ./steps { Key, Step, are_in_order, is_in_order, is_linked }
 
 pub data Entry {
@@ -164,6 +164,20 @@ spec fn may_follow(earlier: Entry, later: Entry) -> Bool {
   is_in_order(earlier.step, later.step)
     and (waits_for_end or not is_linked(earlier.step, later.step))
     and (waits_for_start or not opens_earlier_move)
+}
+
+// Effects that involve the same piece or cell take turns, unless one of them is decoration.
+pub proof fn related_effects_take_turns(timeline: Timeline, i: Size, j: Size) {
+  require i < j < timeline.entries.size
+
+  spec earlier = timeline.entries[i]
+  spec later = timeline.entries[j]
+
+  require not earlier.step.is_droppable, not later.step.is_droppable
+
+  claim if are_related(earlier.step.clip.effect, later.step.clip.effect) {
+    is_linked(earlier.step, later.step) and earlier.end <= later.start and not later.has_started
+  }
 }
 
 pub fn Timeline.new() -> Timeline { Timeline {} }

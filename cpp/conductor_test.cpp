@@ -60,6 +60,24 @@ static void an_effect_comes_back_as_it_was_reported() {
   CHECK(level.is_idle() && level.poses().size() == 1);
 }
 
+static void every_motion_of_a_push_gets_across() {
+  Conductor level({{1, 10}, {2, 20}});
+  Effect push = slide(1, 10, 20);
+  push.motions.push_back({2, 20, 21});
+  push.motions.push_back({3, std::nullopt, 10});
+  level.report({push});
+
+  std::vector<Motion> motions = level.advance(25ms).at(0).clip.effect.motions;
+  std::vector<Pose> poses = level.poses();
+  CHECK(motions.size() == 3 && poses.size() == 3);
+  for (std::size_t i = 0; i < 3; i++) {
+    auto [piece, from, to] = push.motions[i];
+    CHECK(motions[i].piece == piece && motions[i].from == from && motions[i].to == to);
+    CHECK(poses[i].piece == piece && poses[i].from == from && poses[i].to == to);
+    CHECK(poses[i].is_moving && poses[i].progress == 0.25);
+  }
+}
+
 static void the_pace_reaches_the_library() {
   auto cell_left_after_150ms = [](Pace pace) {
     Conductor level({{1, 0}}, pace);
@@ -120,6 +138,7 @@ static void a_level_can_be_moved_and_replaced() {
 
 int main() {
   an_effect_comes_back_as_it_was_reported();
+  every_motion_of_a_push_gets_across();
   the_pace_reaches_the_library();
   decoration_is_dropped_as_the_pace_says();
   undo_turns_a_piece_around();

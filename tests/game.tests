@@ -35,14 +35,16 @@ pub fn Game.move(edit self) -> List<Effect> {
     var effect = Effect { duration: tick * @below(8), is_decoration: @below(3) == 0 }
     effect.animation = @below(100)
     first = @below(6)
-    for offset in 0..@below(3) { effect.motions.push(@motion((first + offset) % 6)) }
-    if @below(5) == 0 { effect.pieces.push(@below(6)) }
-    if @below(3) == 0 { effect.cells.push(@below(20)) }
+    motions = if @below(10) == 0 { 3 } else { @below(3) }
+    for offset in 0..motions { effect.motions.push(@motion((first + offset) % 6)) }
+    while @below(5) == 0 { effect.pieces.push(@below(6)) }
+    while @below(3) == 0 { effect.cells.push(@below(20)) }
     if @below(3) == 0 { effect.sound = index }
     for cause in 0..index {
       if @below(3) == 0 { effect.causes.push(cause) }
     }
 
+    if @below(2) == 0 { effect.causes.reverse() }
     effects.push(effect)
   }
 

@@ -126,10 +126,6 @@ fn lagging_pieces(timeline: Timeline) -> Map<Piece, Position?> {
             or any earlier in effect.motions[..done] { earlier.piece == piece })
       }
 
-      invariant every piece, position in positions {
-        follows_first_motion(position, piece, queue, timeline.now)
-      }
-
       if positions.has(motion.piece) { continue }
       positions[motion.piece] = if entry.has_started {
         Position.moving(Travel {

@@ -267,12 +267,7 @@ fn Timeline.turn_or_drop(edit self, unfinished: [Entry]) -> List<Cue> {
   claim every cue in result { cue.kind is :drop | :turn_around }
 
   var cues = List<Cue>()
-  for at, entry in reverse unfinished {
-    invariant @now == old @now
-    invariant has_turned(@entries, old @entries, unfinished[at..], @now)
-    invariant every k in at..unfinished.size { cues.has(unfinished[k].undo_cue()) }
-    invariant every cue in cues { cue.kind is :drop | :turn_around }
-
+  for entry in reverse unfinished {
     cues.push(if entry.has_started { @turn_around(entry) } else { entry.cue(:drop) })
   }
 

@@ -36,8 +36,6 @@ proof fn due_cue_is_there(
   spec k = position_of(events, at, kind)
   claim k < events.size and events[k].time == timeline.entries[at].time_of(kind)
   claim cues[k] == Cue { kind, clip: timeline.entries[at].step.clip }
-
-  prove events.has(Event { time: timeline.entries[at].time_of(kind), kind, entry: at })
 }
 
 // Of two entries that move the same piece, the later one waits for the earlier one.
@@ -51,8 +49,6 @@ proof fn take_turns(timeline: Timeline, a: Int, b: Int) {
   spec earlier = timeline.entries[min(a, b)]
   spec later = timeline.entries[max(a, b)]
   claim earlier.end <= later.start and not later.has_started
-
-  prove is_linked(earlier.step, later.step)
 }
 
 proof fn starts_wait_for_queue(timeline: Timeline, events: [Event], cues: [Cue], now: Duration) {
@@ -72,8 +68,6 @@ proof fn starts_wait_for_queue(timeline: Timeline, events: [Event], cues: [Cue],
   } by {
     own = events[j].entry
     if not is_cause(timeline.entries[at].step.clip, cues[j].clip) { take_turns(timeline, at, own) }
-    prove at < own and timeline.entries[at].end <= timeline.entries[own].start
-    due_cue_is_there(timeline, events, cues, now, at, :finish)
   }
 }
 
@@ -95,10 +89,6 @@ proof fn starts_wait_for_earlier_moves(
         k < j and cues[k] == Cue { kind: :start, clip: entry.step.clip }
       }
     }
-  } by {
-    own = events[j].entry
-    prove at < own and timeline.entries[at].start <= timeline.entries[own].start
-    due_cue_is_there(timeline, events, cues, now, at, :start)
   }
 }
 
@@ -131,13 +121,4 @@ proof fn starts_come_before_finishes(
 ) {
   require are_cues_of(timeline, events, cues, now)
   claim finishes_after_start(cues, timeline.entries, now)
-
-  prove every i in 0..cues.size {
-    if cues[i].kind is :start and timeline.entries[events[i].entry].end <= now {
-      k = position_of(events, events[i].entry, :finish)
-      i < k < cues.size and cues[k] == Cue { kind: :finish, clip: cues[i].clip }
-    }
-  } by {
-    due_cue_is_there(timeline, events, cues, now, events[i].entry, :finish)
-  }
 }

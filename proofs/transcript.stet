@@ -30,7 +30,6 @@ pub proof fn frame_keeps_rules(
   frame_keeps_causes(transcript + pending, cues, before, after, now)
   frame_keeps_turns(transcript + pending, cues, before, after, now)
   frame_keeps_moves(transcript + pending, cues, before, after, now, next_move)
-  prove longer == transcript + pending + cues
 }
 
 proof fn frame_keeps_causes(

@@ -6,8 +6,8 @@ must only panic explicitly
 import ./board { Board, places_each_once }
 import ./cues { Clip, Cue, MoveNumber, is_cause, is_earlier_move }
 import ./effects {
-  Cell, Effect, Piece, Placement, Problem, cell_after, check_effects, has_causes_first,
-  are_playable, move_same_piece,
+  Cell, Effect, Piece, Placement, Problem, are_playable, cell_after, check_effects,
+  has_causes_first, move_same_piece,
 }
 import ./history { PastMove, can_take_back, cell_after_moves }
 import ./hurry { Hurry }
@@ -42,6 +42,7 @@ pub type Conductor {
   // Every cue that the game has been given, in order.
   given: ProofOnly<List<Cue>> = proof_only([]),
 }
+  // Rules 1, 2 and 4 in NOTES.md, and what it takes for the next frame to keep them.
   claim transcript.has_causes_first(@given)
   claim transcript.has_one_movement_at_a_time(@given)
   claim transcript.has_moves_in_order(@given)
@@ -54,8 +55,11 @@ pub type Conductor {
     entry.step.clip.is_backward or entry.step.clip.move < @next_move
   }
   claim every past in @history { are_playable(past.effects) }
+  // Rule 3 rests on these, however many moves are undone.
   claim every piece: Piece { @board.cell_of(piece) == @reported_cell(piece) }
   claim every piece: Piece { can_take_back(@history, piece, @first_board.cell_of(piece)) }
+  claim every pub method { @pace == old @pace }
+  // Rule 6. This isn't a claim on every value, since it's false on the way into `catch_up`.
   claim every pub method {
     if (old self).is_on_time() { @is_on_time() }
   }
@@ -117,7 +121,7 @@ export fn Conductor.report(edit self, effects: [Effect]) -> MoveNumber fails Pro
   claim if succeeds {
     every index in 0..effects.size {
       clip = Clip { move: result, index, effect: effects[index] }
-      any entry in @timeline.entries { entry.step.clip == clip }
+      any entry in @timeline.entries { entry.step.clip == clip and not entry.has_started }
     }
   }
 
@@ -152,9 +156,7 @@ export fn Conductor.undo(edit self) -> MoveNumber? {
   }
 
   claim identical(@first_board, old @first_board) and @next_move == old @next_move
-
   claim if result is some(move) { @keeps_others(old self, move) and @has_shed_decoration(move) }
-
   claim @timeline.now == old @timeline.now
 
   // What was playing turns around where it is, and what was waiting is dropped.
@@ -233,7 +235,6 @@ export fn Conductor.advance(edit self, elapsed: Duration) -> List<Cue> fails Pro
   claim fails == (elapsed < 0s)
   claim identical(@board, old @board) and identical(@history, old @history)
   claim identical(@first_board, old @first_board) and @next_move == old @next_move
-
   claim if fails { identical(self, old self) } else { @given == old @given + result }
 
   // Frames use up the hurry's time, and when that's gone, no key press is holding up another.
@@ -322,6 +323,10 @@ export fn Conductor.poses(self) -> List<Pose> {
 
 // Returns the effects that are playing, including those that move nothing.
 export fn Conductor.animations(self) -> List<Animation> {
+  claim every entry in @timeline.entries {
+    not entry.has_started or any playing in result { playing.clip == entry.step.clip }
+  }
+
   // No piece is in two movement animations at once.
   claim every j in 0..result.size {
     every i in 0..j {

@@ -12,6 +12,8 @@ pub fn Hurry.new() -> Hurry { Hurry {} }
 pub fn Hurry.plan(edit self, backlog: Duration, max_lag: Duration) {
   require backlog >= 0s, max_lag >= 0s
   claim @backlog == backlog and @time_left <= max_lag
+
+  // The speed, which is the backlog over the time left, doesn't fall.
   claim @time_left.micros() * (old @backlog).micros()
     <= backlog.micros() * (old @time_left).micros()
 

@@ -348,6 +348,14 @@ export fn Conductor.animations(self) -> List<Animation> {
     }
   }
 
+  // The search takes far longer without this.
+  prove every j in 0..@timeline.entries.size {
+    every i in 0..j {
+      (earlier, later) = (@timeline.entries[i], @timeline.entries[j])
+      not (later.has_started and move_same_piece(earlier.step.clip.effect, later.step.clip.effect))
+    }
+  }
+
   picture.animations(@timeline)
 }
 

@@ -237,6 +237,11 @@ export fn Conductor.advance(edit self, elapsed: Duration) -> List<Cue> fails Pro
   claim identical(@first_board, old @first_board) and @next_move == old @next_move
   claim if fails { identical(self, old self) } else { @given == old @given + result }
 
+  // The transcript can't tell when an effect that's marked as decoration isn't treated as that.
+  claim if succeeds {
+    timeline.waits_for_earlier_moves(result, old @timeline.entries)
+  }
+
   // Frames use up the hurry's time, and when that's gone, no key press is holding up another.
   claim if succeeds { @hurry.time_left == max(old @hurry.time_left - elapsed, 0s) }
   claim if succeeds and (old self).is_on_time() and @hurry.time_left == 0s {

@@ -20,7 +20,8 @@
 - A move with no effects gets a number and can be undone, so the library's undo stays in step with the game's.
 - A hurry speeds up everything that's playing, related or not. It doesn't slow down until its backlog has been played or undone.
 - Decoration that has started isn't cut short by a hurry. Decoration may still be playing in a cell when the next effect starts there.
-- An undo takes its turn like a move, and is hurried like one, except that what's playing turns around at once.
+- The limit on lag doesn't cover decoration. It may wait longer for an earlier move's piece or cell, and that causes no hurry.
+- An undo takes its turn like a move, and is hurried like one, except that what's playing turns around at once. It counts as the newest move, so under a long backlog it drops all the decoration that's waiting.
 - A move that's reported during an undo waits for its pieces to get back, even if it repeats the move that was undone.
 - A long frame loses no cues, and repeated sounds aren't merged.
 - Times end at about 36,000 years. The C++ header passes a longer one as that. Through the C header, a longer one stops the process.

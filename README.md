@@ -68,14 +68,23 @@ A key press with a few frames costs about 5 µs, and a frame with 1,000 moving p
 
 ## What's proved
 
-- No piece is in two of the playing animations at once.
-- Every reported effect is queued, and none plays forward while one of its causes is still playing or waiting.
-- No effect plays forward before the earlier moves that are still queued have begun.
-- Hurrying drops only decoration that moves nothing and causes nothing, and changes no other effect's place in the schedule.
-- When the conductor is idle, each piece is shown at rest in the cell where its last reported motion ended, and no other piece is shown. Undoing a move that no other has followed restores the cells from before it.
-- A refused report changes nothing.
+These hold for any run of moves, undos and frames, at any pace. The numbers are those of the rules in [NOTES.md](NOTES.md).
+
+| Rule | Proved | Where the proof stops, and tests take over |
+|-|-|-|
+| 1. Causes | An effect's cue to start forward comes after each cause's cue to finish, even if they take no time. It's never among the animations while a cause is playing or waiting. | That an undo plays effects before their causes. |
+| 2. One movement | Between the cues that start two effects that move the same piece, the first one has its cue to finish. No piece is in two of the animations. Effects that share a piece or a cell don't play together, unless one is decoration. | That unrelated effects do play together. |
+| 3. Cells | When the conductor is idle, it shows just the pieces and the cells that follow from the placements and the moves that haven't been undone. That covers any run of undos, and `forget_history`. | That the animations lead to those cells, which is rule 5. |
+| 4. Order | No effect has its cue to start forward, or is among the animations, before the earlier moves have begun. A move or an undo takes nothing of another move off the queue but decoration that's waiting, and changes nothing else's place in the schedule. It drops that decoration just when the backlog is over the limit. | That an undo takes its turn. That the backlog isn't overestimated, and that no effect gets a `drop` cue that it shouldn't. |
+| 5. No jumps | Each piece that a playing effect moves is shown between that motion's `from` and `to`, at the effect's progress. Any other is shown where its next motion begins, or else in its reported cell. An undo turns what's playing around, with as long to go back as it had played. | That each motion begins where the last one ended, which includes what an undo plays backward. The value of `progress`. |
+| 6. Catching up | Once `max_lag` has passed since the latest move or undo, nothing but decoration is waiting for an earlier one to begin, or to free a piece or a cell. | That each move keeps its own limit while more keys are pressed. The speed of playback, and that the queue empties. |
+
+Also proved:
+- Every reported effect is queued, and only leaves the queue with a cue. A frame returns all the cues that were waiting.
+- `forget_history` changes nothing but what can be undone.
+- A call is refused for the reasons under Refusals and for no others, and then changes nothing.
 - No index or sum in the library can fail, short of a counter passing 2^63.
 
 **Checked at run time:** that nothing is in the way of an effect that turns around. Only a bug in the library could break that, and it would stop the process, as running out of memory does.
 
-**Only tested:** the cues and their order, where pieces are drawn while the queue isn't empty, that unrelated effects overlap and effects that share a cell don't, the limit on lag, the order of an undo's effects, runs of undos, which calls are refused, and the C++ header. Besides examples, random play is compared with a slow model ([tests/model.tests](tests/model.tests)), and checked against the rules in [NOTES.md](NOTES.md) at random paces and frame rates ([tests/spectator.tests](tests/spectator.tests)).
+**Only tested:** the table's last column, the order of cues beyond those rules, which reason a refusal gives, and the C++ header. Besides examples, random play is compared with a slow model, with and without hurrying ([tests/model.tests](tests/model.tests)). A spectator also checks every cue and pose against the six rules, at random paces and frame rates ([tests/spectator.tests](tests/spectator.tests)).

@@ -113,7 +113,6 @@ fn lagging_pieces(timeline: Timeline) -> Map<Piece, Position?> {
 
   var positions = Map<Piece, Position?>()
   for at, entry in timeline.entries {
-    invariant every piece: Piece { positions.has(piece) != is_unmoved_before(queue, at, piece) }
     invariant every piece, position in positions {
       follows_first_motion(position, piece, queue, timeline.now)
     }

@@ -7,7 +7,7 @@ import ./board { Board, places_each_once }
 import ./cues { Clip, Cue, MoveNumber, is_cause, is_earlier_move }
 import ./effects {
   Cell, Effect, Piece, Placement, Problem, are_playable, cell_after, check_effects,
-  has_causes_first, move_same_piece,
+  has_causes_first, is_mere_decoration, move_same_piece,
 }
 import ./history { PastMove, can_take_back, cell_after_moves }
 import ./hurry { Hurry }
@@ -117,11 +117,16 @@ export fn Conductor.report(edit self, effects: [Effect]) -> MoveNumber fails Pro
   claim if succeeds { result == old @next_move and @next_move == result + 1 }
   claim identical(@first_board, old @first_board)
 
-  // Every effect is queued, so the rules about the queue leave none out.
+  // Every effect is queued, so the rules about the queue leave none out. What those rules call
+  // decoration is just what the game reported as that.
   claim if succeeds {
     every index in 0..effects.size {
       clip = Clip { move: result, index, effect: effects[index] }
-      any entry in @timeline.entries { entry.step.clip == clip and not entry.has_started }
+      any entry in @timeline.entries {
+        entry.step.clip == clip
+          and not entry.has_started
+          and entry.step.is_droppable == is_mere_decoration(effects, index)
+      }
     }
   }
 

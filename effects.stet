@@ -90,6 +90,13 @@ pub spec fn Effect.is_playable(self) -> Bool {
   }
 }
 
+// Says whether an effect of a move is marked as decoration, and the mark isn't ignored.
+pub spec fn is_mere_decoration(effects: [Effect], index: Size) -> Bool {
+  effects[index].is_decoration
+    and effects[index].motions.is_empty()
+    and every other in effects { not other.causes.has(index) }
+}
+
 pub spec fn move_same_piece(a: Effect, b: Effect) -> Bool {
   any one in a.motions {
     any other in b.motions { one.piece == other.piece }

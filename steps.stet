@@ -2,7 +2,7 @@
 // that it needs, and any two steps that aren't linked in that way may play together.
 
 import ./cues { Clip, MoveNumber, is_cause, is_earlier_move }
-import ./effects { Cell, Effect, Piece, has_causes_first, are_playable }
+import ./effects { Cell, Effect, Piece, has_causes_first, are_playable, is_mere_decoration }
 
 pub type Key = piece(Piece) | cell(Cell) | effect(MoveNumber, Int)
 
@@ -62,6 +62,7 @@ pub fn forward(move: MoveNumber, effects: [Effect]) -> List<Step> {
   claim result.size == effects.size
   claim every i in 0..result.size {
     result[i].clip == Clip { move, index: i, effect: effects[i] }
+      and result[i].is_droppable == is_mere_decoration(effects, i)
   }
 
   claim if has_causes_first(effects) { are_in_order(result) }

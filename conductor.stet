@@ -247,6 +247,20 @@ export fn Conductor.advance(edit self, elapsed: Duration) -> List<Cue> fails Pro
     timeline.waits_for_earlier_moves(result, old @timeline.entries)
   }
 
+  // A frame plays its own length, plus at most what the hurry has yet to gain, and has the cues
+  // that fall in that time. So an effect is never slower than reported, and only faster in a hurry.
+  spec least = old @timeline.now + elapsed
+  spec most = least + (old @hurry.backlog - old @hurry.time_left)
+  claim if succeeds {
+    timeline.has_all_due(result, old @timeline.entries, least)
+      and timeline.are_all_due(result[(old @pending).size..], old @timeline.entries, most)
+  }
+
+  claim if succeeds and not @timeline.entries.is_empty() {
+    least <= @timeline.now <= most
+      and timeline.is_played_until(@timeline.entries, old @timeline.entries, @timeline.now)
+  }
+
   // Frames use up the hurry's time, and when that's gone, no key press is holding up another.
   claim if succeeds { @hurry.time_left == max(old @hurry.time_left - elapsed, 0s) }
   claim if succeeds and (old self).is_on_time() and @hurry.time_left == 0s {

@@ -25,6 +25,9 @@ spec fn Entry.is_timely(self, now: Duration) -> Bool {
   @start <= @end and (@start <= now or not @has_started)
 }
 
+// Says whether an entry is given its effect's whole duration. The sum stops where times end.
+spec fn Entry.is_whole(self) -> Bool { @end == @start + @step.clip.effect.duration }
+
 // Says whether this entry plays another backward, from where that had got to.
 pub spec fn Entry.is_turned(self, entry: Entry, now: Duration) -> Bool {
   @has_started
@@ -109,6 +112,10 @@ pub type Timeline {
   claim @now >= 0s
   claim every entry in @entries { @summary.covers(entry) }
   claim every entry in @entries { entry.is_timely(@now) }
+  // An effect that's playing backward may have turned around, and so be shorter.
+  claim every entry in @entries {
+    entry.is_whole() or (entry.has_started and entry.step.clip.is_backward)
+  }
   claim every entry in @entries {
     if entry.step.is_direct() { entry.is_opening }
   }
@@ -369,6 +376,7 @@ fn Timeline.push(edit self, take entry: Entry) {
 
   proved require if entry.step.is_direct() { entry.is_opening }
   proved require entry.is_timely(@now)
+  proved require entry.is_whole() or (entry.has_started and entry.step.clip.is_backward)
   claim @entries == old @entries + [entry]
 
   @summary.add(entry)
@@ -388,6 +396,7 @@ pub fn Timeline.play(edit self, length: Duration) -> List<Cue> {
   require length >= 0s
 
   claim is_played_until(@entries, old @entries, old @now + length)
+  claim @entries.is_empty() or @now == old @now + length
   claim @backlog() <= max(old @backlog() - length, 0s)
   claim if @backlog() == 0s { is_caught_up(@entries) }
   claim are_cues_until(result, old @entries, old @now + length)

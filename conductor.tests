@@ -194,6 +194,14 @@ test "decoration that has to wait isn't a reason to hurry" {
   expect conductor.view() == "1:10>11@0.1 2:20 3:30"
 }
 
+test "decoration may wait past the lag, and end after all the moves have" {
+  chain: List<Effect> = List.filled_by(4, i => slide(1, 10 + i, 11 + i, 70ms))
+  var conductor = level([chain, [sparkle(14, 70ms)]], Pace { ..Pace.standard(), max_lag: 0s })
+  expect conductor.after(280ms).ends_with("finish 0.3, start 1.0, sound 1.0")
+  expect conductor.after(69ms) == ""
+  expect conductor.after(1ms) == "finish 1.0"
+}
+
 test "a long backlog drops the decoration that's waiting, apart from the newest move's" {
   moves: List<List<Effect>> =
     List.filled_by(4, i => [slide(1, 10 + i, 11 + i), caused_by(0, sparkle(11 + i))])

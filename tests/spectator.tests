@@ -215,8 +215,16 @@ test "the rules hold at any pace and frame rate" (seed: Int) {
     }
   }
 
-  // Rule 6. After the lag, no more is left than a move's own length, which is under 300 ms.
-  spectator.watch_frame(edit conductor, pace.max_lag + 300ms)
+  // Rule 6. After the lag, no more is left than a move's own length, which is four effects of 70 ms
+  // at most. Only decoration that was waiting for the last of those can play after that.
+  spectator.watch_frame(edit conductor, pace.max_lag + 4 * 70ms)
+  for move in spectator.moves {
+    for index, stage in move.stages {
+      expect stage is :played | :rewound | :dropped or is_dispensable(move.effects, index)
+    }
+  }
+
+  spectator.watch_frame(edit conductor, 70ms)
   expect conductor.is_idle()
   expect spectator.resting == game.cells
   for move in spectator.moves {

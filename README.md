@@ -64,7 +64,7 @@ int main() {
 - **Undo.** Effects that are waiting are dropped, and those that are playing turn around. Those that have finished play backward, effects before causes, without their sounds or decoration.
 - **Refusals.** A call throws `conductor::Refused` and changes nothing if a time is negative, a cause isn't an earlier effect of its move, a piece is placed twice or moved twice by one effect, or a motion doesn't begin where its piece is.
 
-A key press with a few frames costs about 5 µs, and a frame with 1,000 moving pieces about 0.5 ms. A call goes over the whole queue, so a burst of thousands of calls within one frame is slower: 2,000 moves that are all undone before any is shown take 0.3 s.
+A key press with a few frames costs about 5 µs, and a frame with 1,000 moving pieces about 0.5 ms. A call goes over the whole queue, so the time for a burst of calls within one frame grows with the square of their number. Undoing 10,000 moves takes 0.25 s, or 6 s if none of them has been shown yet. To load a saved game or to restart a long one, skip each animation with `advance(Duration::max())` after each `report` or `undo`. Then 10,000 take about 20 ms.
 
 ## What's proved
 

@@ -69,6 +69,20 @@ static void undo_a_solution_before_it_is_shown() {
   CHECK(level.is_idle() && resting_cells(level).at(1) == 0);
 }
 
+// Skipping to the end after each call keeps the queue short, as README.md advises.
+static void load_a_long_game_and_restart_it() {
+  constexpr Cell moves = 200'000;
+  Conductor level({{1, 0}});
+  for (Cell cell = 0; cell < moves; cell++) {
+    level.report({slide(1, cell, cell + 1)});
+    level.advance(Duration::max());
+  }
+  CHECK(level.is_idle() && resting_cells(level).at(1) == moves);
+
+  while (level.undo()) level.advance(Duration::max());
+  CHECK(level.is_idle() && resting_cells(level).at(1) == 0);
+}
+
 static void topple_dominoes() {
   constexpr Piece count = 100'000;
   std::vector<Placement> placements;
@@ -119,6 +133,7 @@ int main() {
   timed("200,000 random keys on the rink", mash_keys_on_the_rink);
   timed("10,000 moves in one frame, and then 10,000 undos in another", replay_and_undo_a_solution);
   timed("2,000 moves and 2,000 undos in the same frame", undo_a_solution_before_it_is_shown);
+  timed("200,000 moves and 200,000 undos, each skipped to its end", load_a_long_game_and_restart_it);
   timed("a chain of 100,000 effects, undone halfway", topple_dominoes);
   timed("1,000 frames with 1,000 pieces moving", tilt_a_full_board);
 }

@@ -4,6 +4,9 @@
 - **May an effect overlap its cause?** The spec only says that it never starts before it. Here it waits until the cause has finished. Things that happen as one, such as a push, are one effect with several motions.
 - **How far does "never reorders moves" go, when unrelated effects play together?** Here a move may overlap an earlier one, but never begins ahead of it, even if the two are unrelated.
 - **Can a cause be in an earlier move?** Here it's an earlier effect of the same move. To wait for an earlier move's effect, name a piece or a cell that it involved.
+- **Should a move cause a hurry if it wouldn't be delayed?** Here the backlog lasts until earlier moves have freed every piece and cell that a move needs, however late in its chain it needs them. Say that a 500 ms slide is playing, and the next move only touches that piece after a 600 ms slide of its own. Nothing would be late, yet both play at five times the speed, and the first loses its waiting decoration. The alternative is to count only how much later an effect starts than if its move were alone. That hurries less, but an earlier move could then still hold a later one's piece after `max_lag`.
+- **Is a move that's only decoration, such as a bump into a wall, a move for rules 4 and 6?** Here it isn't. Three bumps behind a 2 s slide all play together after 2 s, and a later move of another piece is shown before them. The alternatives are to drop such decoration, or to hurry for it. A game can have the hurry by not marking the bump as decoration.
+- **Should an endless effect be refused?** Here a duration of `Duration::max()` is accepted, and works for decoration. On any other effect it breaks rule 5: a move that has to wait for it is scheduled past where times end, so its pieces jump to their cells. The alternative is to refuse an effect that's over some length, unless it's decoration.
 
 ## What must always hold
 1. I never see an effect start before its cause has finished.

@@ -13,7 +13,7 @@ The demo slides a penguin and some crates on ice, and prints the cues and a stri
 
 ## Use it
 
-Include [cpp/conductor.hpp](cpp/conductor.hpp), and compile with `-Icpp -Idist/c` and the archive. A game that has no exceptions can use the C header, `dist/c/conductor.h`.
+Include [cpp/conductor.hpp](cpp/conductor.hpp), and compile with `-Icpp -Idist/c` and the archive. A game that has no exceptions can use the C header, `dist/c/conductor.h`. There a time over 2^60 microseconds, such as `INT64_MAX`, stops the process.
 
 ```cpp
 #include <cstdio>

@@ -176,6 +176,14 @@ test "a move is hurried if only its later effects are held up" {
   expect conductor.view() == "1:11>12@0.5 2:21 3:30"
 }
 
+test "the backlog lasts until a piece is free, even if the next move only needs it later" {
+  first = [slide(1, 10, 11, 500ms), caused_by(0, sparkle(11))]
+  second = [slide(2, 20, 21, 600ms), caused_by(0, slide(1, 11, 12))]
+  var conductor = level([first, second], Pace.standard())
+  expect conductor.after(100ms) == "drop 0.1, start 0.0, start 1.0, finish 0.0"
+  expect conductor.after(100ms) == "finish 1.0, start 1.1"
+}
+
 test "a negative pace is refused" {
   expect Conductor.new([], Pace { ..unhurried, max_lag: -1us }) fails :negative_time
   expect Conductor.new([], Pace { ..unhurried, max_decorated_backlog: -1us }) fails :negative_time
@@ -192,6 +200,13 @@ test "decoration that has to wait isn't a reason to hurry" {
   var conductor = level([[slide(1, 10, 11, 1s)], [sparkle(11)]], Pace.standard())
   _ = conductor.advance(100ms)
   expect conductor.view() == "1:10>11@0.1 2:20 3:30"
+}
+
+test "a move that's only decoration can be overtaken" {
+  moves: List<List<Effect>> = [[slide(1, 10, 11, 2s)], [sparkle(11)], [slide(2, 20, 21)]]
+  var conductor = level(moves, Pace.standard())
+  expect conductor.after(1999ms) == "start 0.0, start 2.0, finish 2.0"
+  expect conductor.after(1ms) == "finish 0.0, start 1.0, sound 1.0"
 }
 
 test "decoration may wait past the lag, and end after all the moves have" {

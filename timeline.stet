@@ -190,7 +190,8 @@ pub proof fn related_effects_take_turns(timeline: Timeline, i: Size, j: Size) {
 pub fn Timeline.new() -> Timeline { Timeline {} }
 
 // Returns how much has to be played before no move is waiting for an earlier one. A long move
-// isn't a backlog until the player makes another that it holds up.
+// isn't a backlog until the player makes another that needs it to begin, or to free a piece or a
+// cell. That counts even if the effect that needs it also has longer to wait for its own move.
 pub fn Timeline.backlog(self) -> Duration { max(@summary.caught_up_at - @now, 0s) }
 
 // Schedules a move's steps, each as early as it can be.

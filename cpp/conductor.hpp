@@ -89,9 +89,10 @@ struct Pose {
 
 // How hard to hurry.
 struct Pace {
-  // The longest that a move waits for earlier ones. Duration::max() never hurries.
+  // The longest that a move waits for earlier ones. Duration::max() never speeds up.
   Duration max_lag{conductor_Pace_standard().max_lag};
-  // With more backlog than this, measured at normal speed, earlier moves lose their decoration.
+  // With more backlog than this, measured at normal speed, earlier moves lose their decoration,
+  // whatever `max_lag` is. Duration::max() keeps it all.
   Duration max_decorated_backlog{conductor_Pace_standard().max_decorated_backlog};
 };
 

@@ -115,7 +115,7 @@ export fn Conductor.report(edit self, effects: [Effect]) -> MoveNumber fails Pro
   }
 
   claim if succeeds { result == old @next_move and @next_move == result + 1 }
-  claim identical(@first_board, old @first_board)
+  claim identical(@first_board, old @first_board) and @timeline.now == old @timeline.now
 
   // Every effect is queued, so the rules about the queue leave none out. What those rules call
   // decoration is just what the game reported as that.
@@ -349,6 +349,10 @@ export fn Conductor.poses(self) -> List<Pose> {
 export fn Conductor.animations(self) -> List<Animation> {
   claim every entry in @timeline.entries {
     not entry.has_started or any playing in result { playing.clip == entry.step.clip }
+  }
+
+  claim every playing in result {
+    any entry in @timeline.entries { entry.has_started and playing.clip == entry.step.clip }
   }
 
   // No piece is in two movement animations at once.

@@ -22,7 +22,7 @@ pub data Entry {
 fn Entry.cue(self, kind: CueKind) -> Cue { Cue { kind, clip: @step.clip } }
 
 spec fn Entry.is_timely(self, now: Duration) -> Bool {
-  @start <= @end and (@start <= now or not @has_started)
+  @start <= @end and if @has_started { @start <= now } else { now <= @start }
 }
 
 // Says whether an entry is given its effect's whole duration. The sum stops where times end.

@@ -68,19 +68,21 @@ A key press with a few frames costs about 5 µs, and a frame with 1,000 moving p
 
 ## What's proved
 
-These hold for any run of moves, undos and frames, at any pace. The numbers are those of the rules in [NOTES.md](NOTES.md).
+These hold for any run of moves, undos and frames, at any pace. The numbers are those of the rules in [NOTES.md](NOTES.md). Times end at about 36,000 years, so a move that waits for an effect of `Duration::max()` gets no time to play, and its pieces jump.
 
 | Rule | Proved | Where the proof stops, and tests take over |
 |-|-|-|
 | 1. Causes | An effect's cue to start forward comes after each cause's cue to finish, even if they take no time. It's never among the animations while a cause is playing or waiting. | That an undo plays effects before their causes. |
-| 2. One movement | Between the cues that start two effects that move the same piece, the first one has its cue to finish. No piece is in two of the animations. Effects that share a piece or a cell don't play together, unless one is decoration. | That unrelated effects do play together. |
+| 2. One movement | Between the cues that start two effects that move the same piece, the first one has its cue to finish. No piece is in two of the animations. Effects that share a piece or a cell don't play together, unless one is decoration. | That an effect starts as soon as nothing is in its way, so that unrelated ones do play together. |
 | 3. Cells | When the conductor is idle, it shows just the pieces and the cells that follow from the placements and the moves that haven't been undone. That covers any run of undos, and `forget_history`. | That the animations lead to those cells, which is rule 5. |
-| 4. Order | No effect has its cue to start forward, or is among the animations, before the earlier moves have begun. A move or an undo takes nothing of another move off the queue but decoration that's waiting, and changes nothing else's place in the schedule. It drops that decoration just when the backlog is over the limit. | That an undo takes its turn. That the backlog isn't overestimated, and that no effect gets a `drop` cue that it shouldn't. |
+| 4. Order | No effect has its cue to start forward, or is among the animations, before the earlier moves have begun. A move or an undo takes nothing of another move off the queue but decoration that's waiting, and changes nothing else's place in the schedule. It drops that decoration just when the backlog is over the limit. | That an undo takes its turn. That no effect gets a `drop` cue that it shouldn't. |
 | 5. No jumps | Each piece that a playing effect moves is shown between that motion's `from` and `to`, at the effect's progress. Any other is shown where its next motion begins, or else in its reported cell. An undo turns what's playing around, with as long to go back as it had played. | That each motion begins where the last one ended, which includes what an undo plays backward. The value of `progress`. |
-| 6. Catching up | Once `max_lag` has passed since the latest move or undo, nothing but decoration is waiting for an earlier one to begin, or to free a piece or a cell. | That each move keeps its own limit while more keys are pressed. The speed of playback, and that the queue empties. |
+| 6. Catching up | Once `max_lag` has passed since the latest move or undo, nothing but decoration is waiting for an earlier one to begin, or to free a piece or a cell. | That each move keeps its own limit while more keys are pressed. How large the backlog is, when it starts a hurry, and how fast that goes. That the queue empties. |
 
 Also proved:
-- Every reported effect is queued, and only leaves the queue with a cue. A frame returns all the cues that were waiting.
+- Every reported effect is queued, and only leaves the queue with a cue. It's treated as decoration just when it's marked as that, moves no piece and causes nothing.
+- An effect lasts as long as was reported, unless a hurry or an undo shortens it.
+- A frame returns all the cues that were waiting, and every start, sound and finish that's due by its end.
 - `forget_history` changes nothing but what can be undone.
 - A call is refused for the reasons under Refusals and for no others, and then changes nothing.
 - No index or sum in the library can fail, short of a counter passing 2^63.

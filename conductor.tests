@@ -1,6 +1,9 @@
 import ./effects { Motion }
 import ./helpers { caused_by, slide, sparkle, three_pieces }
 
+// What the C++ header passes for Duration::max().
+const endless = Duration.from_ms(Int.max_value())
+
 const unhurried = Pace { max_lag: 1h, max_decorated_backlog: 1h }
 
 fn level(moves: [List<Effect>] = [], pace: Pace = unhurried) -> Conductor {
@@ -91,7 +94,7 @@ test "one long frame has every cue, in order, with the effects as they were repo
 
 test "time that passed while idle isn't taken from the next move" {
   var conductor = level()
-  expect conductor.after(Duration.from_ms(Int.max_value())) == ""
+  expect conductor.after(endless) == ""
   _ = conductor.report([slide(1, 10, 11)])
   expect conductor.after(99ms) == "start 0.0"
 }
@@ -106,6 +109,30 @@ test "a refused call changes nothing" {
   expect conductor.timeline == before.timeline and conductor.pending == before.pending
   expect conductor.pace == before.pace and conductor.hurry == before.hurry
   expect conductor.next_move == before.next_move
+}
+
+test "an effect may last an hour, but no longer" {
+  var conductor = level([], Pace.standard())
+  expect conductor.report([Effect { pieces: [1], duration: each(1h + 1us, endless) }]) fails _
+  expect conductor.report([Effect { pieces: [1], duration: 1h }]) == 0
+  expect conductor.after(10ms) == "start 0.0"
+  _ = conductor.report([slide(1, 10, 11, 500ms)])
+  expect conductor.after(100ms - 1us) == ""
+  expect conductor.after(1us) == "finish 0.0, start 1.0"
+  _ = conductor.advance(250ms)
+  expect conductor.view() == "1:10>11@0.5 2:20 3:30"
+}
+
+test "decoration may be endless, unless its mark is ignored" {
+  glow = Effect { pieces: [1], duration: endless, is_decoration: true }
+  var conductor = level([], Pace.standard())
+  expect conductor.report([Effect { ..slide(1, 10, 11, endless), is_decoration: true }]) fails _
+  expect conductor.report([glow, caused_by(0, sparkle(50))]) fails _
+  expect conductor.report([glow]) == 0
+  _ = conductor.advance(10ms)
+  _ = conductor.report([slide(1, 10, 11, 500ms)])
+  _ = conductor.advance(250ms)
+  expect conductor.view() == "1:10>11@0.5 2:20 3:30"
 }
 
 test "a piece is shown where its animations have got to, and ends in the reported cell" {
@@ -382,6 +409,6 @@ test "times of any size leave the pieces in the reported cells" (
     expect conductor.animations().all(it => 0.0 <= it.progress <= 1.0)
   }
 
-  _ = conductor.advance(Duration.from_ms(Int.max_value()))
+  _ = conductor.advance(endless)
   expect conductor.is_idle() and conductor.view() == "1:{cell} 2:20 3:30"
 }

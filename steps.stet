@@ -17,6 +17,8 @@ pub type Step {
   claim if @is_droppable {
     @clip.effect.is_decoration and @clip.effect.motions.is_empty()
   }
+  // Nothing that can be waited for is long enough to push the schedule to where times end.
+  claim if @is_droppable { @holds.is_empty() } else { @clip.effect.duration <= 1h }
   claim if @is_direct() {
     every key in @needs { key is not :effect(_, _) }
   }

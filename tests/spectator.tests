@@ -3,7 +3,7 @@
 
 import ../conductor { Conductor, Pace }
 import ../cues { Clip, Cue }
-import ../effects { Cell, Effect, Piece }
+import ../effects { Cell, Effect, Motion, Piece }
 import ../picture { Animation, Pose, Travel }
 import ./game { Game, are_related, is_dispensable }
 
@@ -248,4 +248,40 @@ test "hurrying changes the cues only by dropping decoration" (seed: Int) {
   expect dropped.all(clip => clip.effect.is_decoration)
   expect cues.filter(cue => cue.kind != :drop)
     == calm.advance(1h).filter(cue => not dropped.has(cue.clip))
+}
+
+test "a slide gets its whole time, however long the effects that it waits for" (
+  seed: Int,
+  lengths: List<Duration>,
+) {
+  endless = Duration.from_ms(Int.max_value())
+  var game = Game.new(seed)
+  var conductor = Conductor.new(game.placements(), Pace { ..Pace.standard(), max_lag: 0s })
+  for length in lengths {
+    var effects = game.move()
+    for edit effect in effects {
+      if game.below(3) == 0 { effect.duration = [length.abs(), 1h, endless][game.below(3)] }
+    }
+
+    _ = conductor.report(effects) catch _ {
+      game.undo()
+      continue
+    }
+
+    // An undo has to be waited for too, whether its move has just begun or is over.
+    if game.below(3) == 0 {
+      _ = conductor.advance([1ms, endless][game.below(2)])
+      game.undo()
+      _ = conductor.undo()
+    }
+  }
+
+  // This needs every piece and cell of the game's. With no lag allowed, it starts at once.
+  motions: List<Motion> = [Motion { piece: 6, from: none, to: 0 }]
+  pieces = List.filled_by(6, piece => piece)
+  cells = List.filled_by(20, cell => cell)
+  _ = conductor.report([Effect { motions, pieces, cells, duration: 500ms }])
+  _ = conductor.advance(250ms)
+  halfway = Travel { from: none, to: 0, progress: 0.5, animation: 0 }
+  expect conductor.poses().last() == Pose { piece: 6, position: :moving(halfway) }
 }

@@ -6,14 +6,13 @@
 - **Can a cause be in an earlier move?** Here it's an earlier effect of the same move. To wait for an earlier move's effect, name a piece or a cell that it involved.
 - **Should a move cause a hurry if it wouldn't be delayed?** Here the backlog lasts until earlier moves have freed every piece and cell that a move needs, however late in its chain it needs them. Say that a 500 ms slide is playing, and the next move only touches that piece after a 600 ms slide of its own. Nothing would be late, yet both play at five times the speed, and the first loses its waiting decoration. The alternative is to count only how much later an effect starts than if its move were alone. That hurries less, but an earlier move could then still hold a later one's piece after `max_lag`.
 - **Is a move that's only decoration, such as a bump into a wall, a move for rules 4 and 6?** Here it isn't. Three bumps behind a 2 s slide all play together after 2 s, and a later move of another piece is shown before them. The alternatives are to drop such decoration, or to hurry for it. A game can have the hurry by not marking the bump as decoration.
-- **Should an endless effect be refused?** Here a duration of `Duration::max()` is accepted, and works for decoration. On any other effect it breaks rule 5: a move that has to wait for it is scheduled past where times end, so its pieces jump to their cells. The alternative is to refuse an effect that's over some length, unless it's decoration.
 
 ## What must always hold
 1. I never see an effect start before its cause has finished.
 2. No piece is in two movement animations at once.
 3. When the queue empties, every piece is shown in exactly the cell that the game reported.
 4. My moves are shown in the order that I made them. Hurrying only ever drops decoration.
-5. A piece never jumps. If I undo while it's moving, it turns around where it is.
+5. A piece never jumps, and no effect that it waits for is long enough to make it. If I undo while it's moving, it turns around where it is.
 6. However fast I play, the picture catches up with me.
 
 ## Other rules
@@ -27,4 +26,4 @@
 - An undo takes its turn like a move, and is hurried like one, except that what's playing turns around at once. It counts as the newest move, so under a long backlog it drops all the decoration that's waiting.
 - A move that's reported during an undo waits for its pieces to get back, even if it repeats the move that was undone.
 - A long frame loses no cues, and repeated sounds aren't merged.
-- Times end at about 36,000 years. The C++ header passes a longer one as that. Through the C header, a longer one stops the process.
+- Times end at about 36,000 years. The C++ header passes a longer one as that. Through the C header, a longer one stops the process. They count from when the queue was last empty, so frames that add up to that long end whatever is playing, even endless decoration.

@@ -62,13 +62,13 @@ int main() {
 - **Hurrying.** Playback speeds up so that no move waits longer than `Pace::max_lag` (100 ms) for earlier ones. Pass a `Pace` to the constructor to change that.
 - **Decoration.** An effect marked `is_decoration` holds nothing up. When the backlog is over `Pace::max_decorated_backlog` (200 ms at normal speed), decoration that hasn't started is dropped, apart from the newest move's. The mark is ignored on an effect that moves a piece or causes another.
 - **Undo.** Effects that are waiting are dropped, and those that are playing turn around. Those that have finished play backward, effects before causes, without their sounds or decoration.
-- **Refusals.** A call throws `conductor::Refused` and changes nothing if a time is negative, a cause isn't an earlier effect of its move, a piece is placed twice or moved twice by one effect, or a motion doesn't begin where its piece is.
+- **Refusals.** A call throws `conductor::Refused` and changes nothing if a time is negative, an effect that isn't decoration lasts longer than one hour, a cause isn't an earlier effect of its move, a piece is placed twice or moved twice by one effect, or a motion doesn't begin where its piece is. Decoration whose mark isn't ignored, frames and the pace may be of any length.
 
 A key press with a few frames costs about 5 µs, and a frame with 1,000 moving pieces about 0.5 ms. A call goes over the whole queue, so the time for a burst of calls within one frame grows with the square of their number. Undoing 10,000 moves takes 0.25 s, or 6 s if none of them has been shown yet. To load a saved game or to restart a long one, skip each animation with `advance(Duration::max())` after each `report` or `undo`. Then 10,000 take about 20 ms.
 
 ## What's proved
 
-These hold for any run of moves, undos and frames, at any pace. The numbers are those of the rules in [NOTES.md](NOTES.md). Times end at about 36,000 years, so a move that waits for an effect of `Duration::max()` gets no time to play, and its pieces jump.
+These hold for any run of moves, undos and frames, at any pace. The numbers are those of the rules in [NOTES.md](NOTES.md). Times end about 36,000 years after the queue was last empty, and an effect that's still playing then is cut short.
 
 | Rule | Proved | Where the proof stops, and tests take over |
 |-|-|-|
@@ -76,7 +76,7 @@ These hold for any run of moves, undos and frames, at any pace. The numbers are 
 | 2. One movement | Between the cues that start two effects that move the same piece, the first one has its cue to finish. No piece is in two of the animations. Effects that share a piece or a cell don't play together, unless one is decoration. | That an effect starts as soon as nothing is in its way, so that unrelated ones do play together. |
 | 3. Cells | When the conductor is idle, it shows just the pieces and the cells that follow from the placements and the moves that haven't been undone. That covers any run of undos, and `forget_history`. | That the animations lead to those cells, which is rule 5. |
 | 4. Order | No effect has its cue to start forward, or is among the animations, before the earlier moves have begun. A move or an undo takes nothing of another move off the queue but decoration that's waiting, and changes nothing else's place in the schedule. It drops that decoration just when the backlog is over the limit. | That an undo takes its turn. That no effect gets a `drop` cue that it shouldn't. |
-| 5. No jumps | Each piece that a playing effect moves is shown between that motion's `from` and `to`, at the effect's progress. Any other is shown where its next motion begins, or else in its reported cell. An undo turns what's playing around, with as long to go back as it had played. | That each motion begins where the last one ended, which includes what an undo plays backward. The value of `progress`. |
+| 5. No jumps | Each piece that a playing effect moves is shown between that motion's `from` and `to`, at the effect's progress. Any other is shown where its next motion begins, or else in its reported cell. An undo turns what's playing around, with as long to go back as it had played. Nothing that can be waited for lasts over an hour. | That each motion begins where the last one ended, which includes what an undo plays backward. The value of `progress`. |
 | 6. Catching up | Once `max_lag` has passed since the latest move or undo, nothing but decoration is waiting for an earlier one to begin, or to free a piece or a cell. | That each move keeps its own limit while more keys are pressed. How large the backlog is, when it starts a hurry, and how fast that goes. That the queue empties. |
 
 Also proved:

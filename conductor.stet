@@ -6,8 +6,8 @@ must only panic explicitly
 import ./board { Board, places_each_once }
 import ./cues { Clip, Cue, MoveNumber, is_cause, is_earlier_move }
 import ./effects {
-  Cell, Effect, Piece, Placement, Problem, are_playable, cell_after, check_effects,
-  has_causes_first, is_mere_decoration, move_same_piece,
+  Cell, Effect, Piece, Placement, Problem, are_playable, are_short_enough, cell_after,
+  check_effects, has_causes_first, is_mere_decoration, move_same_piece,
 }
 import ./history { PastMove, can_take_back, cell_after_moves }
 import ./hurry { Hurry }
@@ -54,7 +54,9 @@ pub type Conductor {
   claim every entry in @timeline.entries {
     entry.step.clip.is_backward or entry.step.clip.move < @next_move
   }
-  claim every past in @history { are_playable(past.effects) }
+  claim every past in @history {
+    are_playable(past.effects) and are_short_enough(past.effects)
+  }
   // Rule 3 rests on these, however many moves are undone.
   claim every piece: Piece { @board.cell_of(piece) == @reported_cell(piece) }
   claim every piece: Piece { can_take_back(@history, piece, @first_board.cell_of(piece)) }
@@ -98,8 +100,8 @@ export fn Conductor.new(placements: [Placement], pace: Pace) -> Conductor fails 
 // Queues a move's effects, which are listed in the order that they happened, and returns the move's
 // number.
 export fn Conductor.report(edit self, effects: [Effect]) -> MoveNumber fails Problem {
-  claim succeeds
-    == (has_causes_first(effects) and are_playable(effects) and (old @board).can_play(effects))
+  spec make_sense = has_causes_first(effects) and are_playable(effects)
+  claim succeeds == (make_sense and are_short_enough(effects) and (old @board).can_play(effects))
   claim if fails { identical(self, old self) }
   claim if succeeds {
     every piece: Piece {

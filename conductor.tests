@@ -104,6 +104,7 @@ test "a refused call changes nothing" {
   before = copy conductor
   expect conductor.report([slide(2, 20, 21), slide(1, 10, 12)]) fails :wrong_origin(_)
   expect conductor.report([caused_by(0, slide(2, 20, 21))]) fails :bad_cause(0)
+  expect conductor.report([slide(2, 20, 21, 2h)]) fails :too_long(0)
   expect conductor.advance(-1us) fails :negative_time
   expect conductor.board == before.board and conductor.history == before.history
   expect conductor.timeline == before.timeline and conductor.pending == before.pending
@@ -113,7 +114,8 @@ test "a refused call changes nothing" {
 
 test "an effect may last an hour, but no longer" {
   var conductor = level([], Pace.standard())
-  expect conductor.report([Effect { pieces: [1], duration: each(1h + 1us, endless) }]) fails _
+  overlong = Effect { pieces: [1], duration: each(1h + 1us, endless) }
+  expect conductor.report([overlong]) fails :too_long(0)
   expect conductor.report([Effect { pieces: [1], duration: 1h }]) == 0
   expect conductor.after(10ms) == "start 0.0"
   _ = conductor.report([slide(1, 10, 11, 500ms)])
@@ -126,8 +128,9 @@ test "an effect may last an hour, but no longer" {
 test "decoration may be endless, unless its mark is ignored" {
   glow = Effect { pieces: [1], duration: endless, is_decoration: true }
   var conductor = level([], Pace.standard())
-  expect conductor.report([Effect { ..slide(1, 10, 11, endless), is_decoration: true }]) fails _
-  expect conductor.report([glow, caused_by(0, sparkle(50))]) fails _
+  drift = Effect { ..slide(1, 10, 11, endless), is_decoration: true }
+  expect conductor.report([glow, drift]) fails :too_long(1)
+  expect conductor.report([glow, caused_by(0, sparkle(50))]) fails :too_long(0)
   expect conductor.report([glow]) == 0
   _ = conductor.advance(10ms)
   _ = conductor.report([slide(1, 10, 11, 500ms)])
@@ -399,7 +402,13 @@ test "times of any size leave the pieces in the reported cells" (
   var conductor = level([], Pace { ..unhurried, max_lag: max_lag.abs() }), cell = 10
   for (duration, elapsed, is_undo) in presses {
     if not is_undo {
-      _ = conductor.report([slide(1, cell, cell + 1, duration.abs())])
+      var step = slide(1, cell, cell + 1, duration.abs())
+      if step.duration > 1h {
+        expect conductor.report([step]) fails :too_long(0)
+        step.duration = 1h
+      }
+
+      _ = conductor.report([step, sparkle(cell, duration.abs())])
       cell += 1
     } else if conductor.undo() is not none {
       cell -= 1

@@ -22,7 +22,7 @@ pub data Effect {
   cells: List<Cell> = [],
   // The positions in this move of the earlier effects that caused this one.
   causes: List<Int> = [],
-  // How long it takes at normal speed, which may be 0.
+  // How long it takes at normal speed, which may be 0. Only decoration may take over an hour.
   duration: Duration,
   // The game's own number for what to draw.
   animation: Int = 0,
@@ -32,6 +32,10 @@ pub data Effect {
   // a piece or causes another.
   is_decoration: Bool = false,
 }
+
+// The limit on an effect that isn't decoration. Without one, what waits for the effect could be
+// scheduled where times end, and get no time to play.
+const max_duration = 1h
 
 // A piece, and the position in its move of the effect that mentions it.
 pub data Mention { effect: Size, piece: Piece }
@@ -44,6 +48,7 @@ pub type Problem =
   | bad_cause(Size)
   | moved_twice(Mention)
   | wrong_origin(Mention)
+  | too_long(Size)
 
 Problem is Shown {
   fn text(self) -> Text {
@@ -54,6 +59,7 @@ Problem is Shown {
       :bad_cause(effect) => "effect {effect} has a cause that isn't an earlier effect of its move"
       :moved_twice(it) => "effect {it.effect} moves piece {it.piece} twice"
       :wrong_origin(it) => "effect {it.effect} moves piece {it.piece} from where it isn't"
+      :too_long(effect) => "effect {effect} is too long: only decoration may last over an hour"
     }
   }
 }
@@ -97,6 +103,12 @@ pub spec fn is_mere_decoration(effects: [Effect], index: Size) -> Bool {
     and every other in effects { not other.causes.has(index) }
 }
 
+pub spec fn are_short_enough(effects: [Effect]) -> Bool {
+  every index in 0..effects.size {
+    effects[index].duration <= 1h or is_mere_decoration(effects, index)
+  }
+}
+
 pub spec fn move_same_piece(a: Effect, b: Effect) -> Bool {
   any one in a.motions {
     any other in b.motions { one.piece == other.piece }
@@ -118,7 +130,8 @@ pub spec fn Effect.involves_cell(self, cell: Cell) -> Bool {
 
 // Fails unless each effect makes sense, whatever is on the board.
 pub fn check_effects(effects: [Effect]) fails Problem {
-  claim succeeds == (has_causes_first(effects) and are_playable(effects))
+  claim succeeds
+    == (has_causes_first(effects) and are_playable(effects) and are_short_enough(effects))
 
   for index, effect in effects {
     if effect.duration < 0s { fail :negative_duration(index) }
@@ -135,6 +148,23 @@ pub fn check_effects(effects: [Effect]) fails Problem {
       }
 
       moved.add(motion.piece)
+    }
+  }
+
+  check_lengths(effects)
+}
+
+fn check_lengths(effects: [Effect]) fails Problem {
+  proved require has_causes_first(effects)
+  claim succeeds == are_short_enough(effects)
+
+  for index, effect in effects {
+    may_be_decoration = effect.is_decoration and effect.motions.is_empty()
+    if effect.duration > max_duration and not may_be_decoration { fail :too_long(index) }
+
+    // A cause isn't decoration either, whatever it's marked.
+    for cause in effect.causes {
+      if effects[cause].duration > max_duration { fail :too_long(cause) }
     }
   }
 }

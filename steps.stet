@@ -2,7 +2,9 @@
 // that it needs, and any two steps that aren't linked in that way may play together.
 
 import ./cues { Clip, MoveNumber, is_cause, is_earlier_move }
-import ./effects { Cell, Effect, Piece, has_causes_first, are_playable, is_mere_decoration }
+import ./effects {
+  Cell, Effect, Piece, has_causes_first, are_playable, are_short_enough, is_mere_decoration,
+}
 
 pub type Key = piece(Piece) | cell(Cell) | effect(MoveNumber, Int)
 
@@ -60,7 +62,7 @@ pub spec fn are_in_order(steps: [Step]) -> Bool {
 }
 
 pub fn forward(move: MoveNumber, effects: [Effect]) -> List<Step> {
-  proved require are_playable(effects)
+  proved require are_playable(effects), are_short_enough(effects)
   claim result.size == effects.size
   claim every i in 0..result.size {
     result[i].clip == Clip { move, index: i, effect: effects[i] }
@@ -75,6 +77,9 @@ pub fn forward(move: MoveNumber, effects: [Effect]) -> List<Step> {
 
 fn Step.new(move: MoveNumber, index: Size, effect: Effect, causes_another: Bool) -> Step {
   proved require effect.is_playable()
+  proved require effect.duration <= 1h
+    or (effect.is_decoration and effect.motions.is_empty() and not causes_another)
+
   claim result.clip == Clip { move, index, effect }
   claim every cause in effect.causes { result.needs.has(:effect(move, cause)) }
   claim if causes_another {

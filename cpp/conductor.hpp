@@ -43,7 +43,7 @@ struct Effect {
   std::vector<Piece> pieces;          // Other pieces that are involved.
   std::vector<Cell> cells;            // Other cells that are involved.
   std::vector<std::int64_t> causes;   // Positions of earlier effects in this move.
-  Duration duration{};                // At normal speed.
+  Duration duration{};                // At normal speed. Only decoration may take over an hour.
   std::int64_t animation = 0;         // The game's own number for what to draw.
   std::optional<std::int64_t> sound;  // The game's own number for what to play as it starts.
   // Decoration holds nothing up, and hurrying may drop it. This is ignored for an effect that moves

@@ -123,7 +123,13 @@ static void a_refusal_says_why() {
   Conductor level({{1, 10}});
   CHECK(refusal_of([&] { level.report({slide(1, 9, 8)}); }) == "effect 0 moves piece 1 from where it isn't");
   CHECK(refusal_of([&] { level.advance(Duration::min()); }) == "a length of time is negative");
+
+  Effect glow;
+  glow.duration = Duration::max();
+  CHECK(refusal_of([&] { level.report({glow}); }) == "effect 0 is too long: only decoration may last over an hour");
   CHECK(level.is_idle());
+  glow.is_decoration = true;
+  CHECK(level.report({glow}) == 0);
 }
 
 static void a_level_can_be_moved_and_replaced() {

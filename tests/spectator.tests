@@ -263,7 +263,7 @@ test "a slide gets its whole time, however long the effects that it waits for" (
       if game.below(3) == 0 { effect.duration = [length.abs(), 1h, endless][game.below(3)] }
     }
 
-    _ = conductor.report(effects) catch _ {
+    _ = conductor.report(effects) catch :too_long(_) {
       game.undo()
       continue
     }

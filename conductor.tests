@@ -1,5 +1,5 @@
 import ./effects { Motion }
-import ./helpers { caused_by, slide, sparkle, three_pieces }
+import ./helpers { caused_by, slide, sparkle, three_pieces, thud }
 
 // What the C++ header passes for Duration::max().
 const endless = Duration.from_ms(Int.max_value())
@@ -84,12 +84,12 @@ test "two pieces can swap in one effect" {
 }
 
 test "one long frame has every cue, in order, with the effects as they were reported" {
-  thud = Effect { causes: [0], duration: 0s, animation: 4, sound: 7 }
-  var conductor = level([[slide(1, 10, 11), thud], [slide(1, 11, 12)]])
+  click = Effect { causes: [0], duration: 0s, animation: 4, sound: 7 }
+  var conductor = level([[slide(1, 10, 11), click], [slide(1, 11, 12)]])
   var twin = copy conductor
   expect conductor.after(1h)
     == "start 0.0, finish 0.0, start 0.1, sound 0.1, finish 0.1, start 1.0, finish 1.0"
-  expect twin.advance(1h)[3].clip.effect == thud
+  expect twin.advance(1h)[3].clip.effect == click
 }
 
 test "time that passed while idle isn't taken from the next move" {
@@ -269,6 +269,60 @@ test "an effect that moves a piece or causes another isn't dropped, whatever it'
   var conductor =
     level([[drift, sparkle(50), caused_by(1, sparkle(51))]] + walk(5), Pace.standard())
   expect conductor.after(0s) == "drop 0.2, start 0.0, start 0.1, sound 0.1, start 1.0"
+}
+
+test "bumps behind a long slide are dropped, and never sound" {
+  var conductor = level([[slide(1, 10, 11, 2s)]], Pace.standard())
+  expect conductor.after(100ms) == "start 0.0"
+  for move in 1..=3 {
+    expect conductor.report([thud(1)]) == move
+    expect conductor.after(100ms) == "drop {move}.0"
+  }
+
+  _ = conductor.report([slide(2, 20, 21)])
+  expect conductor.after(0s) == "start 4.0"
+  expect conductor.after(100ms - 1us) == ""
+  expect conductor.after(1us) == "finish 4.0"
+  expect conductor.after(1500ms - 1us) == ""
+  expect conductor.after(1us) == "finish 0.0" and conductor.is_idle()
+}
+
+test "a bump may wait for the whole lag, but no longer" {
+  early = each(10ms, 1us)
+  var conductor = level([[slide(1, 10, 11, 600ms)]], Pace.standard())
+  _ = conductor.advance(500ms - early)
+  _ = conductor.report([thud(1)])
+  expect conductor.after(early) == "drop 1.0"
+  _ = conductor.report([thud(1)])
+  expect conductor.after(100ms - 1us) == ""
+  expect conductor.after(1us) == "finish 0.0, start 2.0, sound 2.0"
+  expect conductor.after(80ms - 1us) == ""
+  expect conductor.after(1us) == "finish 2.0"
+}
+
+test "a hurry that's under way shortens a bump's wait" {
+  (too_early, in_time) = each((40ms, 60ms), (50ms - 1us, 50ms))
+  var conductor = level([[slide(1, 10, 11, 400ms)], [slide(1, 11, 12, 50ms)]], Pace.standard())
+  _ = conductor.advance(too_early)
+  _ = conductor.report([thud(1)])
+  expect conductor.after(in_time - too_early) == "drop 2.0"
+  _ = conductor.report([thud(1)])
+  expect conductor.after(100ms - in_time) == "finish 0.0, start 1.0"
+  expect conductor.after(50ms - 1us) == ""
+  expect conductor.after(1us) == "finish 1.0, start 3.0, sound 3.0"
+}
+
+test "a bump loses only its late effects, and can still be undone" {
+  var conductor = level([[slide(1, 10, 11, 600ms)]], Pace.standard())
+  _ = conductor.advance(100ms)
+  _ = conductor.report([thud(1), thud(2)])
+  expect conductor.after(0s) == "drop 1.0, start 1.1, sound 1.1"
+  expect conductor.after(80ms - 1us) == ""
+  expect conductor.after(1us) == "finish 1.1"
+  expect conductor.after(120ms) == ""
+  expect conductor.undo() == 1
+  expect conductor.after(300ms - 1us) == ""
+  expect conductor.after(1us) == "finish 0.0" and conductor.is_idle()
 }
 
 test "undo turns a half-finished effect around where it is" {

@@ -17,3 +17,8 @@ pub fn caused_by(cause: Int, effect: Effect) -> Effect { Effect { ..effect, caus
 pub fn sparkle(cell: Cell, duration: Duration = 100ms) -> Effect {
   Effect { cells: [cell], duration, sound: 1, is_decoration: true }
 }
+
+// A thud against a wall, which is a bump when it's a move by itself.
+pub fn thud(piece: Piece) -> Effect {
+  Effect { pieces: [piece], duration: 80ms, sound: 2, is_decoration: true }
+}

@@ -30,6 +30,8 @@ pub fn Game.forget_history(edit self) { @earlier.clear() }
 
 pub fn Game.move(edit self) -> List<Effect> {
   @earlier.push(@cells)
+  if @below(5) == 0 { return @bump() }
+
   var effects = List<Effect>()
   for index in 0..@below(5) {
     var effect = Effect { duration: tick * @below(8), is_decoration: @below(3) == 0 }
@@ -45,6 +47,18 @@ pub fn Game.move(edit self) -> List<Effect> {
     }
 
     if @below(2) == 0 { effect.causes.reverse() }
+    effects.push(effect)
+  }
+
+  effects
+}
+
+fn Game.bump(edit self) -> List<Effect> {
+  var effects = List<Effect>()
+  for index in 0..=@below(3) {
+    var effect = Effect { pieces: [@below(6)], duration: tick * @below(8), is_decoration: true }
+    if @below(3) == 0 { effect.cells.push(@below(20)) }
+    if @below(2) == 0 { effect.sound = index }
     effects.push(effect)
   }
 
@@ -68,6 +82,14 @@ pub fn is_dispensable(effects: [Effect], index: Size) -> Bool {
   effects[index].is_decoration
     and effects[index].motions.is_empty()
     and not effects.any(effect => effect.causes.has(index))
+}
+
+pub fn is_bump(effects: [Effect]) -> Bool {
+  for index in 0..effects.size {
+    if not is_dispensable(effects, index) { return false }
+  }
+
+  not effects.is_empty()
 }
 
 // Says whether two effects involve the same piece or the same cell.

@@ -1,11 +1,11 @@
 // Compares the library with a slow model. The model has no timetable. Whenever an effect finishes
 // it looks through everything that's unfinished, and starts whatever nothing is in the way of. To
-// measure a backlog, it plays a copy of itself until it has caught up.
+// measure a backlog, or to see when a bump would start, it plays a copy of itself.
 
 import ../conductor { Conductor, Pace }
 import ../cues { Clip, Cue }
 import ../effects { Effect }
-import ./game { Game, are_related, is_dispensable, tick }
+import ./game { Game, are_related, is_bump, is_dispensable, tick }
 
 data Job {
   clip: Clip,
@@ -44,6 +44,25 @@ fn Model.report(edit self, effects: [Effect]) {
   @undoable.push(@moves.size)
   @moves.push(effects)
   @hurry()
+  @drop_bumps()
+}
+
+fn Model.drop_bumps(edit self) {
+  in_time = @starts_within(@pace.max_lag)
+  for job in replace(edit @jobs, []) {
+    is_late = job.press == @presses and not in_time.has(job.clip)
+    if is_bump(@moves[job.clip.move]) and not job.has_started and is_late {
+      @cues.push(Cue { kind: :drop, clip: job.clip })
+    } else {
+      @jobs.push(job)
+    }
+  }
+}
+
+// Lists, in order, what would start in some time on the game's clock if no key were pressed.
+fn Model.starts_within(self, elapsed: Duration) -> List<Clip> {
+  var future = Model { pace: @pace, jobs: @jobs, backlog: @backlog, time_left: @time_left }
+  future.advance(elapsed).filter(cue => cue.kind == :start).map(cue => cue.clip)
 }
 
 fn Model.undo(edit self) {

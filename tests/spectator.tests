@@ -5,7 +5,7 @@ import ../conductor { Conductor, Pace }
 import ../cues { Clip, Cue }
 import ../effects { Cell, Effect, Motion, Piece }
 import ../picture { Animation, Pose, Travel }
-import ./game { Game, are_related, is_dispensable }
+import ./game { Game, are_related, is_bump, is_dispensable }
 
 type Stage = waiting | playing | played | rewinding | rewound | dropped
 
@@ -146,10 +146,12 @@ fn Spectator.expected_poses(self, playing: [Animation]) -> List<Pose> {
   poses.sorted_by(pose => pose.piece)
 }
 
-// Rule 6. Once the lag is over, no effect of a move or an undo is waiting for an earlier one.
+// Rules 6 and 7. Once the lag is over, no effect of a move or an undo is waiting for an earlier
+// one, and no effect of a bump is waiting at all.
 fn Spectator.expect_no_lag(self, max_lag: Duration) {
   for move in @moves {
     if @clock - move.pressed_at < max_lag { continue }
+    if is_bump(move.effects) { expect not move.stages.has(:waiting) }
     for index in 0..move.effects.size {
       if move.is_due(index) { expect move.is_held_up_by_itself(index) }
     }

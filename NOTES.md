@@ -14,6 +14,7 @@
 4. My moves are shown in the order that I made them. Hurrying only ever drops decoration.
 5. A piece never jumps, and no effect that it waits for is long enough to make it. If I undo while it's moving, it turns around where it is.
 6. However fast I play, the picture catches up with me.
+7. A bump starts within `max_lag` of my key press, or not at all.
 
 ## Other rules
 - A move has begun once all of its effects that have no cause have started, apart from decoration. Later moves wait for that, but not for the rest of its chain reaction.
@@ -22,7 +23,7 @@
 - A move with no effects gets a number and can be undone, so the library's undo stays in step with the game's.
 - A hurry speeds up everything that's playing, related or not. It doesn't slow down until its backlog has been played or undone.
 - Decoration that has started isn't cut short by a hurry. Decoration may still be playing in a cell when the next effect starts there.
-- The limit on lag doesn't cover decoration. It may wait longer for an earlier move's piece or cell, and that causes no hurry.
+- Outside a bump, the limit on lag doesn't cover decoration. It may wait longer for an earlier move's piece or cell, and that causes no hurry.
 - An undo takes its turn like a move, and is hurried like one, except that what's playing turns around at once. It counts as the newest move, so under a long backlog it drops all the decoration that's waiting.
 - A move that's reported during an undo waits for its pieces to get back, even if it repeats the move that was undone.
 - A long frame loses no cues, and repeated sounds aren't merged.

@@ -149,6 +149,7 @@ export fn Conductor.report(edit self, effects: [Effect]) -> MoveNumber fails Pro
   @timeline.add(new_steps)
   proof transcript.report_keeps_causes(@given, queued, @timeline.entries, added, move, effects)
   @catch_up(move)
+  @drop_bumps()
   move
 }
 
@@ -205,6 +206,12 @@ fn Conductor.catch_up(edit self, newest: MoveNumber) {
   @hurry.plan(backlog, @pace.max_lag)
   if backlog > @pace.max_decorated_backlog { @pending.append(@timeline.drop_decoration(newest)) }
   proof transcript.hurry_keeps_causes(@given, old @timeline, @timeline.entries)
+}
+
+// A bump that's shown late answers no key press, so it isn't shown at all.
+fn Conductor.drop_bumps(edit self) {
+  deadline = @timeline.now + @hurry.reach(@pace.max_lag)
+  @pending.append(@timeline.drop_bumps(deadline))
 }
 
 // Says whether a key press for one move has lost no cue, and has left the other moves' effects as

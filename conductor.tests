@@ -227,22 +227,24 @@ test "decoration waits for its cell, but holds nothing up" {
 }
 
 test "decoration that has to wait isn't a reason to hurry" {
-  var conductor = level([[slide(1, 10, 11, 1s)], [sparkle(11)]], Pace.standard())
+  move: List<Effect> = each([sparkle(11)], [slide(2, 20, 20, 0s), sparkle(11)])
+  var conductor = level([[slide(1, 10, 11, 1s)], move], Pace.standard())
   _ = conductor.advance(100ms)
   expect conductor.view() == "1:10>11@0.1 2:20 3:30"
 }
 
-test "a move that's only decoration can be overtaken" {
-  moves: List<List<Effect>> = [[slide(1, 10, 11, 2s)], [sparkle(11)], [slide(2, 20, 21)]]
-  var conductor = level(moves, Pace.standard())
-  expect conductor.after(1999ms) == "start 0.0, start 2.0, finish 2.0"
+test "decoration outside a bump can be overtaken" {
+  decorated = [sparkle(11), slide(3, 30, 31)]
+  var conductor = level([[slide(1, 10, 11, 2s)], decorated, [slide(2, 20, 21)]], Pace.standard())
+  expect conductor.after(1999ms) == "start 0.0, start 1.1, start 2.0, finish 1.1, finish 2.0"
   expect conductor.after(1ms) == "finish 0.0, start 1.0, sound 1.0"
 }
 
-test "decoration may wait past the lag, and end after all the moves have" {
-  chain: List<Effect> = List.filled_by(4, i => slide(1, 10 + i, 11 + i, 70ms))
-  var conductor = level([chain, [sparkle(14, 70ms)]], Pace { ..Pace.standard(), max_lag: 0s })
-  expect conductor.after(280ms).ends_with("finish 0.3, start 1.0, sound 1.0")
+test "decoration outside a bump may wait past the lag, and end after all the moves have" {
+  chain: List<Effect> = [slide(1, 10, 11, 210ms), caused_by(0, slide(1, 11, 14, 70ms))]
+  decorated = [sparkle(14, 70ms), slide(2, 20, 21, 0s)]
+  var conductor = level([chain, decorated], Pace { ..Pace.standard(), max_lag: 0s })
+  expect conductor.after(280ms).ends_with("finish 0.1, start 1.0, sound 1.0")
   expect conductor.after(69ms) == ""
   expect conductor.after(1ms) == "finish 1.0"
 }

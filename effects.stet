@@ -33,6 +33,9 @@ pub data Effect {
   is_decoration: Bool = false,
 }
 
+// Says whether an effect is decoration, provided that it causes no other.
+pub fn Effect.may_be_decoration(self) -> Bool { @is_decoration and @motions.is_empty() }
+
 // The limit on an effect that isn't decoration. Without one, what waits for the effect could be
 // scheduled where times end, and get no time to play.
 const max_duration = 1h
@@ -103,6 +106,11 @@ pub spec fn is_mere_decoration(effects: [Effect], index: Size) -> Bool {
     and every other in effects { not other.causes.has(index) }
 }
 
+// Says whether a move has effects, and all of them are decoration.
+pub spec fn is_bump(effects: [Effect]) -> Bool {
+  not effects.is_empty() and every index in 0..effects.size { is_mere_decoration(effects, index) }
+}
+
 pub spec fn are_short_enough(effects: [Effect]) -> Bool {
   every index in 0..effects.size {
     effects[index].duration <= 1h or is_mere_decoration(effects, index)
@@ -159,8 +167,7 @@ fn check_lengths(effects: [Effect]) fails Problem {
   claim succeeds == are_short_enough(effects)
 
   for index, effect in effects {
-    may_be_decoration = effect.is_decoration and effect.motions.is_empty()
-    if effect.duration > max_duration and not may_be_decoration { fail :too_long(index) }
+    if effect.duration > max_duration and not effect.may_be_decoration() { fail :too_long(index) }
 
     // A cause isn't decoration either, whatever it's marked.
     for cause in effect.causes {

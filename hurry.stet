@@ -47,6 +47,14 @@ pub fn Hurry.spend(edit self, elapsed: Duration) -> Duration {
   length
 }
 
+// Returns how much of the timeline the next `elapsed` will play, unless a key is pressed.
+pub fn Hurry.reach(self, elapsed: Duration) -> Duration {
+  require elapsed >= 0s
+
+  var future = copy self
+  future.spend(elapsed)
+}
+
 // Returns `total * part / whole`.
 fn share(total: Duration, part: Duration, whole: Duration, rounding: Round) -> Duration {
   require total >= 0s, 0s <= part <= whole, whole > 0s

@@ -3,7 +3,8 @@
 
 import ./cues { Clip, MoveNumber, is_cause, is_earlier_move }
 import ./effects {
-  Cell, Effect, Piece, has_causes_first, are_playable, are_short_enough, is_mere_decoration,
+  Cell, Effect, Piece, has_causes_first, are_playable, are_short_enough, is_bump,
+  is_mere_decoration,
 }
 
 pub type Key = piece(Piece) | cell(Cell) | effect(MoveNumber, Int)
@@ -11,6 +12,8 @@ pub type Key = piece(Piece) | cell(Cell) | effect(MoveNumber, Int)
 pub type Step {
   pub readonly clip: Clip,
   pub readonly is_droppable: Bool,
+  // Whether its move is a bump, which is one whose steps can all be dropped.
+  pub readonly is_in_bump: Bool,
   pub readonly needs: List<Key>,
   pub readonly holds: List<Key>,
 }
@@ -19,6 +22,7 @@ pub type Step {
   claim if @is_droppable {
     @clip.effect.is_decoration and @clip.effect.motions.is_empty()
   }
+  claim @is_droppable or not @is_in_bump
   // Nothing that can be waited for is long enough to push the schedule to where times end.
   claim if @is_droppable { @holds.is_empty() } else { @clip.effect.duration <= 1h }
   claim if @is_direct() {
@@ -70,15 +74,28 @@ pub fn forward(move: MoveNumber, effects: [Effect]) -> List<Step> {
   }
 
   claim if has_causes_first(effects) { are_in_order(result) }
+  claim if has_causes_first(effects) {
+    every step in result { step.is_in_bump == is_bump(effects) }
+  }
 
   causes = Set.of(effects.flat_map(effect => effect.causes))
-  List.filled_by(effects.size, index => Step.new(move, index, effects[index], causes.has(index)))
+  is_in_bump = causes.is_empty() and effects.all(effect => effect.may_be_decoration())
+  List.filled_by(effects.size, index => {
+    Step.new(move, index, effects[index], causes.has(index), is_in_bump)
+  })
 }
 
-fn Step.new(move: MoveNumber, index: Size, effect: Effect, causes_another: Bool) -> Step {
+fn Step.new(
+  move: MoveNumber,
+  index: Size,
+  effect: Effect,
+  causes_another: Bool,
+  is_in_bump: Bool,
+) -> Step {
   proved require effect.is_playable()
-  proved require effect.duration <= 1h
-    or (effect.is_decoration and effect.motions.is_empty() and not causes_another)
+  proved require if effect.duration > 1h or is_in_bump {
+    effect.may_be_decoration() and not causes_another
+  }
 
   claim result.clip == Clip { move, index, effect }
   claim every cause in effect.causes { result.needs.has(:effect(move, cause)) }
@@ -87,10 +104,11 @@ fn Step.new(move: MoveNumber, index: Size, effect: Effect, causes_another: Bool)
   }
 
   subjects = subjects_of(effect)
-  is_droppable = effect.is_decoration and effect.motions.is_empty() and not causes_another
+  is_droppable = effect.may_be_decoration() and not causes_another
   Step {
     clip: Clip { move, index, effect },
     is_droppable,
+    is_in_bump,
     needs: subjects + effect.causes.map(cause => Key.effect(move, cause)),
     holds: if is_droppable { [] } else { subjects + [Key.effect(move, index)] },
   }
@@ -103,6 +121,7 @@ pub fn Step.backward(self) -> Step {
   Step {
     clip: Clip { ..@clip, is_backward: true },
     is_droppable: @is_droppable,
+    is_in_bump: @is_in_bump,
     needs: @holds,
     holds: if @is_droppable { [] } else { @needs },
   }

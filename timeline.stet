@@ -51,6 +51,10 @@ fn Entry.is_spare(self, newest: MoveNumber) -> Bool {
   @step.is_droppable and not @has_started and @step.clip.move != newest
 }
 
+pub fn Entry.is_waiting_bump(self) -> Bool { @step.is_in_bump and not @has_started }
+
+fn Entry.is_missed(self, deadline: Duration) -> Bool { @is_waiting_bump() and @start > deadline }
+
 // What a new step has to know about the entries, kept so that it needn't search them.
 data Summary {
   // For each key that an entry holds, the end of the last one that does.
@@ -59,11 +63,14 @@ data Summary {
   opened_at: Duration = 0s,
   // When no move has an earlier one left to wait for.
   caught_up_at: Duration = 0s,
+  // No bump is waiting to start after this.
+  last_bump_at: Duration = 0s,
 }
 
 spec fn Summary.covers(self, entry: Entry) -> Bool {
   (entry.start <= @opened_at or not entry.is_opening)
     and entry.ready_at <= @caught_up_at
+    and (entry.start <= @last_bump_at or not entry.is_waiting_bump())
     and every key in entry.step.holds { @held_until.get(key) is some(end) and entry.end <= end }
 }
 
@@ -77,6 +84,7 @@ fn Summary.of(entries: [Entry]) -> Summary {
 
 fn Summary.add(edit self, entry: Entry) {
   claim @covers(entry) and @opened_at >= old @opened_at and @caught_up_at >= old @caught_up_at
+  claim @last_bump_at >= old @last_bump_at
   claim every key, end in old @held_until { @held_until.get(key) is some(later) and end <= later }
 
   for key in entry.step.holds {
@@ -85,6 +93,7 @@ fn Summary.add(edit self, entry: Entry) {
   }
 
   if entry.is_opening { @opened_at = max(@opened_at, entry.start) }
+  if entry.is_waiting_bump() { @last_bump_at = max(@last_bump_at, entry.start) }
   @caught_up_at = max(@caught_up_at, entry.ready_at)
 }
 
@@ -390,6 +399,28 @@ pub fn Timeline.drop_decoration(edit self, newest: MoveNumber) -> List<Cue> {
   cues = @entries.filter(entry => entry.is_spare(newest)).map(entry => entry.cue(:drop))
   @entries.retain(entry => not entry.is_spare(newest))
   cues
+}
+
+// Drops the effects of bumps that would start after a deadline.
+pub fn Timeline.drop_bumps(edit self, deadline: Duration) -> List<Cue> {
+  // Most moves have no bump to drop, and needn't go over the queue.
+  if @summary.last_bump_at <= deadline { return [] }
+
+  cues = @entries.filter(entry => entry.is_missed(deadline)).map(entry => entry.cue(:drop))
+  @entries.retain(entry => not entry.is_missed(deadline))
+  @summary.last_bump_at = last_bump_at(@entries)
+  cues
+}
+
+fn last_bump_at(entries: [Entry]) -> Duration {
+  claim every entry in entries { entry.start <= result or not entry.is_waiting_bump() }
+
+  var time = 0s
+  for entry in entries {
+    if entry.is_waiting_bump() { time = max(time, entry.start) }
+  }
+
+  time
 }
 
 // Moves the playhead, and returns the cues that it passed, in order.

@@ -327,6 +327,51 @@ test "a bump loses only its late effects, and can still be undone" {
   expect conductor.after(1us) == "finish 0.0" and conductor.is_idle()
 }
 
+// At 550 ms, a bump of piece 1 that came at 520 ms is waiting for a slide that ends at 600 ms.
+fn waiting_bump(pace: Pace = Pace.standard()) -> Conductor {
+  var conductor = level([[slide(1, 10, 11, 600ms)]], pace)
+  _ = conductor.advance(520ms)
+  _ = conductor.report([thud(1)])
+  expect conductor.after(30ms) == ""
+  conductor
+}
+
+test "a bump is dropped if a later move would start sooner, at any pace" {
+  slowest = Pace { max_lag: endless, max_decorated_backlog: endless }
+  var conductor = waiting_bump(each(Pace.standard(), slowest))
+  _ = conductor.report([slide(2, 20, 21)])
+  expect conductor.after(0s) == "drop 1.0, start 2.0"
+  expect conductor.after(100ms - 1us) == "finish 0.0"
+  expect conductor.after(1us) == "finish 2.0" and conductor.is_idle()
+}
+
+test "a later bump drops it too, and so does a later move's decoration" {
+  var conductor = waiting_bump()
+  _ = conductor.report([each(slide(1, 11, 12), thud(1)), thud(2)])
+  expect conductor.after(0s) == "drop 1.0, start 2.1, sound 2.1"
+  expect conductor.after(50ms).starts_with("finish 0.0, start 2.0")
+}
+
+test "a bump starts first if a later move would start at the same instant" {
+  var conductor = waiting_bump()
+  _ = conductor.report([slide(1, 11, 12)])
+  expect conductor.after(50ms - 1us) == ""
+  expect conductor.after(1us) == "finish 0.0, start 1.0, sound 1.0, start 2.0"
+  expect conductor.after(80ms - 1us) == ""
+  expect conductor.after(1us) == "finish 1.0"
+  expect conductor.after(20ms - 1us) == ""
+  expect conductor.after(1us) == "finish 2.0"
+}
+
+test "a bump is kept if a later move is empty, or its free pieces wait for the rest of it" {
+  held_up = slide(1, 11, 12)
+  move: List<Effect> =
+    each([], [held_up, caused_by(0, slide(2, 20, 21))], [held_up, slide(2, 20, 12)])
+  var conductor = waiting_bump()
+  _ = conductor.report(move)
+  expect conductor.after(50ms).starts_with("finish 0.0, start 1.0, sound 1.0")
+}
+
 test "undo turns a half-finished effect around where it is" {
   var conductor = level([[slide(1, 10, 11)]])
   _ = conductor.advance(75ms)

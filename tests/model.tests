@@ -47,11 +47,19 @@ fn Model.report(edit self, effects: [Effect]) {
   @drop_bumps()
 }
 
+// A new bump has to start within the lag, and an earlier one before the new move does.
 fn Model.drop_bumps(edit self) {
   in_time = @starts_within(@pace.max_lag)
+  starts = @starts_within(1h)
+  first = starts.find_where(clip => clip.move == @moves.size - 1) else starts.size
   for job in replace(edit @jobs, []) {
-    is_late = job.press == @presses and not in_time.has(job.clip)
-    if is_bump(@moves[job.clip.move]) and not job.has_started and is_late {
+    is_kept = if job.press == @presses {
+      in_time.has(job.clip)
+    } else {
+      starts[..first].has(job.clip)
+    }
+
+    if is_bump(@moves[job.clip.move]) and not job.has_started and not is_kept {
       @cues.push(Cue { kind: :drop, clip: job.clip })
     } else {
       @jobs.push(job)

@@ -88,8 +88,10 @@ fn Spectator.see_finish(edit self, clip: Clip) {
   }
 }
 
-// Says whether all that a key press did directly has started, apart from decoration.
+// Says whether all that a key press did directly has started, apart from decoration. All of a bump
+// has to have started or been dropped.
 fn has_begun(move: SeenMove) -> Bool {
+  if is_bump(move.effects) { return not move.stages.has(:waiting) }
   for index, effect in move.effects {
     is_direct = effect.causes.is_empty() and not is_dispensable(move.effects, index)
     if is_direct and move.stages[index] == :waiting { return false }

@@ -5,13 +5,12 @@
 - **How far does "never reorders moves" go, when unrelated effects play together?** Here a move may overlap an earlier one, but never begins ahead of it, even if the two are unrelated.
 - **Can a cause be in an earlier move?** Here it's an earlier effect of the same move. To wait for an earlier move's effect, name a piece or a cell that it involved.
 - **Should a move cause a hurry if it wouldn't be delayed?** Here the backlog lasts until earlier moves have freed every piece and cell that a move needs, however late in its chain it needs them. Say that a 500 ms slide is playing, and the next move only touches that piece after a 600 ms slide of its own. Nothing would be late, yet both play at five times the speed, and the first loses its waiting decoration. The alternative is to count only how much later an effect starts than if its move were alone. That hurries less, but an earlier move could then still hold a later one's piece after `max_lag`.
-- **Is a move that's only decoration, such as a bump into a wall, a move for rules 4 and 6?** Here it isn't. Three bumps behind a 2 s slide all play together after 2 s, and a later move of another piece is shown before them. The alternatives are to drop such decoration, or to hurry for it. A game can have the hurry by not marking the bump as decoration.
 
 ## What must always hold
 1. I never see an effect start before its cause has finished.
 2. No piece is in two movement animations at once.
 3. When the queue empties, every piece is shown in exactly the cell that the game reported.
-4. My moves are shown in the order that I made them. Hurrying only ever drops decoration.
+4. My moves are shown in the order that I made them, bumps included. Only decoration is ever dropped, to keep that order or in a hurry.
 5. A piece never jumps, and no effect that it waits for is long enough to make it. If I undo while it's moving, it turns around where it is.
 6. However fast I play, the picture catches up with me.
 7. A bump starts within `max_lag` of my key press, or not at all.
@@ -21,6 +20,7 @@
 - Related effects of one move play in the order that they're listed. Two slides through the same cell take turns, so a row that moves as one should be one effect.
 - Several pieces may share a cell. That's for the game's rules to allow or forbid.
 - A move with no effects gets a number and can be undone, so the library's undo stays in step with the game's.
+- Whether a later move starts sooner than a bump goes by the schedule at normal speed. So the bump is dropped even if a hurry would fit both into one frame.
 - A hurry speeds up everything that's playing, related or not. It doesn't slow down until its backlog has been played or undone.
 - Decoration that has started isn't cut short by a hurry. Decoration may still be playing in a cell when the next effect starts there.
 - Outside a bump, the limit on lag doesn't cover decoration. It may wait longer for an earlier move's piece or cell, and that causes no hurry.

@@ -61,7 +61,7 @@ int main() {
 - **Waiting.** An effect waits until its causes have finished, and so have earlier effects that involve any of its pieces or cells. List the cells that a slide passes through in `cells`, and a piece that it bumps in `pieces`. A move may overlap an earlier one, but doesn't begin ahead of it.
 - **Hurrying.** Playback speeds up so that no move waits longer than `Pace::max_lag` (100 ms) for earlier ones. Pass a `Pace` to the constructor to change that.
 - **Decoration.** An effect marked `is_decoration` holds nothing up. When the backlog is over `Pace::max_decorated_backlog` (200 ms at normal speed), decoration that hasn't started is dropped, apart from the newest move's. The mark is ignored on an effect that moves a piece or causes another.
-- **Bumps.** A move whose effects are all decoration, such as a thud against a wall, is a *bump*. When it's reported, each of its effects that would wait longer than `max_lag` on the game's clock is dropped. A dropped effect has its `drop` cue in the next frame, and never starts or sounds. Its move keeps its number, and can be undone.
+- **Bumps.** A move whose effects are all decoration, such as a thud against a wall, is a *bump*. When it's reported, each of its effects that would wait longer than `max_lag` on the game's clock is dropped. When a later move is reported, a bump's waiting effect is dropped if any effect of that move would start sooner. In a tie it's kept, and starts first. A dropped effect has its `drop` cue in the next frame, and never starts or sounds. Its move keeps its number, and can be undone.
 - **Undo.** Effects that are waiting are dropped, and those that are playing turn around. Those that have finished play backward, effects before causes, without their sounds or decoration.
 - **Refusals.** A call throws `conductor::Refused` and changes nothing if a time is negative, an effect that isn't decoration lasts longer than one hour, a cause isn't an earlier effect of its move, a piece is placed twice or moved twice by one effect, or a motion doesn't begin where its piece is. Decoration whose mark isn't ignored, frames and the pace may be of any length.
 

@@ -13,7 +13,7 @@ import ./history { PastMove, can_take_back, cell_after_moves }
 import ./hurry { Hurry }
 import ./picture { Animation, Pose }
 import ./steps
-import ./timeline { Entry, Timeline }
+import ./timeline { Deadlines, Entry, Timeline }
 import ./transcript
 
 // How hard to hurry.
@@ -146,10 +146,10 @@ export fn Conductor.report(edit self, effects: [Effect]) -> MoveNumber fails Pro
   new_steps = steps.forward(move, effects)
   spec added = new_steps
   spec queued = @timeline.entries
-  @timeline.add(new_steps)
+  first_start = @timeline.add(new_steps)
   proof transcript.report_keeps_causes(@given, queued, @timeline.entries, added, move, effects)
   @catch_up(move)
-  @drop_bumps()
+  @drop_bumps(move, first_start)
   move
 }
 
@@ -208,10 +208,12 @@ fn Conductor.catch_up(edit self, newest: MoveNumber) {
   proof transcript.hurry_keeps_causes(@given, old @timeline, @timeline.entries)
 }
 
-// A bump that's shown late answers no key press, so it isn't shown at all.
-fn Conductor.drop_bumps(edit self) {
-  deadline = @timeline.now + @hurry.reach(@pace.max_lag)
-  @pending.append(@timeline.drop_bumps(deadline))
+// Drops each effect of a bump that would start after the lag, or after a later move. It would
+// answer no key press. The hurry has to be planned first, since it shortens the wait.
+fn Conductor.drop_bumps(edit self, newest: MoveNumber, first_start: Duration?) {
+  own = @timeline.now + @hurry.reach(@pace.max_lag)
+  earlier = if first_start is some(start) { min(start, own) } else { own }
+  @pending.append(@timeline.drop_bumps(Deadlines { newest, own, earlier }))
 }
 
 // Says whether a key press for one move has lost no cue, and has left the other moves' effects as

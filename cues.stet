@@ -25,7 +25,7 @@ pub type CueKind =
   | turn_around
   // The animation is over.
   | finish
-  // The effect will never start, because of a hurry or an undo.
+  // The effect will never start, because of a hurry or an undo, or because its bump is too late.
   | drop
 
 pub data Cue { kind: CueKind, clip: Clip }

@@ -29,7 +29,8 @@ pub data Effect {
   // The game's own number for a sound to play as it starts.
   sound: Int? = none,
   // Decoration holds nothing up, and hurrying may drop it. This is ignored for an effect that moves
-  // a piece or causes another.
+  // a piece or causes another. A move that's all decoration is a bump, which is dropped if it's
+  // late.
   is_decoration: Bool = false,
 }
 

@@ -53,7 +53,19 @@ fn Entry.is_spare(self, newest: MoveNumber) -> Bool {
 
 pub fn Entry.is_waiting_bump(self) -> Bool { @step.is_in_bump and not @has_started }
 
-fn Entry.is_missed(self, deadline: Duration) -> Bool { @is_waiting_bump() and @start > deadline }
+// The latest that a bump's effects may start, once a move has been reported.
+pub data Deadlines {
+  newest: MoveNumber,
+  // For that move, if it's a bump.
+  own: Duration,
+  // For the bumps before it.
+  earlier: Duration,
+}
+
+pub fn Entry.misses(self, deadlines: Deadlines) -> Bool {
+  is_own = @step.clip.move == deadlines.newest
+  @is_waiting_bump() and @start > (if is_own { deadlines.own } else { deadlines.earlier })
+}
 
 // What a new step has to know about the entries, kept so that it needn't search them.
 data Summary {
@@ -203,12 +215,14 @@ pub fn Timeline.new() -> Timeline { Timeline {} }
 // cell. That counts even if the effect that needs it also has longer to wait for its own move.
 pub fn Timeline.backlog(self) -> Duration { max(@summary.caught_up_at - @now, 0s) }
 
-// Schedules a move's steps, each as early as it can be.
-pub fn Timeline.add(edit self, take steps: List<Step>) {
+// Schedules a move's steps, each as early as it can be. It returns when the first of them starts.
+pub fn Timeline.add(edit self, take steps: List<Step>) -> Duration? {
   proved require @can_take(steps)
   claim is_extended(@entries, old @entries, steps)
 
+  first = @entries.size
   @schedule(steps, @ready_at(steps))
+  @entries[first..].min_by(entry => entry.start)?.start
 }
 
 // Says whether a queue is an earlier one with these steps waiting at its end.
@@ -401,13 +415,13 @@ pub fn Timeline.drop_decoration(edit self, newest: MoveNumber) -> List<Cue> {
   cues
 }
 
-// Drops the effects of bumps that would start after a deadline.
-pub fn Timeline.drop_bumps(edit self, deadline: Duration) -> List<Cue> {
+// Drops the effects of bumps that would start after their deadline.
+pub fn Timeline.drop_bumps(edit self, deadlines: Deadlines) -> List<Cue> {
   // Most moves have no bump to drop, and needn't go over the queue.
-  if @summary.last_bump_at <= deadline { return [] }
+  if @summary.last_bump_at <= min(deadlines.own, deadlines.earlier) { return [] }
 
-  cues = @entries.filter(entry => entry.is_missed(deadline)).map(entry => entry.cue(:drop))
-  @entries.retain(entry => not entry.is_missed(deadline))
+  cues = @entries.filter(entry => entry.misses(deadlines)).map(entry => entry.cue(:drop))
+  @entries.retain(entry => not entry.misses(deadlines))
   @summary.last_bump_at = last_bump_at(@entries)
   cues
 }

@@ -47,7 +47,7 @@ struct Effect {
   std::int64_t animation = 0;         // The game's own number for what to draw.
   std::optional<std::int64_t> sound;  // The game's own number for what to play as it starts.
   // Decoration holds nothing up, and hurrying may drop it. This is ignored for an effect that moves
-  // a piece or causes another.
+  // a piece or causes another. A move that's all decoration is a bump, which is dropped if it's late.
   bool is_decoration = false;
 };
 
@@ -89,10 +89,11 @@ struct Pose {
 
 // How hard to hurry.
 struct Pace {
-  // The longest that a move waits for earlier ones. Duration::max() never speeds up.
+  // The longest that a move waits for earlier ones. A bump that would wait longer is dropped.
+  // Duration::max() never speeds up.
   Duration max_lag{conductor_Pace_standard().max_lag};
   // With more backlog than this, measured at normal speed, earlier moves lose their decoration,
-  // whatever `max_lag` is. Duration::max() keeps it all.
+  // whatever `max_lag` is. Duration::max() keeps it all, apart from a bump that's late or overtaken.
   Duration max_decorated_backlog{conductor_Pace_standard().max_decorated_backlog};
 };
 

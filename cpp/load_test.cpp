@@ -83,6 +83,23 @@ static void load_a_long_game_and_restart_it() {
   CHECK(level.is_idle() && resting_cells(level).at(1) == 0);
 }
 
+// The thuds all wait for one slide, so none is dropped until another piece moves.
+static void overtake_a_crowd_of_bumps() {
+  constexpr Cell count = 100'000;
+  Effect thud;
+  thud.pieces = {1};
+  thud.is_decoration = true;
+
+  Conductor level({{1, 0}, {2, -1}}, {Duration::max(), Duration::max()});
+  level.report({slide(1, 0, 1)});
+  for (Cell bump = 0; bump < count; bump++) level.report({thud});
+  for (Cell cell = 1; cell <= count; cell++) level.report({slide(2, -cell, -cell - 1)});
+
+  std::vector<Cue> cues = level.advance(0ms);
+  CHECK(cues.size() == count + 2);
+  for (Cell bump = 0; bump < count; bump++) CHECK(cues[bump].kind == CueKind::drop && cues[bump].clip.move == bump + 1);
+}
+
 static void topple_dominoes() {
   constexpr Piece count = 100'000;
   std::vector<Placement> placements;
@@ -134,6 +151,7 @@ int main() {
   timed("10,000 moves in one frame, and then 10,000 undos in another", replay_and_undo_a_solution);
   timed("2,000 moves and 2,000 undos in the same frame", undo_a_solution_before_it_is_shown);
   timed("200,000 moves and 200,000 undos, each skipped to its end", load_a_long_game_and_restart_it);
+  timed("100,000 bumps and then 100,000 moves, in one frame with no hurry", overtake_a_crowd_of_bumps);
   timed("a chain of 100,000 effects, undone halfway", topple_dominoes);
   timed("1,000 frames with 1,000 pieces moving", tilt_a_full_board);
 }

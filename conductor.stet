@@ -7,7 +7,7 @@ import ./board { Board, places_each_once }
 import ./cues { Clip, Cue, MoveNumber, is_cause, is_earlier_move }
 import ./effects {
   Cell, Effect, Piece, Placement, Problem, are_playable, are_short_enough, cell_after,
-  check_effects, has_causes_first, is_mere_decoration, move_same_piece,
+  check_effects, has_causes_first, is_bump, is_mere_decoration, move_same_piece,
 }
 import ./history { PastMove, can_take_back, cell_after_moves }
 import ./hurry { Hurry }
@@ -119,21 +119,30 @@ export fn Conductor.report(edit self, effects: [Effect]) -> MoveNumber fails Pro
   claim if succeeds { result == old @next_move and @next_move == result + 1 }
   claim identical(@first_board, old @first_board) and @timeline.now == old @timeline.now
 
-  // Every effect is queued, so the rules about the queue leave none out. What those rules call
-  // decoration is just what the game reported as that.
+  // Every effect is queued, so the rules about the queue leave none out, unless it's in a bump and
+  // has its cue to drop. What those rules call decoration, or a bump, is just what the game
+  // reported as that.
   claim if succeeds {
     every index in 0..effects.size {
       clip = Clip { move: result, index, effect: effects[index] }
-      any entry in @timeline.entries {
+      (is_bump(effects) and @has_dropped(clip)) or any entry in @timeline.entries {
         entry.step.clip == clip
           and not entry.has_started
           and entry.step.is_droppable == is_mere_decoration(effects, index)
+          and entry.step.is_in_bump == is_bump(effects)
       }
     }
   }
 
   claim if succeeds {
-    @keeps_others(old self, result) and @has_shed_decoration(result)
+    (old @pending).is_prefix_of(@pending) and @has_shed_decoration(result)
+  }
+
+  claim if succeeds {
+    every entry in old @timeline.entries {
+      is_missed = entry.is_waiting_bump() and (@is_late(entry) or @is_overtaken(entry, result))
+      @keeps(entry, result) or (is_missed and @has_dropped(entry.step.clip))
+    }
   }
 
   check_effects(effects)
@@ -148,8 +157,16 @@ export fn Conductor.report(edit self, effects: [Effect]) -> MoveNumber fails Pro
   spec queued = @timeline.entries
   first_start = @timeline.add(new_steps)
   proof transcript.report_keeps_causes(@given, queued, @timeline.entries, added, move, effects)
+  spec scheduled = @timeline.entries
   @catch_up(move)
   @drop_bumps(move, first_start)
+  prove every index in 0..effects.size {
+    entry = scheduled[queued.size + index]
+    entry.step == added[index]
+      and not entry.has_started
+      and (@timeline.entries.has(entry) or (is_bump(effects) and @has_dropped(entry.step.clip)))
+  }
+
   move
 }
 
@@ -211,20 +228,51 @@ fn Conductor.catch_up(edit self, newest: MoveNumber) {
 // Drops each effect of a bump that would start after the lag, or after a later move. It would
 // answer no key press. The hurry has to be planned first, since it shortens the wait.
 fn Conductor.drop_bumps(edit self, newest: MoveNumber, first_start: Duration?) {
+  proved require @hurry.time_left <= @pace.max_lag
+  claim identical(self, Conductor { ..old self, timeline: @timeline, pending: @pending })
+  claim @timeline.now == old @timeline.now and @timeline.backlog() == old @timeline.backlog()
+  claim (old @pending).is_prefix_of(@pending)
+  claim every entry in @timeline.entries { (old @timeline.entries).has(entry) }
+  claim every entry in old @timeline.entries {
+    is_behind =
+      entry.step.clip.move != newest and first_start is some(start) and start < entry.start
+    if entry.is_waiting_bump() and (@is_late(entry) or is_behind) {
+      @has_dropped(entry.step.clip) and not @timeline.entries.has(entry)
+    } else {
+      @timeline.entries.has(entry)
+    }
+  }
+
   own = @timeline.now + @hurry.reach(@pace.max_lag)
   earlier = if first_start is some(start) { min(start, own) } else { own }
   @pending.append(@timeline.drop_bumps(Deadlines { newest, own, earlier }))
+  proof transcript.hurry_keeps_causes(@given, old @timeline, @timeline.entries)
 }
 
 // Says whether a key press for one move has lost no cue, and has left the other moves' effects as
 // they were. The exception is decoration that's waiting behind a long backlog, which gets a cue.
 spec fn Conductor.keeps_others(self, before: Conductor, move: MoveNumber) -> Bool {
-  before.pending.is_prefix_of(@pending) and every entry in before.timeline.entries {
-    is_shed = @is_far_behind()
-      and may_shed(entry, move)
-      and @pending.has(Cue { kind: :drop, clip: entry.step.clip })
-    is_forward_in(entry, move) or is_shed or @timeline.entries.has(entry)
-  }
+  before.pending.is_prefix_of(@pending)
+    and every entry in before.timeline.entries { @keeps(entry, move) }
+}
+
+spec fn Conductor.keeps(self, entry: Entry, move: MoveNumber) -> Bool {
+  is_shed = @is_far_behind() and may_shed(entry, move) and @has_dropped(entry.step.clip)
+  is_forward_in(entry, move) or is_shed or @timeline.entries.has(entry)
+}
+
+spec fn Conductor.has_dropped(self, clip: Clip) -> Bool { @pending.has(Cue { kind: :drop, clip }) }
+
+spec fn Conductor.is_overtaken(self, entry: Entry, move: MoveNumber) -> Bool {
+  any later in @timeline.entries { is_forward_in(later, move) and later.start < entry.start }
+}
+
+spec fn Conductor.is_late(self, entry: Entry) -> Bool { @wait_for(entry) > @pace.max_lag }
+
+// How long it is on the game's clock until an entry starts, or until the hurry ends if that's
+// later.
+spec fn Conductor.wait_for(self, entry: Entry) -> Duration {
+  max(entry.start - @timeline.now - (@hurry.backlog - @hurry.time_left), @hurry.time_left)
 }
 
 spec fn Conductor.has_turned(self, entry: Entry) -> Bool {

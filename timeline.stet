@@ -219,6 +219,12 @@ pub fn Timeline.backlog(self) -> Duration { max(@summary.caught_up_at - @now, 0s
 pub fn Timeline.add(edit self, take steps: List<Step>) -> Duration? {
   proved require @can_take(steps)
   claim is_extended(@entries, old @entries, steps)
+  claim if result is some(first_start) {
+    (every i in (old @entries).size..@entries.size { first_start <= @entries[i].start })
+      and any i in (old @entries).size..@entries.size { first_start == @entries[i].start }
+  } else {
+    steps.is_empty()
+  }
 
   first = @entries.size
   @schedule(steps, @ready_at(steps))
@@ -417,6 +423,11 @@ pub fn Timeline.drop_decoration(edit self, newest: MoveNumber) -> List<Cue> {
 
 // Drops the effects of bumps that would start after their deadline.
 pub fn Timeline.drop_bumps(edit self, deadlines: Deadlines) -> List<Cue> {
+  claim @now == old @now and @backlog() == old @backlog()
+  claim @entries == (old @entries).filter(entry => not entry.misses(deadlines))
+  claim every cue in result { cue.kind is :drop }
+  claim every entry in old @entries { not entry.misses(deadlines) or result.has(entry.cue(:drop)) }
+
   // Most moves have no bump to drop, and needn't go over the queue.
   if @summary.last_bump_at <= min(deadlines.own, deadlines.earlier) { return [] }
 

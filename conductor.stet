@@ -65,6 +65,14 @@ pub type Conductor {
   claim every pub method {
     if (old self).is_on_time() { @is_on_time() }
   }
+  // Rule 4, for bumps. That's false on the way into `drop_bumps`.
+  claim every pub method {
+    if (old self).has_bumps_in_order() { @has_bumps_in_order() }
+  }
+
+spec fn Conductor.has_bumps_in_order(self) -> Bool {
+  timeline.has_bumps_in_order(@timeline.entries)
+}
 
 // Says whether the hurry will clear the whole backlog within the allowed lag.
 spec fn Conductor.is_on_time(self) -> Bool {
@@ -81,8 +89,10 @@ export fn Conductor.new(placements: [Placement], pace: Pace) -> Conductor fails 
   claim succeeds
     == (pace.max_lag >= 0s and pace.max_decorated_backlog >= 0s and places_each_once(placements))
   claim if succeeds {
-    result.is_idle() and result.history.is_empty() and result.pace == pace and result.is_on_time()
+    result.is_idle() and result.history.is_empty() and result.pace == pace
   }
+
+  claim if succeeds { result.is_on_time() and result.has_bumps_in_order() }
 
   claim if succeeds {
     every piece: Piece {
@@ -304,6 +314,11 @@ export fn Conductor.advance(edit self, elapsed: Duration) -> List<Cue> fails Pro
   // The transcript can't tell when an effect that's marked as decoration isn't treated as that.
   claim if succeeds {
     timeline.waits_for_earlier_moves(result, old @timeline.entries)
+  }
+
+  // Nor can it tell which moves are bumps.
+  claim if succeeds and (old self).has_bumps_in_order() {
+    timeline.waits_for_bumps(result, old @timeline.entries)
   }
 
   // A frame plays its own length, plus at most what the hurry has yet to gain, and has the cues

@@ -103,6 +103,19 @@ pub spec fn waits_for_earlier_moves(cues: [Cue], queue: [Entry]) -> Bool {
   }
 }
 
+// An effect starts after every effect of an earlier bump that hasn't been dropped.
+pub spec fn waits_for_bumps(cues: [Cue], queue: [Entry]) -> Bool {
+  every j, cue in cues {
+    every bump in queue {
+      if cue.kind is :start
+          and bump.is_waiting_bump()
+          and is_earlier_move(bump.step.clip, cue.clip) {
+        any k in 0..j { cues[k] == Cue { kind: :start, clip: bump.step.clip } }
+      }
+    }
+  }
+}
+
 // Effects that start in the same frame keep their moves' order, and take turns to move a piece.
 pub spec fn keeps_own_order(cues: [Cue]) -> Bool {
   every j in 0..cues.size {
@@ -135,6 +148,7 @@ fn Timeline.cues_until(self, now: Duration) -> List<Cue> {
   claim has_all_due(result, @entries, now)
   claim waits_for_queue(result, @entries)
   claim waits_for_earlier_moves(result, @entries)
+  claim if has_bumps_in_order(@entries) { waits_for_bumps(result, @entries) }
   claim keeps_own_order(result)
   claim finishes_after_start(result, @entries, now)
 
@@ -142,6 +156,7 @@ fn Timeline.cues_until(self, now: Duration) -> List<Cue> {
   cues = events.map(event => @entries[event.entry].cue(event.kind))
   proof starts_wait_for_queue(self, events, cues, now)
   proof starts_wait_for_earlier_moves(self, events, cues, now)
+  proof starts_wait_for_bumps(self, events, cues, now)
   proof starts_keep_order(self, events, cues, now)
   proof starts_come_before_finishes(self, events, cues, now)
   cues

@@ -182,6 +182,17 @@ pub spec fn is_caught_up(queue: [Entry]) -> Bool {
   }
 }
 
+// Says whether each bump that's waiting will start no later than any effect of a later move.
+pub spec fn has_bumps_in_order(queue: [Entry]) -> Bool {
+  every bump in queue {
+    every later in queue {
+      if bump.is_waiting_bump() and is_earlier_move(bump.step.clip, later.step.clip) {
+        bump.start <= later.start and not later.has_started
+      }
+    }
+  }
+}
+
 // What holds between any two entries, given in the order that they were added.
 spec fn may_follow(earlier: Entry, later: Entry) -> Bool {
   waits_for_end = earlier.end <= later.start and not later.has_started
@@ -457,6 +468,9 @@ pub fn Timeline.play(edit self, length: Duration) -> List<Cue> {
   claim @backlog() <= max(old @backlog() - length, 0s)
   claim if @backlog() == 0s { is_caught_up(@entries) }
   claim are_cues_until(result, old @entries, old @now + length)
+  claim if has_bumps_in_order(old @entries) {
+    waits_for_bumps(result, old @entries) and has_bumps_in_order(@entries)
+  }
 
   now = @now + length
   cues = @cues_until(now)

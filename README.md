@@ -76,12 +76,13 @@ These hold for any run of moves, undos and frames, at any pace. The numbers are 
 | 1. Causes | An effect's cue to start forward comes after each cause's cue to finish, even if they take no time. It's never among the animations while a cause is playing or waiting. | That an undo plays effects before their causes. |
 | 2. One movement | Between the cues that start two effects that move the same piece, the first one has its cue to finish. No piece is in two of the animations. Effects that share a piece or a cell don't play together, unless one is decoration. | That an effect starts as soon as nothing is in its way, so that unrelated ones do play together. |
 | 3. Cells | When the conductor is idle, it shows just the pieces and the cells that follow from the placements and the moves that haven't been undone. That covers any run of undos, and `forget_history`. | That the animations lead to those cells, which is rule 5. |
-| 4. Order | No effect has its cue to start forward, or is among the animations, before the earlier moves have begun. A move or an undo takes nothing of another move off the queue but decoration that's waiting, and changes nothing else's place in the schedule. It drops that decoration just when the backlog is over the limit. | That an undo takes its turn. That no effect gets a `drop` cue that it shouldn't. |
+| 4. Order | No effect has its cue to start forward, or is among the animations, before the earlier moves have begun. Nor does it have that cue while an earlier bump's effect is waiting. A move or an undo takes nothing of another move off the queue but decoration that's waiting, and changes nothing else's place in the schedule. It drops all of that decoration when the backlog is over the limit. Otherwise only a move drops any, and only a bump's that it would overtake or that's late. | That an undo takes its turn. That no effect gets a `drop` cue that it shouldn't. |
 | 5. No jumps | Each piece that a playing effect moves is shown between that motion's `from` and `to`, at the effect's progress. Any other is shown where its next motion begins, or else in its reported cell. An undo turns what's playing around, with as long to go back as it had played. Nothing that can be waited for lasts over an hour. | That each motion begins where the last one ended, which includes what an undo plays backward. The value of `progress`. |
 | 6. Catching up | Once `max_lag` has passed since the latest move or undo, nothing but decoration is waiting for an earlier one to begin, or to free a piece or a cell. | That each move keeps its own limit while more keys are pressed. How large the backlog is, when it starts a hurry, and how fast that goes. That the queue empties. |
+| 7. Bumps | Once `max_lag` has passed since a report, in frames of any length and with no other key pressed, no effect of a bump is waiting. A bump's own report drops just the effects that the schedule would start later than that. | That a bump keeps its limit while more keys are pressed. That the schedule starts it as soon as nothing is in its way. |
 
 Also proved:
-- Every reported effect is queued, and only leaves the queue with a cue. It's treated as decoration just when it's marked as that, moves no piece and causes nothing.
+- Every reported effect is queued, and only leaves the queue with a cue. It's treated as decoration just when it's marked as that, moves no piece and causes nothing, and as part of a bump just when all of its move's effects are.
 - An effect lasts as long as was reported, unless a hurry or an undo shortens it.
 - A frame returns all the cues that were waiting, and every start, sound and finish that's due by its end.
 - `forget_history` changes nothing but what can be undone.
@@ -90,4 +91,4 @@ Also proved:
 
 **Checked at run time:** that nothing is in the way of an effect that turns around. Only a bug in the library could break that, and it would stop the process, as running out of memory does.
 
-**Only tested:** the table's last column, the order of cues beyond those rules, which reason a refusal gives, and the C++ header. Besides examples, random play is compared with a slow model, with and without hurrying ([tests/model.tests](tests/model.tests)). A spectator also checks every cue and pose against the six rules, at random paces and frame rates ([tests/spectator.tests](tests/spectator.tests)).
+**Only tested:** the table's last column, the order of cues beyond those rules, which reason a refusal gives, and the C++ header. Besides examples, random play is compared with a slow model, with and without hurrying ([tests/model.tests](tests/model.tests)). A spectator also checks every cue and pose against the seven rules, at random paces and frame rates ([tests/spectator.tests](tests/spectator.tests)).

@@ -18,7 +18,8 @@ import ./transcript
 
 // How hard to hurry.
 pub data Pace {
-  // The longest that a move waits for earlier ones, on the game's clock.
+  // The longest that a move waits for earlier ones, on the game's clock. A bump that would wait
+  // longer is dropped.
   max_lag: Duration,
   // With more backlog than this, measured at normal speed, earlier moves lose their decoration.
   max_decorated_backlog: Duration,
@@ -144,6 +145,7 @@ export fn Conductor.report(edit self, effects: [Effect]) -> MoveNumber fails Pro
     }
   }
 
+  claim if succeeds { @starts_bumps_within(@pace.max_lag) }
   claim if succeeds {
     (old @pending).is_prefix_of(@pending) and @has_shed_decoration(result)
   }
@@ -277,6 +279,10 @@ spec fn Conductor.is_overtaken(self, entry: Entry, move: MoveNumber) -> Bool {
   any later in @timeline.entries { is_forward_in(later, move) and later.start < entry.start }
 }
 
+spec fn Conductor.starts_bumps_within(self, limit: Duration) -> Bool {
+  every entry in @timeline.entries { not entry.is_waiting_bump() or @wait_for(entry) <= limit }
+}
+
 spec fn Conductor.is_late(self, entry: Entry) -> Bool { @wait_for(entry) > @pace.max_lag }
 
 // How long it is on the game's clock until an entry starts, or until the hurry ends if that's
@@ -339,6 +345,17 @@ export fn Conductor.advance(edit self, elapsed: Duration) -> List<Cue> fails Pro
   claim if succeeds { @hurry.time_left == max(old @hurry.time_left - elapsed, 0s) }
   claim if succeeds and (old self).is_on_time() and @hurry.time_left == 0s {
     timeline.is_caught_up(@timeline.entries)
+  }
+
+  // Rule 7. Frames of any length count a bump's wait down, and when that's over it has started.
+  claim every limit: Duration {
+    if succeeds and (old self).starts_bumps_within(limit) {
+      if elapsed < limit {
+        @starts_bumps_within(limit - elapsed)
+      } else {
+        every entry in @timeline.entries { not entry.is_waiting_bump() }
+      }
+    }
   }
 
   // No cue is lost, and an effect only leaves the queue with its cue to finish.

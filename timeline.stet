@@ -51,7 +51,7 @@ fn Entry.is_spare(self, newest: MoveNumber) -> Bool {
   @step.is_droppable and not @has_started and @step.clip.move != newest
 }
 
-pub fn Entry.is_waiting_bump(self) -> Bool { @step.is_in_bump and not @has_started }
+pub spec fn Entry.is_waiting_bump(self) -> Bool { @step.is_in_bump and not @has_started }
 
 // The latest that a bump's effects may start, once a move has been reported.
 pub data Deadlines {
@@ -62,9 +62,9 @@ pub data Deadlines {
   earlier: Duration,
 }
 
-pub fn Entry.misses(self, deadlines: Deadlines) -> Bool {
-  is_own = @step.clip.move == deadlines.newest
-  @is_waiting_bump() and @start > (if is_own { deadlines.own } else { deadlines.earlier })
+fn Entry.misses(self, deadlines: Deadlines) -> Bool {
+  deadline = if @step.clip.move == deadlines.newest { deadlines.own } else { deadlines.earlier }
+  @step.is_in_bump and not @has_started and @start > deadline
 }
 
 // What a new step has to know about the entries, kept so that it needn't search them.
@@ -105,7 +105,7 @@ fn Summary.add(edit self, entry: Entry) {
   }
 
   if entry.is_opening { @opened_at = max(@opened_at, entry.start) }
-  if entry.is_waiting_bump() { @last_bump_at = max(@last_bump_at, entry.start) }
+  if entry.step.is_in_bump { @last_bump_at = max(@last_bump_at, entry.start) }
   @caught_up_at = max(@caught_up_at, entry.ready_at)
 }
 
@@ -453,7 +453,7 @@ fn last_bump_at(entries: [Entry]) -> Duration {
 
   var time = 0s
   for entry in entries {
-    if entry.is_waiting_bump() { time = max(time, entry.start) }
+    if entry.step.is_in_bump { time = max(time, entry.start) }
   }
 
   time

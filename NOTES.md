@@ -1,10 +1,7 @@
 # Notes
 
 ## Open questions about the spec
-- **May an effect overlap its cause?** The spec only says that it never starts before it. Here it waits until the cause has finished. Things that happen as one, such as a push, are one effect with several motions.
-- **How far does "never reorders moves" go, when unrelated effects play together?** Here a move may overlap an earlier one, but never begins ahead of it, even if the two are unrelated.
-- **Can a cause be in an earlier move?** Here it's an earlier effect of the same move. To wait for an earlier move's effect, name a piece or a cell that it involved.
-- **Should a move cause a hurry if it wouldn't be delayed?** Here the backlog lasts until earlier moves have freed every piece and cell that a move needs, however late in its chain it needs them. Say that a 500 ms slide is playing, and the next move only touches that piece after a 600 ms slide of its own. Nothing would be late, yet both play at five times the speed, and the first loses its waiting decoration. The alternative is to count only how much later an effect starts than if its move were alone. That hurries less, but an earlier move could then still hold a later one's piece after `max_lag`.
+None.
 
 ## What must always hold
 1. I never see an effect start before its cause has finished.
@@ -16,15 +13,22 @@
 7. A bump starts within `max_lag` of my key press, or not at all.
 
 ## Other rules
+- An effect waits until its cause has finished. Things that happen as one, such as a push, are one effect with several motions.
+- A cause is an earlier effect of the same move. To wait for an earlier move's effect, name a piece or a cell that it involved.
+- A move may overlap an earlier one, but never begins ahead of it, even if the two are unrelated.
 - A move has begun once all of its effects that have no cause have started, apart from decoration. Later moves wait for that, but not for the rest of its chain reaction.
 - Related effects of one move play in the order that they're listed. Two slides through the same cell take turns, so a row that moves as one should be one effect.
 - Several pieces may share a cell. That's for the game's rules to allow or forbid.
 - A move with no effects gets a number and can be undone, so the library's undo stays in step with the game's.
+- A bump holds nothing up and causes no hurry. Like other decoration, it can be dropped by a long backlog, and plays to its end once it has started.
 - Whether a later move starts sooner than a bump goes by the schedule at normal speed. So the bump is dropped even if a hurry would fit both into one frame.
+- The backlog lasts until earlier moves have freed every piece and cell that a move needs, however late in its chain it needs them. So a move can cause a hurry, and drop decoration, even if it wouldn't have been delayed.
+- The default pace is a `max_lag` of 100 ms and a `max_decorated_backlog` of 200 ms.
 - A hurry speeds up everything that's playing, related or not. It doesn't slow down until its backlog has been played or undone.
 - Decoration that has started isn't cut short by a hurry. Decoration may still be playing in a cell when the next effect starts there.
 - Outside a bump, the limit on lag doesn't cover decoration. It may wait longer for an earlier move's piece or cell, and that causes no hurry.
 - An undo takes its turn like a move, and is hurried like one, except that what's playing turns around at once. It counts as the newest move, so under a long backlog it drops all the decoration that's waiting.
 - A move that's reported during an undo waits for its pieces to get back, even if it repeats the move that was undone.
 - A long frame loses no cues, and repeated sounds aren't merged.
+- The time for a burst of calls in one frame may grow with the square of their number. README.md has the figures, and a way around it.
 - Times end at about 36,000 years. The C++ header passes a longer one as that. Through the C header, a longer one stops the process. They count from when the queue was last empty, so frames that add up to that long end whatever is playing, even endless decoration.

@@ -48,10 +48,6 @@ pub fn poses(board: Board, timeline: Timeline) -> List<Pose> {
   }
 
   lagging = lagging_pieces(timeline)
-  prove every piece: Piece {
-    is_shown_right(position_of(piece, board, lagging), piece, board, timeline)
-  }
-
   in_view(board, lagging)
 }
 

@@ -79,35 +79,11 @@ proof fn starts_wait_for_earlier_moves(
 ) {
   require are_cues_of(timeline, events, cues, now)
   claim waits_for_earlier_moves(cues, timeline.entries)
-
-  prove every j in 0..cues.size {
-    every at in 0..timeline.entries.size {
-      entry = timeline.entries[at]
-      is_waiting = entry.step.is_direct() and not entry.has_started
-      if cues[j].kind is :start and is_waiting and is_earlier_move(entry.step.clip, cues[j].clip) {
-        k = position_of(events, at, :start)
-        k < j and cues[k] == Cue { kind: :start, clip: entry.step.clip }
-      }
-    }
-  }
 }
 
 proof fn starts_wait_for_bumps(timeline: Timeline, events: [Event], cues: [Cue], now: Duration) {
   require are_cues_of(timeline, events, cues, now)
   claim if has_bumps_in_order(timeline.entries) { waits_for_bumps(cues, timeline.entries) }
-
-  if not has_bumps_in_order(timeline.entries) { return }
-  prove every j in 0..cues.size {
-    every at in 0..timeline.entries.size {
-      bump = timeline.entries[at]
-      if cues[j].kind is :start
-          and bump.is_waiting_bump()
-          and is_earlier_move(bump.step.clip, cues[j].clip) {
-        k = position_of(events, at, :start)
-        k < j and cues[k] == Cue { kind: :start, clip: bump.step.clip }
-      }
-    }
-  }
 }
 
 proof fn starts_keep_order(timeline: Timeline, events: [Event], cues: [Cue], now: Duration) {

@@ -7,7 +7,7 @@ None.
 1. I never see an effect start before its cause has finished.
 2. No piece is in two movement animations at once.
 3. When the queue empties, every piece is shown in exactly the cell that the game reported.
-4. My moves are shown in the order that I made them, bumps included. Only decoration is ever dropped, to keep that order or in a hurry.
+4. My moves are shown in the order that I made them, bumps included. Only decoration is ever dropped to keep that order, or to hurry.
 5. A piece never jumps, and no effect that it waits for is long enough to make it. If I undo while it's moving, it turns around where it is.
 6. However fast I play, the picture catches up with me.
 7. A bump starts within `max_lag` of my key press, or not at all.

@@ -79,7 +79,7 @@ These hold for any run of moves, undos and frames, at any pace. The numbers are 
 | 4. Order | No effect has its cue to start forward, or is among the animations, before the earlier moves have begun. Nor does it have that cue while an earlier bump's effect is waiting. A move or an undo takes nothing of another move off the queue but decoration that's waiting, and changes nothing else's place in the schedule. It drops all of that decoration when the backlog is over the limit. Otherwise only a move drops any, and only a bump's that it would overtake or that's late. | That an undo takes its turn. That no effect gets a `drop` cue that it shouldn't. |
 | 5. No jumps | Each piece that a playing effect moves is shown between that motion's `from` and `to`, at the effect's progress. Any other is shown where its next motion begins, or else in its reported cell. An undo turns what's playing around, with as long to go back as it had played. Nothing that can be waited for lasts over an hour. | That each motion begins where the last one ended, which includes what an undo plays backward. The value of `progress`. |
 | 6. Catching up | Once `max_lag` has passed since the latest move or undo, nothing but decoration is waiting for an earlier one to begin, or to free a piece or a cell. | That each move keeps its own limit while more keys are pressed. How large the backlog is, when it starts a hurry, and how fast that goes. That the queue empties. |
-| 7. Bumps | Once `max_lag` has passed since a report, in frames of any length and with no other key pressed, no effect of a bump is waiting. A bump's own report drops just the effects that the schedule would start later than that. | That a bump keeps its limit while more keys are pressed. That the schedule starts it as soon as nothing is in its way. |
+| 7. Bumps | Once `max_lag` has passed since a report, in frames of any length and with no other key pressed, no effect of a bump is waiting. | That a bump keeps its limit while more keys are pressed. That its own report drops no effect that would have started in time. |
 
 Also proved:
 - Every reported effect is queued, and only leaves the queue with a cue. It's treated as decoration just when it's marked as that, moves no piece and causes nothing, and as part of a bump just when all of its move's effects are.

@@ -4,20 +4,24 @@
 None.
 
 ## What must always hold
-1. I never see an effect start before its cause has finished.
-2. No piece is in two movement animations at once.
+1. I never see an effect start before each of its causes has reached its moment, or has finished if it has none.
+2. No piece is in two movement animations at once, even where effects overlap, forward or on undo.
 3. When the queue empties, every piece is shown in exactly the cell that the game reported.
 4. My moves are shown in the order that I made them, bumps included. Only decoration is ever dropped to keep that order, or to hurry.
 5. A piece never jumps, and no effect that it waits for is long enough to make it. If I undo while it's moving, it turns around where it is.
 6. However fast I play, the picture catches up with me.
 7. A bump starts within `max_lag` of my key press, or not at all.
+8. Unless an earlier key press is in the way, an undo takes an effect back at the same point of its cause at which I saw it happen.
 
 ## Other rules
-- An effect waits until its cause has finished. Things that happen as one, such as a push, are one effect with several motions.
+- Things that happen as one, such as a push, are one effect with several motions.
+- A moment is from 0 to its cause's duration, and has to name one of its effect's causes. If a cause is given two moments, the effect waits for the later one.
+- At the moment 0, an effect's cues follow its cause's cues to start and sound. At the very end, they follow its cue to finish.
+- A cause with a moment is a cause for every other rule.
 - A cause is an earlier effect of the same move. To wait for an earlier move's effect, name a piece or a cell that it involved.
 - A move may overlap an earlier one, but never begins ahead of it, even if the two are unrelated.
 - A move has begun once all of its effects that have no cause have started, apart from decoration. Later moves wait for that, but not for the rest of its chain reaction.
-- Related effects of one move play in the order that they're listed. Two slides through the same cell take turns, so a row that moves as one should be one effect.
+- Related effects of one move take turns in the order that they're listed, even two that have the same cause. But an effect doesn't wait for one in its chain to free a piece or a cell, unless both move the same piece.
 - Several pieces may share a cell. That's for the game's rules to allow or forbid.
 - A move with no effects gets a number and can be undone, so the library's undo stays in step with the game's.
 - A bump holds nothing up and causes no hurry. Like other decoration, it can be dropped by a long backlog, and plays to its end once it has started.
@@ -28,6 +32,10 @@ None.
 - Decoration that has started isn't cut short by a hurry. Decoration may still be playing in a cell when the next effect starts there.
 - Outside a bump, the limit on lag doesn't cover decoration. It may wait longer for an earlier move's piece or cell, and that causes no hurry.
 - An undo takes its turn like a move, and is hurried like one, except that what's playing turns around at once. It counts as the newest move, so under a long backlog it drops all the decoration that's waiting.
+- A move that has any moment is undone like a film in reverse, even if only its decoration has one. The film leaves out the stretches in which nothing of that move was playing but decoration.
+- In such an undo, what had finished is all put off alike, just until earlier key presses have begun and have freed all that any of it needs. The backlog lasts until then, even if nothing had to be put off. What has turned around is never held back, so it may get back before an effect that it caused.
+- For later key presses, such an undo has begun once any of its effects has turned around or started backward, apart from decoration.
+- At one instant of an undo, the cues of what has turned around come before the others.
 - A move that's reported during an undo waits for its pieces to get back, even if it repeats the move that was undone.
 - A long frame loses no cues, and repeated sounds aren't merged.
 - The time for a burst of calls in one frame may grow with the square of their number. README.md has the figures, and a way around it.

@@ -7,7 +7,8 @@ import ./board { Board, places_each_once }
 import ./cues { Clip, Cue, MoveNumber, is_cause, is_earlier_move }
 import ./effects {
   Cell, Effect, Piece, Placement, Problem, are_playable, are_short_enough, cell_after,
-  check_effects, has_causes_first, is_bump, is_mere_decoration, move_same_piece,
+  check_effects, has_causes_first, has_moments_in_causes, is_bump, is_mere_decoration,
+  move_same_piece,
 }
 import ./history { PastMove, can_take_back, cell_after_moves }
 import ./hurry { Hurry }
@@ -111,7 +112,8 @@ export fn Conductor.new(placements: [Placement], pace: Pace) -> Conductor fails 
 // Queues a move's effects, which are listed in the order that they happened, and returns the move's
 // number.
 export fn Conductor.report(edit self, effects: [Effect]) -> MoveNumber fails Problem {
-  spec make_sense = has_causes_first(effects) and are_playable(effects)
+  spec make_sense =
+    has_causes_first(effects) and has_moments_in_causes(effects) and are_playable(effects)
   claim succeeds == (make_sense and are_short_enough(effects) and (old @board).can_play(effects))
   claim if fails { identical(self, old self) }
   claim if succeeds {

@@ -1,5 +1,5 @@
 import ./effects { Motion }
-import ./helpers { caused_by, slide, sparkle, three_pieces, thud }
+import ./helpers { caused_at, caused_by, slide, sparkle, three_pieces, thud }
 
 // What the C++ header passes for Duration::max().
 const endless = Duration.from_ms(Int.max_value())
@@ -105,6 +105,8 @@ test "a refused call changes nothing" {
   expect conductor.report([slide(2, 20, 21), slide(1, 10, 12)]) fails :wrong_origin(_)
   expect conductor.report([caused_by(0, slide(2, 20, 21))]) fails :bad_cause(0)
   expect conductor.report([slide(2, 20, 21, 2h)]) fails :too_long(0)
+  too_late = caused_at(0, 101ms, sparkle(21))
+  expect conductor.report([slide(2, 20, 21), too_late]) fails :moment_out_of_range(1)
   expect conductor.advance(-1us) fails :negative_time
   expect conductor.board == before.board and conductor.history == before.history
   expect conductor.timeline == before.timeline and conductor.pending == before.pending

@@ -12,6 +12,10 @@ pub data Placement { piece: Piece, cell: Cell }
 // none for one that leaves the board.
 pub data Motion { piece: Piece, from: Cell?, to: Cell? }
 
+// How far one of an effect's causes must have played, at normal speed, for the effect to start.
+// That's from 0 to the cause's duration.
+pub data CauseMoment { cause: Int, at: Duration }
+
 // One thing that happened in a move.
 pub data Effect {
   // These pieces move together, as in a push or a swap.
@@ -32,6 +36,9 @@ pub data Effect {
   // a piece or causes another. A move that's all decoration is a bump, which is dropped if it's
   // late.
   is_decoration: Bool = false,
+  // A cause that has no moment here has to finish. This is last, so that the other fields keep
+  // their places in C.
+  moments: List<CauseMoment> = [],
 }
 
 // Says whether an effect is decoration, provided that it causes no other.
@@ -53,6 +60,8 @@ pub type Problem =
   | moved_twice(Mention)
   | wrong_origin(Mention)
   | too_long(Size)
+  | stray_moment(Size)
+  | moment_out_of_range(Size)
 
 Problem is Shown {
   fn text(self) -> Text {
@@ -64,6 +73,8 @@ Problem is Shown {
       :moved_twice(it) => "effect {it.effect} moves piece {it.piece} twice"
       :wrong_origin(it) => "effect {it.effect} moves piece {it.piece} from where it isn't"
       :too_long(effect) => "effect {effect} is too long: only decoration may last over an hour"
+      :stray_moment(effect) => "effect {effect} has a moment for something that isn't its cause"
+      :moment_out_of_range(effect) => "effect {effect} has a moment outside its cause's duration"
     }
   }
 }
@@ -87,6 +98,16 @@ pub spec fn cell_after_motions(motions: [Motion], piece: Piece, before: Cell?) -
 pub spec fn has_causes_first(effects: [Effect]) -> Bool {
   every index in 0..effects.size {
     every cause in effects[index].causes { 0 <= cause < index }
+  }
+}
+
+pub spec fn has_moments_in_causes(effects: [Effect]) -> Bool {
+  every effect in effects {
+    every moment in effect.moments {
+      effect.causes.has(moment.cause)
+        and 0 <= moment.cause < effects.size
+        and 0s <= moment.at <= effects[moment.cause].duration
+    }
   }
 }
 
@@ -139,8 +160,8 @@ pub spec fn Effect.involves_cell(self, cell: Cell) -> Bool {
 
 // Fails unless each effect makes sense, whatever is on the board.
 pub fn check_effects(effects: [Effect]) fails Problem {
-  claim succeeds
-    == (has_causes_first(effects) and are_playable(effects) and are_short_enough(effects))
+  spec has_valid_causes = has_causes_first(effects) and has_moments_in_causes(effects)
+  claim succeeds == (has_valid_causes and are_playable(effects) and are_short_enough(effects))
 
   for index, effect in effects {
     if effect.duration < 0s { fail :negative_duration(index) }
@@ -161,6 +182,7 @@ pub fn check_effects(effects: [Effect]) fails Problem {
   }
 
   check_lengths(effects)
+  check_moments(effects)
 }
 
 fn check_lengths(effects: [Effect]) fails Problem {
@@ -173,6 +195,22 @@ fn check_lengths(effects: [Effect]) fails Problem {
     // A cause isn't decoration either, whatever it's marked.
     for cause in effect.causes {
       if effects[cause].duration > max_duration { fail :too_long(cause) }
+    }
+  }
+}
+
+fn check_moments(effects: [Effect]) fails Problem {
+  proved require has_causes_first(effects)
+  claim succeeds == has_moments_in_causes(effects)
+
+  for index, effect in effects {
+    if effect.moments.is_empty() { continue }
+    causes = Set.of(effect.causes)
+    for moment in effect.moments {
+      if not causes.has(moment.cause) { fail :stray_moment(index) }
+      if moment.at < 0s or moment.at > effects[moment.cause].duration {
+        fail :moment_out_of_range(index)
+      }
     }
   }
 }

@@ -1,4 +1,4 @@
-import ./helpers { caused_by, slide }
+import ./helpers { caused_at, caused_by, slide }
 
 test "a cause has to be an earlier effect of the move" {
   first = slide(1, 10, 11)
@@ -18,4 +18,18 @@ test "one effect can't move a piece twice" {
     effect: 0,
     piece: 1,
   })
+}
+
+test "a moment may be from 0 to its cause's duration" {
+  cause = slide(1, 10, 16, 600ms)
+  effect = slide(2, 20, 21)
+  expect check_effects([cause, caused_at(0, each(0s, 600ms), effect)]) succeeds
+  outside = caused_at(0, each(-1us, 600ms + 1us), effect)
+  expect check_effects([cause, outside]) fails :moment_out_of_range(1)
+}
+
+test "a moment has to name one of its effect's causes" {
+  moment = CauseMoment { cause: each(-1, 1, 2, 3), at: 0s }
+  stray = Effect { causes: [0], moments: [moment], duration: 0s }
+  expect check_effects([slide(1, 10, 11), slide(2, 20, 21), stray]) fails :stray_moment(2)
 }

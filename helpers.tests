@@ -1,6 +1,6 @@
 // Short ways to write effects in tests.
 
-import ./effects { Cell, Effect, Motion, Piece, Placement }
+import ./effects { CauseMoment, Cell, Effect, Motion, Piece, Placement }
 
 // Pieces 1, 2 and 3, in cells 10, 20 and 30.
 pub fn three_pieces() -> List<Placement> {
@@ -12,6 +12,10 @@ pub fn slide(piece: Piece, from: Cell?, to: Cell?, duration: Duration = 100ms) -
 }
 
 pub fn caused_by(cause: Int, effect: Effect) -> Effect { Effect { ..effect, causes: [cause] } }
+
+pub fn caused_at(cause: Int, at: Duration, effect: Effect) -> Effect {
+  Effect { ..effect, causes: [cause], moments: [CauseMoment { cause, at }] }
+}
 
 // Decoration in a cell.
 pub fn sparkle(cell: Cell, duration: Duration = 100ms) -> Effect {

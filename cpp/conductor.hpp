@@ -37,6 +37,12 @@ struct Motion {
   std::optional<Cell> to;    // Empty for a piece that leaves the board.
 };
 
+// How far one of an effect's causes must have played, at normal speed, for the effect to start.
+struct CauseMoment {
+  std::int64_t cause;  // A position that's in the effect's `causes`.
+  Duration at;         // From 0 to that cause's duration.
+};
+
 // One thing that happened in a move.
 struct Effect {
   std::vector<Motion> motions;        // These move together, as in a push or a swap.
@@ -49,6 +55,9 @@ struct Effect {
   // Decoration holds nothing up, and hurrying may drop it. This is ignored for an effect that moves
   // a piece or causes another. A move that's all decoration is a bump, which is dropped if it's late.
   bool is_decoration = false;
+  // A cause that has no moment here has to finish. This is last, and has an initializer, so that a
+  // game which lists only the other fields still compiles with no warning.
+  std::vector<CauseMoment> moments{};
 };
 
 // An effect that's being shown.
@@ -156,6 +165,9 @@ inline Clip from_c(const conductor_Clip& clip) {
   effect.animation = source.animation;
   effect.sound = from_c(source.sound);
   effect.is_decoration = source.is_decoration;
+  for (std::size_t i = 0; i < source.moments.size; i++) {
+    effect.moments.push_back({source.moments.data[i].cause, Duration(source.moments.data[i].at)});
+  }
   return {clip.move, clip.index, std::move(effect), clip.is_backward};
 }
 
@@ -213,12 +225,14 @@ class Conductor {
   MoveNumber report(const std::vector<Effect>& effects) {
     using detail::lend, detail::to_c;
     std::vector<std::vector<conductor_Motion>> motions(effects.size());
+    std::vector<std::vector<conductor_CauseMoment>> moments(effects.size());
     std::vector<conductor_Effect> c_effects(effects.size());
     for (std::size_t i = 0; i < effects.size(); i++) {
       const Effect& effect = effects[i];
       for (const Motion& motion : effect.motions) {
         motions[i].push_back({motion.piece, to_c(motion.from), to_c(motion.to)});
       }
+      for (const CauseMoment& moment : effect.moments) moments[i].push_back({moment.cause, to_c(moment.at)});
       c_effects[i].motions = {motions[i].data(), motions[i].size(), 0};
       c_effects[i].pieces = lend(effect.pieces);
       c_effects[i].cells = lend(effect.cells);
@@ -227,6 +241,7 @@ class Conductor {
       c_effects[i].animation = effect.animation;
       c_effects[i].sound = to_c(effect.sound);
       c_effects[i].is_decoration = effect.is_decoration;
+      c_effects[i].moments = {moments[i].data(), moments[i].size(), 0};
     }
     return detail::ok_or_throw(conductor_Conductor_report(&handle_, {c_effects.data(), c_effects.size()}),
                                conductor_IntOrProblem_ok);

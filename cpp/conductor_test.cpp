@@ -78,6 +78,32 @@ static void every_motion_of_a_push_gets_across() {
   }
 }
 
+static void moments_get_across_and_come_back() {
+  Conductor level({{1, 10}, {2, 20}, {3, 30}});
+  Effect last = slide(3, 30, 31);
+  last.causes = {0, 1};
+  auto report_with = [&](std::vector<CauseMoment> moments) {
+    last.moments = moments;
+    return refusal_of([&] { level.report({slide(1, 10, 11), slide(2, 20, 21), last}); });
+  };
+  for (Duration at : {Duration::min(), -1us, 100'001us, Duration::max()}) {
+    CHECK(report_with({{0, at}}) == "effect 2 has a moment outside its cause's duration");
+  }
+  CHECK(report_with({{2, 0ms}}) == "effect 2 has a moment for something that isn't its cause");
+  CHECK(report_with({{1, 50ms}, {0, 25ms}}) == "");
+
+  std::vector<CauseMoment> moments = level.advance(1s).back().clip.effect.moments;
+  CHECK(moments.size() == 2);
+  CHECK(moments[0].cause == 1 && moments[0].at == 50ms && moments[1].cause == 0 && moments[1].at == 25ms);
+}
+
+static void a_game_may_list_only_the_fields_before_moments() {
+  Conductor level({{1, 10}});
+  level.report({Effect{{{1, 10, 11}}, {}, {}, {}, 100ms, 8, 7, false}});
+  Effect effect = level.advance(0ms).at(0).clip.effect;
+  CHECK(effect.duration == 100ms && effect.animation == 8 && effect.sound == 7 && effect.moments.empty());
+}
+
 static void the_pace_reaches_the_library() {
   auto cell_left_after_150ms = [](Pace pace) {
     Conductor level({{1, 0}}, pace);
@@ -145,6 +171,8 @@ static void a_level_can_be_moved_and_replaced() {
 int main() {
   an_effect_comes_back_as_it_was_reported();
   every_motion_of_a_push_gets_across();
+  moments_get_across_and_come_back();
+  a_game_may_list_only_the_fields_before_moments();
   the_pace_reaches_the_library();
   decoration_is_dropped_as_the_pace_says();
   undo_turns_a_piece_around();

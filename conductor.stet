@@ -169,7 +169,7 @@ export fn Conductor.report(edit self, effects: [Effect]) -> MoveNumber fails Pro
   new_steps = steps.forward(move, effects)
   spec added = new_steps
   spec queued = @timeline.entries
-  first_start = @timeline.add(new_steps)
+  first_start = @timeline.add(effects, new_steps)
   proof transcript.report_keeps_causes(@given, queued, @timeline.entries, added, move, effects)
   spec scheduled = @timeline.entries
   @catch_up(move)

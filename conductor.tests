@@ -1,4 +1,4 @@
-import ./effects { Motion }
+import ./effects { CauseMoment, Motion }
 import ./helpers { caused_at, caused_by, slide, sparkle, three_pieces, thud }
 
 // What the C++ header passes for Duration::max().
@@ -523,4 +523,145 @@ test "times of any size leave the pieces in the reported cells" (
 
   _ = conductor.advance(endless)
   expect conductor.is_idle() and conductor.view() == "1:{cell} 2:20 3:30"
+}
+
+// Plays from one time to another, in ms, and lists the cues with their times. Each has to fall on
+// an exact ms.
+fn Conductor.log(edit self, from: Int, to: Int) -> Text {
+  var lines = List<Text>()
+  for time in from..=to {
+    if time > from { expect @after(999us) == "" }
+    cues = @after(if time > from { 1us } else { 0s })
+    if not cues.is_empty() { lines.push("{time}: {cues}") }
+  }
+
+  lines.join("; ")
+}
+
+// A level with piece 2 in the way of the long slide, and a move reported at 0.
+fn icy_level(move: [Effect]) -> Conductor {
+  placements = [(1, 10), (2, 12), (3, 20)].map(((piece, cell)) => Placement { piece, cell })
+  var conductor = Conductor.new(placements, Pace.standard())
+  expect conductor.report(move) == 0
+  conductor
+}
+
+fn long_slide() -> Effect {
+  Effect { ..slide(1, 10, 16, 600ms), cells: [11, 12, 13, 14, 15] }
+}
+
+fn coin() -> Effect {
+  caused_at(0, 200ms, Effect { ..slide(2, 12, none, 50ms), sound: 3 })
+}
+
+fn in_cell(cell: Cell, duration: Duration) -> Effect { Effect { cells: [cell], duration } }
+
+fn switch_door_and_fall() -> List<Effect> {
+  switch = caused_at(0, 100ms, in_cell(11, 50ms))
+  door = caused_by(1, in_cell(15, 200ms))
+  [long_slide(), switch, door, caused_at(0, 300ms, slide(1, 16, none))]
+}
+
+// Tiles in cells 4, 3, 2 and 1, each of which follows the one before it for three cells.
+fn four_tiles() -> Conductor {
+  cells = [4, 3, 2, 1]
+  var conductor = Conductor.new(cells.map(cell => Placement { piece: cell, cell }), Pace.standard())
+  var move = List<Effect>()
+  for index, cell in cells {
+    tile = Effect { ..slide(cell, cell, cell + 3, 300ms), cells: [cell + 1, cell + 2] }
+    move.push(if index == 0 { tile } else { caused_at(index - 1, 30ms, tile) })
+  }
+
+  _ = conductor.report(move)
+  conductor
+}
+
+// The second move's effect has to wait for the first move's cell, long after its cause is over.
+fn delayed_effect() -> Conductor {
+  var conductor = icy_level([in_cell(50, 400ms)])
+  _ = conductor.report([slide(1, 10, 11), caused_at(0, 50ms, in_cell(50, 100ms))])
+  conductor
+}
+
+test "a coin is taken as the slide passes it, or with no moment once the slide is over" {
+  var conductor = icy_level([long_slide(), coin()])
+  expect conductor.log(0, 1000)
+    == "0: start 0.0; 200: start 0.1, sound 0.1; 250: finish 0.1; 600: finish 0.0"
+
+  conductor = icy_level([long_slide(), Effect { ..coin(), moments: [] }])
+  expect conductor.log(0, 1000)
+    == "0: start 0.0; 600: finish 0.0, start 0.1, sound 0.1; 650: finish 0.1"
+}
+
+test "an effect shares its chain's cells, but waits to move the same piece" {
+  var conductor = icy_level(switch_door_and_fall())
+  expect conductor.log(0, 1000)
+    == "0: start 0.0; 100: start 0.1; 150: finish 0.1, start 0.2; 350: finish 0.2; "
+      + "600: finish 0.0, start 0.3; 700: finish 0.3"
+}
+
+test "a piece's movements take turns, even with an effect between them that only involves it" {
+  glow = caused_at(0, 100ms, Effect { pieces: [1], duration: 1s })
+  var conductor = icy_level([long_slide(), glow, caused_at(1, 0s, slide(1, 16, 17))])
+  expect conductor.log(0, 700)
+    == "0: start 0.0; 100: start 0.1; 600: finish 0.0, start 0.2; 700: finish 0.2"
+}
+
+test "tiles follow each other along a row" {
+  var conductor = four_tiles()
+  expect conductor.log(0, 1000)
+    == "0: start 0.0; 30: start 0.1; 60: start 0.2; 90: start 0.3; "
+      + "300: finish 0.0; 330: finish 0.1; 360: finish 0.2; 390: finish 0.3"
+}
+
+test "decoration may have a moment, takes turns with its cause's other effects, and is dropped" {
+  sparkles = [caused_at(0, 200ms, sparkle(12, 80ms)), caused_at(0, 400ms, sparkle(14, 80ms))]
+  var conductor = icy_level([long_slide(), coin(), sparkles[0], sparkles[1]])
+  var hurried = copy conductor
+  expect conductor.log(0, 1000)
+    == "0: start 0.0; 200: start 0.1, sound 0.1; 250: finish 0.1, start 0.2, sound 0.2; "
+      + "330: finish 0.2; 400: start 0.3, sound 0.3; 480: finish 0.3; 600: finish 0.0"
+
+  _ = hurried.advance(100ms)
+  _ = hurried.report([slide(1, 16, 17)])
+  expect hurried.log(100, 1000)
+    == "100: drop 0.2, drop 0.3; 120: start 0.1, sound 0.1; 130: finish 0.1; "
+      + "200: finish 0.0, start 1.0; 300: finish 1.0"
+}
+
+test "an effect with a moment still waits for an earlier move's cell" {
+  var conductor = delayed_effect()
+  expect conductor.log(0, 1000)
+    == "0: start 0.0, start 1.0; 25: finish 1.0; 100: finish 0.0, start 1.1; 200: finish 1.1"
+}
+
+test "the first and last moments follow the cause's cues, and a refused move takes no number" {
+  var conductor = Conductor.new(three_pieces(), Pace.standard())
+  cause = Effect { ..long_slide(), sound: 1 }
+  nothing = Effect { duration: 50ms }
+  expect conductor.report([
+    cause,
+    caused_at(0, each(-1us, 600ms + 1us), nothing),
+  ]) fails :moment_out_of_range(1)
+  expect conductor.report([cause, caused_at(0, 0s, nothing), caused_at(0, 600ms, nothing)]) == 0
+  expect conductor.log(0, 1000)
+    == "0: start 0.0, sound 0.0, start 0.1; 50: finish 0.1; 600: finish 0.0, start 0.2; "
+      + "650: finish 0.2"
+}
+
+test "an effect waits for the later of two moments, and for a cause that has none" {
+  (other, cues) = each((100ms, "300: start 0.2"), (400ms, "400: finish 0.1, start 0.2"))
+  moments = [300ms, 200ms].map(at => CauseMoment { cause: 0, at })
+  last = Effect { causes: [0, 1], moments, duration: 1s }
+  var conductor = icy_level([long_slide(), slide(3, 20, 21, other), last])
+  _ = conductor.advance(100ms)
+  expect conductor.log(100, 500) == cues
+}
+
+test "a cause with a moment isn't decoration, and an unrelated move doesn't wait for its effect" {
+  var conductor = icy_level([sparkle(50, 600ms), caused_at(0, 300ms, in_cell(51, 50ms))])
+  _ = conductor.report([slide(3, 20, 21)])
+  expect conductor.log(0, 100) == "0: start 0.0, sound 0.0, start 1.0; 100: finish 1.0"
+  _ = conductor.report([in_cell(50, 10ms)])
+  expect conductor.log(100, 200) == "140: start 0.1; 150: finish 0.1; 200: finish 0.0, start 2.0"
 }

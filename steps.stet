@@ -1,5 +1,6 @@
 // Decides which effects are related. A step waits for each earlier step that holds one of the keys
-// that it needs, and any two steps that aren't linked in that way may play together.
+// that it needs, and any two steps that aren't linked in that way may play together. Within a move
+// that has moments, overlap.stet lets some linked steps play together too.
 
 import ./cues { Clip, MoveNumber, is_cause, is_earlier_move }
 import ./effects {
@@ -14,6 +15,8 @@ pub type Step {
   pub readonly is_droppable: Bool,
   // Whether its move is a bump, which is one whose steps can all be dropped.
   pub readonly is_in_bump: Bool,
+  // Whether any effect of its move has a moment.
+  pub readonly move_has_moments: Bool,
   pub readonly needs: List<Key>,
   pub readonly holds: List<Key>,
 }
@@ -80,8 +83,9 @@ pub fn forward(move: MoveNumber, effects: [Effect]) -> List<Step> {
 
   causes = Set.of(effects.flat_map(effect => effect.causes))
   is_in_bump = causes.is_empty() and effects.all(effect => effect.may_be_decoration())
+  move_has_moments = effects.any(effect => not effect.moments.is_empty())
   List.filled_by(effects.size, index => {
-    Step.new(move, index, effects[index], causes.has(index), is_in_bump)
+    Step.new(move, index, effects[index], causes.has(index), is_in_bump, move_has_moments)
   })
 }
 
@@ -91,6 +95,7 @@ fn Step.new(
   effect: Effect,
   causes_another: Bool,
   is_in_bump: Bool,
+  move_has_moments: Bool,
 ) -> Step {
   proved require effect.is_playable()
   proved require if effect.duration > 1h or is_in_bump {
@@ -109,6 +114,7 @@ fn Step.new(
     clip: Clip { move, index, effect },
     is_droppable,
     is_in_bump,
+    move_has_moments,
     needs: subjects + effect.causes.map(cause => Key.effect(move, cause)),
     holds: if is_droppable { [] } else { subjects + [Key.effect(move, index)] },
   }
@@ -122,6 +128,7 @@ pub fn Step.backward(self) -> Step {
     clip: Clip { ..@clip, is_backward: true },
     is_droppable: @is_droppable,
     is_in_bump: @is_in_bump,
+    move_has_moments: @move_has_moments,
     needs: @holds,
     holds: if @is_droppable { [] } else { @needs },
   }

@@ -4,7 +4,8 @@
 part events, proofs/events
 
 import ./cues { Clip, Cue, CueKind, MoveNumber, is_cause, is_earlier_move }
-import ./effects { are_related, move_same_piece }
+import ./effects { Effect, are_related, move_same_piece }
+import ./overlap
 import ./steps { Key, Step, are_in_order, is_in_order, is_linked }
 
 pub data Entry {
@@ -227,7 +228,7 @@ pub fn Timeline.new() -> Timeline { Timeline {} }
 pub fn Timeline.backlog(self) -> Duration { max(@summary.caught_up_at - @now, 0s) }
 
 // Schedules a move's steps, each as early as it can be. It returns when the first of them starts.
-pub fn Timeline.add(edit self, take steps: List<Step>) -> Duration? {
+pub fn Timeline.add(edit self, effects: [Effect], take steps: List<Step>) -> Duration? {
   proved require @can_take(steps)
   claim is_extended(@entries, old @entries, steps)
   claim if result is some(first_start) {
@@ -238,7 +239,12 @@ pub fn Timeline.add(edit self, take steps: List<Step>) -> Duration? {
   }
 
   first = @entries.size
-  @schedule(steps, @ready_at(steps))
+  if steps.any(step => step.move_has_moments) {
+    @schedule_overlapping(effects, steps, @ready_at(steps))
+  } else {
+    @schedule(steps, @ready_at(steps))
+  }
+
   @entries[first..].min_by(entry => entry.start)?.start
 }
 
@@ -314,6 +320,14 @@ fn Timeline.turn_or_drop(edit self, unfinished: [Entry]) -> List<Cue> {
   claim every entry in unfinished { result.has(entry.undo_cue()) }
   claim every cue in result { cue.kind is :drop | :turn_around }
 
+  // Any related step of an earlier key press had finished when this one started. Any of a later
+  // move was still waiting for it, and so has been dropped and not reversed.
+  for entry in unfinished {
+    if entry.has_started and entry.step.holds.any(key => @summary.held_until.has(key)) {
+      panic("nothing holds up a step that's playing")
+    }
+  }
+
   var cues = List<Cue>()
   for entry in reverse unfinished {
     cues.push(if entry.has_started { @turn_around(entry) } else { entry.cue(:drop) })
@@ -359,13 +373,6 @@ fn Timeline.turn_around(edit self, entry: Entry) -> Cue {
     and @entries == old @entries + [turned]
 
   step = entry.step.backward()
-
-  // Any related step that came before this one had finished when it started. Any that came after
-  // was still waiting for it, and so has been dropped and not reversed.
-  if step.needs.any(key => @summary.held_until.has(key)) {
-    panic("nothing holds up a step that's playing")
-  }
-
   end = @now + (@now - entry.start)
   turned = Entry { step, ready_at: @now, start: @now, end, has_started: true, is_opening: false }
   @push(turned)
@@ -407,6 +414,21 @@ fn Timeline.schedule(edit self, take steps: List<Step>, ready_at: Duration) {
     follows_another = step.needs.any(key => key is :effect(_, _) and @summary.held_until.has(key))
     is_opening = not step.is_droppable and not follows_another
     @push(Entry { step, ready_at, start, end, is_opening })
+  }
+}
+
+fn Timeline.schedule_overlapping(
+  edit self,
+  effects: [Effect],
+  take steps: List<Step>,
+  ready_at: Duration,
+) {
+  // These only count earlier key presses, since none of the steps has been added yet.
+  earliest = steps.map(step => @summary.free_at(step.needs, max(@now, @summary.opened_at)))
+  spans = overlap.plan(effects, steps, earliest)
+  for at, step in take steps {
+    is_opening = not step.is_droppable and step.clip.effect.causes.is_empty()
+    @push(Entry { step, ready_at, start: spans[at].start, end: spans[at].end, is_opening })
   }
 }
 

@@ -1,9 +1,9 @@
 // A game with no rules, which makes random moves. It has few pieces and cells, so they often clash.
 
 import random
-import ../effects { Cell, Effect, Motion, Piece, Placement }
+import ../effects { CauseMoment, Cell, Effect, Motion, Piece, Placement }
 
-// Every effect lasts a whole number of these.
+// Every effect lasts a whole number of these, and so does every moment.
 pub const tick = 10ms
 
 pub type Game {
@@ -28,12 +28,13 @@ pub fn Game.undo(edit self) {
 
 pub fn Game.forget_history(edit self) { @earlier.clear() }
 
-pub fn Game.move(edit self) -> List<Effect> {
+pub fn Game.move(edit self, max_effects: Int = 4) -> List<Effect> {
   @earlier.push(@cells)
   if @below(5) == 0 { return @bump() }
 
   var effects = List<Effect>()
-  for index in 0..@below(5) {
+  may_overlap = @below(2) == 0
+  for index in 0..@below(max_effects + 1) {
     var effect = Effect { duration: tick * @below(8), is_decoration: @below(3) == 0 }
     effect.animation = @below(100)
     first = @below(6)
@@ -47,10 +48,22 @@ pub fn Game.move(edit self) -> List<Effect> {
     }
 
     if @below(2) == 0 { effect.causes.reverse() }
+    if may_overlap { @add_moments(edit effect, effects) }
     effects.push(effect)
   }
 
   effects
+}
+
+// A cause gets no moment, one, or now and then several. The extra cell makes chains clash.
+fn Game.add_moments(edit self, edit effect: Effect, earlier: [Effect]) {
+  if @below(2) == 0 { effect.cells.push(@below(2)) }
+  for cause in effect.causes {
+    for _ in 0..[0, 1, 1, 1, 1, 2][@below(6)] {
+      at = tick * @below(earlier[cause].duration / tick + 1)
+      effect.moments.push(CauseMoment { cause, at })
+    }
+  }
 }
 
 fn Game.bump(edit self) -> List<Effect> {
@@ -90,6 +103,24 @@ pub fn is_bump(effects: [Effect]) -> Bool {
   }
 
   not effects.is_empty()
+}
+
+pub fn moments_of(effect: Effect, cause: Int) -> List<Duration> {
+  effect.moments.filter(moment => moment.cause == cause).map(moment => moment.at)
+}
+
+// Lists an effect's causes, their causes, and so on.
+pub fn chain_of(effects: [Effect], index: Size) -> Set<Int> {
+  var chain = Set.of(effects[index].causes)
+  for earlier in reverse 0..index {
+    if chain.has(earlier) { chain.extend(effects[earlier].causes) }
+  }
+
+  chain
+}
+
+pub fn move_one_piece(a: Effect, b: Effect) -> Bool {
+  a.motions.any(one => b.motions.any(other => one.piece == other.piece))
 }
 
 // Says whether two effects involve the same piece or the same cell.

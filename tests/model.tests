@@ -1,11 +1,14 @@
 // Compares the library with a slow model. The model has no timetable. Whenever an effect finishes
-// it looks through everything that's unfinished, and starts whatever nothing is in the way of. To
-// measure a backlog, or to see when a bump would start, it plays a copy of itself.
+// or reaches a moment, it looks through everything that's unfinished, and starts whatever nothing
+// is in the way of. To measure a backlog, or to see when a bump would start, it plays a copy of
+// itself.
 
 import ../conductor { Conductor, Pace }
 import ../cues { Clip, Cue }
 import ../effects { Effect }
-import ./game { Game, are_related, is_bump, is_dispensable, tick }
+import ./game {
+  Game, are_related, chain_of, is_bump, is_dispensable, moments_of, move_one_piece, tick,
+}
 
 data Job {
   clip: Clip,
@@ -13,6 +16,7 @@ data Job {
   press: Int,
   is_dispensable: Bool,
   is_opening: Bool,
+  chain: Set<Int> = Set(),
   has_started: Bool = false,
   played: Duration,
 }
@@ -37,6 +41,7 @@ fn Model.report(edit self, effects: [Effect]) {
       press: @presses,
       is_dispensable: is_dispensable(effects, index),
       is_opening: effect.causes.is_empty(),
+      chain: chain_of(effects, index),
       played: 0s,
     })
   }
@@ -125,7 +130,7 @@ fn Model.hurry(edit self) {
 fn Model.measure_backlog(self) -> Int {
   var future = Model { pace: @pace, jobs: @jobs }, total = 0s
   future.start_and_finish()
-  while future.is_behind() { total += future.play_to_next_finish(1h) }
+  while future.is_behind() { total += future.play_to_next_change(1h) }
   total.micros()
 }
 
@@ -149,16 +154,24 @@ fn Model.advance(edit self, elapsed: Duration) -> List<Cue> {
 
   var left = elapsed + (cleared - hurried) * 1us
   @start_and_finish()
-  while left > 0s { left -= @play_to_next_finish(left) }
+  while left > 0s { left -= @play_to_next_change(left) }
   replace(edit @cues, [])
 }
 
 // Returns how much it played.
-fn Model.play_to_next_finish(edit self, limit: Duration) -> Duration {
+fn Model.play_to_next_change(edit self, limit: Duration) -> Duration {
   var length = limit
   for job in @jobs {
     left = if job.clip.is_backward { job.played } else { job.clip.effect.duration - job.played }
     if job.has_started { length = min(length, left) }
+    if job.has_started and not job.clip.is_backward {
+      for other in @jobs {
+        if other.press != job.press { continue }
+        for at in moments_of(other.clip.effect, job.clip.index) {
+          if at > job.played { length = min(length, at - job.played) }
+        }
+      }
+    }
   }
 
   for edit job in @jobs {
@@ -196,8 +209,18 @@ fn Model.start_and_finish(edit self) {
 fn is_in_the_way(earlier: Job, later: Job) -> Bool {
   if earlier.is_dispensable { return false }
   if earlier.press != later.press and earlier.is_opening and not earlier.has_started { return true }
-  if is_cause(earlier.clip, later.clip) or is_cause(later.clip, earlier.clip) { return true }
+  if earlier.press == later.press and later.chain.has(earlier.clip.index) {
+    return move_one_piece(earlier.clip.effect, later.clip.effect)
+      or (is_cause(earlier.clip, later.clip) and not has_reached_moment(earlier, later))
+  }
+
+  if later.clip.is_backward and is_cause(later.clip, earlier.clip) { return true }
   are_related(earlier.clip.effect, later.clip.effect)
+}
+
+fn has_reached_moment(cause: Job, result: Job) -> Bool {
+  moments = moments_of(result.clip.effect, cause.clip.index)
+  cause.has_started and moments.max() is some(at) and cause.played >= at
 }
 
 fn is_cause(cause: Clip, result: Clip) -> Bool {
@@ -215,12 +238,17 @@ test "the library hurries as the model does, after moves and after undos" (seed:
   compare(edit game, pace, (1 + game.below(30_000)) * 1us)
 }
 
+test "the library gives the model's cues for long chains" (seed: Int) {
+  var game = Game.new(seed)
+  compare(edit game, Pace.standard(), 3 * tick, max_effects: 12, rounds: 30)
+}
+
 // Each frame lasts a whole number of `unit`s.
-fn compare(edit game: Game, pace: Pace, unit: Duration) {
+fn compare(edit game: Game, pace: Pace, unit: Duration, max_effects: Int = 4, rounds: Int = 200) {
   var conductor = Conductor.new(game.placements(), pace), model = Model { pace }
   frame_share = 4 + 4 * game.below(3)
   undo_run = 1 + game.below(8)
-  for _ in 0..200 {
+  for _ in 0..rounds {
     if game.below(40) == 0 {
       game.forget_history()
       conductor.forget_history()
@@ -229,7 +257,7 @@ fn compare(edit game: Game, pace: Pace, unit: Duration) {
 
     match game.below(4 + frame_share) {
       0..=1 => {
-        var effects = game.move()
+        var effects = game.move(max_effects)
 
         // This decoration is still waiting when later moves have been shown and undone.
         if game.below(5) == 0 {

@@ -5,7 +5,7 @@ import ../conductor { Conductor, Pace }
 import ../cues { Clip, Cue }
 import ../effects { Cell, Effect, Motion, Piece }
 import ../picture { Animation, Pose, Travel }
-import ./game { Game, are_related, is_bump, is_dispensable }
+import ./game { Game, are_related, is_bump, is_dispensable, moments_of }
 
 type Stage = waiting | playing | played | rewinding | rewound | dropped
 
@@ -66,7 +66,12 @@ fn Spectator.see_start(edit self, clip: Clip) {
     }
   } else {
     // Rules 1 and 4.
-    expect clip.effect.causes.all(cause => move.stages[cause] == :played)
+    for cause in clip.effect.causes {
+      is_partway =
+        moments_of(clip.effect, cause).max() is some(at) and at < move.effects[cause].duration
+      expect move.stages[cause] == :played or (is_partway and move.stages[cause] == :playing)
+    }
+
     expect @moves[..clip.move].all(has_begun)
   }
 
@@ -119,11 +124,23 @@ fn Spectator.see_progress(edit self, playing: [Animation], elapsed: Duration) {
     expect @moves[clip.move].stages[clip.index]
       == (if clip.is_backward { Stage.rewinding } else { :playing })
     expect 0.0 <= progress <= 1.0
+    if not clip.is_backward { @expect_moments_passed(animation) }
 
     // Rule 5.
     if @progress.put((clip.move, clip.index), progress) is some(before) {
       expect (progress == before and elapsed == 0s)
         or (if clip.is_backward { progress < before } else { progress > before })
+    }
+  }
+}
+
+// Rule 1. A cause that's still playing has reached the moment of each effect that has started.
+fn Spectator.expect_moments_passed(self, cause: Animation) {
+  move = @moves[cause.clip.move]
+  for index, effect in move.effects {
+    if move.stages[index] is :waiting | :dropped { continue }
+    for at in moments_of(effect, cause.clip.index) {
+      expect cause.progress >= F64(at.micros()) / F64(cause.clip.effect.duration.micros())
     }
   }
 }
@@ -265,6 +282,12 @@ test "a slide gets its whole time, however long the effects that it waits for" (
     var effects = game.move()
     for edit effect in effects {
       if game.below(3) == 0 { effect.duration = [length.abs(), 1h, endless][game.below(3)] }
+    }
+
+    // A cause that has just been shortened takes its moments with it.
+    durations = effects.map(effect => effect.duration)
+    for edit effect in effects {
+      for edit moment in effect.moments { moment.at = min(moment.at, durations[moment.cause]) }
     }
 
     _ = conductor.report(effects) catch :too_long(_) {

@@ -57,7 +57,9 @@ pub type Conductor {
     entry.step.clip.is_backward or entry.step.clip.move < @next_move
   }
   claim every past in @history {
-    are_playable(past.effects) and are_short_enough(past.effects)
+    are_playable(past.effects)
+      and are_short_enough(past.effects)
+      and past.spans.size == past.effects.size
   }
   // Rule 3 rests on these, however many moves are undone.
   claim every piece: Piece { @board.cell_of(piece) == @reported_cell(piece) }
@@ -164,12 +166,13 @@ export fn Conductor.report(edit self, effects: [Effect]) -> MoveNumber fails Pro
 
   move = @next_move
   @next_move += 1
-  @history.push(PastMove { move, effects, origins: @board.origins(destinations) })
+  origins = @board.origins(destinations)
   @board.apply(destinations)
   new_steps = steps.forward(move, effects)
   spec added = new_steps
   spec queued = @timeline.entries
   first_start = @timeline.add(effects, new_steps)
+  @history.push(PastMove { move, effects, origins, spans: @timeline.last_spans(effects.size) })
   proof transcript.report_keeps_causes(@given, queued, @timeline.entries, added, move, effects)
   spec scheduled = @timeline.entries
   @catch_up(move)
@@ -209,7 +212,7 @@ export fn Conductor.undo(edit self) -> MoveNumber? {
 
   past = try @history.pop()
   @board.apply(past.origins)
-  @pending.append(@timeline.rewind(past.move, steps.forward(past.move, past.effects)))
+  @pending.append(@timeline.rewind(past.move, steps.forward(past.move, past.effects), past.spans))
   @catch_up(past.move)
   past.move
 }

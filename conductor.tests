@@ -539,9 +539,9 @@ fn Conductor.log(edit self, from: Int, to: Int) -> Text {
 }
 
 // A level with piece 2 in the way of the long slide, and a move reported at 0.
-fn icy_level(move: [Effect]) -> Conductor {
+fn icy_level(move: [Effect], pace: Pace = Pace.standard()) -> Conductor {
   placements = [(1, 10), (2, 12), (3, 20)].map(((piece, cell)) => Placement { piece, cell })
-  var conductor = Conductor.new(placements, Pace.standard())
+  var conductor = Conductor.new(placements, pace)
   expect conductor.report(move) == 0
   conductor
 }
@@ -581,6 +581,11 @@ fn delayed_effect() -> Conductor {
   var conductor = icy_level([in_cell(50, 400ms)])
   _ = conductor.report([slide(1, 10, 11), caused_at(0, 50ms, in_cell(50, 100ms))])
   conductor
+}
+
+fn Conductor.undo_after(edit self, ms: Int) {
+  _ = @advance(ms * 1ms)
+  expect @undo() is not none
 }
 
 test "a coin is taken as the slide passes it, or with no moment once the slide is over" {
@@ -664,4 +669,139 @@ test "a cause with a moment isn't decoration, and an unrelated move doesn't wait
   expect conductor.log(0, 100) == "0: start 0.0, sound 0.0, start 1.0; 100: finish 1.0"
   _ = conductor.report([in_cell(50, 10ms)])
   expect conductor.log(100, 200) == "140: start 0.1; 150: finish 0.1; 200: finish 0.0, start 2.0"
+}
+
+test "undo puts the coin back as the slide passes it again" {
+  var conductor = icy_level([long_slide(), coin()])
+  conductor.undo_after(1000)
+  expect conductor.log(1000, 1400) == "1000: start 0.0<; 1350: start 0.1<; 1400: finish 0.1<"
+  expect conductor.view() == "1:10>16@{1.0 / 3.0} 2:12 3:20"
+  expect conductor.log(1400, 2000) == "1600: finish 0.0<"
+}
+
+test "an unrelated move doesn't wait for the rest of that undo, or change it" {
+  var conductor = icy_level([long_slide(), coin()])
+  conductor.undo_after(1000)
+  _ = conductor.advance(10ms)
+  _ = conductor.report([slide(3, 20, 21)])
+  expect conductor.log(1010, 2000)
+    == "1010: start 1.0; 1110: finish 1.0; 1350: start 0.1<; 1400: finish 0.1<; 1600: finish 0.0<"
+}
+
+test "with no moment, undo puts the coin back first" {
+  var conductor = icy_level([long_slide(), Effect { ..coin(), moments: [] }])
+  conductor.undo_after(1000)
+  expect conductor.log(1000, 2000)
+    == "1000: start 0.1<; 1050: finish 0.1<, start 0.0<; 1650: finish 0.0<"
+}
+
+test "an early undo drops the coin, turns it around, or plays it backward" {
+  (time, cues) = each(
+    (100, "100: drop 0.1, turn_around 0.0<; 200: finish 0.0<"),
+    (220, "220: turn_around 0.1<, turn_around 0.0<; 240: finish 0.1<; 440: finish 0.0<"),
+    (400, "400: turn_around 0.0<; 550: start 0.1<; 600: finish 0.1<; 800: finish 0.0<"),
+  )
+  var conductor = icy_level([long_slide(), coin()])
+  conductor.undo_after(time)
+  expect conductor.log(time, 1000) == cues
+  expect conductor.view() == "1:10 2:12 3:20"
+}
+
+test "undo plays a fall, a slide, a door and a switch like a film in reverse" {
+  var conductor = icy_level(switch_door_and_fall())
+  conductor.undo_after(2000)
+  expect conductor.log(2000, 3000)
+    == "2000: start 0.3<; 2100: finish 0.3<, start 0.0<; 2350: start 0.2<; "
+      + "2550: finish 0.2<, start 0.1<; 2600: finish 0.1<; 2700: finish 0.0<"
+}
+
+test "tiles follow each other back" {
+  var conductor = four_tiles()
+  conductor.undo_after(1000)
+  expect conductor.log(1000, 2000)
+    == "1000: start 0.3<; 1030: start 0.2<; 1060: start 0.1<; 1090: start 0.0<; "
+      + "1300: finish 0.3<; 1330: finish 0.2<; 1360: finish 0.1<; 1390: finish 0.0<"
+}
+
+test "undo leaves out the time in which a move was only waiting" {
+  var conductor = delayed_effect()
+  conductor.undo_after(1000)
+  expect conductor.log(1000, 2000)
+    == "1000: start 1.1<; 1100: finish 1.1<, start 1.0<; 1200: finish 1.0<"
+}
+
+test "an earlier key press that holds the coin's cell puts off the slide too" {
+  var conductor = icy_level([long_slide(), coin()])
+  _ = conductor.advance(600ms)
+  _ = conductor.report([slide(3, 20, 12, 80ms)])
+  conductor.undo_after(400)
+  _ = conductor.undo()
+  expect conductor.log(1000, 2000)
+    == "1000: start 1.0<; 1080: finish 1.0<, start 0.0<; 1430: start 0.1<; 1480: finish 0.1<; "
+      + "1680: finish 0.0<"
+}
+
+// At 500 ms the slide is playing, the coin has been over for 250 ms and a switch for 50 ms. A
+// second move, which has involved the coin since it was over, is undone along with them.
+fn undone_behind(length: Duration, pace: Pace) -> Conductor {
+  switch = caused_at(0, 400ms, in_cell(14, 50ms))
+  var conductor = icy_level([long_slide(), coin(), switch], pace)
+  _ = conductor.advance(250ms)
+  _ = conductor.report([Effect { pieces: [2], duration: length }])
+  conductor.undo_after(250)
+  _ = conductor.undo()
+  expect conductor.after(0s) == "turn_around 0.0<, start 1.0<"
+  conductor
+}
+
+test "what has finished isn't put off if the earlier key press is over in time" {
+  var conductor = undone_behind(40ms, unhurried)
+  expect conductor.log(500, 2000)
+    == "540: finish 1.0<; 550: start 0.2<; 600: finish 0.2<; 750: start 0.1<; 800: finish 0.1<; "
+      + "1000: finish 0.0<"
+}
+
+test "what has finished is put off alike, and what has turned around isn't held back" {
+  var conductor = undone_behind(200ms, unhurried)
+  expect conductor.log(500, 2000)
+    == "700: finish 1.0<, start 0.2<; 750: finish 0.2<; 900: start 0.1<; 950: finish 0.1<; "
+      + "1000: finish 0.0<"
+}
+
+test "that wait is hurried" {
+  var conductor = undone_behind(200ms, Pace.standard())
+  expect conductor.log(500, 2000)
+    == "600: finish 1.0<, start 0.2<; 650: finish 0.2<; 800: start 0.1<; 850: finish 0.1<; "
+      + "900: finish 0.0<"
+}
+
+test "a later move waits for an undo that's put off, unless some of it has turned around" {
+  var conductor = undone_behind(200ms, unhurried)
+  _ = conductor.report([slide(3, 20, 21)])
+  expect conductor.after(0s) == "start 2.0"
+
+  conductor = icy_level([long_slide(), coin()])
+  _ = conductor.advance(600ms)
+  _ = conductor.report([in_cell(12, 80ms)])
+  conductor.undo_after(400)
+  _ = conductor.undo()
+  _ = conductor.report([slide(3, 20, 21)])
+  expect conductor.log(1000, 1100) == "1000: start 1.0<; 1080: finish 1.0<, start 0.0<, start 2.0"
+}
+
+test "a moment on decoration makes a film too, and decoration's time is left out of it" {
+  glint = caused_at(0, 0s, sparkle(50, 1s))
+  var conductor = icy_level([slide(1, 10, 11), slide(3, 20, 21, 300ms), glint])
+  conductor.undo_after(500)
+  expect conductor.log(500, 2000)
+    == "500: turn_around 0.2<, start 0.1<; 700: start 0.0<; 800: finish 0.1<, finish 0.0<; "
+      + "1000: finish 0.2<"
+}
+
+test "a move that was cut short where times end is undone one movement at a time" {
+  var conductor = level([[sparkle(50, endless)]])
+  _ = conductor.advance(endless - 50ms)
+  _ = conductor.report([slide(1, 10, 11), caused_at(0, 0s, slide(1, 11, 12))])
+  conductor.undo_after(1000)
+  expect conductor.log(0, 1000) == "0: start 1.1<; 100: finish 1.1<, start 1.0<; 200: finish 1.0<"
 }

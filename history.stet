@@ -3,9 +3,16 @@
 import ./board { Changes }
 import ./cues { MoveNumber }
 import ./effects { Cell, Effect, Piece, cell_after }
+import ./overlap { Span }
 
 // What it takes to undo a move.
-pub data PastMove { move: MoveNumber, effects: List<Effect>, origins: Changes }
+pub data PastMove {
+  move: MoveNumber,
+  effects: List<Effect>,
+  origins: Changes,
+  // When each effect was scheduled to play.
+  spans: List<Span>,
+}
 
 // Where a piece is after some moves, going only by the effects that the game reported.
 pub spec fn cell_after_moves(moves: [PastMove], piece: Piece, first: Cell?) -> Cell? {

@@ -5,7 +5,8 @@ part events, proofs/events
 
 import ./cues { Clip, Cue, CueKind, MoveNumber, is_cause, is_earlier_move }
 import ./effects { Effect, are_related, move_same_piece }
-import ./overlap
+import ./film
+import ./overlap { Movements, Span }
 import ./steps { Key, Step, are_in_order, is_in_order, is_linked }
 
 pub data Entry {
@@ -248,6 +249,11 @@ pub fn Timeline.add(edit self, effects: [Effect], take steps: List<Step>) -> Dur
   @entries[first..].min_by(entry => entry.start)?.start
 }
 
+// Returns when each of the latest steps to be added will play.
+pub fn Timeline.last_spans(self, count: Size) -> List<Span> {
+  @entries.last_items(count).map(entry => Span { start: entry.start, end: entry.end })
+}
+
 // Says whether a queue is an earlier one with these steps waiting at its end.
 pub spec fn is_extended(after: [Entry], before: [Entry], steps: [Step]) -> Bool {
   after.size == before.size + steps.size
@@ -267,10 +273,11 @@ spec fn Timeline.can_take(self, steps: [Step]) -> Bool {
     }
 }
 
-// Undoes a move, given its steps. It has to be the latest that hasn't been undone. What's waiting
-// is dropped, what's playing turns around, and what has finished is scheduled backward.
-pub fn Timeline.rewind(edit self, move: MoveNumber, steps: [Step]) -> List<Cue> {
-  proved require every step in steps { step.clip.move == move }
+// Undoes a move, given its steps and when they were to play. It has to be the latest that hasn't
+// been undone. What's waiting is dropped, what's playing turns around, and what has finished is
+// scheduled backward.
+pub fn Timeline.rewind(edit self, move: MoveNumber, steps: [Step], spans: [Span]) -> List<Cue> {
+  proved require every step in steps { step.clip.move == move and step.clip.index < spans.size }
   claim every entry in @entries {
     entry.step.clip.is_backward or ((old @entries).has(entry) and not entry.is_forward_in(move))
   }
@@ -294,7 +301,12 @@ pub fn Timeline.rewind(edit self, move: MoveNumber, steps: [Step]) -> List<Cue> 
   // This comes first, since waiting for a step of the same move isn't a backlog.
   ready_at = @ready_at(finished)
   cues = @turn_or_drop(unfinished)
-  @schedule(finished, ready_at)
+  if finished.any(step => step.move_has_moments) {
+    @schedule_film(finished, spans, unfinished, ready_at)
+  } else {
+    @schedule(finished, ready_at)
+  }
+
   cues
 }
 
@@ -429,6 +441,40 @@ fn Timeline.schedule_overlapping(
   for at, step in take steps {
     is_opening = not step.is_droppable and step.clip.effect.causes.is_empty()
     @push(Entry { step, ready_at, start: spans[at].start, end: spans[at].end, is_opening })
+  }
+}
+
+// Schedules what a move with moments has finished, like a film in reverse.
+fn Timeline.schedule_film(
+  edit self,
+  take finished: List<Step>,
+  spans: [Span],
+  unfinished: [Entry],
+  ready_at: Duration,
+) {
+  turned = unfinished.filter(entry => entry.has_started and not entry.step.is_droppable)
+  delays = film.time_after(
+    finished.map(step => spans[step.clip.index])
+      + turned.map(entry => Span { start: entry.start, end: @now })
+  )
+
+  // If the first has to wait for an earlier key press, the rest are put off as much.
+  first_delay = delays[..finished.size].min() else return
+  first_start = max(@now + first_delay, ready_at)
+
+  // The film keeps a piece's movements apart by itself, unless its spans were cut short where times
+  // end. Then each would need more time going back than it had.
+  var movements = Movements.new()
+  for entry in turned {
+    movements.add(entry.step.clip.effect, @now + (@now - entry.start))
+  }
+
+  for at, step in take finished {
+    start = movements.over_at(step.clip.effect, first_start + (delays[at] - first_delay))
+    end = start + step.clip.effect.duration
+    movements.add(step.clip.effect, end)
+    is_opening = turned.is_empty() and delays[at] == first_delay
+    @push(Entry { step, ready_at, start, end, is_opening })
   }
 }
 

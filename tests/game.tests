@@ -105,6 +105,10 @@ pub fn is_bump(effects: [Effect]) -> Bool {
   not effects.is_empty()
 }
 
+pub fn has_moments(effects: [Effect]) -> Bool {
+  effects.any(effect => not effect.moments.is_empty())
+}
+
 pub fn moments_of(effect: Effect, cause: Int) -> List<Duration> {
   effect.moments.filter(moment => moment.cause == cause).map(moment => moment.at)
 }

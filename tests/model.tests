@@ -7,7 +7,8 @@ import ../conductor { Conductor, Pace }
 import ../cues { Clip, Cue }
 import ../effects { Effect }
 import ./game {
-  Game, are_related, chain_of, is_bump, is_dispensable, moments_of, move_one_piece, tick,
+  Game, are_related, chain_of, has_moments, is_bump, is_dispensable, moments_of, move_one_piece,
+  tick,
 }
 
 data Job {
@@ -19,6 +20,8 @@ data Job {
   chain: Set<Int> = Set(),
   has_started: Bool = false,
   played: Duration,
+  // For a finished effect of a move that's undone like a film, how much comes before it starts.
+  film_wait: Duration? = none,
 }
 
 type Model {
@@ -27,6 +30,10 @@ type Model {
   moves: List<List<Effect>> = [],
   undoable: List<Size> = [],
   presses: Int = 0,
+  // For each finished effect, by its move and its index, how long its move has played since.
+  played_since: Map<Int, Map<Int, Duration>> = Map(),
+  // The undos like a film that have begun.
+  begun_films: Set<Int> = Set(),
   cues: List<Cue> = [],
   // The microseconds of backlog that are left, and those that the game's clock has to play them in.
   backlog: Int = 0,
@@ -74,7 +81,14 @@ fn Model.drop_bumps(edit self) {
 
 // Lists, in order, what would start in some time on the game's clock if no key were pressed.
 fn Model.starts_within(self, elapsed: Duration) -> List<Clip> {
-  var future = Model { pace: @pace, jobs: @jobs, backlog: @backlog, time_left: @time_left }
+  var future = Model {
+    pace: @pace,
+    jobs: @jobs,
+    begun_films: @begun_films,
+    backlog: @backlog,
+    time_left: @time_left,
+  }
+
   future.advance(elapsed).filter(cue => cue.kind == :start).map(cue => cue.clip)
 }
 
@@ -94,16 +108,23 @@ fn Model.undo(edit self) {
   }
 
   effects = @moves[move]
+  is_film = has_moments(effects)
+  if is_film and unfinished.any(job => job.has_started and not job.is_dispensable) {
+    @begun_films.add(@presses)
+  }
+
   for index, effect in reverse effects {
     if is_dispensable(effects, index) or unfinished.any(job => job.clip.index == index) { continue }
     clip = Clip { move, index, effect, is_backward: true }
-    is_opening = not @jobs.any(job => not job.is_dispensable and is_cause(clip, job.clip))
+    is_opening =
+      is_film or not @jobs.any(job => not job.is_dispensable and is_cause(clip, job.clip))
     @jobs.push(Job {
       clip,
       press: @presses,
       is_dispensable: false,
       is_opening,
       played: effect.duration,
+      film_wait: if is_film { @played_since[move][index] } else { none },
     })
   }
 
@@ -128,7 +149,7 @@ fn Model.hurry(edit self) {
 }
 
 fn Model.measure_backlog(self) -> Int {
-  var future = Model { pace: @pace, jobs: @jobs }, total = 0s
+  var future = Model { pace: @pace, jobs: @jobs, begun_films: @begun_films }, total = 0s
   future.start_and_finish()
   while future.is_behind() { total += future.play_to_next_change(1h) }
   total.micros()
@@ -138,7 +159,7 @@ fn Model.measure_backlog(self) -> Int {
 fn Model.is_behind(self) -> Bool {
   for at, job in reverse @jobs {
     if job.has_started or job.is_dispensable { continue }
-    if @jobs[..at].any(earlier => earlier.press != job.press and is_in_the_way(earlier, job)) {
+    if @jobs[..at].any(earlier => earlier.press != job.press and @is_in_the_way(earlier, job)) {
       return true
     }
   }
@@ -160,8 +181,11 @@ fn Model.advance(edit self, elapsed: Duration) -> List<Cue> {
 
 // Returns how much it played.
 fn Model.play_to_next_change(edit self, limit: Duration) -> Duration {
+  // A film stands still while an effect that's due can't start.
+  put_off = Set.of(@jobs.filter(job => job.film_wait == 0s).map(job => job.press))
   var length = limit
   for job in @jobs {
+    if job.film_wait is some(wait) and not put_off.has(job.press) { length = min(length, wait) }
     left = if job.clip.is_backward { job.played } else { job.clip.effect.duration - job.played }
     if job.has_started { length = min(length, left) }
     if job.has_started and not job.clip.is_backward {
@@ -177,7 +201,15 @@ fn Model.play_to_next_change(edit self, limit: Duration) -> Duration {
   for edit job in @jobs {
     if job.has_started {
       job.played += if job.clip.is_backward { -length } else { length }
+    } else if job.film_wait is some(wait) and not put_off.has(job.press) {
+      job.film_wait = wait - length
     }
+  }
+
+  playing =
+    @jobs.filter(job => job.has_started and not job.is_dispensable and not job.clip.is_backward)
+  for move in Set.of(playing.map(job => job.clip.move)) {
+    for _, edit time in @played_since.get_or_insert(move, Map()) { time += length }
   }
 
   @start_and_finish()
@@ -188,8 +220,9 @@ fn Model.start_and_finish(edit self) {
   var unfinished = List<Job>()
   for job in copy @jobs {
     clip = job.clip
-    has_started = job.has_started or not unfinished.any(earlier => is_in_the_way(earlier, job))
+    has_started = job.has_started or @may_start(job, unfinished)
     if has_started and not job.has_started {
+      if job.film_wait is not none { @begun_films.add(job.press) }
       @cues.push(Cue { kind: :start, clip })
       if clip.effect.sound is not none and not clip.is_backward {
         @cues.push(Cue { kind: :sound, clip })
@@ -198,17 +231,33 @@ fn Model.start_and_finish(edit self) {
 
     if has_started and job.played == (if clip.is_backward { 0s } else { clip.effect.duration }) {
       @cues.push(Cue { kind: :finish, clip })
+      @played_since.get_or_insert(clip.move, Map())[clip.index] = 0s
     } else {
-      unfinished.push(Job { ..job, has_started })
+      unfinished.push(Job {
+        ..job,
+        has_started,
+        film_wait: if has_started { none } else { job.film_wait },
+      })
     }
   }
 
   @jobs = unfinished
 }
 
-fn is_in_the_way(earlier: Job, later: Job) -> Bool {
+fn Model.may_start(self, job: Job, ahead: [Job]) -> Bool {
+  wait = job.film_wait else return not ahead.any(earlier => @is_in_the_way(earlier, job))
+  wait == 0s and not @jobs.any(peer => {
+    peer.press == job.press
+      and peer.film_wait is not none
+      and ahead.any(earlier => earlier.press != job.press and @is_in_the_way(earlier, peer))
+  })
+}
+
+fn Model.is_in_the_way(self, earlier: Job, later: Job) -> Bool {
   if earlier.is_dispensable { return false }
-  if earlier.press != later.press and earlier.is_opening and not earlier.has_started { return true }
+  is_yet_to_begin =
+    earlier.is_opening and not earlier.has_started and not @begun_films.has(earlier.press)
+  if earlier.press != later.press and is_yet_to_begin { return true }
   if earlier.press == later.press and later.chain.has(earlier.clip.index) {
     return move_one_piece(earlier.clip.effect, later.clip.effect)
       or (is_cause(earlier.clip, later.clip) and not has_reached_moment(earlier, later))

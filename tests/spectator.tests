@@ -5,7 +5,7 @@ import ../conductor { Conductor, Pace }
 import ../cues { Clip, Cue }
 import ../effects { Cell, Effect, Motion, Piece }
 import ../picture { Animation, Pose, Travel }
-import ./game { Game, are_related, is_bump, is_dispensable, moments_of }
+import ./game { Game, are_related, has_moments, is_bump, is_dispensable, moments_of, tick }
 
 type Stage = waiting | playing | played | rewinding | rewound | dropped
 
@@ -15,6 +15,8 @@ data SeenMove {
   // When it was reported, or when it was undone.
   pressed_at: Duration,
   is_undone: Bool = false,
+  // Whether an effect that had finished has started backward.
+  is_replaying: Bool = false,
 }
 
 type Spectator {
@@ -58,9 +60,14 @@ fn Spectator.see(edit self, cue: Cue) {
 fn Spectator.see_start(edit self, clip: Clip) {
   move = copy @moves[clip.move]
   if clip.is_backward {
-    // What it caused has been taken back first.
+    @moves[clip.move].is_replaying = true
+
+    // What it caused by finishing has been taken back first.
     for index, effect in move.effects {
-      if effect.causes.has(clip.index) and not is_dispensable(move.effects, index) {
+      is_partway = moments_of(effect, clip.index).max() is some(at) and at < clip.effect.duration
+      if effect.causes.has(clip.index)
+          and not is_partway
+          and not is_dispensable(move.effects, index) {
         expect move.stages[index] is :rewound | :dropped
       }
     }
@@ -184,14 +191,21 @@ fn SeenMove.is_due(self, index: Size) -> Bool {
 }
 
 fn SeenMove.is_held_up_by_itself(self, index: Size) -> Bool {
+  // In a film, an effect waits for all that played after it, related or not.
+  is_film = @is_undone and has_moments(@effects)
+  if is_film and @is_replaying { return true }
   for other in 0..@effects.size {
     is_ahead = if @is_undone { other > index } else { other < index }
     is_unfinished = @is_due(other) or @stages[other] is :playing | :rewinding
     is_linked = are_related(@effects[index], @effects[other])
       or @effects[max(index, other)].causes.has(min(index, other))
-    if is_ahead and is_unfinished and is_linked and not is_dispensable(@effects, other) {
-      return true
+    is_in_the_way = if is_film {
+      @stages[other] == :rewinding
+    } else {
+      is_ahead and is_unfinished and is_linked
     }
+
+    if is_in_the_way and not is_dispensable(@effects, other) { return true }
   }
 
   false
@@ -250,6 +264,43 @@ test "the rules hold at any pace and frame rate" (seed: Int) {
   expect spectator.resting == game.cells
   for move in spectator.moves {
     expect move.stages.all(stage => stage is :played | :rewound | :dropped)
+  }
+}
+
+// Plays some ticks, and returns how far a move's effects were in the middle of each, apart from
+// decoration.
+fn film_of(
+  edit conductor: Conductor,
+  move: Int,
+  effects: [Effect],
+  ticks: Int,
+) -> List<List<(Int, F64)>> {
+  var frames = List<List<(Int, F64)>>()
+  for _ in 0..ticks {
+    _ = conductor.advance(tick / 2)
+    playing = conductor.animations()
+      .filter(it => it.clip.move == move and not is_dispensable(effects, it.clip.index))
+    frames.push(playing.map(it => (Int(it.clip.index), it.progress)).sorted_by(it => it.0))
+    _ = conductor.advance(tick / 2)
+  }
+
+  frames
+}
+
+// Rule 8.
+test "an undo shows the frames of a move with moments in reverse, with no gaps" (seed: Int) {
+  var game = Game.new(seed)
+  var conductor = Conductor.new(game.placements(), Pace { max_lag: 1h, max_decorated_backlog: 1h })
+  for _ in 0..20 {
+    effects = game.move(8)
+    move = conductor.report(effects)
+    if not has_moments(effects) { continue }
+
+    seen =
+      film_of(edit conductor, move, effects, game.below(60)).filter(frame => not frame.is_empty())
+    game.undo()
+    _ = conductor.undo()
+    expect film_of(edit conductor, move, effects, seen.size + 1) == seen.reversed() + [[]]
   }
 }
 

@@ -118,6 +118,56 @@ static void topple_dominoes() {
   for (auto [piece, cell] : resting_cells(level)) CHECK(cell == 2 * piece);
 }
 
+// Each tile shares cells with the three ahead of it, which are still moving when it starts.
+static void follow_along_a_row() {
+  constexpr Piece count = 100'000;
+  std::vector<Placement> placements;
+  std::vector<Effect> effects;
+  for (Piece piece = 0; piece < count; piece++) {
+    placements.push_back({piece, -piece});
+    effects.push_back(slide(piece, -piece, 3 - piece));
+    effects.back().cells = {1 - piece, 2 - piece};
+    if (piece == 0) continue;
+    effects.back().causes = {piece - 1};
+    effects.back().moments = {{piece - 1, 10ms}};
+  }
+
+  Conductor level(placements);
+  level.report(effects);
+  level.advance(10ms * (count / 2) + 5ms);
+  CHECK(level.animations().size() == 10);
+  level.undo();
+  level.advance(10ms * (count / 2) + 5ms - 1us);
+  CHECK(level.animations().size() == 1);
+  level.advance(1us);
+  for (auto [piece, cell] : resting_cells(level)) CHECK(cell == -piece);
+}
+
+// Each spark is caused by the last, and has a cell of its own that the first effect holds too. They
+// all play at once, and share another cell.
+static void light_a_fuse() {
+  constexpr Cell count = 100'000;
+  std::vector<Effect> effects{slide(1, 0, -1)};
+  for (Cell cell = 1; cell < count; cell++) {
+    effects[0].cells.push_back(cell);
+    Effect spark;
+    spark.cells = {cell, 0};
+    spark.causes = {cell - 1};
+    spark.moments = {{cell - 1, 0ms}};
+    spark.duration = 50ms;
+    effects.push_back(spark);
+  }
+
+  Conductor level({{1, 0}});
+  level.report(effects);
+  CHECK(level.advance(0ms).size() == count);
+  CHECK(level.advance(100ms).size() == count);
+  level.undo();
+  CHECK(level.advance(50ms).size() == count);
+  CHECK(level.advance(50ms).size() == count);
+  CHECK(level.is_idle() && resting_cells(level).at(1) == 0);
+}
+
 static void tilt_a_full_board() {
   constexpr Piece count = 1000;
   std::vector<Placement> placements;
@@ -153,5 +203,7 @@ int main() {
   timed("200,000 moves and 200,000 undos, each skipped to its end", load_a_long_game_and_restart_it);
   timed("100,000 bumps and then 100,000 moves, in one frame with no hurry", overtake_a_crowd_of_bumps);
   timed("a chain of 100,000 effects, undone halfway", topple_dominoes);
+  timed("100,000 tiles that follow each other, undone halfway", follow_along_a_row);
+  timed("a chain of 100,000 effects that all overlap, and its undo", light_a_fuse);
   timed("1,000 frames with 1,000 pieces moving", tilt_a_full_board);
 }

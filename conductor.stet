@@ -7,11 +7,12 @@ import ./board { Board, places_each_once }
 import ./cues { Clip, Cue, MoveNumber, is_cause, is_earlier_move }
 import ./effects {
   Cell, Effect, Piece, Placement, Problem, are_playable, are_short_enough, cell_after,
-  check_effects, has_causes_first, has_moments_in_causes, is_bump, is_mere_decoration,
+  check_effects, has_causes_first, has_moments, has_moments_in_causes, is_bump, is_mere_decoration,
   move_same_piece,
 }
 import ./history { PastMove, can_take_back, cell_after_moves }
 import ./hurry { Hurry }
+import ./overlap { Span }
 import ./picture { Animation, Pose }
 import ./steps
 import ./timeline { Deadlines, Entry, Timeline }
@@ -59,7 +60,7 @@ pub type Conductor {
   claim every past in @history {
     are_playable(past.effects)
       and are_short_enough(past.effects)
-      and past.spans.size == past.effects.size
+      and (past.spans.size == past.effects.size or not has_moments(past.effects))
   }
   // Rule 3 rests on these, however many moves are undone.
   claim every piece: Piece { @board.cell_of(piece) == @reported_cell(piece) }
@@ -172,7 +173,8 @@ export fn Conductor.report(edit self, effects: [Effect]) -> MoveNumber fails Pro
   spec added = new_steps
   spec queued = @timeline.entries
   first_start = @timeline.add(effects, new_steps)
-  @history.push(PastMove { move, effects, origins, spans: @timeline.last_spans(effects.size) })
+  spans: List<Span> = if has_moments(effects) { @timeline.last_spans(effects.size) } else { [] }
+  @history.push(PastMove { move, effects, origins, spans })
   proof transcript.report_keeps_causes(@given, queued, @timeline.entries, added, move, effects)
   spec scheduled = @timeline.entries
   @catch_up(move)

@@ -44,6 +44,11 @@ pub data Effect {
 // Says whether an effect is decoration, provided that it causes no other.
 pub fn Effect.may_be_decoration(self) -> Bool { @is_decoration and @motions.is_empty() }
 
+// Says whether any effect of a move has a moment.
+pub fn has_moments(effects: [Effect]) -> Bool {
+  effects.any(effect => not effect.moments.is_empty())
+}
+
 // The limit on an effect that isn't decoration. Without one, what waits for the effect could be
 // scheduled where times end, and get no time to play.
 const max_duration = 1h

@@ -10,7 +10,7 @@ pub data PastMove {
   move: MoveNumber,
   effects: List<Effect>,
   origins: Changes,
-  // When each effect was scheduled to play.
+  // When each effect was scheduled to play. It's empty for a move with no moment.
   spans: List<Span>,
 }
 

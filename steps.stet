@@ -4,7 +4,7 @@
 
 import ./cues { Clip, MoveNumber, is_cause, is_earlier_move }
 import ./effects {
-  Cell, Effect, Piece, has_causes_first, are_playable, are_short_enough, is_bump,
+  Cell, Effect, Piece, has_causes_first, has_moments, are_playable, are_short_enough, is_bump,
   is_mere_decoration,
 }
 
@@ -83,7 +83,7 @@ pub fn forward(move: MoveNumber, effects: [Effect]) -> List<Step> {
 
   causes = Set.of(effects.flat_map(effect => effect.causes))
   is_in_bump = causes.is_empty() and effects.all(effect => effect.may_be_decoration())
-  move_has_moments = effects.any(effect => not effect.moments.is_empty())
+  move_has_moments = has_moments(effects)
   List.filled_by(effects.size, index => {
     Step.new(move, index, effects[index], causes.has(index), is_in_bump, move_has_moments)
   })

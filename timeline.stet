@@ -4,7 +4,7 @@
 part events, proofs/events
 
 import ./cues { Clip, Cue, CueKind, MoveNumber, is_cause, is_earlier_move }
-import ./effects { Effect, are_related, move_same_piece }
+import ./effects { Effect, are_related, has_moments, move_same_piece }
 import ./film
 import ./overlap { Movements, Span }
 import ./steps { Key, Step, are_in_order, is_in_order, is_linked }
@@ -240,7 +240,7 @@ pub fn Timeline.add(edit self, effects: [Effect], take steps: List<Step>) -> Dur
   }
 
   first = @entries.size
-  if steps.any(step => step.move_has_moments) {
+  if has_moments(effects) {
     @schedule_overlapping(effects, steps, @ready_at(steps))
   } else {
     @schedule(steps, @ready_at(steps))
@@ -277,7 +277,10 @@ spec fn Timeline.can_take(self, steps: [Step]) -> Bool {
 // been undone. What's waiting is dropped, what's playing turns around, and what has finished is
 // scheduled backward.
 pub fn Timeline.rewind(edit self, move: MoveNumber, steps: [Step], spans: [Span]) -> List<Cue> {
-  proved require every step in steps { step.clip.move == move and step.clip.index < spans.size }
+  proved require every step in steps {
+    step.clip.move == move and (step.clip.index < spans.size or not step.move_has_moments)
+  }
+
   claim every entry in @entries {
     entry.step.clip.is_backward or ((old @entries).has(entry) and not entry.is_forward_in(move))
   }

@@ -12,7 +12,7 @@ import ./effects {
 }
 import ./history { PastMove, can_take_back, cell_after_moves }
 import ./hurry { Hurry }
-import ./overlap { Span }
+import ./overlap { Span, are_times }
 import ./picture { Animation, Pose }
 import ./steps
 import ./timeline { Deadlines, Entry, Timeline }
@@ -58,8 +58,10 @@ pub type Conductor {
     entry.step.clip.is_backward or entry.step.clip.move < @next_move
   }
   claim every past in @history {
-    are_playable(past.effects)
-      and are_short_enough(past.effects)
+    are_playable(past.effects) and are_short_enough(past.effects)
+  }
+  claim every past in @history {
+    are_times(past.spans)
       and (past.spans.size == past.effects.size or not has_moments(past.effects))
   }
   // Rule 3 rests on these, however many moves are undone.
@@ -146,6 +148,19 @@ export fn Conductor.report(edit self, effects: [Effect]) -> MoveNumber fails Pro
           and not entry.has_started
           and entry.step.is_droppable == is_mere_decoration(effects, index)
           and entry.step.is_in_bump == is_bump(effects)
+      }
+    }
+  }
+
+  // Its related effects take turns, unless one is in the other's chain.
+  claim if succeeds {
+    every a in @timeline.entries {
+      every b in @timeline.entries {
+        if is_forward_in(a, result)
+            and is_forward_in(b, result)
+            and a.step.clip.index < b.step.clip.index {
+          timeline.keeps_turn(a, b, effects)
+        }
       }
     }
   }
@@ -329,6 +344,17 @@ export fn Conductor.advance(edit self, elapsed: Duration) -> List<Cue> fails Pro
     timeline.waits_for_earlier_moves(result, old @timeline.entries)
   }
 
+  // Nor how far a cause has played. One that's still in the queue has reached its moment.
+  claim if succeeds {
+    every cue in result {
+      every entry in @timeline.entries {
+        if cue.kind is :start and is_cause(entry.step.clip, cue.clip) {
+          entry.has_reached_moment(cue.clip, @timeline.now)
+        }
+      }
+    }
+  }
+
   // Nor can it tell which moves are bumps.
   claim if succeeds and (old self).has_bumps_in_order() {
     timeline.waits_for_bumps(result, old @timeline.entries)
@@ -460,9 +486,14 @@ export fn Conductor.animations(self) -> List<Animation> {
     }
   }
 
-  // An effect doesn't play while any of its causes is still playing or waiting.
+  // An effect doesn't play while any of its causes is waiting, or is playing short of its moment or
+  // without one.
   claim every playing in result {
-    every entry in @timeline.entries { not is_cause(entry.step.clip, playing.clip) }
+    every entry in @timeline.entries {
+      if is_cause(entry.step.clip, playing.clip) {
+        entry.has_started and entry.has_reached_moment(playing.clip, @timeline.now)
+      }
+    }
   }
 
   // Nor while an earlier move has yet to begin.

@@ -41,6 +41,11 @@ pub spec fn is_cause(cause: Clip, later: Clip) -> Bool {
   is_same_move and cause.index != later.index and later.effect.causes.has(cause.index)
 }
 
+// Says whether an effect has a moment that comes before its cause's end.
+pub spec fn is_partway(cause: Clip, later: Clip) -> Bool {
+  later.effect.starts_partway(cause.index, cause.effect.duration)
+}
+
 // Says whether one effect is from an earlier move than another, and neither is being undone.
 pub spec fn is_earlier_move(a: Clip, b: Clip) -> Bool {
   a.move < b.move and not a.is_backward and not b.is_backward

@@ -116,6 +116,16 @@ pub spec fn has_moments_in_causes(effects: [Effect]) -> Bool {
   }
 }
 
+pub spec fn Effect.has_moment_for(self, cause: Int) -> Bool {
+  any moment in @moments { moment.cause == cause }
+}
+
+// Says whether this effect may start before a cause that takes this long has finished.
+pub spec fn Effect.starts_partway(self, cause: Int, duration: Duration) -> Bool {
+  @has_moment_for(cause)
+    and every moment in @moments { moment.cause != cause or moment.at < duration }
+}
+
 pub spec fn are_playable(effects: [Effect]) -> Bool {
   every effect in effects { effect.is_playable() }
 }

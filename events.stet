@@ -57,6 +57,7 @@ pub spec fn are_cues_until(cues: [Cue], queue: [Entry], now: Duration) -> Bool {
   are_all_due(cues, queue, now)
     and has_all_due(cues, queue, now)
     and waits_for_queue(cues, queue)
+    and waits_for_cause_to_start(cues, queue)
     and waits_for_earlier_moves(cues, queue)
     and keeps_own_order(cues)
     and finishes_after_start(cues, queue, now)
@@ -76,14 +77,28 @@ pub spec fn has_all_due(cues: [Cue], queue: [Entry], now: Duration) -> Bool {
   }
 }
 
-// An effect starts after its causes have finished, and so has whatever was moving its pieces.
+// An effect starts after its causes have finished, and so has whatever was moving its pieces. A
+// cause that it starts partway through only has to have started.
 pub spec fn waits_for_queue(cues: [Cue], queue: [Entry]) -> Bool {
   every j, cue in cues {
     every entry in queue {
       other = entry.step.clip
       is_moving_its_piece = entry.has_started and move_same_piece(other.effect, cue.clip.effect)
-      if cue.kind is :start and (is_cause(other, cue.clip) or is_moving_its_piece) {
+      is_ended_cause = is_cause(other, cue.clip) and not is_partway(other, cue.clip)
+      if cue.kind is :start and (is_ended_cause or is_moving_its_piece) {
         any k in 0..j { cues[k] == Cue { kind: :finish, clip: other } }
+      }
+    }
+  }
+}
+
+// An effect starts after each cause's cue to start.
+pub spec fn waits_for_cause_to_start(cues: [Cue], queue: [Entry]) -> Bool {
+  every j, cue in cues {
+    every entry in queue {
+      if cue.kind is :start and is_cause(entry.step.clip, cue.clip) {
+        entry.has_started
+          or any k in 0..j { cues[k] == Cue { kind: :start, clip: entry.step.clip } }
       }
     }
   }
@@ -147,6 +162,7 @@ fn Timeline.cues_until(self, now: Duration) -> List<Cue> {
   claim are_all_due(result, @entries, now)
   claim has_all_due(result, @entries, now)
   claim waits_for_queue(result, @entries)
+  claim waits_for_cause_to_start(result, @entries)
   claim waits_for_earlier_moves(result, @entries)
   claim if has_bumps_in_order(@entries) { waits_for_bumps(result, @entries) }
   claim keeps_own_order(result)
@@ -155,6 +171,7 @@ fn Timeline.cues_until(self, now: Duration) -> List<Cue> {
   events = events_until(@entries, now)
   cues = events.map(event => @entries[event.entry].cue(event.kind))
   proof starts_wait_for_queue(self, events, cues, now)
+  proof starts_wait_for_cause_to_start(self, events, cues, now)
   proof starts_wait_for_earlier_moves(self, events, cues, now)
   proof starts_wait_for_bumps(self, events, cues, now)
   proof starts_keep_order(self, events, cues, now)

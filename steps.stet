@@ -74,6 +74,7 @@ pub fn forward(move: MoveNumber, effects: [Effect]) -> List<Step> {
   claim every i in 0..result.size {
     result[i].clip == Clip { move, index: i, effect: effects[i] }
       and result[i].is_droppable == is_mere_decoration(effects, i)
+      and result[i].move_has_moments == has_moments(effects)
   }
 
   claim if has_causes_first(effects) { are_in_order(result) }

@@ -3,10 +3,13 @@
 
 part events, proofs/events
 
-import ./cues { Clip, Cue, CueKind, MoveNumber, is_cause, is_earlier_move }
-import ./effects { Effect, are_related, has_moments, move_same_piece }
+import ./chains { is_in_chain }
+import ./cues { Clip, Cue, CueKind, MoveNumber, is_cause, is_earlier_move, is_partway }
+import ./effects {
+  Effect, are_related, has_causes_first, has_moments, has_moments_in_causes, move_same_piece,
+}
 import ./film
-import ./overlap { Movements, Span }
+import ./overlap { Movements, Span, are_times }
 import ./steps { Key, Step, are_in_order, is_in_order, is_linked }
 
 pub data Entry {
@@ -24,7 +27,7 @@ pub data Entry {
 fn Entry.cue(self, kind: CueKind) -> Cue { Cue { kind, clip: @step.clip } }
 
 spec fn Entry.is_timely(self, now: Duration) -> Bool {
-  @start <= @end and if @has_started { @start <= now } else { now <= @start }
+  0s <= @start <= @end and if @has_started { @start <= now } else { now <= @start }
 }
 
 // Says whether an entry is given its effect's whole duration. The sum stops where times end.
@@ -203,11 +206,36 @@ spec fn may_follow(earlier: Entry, later: Entry) -> Bool {
     earlier.step.is_direct() and is_earlier_move(earlier.step.clip, later.step.clip)
 
   is_in_order(earlier.step, later.step)
-    and (waits_for_end or not is_linked(earlier.step, later.step))
+    and (waits_for_end or not is_linked(earlier.step, later.step) or may_overlap(earlier, later))
     and (waits_for_start or not opens_earlier_move)
 }
 
+// Only a move that has moments lets linked steps overlap. They can't move the same piece, and a
+// cause has to have reached its moment.
+spec fn may_overlap(earlier: Entry, later: Entry) -> Bool {
+  (first, second) = (earlier.step.clip, later.step.clip)
+  waits_for_moment = earlier.has_reached_moment(second, later.start)
+    and (earlier.has_started or not later.has_started)
+
+  share_moments(earlier.step, later.step)
+    and not move_same_piece(first.effect, second.effect)
+    and (waits_for_moment or not is_cause(first, second))
+}
+
+// Says whether two steps are from one key press, for a move that has moments.
+spec fn share_moments(a: Step, b: Step) -> Bool {
+  is_same_press(a, b) and (a.move_has_moments or b.move_has_moments)
+}
+
+// Says whether an effect has a moment in this entry, and it has played that far by some time.
+pub spec fn Entry.has_reached_moment(self, later: Clip, time: Duration) -> Bool {
+  is_partway(@step.clip, later) and @start <= time and every moment in later.effect.moments {
+    moment.cause != @step.clip.index or @start + moment.at <= time
+  }
+}
+
 // Effects that involve the same piece or cell take turns, unless one of them is decoration.
+// `takes_turns` covers two of one move that has moments.
 pub proof fn related_effects_take_turns(timeline: Timeline, i: Size, j: Size) {
   require i < j < timeline.entries.size
 
@@ -215,6 +243,7 @@ pub proof fn related_effects_take_turns(timeline: Timeline, i: Size, j: Size) {
   spec later = timeline.entries[j]
 
   require not earlier.step.is_droppable, not later.step.is_droppable
+  require not share_moments(earlier.step, later.step)
 
   claim if are_related(earlier.step.clip.effect, later.step.clip.effect) {
     is_linked(earlier.step, later.step) and earlier.end <= later.start and not later.has_started
@@ -230,8 +259,9 @@ pub fn Timeline.backlog(self) -> Duration { max(@summary.caught_up_at - @now, 0s
 
 // Schedules a move's steps, each as early as it can be. It returns when the first of them starts.
 pub fn Timeline.add(edit self, effects: [Effect], take steps: List<Step>) -> Duration? {
-  proved require @can_take(steps)
+  proved require @can_take(steps), are_steps_of(steps, effects)
   claim is_extended(@entries, old @entries, steps)
+  claim takes_turns(@entries[(old @entries).size..], effects)
   claim if result is some(first_start) {
     (every i in (old @entries).size..@entries.size { first_start <= @entries[i].start })
       and any i in (old @entries).size..@entries.size { first_start == @entries[i].start }
@@ -249,8 +279,39 @@ pub fn Timeline.add(edit self, effects: [Effect], take steps: List<Step>) -> Dur
   @entries[first..].min_by(entry => entry.start)?.start
 }
 
+spec fn are_steps_of(steps: [Step], effects: [Effect]) -> Bool {
+  has_causes_first(effects)
+    and has_moments_in_causes(effects)
+    and steps.size == effects.size
+    and every i, step in steps {
+      step.clip.index == i
+        and step.clip.effect == effects[i]
+        and not step.clip.is_backward
+        and step.move_has_moments == has_moments(effects)
+    }
+}
+
+// Says whether a move's related effects take turns, apart from decoration, and from an effect and
+// one in its chain.
+pub spec fn takes_turns(added: [Entry], effects: [Effect]) -> Bool {
+  every j in 0..added.size {
+    every i in 0..j { keeps_turn(added[i], added[j], effects) }
+  }
+}
+
+pub spec fn keeps_turn(earlier: Entry, later: Entry, effects: [Effect]) -> Bool {
+  (first, second) = (earlier.step.clip, later.step.clip)
+  earlier.step.is_droppable
+    or later.step.is_droppable
+    or not are_related(first.effect, second.effect)
+    or is_in_chain(effects, first.index, second.index)
+    or earlier.end <= later.start
+}
+
 // Returns when each of the latest steps to be added will play.
 pub fn Timeline.last_spans(self, count: Size) -> List<Span> {
+  claim result.size == min(count, @entries.size) and are_times(result)
+
   @entries.last_items(count).map(entry => Span { start: entry.start, end: entry.end })
 }
 
@@ -277,6 +338,11 @@ spec fn Timeline.can_take(self, steps: [Step]) -> Bool {
 // been undone. What's waiting is dropped, what's playing turns around, and what has finished is
 // scheduled backward.
 pub fn Timeline.rewind(edit self, move: MoveNumber, steps: [Step], spans: [Span]) -> List<Cue> {
+  proved require are_times(spans)
+  proved require every a in steps {
+    every b in steps { a.move_has_moments == b.move_has_moments }
+  }
+
   proved require every step in steps {
     step.clip.move == move and (step.clip.index < spans.size or not step.move_has_moments)
   }
@@ -316,7 +382,11 @@ pub fn Timeline.rewind(edit self, move: MoveNumber, steps: [Step], spans: [Span]
 // Returns the steps that undo what a move has finished, apart from its decoration.
 fn finished_backward(steps: [Step], unfinished: [Entry]) -> List<Step> {
   claim every step in result {
-    step.clip.is_backward and any forward in steps { forward.clip.move == step.clip.move }
+    step.clip.is_backward and not step.is_droppable and any forward in steps {
+      forward.clip.move == step.clip.move
+        and forward.clip.index == step.clip.index
+        and forward.move_has_moments == step.move_has_moments
+    }
   }
 
   indexes = Set.of(unfinished.map(entry => entry.step.clip.index))
@@ -329,7 +399,14 @@ fn finished_backward(steps: [Step], unfinished: [Entry]) -> List<Step> {
 }
 
 fn Timeline.turn_or_drop(edit self, unfinished: [Entry]) -> List<Cue> {
-  proved require every entry in unfinished { entry.is_timely(@now) }
+  proved require every entry in unfinished {
+    entry.is_timely(@now) and not entry.step.clip.is_backward
+  }
+
+  proved require every j in 0..unfinished.size {
+    every i in 0..j { may_follow(unfinished[i], unfinished[j]) }
+  }
+
   claim @now == old @now
   claim has_turned(@entries, old @entries, unfinished, @now)
   claim every entry in unfinished { result.has(entry.undo_cue()) }
@@ -337,14 +414,25 @@ fn Timeline.turn_or_drop(edit self, unfinished: [Entry]) -> List<Cue> {
 
   // Any related step of an earlier key press had finished when this one started. Any of a later
   // move was still waiting for it, and so has been dropped and not reversed.
-  for entry in unfinished {
+  for at, entry in unfinished {
+    invariant every done in unfinished[..at] {
+      every key in done.step.holds { not (done.has_started and @summary.held_until.has(key)) }
+    }
+
     if entry.has_started and entry.step.holds.any(key => @summary.held_until.has(key)) {
       panic("nothing holds up a step that's playing")
     }
   }
 
   var cues = List<Cue>()
-  for entry in reverse unfinished {
+  for at, entry in reverse unfinished {
+    invariant has_turned(@entries, old @entries, unfinished[at..], @now)
+    invariant every i in 0..at {
+      every other in @entries {
+        not unfinished[i].has_started or lets_turn(other.step, unfinished[i].step)
+      }
+    }
+
     cues.push(if entry.has_started { @turn_around(entry) } else { entry.cue(:drop) })
   }
 
@@ -358,10 +446,11 @@ spec fn has_turned(after: [Entry], before: [Entry], unfinished: [Entry], now: Du
     and (every entry in unfinished {
       not entry.has_started or any turned in after { turned.is_turned(entry, now) }
     })
-    and every kept in after {
-      before.has(kept)
-        or any entry in unfinished { entry.has_started and kept.is_turned(entry, now) }
-    }
+    and every kept in after { before.has(kept) or is_turned_from(kept, unfinished, now) }
+}
+
+spec fn is_turned_from(turned: Entry, unfinished: [Entry], now: Duration) -> Bool {
+  any entry in unfinished { entry.has_started and turned.is_turned(entry, now) }
 }
 
 // Removes and returns the steps of a move that are still going forward.
@@ -379,13 +468,24 @@ fn Timeline.withdraw(edit self, move: MoveNumber) -> List<Entry> {
   withdrawn
 }
 
+// Says whether a step can turn around while another is in the queue.
+spec fn lets_turn(other: Step, step: Step) -> Bool {
+  is_turned_too = other.clip.is_backward
+    and other.clip.move == step.clip.move
+    and (other.move_has_moments or step.move_has_moments)
+  (every key in step.holds { not other.holds.has(key) })
+    or (is_turned_too and not move_same_piece(other.clip.effect, step.clip.effect))
+}
+
 fn Timeline.turn_around(edit self, entry: Entry) -> Cue {
   proved require entry.start <= @now
+  proved require every other in @entries { lets_turn(other.step, entry.step) }
   claim @now == old @now
   claim result == Cue { kind: :turn_around, clip: Clip { ..entry.step.clip, is_backward: true } }
   claim @entries.last() is some(turned)
     and turned.is_turned(entry, @now)
     and @entries == old @entries + [turned]
+    and turned.step == entry.step.backward()
 
   step = entry.step.backward()
   end = @now + (@now - entry.start)
@@ -396,6 +496,7 @@ fn Timeline.turn_around(edit self, entry: Entry) -> Cue {
 
 // Returns when a new move with these steps would have no earlier move left to wait for.
 fn Timeline.ready_at(self, steps: [Step]) -> Duration {
+  claim result >= @now
   claim every step in steps {
     every entry in @entries { step.is_droppable or is_clear_by(entry, step, result) }
   }
@@ -438,10 +539,34 @@ fn Timeline.schedule_overlapping(
   take steps: List<Step>,
   ready_at: Duration,
 ) {
+  proved require @can_take(steps), are_steps_of(steps, effects), has_moments(effects)
+  proved require every step in steps {
+    every entry in @entries { step.is_droppable or is_clear_by(entry, step, ready_at) }
+  }
+
+  claim is_extended(@entries, old @entries, steps)
+  claim takes_turns(@entries[(old @entries).size..], effects)
+
   // These only count earlier key presses, since none of the steps has been added yet.
   earliest = steps.map(step => @summary.free_at(step.needs, max(@now, @summary.opened_at)))
   spans = overlap.plan(effects, steps, earliest)
+  prove every j in 0..steps.size {
+    every i in 0..j {
+      if not steps[i].is_droppable
+          and not steps[j].is_droppable
+          and are_related(effects[i], effects[j]) {
+        overlap.is_sharing(steps[i], steps[j])
+      }
+    }
+  }
+
   for at, step in take steps {
+    invariant is_extended(@entries, old @entries, (old steps)[..at])
+    invariant every i in 0..at {
+      entry = @entries[(old @entries).size + i]
+      entry.start == spans[i].start and entry.end == spans[i].end
+    }
+
     is_opening = not step.is_droppable and step.clip.effect.causes.is_empty()
     @push(Entry { step, ready_at, start: spans[at].start, end: spans[at].end, is_opening })
   }
@@ -455,6 +580,21 @@ fn Timeline.schedule_film(
   unfinished: [Entry],
   ready_at: Duration,
 ) {
+  proved require every step in finished {
+    step.clip.is_backward and step.move_has_moments and step.clip.index < spans.size
+  }
+
+  proved require @can_take(finished), ready_at >= @now, are_times(spans)
+  proved require every entry in unfinished { entry.is_timely(@now) }
+  proved require every step in finished {
+    every entry in @entries {
+      is_clear_by(entry, step, ready_at)
+        or (is_same_press(entry.step, step) and is_turned_from(entry, unfinished, @now))
+    }
+  }
+
+  claim is_extended(@entries, old @entries, finished)
+
   turned = unfinished.filter(entry => entry.has_started and not entry.step.is_droppable)
   delays = film.time_after(
     finished.map(step => spans[step.clip.index])
@@ -468,11 +608,30 @@ fn Timeline.schedule_film(
   // The film keeps a piece's movements apart by itself, unless its spans were cut short where times
   // end. Then each would need more time going back than it had.
   var movements = Movements.new()
-  for entry in turned {
+  for at, entry in turned {
+    invariant every done in turned[..at] {
+      movements.covers(done.step.clip.effect, @now + (@now - done.start))
+    }
+
     movements.add(entry.step.clip.effect, @now + (@now - entry.start))
   }
 
+  prove every entry in @entries {
+    if is_turned_from(entry, unfinished, @now) {
+      movements.covers(entry.step.clip.effect, entry.end)
+    }
+  }
+
   for at, step in take finished {
+    invariant is_extended(@entries, old @entries, (old finished)[..at])
+    invariant every later in old finished {
+      every entry in @entries {
+        is_clear_by(entry, later, ready_at)
+          or (is_same_press(entry.step, later)
+            and movements.covers(entry.step.clip.effect, entry.end))
+      }
+    }
+
     start = movements.over_at(step.clip.effect, first_start + (delays[at] - first_delay))
     end = start + step.clip.effect.duration
     movements.add(step.clip.effect, end)

@@ -3,17 +3,18 @@
 
 part proofs/transcript
 
-import ./cues { Clip, Cue, MoveNumber, is_cause, is_earlier_move }
+import ./cues { Clip, Cue, MoveNumber, is_cause, is_earlier_move, is_partway }
 import ./effects { Effect, move_same_piece }
 import ./steps { Step }
 import ./timeline { Entry, Timeline, are_cues_until, is_extended, is_played_until }
 
-// Rule 1. An effect starts forward only after each of its causes has played forward to its finish.
+// Rule 1. An effect starts forward only after each of its causes has played forward to its finish,
+// or has started if the effect has a moment before its end.
 pub spec fn has_causes_first(transcript: [Cue]) -> Bool {
   every j, cue in transcript {
     if cue.kind is :start and not cue.clip.is_backward {
       every cause in cue.clip.effect.causes {
-        any k in 0..j { is_forward_finish(transcript[k], cue.clip.move, cause) }
+        any k in 0..j { lets_start(transcript[k], cue.clip, cause) }
       }
     }
   }
@@ -46,10 +47,10 @@ pub spec fn has_moves_in_order(transcript: [Cue]) -> Bool {
   }
 }
 
-spec fn is_forward_finish(cue: Cue, move: MoveNumber, index: Int) -> Bool {
-  cue.kind is :finish
-    and cue.clip.move == move
-    and cue.clip.index == index
+spec fn lets_start(cue: Cue, later: Clip, cause: Int) -> Bool {
+  (cue.kind is :finish or (cue.kind is :start and is_partway(cue.clip, later)))
+    and cue.clip.move == later.move
+    and cue.clip.index == cause
     and not cue.clip.is_backward
 }
 
@@ -63,15 +64,18 @@ spec fn is_same_effect(a: Clip, b: Clip) -> Bool {
 
 // The rest ties the transcript to the queue, so that the next frame keeps those rules too.
 
-// Each cause of a queued effect has finished, or is queued too.
+// Each cause of a queued effect has had the cue that it waits for, or is queued and has that to
+// come.
 pub spec fn accounts_for_causes(transcript: [Cue], queue: [Entry]) -> Bool {
   every entry in queue {
     clip = entry.step.clip
     every cause in clip.effect.causes {
       clip.is_backward
-        or (any cue in transcript { is_forward_finish(cue, clip.move, cause) })
+        or (any cue in transcript { lets_start(cue, clip, cause) })
         or any other in queue {
-          other.step.clip.index == cause and is_cause(other.step.clip, clip)
+          other.step.clip.index == cause
+            and is_cause(other.step.clip, clip)
+            and not (other.has_started and is_partway(other.step.clip, clip))
         }
     }
   }

@@ -60,15 +60,29 @@ proof fn starts_wait_for_queue(timeline: Timeline, events: [Event], cues: [Cue],
       entry = timeline.entries[at]
       other = entry.step.clip
       is_moving_its_piece = entry.has_started and move_same_piece(other.effect, cues[j].clip.effect)
-      if cues[j].kind is :start and (is_cause(other, cues[j].clip) or is_moving_its_piece) {
+      is_ended_cause = is_cause(other, cues[j].clip) and not is_partway(other, cues[j].clip)
+      if cues[j].kind is :start and (is_ended_cause or is_moving_its_piece) {
         k = position_of(events, at, :finish)
         k < j and cues[k] == Cue { kind: :finish, clip: other }
       }
     }
   } by {
     own = events[j].entry
-    if not is_cause(timeline.entries[at].step.clip, cues[j].clip) { take_turns(timeline, at, own) }
+    other = timeline.entries[at]
+    if other.has_started and move_same_piece(other.step.clip.effect, cues[j].clip.effect) {
+      take_turns(timeline, at, own)
+    }
   }
+}
+
+proof fn starts_wait_for_cause_to_start(
+  timeline: Timeline,
+  events: [Event],
+  cues: [Cue],
+  now: Duration,
+) {
+  require are_cues_of(timeline, events, cues, now)
+  claim waits_for_cause_to_start(cues, timeline.entries)
 }
 
 proof fn starts_wait_for_earlier_moves(

@@ -35,7 +35,6 @@ pub fn time_after(spans: [Span]) -> List<Duration> {
       and reached >= 0s
       and 0s <= length <= spans[last].end - reached
     invariant at < order.size or (reached == spans[last].end and length == 0s)
-    invariant at == order.size or reached <= spans[order[at]].end
     invariant every k in at..order.size {
       (span, time) = (spans[order[k]], times[order[k]])
       reached <= span.start

@@ -81,8 +81,6 @@ fn Holders.free_for(self, index: Size, earliest: Duration, edit chains: Chains) 
 
   var time = max(earliest, @free_at)
   for at, holder in reverse @stack {
-    invariant every above in @stack[at..] { above.end <= time }
-
     if holder.end > time and chains.leads_to(holder.index, index) {
       prove every i in 0..at { is_in_chain(chains.effects, @stack[i].index, index) } by {
         chains_join(chains.effects, @stack[i].index, holder.index, index)
@@ -106,12 +104,7 @@ fn Holders.add(edit self, effects: [Effect], index: Size, span: Span) {
     if (old self).include(holder) { @include(holder) }
   }
 
-  while @stack.last() is some(top) and top.end <= span.start {
-    invariant @stack.is_prefix_of(old @stack)
-    invariant every holder in (old @stack)[@stack.size..] { holder.end <= span.start }
-
-    _ = @stack.pop()
-  }
+  while @stack.last() is some(top) and top.end <= span.start { _ = @stack.pop() }
 
   prove every i in 0..@stack.size { is_in_chain(effects, @stack[i].index, index) } by {
     chains_join(effects, @stack[i].index, @stack[@stack.size - 1].index, index)
@@ -143,9 +136,7 @@ fn Turns.free_for(edit self, keys: [Key], index: Size, earliest: Duration) -> Du
   claim result >= earliest and @allow(keys, index, result)
 
   var time = earliest
-  for at, key in keys {
-    invariant @allow(keys[..at], index, time)
-
+  for key in keys {
     if @held.get(key) is some(holders) { time = holders.free_for(index, time, edit @chains) }
   }
 

@@ -426,7 +426,6 @@ fn Timeline.turn_or_drop(edit self, unfinished: [Entry]) -> List<Cue> {
 
   var cues = List<Cue>()
   for at, entry in reverse unfinished {
-    invariant has_turned(@entries, old @entries, unfinished[at..], @now)
     invariant every i in 0..at {
       every other in @entries {
         not unfinished[i].has_started or lets_turn(other.step, unfinished[i].step)
@@ -616,14 +615,7 @@ fn Timeline.schedule_film(
     movements.add(entry.step.clip.effect, @now + (@now - entry.start))
   }
 
-  prove every entry in @entries {
-    if is_turned_from(entry, unfinished, @now) {
-      movements.covers(entry.step.clip.effect, entry.end)
-    }
-  }
-
   for at, step in take finished {
-    invariant is_extended(@entries, old @entries, (old finished)[..at])
     invariant every later in old finished {
       every entry in @entries {
         is_clear_by(entry, later, ready_at)

@@ -13,7 +13,7 @@ The demo slides a penguin and some crates on ice, and prints the cues and a stri
 
 ## Use it
 
-Include [cpp/conductor.hpp](cpp/conductor.hpp), and compile with `-Icpp -Idist/c` and the archive. A game that has no exceptions can use the C header, `dist/c/conductor.h`. There a time over 2^60 microseconds, such as `INT64_MAX`, stops the process.
+Include [cpp/conductor.hpp](cpp/conductor.hpp), and compile with `-Icpp -Idist/c` and the archive. A game that has no exceptions can use the C header, `dist/c/conductor.h`. There a time over 2^60 microseconds, such as `INT64_MAX`, stops the process, and an effect's unused fields have to be zero.
 
 ```cpp
 #include <cstdio>
@@ -58,14 +58,40 @@ int main() {
 | `is_idle()` | Says whether everything has been shown |
 | `forget_history()` | Frees what's kept for undo, which otherwise grows with each move |
 
-- **Waiting.** An effect waits until its causes have finished, and so have earlier effects that involve any of its pieces or cells. List the cells that a slide passes through in `cells`, and a piece that it bumps in `pieces`. A move may overlap an earlier one, but doesn't begin ahead of it.
+- **Waiting.** An effect waits until each of its causes has finished or reached its moment, and until earlier effects that involve any of its pieces or cells have finished, with one exception under [Moments](#moments). List the cells that a slide passes through in `cells`, and a piece that it bumps in `pieces`. A move may overlap an earlier one, but doesn't begin ahead of it.
 - **Hurrying.** Playback speeds up so that no move waits longer than `Pace::max_lag` (100 ms) for earlier ones. Pass a `Pace` to the constructor to change that.
 - **Decoration.** An effect marked `is_decoration` holds nothing up. When the backlog is over `Pace::max_decorated_backlog` (200 ms at normal speed), decoration that hasn't started is dropped, apart from the newest move's. The mark is ignored on an effect that moves a piece or causes another.
 - **Bumps.** A move whose effects are all decoration, such as a thud against a wall, is a *bump*. When it's reported, each of its effects that would wait longer than `max_lag` on the game's clock is dropped. When a later move is reported, a bump's waiting effect is dropped if any effect of that move would start sooner. In a tie it's kept, and starts first. A dropped effect has its `drop` cue in the next frame, and never starts or sounds. Its move keeps its number, and can be undone.
-- **Undo.** Effects that are waiting are dropped, and those that are playing turn around. Those that have finished play backward, effects before causes, without their sounds or decoration.
-- **Refusals.** A call throws `conductor::Refused` and changes nothing if a time is negative, an effect that isn't decoration lasts longer than one hour, a cause isn't an earlier effect of its move, a piece is placed twice or moved twice by one effect, or a motion doesn't begin where its piece is. Decoration whose mark isn't ignored, frames and the pace may be of any length.
+- **Undo.** Effects that are waiting are dropped, and those that are playing turn around. Those that have finished play backward, without their sounds or decoration. In a move with no moment, effects go back before their causes.
+- **Refusals.** A call throws `conductor::Refused` and changes nothing if a time is negative, an effect that isn't decoration lasts longer than one hour, a cause isn't an earlier effect of its move, a moment is outside its cause's duration or doesn't name one of its effect's causes, a piece is placed twice or moved twice by one effect, or a motion doesn't begin where its piece is. Decoration whose mark isn't ignored, frames and the pace may be of any length.
 
 A key press with a few frames costs about 5 µs, and a frame with 1,000 moving pieces about 0.5 ms. A call goes over the whole queue, so the time for a burst of calls within one frame grows with the square of their number. Undoing 10,000 moves takes 0.25 s, or 6 s if none of them has been shown yet. To load a saved game or to restart a long one, skip each animation with `advance(Duration::max())` after each `report` or `undo`. Then 10,000 take about 20 ms.
+
+### Moments
+
+To start an effect partway through a cause, give that cause a *moment*: how far it must have played, at normal speed, from 0 to its duration. Here a piece takes a coin as it slides past.
+
+```cpp
+conductor::Conductor level({{1, 10}, {2, 12}});
+
+conductor::Effect slide, coin;
+slide.motions = {{1, 10, 16}};
+slide.cells = {11, 12, 13, 14, 15};
+slide.duration = 600ms;
+coin.motions = {{2, 12, std::nullopt}};
+coin.causes = {0};
+coin.moments = {{0, 200ms}};  // Cause, moment.
+coin.duration = 50ms;
+level.report({slide, coin});  // The coin plays from 200 to 250 ms.
+
+level.advance(1s);
+level.undo();  // The coin comes back 350 to 400 ms into the slide's way back.
+```
+
+- **Chains.** An effect's *chain* is its causes, their causes, and so on. It doesn't wait for one of those to free a piece or a cell, unless both move the same piece. All other effects that share a piece or a cell take turns, even two that have the same cause.
+- **Undo.** A move that has any moment is undone like a film in reverse. Each finished effect starts backward as long after the undo as it had ended before it, counting only the time in which its move was playing something other than decoration. If an earlier key press has yet to begin, or to free a piece or a cell that any of them needs, they're all put off alike. What's playing still turns around at once.
+
+A move of 100,000 effects that follow each other takes about 1.5 s to report, play and undo. The time can grow with the square of a move's size if a long chain keeps meeting distant effects that are still playing. The worst that was measured took about 1.5 s for 10,000 effects.
 
 ## What's proved
 
@@ -73,13 +99,14 @@ These hold for any run of moves, undos and frames, at any pace. The numbers are 
 
 | Rule | Proved | Where the proof stops, and tests take over |
 |-|-|-|
-| 1. Causes | An effect's cue to start forward comes after each cause's cue to finish, even if they take no time. It's never among the animations while a cause is playing or waiting. | That an undo plays effects before their causes. |
-| 2. One movement | Between the cues that start two effects that move the same piece, the first one has its cue to finish. No piece is in two of the animations. Effects that share a piece or a cell don't play together, unless one is decoration. | That an effect starts as soon as nothing is in its way, so that unrelated ones do play together. |
+| 1. Causes | An effect's cue to start forward comes after each cause's cue to finish, even if they take no time, or after its cue to start if the moment is before its end. It never starts, or is among the animations, while a cause is waiting, is short of its moment, or is playing and has none. | That its cues follow its cause's sound. That an undo of a move with no moment plays effects before their causes. |
+| 2. One movement | Between the cues that start two effects that move the same piece, the first one has its cue to finish. No piece is in two of the animations. Effects that share a piece or a cell don't play together, unless one is decoration or both are in one move that has a moment. In such a move they're scheduled to take turns going forward, unless one is in the other's chain. | That an effect starts as soon as nothing is in its way, so that unrelated ones do play together, and a chain does overlap. That what took turns in a move with a moment does so on undo, where no piece is moved by both. |
 | 3. Cells | When the conductor is idle, it shows just the pieces and the cells that follow from the placements and the moves that haven't been undone. That covers any run of undos, and `forget_history`. | That the animations lead to those cells, which is rule 5. |
 | 4. Order | No effect has its cue to start forward, or is among the animations, before the earlier moves have begun. Nor does it have that cue while an earlier bump's effect is waiting. A move or an undo takes nothing of another move off the queue but decoration that's waiting, and changes nothing else's place in the schedule. It drops all of that decoration when the backlog is over the limit. Otherwise only a move drops any, and only a bump's that it would overtake or that's late. | That an undo takes its turn. That no effect gets a `drop` cue that it shouldn't. |
 | 5. No jumps | Each piece that a playing effect moves is shown between that motion's `from` and `to`, at the effect's progress. Any other is shown where its next motion begins, or else in its reported cell. An undo turns what's playing around, with as long to go back as it had played. Nothing that can be waited for lasts over an hour. | That each motion begins where the last one ended, which includes what an undo plays backward. The value of `progress`. |
 | 6. Catching up | Once `max_lag` has passed since the latest move or undo, nothing but decoration is waiting for an earlier one to begin, or to free a piece or a cell. | That each move keeps its own limit while more keys are pressed. How large the backlog is, when it starts a hurry, and how fast that goes. That the queue empties. |
 | 7. Bumps | Once `max_lag` has passed since a report, in frames of any length and with no other key pressed, no effect of a bump is waiting. | That a bump keeps its limit while more keys are pressed. That its own report drops no effect that would have started in time. |
+| 8. Film | In the timing that's worked out for the undo of a move with a moment, two effects that met or overlapped keep their distance, and two that took turns still do. | That the undo is given the times that were seen, and plays by that timing. That gaps are left out, and how far it's put off. |
 
 Also proved:
 - Every reported effect is queued, and only leaves the queue with a cue. It's treated as decoration just when it's marked as that, moves no piece and causes nothing, and as part of a bump just when all of its move's effects are.
@@ -91,4 +118,4 @@ Also proved:
 
 **Checked at run time:** that nothing is in the way of an effect that turns around. Only a bug in the library could break that, and it would stop the process, as running out of memory does.
 
-**Only tested:** the table's last column, the order of cues beyond those rules, which reason a refusal gives, and the C++ header. Besides examples, random play is compared with a slow model, with and without hurrying ([tests/model.tests](tests/model.tests)). A spectator also checks every cue and pose against the seven rules, at random paces and frame rates ([tests/spectator.tests](tests/spectator.tests)).
+**Only tested:** the table's last column, the order of cues beyond those rules, which reason a refusal gives, and the C++ header. Besides examples, random play is compared with a slow model, with and without hurrying ([tests/model.tests](tests/model.tests)). A spectator also checks every cue and pose against the first seven rules, at random paces and frame rates, and compares an undo's frames with those that it saw ([tests/spectator.tests](tests/spectator.tests)).

@@ -8,10 +8,11 @@ None.
 2. No piece is in two movement animations at once, even where effects overlap, forward or on undo.
 3. When the queue empties, every piece is shown in exactly the cell that the game reported.
 4. My moves are shown in the order that I made them, bumps included. Only decoration is ever dropped to keep that order, or to hurry.
-5. A piece never jumps, and no effect that it waits for is long enough to make it. If I undo while it's moving, it turns around where it is.
-6. However fast I play, the picture catches up with me.
-7. A bump starts within `max_lag` of my key press, or not at all.
+5. A piece never jumps, and no effect that it waits for is long enough to make it. If I undo while it's moving, it turns around where it is. Changing the speed never makes it jump.
+6. However fast I play, and whatever the speed, the picture catches up with me.
+7. A bump starts within `max_lag` of my key press, or not at all, even if the speed changes while it waits.
 8. Unless an earlier key press is in the way, an undo takes an effect back at the same point of its cause at which I saw it happen.
+9. A move that's played alone, or undone alone after it has finished, gives me the same cues in the same order at every speed.
 
 ## Other rules
 - Things that happen as one, such as a push, are one effect with several motions.
@@ -28,7 +29,10 @@ None.
 - Whether a later move starts sooner than a bump goes by the schedule at normal speed. So the bump is dropped even if a hurry would fit both into one frame.
 - The backlog lasts until earlier moves have freed every piece and cell that a move needs, however late in its chain it needs them. So a move can cause a hurry, and drop decoration, even if it wouldn't have been delayed.
 - The default pace is a `max_lag` of 100 ms and a `max_decorated_backlog` of 200 ms.
-- A hurry speeds up everything that's playing, related or not. It doesn't slow down until its backlog has been played or undone.
+- A hurry speeds up everything that's playing, related or not. It doesn't slow down until its backlog has been played or undone, even if a faster speed takes over for a while.
+- `max_lag` is on the game's clock at every speed. A hurry begins only when the speed alone would keep a move or an undo waiting longer, and goes just fast enough. So at a slow speed, a hurry may be slower than normal.
+- Lowering the speed gives a waiting key press no more time. A move or an undo that would now be late begins a hurry. A bump that would now be late is dropped as the next frame begins, so it's kept if the speed is put back before then.
+- A bump that would only be in time because of a later move's hurry is dropped if that move is undone.
 - Decoration that has started isn't cut short by a hurry. Decoration may still be playing in a cell when the next effect starts there.
 - Outside a bump, the limit on lag doesn't cover decoration. It may wait longer for an earlier move's piece or cell, and that causes no hurry.
 - An undo takes its turn like a move, and is hurried like one, except that what's playing turns around at once. It counts as the newest move, so under a long backlog it drops all the decoration that's waiting.
@@ -39,4 +43,4 @@ None.
 - A move that's reported during an undo waits for its pieces to get back, even if it repeats the move that was undone.
 - A long frame loses no cues, and repeated sounds aren't merged.
 - The time for a burst of calls in one frame may grow with the square of their number. README.md has the figures, and a way around it.
-- Times end at about 36,000 years. The C++ header passes a longer one as that. Through the C header, a longer one stops the process. They count from when the queue was last empty, so frames that add up to that long end whatever is playing, even endless decoration.
+- Times end at about 36,000 years. The C++ header passes a longer one as that. Through the C header, a longer one stops the process. They count at normal speed from when the queue was last empty, so frames that play that much end whatever is playing, even endless decoration. One frame of that length does so at any speed.

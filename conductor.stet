@@ -11,7 +11,7 @@ import ./effects {
   move_same_piece,
 }
 import ./history { PastMove, can_take_back, cell_after_moves }
-import ./hurry { Hurry }
+import ./hurry { Hurry, Speed }
 import ./overlap { Span, are_times }
 import ./picture { Animation, Pose }
 import ./steps
@@ -240,6 +240,18 @@ export fn Conductor.forget_history(edit self) {
 
   @first_board = proof_only(@board)
   @history.clear()
+}
+
+// Sets the speed from the next frame on, as a percentage of normal. A level begins at 100.
+export fn Conductor.set_speed(edit self, percent: Int) fails Problem {
+  claim succeeds == (10 <= percent <= 1000)
+  claim if fails { identical(self, old self) } else { @hurry.speed == percent }
+
+  // It isn't a move, and leaves everything where it is.
+  claim identical(self, Conductor { ..old self, hurry: @hurry })
+
+  speed = Speed.of(percent) else fail :speed_out_of_range(percent)
+  @hurry.set_speed(speed)
 }
 
 fn Conductor.catch_up(edit self, newest: MoveNumber) {

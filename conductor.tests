@@ -526,12 +526,13 @@ test "times of any size leave the pieces in the reported cells" (
 }
 
 // Plays from one time to another, in ms, and lists the cues with their times. Each has to fall on
-// an exact ms.
+// an exact ms. At another speed that's checked to 20 µs, so that no frame is rounded up.
 fn Conductor.log(edit self, from: Int, to: Int) -> Text {
   var lines = List<Text>()
+  last_frame = if @hurry.speed == 100 { 1us } else { 20us }
   for time in from..=to {
-    if time > from { expect @after(999us) == "" }
-    cues = @after(if time > from { 1us } else { 0s })
+    if time > from { expect @after(1ms - last_frame) == "" }
+    cues = @after(if time > from { last_frame } else { 0s })
     if not cues.is_empty() { lines.push("{time}: {cues}") }
   }
 
@@ -804,4 +805,128 @@ test "a move that was cut short where times end is undone one movement at a time
   _ = conductor.report([slide(1, 10, 11), caused_at(0, 0s, slide(1, 11, 12))])
   conductor.undo_after(1000)
   expect conductor.log(0, 1000) == "0: start 1.1<; 100: finish 1.1<, start 1.0<; 200: finish 1.0<"
+}
+
+// A level with pieces 1 and 2 in cells 10 and 12, and a move reported at 0.
+fn icy_level_at(speed: Int, move: [Effect]) -> Conductor {
+  placements = [(1, 10), (2, 12)].map(((piece, cell)) => Placement { piece, cell })
+  var conductor = Conductor.new(placements, Pace.standard())
+  conductor.set_speed(speed)
+  expect conductor.report(move) == 0
+  conductor
+}
+
+test "at speed 200, a move and its undo take half as long" {
+  var conductor = icy_level_at(200, [long_slide(), coin()])
+  expect conductor.log(0, 150) == "0: start 0.0; 100: start 0.1, sound 0.1; 125: finish 0.1"
+  expect conductor.view() == "1:10>16@0.5"
+  expect conductor.log(150, 1000) == "300: finish 0.0"
+  _ = conductor.undo()
+  expect conductor.log(1000, 2000)
+    == "1000: start 0.0<; 1175: start 0.1<; 1200: finish 0.1<; 1300: finish 0.0<"
+}
+
+test "at any speed, the cues give durations and moments as they were reported" {
+  var conductor = icy_level_at(each(10, 200, 1000), [long_slide(), coin()])
+  expect conductor.advance(1h).map(cue => cue.clip.effect)
+    == [long_slide(), coin(), coin(), coin(), long_slide()]
+}
+
+test "at speed 50, a move and its undo take twice as long" {
+  var conductor = icy_level_at(50, [long_slide(), coin()])
+  expect conductor.log(0, 600) == "0: start 0.0; 400: start 0.1, sound 0.1; 500: finish 0.1"
+  _ = conductor.undo()
+  expect conductor.view() == "1:10>16@0.5"
+  expect conductor.log(600, 2000)
+    == "600: turn_around 0.0<; 700: start 0.1<; 800: finish 0.1<; 1200: finish 0.0<"
+}
+
+test "a new speed applies to what's playing and what's waiting, and nothing jumps" {
+  var conductor = icy_level_at(100, [long_slide(), coin()])
+  expect conductor.log(0, 100) == "0: start 0.0"
+  expect conductor.view() == "1:10>16@{1.0 / 6.0} 2:12"
+  conductor.set_speed(200)
+  expect conductor.view() == "1:10>16@{1.0 / 6.0} 2:12"
+  expect conductor.log(100, 200) == "150: start 0.1, sound 0.1; 175: finish 0.1"
+  expect conductor.view() == "1:10>16@0.5"
+  conductor.set_speed(25)
+  expect conductor.view() == "1:10>16@0.5"
+  expect conductor.log(200, 2000) == "1400: finish 0.0"
+}
+
+test "setting the speed isn't a move, and an undo doesn't take it back" {
+  var conductor = icy_level([long_slide(), coin()])
+  _ = conductor.advance(1s)
+  conductor.set_speed(500)
+  expect conductor.is_idle() and conductor.undo() == 0
+  expect conductor.log(1000, 2000)
+    == "1000: start 0.0<; 1070: start 0.1<; 1080: finish 0.1<; 1120: finish 0.0<"
+  expect conductor.report([long_slide()]) == 1
+  expect conductor.log(2000, 3000) == "2000: start 1.0; 2120: finish 1.0"
+}
+
+test "a hurry isn't multiplied by the speed" {
+  var conductor = icy_level_at(200, [slide(1, 10, 9, 150ms)])
+  _ = conductor.report([slide(1, 9, 8)])
+  expect conductor.log(0, 500) == "0: start 0.0; 75: finish 0.0, start 1.0; 125: finish 1.0"
+
+  conductor = icy_level_at(200, [slide(1, 10, 9, 400ms)])
+  _ = conductor.report([slide(1, 9, 8)])
+  expect conductor.log(0, 500) == "0: start 0.0; 100: finish 0.0, start 1.0; 150: finish 1.0"
+}
+
+test "the backlog that drops decoration is measured at normal speed" {
+  var conductor = icy_level_at(400, [slide(1, 10, 9, 300ms), caused_by(0, sparkle(9, 80ms))])
+  _ = conductor.report([slide(1, 9, 8)])
+  expect conductor.log(0, 500)
+    == "0: drop 0.1, start 0.0; 75: finish 0.0, start 1.0; 100: finish 1.0"
+
+  conductor = icy_level_at(10, [slide(1, 10, 9, 200ms), caused_by(0, sparkle(9, 80ms))])
+  _ = conductor.report([slide(1, 9, 8)])
+  expect conductor.after(100ms) == "start 0.0, finish 0.0, start 0.1, sound 0.1, start 1.0"
+}
+
+test "the limit of an hour is measured at normal speed" {
+  var conductor = icy_level_at(each(10, 1000), [slide(1, 10, 9, 1h)])
+  expect conductor.report([slide(1, 9, 8, 1h + 1us)]) fails :too_long(0)
+}
+
+test "a speed outside the range is refused, and changes nothing" {
+  var conductor = icy_level_at(200, [long_slide()])
+  for speed in [9, 1001, 0, -100, Int.min_value(), Int.max_value()] {
+    expect conductor.set_speed(speed) fails :speed_out_of_range(_)
+  }
+
+  expect conductor.log(0, 1000) == "0: start 0.0; 300: finish 0.0"
+}
+
+test "what a frame plays is rounded up to a microsecond" {
+  var conductor = icy_level_at(10, [long_slide()])
+  _ = conductor.advance(1us)
+  expect conductor.view() == "1:10>16@{1.0 / 600_000.0} 2:12"
+  _ = conductor.advance(25us)
+  expect conductor.view() == "1:10>16@{4.0 / 600_000.0} 2:12"
+  expect conductor.after(endless) == "finish 0.0" and conductor.is_idle()
+}
+
+test "the longest frame ends everything at any speed, even endless decoration" {
+  var conductor = icy_level_at(each(10, 99, 1000), [long_slide(), sparkle(50, endless)])
+  expect conductor.after(endless) == "start 0.0, start 0.1, sound 0.1, finish 0.0, finish 0.1"
+  expect conductor.is_idle()
+}
+
+test "a frame that would play past the end of time finishes a move" {
+  var conductor = icy_level_at(each(101, 1000), [long_slide()])
+  expect conductor.after(endless - 1us) == "start 0.0, finish 0.0"
+}
+
+test "a bump's wait is measured on the game's clock at any speed" {
+  (speed, longest) = each((50, 50ms), (200, 200ms))
+  var conductor = icy_level_at(speed, [slide(1, 10, 11, longest)])
+  _ = conductor.report([thud(1)])
+  expect conductor.log(0, 100) == "0: start 0.0; 100: finish 0.0, start 1.0, sound 1.0"
+
+  conductor = icy_level_at(speed, [slide(1, 10, 11, longest + 1us)])
+  _ = conductor.report([thud(1)])
+  expect conductor.after(1h) == "drop 1.0, start 0.0, finish 0.0"
 }

@@ -67,6 +67,7 @@ pub type Problem =
   | too_long(Size)
   | stray_moment(Size)
   | moment_out_of_range(Size)
+  | speed_out_of_range(Int)
 
 Problem is Shown {
   fn text(self) -> Text {
@@ -80,6 +81,7 @@ Problem is Shown {
       :too_long(effect) => "effect {effect} is too long: only decoration may last over an hour"
       :stray_moment(effect) => "effect {effect} has a moment for something that isn't its cause"
       :moment_out_of_range(effect) => "effect {effect} has a moment outside its cause's duration"
+      :speed_out_of_range(speed) => "the speed {speed} is outside the range from 10 to 1,000"
     }
   }
 }

@@ -1,63 +1,93 @@
-// Turns the game's time into the timeline's, which runs faster while there's a backlog. Hurrying
-// changes the speed of the one playhead and not the schedule, so it has no way to reorder anything.
+// Turns the game's time into the timeline's, which runs at the speed that the game has set, or
+// faster while there's a backlog. Both change the speed of the one playhead and not the schedule,
+// so they have no way to reorder anything.
+
+// A percentage of normal speed.
+pub type Speed = Int where 10 <= it <= 1000
+
+// Times end here, so this also stands for any that's longer.
+pub const forever = Duration.from_ms(Int.max_value())
 
 // A plan to play `backlog` of the timeline in `time_left` of the game's time, at a steady speed.
-pub type Hurry { pub readonly backlog: Duration = 0s, pub readonly time_left: Duration = 0s }
-  claim 0s <= @time_left <= @backlog
+// Both are 0 while there's no hurry.
+pub type Hurry {
+  // What the game has set. The faster of this and the plan holds.
+  pub readonly speed: Speed = 100,
+  pub readonly backlog: Duration = 0s,
+  pub readonly time_left: Duration = 0s,
+}
+  claim @backlog >= 0s and @time_left >= 0s
+  claim if @backlog == 0s { @time_left == 0s }
 
 pub fn Hurry.new() -> Hurry { Hurry {} }
+
+pub fn Hurry.set_speed(edit self, speed: Speed) { @speed = speed }
 
 // Plans to clear a new backlog within `max_lag`. It never slows down, or each key press would put
 // off the moves that were already waiting.
 pub fn Hurry.plan(edit self, backlog: Duration, max_lag: Duration) {
   require backlog >= 0s, max_lag >= 0s
-  claim @backlog == backlog and @time_left <= max_lag
+  claim backlog <= @reach(max_lag) and @time_left <= max_lag
 
   // The speed, which is the backlog over the time left, doesn't fall.
   claim @time_left.micros() * (old @backlog).micros()
     <= backlog.micros() * (old @time_left).micros()
 
-  at_same_speed = if @backlog == 0s {
-    backlog
-  } else {
-    share(backlog, @time_left, @backlog, :floor)
+  if @backlog > 0s {
+    at_same_speed = scale(backlog, @time_left, @backlog, :floor)
+    self = Hurry { ..self, backlog, time_left: min(at_same_speed, max_lag) }
+  } else if backlog > at_speed(max_lag, @speed) {
+    self = Hurry { ..self, backlog, time_left: max_lag }
   }
-
-  self = Hurry { backlog, time_left: min(at_same_speed, max_lag) }
 }
 
-// Returns how much of the timeline to play in `elapsed`. Past the backlog, that's at normal speed.
+// Returns how much of the timeline to play in `elapsed`, and takes that off the plan.
 pub fn Hurry.spend(edit self, elapsed: Duration) -> Duration {
   require elapsed >= 0s
-  claim result >= elapsed
+  claim result >= at_speed(elapsed, @speed)
   claim if elapsed >= old @time_left { result >= old @backlog }
   claim @backlog == max(old @backlog - result, 0s)
-    and @time_left == max(old @time_left - elapsed, 0s)
+    and @time_left <= max(old @time_left - elapsed, 0s)
   claim if @time_left == 0s { @backlog == 0s }
 
-  if elapsed >= @time_left {
-    length = @backlog + (elapsed - @time_left)
-    self = Hurry {}
+  length = if elapsed == forever { forever } else { @reach(elapsed) }
+  if length >= @backlog {
+    self = Hurry { speed: @speed }
     return length
   }
 
-  // Rounding up keeps many short frames from adding up to a late finish.
-  length = share(@backlog, elapsed, @time_left, :ceiling)
-  self = Hurry { backlog: @backlog - length, time_left: @time_left - elapsed }
+  // If the game's speed has got ahead of the plan, the hurry ends sooner and doesn't slow down.
+  backlog = @backlog - length
+  self = Hurry { ..self, backlog, time_left: scale(backlog, @time_left, @backlog, :ceiling) }
   length
 }
 
-// Returns how much of the timeline the next `elapsed` will play, unless a key is pressed.
+// Returns how much of the timeline the next `elapsed` will play, unless a key is pressed or the
+// speed is set.
 pub fn Hurry.reach(self, elapsed: Duration) -> Duration {
   require elapsed >= 0s
 
-  var future = copy self
-  future.spend(elapsed)
+  hurried = if elapsed >= @time_left {
+    @backlog + at_speed(elapsed - @time_left, @speed)
+  } else {
+    // Rounding up keeps many short frames from adding up to a late finish.
+    scale(@backlog, elapsed, @time_left, :ceiling)
+  }
+
+  max(hurried, at_speed(elapsed, @speed))
 }
 
-// Returns `total * part / whole`.
-fn share(total: Duration, part: Duration, whole: Duration, rounding: Round) -> Duration {
-  require total >= 0s, 0s <= part <= whole, whole > 0s
+// Returns how much of the timeline `elapsed` plays when there's no hurry.
+pub fn at_speed(elapsed: Duration, speed: Speed) -> Duration {
+  require elapsed >= 0s
 
-  (total.micros().mul_div(part.micros(), whole.micros(), rounding) else never) * 1us
+  scale(elapsed, speed * 1us, 100us, :ceiling)
+}
+
+// Returns `length * times / over`. Like any product of a time, that stops where times end.
+fn scale(length: Duration, times: Duration, over: Duration, rounding: Round) -> Duration {
+  require length >= 0s, times >= 0s, over > 0s
+
+  micros = length.micros().mul_div(times.micros(), over.micros(), rounding) else return forever
+  micros * 1us
 }

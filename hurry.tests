@@ -42,3 +42,25 @@ test "frames of any length clear the backlog on time" (
     if elapsed >= Int(max_lag) * 1us { expect played >= Int(backlog) * 1us }
   }
 }
+
+test "a slow speed is hurried only if it would pass the lag, and only as much as it needs" {
+  var hurry = Hurry.new()
+  hurry.set_speed(50)
+  hurry.plan(40ms, 100ms)
+  expect hurry.spend(20ms) == 10ms
+  hurry.plan(80ms, 100ms)
+  expect hurry.spend(50ms) == 40ms
+  expect hurry.spend(70ms) == 50ms
+}
+
+test "the faster of the speed and the hurry holds, and the hurry doesn't slow down" {
+  var hurry = Hurry.new()
+  hurry.plan(400ms, 100ms)
+  hurry.set_speed(200)
+  expect hurry.spend(10ms) == 40ms
+  hurry.set_speed(1000)
+  expect hurry.spend(10ms) == 100ms
+  hurry.set_speed(10)
+  expect hurry.spend(10ms) == 40ms
+  expect hurry.spend(65ms) == 221ms
+}

@@ -251,7 +251,11 @@ export fn Conductor.set_speed(edit self, percent: Int) fails Problem {
   claim identical(self, Conductor { ..old self, hurry: @hurry })
 
   speed = Speed.of(percent) else fail :speed_out_of_range(percent)
+  is_slower = speed < @hurry.speed
   @hurry.set_speed(speed)
+  if is_slower {
+    @hurry.keep_up(@timeline.backlog(), @timeline.waits(@pace.max_lag))
+  }
 }
 
 fn Conductor.catch_up(edit self, newest: MoveNumber) {
@@ -383,7 +387,7 @@ export fn Conductor.advance(edit self, elapsed: Duration) -> List<Cue> fails Pro
 
   claim if succeeds and not @timeline.entries.is_empty() {
     least <= @timeline.now <= most
-      and timeline.is_played_until(@timeline.entries, old @timeline.entries, @timeline.now)
+      and timeline.is_played_until(@timeline.entries, old @timeline.entries, @timeline.now, elapsed)
   }
 
   // Frames use up the hurry's time, and when that's gone, no key press is holding up another.
@@ -419,7 +423,7 @@ export fn Conductor.advance(edit self, elapsed: Duration) -> List<Cue> fails Pro
   length = @hurry.spend(elapsed)
   spec before = @timeline
   pending = replace(edit @pending, [])
-  played = @timeline.play(length)
+  played = @timeline.play(length, elapsed)
   proof transcript.frame_keeps_rules(
     @given,
     pending,
@@ -427,6 +431,7 @@ export fn Conductor.advance(edit self, elapsed: Duration) -> List<Cue> fails Pro
     before,
     @timeline.entries,
     before.now + length,
+    elapsed,
     @next_move,
   )
   cues = pending + played

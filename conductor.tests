@@ -930,3 +930,52 @@ test "a bump's wait is measured on the game's clock at any speed" {
   _ = conductor.report([thud(1)])
   expect conductor.after(1h) == "drop 1.0, start 0.0, finish 0.0"
 }
+
+// At 20 ms and speed 100, a second move has 60 ms left to wait, with no hurry.
+fn waiting_move() -> Conductor {
+  var conductor = icy_level_at(100, [slide(1, 10, 9, 80ms)])
+  _ = conductor.report([slide(1, 9, 8, 10ms)])
+  _ = conductor.advance(20ms)
+  conductor
+}
+
+test "a lower speed gives a waiting move no more than its lag" {
+  var conductor = waiting_move()
+  conductor.set_speed(10)
+  expect conductor.log(20, 500) == "100: finish 0.0, start 1.0; 200: finish 1.0"
+}
+
+test "a lower speed begins no hurry for a move that will still be in time" {
+  var conductor = waiting_move()
+  _ = conductor.advance(55ms)
+  conductor.set_speed(25)
+  expect conductor.log(75, 500) == "95: finish 0.0, start 1.0; 135: finish 1.0"
+}
+
+test "a speed that's put back before the next frame changes nothing" {
+  var conductor = waiting_move()
+  conductor.set_speed(10)
+  conductor.set_speed(100)
+  expect conductor.log(20, 500) == "80: finish 0.0, start 1.0; 90: finish 1.0"
+}
+
+test "an earlier move keeps its own limit, whether a later one comes before or after the speed" {
+  var conductor = waiting_move()
+  _ = conductor.advance(40ms)
+  is_speed_first = each(true, false)
+  if is_speed_first { conductor.set_speed(10) }
+  _ = conductor.report([slide(1, 8, 7, 10ms)])
+  conductor.set_speed(10)
+  expect conductor.log(60, 500)
+    == "100: finish 0.0, start 1.0; 120: finish 1.0, start 2.0; 220: finish 2.0"
+}
+
+test "undos that were queued while the key was held keep their limit when it's let go" {
+  var conductor = icy_level_at(1000, [slide(1, 10, 9)])
+  _ = conductor.report([slide(1, 9, 8, 800ms)])
+  _ = conductor.advance(1s)
+  expect conductor.undo() == 1 and conductor.undo() == 0
+  expect conductor.log(0, 50) == "0: start 1.0<"
+  conductor.set_speed(100)
+  expect conductor.log(50, 500) == "100: finish 1.0<, start 0.0<; 200: finish 0.0<"
+}

@@ -19,6 +19,10 @@ pub type Hurry {
   claim @backlog >= 0s and @time_left >= 0s
   claim if @backlog == 0s { @time_left == 0s }
 
+// What has to be played before a key press stops waiting, and how much of the game's time that may
+// take.
+pub data Wait { backlog: Duration, time_left: Duration }
+
 pub fn Hurry.new() -> Hurry { Hurry {} }
 
 pub fn Hurry.set_speed(edit self, speed: Speed) { @speed = speed }
@@ -39,6 +43,18 @@ pub fn Hurry.plan(edit self, backlog: Duration, max_lag: Duration) {
   } else if backlog > at_speed(max_lag, @speed) {
     self = Hurry { ..self, backlog, time_left: max_lag }
   }
+}
+
+// Begins a hurry if the speed has become too slow for a key press that's waiting. It's as fast as
+// the most urgent one needs. A hurry that's under way is already fast enough for them all.
+pub fn Hurry.keep_up(edit self, backlog: Duration, waits: [Wait]) {
+  proved require every wait in waits { 0s < wait.backlog <= backlog and wait.time_left >= 0s }
+
+  if @backlog > 0s { return }
+  late = waits.filter(wait => wait.backlog > at_speed(wait.time_left, @speed))
+  time_left =
+    late.map(wait => scale(backlog, wait.time_left, wait.backlog, :floor)).min() else return
+  self = Hurry { ..self, backlog, time_left }
 }
 
 // Returns how much of the timeline to play in `elapsed`, and takes that off the plan.

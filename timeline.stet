@@ -9,6 +9,7 @@ import ./effects {
   Effect, are_related, has_causes_first, has_moments, has_moments_in_causes, move_same_piece,
 }
 import ./film
+import ./hurry { Wait }
 import ./overlap { Movements, Span, are_times }
 import ./steps { Key, Step, are_in_order, is_in_order, is_linked }
 
@@ -22,9 +23,14 @@ pub data Entry {
   has_started: Bool = false,
   // Whether this is one of the steps that its move begins with, and not one that follows from them.
   is_opening: Bool,
+  // How long ago its key was pressed. This alone is on the game's clock.
+  age: Duration = 0s,
 }
 
 fn Entry.cue(self, kind: CueKind) -> Cue { Cue { kind, clip: @step.clip } }
+
+// Returns how much of the lag this entry's key press has left.
+pub fn Entry.time_left(self, max_lag: Duration) -> Duration { max(max_lag - @age, 0s) }
 
 spec fn Entry.is_timely(self, now: Duration) -> Bool {
   0s <= @start <= @end and if @has_started { @start <= now } else { now <= @start }
@@ -256,6 +262,13 @@ pub fn Timeline.new() -> Timeline { Timeline {} }
 // isn't a backlog until the player makes another that needs it to begin, or to free a piece or a
 // cell. That counts even if the effect that needs it also has longer to wait for its own move.
 pub fn Timeline.backlog(self) -> Duration { max(@summary.caught_up_at - @now, 0s) }
+
+// Lists the backlog ahead of each entry that has one, and how long there is to play it.
+pub fn Timeline.waits(self, max_lag: Duration) -> List<Wait> {
+  @entries
+    .filter(entry => entry.ready_at > @now)
+    .map(entry => Wait { backlog: entry.ready_at - @now, time_left: entry.time_left(max_lag) })
+}
 
 // Schedules a move's steps, each as early as it can be. It returns when the first of them starts.
 pub fn Timeline.add(edit self, effects: [Effect], take steps: List<Step>) -> Duration? {
@@ -681,11 +694,12 @@ fn last_bump_at(entries: [Entry]) -> Duration {
   time
 }
 
-// Moves the playhead, and returns the cues that it passed, in order.
-pub fn Timeline.play(edit self, length: Duration) -> List<Cue> {
+// Moves the playhead by `length` while `elapsed` passes on the game's clock, and returns the cues
+// that it passed, in order.
+pub fn Timeline.play(edit self, length: Duration, elapsed: Duration) -> List<Cue> {
   require length >= 0s
 
-  claim is_played_until(@entries, old @entries, old @now + length)
+  claim is_played_until(@entries, old @entries, old @now + length, elapsed)
   claim @entries.is_empty() or @now == old @now + length
   claim @backlog() <= max(old @backlog() - length, 0s)
   claim if @backlog() == 0s { is_caught_up(@entries) }
@@ -698,7 +712,11 @@ pub fn Timeline.play(edit self, length: Duration) -> List<Cue> {
   cues = @cues_until(now)
 
   @entries.retain(entry => entry.end > now)
-  for edit entry in @entries { entry.has_started = entry.start <= now }
+  for edit entry in @entries {
+    entry.has_started = entry.start <= now
+    entry.age += elapsed
+  }
+
   @summary.held_until.retain((_, end) => end > now)
   @now = now
 
@@ -707,11 +725,18 @@ pub fn Timeline.play(edit self, length: Duration) -> List<Cue> {
 }
 
 // Whatever the speed, a step stays until its end, and keeps its times.
-pub spec fn is_played_until(after: [Entry], before: [Entry], now: Duration) -> Bool {
-  (every entry in before { entry.end <= now or after.has(entry.at(now)) })
+pub spec fn is_played_until(
+  after: [Entry],
+  before: [Entry],
+  now: Duration,
+  elapsed: Duration,
+) -> Bool {
+  (every entry in before { entry.end <= now or after.has(entry.at(now, elapsed)) })
     and every entry in after {
-      entry.end > now and any earlier in before { entry == earlier.at(now) }
+      entry.end > now and any earlier in before { entry == earlier.at(now, elapsed) }
     }
 }
 
-spec fn Entry.at(self, now: Duration) -> Entry { Entry { ..self, has_started: @start <= now } }
+spec fn Entry.at(self, now: Duration, elapsed: Duration) -> Entry {
+  Entry { ..self, has_started: @start <= now, age: @age + elapsed }
+}

@@ -9,10 +9,12 @@ pub proof fn frame_keeps_rules(
   before: Timeline,
   after: [Entry],
   now: Duration,
+  elapsed: Duration,
   next_move: MoveNumber,
 ) {
   require now >= before.now
-  require are_cues_until(cues, before.entries, now), is_played_until(after, before.entries, now)
+  require are_cues_until(cues, before.entries, now)
+  require is_played_until(after, before.entries, now, elapsed)
   require every cue in pending { cue.kind is :drop | :turn_around }
   require every entry in before.entries {
     entry.step.clip.is_backward or entry.step.clip.move < next_move
@@ -27,9 +29,9 @@ pub proof fn frame_keeps_rules(
   claim has_one_movement_at_a_time(longer) and accounts_for_starts(longer, after)
   claim has_moves_in_order(longer) and accounts_for_moves(longer, after, next_move)
 
-  frame_keeps_causes(transcript + pending, cues, before, after, now)
-  frame_keeps_turns(transcript + pending, cues, before, after, now)
-  frame_keeps_moves(transcript + pending, cues, before, after, now, next_move)
+  frame_keeps_causes(transcript + pending, cues, before, after, now, elapsed)
+  frame_keeps_turns(transcript + pending, cues, before, after, now, elapsed)
+  frame_keeps_moves(transcript + pending, cues, before, after, now, elapsed, next_move)
 }
 
 proof fn frame_keeps_causes(
@@ -38,8 +40,10 @@ proof fn frame_keeps_causes(
   before: Timeline,
   after: [Entry],
   now: Duration,
+  elapsed: Duration,
 ) {
-  require are_cues_until(cues, before.entries, now), is_played_until(after, before.entries, now)
+  require are_cues_until(cues, before.entries, now)
+  require is_played_until(after, before.entries, now, elapsed)
   require has_causes_first(transcript), accounts_for_causes(transcript, before.entries)
   claim has_causes_first(transcript + cues)
   claim accounts_for_causes(transcript + cues, after)
@@ -51,9 +55,11 @@ proof fn frame_keeps_turns(
   before: Timeline,
   after: [Entry],
   now: Duration,
+  elapsed: Duration,
 ) {
   require now >= before.now
-  require are_cues_until(cues, before.entries, now), is_played_until(after, before.entries, now)
+  require are_cues_until(cues, before.entries, now)
+  require is_played_until(after, before.entries, now, elapsed)
   require has_one_movement_at_a_time(transcript), accounts_for_starts(transcript, before.entries)
   claim has_one_movement_at_a_time(transcript + cues)
   claim accounts_for_starts(transcript + cues, after)
@@ -65,10 +71,12 @@ proof fn frame_keeps_moves(
   before: Timeline,
   after: [Entry],
   now: Duration,
+  elapsed: Duration,
   next_move: MoveNumber,
 ) {
   require now >= before.now
-  require are_cues_until(cues, before.entries, now), is_played_until(after, before.entries, now)
+  require are_cues_until(cues, before.entries, now)
+  require is_played_until(after, before.entries, now, elapsed)
   require every entry in before.entries {
     entry.step.clip.is_backward or entry.step.clip.move < next_move
   }

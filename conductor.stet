@@ -420,6 +420,9 @@ export fn Conductor.advance(edit self, elapsed: Duration) -> List<Cue> fails Pro
   }
 
   if elapsed < 0s { fail :negative_time }
+
+  // This waits for the frame, since only the last speed that was set counts.
+  @pending.append(@timeline.drop_overdue(@hurry, @pace.max_lag))
   length = @hurry.spend(elapsed)
   spec before = @timeline
   pending = replace(edit @pending, [])

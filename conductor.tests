@@ -979,3 +979,51 @@ test "undos that were queued while the key was held keep their limit when it's l
   conductor.set_speed(100)
   expect conductor.log(50, 500) == "100: finish 1.0<, start 0.0<; 200: finish 0.0<"
 }
+
+// At 50 ms and speed 100, a bump that came at 0 has 30 ms left to wait.
+fn bump_behind_a_slide() -> Conductor {
+  var conductor = icy_level_at(100, [slide(1, 10, 9, 80ms)])
+  _ = conductor.report([thud(1)])
+  _ = conductor.advance(50ms)
+  conductor
+}
+
+test "a lower speed drops a bump that would be late, counting from its key press" {
+  var conductor = bump_behind_a_slide()
+  conductor.set_speed(60)
+  expect conductor.log(50, 200) == "100: finish 0.0, start 1.0, sound 1.0"
+
+  conductor = bump_behind_a_slide()
+  conductor.set_speed(59)
+  expect conductor.after(0s) == "drop 1.0"
+  expect conductor.after(1h) == "finish 0.0"
+  expect conductor.undo() == 1
+}
+
+test "a bump is kept if the speed is put back before the next frame" {
+  var conductor = bump_behind_a_slide()
+  conductor.set_speed(10)
+  conductor.set_speed(100)
+  expect conductor.log(50, 500) == "80: finish 0.0, start 1.0, sound 1.0; 160: finish 1.0"
+}
+
+test "a later move's hurry keeps a bump in time at a lower speed, until that move is undone" {
+  var conductor = icy_level_at(100, [slide(1, 10, 9, 80ms)])
+  _ = conductor.report([thud(1)])
+  _ = conductor.report([slide(1, 9, 8)])
+  conductor.set_speed(10)
+  expect conductor.log(0, 50) == "0: start 0.0"
+
+  var undone = copy conductor
+  expect conductor.log(50, 100) == "100: finish 0.0, start 1.0, sound 1.0, start 2.0"
+  _ = undone.undo()
+  expect undone.log(50, 1000) == "50: drop 2.0, drop 1.0; 450: finish 0.0"
+}
+
+test "a new bump counts on the hurry that a lower speed has just begun" {
+  var conductor = waiting_move()
+  conductor.set_speed(50)
+  _ = conductor.report([thud(1)])
+  expect conductor.log(20, 200)
+    == "100: finish 0.0, start 1.0; 120: finish 1.0, start 2.0, sound 2.0"
+}

@@ -9,7 +9,7 @@ import ./effects {
   Effect, are_related, has_causes_first, has_moments, has_moments_in_causes, move_same_piece,
 }
 import ./film
-import ./hurry { Wait }
+import ./hurry { Hurry, Wait }
 import ./overlap { Movements, Span, are_times }
 import ./steps { Key, Step, are_in_order, is_in_order, is_linked }
 
@@ -76,6 +76,11 @@ pub data Deadlines {
 fn Entry.misses(self, deadlines: Deadlines) -> Bool {
   deadline = if @step.clip.move == deadlines.newest { deadlines.own } else { deadlines.earlier }
   @step.is_in_bump and not @has_started and @start > deadline
+}
+
+// Says whether this is a bump's effect that won't start before its key press's lag is over.
+pub fn Entry.is_overdue(self, now: Duration, hurry: Hurry, max_lag: Duration) -> Bool {
+  @step.is_in_bump and not @has_started and @start > now + hurry.reach(@time_left(max_lag))
 }
 
 // What a new step has to know about the entries, kept so that it needn't search them.
@@ -681,6 +686,24 @@ pub fn Timeline.drop_bumps(edit self, deadlines: Deadlines) -> List<Cue> {
   @entries.retain(entry => not entry.misses(deadlines))
   @summary.last_bump_at = last_bump_at(@entries)
   cues
+}
+
+// Drops the effects of bumps that were in time when they were reported, but no longer are.
+pub fn Timeline.drop_overdue(edit self, hurry: Hurry, max_lag: Duration) -> List<Cue> {
+  claim @now == old @now and @backlog() == old @backlog()
+  claim @entries == (old @entries).filter(entry => not entry.is_overdue(@now, hurry, max_lag))
+  claim every cue in result { cue.kind is :drop }
+  claim every entry in old @entries {
+    not entry.is_overdue(@now, hurry, max_lag) or result.has(entry.cue(:drop))
+  }
+
+  // Most frames have no bump that's waiting, and needn't go over the queue.
+  now = @now
+  if @summary.last_bump_at <= now { return [] }
+
+  overdue = @entries.filter(entry => entry.is_overdue(now, hurry, max_lag))
+  @entries.retain(entry => not entry.is_overdue(now, hurry, max_lag))
+  overdue.map(entry => entry.cue(:drop))
 }
 
 fn last_bump_at(entries: [Entry]) -> Duration {

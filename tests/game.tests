@@ -18,6 +18,11 @@ pub fn Game.new(seed: Int) -> Game {
 
 pub fn Game.below(edit self, limit: Int) -> Int { @rng.below(limit) }
 
+// Half of the time, this is one of the extremes or normal.
+pub fn Game.speed(edit self) -> Int {
+  [10, 100, 1000, 10 + @below(90), 10 + @below(290), 10 + @below(991)][@below(6)]
+}
+
 pub fn Game.placements(self) -> List<Placement> {
   @cells.map((piece, cell) => Placement { piece, cell })
 }

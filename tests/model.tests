@@ -38,10 +38,40 @@ type Model {
   // The microseconds of backlog that are left, and those that the game's clock has to play them in.
   backlog: Int = 0,
   time_left: Int = 0,
+  // None until the game sets it.
+  speed: Int? = none,
+  clock: Duration = 0s,
+  // When each key was pressed, on that clock.
+  pressed_at: Map<Int, Duration> = Map(),
+}
+
+fn Model.press(edit self) {
+  @presses += 1
+  @pressed_at[@presses] = @clock
+}
+
+fn Model.lag_left(self, press: Int) -> Duration { @pressed_at[press] + @pace.max_lag - @clock }
+
+// Returns how many microseconds are played in so many of the game's, with no hurry.
+fn Model.at_speed(self, elapsed: Int) -> Int { (elapsed * (@speed else 100)).ceil_div(100) }
+
+// A hurry begins if a key press would now wait too long.
+fn Model.set_speed(edit self, speed: Int) {
+  @speed = speed
+  if @backlog > 0 { return }
+
+  backlog = @measure_backlog()
+  for press in Set.of(@jobs.map(job => job.press)) {
+    (wait, left) = (@measure_backlog(press), @lag_left(press).micros())
+    if wait == 0 or wait <= @at_speed(left) { continue }
+    needed = backlog * left / wait
+    @time_left = if @backlog == 0 { needed } else { min(@time_left, needed) }
+    @backlog = backlog
+  }
 }
 
 fn Model.report(edit self, effects: [Effect]) {
-  @presses += 1
+  @press()
   for index, effect in effects {
     @jobs.push(Job {
       clip: Clip { move: @moves.size, index, effect },
@@ -59,24 +89,29 @@ fn Model.report(edit self, effects: [Effect]) {
   @drop_bumps()
 }
 
-// A new bump has to start within the lag, and an earlier one before the new move does.
+// A bump has to start within the lag, and an earlier one before the new move does.
 fn Model.drop_bumps(edit self) {
   in_time = @starts_within(@pace.max_lag)
   starts = @starts_within(1h)
   first = starts.find_where(clip => clip.move == @moves.size - 1) else starts.size
   for job in replace(edit @jobs, []) {
-    is_kept = if job.press == @presses {
-      in_time.has(job.clip)
-    } else {
-      starts[..first].has(job.clip)
-    }
-
+    is_kept = in_time.has(job.clip) and (job.press == @presses or starts[..first].has(job.clip))
     if is_bump(@moves[job.clip.move]) and not job.has_started and not is_kept {
       @cues.push(Cue { kind: :drop, clip: job.clip })
     } else {
       @jobs.push(job)
     }
   }
+}
+
+// A bump that's waiting has to start within what's left of its lag.
+fn Model.drop_late_bumps(edit self) {
+  late = @jobs
+    .filter(job => is_bump(@moves[job.clip.move]) and not job.has_started)
+    .filter(job => not @starts_within(@lag_left(job.press)).has(job.clip))
+    .map(job => job.clip)
+  @jobs.retain(job => not late.has(job.clip))
+  for clip in late { @cues.push(Cue { kind: :drop, clip }) }
 }
 
 // Lists, in order, what would start in some time on the game's clock if no key were pressed.
@@ -87,14 +122,15 @@ fn Model.starts_within(self, elapsed: Duration) -> List<Clip> {
     begun_films: @begun_films,
     backlog: @backlog,
     time_left: @time_left,
+    speed: @speed,
   }
 
-  future.advance(elapsed).filter(cue => cue.kind == :start).map(cue => cue.clip)
+  future.play(elapsed).filter(cue => cue.kind == :start).map(cue => cue.clip)
 }
 
 fn Model.undo(edit self) {
   move = @undoable.pop() else return
-  @presses += 1
+  @press()
   unfinished = @jobs.filter(job => job.clip.move == move)
   @jobs.retain(job => job.clip.move != move)
   for job in reverse unfinished {
@@ -134,9 +170,11 @@ fn Model.undo(edit self) {
 // A move and an undo are hurried alike.
 fn Model.hurry(edit self) {
   backlog = @measure_backlog()
-  at_same_speed = if @backlog == 0 { backlog } else { backlog * @time_left / @backlog }
-  @time_left = min(at_same_speed, @pace.max_lag.micros())
-  @backlog = backlog
+  max_lag = @pace.max_lag.micros()
+  if @backlog > 0 or backlog > @at_speed(max_lag) {
+    @time_left = if @backlog == 0 { max_lag } else { min(backlog * @time_left / @backlog, max_lag) }
+    @backlog = backlog
+  }
 
   if backlog <= @pace.max_decorated_backlog.micros() { return }
   for job in replace(edit @jobs, []) {
@@ -148,17 +186,18 @@ fn Model.hurry(edit self) {
   }
 }
 
-fn Model.measure_backlog(self) -> Int {
+// Measures the backlog ahead of one key press, or of them all.
+fn Model.measure_backlog(self, press: Int? = none) -> Int {
   var future = Model { pace: @pace, jobs: @jobs, begun_films: @begun_films }, total = 0s
   future.start_and_finish()
-  while future.is_behind() { total += future.play_to_next_change(1h) }
+  while future.is_behind(press) { total += future.play_to_next_change(1h) }
   total.micros()
 }
 
 // Says whether one key press is holding up another.
-fn Model.is_behind(self) -> Bool {
+fn Model.is_behind(self, press: Int?) -> Bool {
   for at, job in reverse @jobs {
-    if job.has_started or job.is_dispensable { continue }
+    if job.has_started or job.is_dispensable or job.press != (press else job.press) { continue }
     if @jobs[..at].any(earlier => earlier.press != job.press and @is_in_the_way(earlier, job)) {
       return true
     }
@@ -168,12 +207,22 @@ fn Model.is_behind(self) -> Bool {
 }
 
 fn Model.advance(edit self, elapsed: Duration) -> List<Cue> {
+  // A game that never sets the speed loses no bump here.
+  if @speed is not none { @drop_late_bumps() }
+  @clock += elapsed
+  @play(elapsed)
+}
+
+fn Model.play(edit self, elapsed: Duration) -> List<Cue> {
   hurried = min(elapsed.micros(), @time_left)
   cleared = if hurried == @time_left { @backlog } else { (@backlog * hurried).ceil_div(@time_left) }
-  @backlog -= cleared
-  @time_left -= hurried
+  length = max(cleared + @at_speed(elapsed.micros() - hurried), @at_speed(elapsed.micros()))
 
-  var left = elapsed + (cleared - hurried) * 1us
+  // What's left of the hurry goes as fast as before.
+  @time_left = if length >= @backlog { 0 } else { @time_left - length * @time_left / @backlog }
+  @backlog = max(@backlog - length, 0)
+
+  var left = length * 1us
   @start_and_finish()
   while left > 0s { left -= @play_to_next_change(left) }
   replace(edit @cues, [])
@@ -292,8 +341,21 @@ test "the library gives the model's cues for long chains" (seed: Int) {
   compare(edit game, Pace.standard(), 3 * tick, max_effects: 12, rounds: 30)
 }
 
+test "the library plays as the model does while the speed changes" (seed: Int) {
+  var game = Game.new(seed)
+  pace = Pace { max_lag: game.below(8) * 27ms, max_decorated_backlog: game.below(8) * 50ms }
+  compare(edit game, pace, (1 + game.below(10_000)) * 1us, sets_speed: true)
+}
+
 // Each frame lasts a whole number of `unit`s.
-fn compare(edit game: Game, pace: Pace, unit: Duration, max_effects: Int = 4, rounds: Int = 200) {
+fn compare(
+  edit game: Game,
+  pace: Pace,
+  unit: Duration,
+  max_effects: Int = 4,
+  rounds: Int = 200,
+  sets_speed: Bool = false,
+) {
   var conductor = Conductor.new(game.placements(), pace), model = Model { pace }
   frame_share = 4 + 4 * game.below(3)
   undo_run = 1 + game.below(8)
@@ -302,6 +364,12 @@ fn compare(edit game: Game, pace: Pace, unit: Duration, max_effects: Int = 4, ro
       game.forget_history()
       conductor.forget_history()
       model.undoable.clear()
+    }
+
+    if sets_speed and game.below(4) == 0 {
+      speed = game.speed()
+      conductor.set_speed(speed)
+      model.set_speed(speed)
     }
 
     match game.below(4 + frame_share) {

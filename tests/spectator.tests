@@ -1,5 +1,5 @@
-// Watches random play at any pace and frame rate, and checks the rules in NOTES.md from outside. It
-// knows nothing about scheduling, and sees only what a game would.
+// Watches random play at any pace, speed and frame rate, and checks the rules in NOTES.md from
+// outside. It knows nothing about scheduling, and sees only what a game would.
 
 import ../conductor { Conductor, Pace }
 import ../cues { Clip, Cue }
@@ -211,7 +211,11 @@ fn SeenMove.is_held_up_by_itself(self, index: Size) -> Bool {
   false
 }
 
-test "the rules hold at any pace and frame rate" (seed: Int) {
+test "the rules hold at any pace and frame rate" (seed: Int) { watch(seed, sets_speed: false) }
+
+test "the rules hold while the speed changes" (seed: Int) { watch(seed, sets_speed: true) }
+
+fn watch(seed: Int, sets_speed: Bool) {
   var game = Game.new(seed)
   pace = Pace { max_lag: game.below(6) * 17ms, max_decorated_backlog: game.below(4) * 50ms }
   var conductor = Conductor.new(game.placements(), pace)
@@ -223,6 +227,11 @@ test "the rules hold at any pace and frame rate" (seed: Int) {
     if game.below(40) == 0 {
       game.forget_history()
       conductor.forget_history()
+    }
+
+    if sets_speed and game.below(4) == 0 {
+      conductor.set_speed(game.speed())
+      expect conductor.poses() == before  // Rule 5.
     }
 
     match game.below(3 + frame_share) {
@@ -252,6 +261,7 @@ test "the rules hold at any pace and frame rate" (seed: Int) {
 
   // Rule 6. After the lag, no more is left than a move's own length, which is four effects of 70 ms
   // at most. Only decoration that was waiting for the last of those can play after that.
+  if sets_speed { conductor.set_speed(100) }
   spectator.watch_frame(edit conductor, pace.max_lag + 4 * 70ms)
   for move in spectator.moves {
     for index, stage in move.stages {
@@ -320,6 +330,36 @@ test "hurrying changes the cues only by dropping decoration" (seed: Int) {
   expect dropped.all(clip => clip.effect.is_decoration)
   expect cues.filter(cue => cue.kind != :drop)
     == calm.advance(1h).filter(cue => not dropped.has(cue.clip))
+}
+
+fn play_out(edit conductor: Conductor, edit game: Game) -> List<Cue> {
+  var cues = List<Cue>()
+  while not conductor.is_idle() {
+    if game.below(20) == 0 { conductor.set_speed(game.speed()) }
+    cues.append(conductor.advance(game.below(30_000) * 1us))
+  }
+
+  cues
+}
+
+// Rule 9.
+test "a move that's played or undone alone has the same cues at every speed" (seed: Int) {
+  var game = Game.new(seed)
+  pace = Pace { max_lag: game.below(6) * 17ms, max_decorated_backlog: game.below(4) * 50ms }
+  var normal = Conductor.new(game.placements(), pace)
+  var other = Conductor.new(game.placements(), pace)
+  for _ in 0..20 {
+    other.set_speed(game.speed())
+    if game.below(3) == 0 {
+      game.undo()
+      expect other.undo() == normal.undo()
+    } else {
+      effects = game.move(8)
+      expect other.report(effects) == normal.report(effects)
+    }
+
+    expect play_out(edit other, edit game) == normal.advance(1h)
+  }
 }
 
 test "a slide gets its whole time, however long the effects that it waits for" (

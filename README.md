@@ -53,19 +53,32 @@ int main() {
 | `report(effects)` | Queues a move, and returns its number |
 | `undo()` | Takes back the latest move. To redo it, report it again |
 | `advance(elapsed)` | Lets time pass, and returns the cues in order: `start`, `sound`, `turn_around`, `finish` and `drop` |
+| `set_speed(percent)` | Sets the speed, from 10 to 1,000 percent of normal |
 | `poses()` | Says where to draw each piece |
 | `animations()` | Lists the effects that are playing, with their progress |
 | `is_idle()` | Says whether everything has been shown |
 | `forget_history()` | Frees what's kept for undo, which otherwise grows with each move |
 
 - **Waiting.** An effect waits until each of its causes has finished or reached its moment, and until earlier effects that involve any of its pieces or cells have finished, with one exception under [Moments](#moments). List the cells that a slide passes through in `cells`, and a piece that it bumps in `pieces`. A move may overlap an earlier one, but doesn't begin ahead of it.
-- **Hurrying.** Playback speeds up so that no move waits longer than `Pace::max_lag` (100 ms) for earlier ones. Pass a `Pace` to the constructor to change that.
+- **Hurrying.** Playback speeds up so that no move waits longer than `Pace::max_lag` (100 ms on the game's clock) for earlier ones. Pass a `Pace` to the constructor to change that.
 - **Decoration.** An effect marked `is_decoration` holds nothing up. When the backlog is over `Pace::max_decorated_backlog` (200 ms at normal speed), decoration that hasn't started is dropped, apart from the newest move's. The mark is ignored on an effect that moves a piece or causes another.
-- **Bumps.** A move whose effects are all decoration, such as a thud against a wall, is a *bump*. When it's reported, each of its effects that would wait longer than `max_lag` on the game's clock is dropped. When a later move is reported, a bump's waiting effect is dropped if any effect of that move would start sooner. In a tie it's kept, and starts first. A dropped effect has its `drop` cue in the next frame, and never starts or sounds. Its move keeps its number, and can be undone.
+- **Bumps.** A move whose effects are all decoration, such as a thud against a wall, is a *bump*. When it's reported, each of its effects that would wait longer than `max_lag` on the game's clock is dropped. When a later move is reported, a bump's waiting effect is dropped if any effect of that move would start sooner. In a tie it's kept, and starts first. It's also dropped if a lower speed makes it late. A dropped effect has its `drop` cue in the next frame, and never starts or sounds. Its move keeps its number, and can be undone.
 - **Undo.** Effects that are waiting are dropped, and those that are playing turn around. Those that have finished play backward, without their sounds or decoration. In a move with no moment, effects go back before their causes.
-- **Refusals.** A call throws `conductor::Refused` and changes nothing if a time is negative, an effect that isn't decoration lasts longer than one hour, a cause isn't an earlier effect of its move, a moment is outside its cause's duration or doesn't name one of its effect's causes, a piece is placed twice or moved twice by one effect, or a motion doesn't begin where its piece is. Decoration whose mark isn't ignored, frames and the pace may be of any length.
+- **Refusals.** A call throws `conductor::Refused` and changes nothing if a time is negative, a speed is outside its range, an effect that isn't decoration lasts longer than one hour, a cause isn't an earlier effect of its move, a moment is outside its cause's duration or doesn't name one of its effect's causes, a piece is placed twice or moved twice by one effect, or a motion doesn't begin where its piece is. Decoration whose mark isn't ignored, frames and the pace may be of any length.
 
 A key press with a few frames costs about 5 µs, and a frame with 1,000 moving pieces about 0.5 ms. A call goes over the whole queue, so the time for a burst of calls within one frame grows with the square of their number. Undoing 10,000 moves takes 0.25 s, or 6 s if none of them has been shown yet. To load a saved game or to restart a long one, skip each animation with `advance(Duration::max())` after each `report` or `undo`. Then 10,000 take about 20 ms.
+
+### Speed
+
+```cpp
+level.set_speed(is_undo_held ? 500 : options.speed);
+```
+
+A level begins at 100. At 200 everything takes half as long on the game's clock, and at 50 twice as long, whether it's movement, decoration or undo. Set it at any time. It applies from the next frame on, to what's playing and what's waiting, and stays until it's set again. It isn't a move, so an undo doesn't take it back.
+
+- While there's a hurry, the faster of the two holds. `max_lag` holds at every speed, so a slow speed is hurried sooner.
+- Durations, moments, the limit of one hour and `max_decorated_backlog` are at normal speed, and cues return each effect as it was reported.
+- What a frame plays is rounded up to a whole microsecond.
 
 ### Moments
 

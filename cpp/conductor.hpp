@@ -98,8 +98,8 @@ struct Pose {
 
 // How hard to hurry.
 struct Pace {
-  // The longest that a move waits for earlier ones. A bump that would wait longer is dropped.
-  // Duration::max() never speeds up.
+  // The longest that a move waits for earlier ones, on the game's clock. A bump that would wait longer
+  // is dropped. Duration::max() never speeds up.
   Duration max_lag{conductor_Pace_standard().max_lag};
   // With more backlog than this, measured at normal speed, earlier moves lose their decoration,
   // whatever `max_lag` is. Duration::max() keeps it all, apart from a bump that's late or overtaken.
@@ -122,10 +122,16 @@ struct Owned {
 };
 
 template <class Result>
-auto ok_or_throw(const Result& result, int ok_kind) {
-  if (result.kind == ok_kind) return result.ok;
+void throw_unless_ok(const Result& result, int ok_kind) {
+  if (result.kind == ok_kind) return;
   Owned<conductor_Text> text{conductor_explain(&result.failed), conductor_drop_Text};
   throw Refused(std::string(text.value.data, text.value.size));
+}
+
+template <class Result>
+auto ok_or_throw(const Result& result, int ok_kind) {
+  throw_unless_ok(result, ok_kind);
+  return result.ok;
 }
 
 // The library's times end at about 36,000 years, so Duration::max() is passed as that.
@@ -252,6 +258,11 @@ class Conductor {
 
   // Frees the memory that's kept for undoing the moves so far. They're still shown.
   void forget_history() { conductor_Conductor_forget_history(&handle_); }
+
+  // Sets the speed from the next frame on, as a percentage of normal from 10 to 1,000. A level begins at 100.
+  void set_speed(std::int64_t percent) {
+    detail::throw_unless_ok(conductor_Conductor_set_speed(&handle_, percent), conductor_NothingOrProblem_ok);
+  }
 
   // Call this once a frame, with the time since the last call. It returns what has happened, in order.
   std::vector<Cue> advance(Duration elapsed) {

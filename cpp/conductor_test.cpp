@@ -115,6 +115,27 @@ static void the_pace_reaches_the_library() {
   CHECK(cell_left_after_150ms({Duration::max()}) == 1);
 }
 
+static void the_speed_reaches_the_library() {
+  Conductor level({{1, 10}});
+  level.set_speed(200);
+  for (std::int64_t speed : Numbers{9, 1001, 0, -100, INT64_MIN, INT64_MAX, (std::int64_t{1} << 32) + 100}) {
+    CHECK(refusal_of([&] { level.set_speed(speed); }) ==
+          "the speed " + std::to_string(speed) + " is outside the range from 10 to 1,000");
+  }
+  level.report({slide(1, 10, 11)});
+  level.advance(25ms);
+  CHECK(level.poses()[0].progress == 0.5);
+}
+
+static void the_longest_frame_ends_a_move_at_any_speed() {
+  for (std::int64_t speed : {10, 1000}) {
+    Conductor level({{1, 10}});
+    level.set_speed(speed);
+    level.report({slide(1, 10, 11)});
+    CHECK(level.advance(Duration::max()).size() == 2 && level.is_idle());
+  }
+}
+
 static void decoration_is_dropped_as_the_pace_says() {
   auto first_cue = [](Duration max_decorated_backlog) {
     Effect sparkle;
@@ -174,6 +195,8 @@ int main() {
   moments_get_across_and_come_back();
   a_game_may_list_only_the_fields_before_moments();
   the_pace_reaches_the_library();
+  the_speed_reaches_the_library();
+  the_longest_frame_ends_a_move_at_any_speed();
   decoration_is_dropped_as_the_pace_says();
   undo_turns_a_piece_around();
   a_refusal_says_why();

@@ -100,6 +100,28 @@ static void overtake_a_crowd_of_bumps() {
   for (Cell bump = 0; bump < count; bump++) CHECK(cues[bump].kind == CueKind::drop && cues[bump].clip.move == bump + 1);
 }
 
+// The moves need no hurry until the speed falls, and then that makes every thud late.
+static void slow_down_under_a_crowd() {
+  constexpr Cell count = 100'000;
+  Effect thud;
+  thud.pieces = {1};
+  thud.is_decoration = true;
+
+  const Duration max_lag = 10ms * count;
+  Conductor level({{1, 0}}, {max_lag, Duration::max()});
+  level.set_speed(1000);
+  for (Cell cell = 0; cell < count; cell++) level.report({slide(1, cell, cell + 1)});
+  for (Cell bump = 0; bump < count; bump++) level.report({thud});
+  level.set_speed(10);
+
+  std::vector<Cue> cues = level.advance(0ms);
+  CHECK(cues.size() == count + 1 && cues[count - 1].kind == CueKind::drop);
+  level.advance(max_lag);
+  CHECK(level.poses()[0].from == count - 1 && level.poses()[0].progress == 0);
+  level.advance(1s);
+  CHECK(level.is_idle() && resting_cells(level).at(1) == count);
+}
+
 static void topple_dominoes() {
   constexpr Piece count = 100'000;
   std::vector<Placement> placements;
@@ -202,6 +224,7 @@ int main() {
   timed("2,000 moves and 2,000 undos in the same frame", undo_a_solution_before_it_is_shown);
   timed("200,000 moves and 200,000 undos, each skipped to its end", load_a_long_game_and_restart_it);
   timed("100,000 bumps and then 100,000 moves, in one frame with no hurry", overtake_a_crowd_of_bumps);
+  timed("100,000 moves and 100,000 bumps, and then a lower speed", slow_down_under_a_crowd);
   timed("a chain of 100,000 effects, undone halfway", topple_dominoes);
   timed("100,000 tiles that follow each other, undone halfway", follow_along_a_row);
   timed("a chain of 100,000 effects that all overlap, and its undo", light_a_fuse);

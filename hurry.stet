@@ -2,6 +2,8 @@
 // faster while there's a backlog. Both change the speed of the one playhead and not the schedule,
 // so they have no way to reorder anything.
 
+part proofs/hurry
+
 // A percentage of normal speed.
 pub type Speed = Int where 10 <= it <= 1000
 
@@ -23,6 +25,41 @@ pub type Hurry {
 // take.
 pub data Wait { backlog: Duration, time_left: Duration }
 
+// Says whether `length` of the timeline is played within some of the game's time, by the speed or
+// by the hurry, whichever is faster. A microsecond that has begun counts, since frames are rounded
+// up.
+pub spec fn Hurry.plays(self, length: Duration, limit: Duration) -> Bool {
+  by_hurry = if limit < @time_left {
+    is_reached(length.micros(), limit.micros(), @backlog.micros(), @time_left.micros())
+  } else {
+    is_reached(
+      length.micros() - @backlog.micros(),
+      limit.micros() - @time_left.micros(),
+      @speed,
+      100,
+    )
+  }
+
+  by_hurry or is_reached(length.micros(), limit.micros(), @speed, 100)
+}
+
+// Says whether a wait will end in time. In a hurry, that mustn't depend on the speed.
+pub spec fn Hurry.clears(self, backlog: Duration, limit: Duration) -> Bool {
+  backlog <= 0s
+    or if @backlog == 0s {
+      is_reached(backlog.micros(), limit.micros(), @speed, 100)
+    } else {
+      backlog <= @backlog
+        and (@time_left <= limit
+          or is_reached(backlog.micros(), limit.micros(), @backlog.micros(), @time_left.micros()))
+    }
+}
+
+// Says whether `length` is at most `time * times / over`, rounded up.
+pub spec fn is_reached(length: Int, time: Int, times: Int, over: Int) -> Bool {
+  (length - 1) * over < time * times
+}
+
 pub fn Hurry.new() -> Hurry { Hurry {} }
 
 pub fn Hurry.set_speed(edit self, speed: Speed) { @speed = speed }
@@ -31,7 +68,19 @@ pub fn Hurry.set_speed(edit self, speed: Speed) { @speed = speed }
 // off the moves that were already waiting.
 pub fn Hurry.plan(edit self, backlog: Duration, max_lag: Duration) {
   require backlog >= 0s, max_lag >= 0s
-  claim backlog <= @reach(max_lag) and @time_left <= max_lag
+  spec is_needed = old @backlog > 0s or not (old self).clears(backlog, max_lag)
+  claim @backlog == (if is_needed { backlog } else { 0s }) and @time_left <= max_lag
+  claim @speed == old @speed
+
+  // The new key press is in time, and so is each earlier one that was.
+  claim every wait: Duration {
+    every limit: Duration {
+      if wait <= backlog
+          and (limit == max_lag or (limit >= 0s and (old self).clears(wait, limit))) {
+        @clears(wait, limit)
+      }
+    }
+  }
 
   // The speed, which is the backlog over the time left, doesn't fall.
   claim @time_left.micros() * (old @backlog).micros()
@@ -49,22 +98,79 @@ pub fn Hurry.plan(edit self, backlog: Duration, max_lag: Duration) {
 // the most urgent one needs. A hurry that's under way is already fast enough for them all.
 pub fn Hurry.keep_up(edit self, backlog: Duration, waits: [Wait]) {
   proved require every wait in waits { 0s < wait.backlog <= backlog and wait.time_left >= 0s }
+  claim @speed == old @speed
+  claim if old @backlog > 0s
+      or every wait in waits { (old self).clears(wait.backlog, wait.time_left) } {
+    self == old self
+  }
+
+  claim if old @backlog == 0s {
+    every wait in waits { @clears(wait.backlog, wait.time_left) }
+  }
 
   if @backlog > 0s { return }
   late = waits.filter(wait => wait.backlog > at_speed(wait.time_left, @speed))
   time_left =
     late.map(wait => scale(backlog, wait.time_left, wait.backlog, :floor)).min() else return
+  prove every wait in late {
+    time_left.micros() * wait.backlog.micros() <= backlog.micros() * wait.time_left.micros()
+  } by {
+    mul_monotonic(
+      time_left.micros(),
+      scale(backlog, wait.time_left, wait.backlog, :floor).micros(),
+      wait.backlog.micros(),
+    )
+  }
+
+  proof beats_speed(late[0], backlog, time_left, @speed)
+  prove every wait in waits {
+    time_left == 0s
+      or is_reached(
+        wait.backlog.micros(),
+        wait.time_left.micros(),
+        backlog.micros(),
+        time_left.micros(),
+      )
+  } by {
+    cases late.has(wait)
+    reaches_faster(
+      wait.backlog.micros(),
+      wait.time_left.micros(),
+      backlog.micros(),
+      time_left.micros(),
+      @speed,
+    )
+  }
+
   self = Hurry { ..self, backlog, time_left }
 }
 
 // Returns how much of the timeline to play in `elapsed`, and takes that off the plan.
 pub fn Hurry.spend(edit self, elapsed: Duration) -> Duration {
   require elapsed >= 0s
-  claim result >= at_speed(elapsed, @speed)
+  claim result == if elapsed == forever { forever } else { (old self).reach(elapsed) }
+  claim result >= 0s and @speed == old @speed
   claim if elapsed >= old @time_left { result >= old @backlog }
   claim @backlog == max(old @backlog - result, 0s)
     and @time_left <= max(old @time_left - elapsed, 0s)
   claim if @time_left == 0s { @backlog == 0s }
+
+  // However the game's time is cut into frames, nothing comes later than it was going to.
+  claim every length: Duration {
+    every limit: Duration {
+      if limit >= 0s and length > result and (old self).plays(length, limit) {
+        elapsed < limit and @plays(length - result, limit - elapsed)
+      }
+    }
+  }
+
+  claim every wait: Duration {
+    every limit: Duration {
+      if limit >= 0s and wait > result and (old self).clears(wait, limit) {
+        elapsed < limit and @clears(wait - result, limit - elapsed)
+      }
+    }
+  }
 
   length = if elapsed == forever { forever } else { @reach(elapsed) }
   if length >= @backlog {
@@ -75,6 +181,7 @@ pub fn Hurry.spend(edit self, elapsed: Duration) -> Duration {
   // If the game's speed has got ahead of the plan, the hurry ends sooner and doesn't slow down.
   backlog = @backlog - length
   self = Hurry { ..self, backlog, time_left: scale(backlog, @time_left, @backlog, :ceiling) }
+  proof frame_keeps_plan(old self, self, elapsed, length)
   length
 }
 
@@ -82,6 +189,8 @@ pub fn Hurry.spend(edit self, elapsed: Duration) -> Duration {
 // speed is set.
 pub fn Hurry.reach(self, elapsed: Duration) -> Duration {
   require elapsed >= 0s
+  claim result >= 0s
+  claim every length: Duration { (length <= result) == @plays(length, elapsed) }
 
   hurried = if elapsed >= @time_left {
     @backlog + at_speed(elapsed - @time_left, @speed)
@@ -96,6 +205,10 @@ pub fn Hurry.reach(self, elapsed: Duration) -> Duration {
 // Returns how much of the timeline `elapsed` plays when there's no hurry.
 pub fn at_speed(elapsed: Duration, speed: Speed) -> Duration {
   require elapsed >= 0s
+  claim result >= 0s
+  claim every length: Duration {
+    (length <= result) == is_reached(length.micros(), elapsed.micros(), speed, 100)
+  }
 
   scale(elapsed, speed * 1us, 100us, :ceiling)
 }
@@ -103,6 +216,14 @@ pub fn at_speed(elapsed: Duration, speed: Speed) -> Duration {
 // Returns `length * times / over`. Like any product of a time, that stops where times end.
 fn scale(length: Duration, times: Duration, over: Duration, rounding: Round) -> Duration {
   require length >= 0s, times >= 0s, over > 0s
+  claim result >= 0s
+  claim if rounding == :floor {
+    result.micros() * over.micros() <= length.micros() * times.micros()
+  }
+
+  claim if rounding == :ceiling {
+    is_reached(result.micros(), length.micros(), times.micros(), over.micros())
+  }
 
   micros = length.micros().mul_div(times.micros(), over.micros(), rounding) else return forever
   micros * 1us

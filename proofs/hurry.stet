@@ -1,0 +1,99 @@
+// The arithmetic of a steady speed.
+
+part of hurry
+
+// A hurry that's in time for a wait is faster than a speed that isn't.
+proof fn beats_speed(wait: Wait, backlog: Duration, time_left: Duration, speed: Speed) {
+  spec w = wait.backlog.micros()
+  spec l = wait.time_left.micros()
+
+  require w > 0, backlog > 0s, not is_reached(w, l, speed, 100)
+  require time_left.micros() * w <= backlog.micros() * l
+
+  claim time_left.micros() * speed <= backlog.micros() * 100
+
+  mul_monotonic(time_left.micros() * w, backlog.micros() * l, speed)
+  mul_monotonic(l * speed, w * 100, backlog.micros())
+}
+
+proof fn reaches_faster(length: Int, limit: Int, backlog: Int, time_left: Int, speed: Speed) {
+  require limit >= 0, time_left >= 0, time_left * speed <= backlog * 100
+  claim if time_left > 0 and is_reached(length, limit, speed, 100) {
+    is_reached(length, limit, backlog, time_left)
+  }
+
+  mul_monotonic(time_left * speed, backlog * 100, limit)
+}
+
+// A frame that leaves some of a hurry to play puts off nothing.
+proof fn frame_keeps_plan(before: Hurry, after: Hurry, elapsed: Duration, played: Duration) {
+  spec b = before.backlog.micros()
+  spec t = before.time_left.micros()
+
+  require 0s <= elapsed < before.time_left, 0s <= played < before.backlog
+  require not is_reached(played.micros() + 1, elapsed.micros(), b, t)
+  require after.backlog == before.backlog - played
+  require is_reached(after.time_left.micros(), after.backlog.micros(), t, b)
+
+  claim 0s <= after.time_left <= before.time_left - elapsed
+  claim every length: Duration {
+    every limit: Duration {
+      if 0s <= limit < before.time_left
+          and length > played
+          and is_reached(length.micros(), limit.micros(), b, t) {
+        elapsed < limit
+          and length <= before.backlog
+          and is_reached(
+            length.micros() - played.micros(),
+            limit.micros() - elapsed.micros(),
+            after.backlog.micros(),
+            after.time_left.micros(),
+          )
+      }
+    }
+  } by {
+    stays_ahead(
+      b,
+      t,
+      elapsed.micros(),
+      played.micros(),
+      after.time_left.micros(),
+      length.micros(),
+      limit.micros(),
+    )
+  }
+
+  prove (after.time_left.micros() - 1) * b < (t - elapsed.micros()) * b
+}
+
+// Playing at least a frame's share leaves each point of the backlog due no later than it was.
+proof fn stays_ahead(
+  backlog: Int,
+  time: Int,
+  elapsed: Int,
+  played: Int,
+  time_after: Int,
+  length: Int,
+  limit: Int,
+) {
+  require 0 <= elapsed < time, 0 <= played < backlog, backlog * elapsed <= played * time
+  require 0 <= time_after <= time - elapsed
+  claim if 0 <= limit < time and length > played and is_reached(length, limit, backlog, time) {
+    elapsed < limit
+      and length <= backlog
+      and is_reached(length - played, limit - elapsed, backlog - played, time_after)
+  }
+
+  if 0 <= limit < time and length > played and is_reached(length, limit, backlog, time) {
+    spec rest = backlog - (length - 1)
+    mul_monotonic(played, length - 1, time)
+    prove elapsed < limit
+    prove rest * time > backlog * (time - limit)
+    prove rest > 0
+    mul_monotonic(backlog * (time - limit) + 1, rest * time, time - elapsed)
+    mul_monotonic((backlog - played) * time, backlog * (time - elapsed), time - limit)
+    prove rest * (time - elapsed) * time > (backlog - played) * (time - limit) * time
+    prove rest * (time - elapsed) > (backlog - played) * (time - limit)
+    mul_monotonic(time_after, time - elapsed, length - 1 - played)
+  }
+}

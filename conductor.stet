@@ -3,6 +3,8 @@
 // A panic would end the game, so every index, sum and contract has to be proved.
 must only panic explicitly
 
+part proofs/conductor
+
 import ./board { Board, places_each_once }
 import ./cues { Clip, Cue, MoveNumber, is_cause, is_earlier_move }
 import ./effects {
@@ -11,7 +13,7 @@ import ./effects {
   move_same_piece,
 }
 import ./history { PastMove, can_take_back, cell_after_moves }
-import ./hurry { Hurry, Speed }
+import ./hurry { Hurry, Speed, forever }
 import ./overlap { Span, are_times }
 import ./picture { Animation, Pose }
 import ./steps
@@ -68,6 +70,7 @@ pub type Conductor {
   claim every piece: Piece { @board.cell_of(piece) == @reported_cell(piece) }
   claim every piece: Piece { can_take_back(@history, piece, @first_board.cell_of(piece)) }
   claim every pub method { @pace == old @pace }
+  claim every pub method except [set_speed] { @hurry.speed == old @hurry.speed }
   // Rule 6. This isn't a claim on every value, since it's false on the way into `catch_up`.
   claim every pub method {
     if (old self).is_on_time() { @is_on_time() }
@@ -81,9 +84,13 @@ spec fn Conductor.has_bumps_in_order(self) -> Bool {
   timeline.has_bumps_in_order(@timeline.entries)
 }
 
-// Says whether the hurry will clear the whole backlog within the allowed lag.
+// Says whether the backlog ahead of each key press will be cleared within that press's own lag.
 spec fn Conductor.is_on_time(self) -> Bool {
-  @timeline.backlog() <= @hurry.backlog and @hurry.time_left <= @pace.max_lag
+  every entry in @timeline.entries { @clears(entry) }
+}
+
+spec fn Conductor.clears(self, entry: Entry) -> Bool {
+  @hurry.clears(entry.ready_at - @timeline.now, entry.time_left(@pace.max_lag))
 }
 
 // Where the game has put a piece, by its placements and the moves that it hasn't undone.
@@ -96,7 +103,11 @@ export fn Conductor.new(placements: [Placement], pace: Pace) -> Conductor fails 
   claim succeeds
     == (pace.max_lag >= 0s and pace.max_decorated_backlog >= 0s and places_each_once(placements))
   claim if succeeds {
-    result.is_idle() and result.history.is_empty() and result.pace == pace
+    result.is_idle()
+      and result.history.is_empty()
+      and result.pace == pace
+      and result.hurry == Hurry.new()
+      and result.hurry.speed == 100
   }
 
   claim if succeeds { result.is_on_time() and result.has_bumps_in_order() }
@@ -146,6 +157,7 @@ export fn Conductor.report(edit self, effects: [Effect]) -> MoveNumber fails Pro
       (is_bump(effects) and @has_dropped(clip)) or any entry in @timeline.entries {
         entry.step.clip == clip
           and not entry.has_started
+          and entry.age == 0s
           and entry.step.is_droppable == is_mere_decoration(effects, index)
           and entry.step.is_in_bump == is_bump(effects)
       }
@@ -198,6 +210,7 @@ export fn Conductor.report(edit self, effects: [Effect]) -> MoveNumber fails Pro
     entry = scheduled[queued.size + index]
     entry.step == added[index]
       and not entry.has_started
+      and entry.age == 0s
       and (@timeline.entries.has(entry) or (is_bump(effects) and @has_dropped(entry.step.clip)))
   }
 
@@ -217,6 +230,7 @@ export fn Conductor.undo(edit self) -> MoveNumber? {
   claim identical(@first_board, old @first_board) and @next_move == old @next_move
   claim if result is some(move) { @keeps_others(old self, move) and @has_shed_decoration(move) }
   claim @timeline.now == old @timeline.now
+  claim every entry in @timeline.entries { entry.age == 0s or (old @timeline.entries).has(entry) }
 
   // What was playing turns around where it is, and what was waiting is dropped.
   claim if result is some(move) {
@@ -250,6 +264,11 @@ export fn Conductor.set_speed(edit self, percent: Int) fails Problem {
   // It isn't a move, and leaves everything where it is.
   claim identical(self, Conductor { ..old self, hurry: @hurry })
 
+  // It changes no hurry, and begins one only if something would be late at this speed.
+  claim if succeeds and (old @hurry.backlog > 0s or (old self).is_on_time_at(percent)) {
+    @hurry.backlog == old @hurry.backlog and @hurry.time_left == old @hurry.time_left
+  }
+
   speed = Speed.of(percent) else fail :speed_out_of_range(percent)
   is_slower = speed < @hurry.speed
   @hurry.set_speed(speed)
@@ -258,8 +277,19 @@ export fn Conductor.set_speed(edit self, percent: Int) fails Problem {
   }
 }
 
+spec fn Conductor.is_on_time_at(self, speed: Int) -> Bool {
+  every entry in @timeline.entries {
+    wait = entry.wait(@timeline.now, @pace.max_lag)
+    hurry.is_reached(wait.backlog.micros(), wait.time_left.micros(), speed, 100)
+  }
+}
+
 fn Conductor.catch_up(edit self, newest: MoveNumber) {
-  claim @is_on_time()
+  claim if every entry in old @timeline.entries { entry.age == 0s or (old self).clears(entry) } {
+    @is_on_time()
+  }
+
+  claim @hurry.speed == old @hurry.speed
   claim @keeps_others(old self, newest) and @has_shed_decoration(newest)
 
   // Hurrying drops only decoration, and changes nothing's place in the schedule.
@@ -278,10 +308,9 @@ fn Conductor.catch_up(edit self, newest: MoveNumber) {
 // Drops each effect of a bump that would start after the lag, or after a later move. It would
 // answer no key press. The hurry has to be planned first, since it shortens the wait.
 fn Conductor.drop_bumps(edit self, newest: MoveNumber, first_start: Duration?) {
-  proved require @hurry.time_left <= @pace.max_lag
   claim identical(self, Conductor { ..old self, timeline: @timeline, pending: @pending })
   claim @timeline.now == old @timeline.now and @timeline.backlog() == old @timeline.backlog()
-  claim (old @pending).is_prefix_of(@pending)
+  claim (old @pending).is_prefix_of(@pending) and @starts_bumps_within(@pace.max_lag)
   claim every entry in @timeline.entries { (old @timeline.entries).has(entry) }
   claim every entry in old @timeline.entries {
     is_behind =
@@ -318,15 +347,21 @@ spec fn Conductor.is_overtaken(self, entry: Entry, move: MoveNumber) -> Bool {
 }
 
 spec fn Conductor.starts_bumps_within(self, limit: Duration) -> Bool {
-  every entry in @timeline.entries { not entry.is_waiting_bump() or @wait_for(entry) <= limit }
+  every entry in @timeline.entries { not entry.is_waiting_bump() or @starts_within(entry, limit) }
 }
 
-spec fn Conductor.is_late(self, entry: Entry) -> Bool { @wait_for(entry) > @pace.max_lag }
+spec fn Conductor.is_late(self, entry: Entry) -> Bool {
+  entry.start > @timeline.now + @hurry.reach(@pace.max_lag)
+}
 
-// How long it is on the game's clock until an entry starts, or until the hurry ends if that's
-// later.
-spec fn Conductor.wait_for(self, entry: Entry) -> Duration {
-  max(entry.start - @timeline.now - (@hurry.backlog - @hurry.time_left), @hurry.time_left)
+// The limit is on the game's clock.
+spec fn Conductor.starts_within(self, entry: Entry, limit: Duration) -> Bool {
+  limit >= 0s and @hurry.plays(entry.start - @timeline.now, limit)
+}
+
+// Says whether an entry is a bump's that won't start within what's left of its lag.
+spec fn Conductor.is_overdue(self, entry: Entry) -> Bool {
+  entry.is_overdue(@timeline.now, @hurry, @pace.max_lag)
 }
 
 spec fn Conductor.has_turned(self, entry: Entry) -> Bool {
@@ -350,6 +385,8 @@ spec fn is_forward_in(entry: Entry, move: MoveNumber) -> Bool {
 // Call this once a frame, with the time since the last call. It returns what has happened, in
 // order.
 export fn Conductor.advance(edit self, elapsed: Duration) -> List<Cue> fails Problem {
+  // What's left of the queue once the bumps that have become late are dropped.
+  spec queue = (old @timeline.entries).filter(entry => not (old self).is_overdue(entry))
   claim fails == (elapsed < 0s)
   claim identical(@board, old @board) and identical(@history, old @history)
   claim identical(@first_board, old @first_board) and @next_move == old @next_move
@@ -372,31 +409,45 @@ export fn Conductor.advance(edit self, elapsed: Duration) -> List<Cue> fails Pro
   }
 
   // Nor can it tell which moves are bumps.
-  claim if succeeds and (old self).has_bumps_in_order() {
-    timeline.waits_for_bumps(result, old @timeline.entries)
+  claim if succeeds and (old self).has_bumps_in_order() { timeline.waits_for_bumps(result, queue) }
+
+  // A frame plays as far as the speed or the hurry reaches, whichever is faster, and has the cues
+  // that fall in that time.
+  spec until = if elapsed == forever {
+    forever
+  } else {
+    old @timeline.now + (old @hurry).reach(max(elapsed, 0s))
   }
 
-  // A frame plays its own length, plus at most what the hurry has yet to gain, and has the cues
-  // that fall in that time. So an effect is never slower than reported, and only faster in a hurry.
-  spec least = old @timeline.now + elapsed
-  spec most = least + (old @hurry.backlog - old @hurry.time_left)
+  spec first_played =
+    (old @pending).size + (old @timeline.entries).count(entry => (old self).is_overdue(entry))
   claim if succeeds {
-    timeline.has_all_due(result, old @timeline.entries, least)
-      and timeline.are_all_due(result[(old @pending).size..], old @timeline.entries, most)
+    timeline.has_all_due(result, queue, until)
+      and timeline.are_all_due(result[first_played..], queue, until)
   }
 
   claim if succeeds and not @timeline.entries.is_empty() {
-    least <= @timeline.now <= most
-      and timeline.is_played_until(@timeline.entries, old @timeline.entries, @timeline.now, elapsed)
+    @timeline.now == until and timeline.is_played_until(@timeline.entries, queue, until, elapsed)
   }
 
-  // Frames use up the hurry's time, and when that's gone, no key press is holding up another.
-  claim if succeeds { @hurry.time_left == max(old @hurry.time_left - elapsed, 0s) }
-  claim if succeeds and (old self).is_on_time() and @hurry.time_left == 0s {
-    timeline.is_caught_up(@timeline.entries)
+  // Frames use up the hurry's time, and never make it faster.
+  claim if succeeds { @hurry.time_left <= max(old @hurry.time_left - elapsed, 0s) }
+  claim @hurry.is_no_faster_than(old @hurry)
+
+  // Rule 6. Once a key press's lag is over, no earlier one is holding it up.
+  claim if succeeds and (old self).is_on_time() {
+    timeline.is_caught_up(@timeline.entries, @pace.max_lag)
   }
 
-  // Rule 7. Frames of any length count a bump's wait down, and when that's over it has started.
+  // Rule 7. No bump waits past its lag, whatever came since its key press. And frames alone never
+  // make one late.
+  claim if succeeds {
+    every entry in @timeline.entries {
+      if entry.is_waiting_bump() { entry.age < @pace.max_lag and not @is_overdue(entry) }
+    }
+  }
+
+  // Frames of any length count a bump's wait down, and when that's over it has started.
   claim every limit: Duration {
     if succeeds and (old self).starts_bumps_within(limit) {
       if elapsed < limit {
@@ -407,10 +458,16 @@ export fn Conductor.advance(edit self, elapsed: Duration) -> List<Cue> fails Pro
     }
   }
 
-  // No cue is lost, and an effect only leaves the queue with its cue to finish.
+  // No cue is lost, and an effect only leaves the queue with its cue to finish, or to drop.
   claim if succeeds { (old @pending).is_prefix_of(result) and @pending.is_empty() }
   claim if succeeds {
     every entry in old @timeline.entries {
+      not (old self).is_overdue(entry) or result.has(Cue { kind: :drop, clip: entry.step.clip })
+    }
+  }
+
+  claim if succeeds {
+    every entry in queue {
       clip = entry.step.clip
       is_told = entry.has_started or result.has(Cue { kind: :start, clip })
       (is_told and result.has(Cue { kind: :finish, clip })) or any kept in @timeline.entries {
@@ -423,6 +480,9 @@ export fn Conductor.advance(edit self, elapsed: Duration) -> List<Cue> fails Pro
 
   // This waits for the frame, since only the last speed that was set counts.
   @pending.append(@timeline.drop_overdue(@hurry, @pace.max_lag))
+  proof transcript.hurry_keeps_causes(@given, old @timeline, @timeline.entries)
+  prove @timeline.entries == queue
+  spec planned = @hurry
   length = @hurry.spend(elapsed)
   spec before = @timeline
   pending = replace(edit @pending, [])
@@ -437,6 +497,19 @@ export fn Conductor.advance(edit self, elapsed: Duration) -> List<Cue> fails Pro
     elapsed,
     @next_move,
   )
+  proof frame_keeps_limits(before, @timeline, planned, @hurry, elapsed, length, @pace.max_lag)
+  proof pending_keeps_bumps(pending, played, queue)
+  prove pending.size == first_played
+  prove (pending + played)[first_played..] == played
+  prove before.now + length == until
+  prove every cue in played {
+    any entry in queue {
+      entry.step.clip == cue.clip and entry.is_due(cue.kind, until)
+    }
+  }
+
+  proof starts_follow_moments(before, @timeline, played, until, elapsed)
+  prove if (old self).has_bumps_in_order() { timeline.has_bumps_in_order(queue) }
   cues = pending + played
   @given = proof_only(@given + cues)
   cues

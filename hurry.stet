@@ -155,22 +155,7 @@ pub fn Hurry.spend(edit self, elapsed: Duration) -> Duration {
     and @time_left <= max(old @time_left - elapsed, 0s)
   claim if @time_left == 0s { @backlog == 0s }
 
-  // However the game's time is cut into frames, nothing comes later than it was going to.
-  claim every length: Duration {
-    every limit: Duration {
-      if limit >= 0s and length > result and (old self).plays(length, limit) {
-        elapsed < limit and @plays(length - result, limit - elapsed)
-      }
-    }
-  }
-
-  claim every wait: Duration {
-    every limit: Duration {
-      if limit >= 0s and wait > result and (old self).clears(wait, limit) {
-        elapsed < limit and @clears(wait - result, limit - elapsed)
-      }
-    }
-  }
+  claim @follows(old self, elapsed, result) and @is_no_faster_than(old self)
 
   length = if elapsed == forever { forever } else { @reach(elapsed) }
   if length >= @backlog {
@@ -183,6 +168,25 @@ pub fn Hurry.spend(edit self, elapsed: Duration) -> Duration {
   self = Hurry { ..self, backlog, time_left: scale(backlog, @time_left, @backlog, :ceiling) }
   proof frame_keeps_plan(old self, self, elapsed, length)
   length
+}
+
+// Says whether a frame has put nothing off, so that it doesn't matter how the game's time is cut
+// up.
+pub spec fn Hurry.follows(self, before: Hurry, elapsed: Duration, played: Duration) -> Bool {
+  every length: Duration {
+    every limit: Duration {
+      if limit >= 0s and length > played {
+        (not before.plays(length, limit)
+            or (elapsed < limit and @plays(length - played, limit - elapsed)))
+          and (not before.clears(length, limit)
+            or (elapsed < limit and @clears(length - played, limit - elapsed)))
+      }
+    }
+  }
+}
+
+pub spec fn Hurry.is_no_faster_than(self, other: Hurry) -> Bool {
+  @backlog.micros() * other.time_left.micros() <= other.backlog.micros() * @time_left.micros()
 }
 
 // Returns how much of the timeline the next `elapsed` will play, unless a key is pressed or the

@@ -32,6 +32,10 @@ fn Entry.cue(self, kind: CueKind) -> Cue { Cue { kind, clip: @step.clip } }
 // Returns how much of the lag this entry's key press has left.
 pub fn Entry.time_left(self, max_lag: Duration) -> Duration { max(max_lag - @age, 0s) }
 
+pub fn Entry.wait(self, now: Duration, max_lag: Duration) -> Wait {
+  Wait { backlog: @ready_at - now, time_left: @time_left(max_lag) }
+}
+
 spec fn Entry.is_timely(self, now: Duration) -> Bool {
   0s <= @start <= @end and if @has_started { @start <= now } else { now <= @start }
 }
@@ -44,6 +48,7 @@ pub spec fn Entry.is_turned(self, entry: Entry, now: Duration) -> Bool {
   @has_started
     and @step.clip == Clip { ..entry.step.clip, is_backward: true }
     and @end == now + (now - entry.start)
+    and @age == 0s
 }
 
 pub spec fn Entry.undo_cue(self) -> Cue {
@@ -80,6 +85,10 @@ fn Entry.misses(self, deadlines: Deadlines) -> Bool {
 
 // Says whether this is a bump's effect that won't start before its key press's lag is over.
 pub fn Entry.is_overdue(self, now: Duration, hurry: Hurry, max_lag: Duration) -> Bool {
+  claim if now >= 0s {
+    result == (@is_waiting_bump() and not hurry.plays(@start - now, @time_left(max_lag)))
+  }
+
   @step.is_in_bump and not @has_started and @start > now + hurry.reach(@time_left(max_lag))
 }
 
@@ -148,7 +157,7 @@ pub type Timeline {
 }
   claim @now >= 0s
   claim every entry in @entries { @summary.covers(entry) }
-  claim every entry in @entries { entry.is_timely(@now) }
+  claim every entry in @entries { entry.is_timely(@now) and entry.age >= 0s }
   // An effect that's playing backward may have turned around, and so be shorter.
   claim every entry in @entries {
     entry.is_whole() or (entry.has_started and entry.step.clip.is_backward)
@@ -185,12 +194,12 @@ spec fn is_clear_by(entry: Entry, step: Step, time: Duration) -> Bool {
     and (entry.start <= time or not entry.is_opening)
 }
 
-// Says whether no effect is waiting for an earlier key press to begin, or to let go of a piece or a
-// cell.
-pub spec fn is_caught_up(queue: [Entry]) -> Bool {
+// Says whether no effect whose lag is over is waiting for an earlier key press to begin, or to let
+// go of a piece or a cell.
+pub spec fn is_caught_up(queue: [Entry], max_lag: Duration) -> Bool {
   every j in 0..queue.size {
     every i in 0..j {
-      if may_lag_behind(queue[i], queue[j]) {
+      if may_lag_behind(queue[i], queue[j]) and queue[j].age >= max_lag {
         not is_linked(queue[i].step, queue[j].step)
           and (queue[i].has_started or not queue[i].is_opening)
       }
@@ -266,13 +275,23 @@ pub fn Timeline.new() -> Timeline { Timeline {} }
 // Returns how much has to be played before no move is waiting for an earlier one. A long move
 // isn't a backlog until the player makes another that needs it to begin, or to free a piece or a
 // cell. That counts even if the effect that needs it also has longer to wait for its own move.
-pub fn Timeline.backlog(self) -> Duration { max(@summary.caught_up_at - @now, 0s) }
+pub fn Timeline.backlog(self) -> Duration {
+  claim every entry in @entries { entry.ready_at - @now <= result }
+
+  max(@summary.caught_up_at - @now, 0s)
+}
 
 // Lists the backlog ahead of each entry that has one, and how long there is to play it.
 pub fn Timeline.waits(self, max_lag: Duration) -> List<Wait> {
-  @entries
-    .filter(entry => entry.ready_at > @now)
-    .map(entry => Wait { backlog: entry.ready_at - @now, time_left: entry.time_left(max_lag) })
+  claim every wait in result {
+    any entry in @entries { entry.ready_at > @now and wait == entry.wait(@now, max_lag) }
+  }
+
+  claim every entry in @entries {
+    entry.ready_at <= @now or result.has(entry.wait(@now, max_lag))
+  }
+
+  @entries.filter(entry => entry.ready_at > @now).map(entry => entry.wait(@now, max_lag))
 }
 
 // Schedules a move's steps, each as early as it can be. It returns when the first of them starts.
@@ -338,7 +357,8 @@ pub spec fn is_extended(after: [Entry], before: [Entry], steps: [Step]) -> Bool 
   after.size == before.size + steps.size
     and after[..before.size] == before
     and every i in 0..steps.size {
-      after[before.size + i].step == steps[i] and not after[before.size + i].has_started
+      entry = after[before.size + i]
+      entry.step == steps[i] and not entry.has_started and entry.age == 0s
     }
 }
 
@@ -369,6 +389,7 @@ pub fn Timeline.rewind(edit self, move: MoveNumber, steps: [Step], spans: [Span]
     entry.step.clip.is_backward or ((old @entries).has(entry) and not entry.is_forward_in(move))
   }
 
+  claim every entry in @entries { entry.age == 0s or (old @entries).has(entry) }
   claim every entry in old @entries {
     if not entry.is_forward_in(move) {
       @entries.has(entry)
@@ -656,7 +677,7 @@ fn Timeline.push(edit self, take entry: Entry) {
   }
 
   proved require if entry.step.is_direct() { entry.is_opening }
-  proved require entry.is_timely(@now)
+  proved require entry.is_timely(@now), entry.age == 0s
   proved require entry.is_whole() or (entry.has_started and entry.step.clip.is_backward)
   claim @entries == old @entries + [entry]
 
@@ -692,6 +713,7 @@ pub fn Timeline.drop_bumps(edit self, deadlines: Deadlines) -> List<Cue> {
 pub fn Timeline.drop_overdue(edit self, hurry: Hurry, max_lag: Duration) -> List<Cue> {
   claim @now == old @now and @backlog() == old @backlog()
   claim @entries == (old @entries).filter(entry => not entry.is_overdue(@now, hurry, max_lag))
+  claim result.size == (old @entries).count(entry => entry.is_overdue(@now, hurry, max_lag))
   claim every cue in result { cue.kind is :drop }
   claim every entry in old @entries {
     not entry.is_overdue(@now, hurry, max_lag) or result.has(entry.cue(:drop))
@@ -720,12 +742,17 @@ fn last_bump_at(entries: [Entry]) -> Duration {
 // Moves the playhead by `length` while `elapsed` passes on the game's clock, and returns the cues
 // that it passed, in order.
 pub fn Timeline.play(edit self, length: Duration, elapsed: Duration) -> List<Cue> {
-  require length >= 0s
+  require length >= 0s, elapsed >= 0s
 
   claim is_played_until(@entries, old @entries, old @now + length, elapsed)
   claim @entries.is_empty() or @now == old @now + length
   claim @backlog() <= max(old @backlog() - length, 0s)
-  claim if @backlog() == 0s { is_caught_up(@entries) }
+  claim every max_lag: Duration {
+    if every entry in @entries { entry.age < max_lag or entry.ready_at <= @now } {
+      is_caught_up(@entries, max_lag)
+    }
+  }
+
   claim are_cues_until(result, old @entries, old @now + length)
   claim if has_bumps_in_order(old @entries) {
     waits_for_bumps(result, old @entries) and has_bumps_in_order(@entries)
@@ -735,11 +762,17 @@ pub fn Timeline.play(edit self, length: Duration, elapsed: Duration) -> List<Cue
   cues = @cues_until(now)
 
   @entries.retain(entry => entry.end > now)
-  for edit entry in @entries {
+  spec kept = @entries
+  for at, edit entry in @entries {
+    invariant @entries.size == kept.size and every i in 0..kept.size {
+      @entries[i] == if i < at { kept[i].at(now, elapsed) } else { kept[i] }
+    }
+
     entry.has_started = entry.start <= now
     entry.age += elapsed
   }
 
+  prove every entry in @entries { entry.end > now and @summary.covers(entry) }
   @summary.held_until.retain((_, end) => end > now)
   @now = now
 

@@ -114,12 +114,6 @@ pub fn Hurry.keep_up(edit self, backlog: Duration, waits: [Wait]) {
     late.map(wait => scale(backlog, wait.time_left, wait.backlog, :floor)).min() else return
   prove every wait in late {
     time_left.micros() * wait.backlog.micros() <= backlog.micros() * wait.time_left.micros()
-  } by {
-    mul_monotonic(
-      time_left.micros(),
-      scale(backlog, wait.time_left, wait.backlog, :floor).micros(),
-      wait.backlog.micros(),
-    )
   }
 
   proof beats_speed(late[0], backlog, time_left, @speed)
@@ -132,7 +126,6 @@ pub fn Hurry.keep_up(edit self, backlog: Duration, waits: [Wait]) {
         time_left.micros(),
       )
   } by {
-    cases late.has(wait)
     reaches_faster(
       wait.backlog.micros(),
       wait.time_left.micros(),

@@ -13,7 +13,6 @@ proof fn beats_speed(wait: Wait, backlog: Duration, time_left: Duration, speed: 
   claim time_left.micros() * speed <= backlog.micros() * 100
 
   mul_monotonic(time_left.micros() * w, backlog.micros() * l, speed)
-  mul_monotonic(l * speed, w * 100, backlog.micros())
 }
 
 proof fn reaches_faster(length: Int, limit: Int, backlog: Int, time_left: Int, speed: Speed) {
@@ -62,8 +61,6 @@ proof fn frame_keeps_plan(before: Hurry, after: Hurry, elapsed: Duration, played
       limit.micros(),
     )
   }
-
-  prove (after.time_left.micros() - 1) * b < (t - elapsed.micros()) * b
 }
 
 // Playing at least a frame's share leaves each point of the backlog due no later than it was.
@@ -86,14 +83,8 @@ proof fn stays_ahead(
 
   if 0 <= limit < time and length > played and is_reached(length, limit, backlog, time) {
     spec rest = backlog - (length - 1)
-    mul_monotonic(played, length - 1, time)
-    prove elapsed < limit
-    prove rest * time > backlog * (time - limit)
     prove rest > 0
     mul_monotonic(backlog * (time - limit) + 1, rest * time, time - elapsed)
     mul_monotonic((backlog - played) * time, backlog * (time - elapsed), time - limit)
-    prove rest * (time - elapsed) * time > (backlog - played) * (time - limit) * time
-    prove rest * (time - elapsed) > (backlog - played) * (time - limit)
-    mul_monotonic(time_after, time - elapsed, length - 1 - played)
   }
 }

@@ -499,6 +499,8 @@ export fn Conductor.advance(edit self, elapsed: Duration) -> List<Cue> fails Pro
   )
   proof frame_keeps_limits(before, @timeline, planned, @hurry, elapsed, length, @pace.max_lag)
   proof pending_keeps_bumps(pending, played, queue)
+
+  // These say what was played in the claims' terms. The search takes far longer without them.
   prove pending.size == first_played
   prove (pending + played)[first_played..] == played
   prove before.now + length == until

@@ -116,25 +116,7 @@ pub fn Hurry.keep_up(edit self, backlog: Duration, waits: [Wait]) {
     time_left.micros() * wait.backlog.micros() <= backlog.micros() * wait.time_left.micros()
   }
 
-  proof beats_speed(late[0], backlog, time_left, @speed)
-  prove every wait in waits {
-    time_left == 0s
-      or is_reached(
-        wait.backlog.micros(),
-        wait.time_left.micros(),
-        backlog.micros(),
-        time_left.micros(),
-      )
-  } by {
-    reaches_faster(
-      wait.backlog.micros(),
-      wait.time_left.micros(),
-      backlog.micros(),
-      time_left.micros(),
-      @speed,
-    )
-  }
-
+  proof outruns_speed(late[0], waits, backlog, time_left, @speed)
   self = Hurry { ..self, backlog, time_left }
 }
 

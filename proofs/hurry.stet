@@ -2,17 +2,31 @@
 
 part of hurry
 
-// A hurry that's in time for a wait is faster than a speed that isn't.
-proof fn beats_speed(wait: Wait, backlog: Duration, time_left: Duration, speed: Speed) {
-  spec w = wait.backlog.micros()
-  spec l = wait.time_left.micros()
+// A hurry that's in time for a wait which the speed misses is in time for all that the speed meets.
+proof fn outruns_speed(
+  late: Wait,
+  waits: [Wait],
+  backlog: Duration,
+  time_left: Duration,
+  speed: Speed,
+) {
+  spec b = backlog.micros()
+  spec t = time_left.micros()
 
-  require w > 0, backlog > 0s, not is_reached(w, l, speed, 100)
-  require time_left.micros() * w <= backlog.micros() * l
+  require late.backlog > 0s, b > 0, t >= 0, every wait in waits { wait.time_left >= 0s }
+  require not is_reached(late.backlog.micros(), late.time_left.micros(), speed, 100)
+  require t * late.backlog.micros() <= b * late.time_left.micros()
 
-  claim time_left.micros() * speed <= backlog.micros() * 100
+  claim every wait in waits {
+    if t > 0 and is_reached(wait.backlog.micros(), wait.time_left.micros(), speed, 100) {
+      is_reached(wait.backlog.micros(), wait.time_left.micros(), b, t)
+    }
+  } by {
+    reaches_faster(wait.backlog.micros(), wait.time_left.micros(), b, t, speed)
+  }
 
-  mul_monotonic(time_left.micros() * w, backlog.micros() * l, speed)
+  mul_monotonic(t * late.backlog.micros(), b * late.time_left.micros(), speed)
+  prove t * speed <= b * 100
 }
 
 proof fn reaches_faster(length: Int, limit: Int, backlog: Int, time_left: Int, speed: Speed) {

@@ -31,7 +31,7 @@ None.
 - The default pace is a `max_lag` of 100 ms and a `max_decorated_backlog` of 200 ms.
 - A hurry speeds up everything that's playing, related or not. It doesn't slow down until its backlog has been played or undone, even if a faster speed takes over for a while.
 - `max_lag` is on the game's clock at every speed. A hurry begins only when the speed alone would keep a move or an undo waiting longer, and goes just fast enough. So at a slow speed, a hurry may be slower than normal.
-- Lowering the speed gives a waiting key press no more time. A move or an undo that would now be late begins a hurry. A bump that would now be late is dropped as the next frame begins, so it's kept if the speed is put back before then.
+- Lowering the speed gives a waiting key press no more time. A move or an undo that would now be late begins a hurry. A bump that would now be late is dropped as the next frame begins, so it's kept if the speed is put back before then. A key press in between goes by the speed that's set when it's made.
 - A bump that would only be in time because of a later move's hurry is dropped if that move is undone.
 - Decoration that has started isn't cut short by a hurry. Decoration may still be playing in a cell when the next effect starts there.
 - Outside a bump, the limit on lag doesn't cover decoration. It may wait longer for an earlier move's piece or cell, and that causes no hurry.

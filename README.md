@@ -108,27 +108,29 @@ A move of 100,000 effects that follow each other takes about 1.5 s to report, pl
 
 ## What's proved
 
-These hold for any run of moves, undos and frames, at any pace. The numbers are those of the rules in [NOTES.md](NOTES.md). Times end about 36,000 years after the queue was last empty, and an effect that's still playing then is cut short.
+These hold for any run of moves, undos, frames and changes of speed, at any pace. The numbers are those of the rules in [NOTES.md](NOTES.md). Times end about 36,000 years after the queue was last empty, and an effect that's still playing then is cut short.
 
 | Rule | Proved | Where the proof stops, and tests take over |
 |-|-|-|
 | 1. Causes | An effect's cue to start forward comes after each cause's cue to finish, even if they take no time, or after its cue to start if the moment is before its end. It never starts, or is among the animations, while a cause is waiting, is short of its moment, or is playing and has none. | That its cues follow its cause's sound. That an undo of a move with no moment plays effects before their causes. |
 | 2. One movement | Between the cues that start two effects that move the same piece, the first one has its cue to finish. No piece is in two of the animations. Effects that share a piece or a cell don't play together, unless one is decoration or both are in one move that has a moment. In such a move they're scheduled to take turns going forward, unless one is in the other's chain. | That an effect starts as soon as nothing is in its way, so that unrelated ones do play together, and a chain does overlap. That what took turns in a move with a moment does so on undo, where no piece is moved by both. |
 | 3. Cells | When the conductor is idle, it shows just the pieces and the cells that follow from the placements and the moves that haven't been undone. That covers any run of undos, and `forget_history`. | That the animations lead to those cells, which is rule 5. |
-| 4. Order | No effect has its cue to start forward, or is among the animations, before the earlier moves have begun. Nor does it have that cue while an earlier bump's effect is waiting. A move or an undo takes nothing of another move off the queue but decoration that's waiting, and changes nothing else's place in the schedule. It drops all of that decoration when the backlog is over the limit. Otherwise only a move drops any, and only a bump's that it would overtake or that's late. | That an undo takes its turn. That no effect gets a `drop` cue that it shouldn't. |
-| 5. No jumps | Each piece that a playing effect moves is shown between that motion's `from` and `to`, at the effect's progress. Any other is shown where its next motion begins, or else in its reported cell. An undo turns what's playing around, with as long to go back as it had played. Nothing that can be waited for lasts over an hour. | That each motion begins where the last one ended, which includes what an undo plays backward. The value of `progress`. |
-| 6. Catching up | Once `max_lag` has passed since the latest move or undo, nothing but decoration is waiting for an earlier one to begin, or to free a piece or a cell. | That each move keeps its own limit while more keys are pressed. How large the backlog is, when it starts a hurry, and how fast that goes. That the queue empties. |
-| 7. Bumps | Once `max_lag` has passed since a report, in frames of any length and with no other key pressed, no effect of a bump is waiting. | That a bump keeps its limit while more keys are pressed. That its own report drops no effect that would have started in time. |
+| 4. Order | No effect has its cue to start forward, or is among the animations, before the earlier moves have begun. Nor does it have that cue while an earlier bump's effect is waiting. A move or an undo takes nothing of another move off the queue but decoration that's waiting, and changes nothing else's place in the schedule. It drops all of that decoration when the backlog is over the limit. Otherwise a move drops only a bump's that it would overtake or that's late, and a frame only a bump's that has become late. | That an undo takes its turn. That no effect gets a `drop` cue that it shouldn't. |
+| 5. No jumps | Each piece that a playing effect moves is shown between that motion's `from` and `to`, at the effect's progress. Any other is shown where its next motion begins, or else in its reported cell. An undo turns what's playing around, with as long to go back as it had played. Nothing that can be waited for lasts over an hour. Setting the speed leaves the queue and the playhead as they are. | That each motion begins where the last one ended, which includes what an undo plays backward. The value of `progress`. |
+| 6. Catching up | Once `max_lag` has passed since a move or an undo, nothing of it but decoration is waiting for an earlier one to begin, or to free a piece or a cell, whatever keys and speeds came in between. Setting the speed begins a hurry only if one of them would be late. | How large the backlog is, and how fast a hurry goes. That the queue empties. |
+| 7. Bumps | Once `max_lag` has passed since a report, no effect of a bump is waiting, whatever frames, keys and speeds came in between. A frame drops just those that wouldn't start in time, and frames alone never make one late. | That later keys never make one late if the speed isn't set. That its own report drops no effect that would have started in time. |
 | 8. Film | In the timing that's worked out for the undo of a move with a moment, two effects that met or overlapped keep their distance, and two that took turns still do. | That the undo is given the times that were seen, and plays by that timing. That gaps are left out, and how far it's put off. |
+| 9. Same cues | Nothing. | All of it. |
 
 Also proved:
 - Every reported effect is queued, and only leaves the queue with a cue. It's treated as decoration just when it's marked as that, moves no piece and causes nothing, and as part of a bump just when all of its move's effects are.
-- An effect lasts as long as was reported, unless a hurry or an undo shortens it.
-- A frame returns all the cues that were waiting, and every start, sound and finish that's due by its end.
+- An effect lasts as long as was reported, at normal speed, unless an undo shortens it. A frame plays as much as the speed or the hurry reaches, whichever is more, rounded up to a microsecond. The longest frame plays everything.
+- A level begins at speed 100, and only `set_speed` changes that. It takes no move number, and leaves what can be undone as it is.
+- A frame returns all the cues that were waiting, and every start, sound and finish that's due by its end, apart from those of a late bump that it drops.
 - `forget_history` changes nothing but what can be undone.
 - A call is refused for the reasons under Refusals and for no others, and then changes nothing.
 - No index or sum in the library can fail, short of a counter passing 2^63.
 
 **Checked at run time:** that nothing is in the way of an effect that turns around. Only a bug in the library could break that, and it would stop the process, as running out of memory does.
 
-**Only tested:** the table's last column, the order of cues beyond those rules, which reason a refusal gives, and the C++ header. Besides examples, random play is compared with a slow model, with and without hurrying ([tests/model.tests](tests/model.tests)). A spectator also checks every cue and pose against the first seven rules, at random paces and frame rates, and compares an undo's frames with those that it saw ([tests/spectator.tests](tests/spectator.tests)).
+**Only tested:** the table's last column, the order of cues beyond those rules, which reason a refusal gives, and the C++ header. Besides examples, random play is compared with a slow model, with and without hurrying and changes of speed ([tests/model.tests](tests/model.tests)). A spectator also checks every cue and pose against the first seven rules, at random paces, speeds and frame rates. It compares an undo's frames with those that it saw, and a move's cues at different speeds ([tests/spectator.tests](tests/spectator.tests)).

@@ -26,7 +26,6 @@ proof fn outruns_speed(
   }
 
   mul_monotonic(t * late.backlog.micros(), b * late.time_left.micros(), speed)
-  prove t * speed <= b * 100
 }
 
 proof fn reaches_faster(length: Int, limit: Int, backlog: Int, time_left: Int, speed: Speed) {

@@ -108,29 +108,32 @@ A move of 100,000 effects that follow each other takes about 1.5 s to report, pl
 
 ## What's proved
 
-These hold for any run of moves, undos, frames and changes of speed, at any pace. The numbers are those of the rules in [NOTES.md](NOTES.md). Times end about 36,000 years after the queue was last empty, and an effect that's still playing then is cut short.
+These hold for any run of moves, undos, frames and changes of speed, at any pace. The numbers are those of the rules in [NOTES.md](NOTES.md). An effect is *waiting* from its report until it starts or is dropped. A move has *begun* once its effects that have no cause have all started, apart from decoration. The *backlog* is how much has to play before no key press is held up by an earlier one.
 
-| Rule | Proved | Where the proof stops, and tests take over |
+| Rule | Proved | Only tested |
 |-|-|-|
-| 1. Causes | An effect's cue to start forward comes after each cause's cue to finish, even if they take no time, or after its cue to start if the moment is before its end. It never starts, or is among the animations, while a cause is waiting, is short of its moment, or is playing and has none. | That its cues follow its cause's sound. That an undo of a move with no moment plays effects before their causes. |
-| 2. One movement | Between the cues that start two effects that move the same piece, the first one has its cue to finish. No piece is in two of the animations. Effects that share a piece or a cell don't play together, unless one is decoration or both are in one move that has a moment. In such a move they're scheduled to take turns going forward, unless one is in the other's chain. | That an effect starts as soon as nothing is in its way, so that unrelated ones do play together, and a chain does overlap. That what took turns in a move with a moment does so on undo, where no piece is moved by both. |
-| 3. Cells | When the conductor is idle, it shows just the pieces and the cells that follow from the placements and the moves that haven't been undone. That covers any run of undos, and `forget_history`. | That the animations lead to those cells, which is rule 5. |
-| 4. Order | No effect has its cue to start forward, or is among the animations, before the earlier moves have begun. Nor does it have that cue while an earlier bump's effect is waiting. A move or an undo takes nothing of another move off the queue but decoration that's waiting, and changes nothing else's place in the schedule. It drops all of that decoration when the backlog is over the limit. Otherwise a move drops only a bump's that it would overtake or that's late, and a frame only a bump's that has become late. | That an undo takes its turn. That no effect gets a `drop` cue that it shouldn't. |
-| 5. No jumps | Each piece that a playing effect moves is shown between that motion's `from` and `to`, at the effect's progress. Any other is shown where its next motion begins, or else in its reported cell. An undo turns what's playing around, with as long to go back as it had played. Nothing that can be waited for lasts over an hour. Setting the speed leaves the queue and the playhead as they are. | That each motion begins where the last one ended, which includes what an undo plays backward. The value of `progress`. |
-| 6. Catching up | Once `max_lag` has passed since a move or an undo, nothing of it but decoration is waiting for an earlier one to begin, or to free a piece or a cell, whatever keys and speeds came in between. Setting the speed begins a hurry only if one of them would be late. | How large the backlog is, and how fast a hurry goes. That the queue empties. |
-| 7. Bumps | Once `max_lag` has passed since a report, no effect of a bump is waiting, whatever frames, keys and speeds came in between. A frame drops just those that wouldn't start in time, and frames alone never make one late. | That later keys never make one late if the speed isn't set. That its own report drops no effect that would have started in time. |
-| 8. Film | In the timing that's worked out for the undo of a move with a moment, two effects that met or overlapped keep their distance, and two that took turns still do. | That the undo is given the times that were seen, and plays by that timing. That gaps are left out, and how far it's put off. |
+| 1. Causes | Going forward, an effect starts only once each of its causes has reached its moment, or has finished if it has none. Its cue to start follows the cause's cue to finish, or the cause's cue to start if the moment is before the end. | That its cues follow its cause's sound. That in a move with no moment, an undo takes effects back before their causes. |
+| 2. One movement | No piece is in two movements at once, in the cues or in `animations()`. Effects that share a piece or a cell take turns, apart from decoration. Within a move that has a moment, taking turns is proved only going forward, and for effects that aren't in each other's chain. | That those effects take turns on undo too. That an effect starts as soon as nothing is in its way, so that unrelated ones do play together, and a chain does overlap. |
+| 3. Cells | When the level is idle, it shows just the pieces and the cells that follow from the placements and the moves that haven't been undone, even after `forget_history`. | That the animations lead to those cells, which is rule 5. |
+| 4. Order | No effect starts forward until the earlier moves have begun, and each effect of an earlier bump has started or been dropped. A key press never reschedules another move's effects, and drops none of them but waiting decoration. It drops all of that if the backlog is over `max_decorated_backlog`. Otherwise only a bump loses effects in that way, when they're late or a move would overtake them. | That an undo takes its turn. That no effect gets a `drop` cue that it shouldn't. |
+| 5. No jumps | A moving piece is shown between its motion's `from` and `to`, at its effect's progress. Any other is shown where its next motion begins, or else in its reported cell. An undo turns what's playing around, with as far to go back as it had played. Setting the speed moves nothing. No effect but decoration lasts over an hour. | That an undo plays the finished effects backward. That each motion begins where the last one ended. The value of `progress`. |
+| 6. Catching up | Once `max_lag` has passed since a move or an undo, no earlier key press is holding up any of it but decoration. Setting the speed begins a hurry only if some key press's backlog wouldn't be played in time. | That the level becomes idle. |
+| 7. Bumps | Once `max_lag` has passed since a bump was reported, none of its effects is waiting. A frame drops just those that wouldn't start in time, and frames alone never make one late. | That later keys never make one late if the speed isn't set. That its own report drops no effect that would have started in time. |
+| 8. Film | Only the arithmetic that times the undo of a move with a moment. In its answer, effects that met or overlapped keep their distance, and those that took turns still do. | That the undo really plays by that answer, from the times that were seen. That gaps are left out, and how long the undo waits for earlier key presses. |
 | 9. Same cues | Nothing. | All of it. |
 
+**The proofs don't stop a hurry from going too fast.** How large the backlog is, when a key press begins a hurry, and how fast that goes are only tested. So a hurry could skip a whole movement and still meet all that's proved of rules 5 and 6. [REVIEWS.md](REVIEWS.md) has a case where one does.
+
 Also proved:
-- Every reported effect is queued, and only leaves the queue with a cue. It's treated as decoration just when it's marked as that, moves no piece and causes nothing, and as part of a bump just when all of its move's effects are.
-- An effect lasts as long as was reported, at normal speed, unless an undo shortens it. A frame plays as much as the speed or the hurry reaches, whichever is more, rounded up to a microsecond. The longest frame plays everything.
+- Every reported effect stays in the queue until it has a cue to finish or to drop. It's treated as decoration just when it's marked as that, moves no piece and causes nothing. A move is treated as a bump just when it has effects and all are decoration.
+- An effect lasts as long as was reported, at normal speed, unless an undo shortens it or times end, about 36,000 years after the queue was last empty.
+- A frame plays at the speed or at the hurry's rate, whichever is faster, rounded up to a microsecond. The longest frame plays everything.
+- A frame returns the cues from the calls since the last frame, and every start, sound and finish that's due by its end, apart from those of a late bump that it drops.
 - A level begins at speed 100, and only `set_speed` changes that. It takes no move number, and leaves what can be undone as it is.
-- A frame returns all the cues that were waiting, and every start, sound and finish that's due by its end, apart from those of a late bump that it drops.
 - `forget_history` changes nothing but what can be undone.
 - A call is refused for the reasons under Refusals and for no others, and then changes nothing.
 - No index or sum in the library can fail, short of a counter passing 2^63.
 
-**Checked at run time:** that nothing is in the way of an effect that turns around. Only a bug in the library could break that, and it would stop the process, as running out of memory does.
+**Checked on every undo:** that an effect which turns around shares no piece or cell with an unfinished effect of another key press, apart from decoration. Rule 2 rests on that check. Only a bug in the library could make it fail, and that would stop the process, as running out of memory does.
 
-**Only tested:** the table's last column, the order of cues beyond those rules, which reason a refusal gives, and the C++ header. Besides examples, random play is compared with a slow model, with and without hurrying and changes of speed ([tests/model.tests](tests/model.tests)). A spectator also checks every cue and pose against the first seven rules, at random paces, speeds and frame rates. It compares an undo's frames with those that it saw, and a move's cues at different speeds ([tests/spectator.tests](tests/spectator.tests)).
+**Also only tested:** the order of cues beyond those rules, which reason a refusal gives, and the C++ header. Besides examples, random play is compared with a slow model, with and without hurrying and changes of speed ([tests/model.tests](tests/model.tests)). A spectator also checks every cue and pose against the first seven rules, at random paces, speeds and frame rates. It compares an undo's frames with those that it saw, and a move's cues at different speeds ([tests/spectator.tests](tests/spectator.tests)).

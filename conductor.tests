@@ -1027,3 +1027,79 @@ test "a new bump counts on the hurry that a lower speed has just begun" {
   expect conductor.log(20, 200)
     == "100: finish 0.0, start 1.0; 120: finish 1.0, start 2.0, sound 2.0"
 }
+
+// Reports a move for each of these lengths, in ms, that takes piece 1 one cell on.
+fn Conductor.slide_on(edit self, lengths: [Int]) {
+  for length in lengths {
+    cell = @board.cell_of(1) else panic("piece 1 is on the board")
+    _ = @report([slide(1, cell, cell + 1, length * 1ms)])
+  }
+}
+
+// At 80 ms, a third slide has just come behind a hurried one of 3 s and one of 160 ms.
+fn three_quick_keys() -> Conductor {
+  var conductor = level([], Pace.standard())
+  conductor.slide_on([3000, 160])
+  expect conductor.log(0, 80) == "0: start 0.0"
+  conductor.slide_on([100])
+  conductor
+}
+
+test "a hurry slows down once its most urgent key press is served" {
+  var conductor = three_quick_keys()
+  expect conductor.log(80, 140) == "100: finish 0.0, start 1.0"
+  expect conductor.view() == "1:11>12@0.5 2:20 3:30"
+  expect conductor.log(140, 500) == "180: finish 1.0, start 2.0; 280: finish 2.0"
+}
+
+test "a bump counts only on the hurry that the waiting key presses need" {
+  var conductor = three_quick_keys()
+  _ = conductor.log(80, 170)
+  _ = conductor.report([thud(1)])
+  expect conductor.log(170, 180) == "170: drop 3.0; 180: finish 1.0, start 2.0"
+  _ = conductor.report([thud(1)])
+  expect conductor.log(180, 500) == "280: finish 2.0, start 4.0, sound 4.0; 360: finish 4.0"
+}
+
+test "a hurry speeds up for a later key press that's more urgent" {
+  var conductor = level([], Pace.standard())
+  conductor.slide_on([200, 900])
+  expect conductor.log(0, 50) == "0: start 0.0"
+  conductor.slide_on([100])
+  expect conductor.log(50, 500)
+    == "60: finish 0.0, start 1.0; 150: finish 1.0, start 2.0; 250: finish 2.0"
+}
+
+test "an undo and a key in one frame skip nothing" {
+  var conductor = level([], Pace.standard())
+  conductor.slide_on([100, 500, 100])
+  _ = conductor.advance(16_666us)
+  _ = conductor.undo()
+  _ = conductor.report([slide(1, 12, 14)])
+  expect conductor.after(0s) == "drop 2.0"
+  expect conductor.view() == "1:10>11@0.99996 2:20 3:30"
+  expect conductor.after(50ms) == "finish 0.0, start 1.0"
+  expect conductor.view() == "1:11>12@0.499996 2:20 3:30"
+  expect conductor.after(50ms) == "finish 1.0, start 3.0"
+}
+
+test "a hurry ends once the key press that needed it is undone" {
+  var conductor = level([], Pace.standard())
+  conductor.slide_on([100, 500, 100])
+  conductor.undo_after(10)
+  expect conductor.log(10, 1000) == "10: drop 2.0; 50: finish 0.0, start 1.0; 550: finish 1.0"
+}
+
+test "a speed that no frame used leaves no hurry behind" {
+  var conductor = level([], Pace.standard())
+  conductor.set_speed(1000)
+  conductor.slide_on([800, 100])
+  if each(false, true) {
+    conductor.set_speed(100)
+    conductor.set_speed(1000)
+  }
+
+  expect conductor.log(0, 60) == "0: start 0.0"
+  conductor.set_speed(100)
+  expect conductor.log(60, 500) == "100: finish 0.0, start 1.0; 200: finish 1.0"
+}

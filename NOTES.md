@@ -13,6 +13,7 @@ None.
 7. A bump starts within `max_lag` of my key press, or not at all, even if the speed changes while it waits.
 8. Unless an earlier key press is in the way, an undo takes an effect back at the same point of its cause at which I saw it happen.
 9. A move that's played alone, or undone alone after it has finished, gives me the same cues in the same order at every speed.
+10. A hurry is always fast enough for `max_lag`, and never faster than a waiting key press needs.
 
 ## Other rules
 - Things that happen as one, such as a push, are one effect with several motions.
@@ -29,9 +30,12 @@ None.
 - Whether a later move starts sooner than a bump goes by the schedule at normal speed. So the bump is dropped even if a hurry would fit both into one frame.
 - The backlog lasts until earlier moves have freed every piece and cell that a move needs, however late in its chain it needs them. So a move can cause a hurry, and drop decoration, even if it wouldn't have been delayed.
 - The default pace is a `max_lag` of 100 ms and a `max_decorated_backlog` of 200 ms.
-- A hurry speeds up everything that's playing, related or not. It doesn't slow down until its backlog has been played or undone, even if a faster speed takes over for a while.
-- `max_lag` is on the game's clock at every speed. A hurry begins only when the speed alone would keep a move or an undo waiting longer, and goes just fast enough. So at a slow speed, a hurry may be slower than normal.
-- Lowering the speed gives a waiting key press no more time. A move or an undo that would now be late begins a hurry. A bump that would now be late is dropped as the next frame begins, so it's kept if the speed is put back before then. A key press in between goes by the speed that's set when it's made.
+- A key press that's waiting for earlier ones needs its own backlog played evenly over what's left of its own lag. In a frame that uses up that lag, it needs its whole backlog, and the speed for the rest of the frame.
+- A frame plays the most that any waiting key press needs, or what the speed gives if that's more, and no more than that. So a hurry slows down or ends once its most urgent key press is served or undone, or once a faster speed has got ahead of it.
+- A hurry speeds up everything that's playing, related or not.
+- `max_lag` is on the game's clock at every speed. So at a slow speed, a hurry may be slower than normal.
+- A bump is late if one frame, as long as what's left of its lag, wouldn't reach its start.
+- Lowering the speed gives a waiting key press no more time. A move or an undo that would now be late is hurried. A bump that would now be late is dropped as the next frame begins, so it's kept if the speed is put back before then. A key press in between goes by the speed that's set when it's made.
 - A bump that would only be in time because of a later move's hurry is dropped if that move is undone.
 - Decoration that has started isn't cut short by a hurry. Decoration may still be playing in a cell when the next effect starts there.
 - Outside a bump, the limit on lag doesn't cover decoration. It may wait longer for an earlier move's piece or cell, and that causes no hurry.

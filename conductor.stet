@@ -430,6 +430,23 @@ export fn Conductor.advance(edit self, elapsed: Duration) -> List<Cue> fails Pro
     @timeline.now == until and timeline.is_played_until(@timeline.entries, queue, until, elapsed)
   }
 
+  // Rule 10. That's all that the waiting key presses need, and no more.
+  claim if succeeds and elapsed < forever and not @timeline.entries.is_empty() {
+    every length: Duration {
+      (length <= @timeline.now - old @timeline.now)
+        == (old @timeline).plays(length, elapsed, @hurry.speed, @pace.max_lag)
+    }
+  }
+
+  // Rule 5. A frame of no length moves nothing, unless no lag is allowed.
+  claim if elapsed == 0s and @pace.max_lag > 0s and (old self).is_on_time() {
+    every entry in queue {
+      entry.end <= old @timeline.now
+        or (@timeline.now == old @timeline.now
+          and any kept in @timeline.entries { kept.step == entry.step })
+    }
+  }
+
   // Frames use up the hurry's time, and never make it faster.
   claim if succeeds { @hurry.time_left <= max(old @hurry.time_left - elapsed, 0s) }
   claim @hurry.is_no_faster_than(old @hurry)

@@ -25,6 +25,21 @@ pub type Hurry {
 // take.
 pub data Wait { backlog: Duration, time_left: Duration }
 
+// Says whether a key press needs a frame to play `length`. Its backlog is spread evenly over its
+// time, and the speed holds after that.
+pub spec fn Wait.needs(self, length: Duration, elapsed: Duration, speed: Speed) -> Bool {
+  if elapsed < @time_left {
+    is_reached(length.micros(), elapsed.micros(), @backlog.micros(), @time_left.micros())
+  } else {
+    is_reached(
+      length.micros() - @backlog.micros(),
+      elapsed.micros() - @time_left.micros(),
+      speed,
+      100,
+    )
+  }
+}
+
 // Says whether `length` of the timeline is played within some of the game's time, by the speed or
 // by the hurry, whichever is faster. A microsecond that has begun counts, since frames are rounded
 // up.

@@ -9,7 +9,7 @@ import ./effects {
   Effect, are_related, has_causes_first, has_moments, has_moments_in_causes, move_same_piece,
 }
 import ./film
-import ./hurry { Hurry, Wait }
+import ./hurry { Hurry, Speed, Wait, is_reached }
 import ./overlap { Movements, Span, are_times }
 import ./steps { Key, Step, are_in_order, is_in_order, is_linked }
 
@@ -34,6 +34,11 @@ pub fn Entry.time_left(self, max_lag: Duration) -> Duration { max(max_lag - @age
 
 pub fn Entry.wait(self, now: Duration, max_lag: Duration) -> Wait {
   Wait { backlog: @ready_at - now, time_left: @time_left(max_lag) }
+}
+
+// Says whether this entry's key press is waiting for earlier ones.
+pub spec fn Entry.is_held_up(self, now: Duration) -> Bool {
+  @ready_at > now and not @step.is_droppable
 }
 
 spec fn Entry.is_timely(self, now: Duration) -> Bool {
@@ -279,6 +284,19 @@ pub fn Timeline.backlog(self) -> Duration {
   claim every entry in @entries { entry.ready_at - @now <= result }
 
   max(@summary.caught_up_at - @now, 0s)
+}
+
+// Says whether the speed gives `length` in one frame, or some key press that's waiting needs it.
+pub spec fn Timeline.plays(
+  self,
+  length: Duration,
+  elapsed: Duration,
+  speed: Speed,
+  max_lag: Duration,
+) -> Bool {
+  is_reached(length.micros(), elapsed.micros(), speed, 100) or any entry in @entries {
+    entry.is_held_up(@now) and entry.wait(@now, max_lag).needs(length, elapsed, speed)
+  }
 }
 
 // Lists the backlog ahead of each entry that has one, and how long there is to play it.

@@ -35,9 +35,6 @@ type Model {
   // The undos like a film that have begun.
   begun_films: Set<Int> = Set(),
   cues: List<Cue> = [],
-  // The microseconds of backlog that are left, and those that the game's clock has to play them in.
-  backlog: Int = 0,
-  time_left: Int = 0,
   // None until the game sets it.
   speed: Int? = none,
   clock: Duration = 0s,
@@ -55,21 +52,6 @@ fn Model.lag_left(self, press: Int) -> Duration { @pressed_at[press] + @pace.max
 // Returns how many microseconds are played in so many of the game's, with no hurry.
 fn Model.at_speed(self, elapsed: Int) -> Int { (elapsed * (@speed else 100)).ceil_div(100) }
 
-// A hurry begins if a key press would now wait too long.
-fn Model.set_speed(edit self, speed: Int) {
-  @speed = speed
-  if @backlog > 0 { return }
-
-  backlog = @measure_backlog()
-  for press in Set.of(@jobs.map(job => job.press)) {
-    (wait, left) = (@measure_backlog(press), @lag_left(press).micros())
-    if wait == 0 or wait <= @at_speed(left) { continue }
-    needed = backlog * left / wait
-    @time_left = if @backlog == 0 { needed } else { min(@time_left, needed) }
-    @backlog = backlog
-  }
-}
-
 fn Model.report(edit self, effects: [Effect]) {
   @press()
   for index, effect in effects {
@@ -85,7 +67,7 @@ fn Model.report(edit self, effects: [Effect]) {
 
   @undoable.push(@moves.size)
   @moves.push(effects)
-  @hurry()
+  @drop_decoration()
   @drop_bumps()
 }
 
@@ -116,16 +98,8 @@ fn Model.drop_late_bumps(edit self) {
 
 // Lists, in order, what would start in some time on the game's clock if no key were pressed.
 fn Model.starts_within(self, elapsed: Duration) -> List<Clip> {
-  var future = Model {
-    pace: @pace,
-    jobs: @jobs,
-    begun_films: @begun_films,
-    backlog: @backlog,
-    time_left: @time_left,
-    speed: @speed,
-  }
-
-  future.play(elapsed).filter(cue => cue.kind == :start).map(cue => cue.clip)
+  var future = Model { pace: @pace, jobs: @jobs, begun_films: @begun_films }
+  future.play(@frame_length(elapsed)).filter(cue => cue.kind == :start).map(cue => cue.clip)
 }
 
 fn Model.undo(edit self) {
@@ -164,19 +138,12 @@ fn Model.undo(edit self) {
     })
   }
 
-  @hurry()
+  @drop_decoration()
 }
 
-// A move and an undo are hurried alike.
-fn Model.hurry(edit self) {
-  backlog = @measure_backlog()
-  max_lag = @pace.max_lag.micros()
-  if @backlog > 0 or backlog > @at_speed(max_lag) {
-    @time_left = if @backlog == 0 { max_lag } else { min(backlog * @time_left / @backlog, max_lag) }
-    @backlog = backlog
-  }
-
-  if backlog <= @pace.max_decorated_backlog.micros() { return }
+// A long backlog drops decoration after a move and after an undo alike.
+fn Model.drop_decoration(edit self) {
+  if @backlogs().all((_, backlog) => backlog <= @pace.max_decorated_backlog) { return }
   for job in replace(edit @jobs, []) {
     if job.is_dispensable and not job.has_started and job.press != @presses {
       @cues.push(Cue { kind: :drop, clip: job.clip })
@@ -186,43 +153,56 @@ fn Model.hurry(edit self) {
   }
 }
 
-// Measures the backlog ahead of one key press, or of them all.
-fn Model.measure_backlog(self, press: Int? = none) -> Int {
-  var future = Model { pace: @pace, jobs: @jobs, begun_films: @begun_films }, total = 0s
+// Measures the backlog ahead of each key press that has one.
+fn Model.backlogs(self) -> Map<Int, Duration> {
+  var future = Model { pace: @pace, jobs: @jobs, begun_films: @begun_films }
+  var backlogs = Map<Int, Duration>(), total = 0s
   future.start_and_finish()
-  while future.is_behind(press) { total += future.play_to_next_change(1h) }
-  total.micros()
+  loop {
+    held_up = future.held_up_presses()
+    if held_up.is_empty() { return backlogs }
+    total += future.play_to_next_change(1h)
+    for press in held_up { backlogs[press] = total }
+  }
 }
 
-// Says whether one key press is holding up another.
-fn Model.is_behind(self, press: Int?) -> Bool {
-  for at, job in reverse @jobs {
-    if job.has_started or job.is_dispensable or job.press != (press else job.press) { continue }
+// Lists the key presses that an earlier one is holding up.
+fn Model.held_up_presses(self) -> Set<Int> {
+  var presses = Set<Int>()
+  for at, job in @jobs {
+    if job.has_started or job.is_dispensable or presses.has(job.press) { continue }
     if @jobs[..at].any(earlier => earlier.press != job.press and @is_in_the_way(earlier, job)) {
-      return true
+      presses.add(job.press)
     }
   }
 
-  false
+  presses
 }
 
 fn Model.advance(edit self, elapsed: Duration) -> List<Cue> {
   // A game that never sets the speed loses no bump here.
   if @speed is not none { @drop_late_bumps() }
+  length = @frame_length(elapsed)
   @clock += elapsed
-  @play(elapsed)
+  @play(length)
 }
 
-fn Model.play(edit self, elapsed: Duration) -> List<Cue> {
-  hurried = min(elapsed.micros(), @time_left)
-  cleared = if hurried == @time_left { @backlog } else { (@backlog * hurried).ceil_div(@time_left) }
-  length = max(cleared + @at_speed(elapsed.micros() - hurried), @at_speed(elapsed.micros()))
+// A frame plays the most that any waiting key press needs, or what the speed gives.
+fn Model.frame_length(self, elapsed: Duration) -> Duration {
+  needs = @backlogs().map((press, backlog) => {
+    lag = @lag_left(press)
+    if elapsed < lag {
+      (backlog.micros() * elapsed.micros()).ceil_div(lag.micros())
+    } else {
+      backlog.micros() + @at_speed((elapsed - lag).micros())
+    }
+  })
 
-  // What's left of the hurry goes as fast as before.
-  @time_left = if length >= @backlog { 0 } else { @time_left - length * @time_left / @backlog }
-  @backlog = max(@backlog - length, 0)
+  max(needs.max() else 0, @at_speed(elapsed.micros())) * 1us
+}
 
-  var left = length * 1us
+fn Model.play(edit self, length: Duration) -> List<Cue> {
+  var left = length
   @start_and_finish()
   while left > 0s { left -= @play_to_next_change(left) }
   replace(edit @cues, [])
@@ -369,7 +349,7 @@ fn compare(
     if sets_speed and game.below(4) == 0 {
       speed = game.speed()
       conductor.set_speed(speed)
-      model.set_speed(speed)
+      model.speed = speed
     }
 
     match game.below(4 + frame_share) {

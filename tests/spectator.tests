@@ -20,6 +20,7 @@ data SeenMove {
 }
 
 type Spectator {
+  max_lag: Duration,
   clock: Duration = 0s,
   moves: List<SeenMove> = [],
   // Where the cues have left each piece that isn't moving.
@@ -133,10 +134,14 @@ fn Spectator.see_progress(edit self, playing: [Animation], elapsed: Duration) {
     expect 0.0 <= progress <= 1.0
     if not clip.is_backward { @expect_moments_passed(animation) }
 
-    // Rule 5.
+    // Rule 5. A frame of no length moves nothing, unless no lag is allowed.
     if @progress.put((clip.move, clip.index), progress) is some(before) {
-      expect (progress == before and elapsed == 0s)
-        or (if clip.is_backward { progress < before } else { progress > before })
+      has_gone_on = if clip.is_backward { progress < before } else { progress > before }
+      if elapsed > 0s {
+        expect has_gone_on
+      } else {
+        expect progress == before or (has_gone_on and @max_lag == 0s)
+      }
     }
   }
 }
@@ -174,9 +179,9 @@ fn Spectator.expected_poses(self, playing: [Animation]) -> List<Pose> {
 
 // Rules 6 and 7. Once the lag is over, no effect of a move or an undo is waiting for an earlier
 // one, and no effect of a bump is waiting at all.
-fn Spectator.expect_no_lag(self, max_lag: Duration) {
+fn Spectator.expect_no_lag(self) {
   for move in @moves {
-    if @clock - move.pressed_at < max_lag { continue }
+    if @clock - move.pressed_at < @max_lag { continue }
     if is_bump(move.effects) { expect not move.stages.has(:waiting) }
     for index in 0..move.effects.size {
       if move.is_due(index) { expect move.is_held_up_by_itself(index) }
@@ -219,7 +224,7 @@ fn watch(seed: Int, sets_speed: Bool) {
   var game = Game.new(seed)
   pace = Pace { max_lag: game.below(6) * 17ms, max_decorated_backlog: game.below(4) * 50ms }
   var conductor = Conductor.new(game.placements(), pace)
-  var spectator = Spectator { resting: game.cells }
+  var spectator = Spectator { max_lag: pace.max_lag, resting: game.cells }
   frame_share = 1 + game.below(6)
 
   for _ in 0..200 {
@@ -253,7 +258,7 @@ fn watch(seed: Int, sets_speed: Bool) {
       }
       else => {
         spectator.watch_frame(edit conductor, game.below(4) * game.below(15_000) * 1us)
-        spectator.expect_no_lag(pace.max_lag)
+        spectator.expect_no_lag()
         if conductor.is_idle() { expect spectator.resting == game.cells }  // Rule 3.
       }
     }
@@ -359,6 +364,28 @@ test "a move that's played or undone alone has the same cues at every speed" (se
     }
 
     expect play_out(edit other, edit game) == normal.advance(1h)
+  }
+}
+
+// Rule 10. Only the keys that are still waiting, and the speed that's set, decide a frame.
+test "a speed that's put back before the next frame changes no frame" (seed: Int) {
+  var game = Game.new(seed)
+  pace = Pace { max_lag: game.below(8) * 27ms, max_decorated_backlog: 1h }
+  var steady = Conductor.new(game.placements(), pace)
+  var fickle = Conductor.new(game.placements(), pace)
+  for _ in 0..100 {
+    if game.below(2) == 0 {
+      effects = game.move()
+      expect fickle.report(effects) == steady.report(effects)
+    }
+
+    fickle.set_speed(game.speed())
+    speed = game.speed()
+    fickle.set_speed(speed)
+    steady.set_speed(speed)
+    elapsed = game.below(10_000) * 1us
+    expect fickle.advance(elapsed) == steady.advance(elapsed)
+    expect fickle.poses() == steady.poses()
   }
 }
 

@@ -36,7 +36,7 @@ pub type Conductor {
   pace: Pace,
   board: Board,
   timeline: Timeline = Timeline.new(),
-  hurry: Hurry = Hurry.new(),
+  speed: Speed = 100,
   next_move: MoveNumber = 0,
   // The moves that can be undone, with the latest last.
   history: List<PastMove> = [],
@@ -70,11 +70,9 @@ pub type Conductor {
   claim every piece: Piece { @board.cell_of(piece) == @reported_cell(piece) }
   claim every piece: Piece { can_take_back(@history, piece, @first_board.cell_of(piece)) }
   claim every pub method { @pace == old @pace }
-  claim every pub method except [set_speed] { @hurry.speed == old @hurry.speed }
-  // Rule 6. This isn't a claim on every value, since it's false on the way into `catch_up`.
-  claim every pub method {
-    if (old self).is_on_time() { @is_on_time() }
-  }
+  claim every pub method except [set_speed] { @speed == old @speed }
+  // Rule 6.
+  claim every entry in @timeline.entries { entry.is_on_time(@timeline.now, @pace.max_lag) }
   // Rule 4, for bumps. That's false on the way into `drop_bumps`.
   claim every pub method {
     if (old self).has_bumps_in_order() { @has_bumps_in_order() }
@@ -84,14 +82,7 @@ spec fn Conductor.has_bumps_in_order(self) -> Bool {
   timeline.has_bumps_in_order(@timeline.entries)
 }
 
-// Says whether the backlog ahead of each key press will be cleared within that press's own lag.
-spec fn Conductor.is_on_time(self) -> Bool {
-  every entry in @timeline.entries { @clears(entry) }
-}
-
-spec fn Conductor.clears(self, entry: Entry) -> Bool {
-  @hurry.clears(entry.ready_at - @timeline.now, entry.time_left(@pace.max_lag))
-}
+fn Conductor.hurry(self) -> Hurry { @timeline.hurry(@speed, @pace.max_lag) }
 
 // Where the game has put a piece, by its placements and the moves that it hasn't undone.
 spec fn Conductor.reported_cell(self, piece: Piece) -> Cell? {
@@ -103,14 +94,10 @@ export fn Conductor.new(placements: [Placement], pace: Pace) -> Conductor fails 
   claim succeeds
     == (pace.max_lag >= 0s and pace.max_decorated_backlog >= 0s and places_each_once(placements))
   claim if succeeds {
-    result.is_idle()
-      and result.history.is_empty()
-      and result.pace == pace
-      and result.hurry == Hurry.new()
-      and result.hurry.speed == 100
+    result.is_idle() and result.history.is_empty() and result.pace == pace and result.speed == 100
   }
 
-  claim if succeeds { result.is_on_time() and result.has_bumps_in_order() }
+  claim if succeeds { result.has_bumps_in_order() }
 
   claim if succeeds {
     every piece: Piece {
@@ -204,7 +191,7 @@ export fn Conductor.report(edit self, effects: [Effect]) -> MoveNumber fails Pro
   @history.push(PastMove { move, effects, origins, spans })
   proof transcript.report_keeps_causes(@given, queued, @timeline.entries, added, move, effects)
   spec scheduled = @timeline.entries
-  @catch_up(move)
+  @shed_decoration(move)
   @drop_bumps(move, first_start)
   prove every index in 0..effects.size {
     entry = scheduled[queued.size + index]
@@ -244,7 +231,7 @@ export fn Conductor.undo(edit self) -> MoveNumber? {
   past = try @history.pop()
   @board.apply(past.origins)
   @pending.append(@timeline.rewind(past.move, steps.forward(past.move, past.effects), past.spans))
-  @catch_up(past.move)
+  @shed_decoration(past.move)
   past.move
 }
 
@@ -259,37 +246,15 @@ export fn Conductor.forget_history(edit self) {
 // Sets the speed from the next frame on, as a percentage of normal. A level begins at 100.
 export fn Conductor.set_speed(edit self, percent: Int) fails Problem {
   claim succeeds == (10 <= percent <= 1000)
-  claim if fails { identical(self, old self) } else { @hurry.speed == percent }
+  claim if fails { identical(self, old self) } else { @speed == percent }
 
-  // It isn't a move, and leaves everything where it is.
-  claim identical(self, Conductor { ..old self, hurry: @hurry })
+  // It isn't a move, and changes nothing else. So only the last speed before a frame counts in it.
+  claim identical(self, Conductor { ..old self, speed: @speed })
 
-  // It changes no hurry, and begins one only if something would be late at this speed.
-  claim if succeeds and (old @hurry.backlog > 0s or (old self).is_on_time_at(percent)) {
-    @hurry.backlog == old @hurry.backlog and @hurry.time_left == old @hurry.time_left
-  }
-
-  speed = Speed.of(percent) else fail :speed_out_of_range(percent)
-  is_slower = speed < @hurry.speed
-  @hurry.set_speed(speed)
-  if is_slower {
-    @hurry.keep_up(@timeline.backlog(), @timeline.waits(@pace.max_lag))
-  }
+  @speed = Speed.of(percent) else fail :speed_out_of_range(percent)
 }
 
-spec fn Conductor.is_on_time_at(self, speed: Int) -> Bool {
-  every entry in @timeline.entries {
-    wait = entry.wait(@timeline.now, @pace.max_lag)
-    hurry.is_reached(wait.backlog.micros(), wait.time_left.micros(), speed, 100)
-  }
-}
-
-fn Conductor.catch_up(edit self, newest: MoveNumber) {
-  claim if every entry in old @timeline.entries { entry.age == 0s or (old self).clears(entry) } {
-    @is_on_time()
-  }
-
-  claim @hurry.speed == old @hurry.speed
+fn Conductor.shed_decoration(edit self, newest: MoveNumber) {
   claim @keeps_others(old self, newest) and @has_shed_decoration(newest)
 
   // Hurrying drops only decoration, and changes nothing's place in the schedule.
@@ -299,14 +264,15 @@ fn Conductor.catch_up(edit self, newest: MoveNumber) {
 
   claim every entry in @timeline.entries { (old @timeline.entries).has(entry) }
 
-  backlog = @timeline.backlog()
-  @hurry.plan(backlog, @pace.max_lag)
-  if backlog > @pace.max_decorated_backlog { @pending.append(@timeline.drop_decoration(newest)) }
+  if @timeline.backlog() > @pace.max_decorated_backlog {
+    @pending.append(@timeline.drop_decoration(newest))
+  }
+
   proof transcript.hurry_keeps_causes(@given, old @timeline, @timeline.entries)
 }
 
 // Drops each effect of a bump that would start after the lag, or after a later move. It would
-// answer no key press. The hurry has to be planned first, since it shortens the wait.
+// answer no key press.
 fn Conductor.drop_bumps(edit self, newest: MoveNumber, first_start: Duration?) {
   claim identical(self, Conductor { ..old self, timeline: @timeline, pending: @pending })
   claim @timeline.now == old @timeline.now and @timeline.backlog() == old @timeline.backlog()
@@ -322,7 +288,7 @@ fn Conductor.drop_bumps(edit self, newest: MoveNumber, first_start: Duration?) {
     }
   }
 
-  own = @timeline.now + @hurry.reach(@pace.max_lag)
+  own = @timeline.now + @hurry().reach(@pace.max_lag)
   earlier = if first_start is some(start) { min(start, own) } else { own }
   @pending.append(@timeline.drop_bumps(Deadlines { newest, own, earlier }))
   proof transcript.hurry_keeps_causes(@given, old @timeline, @timeline.entries)
@@ -351,17 +317,17 @@ spec fn Conductor.starts_bumps_within(self, limit: Duration) -> Bool {
 }
 
 spec fn Conductor.is_late(self, entry: Entry) -> Bool {
-  entry.start > @timeline.now + @hurry.reach(@pace.max_lag)
+  entry.start > @timeline.now + @hurry().reach(@pace.max_lag)
 }
 
 // The limit is on the game's clock.
 spec fn Conductor.starts_within(self, entry: Entry, limit: Duration) -> Bool {
-  limit >= 0s and @hurry.plays(entry.start - @timeline.now, limit)
+  limit >= 0s and @hurry().plays(entry.start - @timeline.now, limit)
 }
 
 // Says whether an entry is a bump's that won't start within what's left of its lag.
 spec fn Conductor.is_overdue(self, entry: Entry) -> Bool {
-  entry.is_overdue(@timeline.now, @hurry, @pace.max_lag)
+  entry.is_overdue(@timeline.now, @hurry(), @pace.max_lag)
 }
 
 spec fn Conductor.has_turned(self, entry: Entry) -> Bool {
@@ -416,7 +382,7 @@ export fn Conductor.advance(edit self, elapsed: Duration) -> List<Cue> fails Pro
   spec until = if elapsed == forever {
     forever
   } else {
-    old @timeline.now + (old @hurry).reach(max(elapsed, 0s))
+    old @timeline.now + (old self).hurry().reach(max(elapsed, 0s))
   }
 
   spec first_played =
@@ -434,12 +400,12 @@ export fn Conductor.advance(edit self, elapsed: Duration) -> List<Cue> fails Pro
   claim if succeeds and elapsed < forever and not @timeline.entries.is_empty() {
     every length: Duration {
       (length <= @timeline.now - old @timeline.now)
-        == (old @timeline).plays(length, elapsed, @hurry.speed, @pace.max_lag)
+        == (old @timeline).plays(length, elapsed, @speed, @pace.max_lag)
     }
   }
 
   // Rule 5. A frame of no length moves nothing, unless no lag is allowed.
-  claim if elapsed == 0s and @pace.max_lag > 0s and (old self).is_on_time() {
+  claim if elapsed == 0s and @pace.max_lag > 0s {
     every entry in queue {
       entry.end <= old @timeline.now
         or (@timeline.now == old @timeline.now
@@ -447,14 +413,8 @@ export fn Conductor.advance(edit self, elapsed: Duration) -> List<Cue> fails Pro
     }
   }
 
-  // Frames use up the hurry's time, and never make it faster.
-  claim if succeeds { @hurry.time_left <= max(old @hurry.time_left - elapsed, 0s) }
-  claim @hurry.is_no_faster_than(old @hurry)
-
   // Rule 6. Once a key press's lag is over, no earlier one is holding it up.
-  claim if succeeds and (old self).is_on_time() {
-    timeline.is_caught_up(@timeline.entries, @pace.max_lag)
-  }
+  claim if succeeds { timeline.is_caught_up(@timeline.entries, @pace.max_lag) }
 
   // Rule 7. No bump waits past its lag, whatever came since its key press. And frames alone never
   // make one late.
@@ -496,11 +456,11 @@ export fn Conductor.advance(edit self, elapsed: Duration) -> List<Cue> fails Pro
   if elapsed < 0s { fail :negative_time }
 
   // This waits for the frame, since only the last speed that was set counts.
-  @pending.append(@timeline.drop_overdue(@hurry, @pace.max_lag))
+  hurry = @hurry()
+  @pending.append(@timeline.drop_overdue(hurry, @pace.max_lag))
   proof transcript.hurry_keeps_causes(@given, old @timeline, @timeline.entries)
   prove @timeline.entries == queue
-  spec planned = @hurry
-  length = @hurry.spend(elapsed)
+  length = if elapsed == forever { forever } else { hurry.reach(elapsed) }
   spec before = @timeline
   pending = replace(edit @pending, [])
   played = @timeline.play(length, elapsed)
@@ -514,7 +474,6 @@ export fn Conductor.advance(edit self, elapsed: Duration) -> List<Cue> fails Pro
     elapsed,
     @next_move,
   )
-  proof frame_keeps_limits(before, @timeline, planned, @hurry, elapsed, length, @pace.max_lag)
   proof pending_keeps_bumps(pending, played, queue)
 
   // These say what was played in the claims' terms. The search takes far longer without them.

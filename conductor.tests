@@ -110,7 +110,7 @@ test "a refused call changes nothing" {
   expect conductor.advance(-1us) fails :negative_time
   expect conductor.board == before.board and conductor.history == before.history
   expect conductor.timeline == before.timeline and conductor.pending == before.pending
-  expect conductor.pace == before.pace and conductor.hurry == before.hurry
+  expect conductor.pace == before.pace and conductor.speed == before.speed
   expect conductor.next_move == before.next_move
 }
 
@@ -529,7 +529,7 @@ test "times of any size leave the pieces in the reported cells" (
 // an exact ms. At another speed that's checked to 20 µs, so that no frame is rounded up.
 fn Conductor.log(edit self, from: Int, to: Int) -> Text {
   var lines = List<Text>()
-  last_frame = if @hurry.speed == 100 { 1us } else { 20us }
+  last_frame = if @speed == 100 { 1us } else { 20us }
   for time in from..=to {
     if time > from { expect @after(1ms - last_frame) == "" }
     cues = @after(if time > from { last_frame } else { 0s })
@@ -967,7 +967,7 @@ test "an earlier move keeps its own limit, whether a later one comes before or a
   _ = conductor.report([slide(1, 8, 7, 10ms)])
   conductor.set_speed(10)
   expect conductor.log(60, 500)
-    == "100: finish 0.0, start 1.0; 120: finish 1.0, start 2.0; 220: finish 2.0"
+    == "100: finish 0.0, start 1.0; 160: finish 1.0, start 2.0; 260: finish 2.0"
 }
 
 test "undos that were queued while the key was held keep their limit when it's let go" {

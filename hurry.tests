@@ -1,30 +1,30 @@
+// One key press, with this much backlog and this much of its lag left.
+fn one_key(backlog: Duration, time_left: Duration, speed: Speed = 100) -> Hurry {
+  Hurry.new(speed, [Wait { backlog, time_left }])
+}
+
 test "a backlog within the allowed lag plays at normal speed" {
-  var hurry = Hurry.new()
-  hurry.plan(100ms, 100ms)
-  expect hurry.spend(60ms) == 60ms
-  expect hurry.spend(60ms) == 60ms
+  expect one_key(100ms, 100ms).reach(60ms) == 60ms
+  expect one_key(40ms, 40ms).reach(60ms) == 60ms
 }
 
 test "a longer one is squeezed into the lag, and then the speed is normal again" {
-  var hurry = Hurry.new()
-  hurry.plan(400ms, 100ms)
-  expect hurry.spend(25ms) == 100ms
-  expect hurry.spend(85ms) == 310ms
-  expect hurry.spend(25ms) == 25ms
+  expect one_key(400ms, 100ms).reach(25ms) == 100ms
+  expect one_key(300ms, 75ms).reach(85ms) == 310ms
+  expect Hurry.new(100, []).reach(25ms) == 25ms
 }
 
-test "a new plan doesn't slow down a hurry that's under way" {
-  var hurry = Hurry.new()
-  hurry.plan(400ms, 100ms)
-  _ = hurry.spend(75ms)
-  hurry.plan(200ms, 100ms)
-  expect hurry.spend(50ms) == 200ms
+test "the key press that needs the most depends on the frame's length" {
+  waits = [Wait { backlog: 600ms, time_left: 20ms }, Wait { backlog: 760ms, time_left: 100ms }]
+  hurry = Hurry.new(100, waits)
+  expect hurry.reach(10ms) == 300ms
+  expect hurry.reach(50ms) == 630ms
+  expect hurry.reach(100ms) == 760ms
+  expect hurry.reaches(760ms, 100ms) and not hurry.reaches(760ms + 1us, 100ms)
 }
 
 test "with no lag allowed, the backlog is played at once" {
-  var hurry = Hurry.new()
-  hurry.plan(400ms, 0s)
-  expect hurry.spend(0s) == 400ms
+  expect one_key(400ms, 0s).reach(0s) == 400ms
 }
 
 test "frames of any length clear the backlog on time" (
@@ -32,10 +32,10 @@ test "frames of any length clear the backlog on time" (
   max_lag: u8,
   frames: List<u8>,
 ) {
-  var hurry = Hurry.new(), played = 0s, elapsed = 0s
-  hurry.plan(Int(backlog) * 1us, Int(max_lag) * 1us)
+  var played = 0s, elapsed = 0s
   for frame in frames {
-    length = hurry.spend(Int(frame) * 1us)
+    wait = Wait { backlog: Int(backlog) * 1us - played, time_left: Int(max_lag) * 1us - elapsed }
+    length = Hurry.new(100, if wait.backlog > 0s { [wait] } else { [] }).reach(Int(frame) * 1us)
     expect length >= Int(frame) * 1us
     played += length
     elapsed += Int(frame) * 1us
@@ -44,23 +44,14 @@ test "frames of any length clear the backlog on time" (
 }
 
 test "a slow speed is hurried only if it would pass the lag, and only as much as it needs" {
-  var hurry = Hurry.new()
-  hurry.set_speed(50)
-  hurry.plan(40ms, 100ms)
-  expect hurry.spend(20ms) == 10ms
-  hurry.plan(80ms, 100ms)
-  expect hurry.spend(50ms) == 40ms
-  expect hurry.spend(70ms) == 50ms
+  expect one_key(40ms, 100ms, speed: 50).reach(20ms) == 10ms
+  expect one_key(80ms, 100ms, speed: 50).reach(50ms) == 40ms
+  expect one_key(40ms, 50ms, speed: 50).reach(70ms) == 50ms
 }
 
-test "the faster of the speed and the hurry holds, and the hurry doesn't slow down" {
-  var hurry = Hurry.new()
-  hurry.plan(400ms, 100ms)
-  hurry.set_speed(200)
-  expect hurry.spend(10ms) == 40ms
-  hurry.set_speed(1000)
-  expect hurry.spend(10ms) == 100ms
-  hurry.set_speed(10)
-  expect hurry.spend(10ms) == 40ms
-  expect hurry.spend(65ms) == 221ms
+test "the faster of the speed and the hurry holds, and a speed that got ahead slows the hurry" {
+  expect one_key(400ms, 100ms, speed: 200).reach(10ms) == 40ms
+  expect one_key(360ms, 90ms, speed: 1000).reach(10ms) == 100ms
+  expect one_key(260ms, 80ms, speed: 10).reach(10ms) == 32_500us
+  expect one_key(227_500us, 70ms, speed: 10).reach(80ms) == 228_500us
 }

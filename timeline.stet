@@ -1,7 +1,7 @@
 // The queue. Each step is given its start and its end when it's added, and a playhead moves over
 // those. All times here are at normal speed, and count from when the queue was last empty.
 
-part events, proofs/events
+part backlogs, events, proofs/events
 
 import ./chains { is_in_chain }
 import ./cues { Clip, Cue, CueKind, MoveNumber, is_cause, is_earlier_move, is_partway }
@@ -32,13 +32,16 @@ fn Entry.cue(self, kind: CueKind) -> Cue { Cue { kind, clip: @step.clip } }
 // Returns how much of the lag this entry's key press has left.
 pub fn Entry.time_left(self, max_lag: Duration) -> Duration { max(max_lag - @age, 0s) }
 
-pub fn Entry.wait(self, now: Duration, max_lag: Duration) -> Wait {
+pub spec fn Entry.wait(self, now: Duration, max_lag: Duration) -> Wait {
   Wait { backlog: @ready_at - now, time_left: @time_left(max_lag) }
 }
 
 // Says whether this entry's key press is waiting for earlier ones.
-pub spec fn Entry.is_held_up(self, now: Duration) -> Bool {
-  @ready_at > now and not @step.is_droppable
+pub fn Entry.is_held_up(self, now: Duration) -> Bool { @ready_at > now and not @step.is_droppable }
+
+// Says whether an entry that's held up has some lag left, or has yet to see any time pass.
+pub spec fn Entry.is_on_time(self, now: Duration, max_lag: Duration) -> Bool {
+  not @is_held_up(now) or @age < max_lag or @age == 0s
 }
 
 spec fn Entry.is_timely(self, now: Duration) -> Bool {
@@ -90,11 +93,9 @@ fn Entry.misses(self, deadlines: Deadlines) -> Bool {
 
 // Says whether this is a bump's effect that won't start before its key press's lag is over.
 pub fn Entry.is_overdue(self, now: Duration, hurry: Hurry, max_lag: Duration) -> Bool {
-  claim if now >= 0s {
-    result == (@is_waiting_bump() and not hurry.plays(@start - now, @time_left(max_lag)))
-  }
+  claim result == (@is_waiting_bump() and not hurry.plays(@start - now, @time_left(max_lag)))
 
-  @step.is_in_bump and not @has_started and @start > now + hurry.reach(@time_left(max_lag))
+  @step.is_in_bump and not @has_started and not hurry.reaches(@start - now, @time_left(max_lag))
 }
 
 // What a new step has to know about the entries, kept so that it needn't search them.
@@ -159,8 +160,10 @@ pub type Timeline {
   // The steps that haven't finished, in the order that they were added.
   pub readonly entries: List<Entry> = [],
   summary: Summary = Summary {},
+  backlogs: List<Backlog> = [],
 }
   claim @now >= 0s
+  claim are_backlogs_of(@backlogs, @entries, @now)
   claim every entry in @entries { @summary.covers(entry) }
   claim every entry in @entries { entry.is_timely(@now) and entry.age >= 0s }
   // An effect that's playing backward may have turned around, and so be shorter.
@@ -284,32 +287,6 @@ pub fn Timeline.backlog(self) -> Duration {
   claim every entry in @entries { entry.ready_at - @now <= result }
 
   max(@summary.caught_up_at - @now, 0s)
-}
-
-// Says whether the speed gives `length` in one frame, or some key press that's waiting needs it.
-pub spec fn Timeline.plays(
-  self,
-  length: Duration,
-  elapsed: Duration,
-  speed: Speed,
-  max_lag: Duration,
-) -> Bool {
-  is_reached(length.micros(), elapsed.micros(), speed, 100) or any entry in @entries {
-    entry.is_held_up(@now) and entry.wait(@now, max_lag).needs(length, elapsed, speed)
-  }
-}
-
-// Lists the backlog ahead of each entry that has one, and how long there is to play it.
-pub fn Timeline.waits(self, max_lag: Duration) -> List<Wait> {
-  claim every wait in result {
-    any entry in @entries { entry.ready_at > @now and wait == entry.wait(@now, max_lag) }
-  }
-
-  claim every entry in @entries {
-    entry.ready_at <= @now or result.has(entry.wait(@now, max_lag))
-  }
-
-  @entries.filter(entry => entry.ready_at > @now).map(entry => entry.wait(@now, max_lag))
 }
 
 // Schedules a move's steps, each as early as it can be. It returns when the first of them starts.
@@ -519,6 +496,7 @@ fn Timeline.withdraw(edit self, move: MoveNumber) -> List<Entry> {
   if not withdrawn.is_empty() {
     @entries.retain(entry => not entry.is_forward_in(move))
     @summary = Summary.of(@entries)
+    @backlogs = backlogs_of(@entries, @now)
   }
 
   withdrawn
@@ -700,6 +678,7 @@ fn Timeline.push(edit self, take entry: Entry) {
   claim @entries == old @entries + [entry]
 
   @summary.add(entry)
+  add_backlog(edit @backlogs, entry, @now)
   @entries.push(entry)
 }
 
@@ -792,6 +771,7 @@ pub fn Timeline.play(edit self, length: Duration, elapsed: Duration) -> List<Cue
 
   prove every entry in @entries { entry.end > now and @summary.covers(entry) }
   @summary.held_until.retain((_, end) => end > now)
+  @backlogs = backlogs_of(@entries, now)
   @now = now
 
   if @entries.is_empty() { self = Timeline {} }

@@ -1103,3 +1103,61 @@ test "a speed that no frame used leaves no hurry behind" {
   conductor.set_speed(100)
   expect conductor.log(60, 500) == "100: finish 0.0, start 1.0; 200: finish 1.0"
 }
+
+fn endless_glow() -> Effect {
+  Effect { cells: [11], duration: endless, is_decoration: true }
+}
+
+test "an undone glow goes back if that ends within a second of the rest of the undo" {
+  var conductor = level([[slide(1, 10, 11), caused_by(0, endless_glow())]], Pace.standard())
+  conductor.undo_after(1200)
+  expect conductor.log(1200, 2300)
+    == "1200: turn_around 0.1<, start 0.0<; 1300: finish 0.0<; 2300: finish 0.1<"
+}
+
+test "an undone glow that would take longer goes out at once" {
+  time = each(1201, 600_000)
+  var conductor = level([[slide(1, 10, 11), caused_by(0, endless_glow())]], Pace.standard())
+  conductor.undo_after(time)
+  expect conductor.log(time, time + 100)
+    == "{time}: turn_around 0.1<, finish 0.1<, start 0.0<; {time + 100}: finish 0.0<"
+  expect conductor.is_idle()
+}
+
+test "a glow that's a move by itself has a second from the undo" {
+  (time, cues) = each(
+    (1000, "1000: turn_around 0.0<; 2000: finish 0.0<"),
+    (1001, "1001: turn_around 0.0<, finish 0.0<"),
+  )
+  var conductor = level([[endless_glow()]], Pace.standard())
+  conductor.undo_after(time)
+  expect conductor.log(time, 2000) == cues and conductor.is_idle()
+}
+
+test "a long trail goes back with the slide that it follows" {
+  trail = caused_at(0, 200ms, Effect { ..endless_glow(), duration: 2800ms })
+  var conductor = level([[slide(1, 10, 11, 3s), trail]], Pace.standard())
+  conductor.undo_after(2000)
+  expect conductor.log(2000, 4000)
+    == "2000: turn_around 0.1<, turn_around 0.0<; 3800: finish 0.1<; 4000: finish 0.0<"
+}
+
+test "that second is at normal speed, and other decoration doesn't lengthen it" {
+  (speed, cues) =
+    each((50, "200: finish 0.1<; 2200: finish 0.2<"), (200, "50: finish 0.1<; 550: finish 0.2<"))
+  var conductor = level([[endless_glow(), slide(2, 20, 21), caused_by(1, sparkle(21, 2s))]])
+  _ = conductor.advance(1200ms)
+  conductor.set_speed(speed)
+  _ = conductor.undo()
+  expect conductor.after(0s) == "turn_around 0.2<, turn_around 0.0<, finish 0.0<, start 0.1<"
+  expect conductor.log(0, 3000) == cues
+}
+
+test "it counts from the end of an undo that has to wait its turn" {
+  (time, last) = each((1700, "1600: finish 0.1<"), (1701, "600: finish 0.0<"))
+  first: List<Effect> = [slide(1, 10, 11), caused_by(0, endless_glow())]
+  var conductor = level([first, [slide(1, 11, 12, 500ms)]])
+  conductor.undo_after(time)
+  _ = conductor.undo()
+  expect conductor.log(0, 2000).ends_with(last) and conductor.is_idle()
+}

@@ -14,6 +14,7 @@ None.
 8. Unless an earlier key press is in the way, an undo takes an effect back at the same point of its cause at which I saw it happen.
 9. A move that's played alone, or undone alone after it has finished, gives me the same cues in the same order at every speed.
 10. A hurry is always fast enough for `max_lag`, and never faster than a waiting key press needs.
+11. An undone move's decoration never outlasts the rest of its undo by more than a second at normal speed.
 
 ## Other rules
 - Things that happen as one, such as a push, are one effect with several motions.

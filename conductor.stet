@@ -73,6 +73,8 @@ pub type Conductor {
   claim every pub method except [set_speed] { @speed == old @speed }
   // Rule 6.
   claim every entry in @timeline.entries { entry.is_on_time(@timeline.now, @pace.max_lag) }
+  // Rule 11.
+  claim timeline.has_no_lingering_decoration(@timeline.entries, @timeline.now)
   // Rule 4, for bumps. That's false on the way into `drop_bumps`.
   claim every pub method {
     if (old self).has_bumps_in_order() { @has_bumps_in_order() }

@@ -226,6 +226,19 @@ pub spec fn has_bumps_in_order(queue: [Entry]) -> Bool {
   }
 }
 
+// Says whether all undone decoration ends within a second of now, or of the rest of its undo.
+pub spec fn has_no_lingering_decoration(queue: [Entry], now: Duration) -> Bool {
+  every entry in queue {
+    if entry.step.is_droppable and entry.step.clip.is_backward {
+      entry.end <= now + 1s or any other in queue {
+        is_same_press(other.step, entry.step)
+          and not other.step.is_droppable
+          and entry.end <= other.end + 1s
+      }
+    }
+  }
+}
+
 // What holds between any two entries, given in the order that they were added.
 spec fn may_follow(earlier: Entry, later: Entry) -> Bool {
   waits_for_end = earlier.end <= later.start and not later.has_started

@@ -138,7 +138,24 @@ fn Model.undo(edit self) {
     })
   }
 
+  // Decoration that would get back over a second after the rest has nowhere left to go.
+  rest = @time_to_finish(@presses)
+  for edit job in @jobs {
+    if job.press == @presses and job.is_dispensable and job.played > rest + 1s { job.played = 0s }
+  }
+
   @drop_decoration()
+}
+
+// Measures how long a key press has yet to play at normal speed, apart from its decoration.
+fn Model.time_to_finish(self, press: Int) -> Duration {
+  var future = Model { pace: @pace, jobs: @jobs, begun_films: @begun_films }, total = 0s
+  future.start_and_finish()
+  while future.jobs.any(job => job.press == press and not job.is_dispensable) {
+    total += future.play_to_next_change(1h)
+  }
+
+  total
 }
 
 // A long backlog drops decoration after a move and after an undo alike.
@@ -327,6 +344,12 @@ test "the library plays as the model does while the speed changes" (seed: Int) {
   compare(edit game, pace, (1 + game.below(10_000)) * 1us, sets_speed: true)
 }
 
+test "the library takes long decoration back as the model does" (seed: Int) {
+  var game = Game.new(seed)
+  pace = Pace { max_lag: [100ms, 1h][game.below(2)], max_decorated_backlog: 1h }
+  compare(edit game, pace, 20 * tick, sets_speed: game.below(2) == 0, has_glows: true)
+}
+
 // Each frame lasts a whole number of `unit`s.
 fn compare(
   edit game: Game,
@@ -335,6 +358,7 @@ fn compare(
   max_effects: Int = 4,
   rounds: Int = 200,
   sets_speed: Bool = false,
+  has_glows: Bool = false,
 ) {
   var conductor = Conductor.new(game.placements(), pace), model = Model { pace }
   frame_share = 4 + 4 * game.below(3)
@@ -355,6 +379,11 @@ fn compare(
     match game.below(4 + frame_share) {
       0..=1 => {
         var effects = game.move(max_effects)
+        for index in 0..effects.size {
+          if has_glows and is_dispensable(effects, index) {
+            effects[index].duration = [tick * game.below(400), 2h][game.below(2)]
+          }
+        }
 
         // This decoration is still waiting when later moves have been shown and undone.
         if game.below(5) == 0 {

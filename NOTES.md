@@ -41,6 +41,7 @@ None.
 - Decoration that has started isn't cut short by a hurry. Decoration may still be playing in a cell when the next effect starts there.
 - Outside a bump, the limit on lag doesn't cover decoration. It may wait longer for an earlier move's piece or cell, and that causes no hurry.
 - An undo takes its turn like a move, and is hurried like one, except that what's playing turns around at once. It counts as the newest move, so under a long backlog it drops all the decoration that's waiting.
+- Decoration that an undo turns around ends at once if it would get back more than one second after that undo's other effects have finished, or after the undo itself if there are none. That's at normal speed, and leaves out other decoration. The next frame has its `turn_around` cue and then its `finish` cue, and until then `animations()` lists it at progress 0.
 - A move that has any moment is undone like a film in reverse, even if only its decoration has one. The film leaves out the stretches in which nothing of that move was playing but decoration.
 - In such an undo, what had finished is all put off alike, just until earlier key presses have begun and have freed all that any of it needs. The backlog lasts until then, even if nothing had to be put off. What has turned around is never held back, so it may get back before an effect that it caused.
 - For later key presses, such an undo has begun once any of its effects has turned around or started backward, apart from decoration.

@@ -225,7 +225,7 @@ export fn Conductor.undo(edit self) -> MoveNumber? {
   claim if result is some(move) {
     every entry in old @timeline.entries {
       if is_forward_in(entry, move) {
-        @pending.has(entry.undo_cue()) and (not entry.has_started or @has_turned(entry))
+        @pending.has(entry.undo_cue()) and (not entry.has_started or @timeline.has_turned(entry))
       }
     }
   }
@@ -330,10 +330,6 @@ spec fn Conductor.starts_within(self, entry: Entry, limit: Duration) -> Bool {
 // Says whether an entry is a bump's that won't start within what's left of its lag.
 spec fn Conductor.is_overdue(self, entry: Entry) -> Bool {
   entry.is_overdue(@timeline.now, @hurry(), @pace.max_lag)
-}
-
-spec fn Conductor.has_turned(self, entry: Entry) -> Bool {
-  any turned in @timeline.entries { turned.is_turned(entry, @timeline.now) }
 }
 
 spec fn Conductor.has_shed_decoration(self, newest: MoveNumber) -> Bool {

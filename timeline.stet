@@ -71,6 +71,10 @@ fn Entry.is_forward_in(self, move: MoveNumber) -> Bool {
   @step.clip.move == move and not @step.clip.is_backward
 }
 
+fn Entry.is_backward_in(self, move: MoveNumber) -> Bool {
+  @step.clip.move == move and @step.clip.is_backward
+}
+
 fn Entry.is_spare(self, newest: MoveNumber) -> Bool {
   @step.is_droppable and not @has_started and @step.clip.move != newest
 }
@@ -402,7 +406,7 @@ pub fn Timeline.rewind(edit self, move: MoveNumber, steps: [Step], spans: [Span]
     if not entry.is_forward_in(move) {
       @entries.has(entry)
     } else if entry.has_started {
-      any turned in @entries { turned.is_turned(entry, @now) }
+      @has_turned(entry)
     }
   }
 
@@ -423,7 +427,45 @@ pub fn Timeline.rewind(edit self, move: MoveNumber, steps: [Step], spans: [Span]
     @schedule(finished, ready_at)
   }
 
+  if unfinished.any(entry => entry.has_started and entry.step.is_droppable) {
+    @end_lingering_decoration(move)
+  }
+
   cues
+}
+
+// How long an undone move's decoration may outlast the rest of its undo.
+const max_linger = 1s
+
+// Ends at once the decoration of an undo that would get back too long after the rest of it.
+fn Timeline.end_lingering_decoration(edit self, move: MoveNumber) {
+  var rest_end = @now
+  for entry in @entries {
+    if entry.is_backward_in(move) and not entry.step.is_droppable {
+      rest_end = max(rest_end, entry.end)
+    }
+  }
+
+  for edit entry in @entries {
+    if entry.is_backward_in(move) and entry.end > rest_end + max_linger { entry.end = @now }
+  }
+}
+
+// Says whether an entry is going back from where it had got to. Decoration that would get back over
+// a second after the rest of its undo has nowhere left to go.
+pub spec fn Timeline.has_turned(self, entry: Entry) -> Bool {
+  clip = Clip { ..entry.step.clip, is_backward: true }
+  back_at = @now + (@now - entry.start)
+  would_linger = entry.step.is_droppable and back_at > @now + 1s and every other in @entries {
+    other.step.is_droppable or not other.is_backward_in(clip.move) or back_at > other.end + 1s
+  }
+
+  any turned in @entries {
+    turned.has_started
+      and turned.step.clip == clip
+      and turned.end == (if would_linger { @now } else { back_at })
+      and turned.age == 0s
+  }
 }
 
 // Returns the steps that undo what a move has finished, apart from its decoration.

@@ -1161,3 +1161,49 @@ test "it counts from the end of an undo that has to wait its turn" {
   _ = conductor.undo()
   expect conductor.log(0, 2000).ends_with(last) and conductor.is_idle()
 }
+
+// The slide and the coin come at 0, and an unrelated move of two steps at 100 ms. Both are undone.
+fn undone_twice_at(time: Int) -> Conductor {
+  placements = [(1, 10), (2, 12), (3, 30)].map(((piece, cell)) => Placement { piece, cell })
+  var conductor = Conductor.new(placements, Pace.standard())
+  _ = conductor.report([long_slide(), coin()])
+  _ = conductor.advance(100ms)
+  _ = conductor.report([slide(3, 30, 31, 10ms), slide(3, 31, 32, 90ms)])
+  conductor.undo_after(time - 100)
+  _ = conductor.undo()
+  conductor
+}
+
+test "an undo that has turned around doesn't wait for an unrelated one to begin" {
+  var conductor = undone_twice_at(260)
+  expect conductor.log(260, 1000)
+    == "260: turn_around 0.0<, start 1.1<; 270: start 0.1<; 320: finish 0.1<; "
+      + "350: finish 1.1<, start 1.0<; 360: finish 1.0<; 520: finish 0.0<"
+}
+
+test "an undo that turns nothing around takes its turn" {
+  var conductor = undone_twice_at(1000)
+  expect conductor.log(1000, 2000)
+    == "1000: start 1.1<; 1090: finish 1.1<, start 1.0<, start 0.0<; 1100: finish 1.0<; "
+      + "1440: start 0.1<; 1490: finish 0.1<; 1690: finish 0.0<"
+}
+
+test "so does one that turns only decoration around, or whose move has no moment" {
+  move: List<Effect> = each(
+    [in_cell(50, 100ms), caused_at(0, 0s, sparkle(51, 1s))],
+    [in_cell(50, 100ms), in_cell(51, 1s)],
+  )
+  var conductor = level([move, [slide(3, 30, 31, 10ms), slide(3, 31, 32, 90ms)]], Pace.standard())
+  conductor.undo_after(200)
+  _ = conductor.undo()
+  expect conductor.log(200, 290)
+    == "200: turn_around 0.1<, start 1.1<; 290: finish 1.1<, start 1.0<, start 0.0<"
+}
+
+test "an unrelated undo isn't a backlog for one that has turned around" {
+  var conductor = icy_level([long_slide(), coin()])
+  _ = conductor.report([slide(3, 20, 21, 10ms), slide(3, 21, 22, 240ms)])
+  conductor.undo_after(260)
+  _ = conductor.undo()
+  expect conductor.log(260, 1000).ends_with("510: finish 1.0<; 520: finish 0.0<")
+}

@@ -15,6 +15,7 @@ None.
 9. A move that's played alone, or undone alone after it has finished, gives me the same cues in the same order at every speed.
 10. A hurry is always fast enough for `max_lag`, and never faster than a waiting key press needs.
 11. An undone move's decoration never outlasts the rest of its undo by more than a second at normal speed.
+12. Once a move with a moment has turned around, an unrelated key press never puts the rest of its undo out of step.
 
 ## Other rules
 - Things that happen as one, such as a push, are one effect with several motions.

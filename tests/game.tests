@@ -60,6 +60,17 @@ pub fn Game.move(edit self, max_effects: Int = 4) -> List<Effect> {
   effects
 }
 
+// Effects with no cause, in cells that the other moves never use.
+pub fn Game.unrelated_move(edit self) -> List<Effect> {
+  @earlier.push(@cells)
+  var effects = List<Effect>()
+  for _ in 0..=@below(3) {
+    effects.push(Effect { cells: [100 + @below(2)], duration: tick * @below(5) })
+  }
+
+  effects
+}
+
 // A cause gets no moment, one, or now and then several. The extra cell makes chains clash.
 fn Game.add_moments(edit self, edit effect: Effect, earlier: [Effect]) {
   if @below(2) == 0 { effect.cells.push(@below(2)) }

@@ -22,6 +22,8 @@ data Job {
   played: Duration,
   // For a finished effect of a move that's undone like a film, how much comes before it starts.
   film_wait: Duration? = none,
+  // Whether it waits for earlier key presses to begin.
+  takes_turn: Bool = true,
 }
 
 type Model {
@@ -119,9 +121,8 @@ fn Model.undo(edit self) {
 
   effects = @moves[move]
   is_film = has_moments(effects)
-  if is_film and unfinished.any(job => job.has_started and not job.is_dispensable) {
-    @begun_films.add(@presses)
-  }
+  has_begun = is_film and unfinished.any(job => job.has_started and not job.is_dispensable)
+  if has_begun { @begun_films.add(@presses) }
 
   for index, effect in reverse effects {
     if is_dispensable(effects, index) or unfinished.any(job => job.clip.index == index) { continue }
@@ -135,6 +136,7 @@ fn Model.undo(edit self) {
       is_opening,
       played: effect.duration,
       film_wait: if is_film { @played_since[move][index] } else { none },
+      takes_turn: not has_begun,
     })
   }
 
@@ -303,7 +305,7 @@ fn Model.is_in_the_way(self, earlier: Job, later: Job) -> Bool {
   if earlier.is_dispensable { return false }
   is_yet_to_begin =
     earlier.is_opening and not earlier.has_started and not @begun_films.has(earlier.press)
-  if earlier.press != later.press and is_yet_to_begin { return true }
+  if earlier.press != later.press and is_yet_to_begin and later.takes_turn { return true }
   if earlier.press == later.press and later.chain.has(earlier.clip.index) {
     return move_one_piece(earlier.clip.effect, later.clip.effect)
       or (is_cause(earlier.clip, later.clip) and not has_reached_moment(earlier, later))
@@ -350,6 +352,12 @@ test "the library takes long decoration back as the model does" (seed: Int) {
   compare(edit game, pace, 20 * tick, sets_speed: game.below(2) == 0, has_glows: true)
 }
 
+test "the library undoes as the model does among unrelated moves" (seed: Int) {
+  var game = Game.new(seed)
+  pace = Pace { max_lag: [20ms, 1h][game.below(2)], max_decorated_backlog: game.below(4) * 25ms }
+  compare(edit game, pace, tick, max_effects: 8, rounds: 100, has_unrelated_moves: true)
+}
+
 // Each frame lasts a whole number of `unit`s.
 fn compare(
   edit game: Game,
@@ -359,6 +367,7 @@ fn compare(
   rounds: Int = 200,
   sets_speed: Bool = false,
   has_glows: Bool = false,
+  has_unrelated_moves: Bool = false,
 ) {
   var conductor = Conductor.new(game.placements(), pace), model = Model { pace }
   frame_share = 4 + 4 * game.below(3)
@@ -378,7 +387,8 @@ fn compare(
 
     match game.below(4 + frame_share) {
       0..=1 => {
-        var effects = game.move(max_effects)
+        is_unrelated = has_unrelated_moves and game.below(2) == 0
+        var effects = if is_unrelated { game.unrelated_move() } else { game.move(max_effects) }
         for index in 0..effects.size {
           if has_glows and is_dispensable(effects, index) {
             effects[index].duration = [tick * game.below(400), 2h][game.below(2)]

@@ -319,6 +319,33 @@ test "an undo shows the frames of a move with moments in reverse, with no gaps" 
   }
 }
 
+// Rule 12.
+test "unrelated keys don't change that, once the move has turned around" (seed: Int) {
+  var game = Game.new(seed)
+  var conductor = Conductor.new(game.placements(), Pace { max_lag: 1h, max_decorated_backlog: 1h })
+  for _ in 0..20 {
+    _ = conductor.advance(1h)
+    effects = game.move(8)
+    move = conductor.report(effects)
+    others = game.below(4)
+    for _ in 0..others { _ = conductor.report(game.unrelated_move()) }
+
+    seen = film_of(edit conductor, move, effects, 1 + game.below(15))
+      .filter(frame => not frame.is_empty())
+    is_playing = conductor.animations()
+      .any(it => it.clip.move == move and not is_dispensable(effects, it.clip.index))
+    if not has_moments(effects) or not is_playing { continue }
+
+    for _ in 0..=others {
+      game.undo()
+      _ = conductor.undo()
+    }
+
+    if game.below(2) == 0 { _ = conductor.report(game.unrelated_move()) }
+    expect film_of(edit conductor, move, effects, seen.size + 1) == seen.reversed() + [[]]
+  }
+}
+
 test "hurrying changes the cues only by dropping decoration" (seed: Int) {
   var game = Game.new(seed)
   var calm = Conductor.new(game.placements(), Pace { max_lag: 1h, max_decorated_backlog: 1h })

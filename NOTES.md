@@ -41,10 +41,11 @@ None.
 - A bump that would only be in time because of a later move's hurry is dropped if that move is undone.
 - Decoration that has started isn't cut short by a hurry. Decoration may still be playing in a cell when the next effect starts there.
 - Outside a bump, the limit on lag doesn't cover decoration. It may wait longer for an earlier move's piece or cell, and that causes no hurry.
-- An undo takes its turn like a move, and is hurried like one, except that what's playing turns around at once. It counts as the newest move, so under a long backlog it drops all the decoration that's waiting.
+- An undo takes its turn like a move, unless it has begun already as below, and is hurried like one. But what's playing turns around at once. It counts as the newest move, so under a long backlog it drops all the decoration that's waiting.
 - Decoration that an undo turns around ends at once if it would get back more than one second after that undo's other effects have finished, or after the undo itself if there are none. That's at normal speed, and leaves out other decoration. The next frame has its `turn_around` cue and then its `finish` cue, and until then `animations()` lists it at progress 0.
 - A move that has any moment is undone like a film in reverse, even if only its decoration has one. The film leaves out the stretches in which nothing of that move was playing but decoration.
-- In such an undo, what had finished is all put off alike, just until earlier key presses have begun and have freed all that any of it needs. The backlog lasts until then, even if nothing had to be put off. What has turned around is never held back, so it may get back before an effect that it caused.
+- In such an undo, what had finished is all put off alike, just until it's that undo's turn and earlier key presses have freed all that any of it needs. The backlog lasts until then, even if nothing had to be put off. What has turned around is never held back, so it may get back before an effect that it caused.
+- If such an undo turns around anything but decoration, it has begun already. So what had finished waits for earlier key presses only to free its pieces and cells, and not to begin. Its backlog goes by that too.
 - For later key presses, such an undo has begun once any of its effects has turned around or started backward, apart from decoration.
 - At one instant of an undo, the cues of what has turned around come before the others.
 - A move that's reported during an undo waits for its pieces to get back, even if it repeats the move that was undone.

@@ -23,6 +23,8 @@ pub data Entry {
   has_started: Bool = false,
   // Whether this is one of the steps that its move begins with, and not one that follows from them.
   is_opening: Bool,
+  // Whether it waits for earlier key presses to begin. An undo that has begun already doesn't.
+  takes_turn: Bool = true,
   // How long ago its key was pressed. This alone is on the game's clock.
   age: Duration = 0s,
 }
@@ -73,6 +75,11 @@ fn Entry.is_forward_in(self, move: MoveNumber) -> Bool {
 
 fn Entry.is_backward_in(self, move: MoveNumber) -> Bool {
   @step.clip.move == move and @step.clip.is_backward
+}
+
+// Says whether an undo that finds this entry has begun as soon as it turns that around.
+pub fn Entry.begins_undo(self) -> Bool {
+  @step.move_has_moments and @has_started and not @step.is_droppable
 }
 
 fn Entry.is_spare(self, newest: MoveNumber) -> Bool {
@@ -186,7 +193,8 @@ pub type Timeline {
 
 // Says whether all the time that an entry waits for an earlier key press is counted as backlog.
 spec fn counts_wait(earlier: Entry, later: Entry) -> Bool {
-  not may_lag_behind(earlier, later) or is_clear_by(earlier, later.step, later.ready_at)
+  not may_lag_behind(earlier, later)
+    or is_clear_by(earlier, later.step, later.ready_at, later.takes_turn)
 }
 
 // Says whether one entry is from another key press than a later one, which is waiting and isn't
@@ -201,9 +209,9 @@ spec fn is_same_press(a: Step, b: Step) -> Bool {
   a.clip.move == b.clip.move and a.clip.is_backward == b.clip.is_backward
 }
 
-spec fn is_clear_by(entry: Entry, step: Step, time: Duration) -> Bool {
+spec fn is_clear_by(entry: Entry, step: Step, time: Duration, takes_turn: Bool) -> Bool {
   (entry.end <= time or not is_linked(entry.step, step))
-    and (entry.start <= time or not entry.is_opening)
+    and (entry.start <= time or not (entry.is_opening and takes_turn))
 }
 
 // Says whether no effect whose lag is over is waiting for an earlier key press to begin, or to let
@@ -213,7 +221,7 @@ pub spec fn is_caught_up(queue: [Entry], max_lag: Duration) -> Bool {
     every i in 0..j {
       if may_lag_behind(queue[i], queue[j]) and queue[j].age >= max_lag {
         not is_linked(queue[i].step, queue[j].step)
-          and (queue[i].has_started or not queue[i].is_opening)
+          and (queue[i].has_started or not (queue[i].is_opening and queue[j].takes_turn))
       }
     }
   }
@@ -419,10 +427,11 @@ pub fn Timeline.rewind(edit self, move: MoveNumber, steps: [Step], spans: [Span]
   finished = finished_backward(steps, unfinished)
 
   // This comes first, since waiting for a step of the same move isn't a backlog.
-  ready_at = @ready_at(finished)
+  takes_turn = not unfinished.any(entry => entry.begins_undo())
+  ready_at = @ready_at(finished, takes_turn)
   cues = @turn_or_drop(unfinished)
   if finished.any(step => step.move_has_moments) {
-    @schedule_film(finished, spans, unfinished, ready_at)
+    @schedule_film(finished, spans, unfinished, ready_at, takes_turn)
   } else {
     @schedule(finished, ready_at)
   }
@@ -583,18 +592,19 @@ fn Timeline.turn_around(edit self, entry: Entry) -> Cue {
   turned.cue(:turn_around)
 }
 
-// Returns when a new move with these steps would have no earlier move left to wait for.
-fn Timeline.ready_at(self, steps: [Step]) -> Duration {
+// Returns when a new key press with these steps would have no earlier one left to wait for.
+fn Timeline.ready_at(self, steps: [Step], takes_turn: Bool = true) -> Duration {
   claim result >= @now
   claim every step in steps {
-    every entry in @entries { step.is_droppable or is_clear_by(entry, step, result) }
+    every entry in @entries {
+      step.is_droppable or is_clear_by(entry, step, result, takes_turn)
+    }
   }
 
+  turn_at = if takes_turn { @summary.opened_at } else { @now }
   var time = @now
   for step in steps {
-    if not step.is_droppable {
-      time = @summary.free_at(step.needs, max(time, @summary.opened_at))
-    }
+    if not step.is_droppable { time = @summary.free_at(step.needs, max(time, turn_at)) }
   }
 
   time
@@ -604,7 +614,9 @@ fn Timeline.schedule(edit self, take steps: List<Step>, ready_at: Duration) {
   proved require @can_take(steps)
   proved require every step in steps {
     every entry in @entries {
-      step.is_droppable or is_same_press(entry.step, step) or is_clear_by(entry, step, ready_at)
+      step.is_droppable
+        or is_same_press(entry.step, step)
+        or is_clear_by(entry, step, ready_at, true)
     }
   }
 
@@ -630,7 +642,9 @@ fn Timeline.schedule_overlapping(
 ) {
   proved require @can_take(steps), are_steps_of(steps, effects), has_moments(effects)
   proved require every step in steps {
-    every entry in @entries { step.is_droppable or is_clear_by(entry, step, ready_at) }
+    every entry in @entries {
+      step.is_droppable or is_clear_by(entry, step, ready_at, true)
+    }
   }
 
   claim is_extended(@entries, old @entries, steps)
@@ -668,6 +682,7 @@ fn Timeline.schedule_film(
   spans: [Span],
   unfinished: [Entry],
   ready_at: Duration,
+  takes_turn: Bool,
 ) {
   proved require every step in finished {
     step.clip.is_backward and step.move_has_moments and step.clip.index < spans.size
@@ -677,7 +692,7 @@ fn Timeline.schedule_film(
   proved require every entry in unfinished { entry.is_timely(@now) }
   proved require every step in finished {
     every entry in @entries {
-      is_clear_by(entry, step, ready_at)
+      is_clear_by(entry, step, ready_at, takes_turn)
         or (is_same_press(entry.step, step) and is_turned_from(entry, unfinished, @now))
     }
   }
@@ -708,7 +723,7 @@ fn Timeline.schedule_film(
   for at, step in take finished {
     invariant every later in old finished {
       every entry in @entries {
-        is_clear_by(entry, later, ready_at)
+        is_clear_by(entry, later, ready_at, takes_turn)
           or (is_same_press(entry.step, later)
             and movements.covers(entry.step.clip.effect, entry.end))
       }
@@ -718,7 +733,7 @@ fn Timeline.schedule_film(
     end = start + step.clip.effect.duration
     movements.add(step.clip.effect, end)
     is_opening = turned.is_empty() and delays[at] == first_delay
-    @push(Entry { step, ready_at, start, end, is_opening })
+    @push(Entry { step, ready_at, start, end, is_opening, takes_turn })
   }
 }
 

@@ -56,6 +56,14 @@ pub spec fn Timeline.plays(
 
 // Returns what decides how fast the queue plays from here.
 pub fn Timeline.hurry(self, speed: Speed, max_lag: Duration) -> Hurry {
+  claim every length: Duration {
+    every elapsed: Duration {
+      if elapsed >= 0s {
+        result.plays(length, elapsed) == @plays(length, elapsed, speed, max_lag)
+      }
+    }
+  }
+
   waits = @backlogs.map(it => {
     Wait { backlog: it.ready_at - @now, time_left: max(max_lag - it.age, 0s) }
   })

@@ -230,6 +230,10 @@ export fn Conductor.undo(edit self) -> MoveNumber? {
     }
   }
 
+  claim if result is some(move) {
+    timeline.skips_turn_only_if_begun(@timeline.entries, old @timeline.entries, move)
+  }
+
   past = try @history.pop()
   @board.apply(past.origins)
   @pending.append(@timeline.rewind(past.move, steps.forward(past.move, past.effects), past.spans))
@@ -315,16 +319,18 @@ spec fn Conductor.is_overtaken(self, entry: Entry, move: MoveNumber) -> Bool {
 }
 
 spec fn Conductor.starts_bumps_within(self, limit: Duration) -> Bool {
-  every entry in @timeline.entries { not entry.is_waiting_bump() or @starts_within(entry, limit) }
+  has_bumps_within(@timeline, @hurry(), limit)
+}
+
+// The limit is on the game's clock.
+spec fn has_bumps_within(queue: Timeline, hurry: Hurry, limit: Duration) -> Bool {
+  every entry in queue.entries {
+    not entry.is_waiting_bump() or (limit >= 0s and hurry.plays(entry.start - queue.now, limit))
+  }
 }
 
 spec fn Conductor.is_late(self, entry: Entry) -> Bool {
   entry.start > @timeline.now + @hurry().reach(@pace.max_lag)
-}
-
-// The limit is on the game's clock.
-spec fn Conductor.starts_within(self, entry: Entry, limit: Duration) -> Bool {
-  limit >= 0s and @hurry().plays(entry.start - @timeline.now, limit)
 }
 
 // Says whether an entry is a bump's that won't start within what's left of its lag.
@@ -454,12 +460,22 @@ export fn Conductor.advance(edit self, elapsed: Duration) -> List<Cue> fails Pro
   if elapsed < 0s { fail :negative_time }
 
   // This waits for the frame, since only the last speed that was set counts.
+  proof frame_plays_what_is_needed(self, elapsed)
   hurry = @hurry()
   @pending.append(@timeline.drop_overdue(hurry, @pace.max_lag))
   proof transcript.hurry_keeps_causes(@given, old @timeline, @timeline.entries)
-  prove @timeline.entries == queue
+  proof timeline.others_keep_decoration_brief(
+    old @timeline.entries,
+    @timeline.entries,
+    @timeline.now,
+  )
+  prove @timeline.entries == queue and @hurry() == hurry
   length = if elapsed == forever { forever } else { hurry.reach(elapsed) }
   spec before = @timeline
+  prove every limit: Duration {
+    if (old self).starts_bumps_within(limit) { has_bumps_within(before, hurry, limit) }
+  }
+
   pending = replace(edit @pending, [])
   played = @timeline.play(length, elapsed)
   proof transcript.frame_keeps_rules(
@@ -472,6 +488,8 @@ export fn Conductor.advance(edit self, elapsed: Duration) -> List<Cue> fails Pro
     elapsed,
     @next_move,
   )
+  proof frame_keeps_limits(before, @timeline, @speed, elapsed, length, @pace.max_lag)
+  proof timeline.frame_keeps_decoration_brief(before, @timeline, before.now + length, elapsed)
   proof pending_keeps_bumps(pending, played, queue)
 
   // These say what was played in the claims' terms. The search takes far longer without them.

@@ -2,6 +2,8 @@
 // faster while there's a backlog. Both change the speed of the one playhead and not the schedule,
 // so they have no way to reorder anything.
 
+part proofs/hurry
+
 // A percentage of normal speed.
 pub type Speed = Int where 10 <= it <= 1000
 

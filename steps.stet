@@ -52,6 +52,9 @@ pub spec fn Step.is_direct(self) -> Bool {
   not @clip.is_backward and not @is_droppable and @clip.effect.causes.is_empty()
 }
 
+// Says whether a step is part of an undo that's played like a film in reverse.
+pub spec fn Step.is_in_film(self) -> Bool { @clip.is_backward and @move_has_moments }
+
 // Moves come in the order that they were made. An effect comes after its cause and is linked to it,
 // and the cause can't be dropped.
 pub spec fn is_in_order(earlier: Step, later: Step) -> Bool {

@@ -1,7 +1,7 @@
 // The queue. Each step is given its start and its end when it's added, and a playhead moves over
 // those. All times here are at normal speed, and count from when the queue was last empty.
 
-part backlogs, events, proofs/events
+part backlogs, events, proofs/backlogs, proofs/events, proofs/lingering
 
 import ./chains { is_in_chain }
 import ./cues { Clip, Cue, CueKind, MoveNumber, is_cause, is_earlier_move, is_partway }
@@ -9,13 +9,14 @@ import ./effects {
   Effect, are_related, has_causes_first, has_moments, has_moments_in_causes, move_same_piece,
 }
 import ./film
-import ./hurry { Hurry, Speed, Wait, is_reached }
+import ./hurry { Hurry, Speed, Wait, frame_keeps_need, is_reached }
 import ./overlap { Movements, Span, are_times }
 import ./steps { Key, Step, are_in_order, is_in_order, is_linked }
 
 pub data Entry {
   step: Step,
-  // When its move has no earlier one left to wait for.
+  // When it has no earlier key press left to wait for. Its key press's backlog ends at the latest
+  // of these.
   ready_at: Duration,
   start: Duration,
   end: Duration,
@@ -57,6 +58,7 @@ spec fn Entry.is_whole(self) -> Bool { @end == @start + @step.clip.effect.durati
 pub spec fn Entry.is_turned(self, entry: Entry, now: Duration) -> Bool {
   @has_started
     and @step.clip == Clip { ..entry.step.clip, is_backward: true }
+    and @step.is_droppable == entry.step.is_droppable
     and @end == now + (now - entry.start)
     and @age == 0s
 }
@@ -77,9 +79,8 @@ fn Entry.is_backward_in(self, move: MoveNumber) -> Bool {
   @step.clip.move == move and @step.clip.is_backward
 }
 
-// Says whether an undo that finds this entry has begun as soon as it turns that around.
-pub fn Entry.begins_undo(self) -> Bool {
-  @step.move_has_moments and @has_started and not @step.is_droppable
+fn Entry.is_turned_decoration(self, move: MoveNumber) -> Bool {
+  @is_backward_in(move) and @has_started and @step.is_droppable
 }
 
 fn Entry.is_spare(self, newest: MoveNumber) -> Bool {
@@ -177,6 +178,8 @@ pub type Timeline {
   claim are_backlogs_of(@backlogs, @entries, @now)
   claim every entry in @entries { @summary.covers(entry) }
   claim every entry in @entries { entry.is_timely(@now) and entry.age >= 0s }
+  claim every entry in @entries { entry.ready_at <= entry.start }
+  claim every entry in @entries { entry.takes_turn or entry.step.is_in_film() }
   // An effect that's playing backward may have turned around, and so be shorter.
   claim every entry in @entries {
     entry.is_whole() or (entry.has_started and entry.step.clip.is_backward)
@@ -238,16 +241,14 @@ pub spec fn has_bumps_in_order(queue: [Entry]) -> Bool {
   }
 }
 
-// Says whether all undone decoration ends within a second of now, or of the rest of its undo.
 pub spec fn has_no_lingering_decoration(queue: [Entry], now: Duration) -> Bool {
-  every entry in queue {
-    if entry.step.is_droppable and entry.step.clip.is_backward {
-      entry.end <= now + 1s or any other in queue {
-        is_same_press(other.step, entry.step)
-          and not other.step.is_droppable
-          and entry.end <= other.end + 1s
-      }
-    }
+  every entry in queue { entry.is_brief(queue, now) }
+}
+
+// Says whether undone decoration ends within a second of now, or of the rest of its undo.
+pub spec fn Entry.is_brief(self, queue: [Entry], now: Duration) -> Bool {
+  not (@step.is_droppable and @step.clip.is_backward) or @end <= now + 1s or any other in queue {
+    is_same_press(other.step, @step) and not other.step.is_droppable and @end <= other.end + 1s
   }
 }
 
@@ -396,7 +397,7 @@ spec fn Timeline.can_take(self, steps: [Step]) -> Bool {
 // been undone. What's waiting is dropped, what's playing turns around, and what has finished is
 // scheduled backward.
 pub fn Timeline.rewind(edit self, move: MoveNumber, steps: [Step], spans: [Span]) -> List<Cue> {
-  proved require are_times(spans)
+  proved require are_times(spans), has_no_lingering_decoration(@entries, @now)
   proved require every a in steps {
     every b in steps { a.move_has_moments == b.move_has_moments }
   }
@@ -418,6 +419,8 @@ pub fn Timeline.rewind(edit self, move: MoveNumber, steps: [Step], spans: [Span]
     }
   }
 
+  claim has_no_lingering_decoration(@entries, @now)
+  claim skips_turn_only_if_begun(@entries, old @entries, move)
   claim every cue in result { cue.kind is :drop | :turn_around }
   claim every entry in old @entries {
     not entry.is_forward_in(move) or result.has(entry.undo_cue())
@@ -425,22 +428,42 @@ pub fn Timeline.rewind(edit self, move: MoveNumber, steps: [Step], spans: [Span]
 
   unfinished = @withdraw(move)
   finished = finished_backward(steps, unfinished)
+  is_film = finished.any(step => step.move_has_moments)
+  takes_turn =
+    not (is_film and unfinished.any(entry => entry.has_started and not entry.step.is_droppable))
 
   // This comes first, since waiting for a step of the same move isn't a backlog.
-  takes_turn = not unfinished.any(entry => entry.begins_undo())
   ready_at = @ready_at(finished, takes_turn)
   cues = @turn_or_drop(unfinished)
-  if finished.any(step => step.move_has_moments) {
+  if is_film {
     @schedule_film(finished, spans, unfinished, ready_at, takes_turn)
   } else {
     @schedule(finished, ready_at)
   }
 
+  spec scheduled = self
+  proof others_keep_decoration_brief(old @entries, @entries, @now)
+  prove every entry in @entries {
+    (old @entries).has(entry)
+      or (entry.age == 0s
+        and (not entry.step.is_droppable or is_turned_from(entry, unfinished, @now)))
+  }
+
   if unfinished.any(entry => entry.has_started and entry.step.is_droppable) {
     @end_lingering_decoration(move)
+    proof ending_keeps_the_rest(scheduled, self, move)
   }
 
   cues
+}
+
+// Says whether an undo takes its turn, unless it has turned around something other than decoration.
+pub spec fn skips_turn_only_if_begun(after: [Entry], before: [Entry], move: MoveNumber) -> Bool {
+  has_begun = any entry in before {
+    entry.is_forward_in(move) and entry.has_started and not entry.step.is_droppable
+  }
+
+  has_begun or every entry in after { entry.takes_turn or entry.has_started or before.has(entry) }
 }
 
 // How long an undone move's decoration may outlast the rest of its undo.
@@ -448,6 +471,8 @@ const max_linger = 1s
 
 // Ends at once the decoration of an undo that would get back too long after the rest of it.
 fn Timeline.end_lingering_decoration(edit self, move: MoveNumber) {
+  claim @has_ended_lingering(old self, move)
+
   var rest_end = @now
   for entry in @entries {
     if entry.is_backward_in(move) and not entry.step.is_droppable {
@@ -455,20 +480,29 @@ fn Timeline.end_lingering_decoration(edit self, move: MoveNumber) {
     }
   }
 
-  for edit entry in @entries {
-    if entry.is_backward_in(move) and entry.end > rest_end + max_linger { entry.end = @now }
+  for at, edit entry in @entries {
+    invariant @entries.size == (old @entries).size and every i, before in old @entries {
+      is_ended = i < at and before.is_turned_decoration(move) and before.end > rest_end + max_linger
+      @entries[i] == if is_ended { Entry { ..before, end: @now } } else { before }
+    }
+
+    if entry.is_turned_decoration(move) and entry.end > rest_end + max_linger { entry.end = @now }
   }
 }
 
-// Says whether an entry is going back from where it had got to. Decoration that would get back over
-// a second after the rest of its undo has nowhere left to go.
+// Says whether a time is over a second after now, and after all of a move's undo but decoration.
+spec fn Timeline.outlasts_undo(self, time: Duration, move: MoveNumber) -> Bool {
+  time > @now + 1s and every other in @entries {
+    other.step.is_droppable or not other.is_backward_in(move) or time > other.end + 1s
+  }
+}
+
+// Says whether an entry is going back from where it had got to. Decoration that would get back too
+// late has nowhere left to go.
 pub spec fn Timeline.has_turned(self, entry: Entry) -> Bool {
   clip = Clip { ..entry.step.clip, is_backward: true }
   back_at = @now + (@now - entry.start)
-  would_linger = entry.step.is_droppable and back_at > @now + 1s and every other in @entries {
-    other.step.is_droppable or not other.is_backward_in(clip.move) or back_at > other.end + 1s
-  }
-
+  would_linger = entry.step.is_droppable and @outlasts_undo(back_at, clip.move)
   any turned in @entries {
     turned.has_started
       and turned.step.clip == clip
@@ -630,7 +664,7 @@ fn Timeline.schedule(edit self, take steps: List<Step>, ready_at: Duration) {
     end = start + step.clip.effect.duration
     follows_another = step.needs.any(key => key is :effect(_, _) and @summary.held_until.has(key))
     is_opening = not step.is_droppable and not follows_another
-    @push(Entry { step, ready_at, start, end, is_opening })
+    @push(Entry { step, ready_at: min(ready_at, start), start, end, is_opening })
   }
 }
 
@@ -671,7 +705,8 @@ fn Timeline.schedule_overlapping(
     }
 
     is_opening = not step.is_droppable and step.clip.effect.causes.is_empty()
-    @push(Entry { step, ready_at, start: spans[at].start, end: spans[at].end, is_opening })
+    Span { start, end } = spans[at]
+    @push(Entry { step, ready_at: min(ready_at, start), start, end, is_opening })
   }
 }
 
@@ -698,6 +733,7 @@ fn Timeline.schedule_film(
   }
 
   claim is_extended(@entries, old @entries, finished)
+  claim every i in (old @entries).size..@entries.size { @entries[i].takes_turn == takes_turn }
 
   turned = unfinished.filter(entry => entry.has_started and not entry.step.is_droppable)
   delays = film.time_after(
@@ -743,7 +779,8 @@ fn Timeline.push(edit self, take entry: Entry) {
   }
 
   proved require if entry.step.is_direct() { entry.is_opening }
-  proved require entry.is_timely(@now), entry.age == 0s
+  proved require entry.takes_turn or entry.step.is_in_film()
+  proved require entry.is_timely(@now), entry.age == 0s, entry.ready_at <= entry.start
   proved require entry.is_whole() or (entry.has_started and entry.step.clip.is_backward)
   claim @entries == old @entries + [entry]
 
@@ -779,6 +816,7 @@ pub fn Timeline.drop_bumps(edit self, deadlines: Deadlines) -> List<Cue> {
 // Drops the effects of bumps that were in time when they were reported, but no longer are.
 pub fn Timeline.drop_overdue(edit self, hurry: Hurry, max_lag: Duration) -> List<Cue> {
   claim @now == old @now and @backlog() == old @backlog()
+  claim every speed: Speed { @hurry(speed, max_lag) == (old self).hurry(speed, max_lag) }
   claim @entries == (old @entries).filter(entry => not entry.is_overdue(@now, hurry, max_lag))
   claim result.size == (old @entries).count(entry => entry.is_overdue(@now, hurry, max_lag))
   claim every cue in result { cue.kind is :drop }
@@ -815,7 +853,7 @@ pub fn Timeline.play(edit self, length: Duration, elapsed: Duration) -> List<Cue
   claim @entries.is_empty() or @now == old @now + length
   claim @backlog() <= max(old @backlog() - length, 0s)
   claim every max_lag: Duration {
-    if every entry in @entries { entry.age < max_lag or entry.ready_at <= @now } {
+    if every entry in @entries { entry.age < max_lag or not entry.is_held_up(@now) } {
       is_caught_up(@entries, max_lag)
     }
   }

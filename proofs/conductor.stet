@@ -2,6 +2,59 @@
 
 part of conductor
 
+proof fn frame_plays_what_is_needed(conductor: Conductor, elapsed: Duration) {
+  spec reach = conductor.hurry().reach(elapsed)
+
+  require elapsed >= 0s
+
+  claim every length: Duration {
+    (length <= reach)
+      == conductor.timeline.plays(length, elapsed, conductor.speed, conductor.pace.max_lag)
+  }
+
+  claim if elapsed == 0s and conductor.pace.max_lag > 0s { reach == 0s }
+
+  prove conductor.timeline.plays(reach, elapsed, conductor.speed, conductor.pace.max_lag)
+}
+
+proof fn frame_keeps_limits(
+  before: Timeline,
+  after: Timeline,
+  speed: Speed,
+  elapsed: Duration,
+  length: Duration,
+  max_lag: Duration,
+) {
+  spec planned = before.hurry(speed, max_lag)
+  spec left = after.hurry(speed, max_lag)
+
+  require elapsed >= 0s, max_lag >= 0s, length >= planned.reach(elapsed)
+  require timeline.is_played_until(after.entries, before.entries, before.now + length, elapsed)
+  require after.entries.is_empty() or after.now == before.now + length
+  require every entry in before.entries { not entry.is_overdue(before.now, planned, max_lag) }
+
+  claim every entry in after.entries { not entry.is_held_up(after.now) or entry.age < max_lag }
+  claim every entry in after.entries {
+    if entry.is_waiting_bump() {
+      entry.age < max_lag and not entry.is_overdue(after.now, left, max_lag)
+    }
+  }
+
+  claim every limit: Duration {
+    if has_bumps_within(before, planned, limit) {
+      if elapsed < limit {
+        has_bumps_within(after, left, limit - elapsed)
+      } else {
+        every entry in after.entries { not entry.is_waiting_bump() }
+      }
+    }
+  }
+
+  if not after.entries.is_empty() {
+    timeline.frame_puts_nothing_off(before, after, elapsed, length, speed, max_lag)
+  }
+}
+
 proof fn starts_follow_moments(
   before: Timeline,
   after: Timeline,

@@ -1,0 +1,59 @@
+// Why undone decoration never lingers.
+
+part of timeline
+
+// Says whether a timeline is an earlier one, with one undo's lingering decoration ended.
+spec fn Timeline.has_ended_lingering(self, before: Timeline, move: MoveNumber) -> Bool {
+  @now == before.now and @entries.size == before.entries.size and every i, entry in before.entries {
+    is_ended = entry.is_turned_decoration(move) and before.outlasts_undo(entry.end, move)
+    @entries[i] == if is_ended { Entry { ..entry, end: @now } } else { entry }
+  }
+}
+
+proof fn ending_keeps_the_rest(before: Timeline, after: Timeline, move: MoveNumber) {
+  require after.has_ended_lingering(before, move)
+  require every entry in before.entries {
+    entry.is_turned_decoration(move) or entry.is_brief(before.entries, before.now)
+  }
+
+  claim has_no_lingering_decoration(after.entries, after.now)
+  claim every entry in before.entries {
+    after.entries.has(entry) or not entry.is_brief(before.entries, before.now)
+  }
+
+  claim every entry in after.entries {
+    before.entries.has(entry) or any earlier in before.entries {
+      entry == Entry { ..earlier, end: after.now }
+        and not earlier.is_brief(before.entries, before.now)
+    }
+  }
+
+  claim every entry: Entry {
+    every turned in before.entries {
+      if entry.step.clip.move == move and turned.is_turned(entry, before.now) {
+        after.has_turned(entry)
+      }
+    }
+  }
+}
+
+pub proof fn frame_keeps_decoration_brief(
+  before: Timeline,
+  after: Timeline,
+  now: Duration,
+  elapsed: Duration,
+) {
+  require has_no_lingering_decoration(before.entries, before.now), now >= before.now
+  require is_played_until(after.entries, before.entries, now, elapsed)
+  require after.entries.is_empty() or after.now == now
+  claim has_no_lingering_decoration(after.entries, after.now)
+}
+
+pub proof fn others_keep_decoration_brief(before: [Entry], after: [Entry], now: Duration) {
+  require has_no_lingering_decoration(before, now)
+  require every entry in before {
+    entry.step.is_droppable or not entry.step.clip.is_backward or after.has(entry)
+  }
+
+  claim every entry in before { entry.is_brief(after, now) }
+}

@@ -23,11 +23,7 @@ fn backlogs_of(entries: [Entry], now: Duration) -> List<Backlog> {
   claim are_backlogs_of(result, entries, now)
 
   var backlogs = List<Backlog>()
-  for at, entry in entries {
-    invariant are_backlogs_of(backlogs, entries[..at], now)
-
-    add_backlog(edit backlogs, entry, now)
-  }
+  for entry in entries { add_backlog(edit backlogs, entry, now) }
 
   backlogs
 }

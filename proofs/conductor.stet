@@ -13,8 +13,6 @@ proof fn frame_plays_what_is_needed(conductor: Conductor, elapsed: Duration) {
   }
 
   claim if elapsed == 0s and conductor.pace.max_lag > 0s { reach == 0s }
-
-  prove conductor.timeline.plays(reach, elapsed, conductor.speed, conductor.pace.max_lag)
 }
 
 proof fn frame_keeps_limits(

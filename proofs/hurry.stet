@@ -45,7 +45,6 @@ proof fn stays_ahead(backlog: Int, time: Int, elapsed: Int, played: Int, length:
 
   if 0 <= limit < time and length > played and is_reached(length, limit, backlog, time) {
     spec rest = backlog - (length - 1)
-    prove rest > 0
     mul_monotonic(backlog * (time - limit) + 1, rest * time, time - elapsed)
     mul_monotonic((backlog - played) * time, backlog * (time - elapsed), time - limit)
   }

@@ -122,6 +122,40 @@ static void slow_down_under_a_crowd() {
   CHECK(level.is_idle() && resting_cells(level).at(1) == count);
 }
 
+// The thuds are only in time because of the hurry that an earlier frame's last key needs.
+static void bump_during_a_hurry() {
+  constexpr Cell count = 100'000;
+  Effect thud;
+  thud.pieces = {1};
+  thud.is_decoration = true;
+
+  Conductor level({{1, 0}}, {200ms, Duration::max()});
+  for (Cell cell = 0; cell < count; cell++) level.report({slide(1, cell, cell + 1)});
+  level.advance(100ms);
+  for (Cell bump = 0; bump < count; bump++) level.report({thud});
+  CHECK(level.advance(0ms).empty());
+  level.advance(200ms);
+  CHECK(level.is_idle() && resting_cells(level).at(1) == count);
+}
+
+// Each glow has played too long to go back.
+static void undo_a_field_of_glows() {
+  constexpr Cell count = 100'000;
+  Effect glow;
+  glow.duration = Duration::max();
+  glow.is_decoration = true;
+  std::vector<Effect> effects(count, glow);
+  effects.push_back(slide(1, 0, 1));
+
+  Conductor level({{1, 0}});
+  level.report(effects);
+  level.advance(10min);
+  level.undo();
+  CHECK(level.advance(0ms).size() == 2 * count + 1);
+  level.advance(100ms);
+  CHECK(level.is_idle() && resting_cells(level).at(1) == 0);
+}
+
 static void topple_dominoes() {
   constexpr Piece count = 100'000;
   std::vector<Placement> placements;
@@ -225,6 +259,8 @@ int main() {
   timed("200,000 moves and 200,000 undos, each skipped to its end", load_a_long_game_and_restart_it);
   timed("100,000 bumps and then 100,000 moves, in one frame with no hurry", overtake_a_crowd_of_bumps);
   timed("100,000 moves and 100,000 bumps, and then a lower speed", slow_down_under_a_crowd);
+  timed("100,000 moves, and then 100,000 bumps during their hurry", bump_during_a_hurry);
+  timed("100,000 endless glows, undone after ten minutes", undo_a_field_of_glows);
   timed("a chain of 100,000 effects, undone halfway", topple_dominoes);
   timed("100,000 tiles that follow each other, undone halfway", follow_along_a_row);
   timed("a chain of 100,000 effects that all overlap, and its undo", light_a_fuse);

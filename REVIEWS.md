@@ -1,5 +1,7 @@
 # Reviews
 
+The bug below, and gaps 3, 4, 8 and 11, have been mended since these reviews.
+
 ## 2027-01-07, of 699dc80
 
 I called the built library from C++ and C. Times are on the game's clock, at the default pace and speed unless they're given.

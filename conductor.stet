@@ -230,6 +230,7 @@ export fn Conductor.undo(edit self) -> MoveNumber? {
     }
   }
 
+  // Rule 6 says less of an undo that doesn't take its turn.
   claim if result is some(move) {
     timeline.skips_turn_only_if_begun(@timeline.entries, old @timeline.entries, move)
   }

@@ -217,8 +217,8 @@ spec fn is_clear_by(entry: Entry, step: Step, time: Duration, takes_turn: Bool) 
     and (entry.start <= time or not (entry.is_opening and takes_turn))
 }
 
-// Says whether no effect whose lag is over is waiting for an earlier key press to begin, or to let
-// go of a piece or a cell.
+// Says whether no effect whose lag is over is waiting for an earlier key press to let go of a piece
+// or a cell, or to begin if it takes its turn.
 pub spec fn is_caught_up(queue: [Entry], max_lag: Duration) -> Bool {
   every j in 0..queue.size {
     every i in 0..j {
@@ -395,7 +395,7 @@ spec fn Timeline.can_take(self, steps: [Step]) -> Bool {
 
 // Undoes a move, given its steps and when they were to play. It has to be the latest that hasn't
 // been undone. What's waiting is dropped, what's playing turns around, and what has finished is
-// scheduled backward.
+// scheduled backward. A film that has turned around has begun, so the rest of it takes no turn.
 pub fn Timeline.rewind(edit self, move: MoveNumber, steps: [Step], spans: [Span]) -> List<Cue> {
   proved require are_times(spans), has_no_lingering_decoration(@entries, @now)
   proved require every a in steps {

@@ -116,14 +116,13 @@ These hold for any run of moves, undos, frames and changes of speed, at any pace
 | 2. One movement | No piece is in two movements at once, in the cues or in `animations()`. Effects that share a piece or a cell take turns, apart from decoration. Within a move that has a moment, taking turns is proved only going forward, and for effects that aren't in each other's chain. | That those effects take turns on undo too. That an effect starts as soon as nothing is in its way, so that unrelated ones do play together, and a chain does overlap. |
 | 3. Cells | When the level is idle, it shows just the pieces and the cells that follow from the placements and the moves that haven't been undone, even after `forget_history`. | That the animations lead to those cells, which is rule 5. |
 | 4. Order | No effect starts forward until the earlier moves have begun, and each effect of an earlier bump has started or been dropped. A key press never reschedules another move's effects, and drops none of them but waiting decoration. It drops all of that if the backlog is over `max_decorated_backlog`. Otherwise only a bump loses effects in that way, when they're late or a move would overtake them. | That an undo takes its turn. That no effect gets a `drop` cue that it shouldn't. |
-| 5. No jumps | A moving piece is shown between its motion's `from` and `to`, at its effect's progress. Any other is shown where its next motion begins, or else in its reported cell. An undo turns what's playing around, with as far to go back as it had played, apart from the decoration that rule 11 ends. Setting the speed moves nothing, and nor does a frame of no length, unless `max_lag` is 0. No effect but decoration lasts over an hour. | That an undo plays the finished effects backward. That each motion begins where the last one ended. The value of `progress`. |
+| 5. No jumps | A moving piece is shown between its motion's `from` and `to`, at its effect's progress. Any other is shown where its next motion begins, or else in its reported cell. An undo turns what's playing around, with as far to go back as it had played, apart from the decoration that rule 10 ends. Setting the speed moves nothing, and nor does a frame of no length, unless `max_lag` is 0. No effect but decoration lasts over an hour. | That an undo plays the finished effects backward. That each motion begins where the last one ended. The value of `progress`. |
 | 6. Catching up | Once `max_lag` has passed since a move or an undo, no earlier key press is holding up any of it but decoration. For the undo of a move with a moment that has turned something around, that's proved of its pieces and cells. | That such an undo waits for nothing else. That the level becomes idle. |
+| 6. Hurry | A frame plays exactly the most that any waiting key press needs, or what the speed gives if that's more, rounded up to a microsecond. The longest frame plays everything. A key press's backlog ends no later than the start of one of its effects. | That a backlog is no longer than the wait for earlier key presses. One that was measured too long would make a hurry too fast, and still meet the proofs. |
 | 7. Bumps | Once `max_lag` has passed since a bump was reported, none of its effects is waiting. A frame drops just those that are late, and frames alone never make one late. | That later keys never make one late if the speed isn't set. That its own report drops no effect that would have started in time. |
-| 8. Film | Only the arithmetic that times the undo of a move with a moment. In its answer, effects that met or overlapped keep their distance, and those that took turns still do. | That the undo really plays by that answer, from the times that were seen. That gaps are left out, and how long the undo waits for earlier key presses. |
+| 8. Film | Only the arithmetic that times the undo of a move with a moment. In its answer, effects that met or overlapped keep their distance, and those that took turns still do. | That the undo really plays by that answer, from the times that were seen. That gaps are left out, and how long the undo waits for earlier key presses. That unrelated key presses never put it out of step. |
 | 9. Same cues | Nothing. | All of it. |
-| 10. Hurry | A frame plays exactly the most that any waiting key press needs, or what the speed gives if that's more, rounded up to a microsecond. The longest frame plays everything. A key press's backlog ends no later than the start of one of its effects. Rule 6 says that this is fast enough. | That a backlog is no longer than the wait for earlier key presses. One that was measured too long would make a hurry too fast, and still meet the proofs. |
-| 11. Undone decoration | Decoration that's going back ends within a second of now, or of the end of one of its undo's other effects, at normal speed. An undo ends it at once just when it would take longer. | That its cue to turn around comes before its cue to finish. |
-| 12. In step | Nothing. | All of it. |
+| 10. Undone decoration | Decoration that's going back ends within a second of now, or of the end of one of its undo's other effects, at normal speed. An undo ends it at once just when it would take longer. | That its cue to turn around comes before its cue to finish. |
 
 Also proved:
 - Every reported effect stays in the queue until it has a cue to finish or to drop. It's treated as decoration just when it's marked as that, moves no piece and causes nothing. A move is treated as a bump just when it has effects and all are decoration.

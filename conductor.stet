@@ -73,7 +73,7 @@ pub type Conductor {
   claim every pub method except [set_speed] { @speed == old @speed }
   // Rule 6.
   claim every entry in @timeline.entries { entry.is_on_time(@timeline.now, @pace.max_lag) }
-  // Rule 11.
+  // Rule 10.
   claim timeline.has_no_lingering_decoration(@timeline.entries, @timeline.now)
   // Rule 4, for bumps. That's false on the way into `drop_bumps`.
   claim every pub method {
@@ -401,7 +401,7 @@ export fn Conductor.advance(edit self, elapsed: Duration) -> List<Cue> fails Pro
     @timeline.now == until and timeline.is_played_until(@timeline.entries, queue, until, elapsed)
   }
 
-  // Rule 10. That's all that the waiting key presses need, and no more.
+  // Rule 6. That's all that the waiting key presses need, and no more.
   claim if succeeds and elapsed < forever and not @timeline.entries.is_empty() {
     every length: Duration {
       (length <= @timeline.now - old @timeline.now)

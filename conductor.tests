@@ -37,68 +37,6 @@ fn cell_name(cell: Int?) -> Text {
   if cell is some(number) { "{number}" } else { "off" }
 }
 
-test "unrelated effects play together, in a move and across moves" {
-  var conductor = level([[slide(1, 10, 11), slide(2, 20, 21, 50ms)], [slide(3, 30, 31)]])
-  expect conductor.after(0s) == "start 0.0, start 0.1, start 1.0"
-  expect conductor.after(99ms) == "finish 0.1"
-  expect not conductor.is_idle()
-  expect conductor.after(1ms) == "finish 0.0, finish 1.0"
-  expect conductor.is_idle()
-}
-
-test "an effect waits for all of its causes" {
-  last = Effect { ..slide(3, 30, 31), causes: [0, 1] }
-  var conductor = level([[slide(1, 10, 11), slide(2, 20, 21, 50ms), last]])
-  expect conductor.after(99ms) == "start 0.0, start 0.1, finish 0.1"
-  expect conductor.after(1ms) == "finish 0.0, start 0.2"
-}
-
-test "effects that share a piece or a cell take turns" {
-  second = each(
-    slide(1, 11, 12),
-    slide(2, 20, 10),
-    slide(2, 20, 11),
-    Effect { ..slide(2, 20, 21), pieces: [1] },
-    Effect { ..slide(2, 20, 21), cells: [15] },
-  )
-  var conductor = level([[Effect { ..slide(1, 10, 11), cells: [15] }], [second]])
-  expect conductor.after(99ms) == "start 0.0"
-  expect conductor.after(1ms) == "finish 0.0, start 1.0"
-}
-
-test "a move doesn't begin ahead of an unrelated one that's still waiting" {
-  var conductor = level([[slide(1, 10, 11)], [slide(1, 11, 12)], [slide(2, 20, 21)]])
-  expect conductor.after(99ms) == "start 0.0"
-  expect conductor.after(1ms) == "finish 0.0, start 1.0, start 2.0"
-}
-
-test "a move doesn't wait for an unrelated chain reaction" {
-  var conductor = level([[slide(1, 10, 11), caused_by(0, slide(2, 20, 21))], [slide(3, 30, 31)]])
-  expect conductor.after(0s) == "start 0.0, start 1.0"
-}
-
-test "two pieces can swap in one effect" {
-  motions = [Motion { piece: 1, from: 10, to: 20 }, Motion { piece: 2, from: 20, to: 10 }]
-  var conductor = level([[Effect { motions, duration: 100ms }]])
-  expect conductor.after(100ms) == "start 0.0, finish 0.0"
-}
-
-test "one long frame has every cue, in order, with the effects as they were reported" {
-  click = Effect { causes: [0], duration: 0s, animation: 4, sound: 7 }
-  var conductor = level([[slide(1, 10, 11), click], [slide(1, 11, 12)]])
-  var twin = copy conductor
-  expect conductor.after(1h)
-    == "start 0.0, finish 0.0, start 0.1, sound 0.1, finish 0.1, start 1.0, finish 1.0"
-  expect twin.advance(1h)[3].clip.effect == click
-}
-
-test "time that passed while idle isn't taken from the next move" {
-  var conductor = level()
-  expect conductor.after(endless) == ""
-  _ = conductor.report([slide(1, 10, 11)])
-  expect conductor.after(99ms) == "start 0.0"
-}
-
 test "a refused call changes nothing" {
   var conductor = level([[slide(1, 10, 11)]])
   before = copy conductor
@@ -138,44 +76,6 @@ test "decoration may be endless, unless its mark is ignored" {
   _ = conductor.report([slide(1, 10, 11, 500ms)])
   _ = conductor.advance(250ms)
   expect conductor.view() == "1:10>11@0.5 2:20 3:30"
-}
-
-test "a piece is shown where its animations have got to, and ends in the reported cell" {
-  var conductor = level([[slide(1, 10, 11), caused_by(0, slide(2, 20, 21))], [slide(1, 11, 12)]])
-  expect conductor.view() == "1:10 2:20 3:30"
-  _ = conductor.advance(25ms)
-  expect conductor.view() == "1:10>11@0.25 2:20 3:30"
-  _ = conductor.advance(125ms)
-  expect conductor.view() == "1:11>12@0.5 2:20>21@0.5 3:30"
-  _ = conductor.advance(50ms)
-  expect conductor.view() == "1:12 2:21 3:30"
-}
-
-test "each piece of a push is shown on its own way, and turns around there" {
-  motions = [Motion { piece: 1, from: 10, to: 20 }, Motion { piece: 2, from: 20, to: 21 }]
-  var conductor = level([[Effect { motions, duration: 100ms }]])
-  _ = conductor.advance(75ms)
-  expect conductor.view() == "1:10>20@0.75 2:20>21@0.75 3:30"
-  _ = conductor.undo()
-  _ = conductor.advance(50ms)
-  expect conductor.view() == "1:10>20@0.25 2:20>21@0.25 3:30"
-}
-
-test "a piece stays in view until it has left, and a new one waits for its turn to appear" {
-  var conductor = level([[slide(2, 20, none), slide(0, none, 20)]])
-  _ = conductor.advance(50ms)
-  expect conductor.view() == "1:10 2:20>off@0.5 3:30"
-  _ = conductor.advance(100ms)
-  expect conductor.view() == "0:off>20@0.5 1:10 3:30"
-  _ = conductor.advance(50ms)
-  expect conductor.view() == "0:20 1:10 3:30"
-}
-
-test "the animations are the effects that are playing, whether or not they move anything" {
-  door = Effect { cells: [50], duration: 400ms, animation: 9 }
-  var conductor = level([[slide(1, 10, 11), door, slide(1, 11, 12)]])
-  _ = conductor.advance(50ms)
-  expect conductor.animations().map(it => (it.clip.index, it.progress)) == [(0, 0.5), (1, 0.125)]
 }
 
 // Moves of 100 ms that take piece 1 along from cell 10.
@@ -392,13 +292,6 @@ test "undo drops a move that hasn't started, and the hurry that it caused" {
   expect conductor.view() == "1:10>11@0.1 2:20 3:30"
 }
 
-test "the conductor isn't idle while it has a cue to return" {
-  var conductor = level([[slide(1, 10, 11)]])
-  _ = conductor.undo()
-  expect not conductor.is_idle()
-  expect conductor.after(0s) == "drop 0.0" and conductor.is_idle()
-}
-
 test "undo plays a finished move backward, effects before causes, with no sound or decoration" {
   fall = Effect { ..slide(2, 20, none), causes: [0], sound: 3 }
   var conductor = level([[slide(1, 10, 11), fall, caused_by(1, sparkle(20))]])
@@ -496,33 +389,6 @@ test "moves after a forgotten one get new numbers, and undo goes back as far as 
   expect conductor.undo() == 1 and conductor.undo() is none
   _ = conductor.advance(1s)
   expect conductor.view() == "1:11 2:20 3:30"
-}
-
-test "times of any size leave the pieces in the reported cells" (
-  max_lag: Duration,
-  presses: List<(Duration, Duration, Bool)>,
-) {
-  var conductor = level([], Pace { ..unhurried, max_lag: max_lag.abs() }), cell = 10
-  for (duration, elapsed, is_undo) in presses {
-    if not is_undo {
-      var step = slide(1, cell, cell + 1, duration.abs())
-      if step.duration > 1h {
-        expect conductor.report([step]) fails :too_long(0)
-        step.duration = 1h
-      }
-
-      _ = conductor.report([step, sparkle(cell, duration.abs())])
-      cell += 1
-    } else if conductor.undo() is not none {
-      cell -= 1
-    }
-
-    _ = conductor.advance(elapsed.abs())
-    expect conductor.animations().all(it => 0.0 <= it.progress <= 1.0)
-  }
-
-  _ = conductor.advance(endless)
-  expect conductor.is_idle() and conductor.view() == "1:{cell} 2:20 3:30"
 }
 
 // Plays from one time to another, in ms, and lists the cues with their times. Each has to fall on

@@ -2,6 +2,9 @@
 
 import ./effects { CauseMoment, Cell, Effect, Motion, Piece, Placement }
 
+// What the C++ header passes for Duration::max().
+pub const endless = Duration.from_ms(Int.max_value())
+
 // Pieces 1, 2 and 3, in cells 10, 20 and 30.
 pub fn three_pieces() -> List<Placement> {
   List.filled_by(3, i => Placement { piece: i + 1, cell: (i + 1) * 10 })

@@ -83,39 +83,6 @@ fn walk(count: Size) -> List<List<Effect>> {
   List.filled_by(count, i => [slide(1, 10 + i, 11 + i)])
 }
 
-test "a backlog is played within the lag, and the newest move at normal speed" {
-  var conductor = level(walk(5), Pace.standard())
-  expect conductor.after(25ms) == "start 0.0, finish 0.0, start 1.0"
-  expect conductor.after(75ms)
-    == "finish 1.0, start 2.0, finish 2.0, start 3.0, finish 3.0, start 4.0"
-  _ = conductor.advance(50ms)
-  expect conductor.view() == "1:14>15@0.5 2:20 3:30"
-}
-
-test "a long move isn't hurried until it holds up another" {
-  var conductor = level([[slide(1, 10, 11, 1s)], [slide(2, 20, 21)]], Pace.standard())
-  _ = conductor.advance(200ms)
-  expect conductor.view() == "1:10>11@0.2 2:21 3:30"
-  _ = conductor.report([slide(1, 11, 12)])
-  _ = conductor.advance(50ms)
-  expect conductor.view() == "1:10>11@0.6 2:21 3:30"
-}
-
-test "a move is hurried if only its later effects are held up" {
-  held_up = [slide(2, 20, 21, 10ms), caused_by(0, slide(1, 11, 12))]
-  var conductor = level([[slide(1, 10, 11, 1s)], held_up], Pace.standard())
-  _ = conductor.advance(150ms)
-  expect conductor.view() == "1:11>12@0.5 2:21 3:30"
-}
-
-test "the backlog lasts until a piece is free, even if the next move only needs it later" {
-  first = [slide(1, 10, 11, 500ms), caused_by(0, sparkle(11))]
-  second = [slide(2, 20, 21, 600ms), caused_by(0, slide(1, 11, 12))]
-  var conductor = level([first, second], Pace.standard())
-  expect conductor.after(100ms) == "drop 0.1, start 0.0, start 1.0, finish 0.0"
-  expect conductor.after(100ms) == "finish 1.0, start 1.1"
-}
-
 test "a negative pace is refused" {
   expect Conductor.new([], Pace { ..unhurried, max_lag: -1us }) fails :negative_time
   expect Conductor.new([], Pace { ..unhurried, max_decorated_backlog: -1us }) fails :negative_time
@@ -285,13 +252,6 @@ test "undo turns a half-finished effect around where it is" {
   expect conductor.view() == "1:10 2:20 3:30" and conductor.is_idle()
 }
 
-test "undo drops a move that hasn't started, and the hurry that it caused" {
-  var conductor = level([[slide(1, 10, 11, 1s)], [slide(1, 11, 12)]], Pace.standard())
-  expect conductor.undo() == 1
-  expect conductor.after(100ms) == "drop 1.0, start 0.0"
-  expect conductor.view() == "1:10>11@0.1 2:20 3:30"
-}
-
 test "undo plays a finished move backward, effects before causes, with no sound or decoration" {
   fall = Effect { ..slide(2, 20, none), causes: [0], sound: 3 }
   var conductor = level([[slide(1, 10, 11), fall, caused_by(1, sparkle(20))]])
@@ -326,14 +286,6 @@ test "a move that's made during an undo waits for the piece to get back" {
   expect conductor.report([slide(1, 10, 9)]) == 1
   expect conductor.after(39ms) == "turn_around 0.0<"
   expect conductor.after(1ms) == "finish 0.0<, start 1.0"
-}
-
-test "many undos are hurried like many moves" {
-  var conductor = level(walk(5), Pace.standard())
-  _ = conductor.advance(1s)
-  for move in reverse 0..5 { expect conductor.undo() == move }
-  _ = conductor.advance(125ms)
-  expect conductor.view() == "1:10>11@0.75 2:20 3:30"
 }
 
 test "a long backlog of undos drops the decoration that's waiting" {
@@ -372,13 +324,6 @@ test "forgetting the history keeps the cues that are waiting to be returned" {
   _ = conductor.undo()
   conductor.forget_history()
   expect conductor.after(0s) == "drop 0.0"
-}
-
-test "forgetting the history doesn't end a hurry" {
-  var conductor = level(walk(5), Pace.standard())
-  conductor.forget_history()
-  _ = conductor.advance(150ms)
-  expect conductor.view() == "1:14>15@0.5 2:20 3:30"
 }
 
 test "moves after a forgotten one get new numbers, and undo goes back as far as it" {
@@ -731,16 +676,6 @@ test "setting the speed isn't a move, and an undo doesn't take it back" {
   expect conductor.log(2000, 3000) == "2000: start 1.0; 2120: finish 1.0"
 }
 
-test "a hurry isn't multiplied by the speed" {
-  var conductor = icy_level_at(200, [slide(1, 10, 9, 150ms)])
-  _ = conductor.report([slide(1, 9, 8)])
-  expect conductor.log(0, 500) == "0: start 0.0; 75: finish 0.0, start 1.0; 125: finish 1.0"
-
-  conductor = icy_level_at(200, [slide(1, 10, 9, 400ms)])
-  _ = conductor.report([slide(1, 9, 8)])
-  expect conductor.log(0, 500) == "0: start 0.0; 100: finish 0.0, start 1.0; 150: finish 1.0"
-}
-
 test "the backlog that drops decoration is measured at normal speed" {
   var conductor = icy_level_at(400, [slide(1, 10, 9, 300ms), caused_by(0, sparkle(9, 80ms))])
   _ = conductor.report([slide(1, 9, 8)])
@@ -803,47 +738,6 @@ fn waiting_move() -> Conductor {
   _ = conductor.report([slide(1, 9, 8, 10ms)])
   _ = conductor.advance(20ms)
   conductor
-}
-
-test "a lower speed gives a waiting move no more than its lag" {
-  var conductor = waiting_move()
-  conductor.set_speed(10)
-  expect conductor.log(20, 500) == "100: finish 0.0, start 1.0; 200: finish 1.0"
-}
-
-test "a lower speed begins no hurry for a move that will still be in time" {
-  var conductor = waiting_move()
-  _ = conductor.advance(55ms)
-  conductor.set_speed(25)
-  expect conductor.log(75, 500) == "95: finish 0.0, start 1.0; 135: finish 1.0"
-}
-
-test "a speed that's put back before the next frame changes nothing" {
-  var conductor = waiting_move()
-  conductor.set_speed(10)
-  conductor.set_speed(100)
-  expect conductor.log(20, 500) == "80: finish 0.0, start 1.0; 90: finish 1.0"
-}
-
-test "an earlier move keeps its own limit, whether a later one comes before or after the speed" {
-  var conductor = waiting_move()
-  _ = conductor.advance(40ms)
-  is_speed_first = each(true, false)
-  if is_speed_first { conductor.set_speed(10) }
-  _ = conductor.report([slide(1, 8, 7, 10ms)])
-  conductor.set_speed(10)
-  expect conductor.log(60, 500)
-    == "100: finish 0.0, start 1.0; 160: finish 1.0, start 2.0; 260: finish 2.0"
-}
-
-test "undos that were queued while the key was held keep their limit when it's let go" {
-  var conductor = icy_level_at(1000, [slide(1, 10, 9)])
-  _ = conductor.report([slide(1, 9, 8, 800ms)])
-  _ = conductor.advance(1s)
-  expect conductor.undo() == 1 and conductor.undo() == 0
-  expect conductor.log(0, 50) == "0: start 1.0<"
-  conductor.set_speed(100)
-  expect conductor.log(50, 500) == "100: finish 1.0<, start 0.0<; 200: finish 0.0<"
 }
 
 // At 50 ms and speed 100, a bump that came at 0 has 30 ms left to wait.
@@ -911,13 +805,6 @@ fn three_quick_keys() -> Conductor {
   conductor
 }
 
-test "a hurry slows down once its most urgent key press is served" {
-  var conductor = three_quick_keys()
-  expect conductor.log(80, 140) == "100: finish 0.0, start 1.0"
-  expect conductor.view() == "1:11>12@0.5 2:20 3:30"
-  expect conductor.log(140, 500) == "180: finish 1.0, start 2.0; 280: finish 2.0"
-}
-
 test "a bump counts only on the hurry that the waiting key presses need" {
   var conductor = three_quick_keys()
   _ = conductor.log(80, 170)
@@ -925,49 +812,6 @@ test "a bump counts only on the hurry that the waiting key presses need" {
   expect conductor.log(170, 180) == "170: drop 3.0; 180: finish 1.0, start 2.0"
   _ = conductor.report([thud(1)])
   expect conductor.log(180, 500) == "280: finish 2.0, start 4.0, sound 4.0; 360: finish 4.0"
-}
-
-test "a hurry speeds up for a later key press that's more urgent" {
-  var conductor = level([], Pace.standard())
-  conductor.slide_on([200, 900])
-  expect conductor.log(0, 50) == "0: start 0.0"
-  conductor.slide_on([100])
-  expect conductor.log(50, 500)
-    == "60: finish 0.0, start 1.0; 150: finish 1.0, start 2.0; 250: finish 2.0"
-}
-
-test "an undo and a key in one frame skip nothing" {
-  var conductor = level([], Pace.standard())
-  conductor.slide_on([100, 500, 100])
-  _ = conductor.advance(16_666us)
-  _ = conductor.undo()
-  _ = conductor.report([slide(1, 12, 14)])
-  expect conductor.after(0s) == "drop 2.0"
-  expect conductor.view() == "1:10>11@0.99996 2:20 3:30"
-  expect conductor.after(50ms) == "finish 0.0, start 1.0"
-  expect conductor.view() == "1:11>12@0.499996 2:20 3:30"
-  expect conductor.after(50ms) == "finish 1.0, start 3.0"
-}
-
-test "a hurry ends once the key press that needed it is undone" {
-  var conductor = level([], Pace.standard())
-  conductor.slide_on([100, 500, 100])
-  conductor.undo_after(10)
-  expect conductor.log(10, 1000) == "10: drop 2.0; 50: finish 0.0, start 1.0; 550: finish 1.0"
-}
-
-test "a speed that no frame used leaves no hurry behind" {
-  var conductor = level([], Pace.standard())
-  conductor.set_speed(1000)
-  conductor.slide_on([800, 100])
-  if each(false, true) {
-    conductor.set_speed(100)
-    conductor.set_speed(1000)
-  }
-
-  expect conductor.log(0, 60) == "0: start 0.0"
-  conductor.set_speed(100)
-  expect conductor.log(60, 500) == "100: finish 0.0, start 1.0; 200: finish 1.0"
 }
 
 fn endless_glow() -> Effect {

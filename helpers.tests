@@ -29,3 +29,8 @@ pub fn sparkle(cell: Cell, duration: Duration = 100ms) -> Effect {
 pub fn thud(piece: Piece) -> Effect {
   Effect { pieces: [piece], duration: 80ms, sound: 2, is_decoration: true }
 }
+
+// Moves that each take piece 1 one cell on from cell 10, and last these many ms.
+pub fn walk(lengths: [Int]) -> List<List<Effect>> {
+  List.filled_by(lengths.size, i => [slide(1, 10 + i, 11 + i, lengths[i] * 1ms)])
+}

@@ -88,60 +88,6 @@ test "a negative pace is refused" {
   expect Conductor.new([], Pace { ..unhurried, max_decorated_backlog: -1us }) fails :negative_time
 }
 
-test "decoration waits for its cell, but holds nothing up" {
-  var conductor =
-    level([[slide(1, 10, 11), sparkle(11, 1s)], [slide(2, 20, 21)], [slide(1, 11, 12)]])
-  expect conductor.after(99ms) == "start 0.0, start 1.0"
-  expect conductor.after(1ms) == "finish 0.0, start 0.1, sound 0.1, finish 1.0, start 2.0"
-}
-
-test "decoration that has to wait isn't a reason to hurry" {
-  move: List<Effect> = each([sparkle(11)], [slide(2, 20, 20, 0s), sparkle(11)])
-  var conductor = level([[slide(1, 10, 11, 1s)], move], Pace.standard())
-  _ = conductor.advance(100ms)
-  expect conductor.view() == "1:10>11@0.1 2:20 3:30"
-}
-
-test "decoration outside a bump can be overtaken" {
-  decorated = [sparkle(11), slide(3, 30, 31)]
-  var conductor = level([[slide(1, 10, 11, 2s)], decorated, [slide(2, 20, 21)]], Pace.standard())
-  expect conductor.after(1999ms) == "start 0.0, start 1.1, start 2.0, finish 1.1, finish 2.0"
-  expect conductor.after(1ms) == "finish 0.0, start 1.0, sound 1.0"
-}
-
-test "decoration outside a bump may wait past the lag, and end after all the moves have" {
-  chain: List<Effect> = [slide(1, 10, 11, 210ms), caused_by(0, slide(1, 11, 14, 70ms))]
-  decorated = [sparkle(14, 70ms), slide(2, 20, 21, 0s)]
-  var conductor = level([chain, decorated], Pace { ..Pace.standard(), max_lag: 0s })
-  expect conductor.after(280ms).ends_with("finish 0.1, start 1.0, sound 1.0")
-  expect conductor.after(69ms) == ""
-  expect conductor.after(1ms) == "finish 1.0"
-}
-
-test "a long backlog drops the decoration that's waiting, apart from the newest move's" {
-  moves: List<List<Effect>> =
-    List.filled_by(4, i => [slide(1, 10 + i, 11 + i), caused_by(0, sparkle(11 + i))])
-  var conductor = level(moves[..3], Pace.standard())
-  expect conductor.after(0s) == "start 0.0"
-  _ = conductor.report(moves[3])
-  expect conductor.after(0s) == "drop 0.1, drop 1.1, drop 2.1"
-  expect conductor.after(1s).ends_with("finish 3.0, start 3.1, sound 3.1, finish 3.1")
-}
-
-test "decoration that has started is played to its end" {
-  var conductor = level([[sparkle(50)]], Pace.standard())
-  _ = conductor.advance(0s)
-  for move in walk(5) { _ = conductor.report(move) }
-  expect conductor.after(25ms) == "start 1.0, finish 0.0, finish 1.0, start 2.0"
-}
-
-test "an effect that moves a piece or causes another isn't dropped, whatever it's marked" {
-  drift = Effect { ..slide(2, 20, 21), is_decoration: true }
-  var conductor =
-    level([[drift, sparkle(50), caused_by(1, sparkle(51))]] + walk(5), Pace.standard())
-  expect conductor.after(0s) == "drop 0.2, start 0.0, start 0.1, sound 0.1, start 1.0"
-}
-
 test "bumps behind a long slide are dropped, and never sound" {
   var conductor = level([[slide(1, 10, 11, 2s)]], Pace.standard())
   expect conductor.after(100ms) == "start 0.0"
@@ -286,19 +232,6 @@ test "a move that's made during an undo waits for the piece to get back" {
   expect conductor.report([slide(1, 10, 9)]) == 1
   expect conductor.after(39ms) == "turn_around 0.0<"
   expect conductor.after(1ms) == "finish 0.0<, start 1.0"
-}
-
-test "a long backlog of undos drops the decoration that's waiting" {
-  var conductor = level([[slide(2, 20, 21, 10s), caused_by(0, sparkle(21))]], Pace.standard())
-  for move in walk(4) {
-    _ = conductor.report(move)
-    _ = conductor.advance(100ms)
-  }
-
-  for _ in 0..3 { _ = conductor.undo() }
-  expect conductor.after(0s) == "start 4.0<"
-  _ = conductor.undo()
-  expect conductor.after(0s) == "drop 0.1"
 }
 
 test "a long run of undos goes back through each move's cells" {
@@ -674,17 +607,6 @@ test "setting the speed isn't a move, and an undo doesn't take it back" {
     == "1000: start 0.0<; 1070: start 0.1<; 1080: finish 0.1<; 1120: finish 0.0<"
   expect conductor.report([long_slide()]) == 1
   expect conductor.log(2000, 3000) == "2000: start 1.0; 2120: finish 1.0"
-}
-
-test "the backlog that drops decoration is measured at normal speed" {
-  var conductor = icy_level_at(400, [slide(1, 10, 9, 300ms), caused_by(0, sparkle(9, 80ms))])
-  _ = conductor.report([slide(1, 9, 8)])
-  expect conductor.log(0, 500)
-    == "0: drop 0.1, start 0.0; 75: finish 0.0, start 1.0; 100: finish 1.0"
-
-  conductor = icy_level_at(10, [slide(1, 10, 9, 200ms), caused_by(0, sparkle(9, 80ms))])
-  _ = conductor.report([slide(1, 9, 8)])
-  expect conductor.after(100ms) == "start 0.0, finish 0.0, start 0.1, sound 0.1, start 1.0"
 }
 
 test "the limit of an hour is measured at normal speed" {

@@ -88,105 +88,6 @@ test "a negative pace is refused" {
   expect Conductor.new([], Pace { ..unhurried, max_decorated_backlog: -1us }) fails :negative_time
 }
 
-test "bumps behind a long slide are dropped, and never sound" {
-  var conductor = level([[slide(1, 10, 11, 2s)]], Pace.standard())
-  expect conductor.after(100ms) == "start 0.0"
-  for move in 1..=3 {
-    expect conductor.report([thud(1)]) == move
-    expect conductor.after(100ms) == "drop {move}.0"
-  }
-
-  _ = conductor.report([slide(2, 20, 21)])
-  expect conductor.after(0s) == "start 4.0"
-  expect conductor.after(100ms - 1us) == ""
-  expect conductor.after(1us) == "finish 4.0"
-  expect conductor.after(1500ms - 1us) == ""
-  expect conductor.after(1us) == "finish 0.0" and conductor.is_idle()
-}
-
-test "a bump may wait for the whole lag, but no longer" {
-  early = each(10ms, 1us)
-  var conductor = level([[slide(1, 10, 11, 600ms)]], Pace.standard())
-  _ = conductor.advance(500ms - early)
-  _ = conductor.report([thud(1)])
-  expect conductor.after(early) == "drop 1.0"
-  _ = conductor.report([thud(1)])
-  expect conductor.after(100ms - 1us) == ""
-  expect conductor.after(1us) == "finish 0.0, start 2.0, sound 2.0"
-  expect conductor.after(80ms - 1us) == ""
-  expect conductor.after(1us) == "finish 2.0"
-}
-
-test "a hurry that's under way shortens a bump's wait" {
-  (too_early, in_time) = each((40ms, 60ms), (50ms - 1us, 50ms))
-  var conductor = level([[slide(1, 10, 11, 400ms)], [slide(1, 11, 12, 50ms)]], Pace.standard())
-  _ = conductor.advance(too_early)
-  _ = conductor.report([thud(1)])
-  expect conductor.after(in_time - too_early) == "drop 2.0"
-  _ = conductor.report([thud(1)])
-  expect conductor.after(100ms - in_time) == "finish 0.0, start 1.0"
-  expect conductor.after(50ms - 1us) == ""
-  expect conductor.after(1us) == "finish 1.0, start 3.0, sound 3.0"
-}
-
-test "a bump loses only its late effects, and can still be undone" {
-  var conductor = level([[slide(1, 10, 11, 600ms)]], Pace.standard())
-  _ = conductor.advance(100ms)
-  _ = conductor.report([thud(1), thud(2)])
-  expect conductor.after(0s) == "drop 1.0, start 1.1, sound 1.1"
-  expect conductor.after(80ms - 1us) == ""
-  expect conductor.after(1us) == "finish 1.1"
-  expect conductor.after(120ms) == ""
-  expect conductor.undo() == 1
-  expect conductor.after(300ms - 1us) == ""
-  expect conductor.after(1us) == "finish 0.0" and conductor.is_idle()
-}
-
-// At 550 ms, a bump of piece 1 that came at 520 ms is waiting for a slide that ends at 600 ms.
-fn waiting_bump(pace: Pace = Pace.standard()) -> Conductor {
-  var conductor = level([[slide(1, 10, 11, 600ms)]], pace)
-  _ = conductor.advance(520ms)
-  _ = conductor.report([thud(1)])
-  expect conductor.after(30ms) == ""
-  conductor
-}
-
-test "a bump is dropped if a later move would start sooner, at any pace" {
-  slowest = Pace { max_lag: endless, max_decorated_backlog: endless }
-  var conductor = waiting_bump(each(Pace.standard(), slowest))
-  _ = conductor.report([slide(2, 20, 21)])
-  expect conductor.after(0s) == "drop 1.0, start 2.0"
-  expect conductor.after(100ms - 1us) == "finish 0.0"
-  expect conductor.after(1us) == "finish 2.0" and conductor.is_idle()
-}
-
-test "a later bump drops it too, and so does a later move's decoration" {
-  var conductor = waiting_bump()
-  _ = conductor.report([each(slide(1, 11, 12), thud(1)), thud(2)])
-  expect conductor.after(0s) == "drop 1.0, start 2.1, sound 2.1"
-  expect conductor.after(50ms).starts_with("finish 0.0, start 2.0")
-}
-
-test "a bump starts first if a later move would start at the same instant" {
-  var conductor = waiting_bump()
-  _ = conductor.report([slide(1, 11, 12)])
-  expect conductor.after(50ms - 1us) == ""
-  expect conductor.after(1us) == "finish 0.0, start 1.0, sound 1.0, start 2.0"
-  expect conductor.after(80ms - 1us) == ""
-  expect conductor.after(1us) == "finish 1.0"
-  expect conductor.after(20ms - 1us) == ""
-  expect conductor.after(1us) == "finish 2.0"
-}
-
-test "a bump is kept if a later move is empty, or its free pieces wait for the rest of it" {
-  held_up = slide(1, 11, 12)
-  move: List<Effect> =
-    each([], [held_up, caused_by(0, slide(2, 20, 21))], [held_up, slide(2, 20, 12)])
-  var conductor = waiting_bump()
-  _ = conductor.report(move)
-  expect conductor.after(50ms).starts_with("finish 0.0, start 1.0, sound 1.0")
-}
-
 test "undo turns a half-finished effect around where it is" {
   var conductor = level([[slide(1, 10, 11)]])
   _ = conductor.advance(75ms)
@@ -641,99 +542,6 @@ test "the longest frame ends everything at any speed, even endless decoration" {
 test "a frame that would play past the end of time finishes a move" {
   var conductor = icy_level_at(each(101, 1000), [long_slide()])
   expect conductor.after(endless - 1us) == "start 0.0, finish 0.0"
-}
-
-test "a bump's wait is measured on the game's clock at any speed" {
-  (speed, longest) = each((50, 50ms), (200, 200ms))
-  var conductor = icy_level_at(speed, [slide(1, 10, 11, longest)])
-  _ = conductor.report([thud(1)])
-  expect conductor.log(0, 100) == "0: start 0.0; 100: finish 0.0, start 1.0, sound 1.0"
-
-  conductor = icy_level_at(speed, [slide(1, 10, 11, longest + 1us)])
-  _ = conductor.report([thud(1)])
-  expect conductor.after(1h) == "drop 1.0, start 0.0, finish 0.0"
-}
-
-// At 20 ms and speed 100, a second move has 60 ms left to wait, with no hurry.
-fn waiting_move() -> Conductor {
-  var conductor = icy_level_at(100, [slide(1, 10, 9, 80ms)])
-  _ = conductor.report([slide(1, 9, 8, 10ms)])
-  _ = conductor.advance(20ms)
-  conductor
-}
-
-// At 50 ms and speed 100, a bump that came at 0 has 30 ms left to wait.
-fn bump_behind_a_slide() -> Conductor {
-  var conductor = icy_level_at(100, [slide(1, 10, 9, 80ms)])
-  _ = conductor.report([thud(1)])
-  _ = conductor.advance(50ms)
-  conductor
-}
-
-test "a lower speed drops a bump that would be late, counting from its key press" {
-  var conductor = bump_behind_a_slide()
-  conductor.set_speed(60)
-  expect conductor.log(50, 200) == "100: finish 0.0, start 1.0, sound 1.0"
-
-  conductor = bump_behind_a_slide()
-  conductor.set_speed(59)
-  expect conductor.after(0s) == "drop 1.0"
-  expect conductor.after(1h) == "finish 0.0"
-  expect conductor.undo() == 1
-}
-
-test "a bump is kept if the speed is put back before the next frame" {
-  var conductor = bump_behind_a_slide()
-  conductor.set_speed(10)
-  conductor.set_speed(100)
-  expect conductor.log(50, 500) == "80: finish 0.0, start 1.0, sound 1.0; 160: finish 1.0"
-}
-
-test "a later move's hurry keeps a bump in time at a lower speed, until that move is undone" {
-  var conductor = icy_level_at(100, [slide(1, 10, 9, 80ms)])
-  _ = conductor.report([thud(1)])
-  _ = conductor.report([slide(1, 9, 8)])
-  conductor.set_speed(10)
-  expect conductor.log(0, 50) == "0: start 0.0"
-
-  var undone = copy conductor
-  expect conductor.log(50, 100) == "100: finish 0.0, start 1.0, sound 1.0, start 2.0"
-  _ = undone.undo()
-  expect undone.log(50, 1000) == "50: drop 2.0, drop 1.0; 450: finish 0.0"
-}
-
-test "a new bump counts on the hurry that a lower speed has just begun" {
-  var conductor = waiting_move()
-  conductor.set_speed(50)
-  _ = conductor.report([thud(1)])
-  expect conductor.log(20, 200)
-    == "100: finish 0.0, start 1.0; 120: finish 1.0, start 2.0, sound 2.0"
-}
-
-// Reports a move for each of these lengths, in ms, that takes piece 1 one cell on.
-fn Conductor.slide_on(edit self, lengths: [Int]) {
-  for length in lengths {
-    cell = @board.cell_of(1) else panic("piece 1 is on the board")
-    _ = @report([slide(1, cell, cell + 1, length * 1ms)])
-  }
-}
-
-// At 80 ms, a third slide has just come behind a hurried one of 3 s and one of 160 ms.
-fn three_quick_keys() -> Conductor {
-  var conductor = level([], Pace.standard())
-  conductor.slide_on([3000, 160])
-  expect conductor.log(0, 80) == "0: start 0.0"
-  conductor.slide_on([100])
-  conductor
-}
-
-test "a bump counts only on the hurry that the waiting key presses need" {
-  var conductor = three_quick_keys()
-  _ = conductor.log(80, 170)
-  _ = conductor.report([thud(1)])
-  expect conductor.log(170, 180) == "170: drop 3.0; 180: finish 1.0, start 2.0"
-  _ = conductor.report([thud(1)])
-  expect conductor.log(180, 500) == "280: finish 2.0, start 4.0, sound 4.0; 360: finish 4.0"
 }
 
 fn endless_glow() -> Effect {

@@ -78,96 +78,9 @@ test "decoration may be endless, unless its mark is ignored" {
   expect conductor.view() == "1:10>11@0.5 2:20 3:30"
 }
 
-// Moves of 100 ms that take piece 1 along from cell 10.
-fn walk(count: Size) -> List<List<Effect>> {
-  List.filled_by(count, i => [slide(1, 10 + i, 11 + i)])
-}
-
 test "a negative pace is refused" {
   expect Conductor.new([], Pace { ..unhurried, max_lag: -1us }) fails :negative_time
   expect Conductor.new([], Pace { ..unhurried, max_decorated_backlog: -1us }) fails :negative_time
-}
-
-test "undo turns a half-finished effect around where it is" {
-  var conductor = level([[slide(1, 10, 11)]])
-  _ = conductor.advance(75ms)
-  expect conductor.undo() == 0
-  expect conductor.view() == "1:10>11@0.75 2:20 3:30"
-  expect conductor.after(50ms) == "turn_around 0.0<"
-  expect conductor.view() == "1:10>11@0.25 2:20 3:30"
-  expect conductor.after(25ms) == "finish 0.0<"
-  expect conductor.view() == "1:10 2:20 3:30" and conductor.is_idle()
-}
-
-test "undo plays a finished move backward, effects before causes, with no sound or decoration" {
-  fall = Effect { ..slide(2, 20, none), causes: [0], sound: 3 }
-  var conductor = level([[slide(1, 10, 11), fall, caused_by(1, sparkle(20))]])
-  _ = conductor.advance(1s)
-  _ = conductor.undo()
-  expect conductor.view() == "1:11 3:30"
-  expect conductor.after(1s) == "start 0.1<, finish 0.1<, start 0.0<, finish 0.0<"
-  expect conductor.view() == "1:10 2:20 3:30"
-}
-
-test "undo in the middle of a chain reaction unwinds it from there, at normal speed" {
-  chain = [slide(1, 10, 11), caused_by(0, slide(2, 20, 21, 1s)), caused_by(1, slide(3, 30, 31))]
-  var conductor = level([chain], Pace.standard())
-  _ = conductor.advance(600ms)
-  _ = conductor.undo()
-  expect conductor.after(499ms) == "drop 0.2, turn_around 0.1<"
-  expect conductor.after(1ms) == "finish 0.1<, start 0.0<"
-}
-
-test "undo turns decoration around too, even if its cell is in use" {
-  var conductor = level([[sparkle(11, 1s)], [slide(1, 10, 11)]])
-  _ = conductor.advance(200ms)
-  expect conductor.undo() == 1 and conductor.undo() == 0
-  expect conductor.after(50ms) == "turn_around 0.0<, start 1.0<"
-  expect conductor.animations().map(it => it.progress) == [0.5, 0.15]
-}
-
-test "a move that's made during an undo waits for the piece to get back" {
-  var conductor = level([[slide(1, 10, 11)]])
-  _ = conductor.advance(40ms)
-  _ = conductor.undo()
-  expect conductor.report([slide(1, 10, 9)]) == 1
-  expect conductor.after(39ms) == "turn_around 0.0<"
-  expect conductor.after(1ms) == "finish 0.0<, start 1.0"
-}
-
-test "a long run of undos goes back through each move's cells" {
-  var conductor = level(walk(100), Pace.standard())
-  for move in reverse 0..100 {
-    expect conductor.undo() == move
-    _ = conductor.advance(1s)
-    expect conductor.view() == "1:{10 + move} 2:20 3:30"
-  }
-}
-
-test "a move with no effects can be undone, but a forgotten one can't" {
-  var conductor = level([[slide(1, 10, 11)], []])
-  expect conductor.undo() == 1
-  conductor.forget_history()
-  expect conductor.undo() is none
-  _ = conductor.advance(1s)
-  expect conductor.view() == "1:11 2:20 3:30"
-}
-
-test "forgetting the history keeps the cues that are waiting to be returned" {
-  var conductor = level([[slide(1, 10, 11)]])
-  _ = conductor.undo()
-  conductor.forget_history()
-  expect conductor.after(0s) == "drop 0.0"
-}
-
-test "moves after a forgotten one get new numbers, and undo goes back as far as it" {
-  var conductor = level([[slide(1, 10, 11)]])
-  _ = conductor.advance(each(0s, 1s))
-  conductor.forget_history()
-  expect conductor.report([slide(1, 11, 12)]) == 1
-  expect conductor.undo() == 1 and conductor.undo() is none
-  _ = conductor.advance(1s)
-  expect conductor.view() == "1:11 2:20 3:30"
 }
 
 // Plays from one time to another, in ms, and lists the cues with their times. Each has to fall on
@@ -542,64 +455,6 @@ test "the longest frame ends everything at any speed, even endless decoration" {
 test "a frame that would play past the end of time finishes a move" {
   var conductor = icy_level_at(each(101, 1000), [long_slide()])
   expect conductor.after(endless - 1us) == "start 0.0, finish 0.0"
-}
-
-fn endless_glow() -> Effect {
-  Effect { cells: [11], duration: endless, is_decoration: true }
-}
-
-test "an undone glow goes back if that ends within a second of the rest of the undo" {
-  var conductor = level([[slide(1, 10, 11), caused_by(0, endless_glow())]], Pace.standard())
-  conductor.undo_after(1200)
-  expect conductor.log(1200, 2300)
-    == "1200: turn_around 0.1<, start 0.0<; 1300: finish 0.0<; 2300: finish 0.1<"
-}
-
-test "an undone glow that would take longer goes out at once" {
-  time = each(1201, 600_000)
-  var conductor = level([[slide(1, 10, 11), caused_by(0, endless_glow())]], Pace.standard())
-  conductor.undo_after(time)
-  expect conductor.log(time, time + 100)
-    == "{time}: turn_around 0.1<, finish 0.1<, start 0.0<; {time + 100}: finish 0.0<"
-  expect conductor.is_idle()
-}
-
-test "a glow that's a move by itself has a second from the undo" {
-  (time, cues) = each(
-    (1000, "1000: turn_around 0.0<; 2000: finish 0.0<"),
-    (1001, "1001: turn_around 0.0<, finish 0.0<"),
-  )
-  var conductor = level([[endless_glow()]], Pace.standard())
-  conductor.undo_after(time)
-  expect conductor.log(time, 2000) == cues and conductor.is_idle()
-}
-
-test "a long trail goes back with the slide that it follows" {
-  trail = caused_at(0, 200ms, Effect { ..endless_glow(), duration: 2800ms })
-  var conductor = level([[slide(1, 10, 11, 3s), trail]], Pace.standard())
-  conductor.undo_after(2000)
-  expect conductor.log(2000, 4000)
-    == "2000: turn_around 0.1<, turn_around 0.0<; 3800: finish 0.1<; 4000: finish 0.0<"
-}
-
-test "that second is at normal speed, and other decoration doesn't lengthen it" {
-  (speed, cues) =
-    each((50, "200: finish 0.1<; 2200: finish 0.2<"), (200, "50: finish 0.1<; 550: finish 0.2<"))
-  var conductor = level([[endless_glow(), slide(2, 20, 21), caused_by(1, sparkle(21, 2s))]])
-  _ = conductor.advance(1200ms)
-  conductor.set_speed(speed)
-  _ = conductor.undo()
-  expect conductor.after(0s) == "turn_around 0.2<, turn_around 0.0<, finish 0.0<, start 0.1<"
-  expect conductor.log(0, 3000) == cues
-}
-
-test "it counts from the end of an undo that has to wait its turn" {
-  (time, last) = each((1700, "1600: finish 0.1<"), (1701, "600: finish 0.0<"))
-  first: List<Effect> = [slide(1, 10, 11), caused_by(0, endless_glow())]
-  var conductor = level([first, [slide(1, 11, 12, 500ms)]])
-  conductor.undo_after(time)
-  _ = conductor.undo()
-  expect conductor.log(0, 2000).ends_with(last) and conductor.is_idle()
 }
 
 // The slide and the coin come at 0, and an unrelated move of two steps at 100 ms. Both are undone.

@@ -34,3 +34,7 @@ pub fn thud(piece: Piece) -> Effect {
 pub fn walk(lengths: [Int]) -> List<List<Effect>> {
   List.filled_by(lengths.size, i => [slide(1, 10 + i, 11 + i, lengths[i] * 1ms)])
 }
+
+pub fn endless_glow() -> Effect {
+  Effect { cells: [11], duration: endless, is_decoration: true }
+}

@@ -147,89 +147,6 @@ fn Conductor.undo_after(edit self, ms: Int) {
   expect @undo() is not none
 }
 
-test "a coin is taken as the slide passes it, or with no moment once the slide is over" {
-  var conductor = icy_level([long_slide(), coin()])
-  expect conductor.log(0, 1000)
-    == "0: start 0.0; 200: start 0.1, sound 0.1; 250: finish 0.1; 600: finish 0.0"
-
-  conductor = icy_level([long_slide(), Effect { ..coin(), moments: [] }])
-  expect conductor.log(0, 1000)
-    == "0: start 0.0; 600: finish 0.0, start 0.1, sound 0.1; 650: finish 0.1"
-}
-
-test "an effect shares its chain's cells, but waits to move the same piece" {
-  var conductor = icy_level(switch_door_and_fall())
-  expect conductor.log(0, 1000)
-    == "0: start 0.0; 100: start 0.1; 150: finish 0.1, start 0.2; 350: finish 0.2; "
-      + "600: finish 0.0, start 0.3; 700: finish 0.3"
-}
-
-test "a piece's movements take turns, even with an effect between them that only involves it" {
-  glow = caused_at(0, 100ms, Effect { pieces: [1], duration: 1s })
-  var conductor = icy_level([long_slide(), glow, caused_at(1, 0s, slide(1, 16, 17))])
-  expect conductor.log(0, 700)
-    == "0: start 0.0; 100: start 0.1; 600: finish 0.0, start 0.2; 700: finish 0.2"
-}
-
-test "tiles follow each other along a row" {
-  var conductor = four_tiles()
-  expect conductor.log(0, 1000)
-    == "0: start 0.0; 30: start 0.1; 60: start 0.2; 90: start 0.3; "
-      + "300: finish 0.0; 330: finish 0.1; 360: finish 0.2; 390: finish 0.3"
-}
-
-test "decoration may have a moment, takes turns with its cause's other effects, and is dropped" {
-  sparkles = [caused_at(0, 200ms, sparkle(12, 80ms)), caused_at(0, 400ms, sparkle(14, 80ms))]
-  var conductor = icy_level([long_slide(), coin(), sparkles[0], sparkles[1]])
-  var hurried = copy conductor
-  expect conductor.log(0, 1000)
-    == "0: start 0.0; 200: start 0.1, sound 0.1; 250: finish 0.1, start 0.2, sound 0.2; "
-      + "330: finish 0.2; 400: start 0.3, sound 0.3; 480: finish 0.3; 600: finish 0.0"
-
-  _ = hurried.advance(100ms)
-  _ = hurried.report([slide(1, 16, 17)])
-  expect hurried.log(100, 1000)
-    == "100: drop 0.2, drop 0.3; 120: start 0.1, sound 0.1; 130: finish 0.1; "
-      + "200: finish 0.0, start 1.0; 300: finish 1.0"
-}
-
-test "an effect with a moment still waits for an earlier move's cell" {
-  var conductor = delayed_effect()
-  expect conductor.log(0, 1000)
-    == "0: start 0.0, start 1.0; 25: finish 1.0; 100: finish 0.0, start 1.1; 200: finish 1.1"
-}
-
-test "the first and last moments follow the cause's cues, and a refused move takes no number" {
-  var conductor = Conductor.new(three_pieces(), Pace.standard())
-  cause = Effect { ..long_slide(), sound: 1 }
-  nothing = Effect { duration: 50ms }
-  expect conductor.report([
-    cause,
-    caused_at(0, each(-1us, 600ms + 1us), nothing),
-  ]) fails :moment_out_of_range(1)
-  expect conductor.report([cause, caused_at(0, 0s, nothing), caused_at(0, 600ms, nothing)]) == 0
-  expect conductor.log(0, 1000)
-    == "0: start 0.0, sound 0.0, start 0.1; 50: finish 0.1; 600: finish 0.0, start 0.2; "
-      + "650: finish 0.2"
-}
-
-test "an effect waits for the later of two moments, and for a cause that has none" {
-  (other, cues) = each((100ms, "300: start 0.2"), (400ms, "400: finish 0.1, start 0.2"))
-  moments = [300ms, 200ms].map(at => CauseMoment { cause: 0, at })
-  last = Effect { causes: [0, 1], moments, duration: 1s }
-  var conductor = icy_level([long_slide(), slide(3, 20, 21, other), last])
-  _ = conductor.advance(100ms)
-  expect conductor.log(100, 500) == cues
-}
-
-test "a cause with a moment isn't decoration, and an unrelated move doesn't wait for its effect" {
-  var conductor = icy_level([sparkle(50, 600ms), caused_at(0, 300ms, in_cell(51, 50ms))])
-  _ = conductor.report([slide(3, 20, 21)])
-  expect conductor.log(0, 100) == "0: start 0.0, sound 0.0, start 1.0; 100: finish 1.0"
-  _ = conductor.report([in_cell(50, 10ms)])
-  expect conductor.log(100, 200) == "140: start 0.1; 150: finish 0.1; 200: finish 0.0, start 2.0"
-}
-
 test "undo puts the coin back as the slide passes it again" {
   var conductor = icy_level([long_slide(), coin()])
   conductor.undo_after(1000)

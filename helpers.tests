@@ -38,3 +38,15 @@ pub fn walk(lengths: [Int]) -> List<List<Effect>> {
 pub fn endless_glow() -> Effect {
   Effect { cells: [11], duration: endless, is_decoration: true }
 }
+
+// An effect that moves nothing and isn't decoration, such as a door.
+pub fn in_cell(cell: Cell, duration: Duration) -> Effect { Effect { cells: [cell], duration } }
+
+pub fn long_slide() -> Effect {
+  Effect { ..slide(1, 10, 16, 600ms), cells: [11, 12, 13, 14, 15] }
+}
+
+// Piece 2 is taken as the long slide passes it.
+pub fn coin() -> Effect {
+  caused_at(0, 200ms, Effect { ..slide(2, 12, none, 50ms), sound: 3 })
+}

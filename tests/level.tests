@@ -7,6 +7,9 @@ import ../picture { Animation }
 
 pub const unhurried = Pace { max_lag: 1h, max_decorated_backlog: 1h }
 
+// Pieces and their cells, with piece 2 in the way of the long slide.
+pub const with_a_coin: List<(Piece, Cell)> = [(1, 10), (2, 12), (3, 20)]
+
 pub type Level { pub readonly conductor: Conductor, speed: Int = 100 }
 
 // Begins a level, sets any speed, and reports some moves with no frame between them.

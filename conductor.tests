@@ -20,6 +20,21 @@ test "a refused call changes nothing" {
   expect after.next_move == before.next_move
 }
 
+test "a refusal names a bad duration ahead of an earlier bad motion, and takes no move number" {
+  (duration, reason) = each(
+    (-1ms, "effect 1 has a negative duration"),
+    (2h, "effect 1 is too long: only decoration may last over an hour"),
+    (100ms, "effect 0 moves piece 1 from where it isn't"),
+  )
+  var level = Level(), given = "accepted"
+  _ = level.report([slide(1, 9, 8), slide(2, 20, 21, duration)]) catch problem {
+    given = explain(problem)
+  }
+
+  expect given == reason
+  expect level.report([slide(1, 10, 11)]) == 0
+}
+
 test "an effect may last an hour, but no longer" {
   var level = Level()
   overlong = Effect { pieces: [1], duration: each(1h + 1us, endless) }

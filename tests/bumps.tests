@@ -115,6 +115,20 @@ test "a bump is kept if the speed is put back before the next frame" {
   expect level.log(50, 500) == "80: finish 0.0, start 1.0, sound 1.0; 160: finish 1.0"
 }
 
+test "a report measures a waiting bump against the whole lag, and a frame against what's left" {
+  (at_report, at_frame, cues) = each(
+    (10, 100, "50: drop 1.0; 80: finish 0.0"),
+    (40, 100, "80: finish 0.0, start 1.0, sound 1.0; 160: finish 1.0"),
+    (40, 40, "50: drop 1.0; 125: finish 0.0"),
+  )
+  var level = Level([[slide(1, 10, 11, 80ms)], [thud(1)]])
+  expect level.log(0, 50) == "0: start 0.0"
+  level.set_speed(at_report)
+  _ = level.report([])
+  level.set_speed(at_frame)
+  expect level.log(50, 500) == cues
+}
+
 test "a later move's hurry keeps a bump in time at a lower speed, until that move is undone" {
   var level = Level([[slide(1, 10, 9, 80ms)]])
   _ = level.report([thud(1)])
@@ -162,4 +176,27 @@ test "a bump is kept if a later move is empty, or its free pieces wait for the r
   var level = waiting_bump(came_at: 520ms, waited: 30ms)
   _ = level.report(move)
   expect level.after(50ms).starts_with("finish 0.0, start 1.0, sound 1.0")
+}
+
+test "an undone bump turns around if it's playing, and doesn't sound again" {
+  var level = Level([[thud(1)]])
+  expect level.log(0, 30) == "0: start 0.0, sound 0.0"
+  _ = level.undo()
+  expect level.log(30, 500) == "30: turn_around 0.0<; 60: finish 0.0<"
+}
+
+test "an undone bump is dropped if it's waiting, and never sounds" {
+  var level = Level([[slide(1, 10, 11, 80ms)], [thud(1)]])
+  expect level.log(0, 30) == "0: start 0.0"
+  _ = level.undo()
+  expect level.log(30, 500) == "30: drop 1.0; 80: finish 0.0"
+}
+
+test "a thud that causes dust isn't a bump, and so causes a hurry" {
+  dust = caused_by(0, Effect { pieces: [1], duration: 80ms, is_decoration: true })
+  var level = Level([[slide(1, 10, 11, 2s)]])
+  expect level.log(0, 100) == "0: start 0.0"
+  _ = level.report([thud(1), dust])
+  expect level.log(100, 500)
+    == "200: finish 0.0, start 1.0, sound 1.0; 280: finish 1.0, start 1.1; 360: finish 1.1"
 }

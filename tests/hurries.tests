@@ -1,6 +1,8 @@
 // How fast the queue plays when key presses are held up.
 
-import ../helpers { caused_by, slide, sparkle, walk }
+import ../conductor { Pace }
+import ../effects { Effect }
+import ../helpers { caused_by, in_cell, slide, sparkle, walk }
 import ./level { Level }
 
 // At 80 ms, a third slide has just come behind a hurried one of 3 s and one of 160 ms.
@@ -51,6 +53,13 @@ test "the backlog lasts until a piece is free, even if the next move only needs 
   expect level.after(100ms) == "finish 1.0, start 1.1"
 }
 
+test "a hurry speeds up everything that's playing, related or not" {
+  door: List<Effect> = [in_cell(50, 1s)]
+  var level = Level([door] + walk([400, 100]))
+  expect level.log(0, 1000)
+    == "0: start 0.0, start 1.0; 100: finish 1.0, start 2.0; 200: finish 2.0; 700: finish 0.0"
+}
+
 test "a hurry slows down once its most urgent key press is served" {
   var level = three_quick_keys()
   expect level.log(80, 140) == "100: finish 0.0, start 1.0"
@@ -72,6 +81,14 @@ test "many undos are hurried like many moves" {
   for move in reverse 0..5 { expect level.undo() == move }
   _ = level.advance(125ms)
   expect level.view() == "1:10>11@0.75 2:20 3:30"
+}
+
+test "with no lag allowed, a frame of no length plays the backlog of moves and of undos" {
+  var level = Level(walk([100; 3]), Pace { ..Pace.standard(), max_lag: 0s })
+  expect level.log(0, 40) == "0: start 0.0, finish 0.0, start 1.0, finish 1.0, start 2.0"
+  expect level.undo() == 2 and level.undo() == 1
+  expect level.log(40, 140) == "40: turn_around 2.0<, finish 2.0<, start 1.0<; 140: finish 1.0<"
+  expect level.view() == "1:11 2:20 3:30"
 }
 
 test "undo drops a move that hasn't started, and the hurry that it caused" {

@@ -86,6 +86,14 @@ test "an undone glow that was a move by itself has a second from the undo to get
   expect level.log(time, 2000) == cues and level.is_idle()
 }
 
+test "an undone glow that goes out at once is listed at progress 0 until the next frame" {
+  var level = Level([[endless_glow()]])
+  level.undo_after(5000)
+  expect level.animations().map(it => (it.clip.is_backward, it.progress)) == [(true, 0.0)]
+  expect not level.is_idle()
+  expect level.after(0s) == "turn_around 0.0<, finish 0.0<" and level.is_idle()
+}
+
 test "on undo, a long trail goes back with the slide that it follows" {
   trail = caused_at(0, 200ms, Effect { ..endless_glow(), duration: 2800ms })
   var level = Level([[slide(1, 10, 11, 3s), trail]])

@@ -324,62 +324,64 @@ fn is_cause(cause: Clip, result: Clip) -> Bool {
   cause.move == result.move and result.effect.causes.has(cause.index)
 }
 
+// The kinds of game that are compared.
+table Style        | max_effects: Int | rounds: Int | sets_speed: Bool {
+  plain            | 4                | 200         | false
+  long_chains      | 12               | 30          | false
+  speeds           | 4                | 200         | true
+  glows            | 4                | 200         | false
+  glows_and_speeds | 4                | 200         | true
+  unrelated_moves  | 8                | 100         | false
+}
+
 test "the library gives the model's cues and progress in every frame" (seed: Int) {
   var game = Game.new(seed)
-  compare(edit game, Pace { max_lag: 1h, max_decorated_backlog: 1h }, tick)
+  compare(edit game, :plain, Pace { max_lag: 1h, max_decorated_backlog: 1h }, tick)
 }
 
 test "the library hurries as the model does, after moves and after undos" (seed: Int) {
   var game = Game.new(seed)
   pace = Pace { max_lag: game.below(6) * 17ms, max_decorated_backlog: game.below(8) * 25ms }
-  compare(edit game, pace, (1 + game.below(30_000)) * 1us)
+  compare(edit game, :plain, pace, (1 + game.below(30_000)) * 1us)
 }
 
 test "the library gives the model's cues for long chains" (seed: Int) {
   var game = Game.new(seed)
-  compare(edit game, Pace.standard(), 3 * tick, max_effects: 12, rounds: 30)
+  compare(edit game, :long_chains, Pace.standard(), 3 * tick)
 }
 
 test "the library plays as the model does while the speed changes" (seed: Int) {
   var game = Game.new(seed)
   pace = Pace { max_lag: game.below(8) * 27ms, max_decorated_backlog: game.below(8) * 50ms }
-  compare(edit game, pace, (1 + game.below(10_000)) * 1us, sets_speed: true)
+  compare(edit game, :speeds, pace, (1 + game.below(10_000)) * 1us)
 }
 
 test "the library takes long decoration back as the model does" (seed: Int) {
   var game = Game.new(seed)
   pace = Pace { max_lag: [100ms, 1h][game.below(2)], max_decorated_backlog: 1h }
-  compare(edit game, pace, 20 * tick, sets_speed: game.below(2) == 0, has_glows: true)
+  style: Style = if game.below(2) == 0 { :glows_and_speeds } else { :glows }
+  compare(edit game, style, pace, 20 * tick)
 }
 
 test "the library undoes as the model does among unrelated moves" (seed: Int) {
   var game = Game.new(seed)
   pace = Pace { max_lag: [20ms, 1h][game.below(2)], max_decorated_backlog: game.below(4) * 25ms }
-  compare(edit game, pace, tick, max_effects: 8, rounds: 100, has_unrelated_moves: true)
+  compare(edit game, :unrelated_moves, pace, tick)
 }
 
-// Each frame lasts a whole number of `unit`s.
-fn compare(
-  edit game: Game,
-  pace: Pace,
-  unit: Duration,
-  max_effects: Int = 4,
-  rounds: Int = 200,
-  sets_speed: Bool = false,
-  has_glows: Bool = false,
-  has_unrelated_moves: Bool = false,
-) {
+// Plays one game on both. Each frame lasts a whole number of `unit`s.
+fn compare(edit game: Game, style: Style, pace: Pace, unit: Duration) {
   var conductor = Conductor.new(game.placements(), pace), model = Model { pace }
   frame_share = 4 + 4 * game.below(3)
   undo_run = 1 + game.below(8)
-  for _ in 0..rounds {
+  for _ in 0..style.rounds {
     if game.below(40) == 0 {
       game.forget_history()
       conductor.forget_history()
       model.undoable.clear()
     }
 
-    if sets_speed and game.below(4) == 0 {
+    if style.sets_speed and game.below(4) == 0 {
       speed = game.speed()
       conductor.set_speed(speed)
       model.speed = speed
@@ -387,20 +389,7 @@ fn compare(
 
     match game.below(4 + frame_share) {
       0..=1 => {
-        is_unrelated = has_unrelated_moves and game.below(2) == 0
-        var effects = if is_unrelated { game.unrelated_move() } else { game.move(max_effects) }
-        for index in 0..effects.size {
-          if has_glows and is_dispensable(effects, index) {
-            effects[index].duration = [tick * game.below(400), 2h][game.below(2)]
-          }
-        }
-
-        // This decoration is still waiting when later moves have been shown and undone.
-        if game.below(5) == 0 {
-          effects.push(Effect { duration: 1s })
-          effects.push(Effect { causes: [effects.size - 1], duration: tick, is_decoration: true })
-        }
-
+        effects = next_move(edit game, style)
         expect conductor.report(effects) == model.moves.size
         model.report(effects)
       }
@@ -424,4 +413,22 @@ fn compare(
     expect conductor.animations().map(it => (it.clip, it.progress)) == playing
     expect conductor.is_idle() == (model.jobs.is_empty() and model.cues.is_empty())
   }
+}
+
+fn next_move(edit game: Game, style: Style) -> List<Effect> {
+  is_unrelated = style is :unrelated_moves and game.below(2) == 0
+  var effects = if is_unrelated { game.unrelated_move() } else { game.move(style.max_effects) }
+  for index in 0..effects.size {
+    if style is :glows | :glows_and_speeds and is_dispensable(effects, index) {
+      effects[index].duration = [tick * game.below(400), 2h][game.below(2)]
+    }
+  }
+
+  // This decoration is still waiting when later moves have been shown and undone.
+  if game.below(5) == 0 {
+    effects.push(Effect { duration: 1s })
+    effects.push(Effect { causes: [effects.size - 1], duration: tick, is_decoration: true })
+  }
+
+  effects
 }

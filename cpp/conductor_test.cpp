@@ -2,17 +2,11 @@
 #include "conductor.hpp"
 
 #include "check.hpp"
+#include "test_effects.hpp"
 
 using namespace conductor;
 using namespace std::chrono_literals;
 using Numbers = std::vector<std::int64_t>;
-
-static Effect slide(Piece piece, std::optional<Cell> from, std::optional<Cell> to) {
-  Effect effect;
-  effect.motions = {{piece, from, to}};
-  effect.duration = 100ms;
-  return effect;
-}
 
 template <class Call>
 static std::string refusal_of(Call call) {

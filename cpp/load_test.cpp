@@ -4,18 +4,12 @@
 #include "check.hpp"
 #include "conductor.hpp"
 #include "rink.hpp"
+#include "test_effects.hpp"
 
 using namespace conductor;
 using namespace std::chrono_literals;
 
 constexpr Duration frame = 16667us;
-
-static Effect slide(Piece piece, Cell from, Cell to) {
-  Effect effect;
-  effect.motions = {{piece, from, to}};
-  effect.duration = 100ms;
-  return effect;
-}
 
 static std::map<Piece, Cell> resting_cells(const Conductor& level) {
   std::map<Piece, Cell> cells;
@@ -86,13 +80,9 @@ static void load_a_long_game_and_restart_it() {
 // The thuds all wait for one slide, so none is dropped until another piece moves.
 static void overtake_a_crowd_of_bumps() {
   constexpr Cell count = 100'000;
-  Effect thud;
-  thud.pieces = {1};
-  thud.is_decoration = true;
-
   Conductor level({{1, 0}, {2, -1}}, {Duration::max(), Duration::max()});
   level.report({slide(1, 0, 1)});
-  for (Cell bump = 0; bump < count; bump++) level.report({thud});
+  for (Cell bump = 0; bump < count; bump++) level.report({thud(1)});
   for (Cell cell = 1; cell <= count; cell++) level.report({slide(2, -cell, -cell - 1)});
 
   std::vector<Cue> cues = level.advance(0ms);
@@ -103,15 +93,11 @@ static void overtake_a_crowd_of_bumps() {
 // The moves need no hurry until the speed falls, and then that makes every thud late.
 static void slow_down_under_a_crowd() {
   constexpr Cell count = 100'000;
-  Effect thud;
-  thud.pieces = {1};
-  thud.is_decoration = true;
-
   const Duration max_lag = 10ms * count;
   Conductor level({{1, 0}}, {max_lag, Duration::max()});
   level.set_speed(1000);
   for (Cell cell = 0; cell < count; cell++) level.report({slide(1, cell, cell + 1)});
-  for (Cell bump = 0; bump < count; bump++) level.report({thud});
+  for (Cell bump = 0; bump < count; bump++) level.report({thud(1)});
   level.set_speed(10);
 
   std::vector<Cue> cues = level.advance(0ms);
@@ -125,14 +111,10 @@ static void slow_down_under_a_crowd() {
 // The thuds are only in time because of the hurry that an earlier frame's last key needs.
 static void bump_during_a_hurry() {
   constexpr Cell count = 100'000;
-  Effect thud;
-  thud.pieces = {1};
-  thud.is_decoration = true;
-
   Conductor level({{1, 0}}, {200ms, Duration::max()});
   for (Cell cell = 0; cell < count; cell++) level.report({slide(1, cell, cell + 1)});
   level.advance(100ms);
-  for (Cell bump = 0; bump < count; bump++) level.report({thud});
+  for (Cell bump = 0; bump < count; bump++) level.report({thud(1)});
   CHECK(level.advance(0ms).empty());
   level.advance(200ms);
   CHECK(level.is_idle() && resting_cells(level).at(1) == count);

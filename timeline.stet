@@ -1,7 +1,8 @@
 // The queue. Each step is given its start and its end when it's added, and a playhead moves over
 // those. All times here are at normal speed, and count from when the queue was last empty.
 
-part timeline/backlogs, timeline/events, timeline/scheduling, timeline/summary
+part timeline/backlogs, timeline/events, timeline/lingering, timeline/scheduling
+part timeline/summary, timeline/undoing
 part proofs/backlogs, proofs/events, proofs/lingering
 
 import ./chains { is_in_chain }
@@ -55,33 +56,8 @@ spec fn Entry.is_timely(self, now: Duration) -> Bool {
 // Says whether an entry is given its effect's whole duration. The sum stops where times end.
 spec fn Entry.is_whole(self) -> Bool { @end == @start + @step.clip.effect.duration }
 
-// Says whether this entry plays another backward, from where that had got to.
-pub spec fn Entry.is_turned(self, entry: Entry, now: Duration) -> Bool {
-  @has_started
-    and @step.clip == Clip { ..entry.step.clip, is_backward: true }
-    and @step.is_droppable == entry.step.is_droppable
-    and @end == now + (now - entry.start)
-    and @age == 0s
-}
-
-pub spec fn Entry.undo_cue(self) -> Cue {
-  if @has_started {
-    Cue { kind: :turn_around, clip: Clip { ..@step.clip, is_backward: true } }
-  } else {
-    Cue { kind: :drop, clip: @step.clip }
-  }
-}
-
 fn Entry.is_forward_in(self, move: MoveNumber) -> Bool {
   @step.clip.move == move and not @step.clip.is_backward
-}
-
-fn Entry.is_backward_in(self, move: MoveNumber) -> Bool {
-  @step.clip.move == move and @step.clip.is_backward
-}
-
-fn Entry.is_turned_decoration(self, move: MoveNumber) -> Bool {
-  @is_backward_in(move) and @has_started and @step.is_droppable
 }
 
 fn Entry.is_spare(self, newest: MoveNumber) -> Bool {
@@ -185,17 +161,6 @@ pub spec fn has_bumps_in_order(queue: [Entry]) -> Bool {
   }
 }
 
-pub spec fn has_no_lingering_decoration(queue: [Entry], now: Duration) -> Bool {
-  every entry in queue { entry.is_brief(queue, now) }
-}
-
-// Says whether undone decoration ends within a second of now, or of the rest of its undo.
-pub spec fn Entry.is_brief(self, queue: [Entry], now: Duration) -> Bool {
-  not (@step.is_droppable and @step.clip.is_backward) or @end <= now + 1s or any other in queue {
-    is_same_press(other.step, @step) and not other.step.is_droppable and @end <= other.end + 1s
-  }
-}
-
 // What holds between any two entries, given in the order that they were added.
 spec fn may_follow(earlier: Entry, later: Entry) -> Bool {
   waits_for_end = earlier.end <= later.start and not later.has_started
@@ -257,239 +222,6 @@ pub fn Timeline.backlog(self) -> Duration {
   claim every entry in @entries { entry.ready_at - @now <= result }
 
   max(@summary.caught_up_at - @now, 0s)
-}
-
-// Undoes a move, given its steps and when they were to play. It has to be the latest that hasn't
-// been undone. What's waiting is dropped, what's playing turns around, and what has finished is
-// scheduled backward. A film that has turned around has begun, so the rest of it takes no turn.
-pub fn Timeline.rewind(edit self, move: MoveNumber, steps: [Step], spans: [Span]) -> List<Cue> {
-  proved require are_times(spans), has_no_lingering_decoration(@entries, @now)
-  proved require every a in steps {
-    every b in steps { a.move_has_moments == b.move_has_moments }
-  }
-
-  proved require every step in steps {
-    step.clip.move == move and (step.clip.index < spans.size or not step.move_has_moments)
-  }
-
-  claim every entry in @entries {
-    entry.step.clip.is_backward or ((old @entries).has(entry) and not entry.is_forward_in(move))
-  }
-
-  claim every entry in @entries { entry.age == 0s or (old @entries).has(entry) }
-  claim every entry in old @entries {
-    if not entry.is_forward_in(move) {
-      @entries.has(entry)
-    } else if entry.has_started {
-      @has_turned(entry)
-    }
-  }
-
-  claim has_no_lingering_decoration(@entries, @now)
-  claim skips_turn_only_if_begun(@entries, old @entries, move)
-  claim every cue in result { cue.kind is :drop | :turn_around }
-  claim every entry in old @entries {
-    not entry.is_forward_in(move) or result.has(entry.undo_cue())
-  }
-
-  unfinished = @withdraw(move)
-  finished = finished_backward(steps, unfinished)
-  is_film = finished.any(step => step.move_has_moments)
-  takes_turn =
-    not (is_film and unfinished.any(entry => entry.has_started and not entry.step.is_droppable))
-
-  // This comes first, since waiting for a step of the same move isn't a backlog.
-  ready_at = @ready_at(finished, takes_turn)
-  cues = @turn_or_drop(unfinished)
-  if is_film {
-    @schedule_film(finished, spans, unfinished, ready_at, takes_turn)
-  } else {
-    @schedule(finished, ready_at)
-  }
-
-  spec scheduled = self
-  proof others_keep_decoration_brief(old @entries, @entries, @now)
-  prove every entry in @entries {
-    (old @entries).has(entry)
-      or (entry.age == 0s
-        and (not entry.step.is_droppable or is_turned_from(entry, unfinished, @now)))
-  }
-
-  if unfinished.any(entry => entry.has_started and entry.step.is_droppable) {
-    @end_lingering_decoration(move)
-    proof ending_keeps_the_rest(scheduled, self, move)
-  }
-
-  cues
-}
-
-// Says whether an undo takes its turn, unless it has turned around something other than decoration.
-pub spec fn skips_turn_only_if_begun(after: [Entry], before: [Entry], move: MoveNumber) -> Bool {
-  has_begun = any entry in before {
-    entry.is_forward_in(move) and entry.has_started and not entry.step.is_droppable
-  }
-
-  has_begun or every entry in after { entry.takes_turn or entry.has_started or before.has(entry) }
-}
-
-// How long an undone move's decoration may outlast the rest of its undo.
-const max_linger = 1s
-
-// Ends at once the decoration of an undo that would get back too long after the rest of it.
-fn Timeline.end_lingering_decoration(edit self, move: MoveNumber) {
-  claim @has_ended_lingering(old self, move)
-
-  var rest_end = @now
-  for entry in @entries {
-    if entry.is_backward_in(move) and not entry.step.is_droppable {
-      rest_end = max(rest_end, entry.end)
-    }
-  }
-
-  for at, edit entry in @entries {
-    invariant @entries.size == (old @entries).size and every i, before in old @entries {
-      is_ended = i < at and before.is_turned_decoration(move) and before.end > rest_end + max_linger
-      @entries[i] == if is_ended { Entry { ..before, end: @now } } else { before }
-    }
-
-    if entry.is_turned_decoration(move) and entry.end > rest_end + max_linger { entry.end = @now }
-  }
-}
-
-// Says whether a time is over a second after now, and after all of a move's undo but decoration.
-spec fn Timeline.outlasts_undo(self, time: Duration, move: MoveNumber) -> Bool {
-  time > @now + 1s and every other in @entries {
-    other.step.is_droppable or not other.is_backward_in(move) or time > other.end + 1s
-  }
-}
-
-// Says whether an entry is going back from where it had got to. Decoration that would get back too
-// late has nowhere left to go.
-pub spec fn Timeline.has_turned(self, entry: Entry) -> Bool {
-  clip = Clip { ..entry.step.clip, is_backward: true }
-  back_at = @now + (@now - entry.start)
-  would_linger = entry.step.is_droppable and @outlasts_undo(back_at, clip.move)
-  any turned in @entries {
-    turned.has_started
-      and turned.step.clip == clip
-      and turned.end == (if would_linger { @now } else { back_at })
-      and turned.age == 0s
-  }
-}
-
-// Returns the steps that undo what a move has finished, apart from its decoration.
-fn finished_backward(steps: [Step], unfinished: [Entry]) -> List<Step> {
-  claim every step in result {
-    step.clip.is_backward and not step.is_droppable and any forward in steps {
-      forward.clip.move == step.clip.move
-        and forward.clip.index == step.clip.index
-        and forward.move_has_moments == step.move_has_moments
-    }
-  }
-
-  indexes = Set.of(unfinished.map(entry => entry.step.clip.index))
-  var finished = List<Step>()
-  for step in reverse steps {
-    if not step.is_droppable and not indexes.has(step.clip.index) { finished.push(step.backward()) }
-  }
-
-  finished
-}
-
-fn Timeline.turn_or_drop(edit self, unfinished: [Entry]) -> List<Cue> {
-  proved require every entry in unfinished {
-    entry.is_timely(@now) and not entry.step.clip.is_backward
-  }
-
-  proved require every j in 0..unfinished.size {
-    every i in 0..j { may_follow(unfinished[i], unfinished[j]) }
-  }
-
-  claim @now == old @now
-  claim has_turned(@entries, old @entries, unfinished, @now)
-  claim every entry in unfinished { result.has(entry.undo_cue()) }
-  claim every cue in result { cue.kind is :drop | :turn_around }
-
-  // Any related step of an earlier key press had finished when this one started. Any of a later
-  // move was still waiting for it, and so has been dropped and not reversed.
-  for at, entry in unfinished {
-    invariant every done in unfinished[..at] {
-      every key in done.step.holds { not (done.has_started and @summary.held_until.has(key)) }
-    }
-
-    if entry.has_started and entry.step.holds.any(key => @summary.held_until.has(key)) {
-      panic("nothing holds up a step that's playing")
-    }
-  }
-
-  var cues = List<Cue>()
-  for at, entry in reverse unfinished {
-    invariant every i in 0..at {
-      every other in @entries {
-        not unfinished[i].has_started or lets_turn(other.step, unfinished[i].step)
-      }
-    }
-
-    cues.push(if entry.has_started { @turn_around(entry) } else { entry.cue(:drop) })
-  }
-
-  cues
-}
-
-// Says whether a queue is an earlier one, plus those of some entries that were playing, turned
-// around.
-spec fn has_turned(after: [Entry], before: [Entry], unfinished: [Entry], now: Duration) -> Bool {
-  (every kept in before { after.has(kept) })
-    and (every entry in unfinished {
-      not entry.has_started or any turned in after { turned.is_turned(entry, now) }
-    })
-    and every kept in after { before.has(kept) or is_turned_from(kept, unfinished, now) }
-}
-
-spec fn is_turned_from(turned: Entry, unfinished: [Entry], now: Duration) -> Bool {
-  any entry in unfinished { entry.has_started and turned.is_turned(entry, now) }
-}
-
-// Removes and returns the steps of a move that are still going forward.
-fn Timeline.withdraw(edit self, move: MoveNumber) -> List<Entry> {
-  claim @now == old @now
-  claim result == (old @entries).filter(entry => entry.is_forward_in(move))
-  claim @entries == (old @entries).filter(entry => not entry.is_forward_in(move))
-
-  withdrawn = @entries.filter(entry => entry.is_forward_in(move))
-  if not withdrawn.is_empty() {
-    @entries.retain(entry => not entry.is_forward_in(move))
-    @summary = Summary.of(@entries)
-    @backlogs = backlogs_of(@entries, @now)
-  }
-
-  withdrawn
-}
-
-// Says whether a step can turn around while another is in the queue.
-spec fn lets_turn(other: Step, step: Step) -> Bool {
-  is_turned_too = other.clip.is_backward
-    and other.clip.move == step.clip.move
-    and (other.move_has_moments or step.move_has_moments)
-  (every key in step.holds { not other.holds.has(key) })
-    or (is_turned_too and not move_same_piece(other.clip.effect, step.clip.effect))
-}
-
-fn Timeline.turn_around(edit self, entry: Entry) -> Cue {
-  proved require entry.start <= @now
-  proved require every other in @entries { lets_turn(other.step, entry.step) }
-  claim @now == old @now
-  claim result == Cue { kind: :turn_around, clip: Clip { ..entry.step.clip, is_backward: true } }
-  claim @entries.last() is some(turned)
-    and turned.is_turned(entry, @now)
-    and @entries == old @entries + [turned]
-    and turned.step == entry.step.backward()
-
-  step = entry.step.backward()
-  end = @now + (@now - entry.start)
-  turned = Entry { step, ready_at: @now, start: @now, end, has_started: true, is_opening: false }
-  @push(turned)
-  turned.cue(:turn_around)
 }
 
 // Drops the decoration that hasn't started, apart from the newest move's. It held nothing up, so no

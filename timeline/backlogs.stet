@@ -6,18 +6,11 @@ part of timeline
 // Key presses of the same age have the same lag left, so only their longest backlog matters.
 data Backlog { ready_at: Duration, age: Duration }
 
-spec fn are_backlogs_of(backlogs: [Backlog], entries: [Entry], now: Duration) -> Bool {
-  (every backlog in backlogs {
-    any entry in entries {
-      entry.is_held_up(now) and entry.ready_at == backlog.ready_at and entry.age == backlog.age
-    }
-  })
-    and every entry in entries {
-      not entry.is_held_up(now) or any backlog in backlogs {
-        entry.ready_at <= backlog.ready_at and entry.age == backlog.age
-      }
-    }
-}
+// Says whether this entry's key press is waiting for earlier ones.
+pub fn Entry.is_held_up(self, now: Duration) -> Bool { @ready_at > now and not @step.is_droppable }
+
+// Returns how much of the lag this entry's key press has left.
+pub fn Entry.time_left(self, max_lag: Duration) -> Duration { max(max_lag - @age, 0s) }
 
 fn backlogs_of(entries: [Entry], now: Duration) -> List<Backlog> {
   claim are_backlogs_of(result, entries, now)
@@ -37,17 +30,13 @@ fn add_backlog(edit backlogs: List<Backlog>, entry: Entry, now: Duration) {
   }
 }
 
-// Says whether the speed gives `length` in one frame, or some key press that's waiting needs it.
-pub spec fn Timeline.plays(
-  self,
-  length: Duration,
-  elapsed: Duration,
-  speed: Speed,
-  max_lag: Duration,
-) -> Bool {
-  is_reached(length.micros(), elapsed.micros(), speed, 100) or any entry in @entries {
-    entry.is_held_up(@now) and entry.wait(@now, max_lag).needs(length, elapsed, speed)
-  }
+// Returns how much has to be played before no move is waiting for an earlier one. A long move
+// isn't a backlog until the player makes another that needs it to begin, or to free a piece or a
+// cell. That counts even if the effect that needs it also has longer to wait for its own move.
+pub fn Timeline.backlog(self) -> Duration {
+  claim every entry in @entries { entry.ready_at - @now <= result }
+
+  max(@summary.caught_up_at - @now, 0s)
 }
 
 // Returns what decides how fast the queue plays from here.
@@ -65,4 +54,54 @@ pub fn Timeline.hurry(self, speed: Speed, max_lag: Duration) -> Hurry {
   })
 
   Hurry.new(speed, waits)
+}
+
+// The rest is only for claims.
+
+spec fn are_backlogs_of(backlogs: [Backlog], entries: [Entry], now: Duration) -> Bool {
+  (every backlog in backlogs {
+    any entry in entries {
+      entry.is_held_up(now) and entry.ready_at == backlog.ready_at and entry.age == backlog.age
+    }
+  })
+    and every entry in entries {
+      not entry.is_held_up(now) or any backlog in backlogs {
+        entry.ready_at <= backlog.ready_at and entry.age == backlog.age
+      }
+    }
+}
+
+// Says whether the speed gives `length` in one frame, or some key press that's waiting needs it.
+pub spec fn Timeline.plays(
+  self,
+  length: Duration,
+  elapsed: Duration,
+  speed: Speed,
+  max_lag: Duration,
+) -> Bool {
+  is_reached(length.micros(), elapsed.micros(), speed, 100) or any entry in @entries {
+    entry.is_held_up(@now) and entry.wait(@now, max_lag).needs(length, elapsed, speed)
+  }
+}
+
+pub spec fn Entry.wait(self, now: Duration, max_lag: Duration) -> Wait {
+  Wait { backlog: @ready_at - now, time_left: @time_left(max_lag) }
+}
+
+// Says whether an entry that's held up has some lag left, or has yet to see any time pass.
+pub spec fn Entry.is_on_time(self, now: Duration, max_lag: Duration) -> Bool {
+  not @is_held_up(now) or @age < max_lag or @age == 0s
+}
+
+// Says whether no effect whose lag is over is waiting for an earlier key press to let go of a piece
+// or a cell, or to begin if it takes its turn.
+pub spec fn is_caught_up(queue: [Entry], max_lag: Duration) -> Bool {
+  every j in 0..queue.size {
+    every i in 0..j {
+      if may_lag_behind(queue[i], queue[j]) and queue[j].age >= max_lag {
+        not is_linked(queue[i].step, queue[j].step)
+          and (queue[i].has_started or not (queue[i].is_opening and queue[j].takes_turn))
+      }
+    }
+  }
 }

@@ -9,8 +9,8 @@ import ./board { Board, places_each_once }
 import ./cues { Clip, Cue, MoveNumber, is_cause, is_earlier_move }
 import ./effects {
   Cell, Effect, Piece, Placement, Problem, are_playable, are_short_enough, cell_after,
-  check_effects, has_causes_first, has_moments, has_moments_in_causes, is_bump, is_mere_decoration,
-  move_same_piece,
+  check_effects, has_causes_first, has_moments, has_moments_in_causes, is_bump,
+  counts_as_decoration, move_same_piece,
 }
 import ./history { PastMove, can_take_back, cell_after_moves }
 import ./hurry { Hurry, Speed, forever }
@@ -147,7 +147,7 @@ export fn Conductor.report(edit self, effects: [Effect]) -> MoveNumber fails Pro
         entry.step.clip == clip
           and not entry.has_started
           and entry.age == 0s
-          and entry.step.is_droppable == is_mere_decoration(effects, index)
+          and entry.step.counts_as_decoration == counts_as_decoration(effects, index)
           and entry.step.is_in_bump == is_bump(effects)
       }
     }
@@ -168,7 +168,7 @@ export fn Conductor.report(edit self, effects: [Effect]) -> MoveNumber fails Pro
 
   claim if succeeds { @starts_bumps_within(@pace.max_lag) }
   claim if succeeds {
-    (old @pending).is_prefix_of(@pending) and @has_shed_decoration(result)
+    (old @pending).is_prefix_of(@pending) and @has_dropped_decoration(result)
   }
 
   claim if succeeds {
@@ -193,7 +193,7 @@ export fn Conductor.report(edit self, effects: [Effect]) -> MoveNumber fails Pro
   @history.push(PastMove { move, effects, origins, spans })
   proof transcript.report_keeps_causes(@given, queued, @timeline.entries, added, move, effects)
   spec scheduled = @timeline.entries
-  @shed_decoration(move)
+  @drop_decoration(move)
   @drop_bumps(move, first_start)
   prove every index in 0..effects.size {
     entry = scheduled[queued.size + index]
@@ -217,7 +217,10 @@ export fn Conductor.undo(edit self) -> MoveNumber? {
   }
 
   claim identical(@first_board, old @first_board) and @next_move == old @next_move
-  claim if result is some(move) { @keeps_others(old self, move) and @has_shed_decoration(move) }
+  claim if result is some(move) {
+    @keeps_others(old self, move) and @has_dropped_decoration(move)
+  }
+
   claim @timeline.now == old @timeline.now
   claim every entry in @timeline.entries { entry.age == 0s or (old @timeline.entries).has(entry) }
 
@@ -238,7 +241,7 @@ export fn Conductor.undo(edit self) -> MoveNumber? {
   past = try @history.pop()
   @board.apply(past.origins)
   @pending.append(@timeline.rewind(past.move, steps.forward(past.move, past.effects), past.spans))
-  @shed_decoration(past.move)
+  @drop_decoration(past.move)
   past.move
 }
 
@@ -261,12 +264,13 @@ export fn Conductor.set_speed(edit self, percent: Int) fails Problem {
   @speed = Speed.of(percent) else fail :speed_out_of_range(percent)
 }
 
-fn Conductor.shed_decoration(edit self, newest: MoveNumber) {
-  claim @keeps_others(old self, newest) and @has_shed_decoration(newest)
+fn Conductor.drop_decoration(edit self, newest: MoveNumber) {
+  claim @keeps_others(old self, newest) and @has_dropped_decoration(newest)
 
   // Hurrying drops only decoration, and changes nothing's place in the schedule.
   claim every entry in old @timeline.entries {
-    (entry.step.is_droppable and entry.step.clip.move != newest) or @timeline.entries.has(entry)
+    (entry.step.counts_as_decoration and entry.step.clip.move != newest)
+      or @timeline.entries.has(entry)
   }
 
   claim every entry in @timeline.entries { (old @timeline.entries).has(entry) }
@@ -275,7 +279,7 @@ fn Conductor.shed_decoration(edit self, newest: MoveNumber) {
     @pending.append(@timeline.drop_decoration(newest))
   }
 
-  proof transcript.hurry_keeps_causes(@given, old @timeline, @timeline.entries)
+  proof transcript.dropping_keeps_causes(@given, old @timeline, @timeline.entries)
 }
 
 // Drops each effect of a bump that would start after the lag, or after a later move. It would
@@ -298,7 +302,7 @@ fn Conductor.drop_bumps(edit self, newest: MoveNumber, first_start: Duration?) {
   own = @timeline.now + @hurry().reach(@pace.max_lag)
   earlier = if first_start is some(start) { min(start, own) } else { own }
   @pending.append(@timeline.drop_bumps(Deadlines { newest, own, earlier }))
-  proof transcript.hurry_keeps_causes(@given, old @timeline, @timeline.entries)
+  proof transcript.dropping_keeps_causes(@given, old @timeline, @timeline.entries)
 }
 
 // Says whether a key press for one move has lost no cue, and has left the other moves' effects as
@@ -309,8 +313,9 @@ spec fn Conductor.keeps_others(self, before: Conductor, move: MoveNumber) -> Boo
 }
 
 spec fn Conductor.keeps(self, entry: Entry, move: MoveNumber) -> Bool {
-  is_shed = @is_far_behind() and may_shed(entry, move) and @has_dropped(entry.step.clip)
-  is_forward_in(entry, move) or is_shed or @timeline.entries.has(entry)
+  is_dropped =
+    @is_far_behind() and is_earlier_decoration(entry, move) and @has_dropped(entry.step.clip)
+  is_forward_in(entry, move) or is_dropped or @timeline.entries.has(entry)
 }
 
 spec fn Conductor.has_dropped(self, clip: Clip) -> Bool { @pending.has(Cue { kind: :drop, clip }) }
@@ -339,14 +344,15 @@ spec fn Conductor.is_overdue(self, entry: Entry) -> Bool {
   entry.is_overdue(@timeline.now, @hurry(), @pace.max_lag)
 }
 
-spec fn Conductor.has_shed_decoration(self, newest: MoveNumber) -> Bool {
-  not @is_far_behind() or every entry in @timeline.entries { not may_shed(entry, newest) }
+spec fn Conductor.has_dropped_decoration(self, newest: MoveNumber) -> Bool {
+  not @is_far_behind()
+    or every entry in @timeline.entries { not is_earlier_decoration(entry, newest) }
 }
 
 spec fn Conductor.is_far_behind(self) -> Bool { @timeline.backlog() > @pace.max_decorated_backlog }
 
-spec fn may_shed(entry: Entry, newest: MoveNumber) -> Bool {
-  entry.step.is_droppable and not entry.has_started and entry.step.clip.move != newest
+spec fn is_earlier_decoration(entry: Entry, newest: MoveNumber) -> Bool {
+  entry.step.counts_as_decoration and not entry.has_started and entry.step.clip.move != newest
 }
 
 spec fn is_forward_in(entry: Entry, move: MoveNumber) -> Bool {
@@ -464,7 +470,7 @@ export fn Conductor.advance(edit self, elapsed: Duration) -> List<Cue> fails Pro
   proof frame_plays_what_is_needed(self, elapsed)
   hurry = @hurry()
   @pending.append(@timeline.drop_overdue(hurry, @pace.max_lag))
-  proof transcript.hurry_keeps_causes(@given, old @timeline, @timeline.entries)
+  proof transcript.dropping_keeps_causes(@given, old @timeline, @timeline.entries)
   proof timeline.others_keep_decoration_brief(
     old @timeline.entries,
     @timeline.entries,

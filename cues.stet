@@ -30,7 +30,7 @@ pub type CueKind =
 
 pub data Cue { kind: CueKind, clip: Clip }
 
-// Says whether an effect is something that a key press did directly, and isn't mere decoration.
+// Says whether an effect is something that a key press did directly, and can't be decoration.
 pub spec fn Clip.is_direct(self) -> Bool {
   @effect.causes.is_empty() and not (@effect.is_decoration and @effect.motions.is_empty())
 }

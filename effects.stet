@@ -139,7 +139,7 @@ pub spec fn Effect.is_playable(self) -> Bool {
 }
 
 // Says whether an effect of a move is marked as decoration, and the mark isn't ignored.
-pub spec fn is_mere_decoration(effects: [Effect], index: Size) -> Bool {
+pub spec fn counts_as_decoration(effects: [Effect], index: Size) -> Bool {
   effects[index].is_decoration
     and effects[index].motions.is_empty()
     and every other in effects { not other.causes.has(index) }
@@ -147,12 +147,12 @@ pub spec fn is_mere_decoration(effects: [Effect], index: Size) -> Bool {
 
 // Says whether a move has effects, and all of them are decoration.
 pub spec fn is_bump(effects: [Effect]) -> Bool {
-  not effects.is_empty() and every index in 0..effects.size { is_mere_decoration(effects, index) }
+  not effects.is_empty() and every index in 0..effects.size { counts_as_decoration(effects, index) }
 }
 
 pub spec fn are_short_enough(effects: [Effect]) -> Bool {
   every index in 0..effects.size {
-    effects[index].duration <= 1h or is_mere_decoration(effects, index)
+    effects[index].duration <= 1h or counts_as_decoration(effects, index)
   }
 }
 

@@ -5,15 +5,16 @@
 import ./cues { Clip, MoveNumber, is_cause, is_earlier_move }
 import ./effects {
   Cell, Effect, Piece, has_causes_first, has_moments, are_playable, are_short_enough, is_bump,
-  is_mere_decoration,
+  counts_as_decoration,
 }
 
 pub type Key = piece(Piece) | cell(Cell) | effect(MoveNumber, Int)
 
 pub type Step {
   pub readonly clip: Clip,
-  pub readonly is_droppable: Bool,
-  // Whether its move is a bump, which is one whose steps can all be dropped.
+  // Whether its effect is marked as decoration, and the mark isn't ignored.
+  pub readonly counts_as_decoration: Bool,
+  // Whether its move is a bump, which is one whose steps are all decoration.
   pub readonly is_in_bump: Bool,
   // Whether any effect of its move has a moment.
   pub readonly move_has_moments: Bool,
@@ -21,13 +22,13 @@ pub type Step {
   pub readonly holds: List<Key>,
 }
   claim @clip.effect.is_playable()
-  // Only decoration that moves nothing can be dropped.
-  claim if @is_droppable {
+  // The mark only counts on an effect that moves nothing.
+  claim if @counts_as_decoration {
     @clip.effect.is_decoration and @clip.effect.motions.is_empty()
   }
-  claim @is_droppable or not @is_in_bump
+  claim @counts_as_decoration or not @is_in_bump
   // Nothing that can be waited for is long enough to push the schedule to where times end.
-  claim if @is_droppable { @holds.is_empty() } else { @clip.effect.duration <= 1h }
+  claim if @counts_as_decoration { @holds.is_empty() } else { @clip.effect.duration <= 1h }
   claim if @is_direct() {
     every key in @needs { key is not :effect(_, _) }
   }
@@ -36,7 +37,8 @@ pub type Step {
     @needs.has(:piece(motion.piece)) and @holds.has(:piece(motion.piece))
   }
   // And so are any two that involve the same piece or cell, unless one is decoration.
-  claim @is_droppable or (has_subjects(@needs, @clip.effect) and has_subjects(@holds, @clip.effect))
+  claim @counts_as_decoration
+    or (has_subjects(@needs, @clip.effect) and has_subjects(@holds, @clip.effect))
 
 spec fn has_subjects(keys: [Key], effect: Effect) -> Bool {
   (every piece: Piece { keys.has(:piece(piece)) == effect.involves_piece(piece) })
@@ -49,16 +51,16 @@ pub spec fn is_linked(earlier: Step, later: Step) -> Bool {
 
 // Says whether a step is something that a key press did directly, and isn't decoration.
 pub spec fn Step.is_direct(self) -> Bool {
-  not @clip.is_backward and not @is_droppable and @clip.effect.causes.is_empty()
+  not @clip.is_backward and not @counts_as_decoration and @clip.effect.causes.is_empty()
 }
 
 // Says whether a step is part of an undo that's played like a film in reverse.
 pub spec fn Step.is_in_film(self) -> Bool { @clip.is_backward and @move_has_moments }
 
 // Moves come in the order that they were made. An effect comes after its cause and is linked to it,
-// and the cause can't be dropped.
+// and the cause isn't decoration.
 pub spec fn is_in_order(earlier: Step, later: Step) -> Bool {
-  is_secured = is_linked(earlier, later) and not earlier.is_droppable
+  is_secured = is_linked(earlier, later) and not earlier.counts_as_decoration
   keeps_causes = is_secured or not is_cause(earlier.clip, later.clip)
   keeps_causes
     and not is_cause(later.clip, earlier.clip)
@@ -76,7 +78,7 @@ pub fn forward(move: MoveNumber, effects: [Effect]) -> List<Step> {
   claim result.size == effects.size
   claim every i in 0..result.size {
     result[i].clip == Clip { move, index: i, effect: effects[i] }
-      and result[i].is_droppable == is_mere_decoration(effects, i)
+      and result[i].counts_as_decoration == counts_as_decoration(effects, i)
       and result[i].move_has_moments == has_moments(effects)
   }
 
@@ -109,18 +111,18 @@ fn Step.new(
   claim result.clip == Clip { move, index, effect }
   claim every cause in effect.causes { result.needs.has(:effect(move, cause)) }
   claim if causes_another {
-    not result.is_droppable and result.holds.has(:effect(move, index))
+    not result.counts_as_decoration and result.holds.has(:effect(move, index))
   }
 
   subjects = subjects_of(effect)
-  is_droppable = effect.may_be_decoration() and not causes_another
+  counts_as_decoration = effect.may_be_decoration() and not causes_another
   Step {
     clip: Clip { move, index, effect },
-    is_droppable,
+    counts_as_decoration,
     is_in_bump,
     move_has_moments,
     needs: subjects + effect.causes.map(cause => Key.effect(move, cause)),
-    holds: if is_droppable { [] } else { subjects + [Key.effect(move, index)] },
+    holds: if counts_as_decoration { [] } else { subjects + [Key.effect(move, index)] },
   }
 }
 
@@ -130,11 +132,11 @@ fn Step.new(
 pub fn Step.backward(self) -> Step {
   Step {
     clip: Clip { ..@clip, is_backward: true },
-    is_droppable: @is_droppable,
+    counts_as_decoration: @counts_as_decoration,
     is_in_bump: @is_in_bump,
     move_has_moments: @move_has_moments,
     needs: @holds,
-    holds: if @is_droppable { [] } else { @needs },
+    holds: if @counts_as_decoration { [] } else { @needs },
   }
 }
 

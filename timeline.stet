@@ -86,7 +86,7 @@ spec fn counts_wait(earlier: Entry, later: Entry) -> Bool {
 // decoration.
 spec fn may_lag_behind(earlier: Entry, later: Entry) -> Bool {
   not later.has_started
-    and not later.step.is_droppable
+    and not later.step.counts_as_decoration
     and not is_same_press(earlier.step, later.step)
 }
 
@@ -143,7 +143,7 @@ pub proof fn related_effects_take_turns(timeline: Timeline, i: Size, j: Size) {
   spec earlier = timeline.entries[i]
   spec later = timeline.entries[j]
 
-  require not earlier.step.is_droppable, not later.step.is_droppable
+  require not earlier.step.counts_as_decoration, not later.step.counts_as_decoration
   require not share_moments(earlier.step, later.step)
 
   claim if are_related(earlier.step.clip.effect, later.step.clip.effect) {

@@ -52,7 +52,7 @@ pub proof fn frame_keeps_decoration_brief(
 pub proof fn others_keep_decoration_brief(before: [Entry], after: [Entry], now: Duration) {
   require has_no_lingering_decoration(before, now)
   require every entry in before {
-    entry.step.is_droppable or not entry.step.clip.is_backward or after.has(entry)
+    entry.step.counts_as_decoration or not entry.step.clip.is_backward or after.has(entry)
   }
 
   claim every entry in before { entry.is_brief(after, now) }

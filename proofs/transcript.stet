@@ -110,9 +110,9 @@ pub proof fn report_keeps_causes(
   }
 }
 
-pub proof fn hurry_keeps_causes(transcript: [Cue], before: Timeline, after: [Entry]) {
+pub proof fn dropping_keeps_causes(transcript: [Cue], before: Timeline, after: [Entry]) {
   require accounts_for_causes(transcript, before.entries)
-  require every entry in before.entries { entry.step.is_droppable or after.has(entry) }
+  require every entry in before.entries { entry.step.counts_as_decoration or after.has(entry) }
   require every entry in after { before.entries.has(entry) }
   claim accounts_for_causes(transcript, after)
 }

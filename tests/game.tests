@@ -106,8 +106,8 @@ fn Game.motion(edit self, piece: Piece) -> Motion {
   Motion { piece, from, to }
 }
 
-// Says whether the library may drop an effect.
-pub fn is_dispensable(effects: [Effect], index: Size) -> Bool {
+// Says whether an effect is marked as decoration, and the mark isn't ignored.
+pub fn counts_as_decoration(effects: [Effect], index: Size) -> Bool {
   effects[index].is_decoration
     and effects[index].motions.is_empty()
     and not effects.any(effect => effect.causes.has(index))
@@ -115,7 +115,7 @@ pub fn is_dispensable(effects: [Effect], index: Size) -> Bool {
 
 pub fn is_bump(effects: [Effect]) -> Bool {
   for index in 0..effects.size {
-    if not is_dispensable(effects, index) { return false }
+    if not counts_as_decoration(effects, index) { return false }
   }
 
   not effects.is_empty()

@@ -7,15 +7,15 @@ import ../conductor { Conductor, Pace }
 import ../cues { Clip, Cue }
 import ../effects { Effect }
 import ./game {
-  Game, are_related, chain_of, has_moments, is_bump, is_dispensable, moments_of, move_one_piece,
-  tick,
+  Game, are_related, chain_of, has_moments, is_bump, counts_as_decoration, moments_of,
+  move_one_piece, tick,
 }
 
 data Job {
   clip: Clip,
   // The key press that it came from, which is a move or an undo.
   press: Int,
-  is_dispensable: Bool,
+  counts_as_decoration: Bool,
   is_opening: Bool,
   chain: Set<Int> = Set(),
   has_started: Bool = false,
@@ -60,7 +60,7 @@ fn Model.report(edit self, effects: [Effect]) {
     @jobs.push(Job {
       clip: Clip { move: @moves.size, index, effect },
       press: @presses,
-      is_dispensable: is_dispensable(effects, index),
+      counts_as_decoration: counts_as_decoration(effects, index),
       is_opening: effect.causes.is_empty(),
       chain: chain_of(effects, index),
       played: 0s,
@@ -121,18 +121,21 @@ fn Model.undo(edit self) {
 
   effects = @moves[move]
   is_film = has_moments(effects)
-  has_begun = is_film and unfinished.any(job => job.has_started and not job.is_dispensable)
+  has_begun = is_film and unfinished.any(job => job.has_started and not job.counts_as_decoration)
   if has_begun { @begun_films.add(@presses) }
 
   for index, effect in reverse effects {
-    if is_dispensable(effects, index) or unfinished.any(job => job.clip.index == index) { continue }
+    if counts_as_decoration(effects, index) or unfinished.any(job => job.clip.index == index) {
+      continue
+    }
+
     clip = Clip { move, index, effect, is_backward: true }
     is_opening =
-      is_film or not @jobs.any(job => not job.is_dispensable and is_cause(clip, job.clip))
+      is_film or not @jobs.any(job => not job.counts_as_decoration and is_cause(clip, job.clip))
     @jobs.push(Job {
       clip,
       press: @presses,
-      is_dispensable: false,
+      counts_as_decoration: false,
       is_opening,
       played: effect.duration,
       film_wait: if is_film { @played_since[move][index] } else { none },
@@ -143,7 +146,9 @@ fn Model.undo(edit self) {
   // Decoration that would get back over a second after the rest has nowhere left to go.
   rest = @time_to_finish(@presses)
   for edit job in @jobs {
-    if job.press == @presses and job.is_dispensable and job.played > rest + 1s { job.played = 0s }
+    if job.press == @presses and job.counts_as_decoration and job.played > rest + 1s {
+      job.played = 0s
+    }
   }
 
   @drop_decoration()
@@ -153,7 +158,7 @@ fn Model.undo(edit self) {
 fn Model.time_to_finish(self, press: Int) -> Duration {
   var future = Model { pace: @pace, jobs: @jobs, begun_films: @begun_films }, total = 0s
   future.start_and_finish()
-  while future.jobs.any(job => job.press == press and not job.is_dispensable) {
+  while future.jobs.any(job => job.press == press and not job.counts_as_decoration) {
     total += future.play_to_next_change(1h)
   }
 
@@ -164,7 +169,7 @@ fn Model.time_to_finish(self, press: Int) -> Duration {
 fn Model.drop_decoration(edit self) {
   if @backlogs().all((_, backlog) => backlog <= @pace.max_decorated_backlog) { return }
   for job in replace(edit @jobs, []) {
-    if job.is_dispensable and not job.has_started and job.press != @presses {
+    if job.counts_as_decoration and not job.has_started and job.press != @presses {
       @cues.push(Cue { kind: :drop, clip: job.clip })
     } else {
       @jobs.push(job)
@@ -189,7 +194,7 @@ fn Model.backlogs(self) -> Map<Int, Duration> {
 fn Model.held_up_presses(self) -> Set<Int> {
   var presses = Set<Int>()
   for at, job in @jobs {
-    if job.has_started or job.is_dispensable or presses.has(job.press) { continue }
+    if job.has_started or job.counts_as_decoration or presses.has(job.press) { continue }
     if @jobs[..at].any(earlier => earlier.press != job.press and @is_in_the_way(earlier, job)) {
       presses.add(job.press)
     }
@@ -254,8 +259,9 @@ fn Model.play_to_next_change(edit self, limit: Duration) -> Duration {
     }
   }
 
-  playing =
-    @jobs.filter(job => job.has_started and not job.is_dispensable and not job.clip.is_backward)
+  playing = @jobs.filter(
+    job => job.has_started and not job.counts_as_decoration and not job.clip.is_backward
+  )
   for move in Set.of(playing.map(job => job.clip.move)) {
     for _, edit time in @played_since.get_or_insert(move, Map()) { time += length }
   }
@@ -302,7 +308,7 @@ fn Model.may_start(self, job: Job, ahead: [Job]) -> Bool {
 }
 
 fn Model.is_in_the_way(self, earlier: Job, later: Job) -> Bool {
-  if earlier.is_dispensable { return false }
+  if earlier.counts_as_decoration { return false }
   is_yet_to_begin =
     earlier.is_opening and not earlier.has_started and not @begun_films.has(earlier.press)
   if earlier.press != later.press and is_yet_to_begin and later.takes_turn { return true }
@@ -419,7 +425,7 @@ fn next_move(edit game: Game, style: Style) -> List<Effect> {
   is_unrelated = style is :unrelated_moves and game.below(2) == 0
   var effects = if is_unrelated { game.unrelated_move() } else { game.move(style.max_effects) }
   for index in 0..effects.size {
-    if style is :glows | :glows_and_speeds and is_dispensable(effects, index) {
+    if style is :glows | :glows_and_speeds and counts_as_decoration(effects, index) {
       effects[index].duration = [tick * game.below(400), 2h][game.below(2)]
     }
   }

@@ -5,7 +5,7 @@ import ../conductor { Conductor, Pace }
 import ../cues { Clip, Cue }
 import ../effects { Cell, Effect, Motion, Piece }
 import ../picture { Animation, Pose, Travel }
-import ./game { Game, are_related, has_moments, is_bump, is_dispensable, moments_of, tick }
+import ./game { Game, are_related, has_moments, is_bump, counts_as_decoration, moments_of, tick }
 
 type Stage = waiting | playing | played | rewinding | rewound | dropped
 
@@ -52,7 +52,7 @@ fn Spectator.see(edit self, cue: Cue) {
     :start => @see_start(clip)
     :finish => @see_finish(clip)
     :drop => {
-      expect move.is_undone or is_dispensable(move.effects, clip.index)
+      expect move.is_undone or counts_as_decoration(move.effects, clip.index)
     }
     :sound | :turn_around => {}
   }
@@ -68,7 +68,7 @@ fn Spectator.see_start(edit self, clip: Clip) {
       is_partway = moments_of(effect, clip.index).max() is some(at) and at < clip.effect.duration
       if effect.causes.has(clip.index)
           and not is_partway
-          and not is_dispensable(move.effects, index) {
+          and not counts_as_decoration(move.effects, index) {
         expect move.stages[index] is :rewound | :dropped
       }
     }
@@ -106,7 +106,7 @@ fn Spectator.see_finish(edit self, clip: Clip) {
 fn has_begun(move: SeenMove) -> Bool {
   if is_bump(move.effects) { return not move.stages.has(:waiting) }
   for index, effect in move.effects {
-    is_direct = effect.causes.is_empty() and not is_dispensable(move.effects, index)
+    is_direct = effect.causes.is_empty() and not counts_as_decoration(move.effects, index)
     if is_direct and move.stages[index] == :waiting { return false }
   }
 
@@ -192,7 +192,7 @@ fn Spectator.expect_no_lag(self) {
 // Says whether an effect that has to be shown has yet to start, in the way that its move is going.
 fn SeenMove.is_due(self, index: Size) -> Bool {
   @stages[index] == (if @is_undone { Stage.played } else { :waiting })
-    and not is_dispensable(@effects, index)
+    and not counts_as_decoration(@effects, index)
 }
 
 fn SeenMove.is_held_up_by_itself(self, index: Size) -> Bool {
@@ -210,7 +210,7 @@ fn SeenMove.is_held_up_by_itself(self, index: Size) -> Bool {
       is_ahead and is_unfinished and is_linked
     }
 
-    if is_in_the_way and not is_dispensable(@effects, other) { return true }
+    if is_in_the_way and not counts_as_decoration(@effects, other) { return true }
   }
 
   false
@@ -270,7 +270,7 @@ fn watch(seed: Int, sets_speed: Bool) {
   spectator.watch_frame(edit conductor, pace.max_lag + 4 * 70ms)
   for move in spectator.moves {
     for index, stage in move.stages {
-      expect stage is :played | :rewound | :dropped or is_dispensable(move.effects, index)
+      expect stage is :played | :rewound | :dropped or counts_as_decoration(move.effects, index)
     }
   }
 
@@ -294,7 +294,7 @@ fn film_of(
   for _ in 0..ticks {
     _ = conductor.advance(tick / 2)
     playing = conductor.animations()
-      .filter(it => it.clip.move == move and not is_dispensable(effects, it.clip.index))
+      .filter(it => it.clip.move == move and not counts_as_decoration(effects, it.clip.index))
     frames.push(playing.map(it => (Int(it.clip.index), it.progress)).sorted_by(it => it.0))
     _ = conductor.advance(tick / 2)
   }
@@ -333,7 +333,7 @@ test "unrelated keys don't change that, once the move has turned around" (seed: 
     seen = film_of(edit conductor, move, effects, 1 + game.below(15))
       .filter(frame => not frame.is_empty())
     is_playing = conductor.animations()
-      .any(it => it.clip.move == move and not is_dispensable(effects, it.clip.index))
+      .any(it => it.clip.move == move and not counts_as_decoration(effects, it.clip.index))
     if not has_moments(effects) or not is_playing { continue }
 
     for _ in 0..=others {

@@ -7,7 +7,9 @@ part of timeline
 data Backlog { ready_at: Duration, age: Duration }
 
 // Says whether this entry's key press is waiting for earlier ones.
-pub fn Entry.is_held_up(self, now: Duration) -> Bool { @ready_at > now and not @step.is_droppable }
+pub fn Entry.is_held_up(self, now: Duration) -> Bool {
+  @ready_at > now and not @step.counts_as_decoration
+}
 
 // Returns how much of the lag this entry's key press has left.
 pub fn Entry.time_left(self, max_lag: Duration) -> Duration { max(max_lag - @age, 0s) }

@@ -5,13 +5,15 @@ part of timeline
 // Drops the decoration that hasn't started, apart from the newest move's. It held nothing up, so no
 // other step's times change.
 pub fn Timeline.drop_decoration(edit self, newest: MoveNumber) -> List<Cue> {
-  cues = @entries.filter(entry => entry.is_spare(newest)).map(entry => entry.cue(:drop))
-  @entries.retain(entry => not entry.is_spare(newest))
+  cues =
+    @entries.filter(entry => entry.is_earlier_decoration(newest)).map(entry => entry.cue(:drop))
+  @entries.retain(entry => not entry.is_earlier_decoration(newest))
   cues
 }
 
-fn Entry.is_spare(self, newest: MoveNumber) -> Bool {
-  @step.is_droppable and not @has_started and @step.clip.move != newest
+// Says whether this is decoration that's waiting, and isn't the newest move's.
+fn Entry.is_earlier_decoration(self, newest: MoveNumber) -> Bool {
+  @step.counts_as_decoration and not @has_started and @step.clip.move != newest
 }
 
 // The latest that a bump's effects may start, once a move has been reported.

@@ -12,7 +12,7 @@ fn Timeline.end_lingering_decoration(edit self, move: MoveNumber) {
 
   var rest_end = @now
   for entry in @entries {
-    if entry.is_backward_in(move) and not entry.step.is_droppable {
+    if entry.is_backward_in(move) and not entry.step.counts_as_decoration {
       rest_end = max(rest_end, entry.end)
     }
   }
@@ -32,7 +32,7 @@ fn Entry.is_backward_in(self, move: MoveNumber) -> Bool {
 }
 
 fn Entry.is_turned_decoration(self, move: MoveNumber) -> Bool {
-  @is_backward_in(move) and @has_started and @step.is_droppable
+  @is_backward_in(move) and @has_started and @step.counts_as_decoration
 }
 
 // The rest is only for claims.
@@ -43,14 +43,18 @@ pub spec fn has_no_lingering_decoration(queue: [Entry], now: Duration) -> Bool {
 
 // Says whether undone decoration ends within a second of now, or of the rest of its undo.
 pub spec fn Entry.is_brief(self, queue: [Entry], now: Duration) -> Bool {
-  not (@step.is_droppable and @step.clip.is_backward) or @end <= now + 1s or any other in queue {
-    is_same_press(other.step, @step) and not other.step.is_droppable and @end <= other.end + 1s
-  }
+  not (@step.counts_as_decoration and @step.clip.is_backward)
+    or @end <= now + 1s
+    or any other in queue {
+      is_same_press(other.step, @step)
+        and not other.step.counts_as_decoration
+        and @end <= other.end + 1s
+    }
 }
 
 // Says whether a time is over a second after now, and after all of a move's undo but decoration.
 spec fn Timeline.outlasts_undo(self, time: Duration, move: MoveNumber) -> Bool {
   time > @now + 1s and every other in @entries {
-    other.step.is_droppable or not other.is_backward_in(move) or time > other.end + 1s
+    other.step.counts_as_decoration or not other.is_backward_in(move) or time > other.end + 1s
   }
 }

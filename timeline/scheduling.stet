@@ -37,14 +37,14 @@ fn Timeline.ready_at(self, steps: [Step], takes_turn: Bool = true) -> Duration {
   claim result >= @now
   claim every step in steps {
     every entry in @entries {
-      step.is_droppable or is_clear_by(entry, step, result, takes_turn)
+      step.counts_as_decoration or is_clear_by(entry, step, result, takes_turn)
     }
   }
 
   turn_at = if takes_turn { @summary.opened_at } else { @now }
   var time = @now
   for step in steps {
-    if not step.is_droppable { time = @summary.free_at(step.needs, max(time, turn_at)) }
+    if not step.counts_as_decoration { time = @summary.free_at(step.needs, max(time, turn_at)) }
   }
 
   time
@@ -55,7 +55,7 @@ fn Timeline.schedule(edit self, take steps: List<Step>, ready_at: Duration) {
   proved require @can_take(steps)
   proved require every step in steps {
     every entry in @entries {
-      step.is_droppable
+      step.counts_as_decoration
         or is_same_press(entry.step, step)
         or is_clear_by(entry, step, ready_at, true)
     }
@@ -70,7 +70,7 @@ fn Timeline.schedule(edit self, take steps: List<Step>, ready_at: Duration) {
     start = @summary.free_at(step.needs, earliest)
     end = start + step.clip.effect.duration
     follows_another = step.needs.any(key => key is :effect(_, _) and @summary.held_until.has(key))
-    is_opening = not step.is_droppable and not follows_another
+    is_opening = not step.counts_as_decoration and not follows_another
     @push(Entry { step, ready_at: min(ready_at, start), start, end, is_opening })
   }
 }
@@ -85,7 +85,7 @@ fn Timeline.schedule_overlapping(
   proved require @can_take(steps), are_steps_of(steps, effects), has_moments(effects)
   proved require every step in steps {
     every entry in @entries {
-      step.is_droppable or is_clear_by(entry, step, ready_at, true)
+      step.counts_as_decoration or is_clear_by(entry, step, ready_at, true)
     }
   }
 
@@ -97,8 +97,8 @@ fn Timeline.schedule_overlapping(
   spans = overlap.plan(effects, steps, earliest)
   prove every j in 0..steps.size {
     every i in 0..j {
-      if not steps[i].is_droppable
-          and not steps[j].is_droppable
+      if not steps[i].counts_as_decoration
+          and not steps[j].counts_as_decoration
           and are_related(effects[i], effects[j]) {
         overlap.is_sharing(steps[i], steps[j])
       }
@@ -112,7 +112,7 @@ fn Timeline.schedule_overlapping(
       entry.start == spans[i].start and entry.end == spans[i].end
     }
 
-    is_opening = not step.is_droppable and step.clip.effect.causes.is_empty()
+    is_opening = not step.counts_as_decoration and step.clip.effect.causes.is_empty()
     Span { start, end } = spans[at]
     @push(Entry { step, ready_at: min(ready_at, start), start, end, is_opening })
   }
@@ -143,7 +143,7 @@ fn Timeline.schedule_film(
   claim is_extended(@entries, old @entries, finished)
   claim every i in (old @entries).size..@entries.size { @entries[i].takes_turn == takes_turn }
 
-  turned = unfinished.filter(entry => entry.has_started and not entry.step.is_droppable)
+  turned = unfinished.filter(entry => entry.has_started and not entry.step.counts_as_decoration)
   delays = film.time_after(
     finished.map(step => spans[step.clip.index])
       + turned.map(entry => Span { start: entry.start, end: @now })
@@ -241,8 +241,8 @@ pub spec fn takes_turns(added: [Entry], effects: [Effect]) -> Bool {
 
 pub spec fn keeps_turn(earlier: Entry, later: Entry, effects: [Effect]) -> Bool {
   (first, second) = (earlier.step.clip, later.step.clip)
-  earlier.step.is_droppable
-    or later.step.is_droppable
+  earlier.step.counts_as_decoration
+    or later.step.counts_as_decoration
     or not are_related(first.effect, second.effect)
     or is_in_chain(effects, first.index, second.index)
     or earlier.end <= later.start

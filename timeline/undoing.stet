@@ -38,8 +38,8 @@ pub fn Timeline.rewind(edit self, move: MoveNumber, steps: [Step], spans: [Span]
   unfinished = @withdraw(move)
   finished = finished_backward(steps, unfinished)
   is_film = finished.any(step => step.move_has_moments)
-  takes_turn =
-    not (is_film and unfinished.any(entry => entry.has_started and not entry.step.is_droppable))
+  takes_turn = not (is_film
+    and unfinished.any(entry => entry.has_started and not entry.step.counts_as_decoration))
 
   // This comes first, since waiting for a step of the same move isn't a backlog.
   ready_at = @ready_at(finished, takes_turn)
@@ -55,10 +55,10 @@ pub fn Timeline.rewind(edit self, move: MoveNumber, steps: [Step], spans: [Span]
   prove every entry in @entries {
     (old @entries).has(entry)
       or (entry.age == 0s
-        and (not entry.step.is_droppable or is_turned_from(entry, unfinished, @now)))
+        and (not entry.step.counts_as_decoration or is_turned_from(entry, unfinished, @now)))
   }
 
-  if unfinished.any(entry => entry.has_started and entry.step.is_droppable) {
+  if unfinished.any(entry => entry.has_started and entry.step.counts_as_decoration) {
     @end_lingering_decoration(move)
     proof ending_keeps_the_rest(scheduled, self, move)
   }
@@ -85,7 +85,7 @@ fn Timeline.withdraw(edit self, move: MoveNumber) -> List<Entry> {
 // Returns the steps that undo what a move has finished, apart from its decoration.
 fn finished_backward(steps: [Step], unfinished: [Entry]) -> List<Step> {
   claim every step in result {
-    step.clip.is_backward and not step.is_droppable and any forward in steps {
+    step.clip.is_backward and not step.counts_as_decoration and any forward in steps {
       forward.clip.move == step.clip.move
         and forward.clip.index == step.clip.index
         and forward.move_has_moments == step.move_has_moments
@@ -95,7 +95,9 @@ fn finished_backward(steps: [Step], unfinished: [Entry]) -> List<Step> {
   indexes = Set.of(unfinished.map(entry => entry.step.clip.index))
   var finished = List<Step>()
   for step in reverse steps {
-    if not step.is_droppable and not indexes.has(step.clip.index) { finished.push(step.backward()) }
+    if not step.counts_as_decoration and not indexes.has(step.clip.index) {
+      finished.push(step.backward())
+    }
   }
 
   finished
@@ -172,7 +174,7 @@ pub spec fn Entry.undo_cue(self) -> Cue {
 pub spec fn Entry.is_turned(self, entry: Entry, now: Duration) -> Bool {
   @has_started
     and @step.clip == Clip { ..entry.step.clip, is_backward: true }
-    and @step.is_droppable == entry.step.is_droppable
+    and @step.counts_as_decoration == entry.step.counts_as_decoration
     and @end == now + (now - entry.start)
     and @age == 0s
 }
@@ -186,7 +188,7 @@ spec fn is_turned_from(turned: Entry, unfinished: [Entry], now: Duration) -> Boo
 pub spec fn Timeline.has_turned(self, entry: Entry) -> Bool {
   clip = Clip { ..entry.step.clip, is_backward: true }
   back_at = @now + (@now - entry.start)
-  would_linger = entry.step.is_droppable and @outlasts_undo(back_at, clip.move)
+  would_linger = entry.step.counts_as_decoration and @outlasts_undo(back_at, clip.move)
   any turned in @entries {
     turned.has_started
       and turned.step.clip == clip
@@ -217,7 +219,7 @@ spec fn lets_turn(other: Step, step: Step) -> Bool {
 // Says whether an undo takes its turn, unless it has turned around something other than decoration.
 pub spec fn skips_turn_only_if_begun(after: [Entry], before: [Entry], move: MoveNumber) -> Bool {
   has_begun = any entry in before {
-    entry.is_forward_in(move) and entry.has_started and not entry.step.is_droppable
+    entry.is_forward_in(move) and entry.has_started and not entry.step.counts_as_decoration
   }
 
   has_begun or every entry in after { entry.takes_turn or entry.has_started or before.has(entry) }

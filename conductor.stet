@@ -48,7 +48,7 @@ pub type Conductor {
   given: ProofOnly<List<Cue>> = proof_only([]),
 }
   // Rules 1, 2 and 4 in NOTES.md, and what it takes for the next frame to keep them.
-  claim transcript.has_causes_first(@given)
+  claim transcript.has_starts_after_causes(@given)
   claim transcript.has_one_movement_at_a_time(@given)
   claim transcript.has_moves_in_order(@given)
   claim transcript.accounts_for_causes(@given, @timeline.entries)
@@ -160,7 +160,7 @@ export fn Conductor.report(edit self, effects: [Effect]) -> MoveNumber fails Pro
         if is_forward_in(a, result)
             and is_forward_in(b, result)
             and a.step.clip.index < b.step.clip.index {
-          timeline.keeps_turn(a, b, effects)
+          timeline.take_turns(a, b, effects)
         }
       }
     }
@@ -228,14 +228,15 @@ export fn Conductor.undo(edit self) -> MoveNumber? {
   claim if result is some(move) {
     every entry in old @timeline.entries {
       if is_forward_in(entry, move) {
-        @pending.has(entry.undo_cue()) and (not entry.has_started or @timeline.has_turned(entry))
+        @pending.has(entry.undo_cue())
+          and (not entry.has_started or @timeline.has_turned_around(entry))
       }
     }
   }
 
-  // Rule 6 says less of an undo that doesn't take its turn.
+  // Rule 6 says less of an undo that doesn't begin in order.
   claim if result is some(move) {
-    timeline.skips_turn_only_if_begun(@timeline.entries, old @timeline.entries, move)
+    timeline.begins_in_order_unless_turned_around(@timeline.entries, old @timeline.entries, move)
   }
 
   past = try @history.pop()

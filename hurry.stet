@@ -1,4 +1,4 @@
-// Turns the game's time into the timeline's, which runs at the speed that the game has set, or
+// Holdings the game's time into the timeline's, which runs at the speed that the game has set, or
 // faster while there's a backlog. Both change the speed of the one playhead and not the schedule,
 // so they have no way to reorder anything.
 

@@ -95,7 +95,8 @@ fn Holders.free_for(self, index: Size, earliest: Duration, edit chains: Chains) 
   time
 }
 
-// Adds an effect that has waited its turn. No later holder can start before it does.
+// Adds an effect that has waited for the holders outside its chain. No later holder can start
+// before it does.
 fn Holders.add(edit self, effects: [Effect], index: Size, span: Span) {
   proved require @are_chained(effects), @allow(effects, index, span.start)
   claim @are_chained(effects) and @allow(effects, index, span.start)
@@ -115,14 +116,14 @@ fn Holders.add(edit self, effects: [Effect], index: Size, span: Span) {
 }
 
 // Who holds each piece and cell, of a move's effects so far.
-type Turns { chains: Chains, held: Map<Key, Holders> = Map() }
+type Holdings { chains: Chains, held: Map<Key, Holders> = Map() }
   claim every _, holders in @held { holders.are_chained(@chains.effects) }
 
-spec fn Turns.include(self, key: Key, holder: Holder) -> Bool {
+spec fn Holdings.include(self, key: Key, holder: Holder) -> Bool {
   key is :effect(_, _) or (@held.get(key) is some(holders) and holders.include(holder))
 }
 
-spec fn Turns.allow(self, keys: [Key], index: Size, start: Duration) -> Bool {
+spec fn Holdings.allow(self, keys: [Key], index: Size, start: Duration) -> Bool {
   every key in keys {
     if key is not :effect(_, _) and @held.get(key) is some(holders) {
       holders.allow(@chains.effects, index, start)
@@ -130,7 +131,7 @@ spec fn Turns.allow(self, keys: [Key], index: Size, start: Duration) -> Bool {
   }
 }
 
-fn Turns.free_for(edit self, keys: [Key], index: Size, earliest: Duration) -> Duration {
+fn Holdings.free_for(edit self, keys: [Key], index: Size, earliest: Duration) -> Duration {
   proved require index < @chains.effects.size
   claim @chains.effects == old @chains.effects and identical(@held, old @held)
   claim result >= earliest and @allow(keys, index, result)
@@ -143,7 +144,7 @@ fn Turns.free_for(edit self, keys: [Key], index: Size, earliest: Duration) -> Du
   time
 }
 
-fn Turns.add(edit self, keys: [Key], index: Size, span: Span) {
+fn Holdings.add(edit self, keys: [Key], index: Size, span: Span) {
   proved require @allow(keys, index, span.start)
   claim @chains.effects == old @chains.effects
   claim every key in keys { @include(key, Holder { index, end: span.end }) }
@@ -191,19 +192,21 @@ pub fn plan(effects: [Effect], steps: [Step], earliest: [Duration]) -> List<Span
 
   var spans = List<Span>()
   var movements = Movements.new()
-  var turns = Turns { chains: Chains.new(effects) }
+  var holdings = Holdings { chains: Chains.new(effects) }
   for index, effect in effects {
-    invariant spans.size == index and turns.chains.effects == effects
+    invariant spans.size == index and holdings.chains.effects == effects
     invariant every i in 0..index { movements.covers(effects[i], spans[i].end) }
     invariant every i in 0..index {
-      every key in steps[i].holds { turns.include(key, Holder { index: i, end: spans[i].end }) }
+      every key in steps[i].holds {
+        holdings.include(key, Holder { index: i, end: spans[i].end })
+      }
     }
 
     caused = caused_at(effect, spans, earliest[index])
-    start = turns.free_for(steps[index].needs, index, movements.over_at(effect, caused))
+    start = holdings.free_for(steps[index].needs, index, movements.over_at(effect, caused))
     span = Span { start, end: start + effect.duration }
     prove every key in steps[index].holds { key is :effect(_, _) or steps[index].needs.has(key) }
-    turns.add(steps[index].holds, index, span)
+    holdings.add(steps[index].holds, index, span)
     movements.add(effect, span.end)
     spans.push(span)
   }

@@ -27,7 +27,7 @@ pub data Entry {
   // Whether this is one of the steps that its move begins with, and not one that follows from them.
   is_opening: Bool,
   // Whether it waits for earlier key presses to begin. An undo that has begun already doesn't.
-  takes_turn: Bool = true,
+  begins_in_order: Bool = true,
   // How long ago its key was pressed. This alone is on the game's clock.
   age: Duration = 0s,
 }
@@ -50,7 +50,7 @@ pub type Timeline {
   claim every entry in @entries { @summary.covers(entry) }
   claim every entry in @entries { entry.is_timely(@now) and entry.age >= 0s }
   claim every entry in @entries { entry.ready_at <= entry.start }
-  claim every entry in @entries { entry.takes_turn or entry.step.is_in_film() }
+  claim every entry in @entries { entry.begins_in_order or entry.step.is_in_film() }
   // An effect that's playing backward may have turned around, and so be shorter.
   claim every entry in @entries {
     entry.is_whole() or (entry.has_started and entry.step.clip.is_backward)
@@ -79,7 +79,7 @@ spec fn Entry.is_whole(self) -> Bool { @end == @start + @step.clip.effect.durati
 // Says whether all the time that an entry waits for an earlier key press is counted as backlog.
 spec fn counts_wait(earlier: Entry, later: Entry) -> Bool {
   not may_lag_behind(earlier, later)
-    or is_clear_by(earlier, later.step, later.ready_at, later.takes_turn)
+    or is_clear_by(earlier, later.step, later.ready_at, later.begins_in_order)
 }
 
 // Says whether one entry is from another key press than a later one, which is waiting and isn't
@@ -94,9 +94,9 @@ spec fn is_same_press(a: Step, b: Step) -> Bool {
   a.clip.move == b.clip.move and a.clip.is_backward == b.clip.is_backward
 }
 
-spec fn is_clear_by(entry: Entry, step: Step, time: Duration, takes_turn: Bool) -> Bool {
+spec fn is_clear_by(entry: Entry, step: Step, time: Duration, begins_in_order: Bool) -> Bool {
   (entry.end <= time or not is_linked(entry.step, step))
-    and (entry.start <= time or not (entry.is_opening and takes_turn))
+    and (entry.start <= time or not (entry.is_opening and begins_in_order))
 }
 
 // What holds between any two entries, given in the order that they were added.
@@ -136,7 +136,7 @@ pub spec fn Entry.has_reached_moment(self, later: Clip, time: Duration) -> Bool 
 }
 
 // Effects that involve the same piece or cell take turns, unless one of them is decoration.
-// `takes_turns` covers two of one move that has moments.
+// `all_take_turns` covers two of one move that has moments.
 pub proof fn related_effects_take_turns(timeline: Timeline, i: Size, j: Size) {
   require i < j < timeline.entries.size
 

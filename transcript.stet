@@ -10,7 +10,7 @@ import ./timeline { Entry, Timeline, are_cues_until, is_extended, is_played_unti
 
 // Rule 1. An effect starts forward only after each of its causes has played forward to its finish,
 // or has started if the effect has a moment before its end.
-pub spec fn has_causes_first(transcript: [Cue]) -> Bool {
+pub spec fn has_starts_after_causes(transcript: [Cue]) -> Bool {
   every j, cue in transcript {
     if cue.kind is :start and not cue.clip.is_backward {
       every cause in cue.clip.effect.causes {

@@ -39,7 +39,7 @@ proof fn due_cue_is_there(
 }
 
 // Of two entries that move the same piece, the later one waits for the earlier one.
-proof fn take_turns(timeline: Timeline, a: Int, b: Int) {
+proof fn movements_take_turns(timeline: Timeline, a: Int, b: Int) {
   require 0 <= a < timeline.entries.size, 0 <= b < timeline.entries.size, a != b
   require move_same_piece(
     timeline.entries[a].step.clip.effect,
@@ -70,7 +70,7 @@ proof fn starts_wait_for_queue(timeline: Timeline, events: [Event], cues: [Cue],
     own = events[j].entry
     other = timeline.entries[at]
     if other.has_started and move_same_piece(other.step.clip.effect, cues[j].clip.effect) {
-      take_turns(timeline, at, own)
+      movements_take_turns(timeline, at, own)
     }
   }
 }
@@ -115,7 +115,7 @@ proof fn starts_keep_order(timeline: Timeline, events: [Event], cues: [Cue], now
     }
   } by {
     prove events[i].precedes(events[j])
-    take_turns(timeline, events[i].entry, events[j].entry)
+    movements_take_turns(timeline, events[i].entry, events[j].entry)
     prove events[i].entry < events[j].entry
     due_cue_is_there(timeline, events, cues, now, events[i].entry, :finish)
   }

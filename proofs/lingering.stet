@@ -5,7 +5,7 @@ part of timeline
 // Says whether a timeline is an earlier one, with one undo's lingering decoration ended.
 spec fn Timeline.has_ended_lingering(self, before: Timeline, move: MoveNumber) -> Bool {
   @now == before.now and @entries.size == before.entries.size and every i, entry in before.entries {
-    is_ended = entry.is_turned_decoration(move) and before.outlasts_undo(entry.end, move)
+    is_ended = entry.is_decoration_turned_around_in(move) and before.outlasts_undo(entry.end, move)
     @entries[i] == if is_ended { Entry { ..entry, end: @now } } else { entry }
   }
 }
@@ -13,7 +13,7 @@ spec fn Timeline.has_ended_lingering(self, before: Timeline, move: MoveNumber) -
 proof fn ending_keeps_the_rest(before: Timeline, after: Timeline, move: MoveNumber) {
   require after.has_ended_lingering(before, move)
   require every entry in before.entries {
-    entry.is_turned_decoration(move) or entry.is_brief(before.entries, before.now)
+    entry.is_decoration_turned_around_in(move) or entry.is_brief(before.entries, before.now)
   }
 
   claim has_no_lingering_decoration(after.entries, after.now)
@@ -30,8 +30,8 @@ proof fn ending_keeps_the_rest(before: Timeline, after: Timeline, move: MoveNumb
 
   claim every entry: Entry {
     every turned in before.entries {
-      if entry.step.clip.move == move and turned.is_turned(entry, before.now) {
-        after.has_turned(entry)
+      if entry.step.clip.move == move and turned.is_turned_around_from(entry, before.now) {
+        after.has_turned_around(entry)
       }
     }
   }

@@ -20,17 +20,17 @@ pub proof fn frame_keeps_rules(
     entry.step.clip.is_backward or entry.step.clip.move < next_move
   }
 
-  require has_causes_first(transcript), accounts_for_causes(transcript, before.entries)
+  require has_starts_after_causes(transcript), accounts_for_causes(transcript, before.entries)
   require has_one_movement_at_a_time(transcript), accounts_for_starts(transcript, before.entries)
   require has_moves_in_order(transcript), accounts_for_moves(transcript, before.entries, next_move)
 
   spec longer = transcript + (pending + cues)
-  claim has_causes_first(longer) and accounts_for_causes(longer, after)
+  claim has_starts_after_causes(longer) and accounts_for_causes(longer, after)
   claim has_one_movement_at_a_time(longer) and accounts_for_starts(longer, after)
   claim has_moves_in_order(longer) and accounts_for_moves(longer, after, next_move)
 
   frame_keeps_causes(transcript + pending, cues, before, after, now, elapsed)
-  frame_keeps_turns(transcript + pending, cues, before, after, now, elapsed)
+  frame_keeps_one_movement(transcript + pending, cues, before, after, now, elapsed)
   frame_keeps_moves(transcript + pending, cues, before, after, now, elapsed, next_move)
 }
 
@@ -44,12 +44,12 @@ proof fn frame_keeps_causes(
 ) {
   require are_cues_until(cues, before.entries, now)
   require is_played_until(after, before.entries, now, elapsed)
-  require has_causes_first(transcript), accounts_for_causes(transcript, before.entries)
-  claim has_causes_first(transcript + cues)
+  require has_starts_after_causes(transcript), accounts_for_causes(transcript, before.entries)
+  claim has_starts_after_causes(transcript + cues)
   claim accounts_for_causes(transcript + cues, after)
 }
 
-proof fn frame_keeps_turns(
+proof fn frame_keeps_one_movement(
   transcript: [Cue],
   cues: [Cue],
   before: Timeline,

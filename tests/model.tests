@@ -23,7 +23,7 @@ data Job {
   // For a finished effect of a move that's undone like a film, how much comes before it starts.
   film_wait: Duration? = none,
   // Whether it waits for earlier key presses to begin.
-  takes_turn: Bool = true,
+  begins_in_order: Bool = true,
 }
 
 type Model {
@@ -139,7 +139,7 @@ fn Model.undo(edit self) {
       is_opening,
       played: effect.duration,
       film_wait: if is_film { @played_since[move][index] } else { none },
-      takes_turn: not has_begun,
+      begins_in_order: not has_begun,
     })
   }
 
@@ -311,7 +311,7 @@ fn Model.is_in_the_way(self, earlier: Job, later: Job) -> Bool {
   if earlier.counts_as_decoration { return false }
   is_yet_to_begin =
     earlier.is_opening and not earlier.has_started and not @begun_films.has(earlier.press)
-  if earlier.press != later.press and is_yet_to_begin and later.takes_turn { return true }
+  if earlier.press != later.press and is_yet_to_begin and later.begins_in_order { return true }
   if earlier.press == later.press and later.chain.has(earlier.clip.index) {
     return move_one_piece(earlier.clip.effect, later.clip.effect)
       or (is_cause(earlier.clip, later.clip) and not has_reached_moment(earlier, later))

@@ -96,13 +96,13 @@ pub spec fn Entry.is_on_time(self, now: Duration, max_lag: Duration) -> Bool {
 }
 
 // Says whether no effect whose lag is over is waiting for an earlier key press to let go of a piece
-// or a cell, or to begin if it takes its turn.
+// or a cell, or to begin if it has to begin in order.
 pub spec fn is_caught_up(queue: [Entry], max_lag: Duration) -> Bool {
   every j in 0..queue.size {
     every i in 0..j {
       if may_lag_behind(queue[i], queue[j]) and queue[j].age >= max_lag {
         not is_linked(queue[i].step, queue[j].step)
-          and (queue[i].has_started or not (queue[i].is_opening and queue[j].takes_turn))
+          and (queue[i].has_started or not (queue[i].is_opening and queue[j].begins_in_order))
       }
     }
   }

@@ -19,11 +19,15 @@ fn Timeline.end_lingering_decoration(edit self, move: MoveNumber) {
 
   for at, edit entry in @entries {
     invariant @entries.size == (old @entries).size and every i, before in old @entries {
-      is_ended = i < at and before.is_turned_decoration(move) and before.end > rest_end + max_linger
+      is_ended = i < at
+        and before.is_decoration_turned_around_in(move)
+        and before.end > rest_end + max_linger
       @entries[i] == if is_ended { Entry { ..before, end: @now } } else { before }
     }
 
-    if entry.is_turned_decoration(move) and entry.end > rest_end + max_linger { entry.end = @now }
+    if entry.is_decoration_turned_around_in(move) and entry.end > rest_end + max_linger {
+      entry.end = @now
+    }
   }
 }
 
@@ -31,7 +35,7 @@ fn Entry.is_backward_in(self, move: MoveNumber) -> Bool {
   @step.clip.move == move and @step.clip.is_backward
 }
 
-fn Entry.is_turned_decoration(self, move: MoveNumber) -> Bool {
+fn Entry.is_decoration_turned_around_in(self, move: MoveNumber) -> Bool {
   @is_backward_in(move) and @has_started and @step.counts_as_decoration
 }
 

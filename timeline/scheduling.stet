@@ -7,7 +7,7 @@ part of timeline
 pub fn Timeline.add(edit self, effects: [Effect], take steps: List<Step>) -> Duration? {
   proved require @can_take(steps), are_steps_of(steps, effects)
   claim is_extended(@entries, old @entries, steps)
-  claim takes_turns(@entries[(old @entries).size..], effects)
+  claim all_take_turns(@entries[(old @entries).size..], effects)
   claim if result is some(first_start) {
     (every i in (old @entries).size..@entries.size { first_start <= @entries[i].start })
       and any i in (old @entries).size..@entries.size { first_start == @entries[i].start }
@@ -33,18 +33,18 @@ pub fn Timeline.last_spans(self, count: Size) -> List<Span> {
 }
 
 // Returns when a new key press with these steps would have no earlier one left to wait for.
-fn Timeline.ready_at(self, steps: [Step], takes_turn: Bool = true) -> Duration {
+fn Timeline.ready_at(self, steps: [Step], begins_in_order: Bool = true) -> Duration {
   claim result >= @now
   claim every step in steps {
     every entry in @entries {
-      step.counts_as_decoration or is_clear_by(entry, step, result, takes_turn)
+      step.counts_as_decoration or is_clear_by(entry, step, result, begins_in_order)
     }
   }
 
-  turn_at = if takes_turn { @summary.opened_at } else { @now }
+  opened_at = if begins_in_order { @summary.opened_at } else { @now }
   var time = @now
   for step in steps {
-    if not step.counts_as_decoration { time = @summary.free_at(step.needs, max(time, turn_at)) }
+    if not step.counts_as_decoration { time = @summary.free_at(step.needs, max(time, opened_at)) }
   }
 
   time
@@ -90,7 +90,7 @@ fn Timeline.schedule_overlapping(
   }
 
   claim is_extended(@entries, old @entries, steps)
-  claim takes_turns(@entries[(old @entries).size..], effects)
+  claim all_take_turns(@entries[(old @entries).size..], effects)
 
   // These only count earlier key presses, since none of the steps has been added yet.
   earliest = steps.map(step => @summary.free_at(step.needs, max(@now, @summary.opened_at)))
@@ -125,7 +125,7 @@ fn Timeline.schedule_film(
   spans: [Span],
   unfinished: [Entry],
   ready_at: Duration,
-  takes_turn: Bool,
+  begins_in_order: Bool,
 ) {
   proved require every step in finished {
     step.clip.is_backward and step.move_has_moments and step.clip.index < spans.size
@@ -135,13 +135,15 @@ fn Timeline.schedule_film(
   proved require every entry in unfinished { entry.is_timely(@now) }
   proved require every step in finished {
     every entry in @entries {
-      is_clear_by(entry, step, ready_at, takes_turn)
-        or (is_same_press(entry.step, step) and is_turned_from(entry, unfinished, @now))
+      is_clear_by(entry, step, ready_at, begins_in_order)
+        or (is_same_press(entry.step, step) and is_turned_around_from_any(entry, unfinished, @now))
     }
   }
 
   claim is_extended(@entries, old @entries, finished)
-  claim every i in (old @entries).size..@entries.size { @entries[i].takes_turn == takes_turn }
+  claim every i in (old @entries).size..@entries.size {
+    @entries[i].begins_in_order == begins_in_order
+  }
 
   turned = unfinished.filter(entry => entry.has_started and not entry.step.counts_as_decoration)
   delays = film.time_after(
@@ -167,7 +169,7 @@ fn Timeline.schedule_film(
   for at, step in take finished {
     invariant every later in old finished {
       every entry in @entries {
-        is_clear_by(entry, later, ready_at, takes_turn)
+        is_clear_by(entry, later, ready_at, begins_in_order)
           or (is_same_press(entry.step, later)
             and movements.covers(entry.step.clip.effect, entry.end))
       }
@@ -177,7 +179,7 @@ fn Timeline.schedule_film(
     end = start + step.clip.effect.duration
     movements.add(step.clip.effect, end)
     is_opening = turned.is_empty() and delays[at] == first_delay
-    @push(Entry { step, ready_at, start, end, is_opening, takes_turn })
+    @push(Entry { step, ready_at, start, end, is_opening, begins_in_order })
   }
 }
 
@@ -187,7 +189,7 @@ fn Timeline.push(edit self, take entry: Entry) {
   }
 
   proved require if entry.step.is_direct() { entry.is_opening }
-  proved require entry.takes_turn or entry.step.is_in_film()
+  proved require entry.begins_in_order or entry.step.is_in_film()
   proved require entry.is_timely(@now), entry.age == 0s, entry.ready_at <= entry.start
   proved require entry.is_whole() or (entry.has_started and entry.step.clip.is_backward)
   claim @entries == old @entries + [entry]
@@ -233,13 +235,13 @@ pub spec fn is_extended(after: [Entry], before: [Entry], steps: [Step]) -> Bool 
 
 // Says whether a move's related effects take turns, apart from decoration, and from an effect and
 // one in its chain.
-pub spec fn takes_turns(added: [Entry], effects: [Effect]) -> Bool {
+pub spec fn all_take_turns(added: [Entry], effects: [Effect]) -> Bool {
   every j in 0..added.size {
-    every i in 0..j { keeps_turn(added[i], added[j], effects) }
+    every i in 0..j { take_turns(added[i], added[j], effects) }
   }
 }
 
-pub spec fn keeps_turn(earlier: Entry, later: Entry, effects: [Effect]) -> Bool {
+pub spec fn take_turns(earlier: Entry, later: Entry, effects: [Effect]) -> Bool {
   (first, second) = (earlier.step.clip, later.step.clip)
   earlier.step.counts_as_decoration
     or later.step.counts_as_decoration

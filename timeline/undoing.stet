@@ -4,7 +4,7 @@ part of timeline
 
 // Undoes a move, given its steps and when they were to play. It has to be the latest that hasn't
 // been undone. What's waiting is dropped, what's playing turns around, and what has finished is
-// scheduled backward. A film that has turned around has begun, so the rest of it takes no turn.
+// scheduled backward. A film that has turned around has begun, so the rest needn't begin in order.
 pub fn Timeline.rewind(edit self, move: MoveNumber, steps: [Step], spans: [Span]) -> List<Cue> {
   proved require are_times(spans), has_no_lingering_decoration(@entries, @now)
   proved require every a in steps {
@@ -24,12 +24,12 @@ pub fn Timeline.rewind(edit self, move: MoveNumber, steps: [Step], spans: [Span]
     if not entry.is_forward_in(move) {
       @entries.has(entry)
     } else if entry.has_started {
-      @has_turned(entry)
+      @has_turned_around(entry)
     }
   }
 
   claim has_no_lingering_decoration(@entries, @now)
-  claim skips_turn_only_if_begun(@entries, old @entries, move)
+  claim begins_in_order_unless_turned_around(@entries, old @entries, move)
   claim every cue in result { cue.kind is :drop | :turn_around }
   claim every entry in old @entries {
     not entry.is_forward_in(move) or result.has(entry.undo_cue())
@@ -38,14 +38,14 @@ pub fn Timeline.rewind(edit self, move: MoveNumber, steps: [Step], spans: [Span]
   unfinished = @withdraw(move)
   finished = finished_backward(steps, unfinished)
   is_film = finished.any(step => step.move_has_moments)
-  takes_turn = not (is_film
+  begins_in_order = not (is_film
     and unfinished.any(entry => entry.has_started and not entry.step.counts_as_decoration))
 
   // This comes first, since waiting for a step of the same move isn't a backlog.
-  ready_at = @ready_at(finished, takes_turn)
-  cues = @turn_or_drop(unfinished)
+  ready_at = @ready_at(finished, begins_in_order)
+  cues = @turn_around_or_drop(unfinished)
   if is_film {
-    @schedule_film(finished, spans, unfinished, ready_at, takes_turn)
+    @schedule_film(finished, spans, unfinished, ready_at, begins_in_order)
   } else {
     @schedule(finished, ready_at)
   }
@@ -55,7 +55,8 @@ pub fn Timeline.rewind(edit self, move: MoveNumber, steps: [Step], spans: [Span]
   prove every entry in @entries {
     (old @entries).has(entry)
       or (entry.age == 0s
-        and (not entry.step.counts_as_decoration or is_turned_from(entry, unfinished, @now)))
+        and (not entry.step.counts_as_decoration
+          or is_turned_around_from_any(entry, unfinished, @now)))
   }
 
   if unfinished.any(entry => entry.has_started and entry.step.counts_as_decoration) {
@@ -103,7 +104,7 @@ fn finished_backward(steps: [Step], unfinished: [Entry]) -> List<Step> {
   finished
 }
 
-fn Timeline.turn_or_drop(edit self, unfinished: [Entry]) -> List<Cue> {
+fn Timeline.turn_around_or_drop(edit self, unfinished: [Entry]) -> List<Cue> {
   proved require every entry in unfinished {
     entry.is_timely(@now) and not entry.step.clip.is_backward
   }
@@ -113,7 +114,7 @@ fn Timeline.turn_or_drop(edit self, unfinished: [Entry]) -> List<Cue> {
   }
 
   claim @now == old @now
-  claim has_turned(@entries, old @entries, unfinished, @now)
+  claim is_extended_by_turning_around(@entries, old @entries, unfinished, @now)
   claim every entry in unfinished { result.has(entry.undo_cue()) }
   claim every cue in result { cue.kind is :drop | :turn_around }
 
@@ -133,7 +134,7 @@ fn Timeline.turn_or_drop(edit self, unfinished: [Entry]) -> List<Cue> {
   for at, entry in reverse unfinished {
     invariant every i in 0..at {
       every other in @entries {
-        not unfinished[i].has_started or lets_turn(other.step, unfinished[i].step)
+        not unfinished[i].has_started or allows_turning_around(other.step, unfinished[i].step)
       }
     }
 
@@ -145,11 +146,11 @@ fn Timeline.turn_or_drop(edit self, unfinished: [Entry]) -> List<Cue> {
 
 fn Timeline.turn_around(edit self, entry: Entry) -> Cue {
   proved require entry.start <= @now
-  proved require every other in @entries { lets_turn(other.step, entry.step) }
+  proved require every other in @entries { allows_turning_around(other.step, entry.step) }
   claim @now == old @now
   claim result == Cue { kind: :turn_around, clip: Clip { ..entry.step.clip, is_backward: true } }
   claim @entries.last() is some(turned)
-    and turned.is_turned(entry, @now)
+    and turned.is_turned_around_from(entry, @now)
     and @entries == old @entries + [turned]
     and turned.step == entry.step.backward()
 
@@ -171,7 +172,7 @@ pub spec fn Entry.undo_cue(self) -> Cue {
 }
 
 // Says whether this entry plays another backward, from where that had got to.
-pub spec fn Entry.is_turned(self, entry: Entry, now: Duration) -> Bool {
+pub spec fn Entry.is_turned_around_from(self, entry: Entry, now: Duration) -> Bool {
   @has_started
     and @step.clip == Clip { ..entry.step.clip, is_backward: true }
     and @step.counts_as_decoration == entry.step.counts_as_decoration
@@ -179,13 +180,15 @@ pub spec fn Entry.is_turned(self, entry: Entry, now: Duration) -> Bool {
     and @age == 0s
 }
 
-spec fn is_turned_from(turned: Entry, unfinished: [Entry], now: Duration) -> Bool {
-  any entry in unfinished { entry.has_started and turned.is_turned(entry, now) }
+spec fn is_turned_around_from_any(turned: Entry, unfinished: [Entry], now: Duration) -> Bool {
+  any entry in unfinished {
+    entry.has_started and turned.is_turned_around_from(entry, now)
+  }
 }
 
 // Says whether an entry is going back from where it had got to. Decoration that would get back too
 // late has nowhere left to go.
-pub spec fn Timeline.has_turned(self, entry: Entry) -> Bool {
+pub spec fn Timeline.has_turned_around(self, entry: Entry) -> Bool {
   clip = Clip { ..entry.step.clip, is_backward: true }
   back_at = @now + (@now - entry.start)
   would_linger = entry.step.counts_as_decoration and @outlasts_undo(back_at, clip.move)
@@ -199,28 +202,42 @@ pub spec fn Timeline.has_turned(self, entry: Entry) -> Bool {
 
 // Says whether a queue is an earlier one, plus those of some entries that were playing, turned
 // around.
-spec fn has_turned(after: [Entry], before: [Entry], unfinished: [Entry], now: Duration) -> Bool {
+spec fn is_extended_by_turning_around(
+  after: [Entry],
+  before: [Entry],
+  unfinished: [Entry],
+  now: Duration,
+) -> Bool {
   (every kept in before { after.has(kept) })
     and (every entry in unfinished {
-      not entry.has_started or any turned in after { turned.is_turned(entry, now) }
+      not entry.has_started or any turned in after { turned.is_turned_around_from(entry, now) }
     })
-    and every kept in after { before.has(kept) or is_turned_from(kept, unfinished, now) }
+    and every kept in after {
+      before.has(kept) or is_turned_around_from_any(kept, unfinished, now)
+    }
 }
 
 // Says whether a step can turn around while another is in the queue.
-spec fn lets_turn(other: Step, step: Step) -> Bool {
-  is_turned_too = other.clip.is_backward
+spec fn allows_turning_around(other: Step, step: Step) -> Bool {
+  is_going_back_too = other.clip.is_backward
     and other.clip.move == step.clip.move
     and (other.move_has_moments or step.move_has_moments)
   (every key in step.holds { not other.holds.has(key) })
-    or (is_turned_too and not move_same_piece(other.clip.effect, step.clip.effect))
+    or (is_going_back_too and not move_same_piece(other.clip.effect, step.clip.effect))
 }
 
-// Says whether an undo takes its turn, unless it has turned around something other than decoration.
-pub spec fn skips_turn_only_if_begun(after: [Entry], before: [Entry], move: MoveNumber) -> Bool {
+// Says whether an undo begins in order, unless it has turned around something other than
+// decoration.
+pub spec fn begins_in_order_unless_turned_around(
+  after: [Entry],
+  before: [Entry],
+  move: MoveNumber,
+) -> Bool {
   has_begun = any entry in before {
     entry.is_forward_in(move) and entry.has_started and not entry.step.counts_as_decoration
   }
 
-  has_begun or every entry in after { entry.takes_turn or entry.has_started or before.has(entry) }
+  has_begun or every entry in after {
+    entry.begins_in_order or entry.has_started or before.has(entry)
+  }
 }

@@ -18,7 +18,7 @@ import ./steps { Key, Step, are_in_order, is_in_order, is_linked }
 pub data Entry {
   step: Step,
   // When it has no earlier key press left to wait for. Its key press's backlog ends at the latest
-  // of these.
+  // of these. Decoration adds nothing to a backlog, so for that it's when the key was pressed.
   ready_at: Duration,
   start: Duration,
   end: Duration,
@@ -43,13 +43,17 @@ pub type Timeline {
   // The steps that haven't finished, in the order that they were added.
   pub readonly entries: List<Entry> = [],
   summary: Summary = Summary {},
-  backlogs: List<Backlog> = [],
+  // The key presses whose backlogs aren't over.
+  held_up: List<HeldUpPress> = [],
 }
   claim @now >= 0s
-  claim are_backlogs_of(@backlogs, @entries, @now)
+  claim are_held_up_in(@held_up, @entries, @now)
   claim every entry in @entries { @summary.covers(entry) }
   claim every entry in @entries { entry.is_timely(@now) and entry.age >= 0s }
   claim every entry in @entries { entry.ready_at <= entry.start }
+  claim every entry in @entries {
+    entry.ready_at <= @now or not entry.step.counts_as_decoration
+  }
   claim every entry in @entries { entry.begins_in_order or entry.step.is_in_film() }
   // An effect that's playing backward may have turned around, and so be shorter.
   claim every entry in @entries {

@@ -1,12 +1,13 @@
-// Keeps track of the key presses that are waiting for earlier ones, so that working out a hurry
-// needn't go over the queue.
+// A key press is held up until no earlier one is in its way, and its backlog is how much has to be
+// played until then. This keeps a list of those presses, so that measuring the backlog and working
+// out a hurry needn't go over the queue.
 
 part of timeline
 
-// Key presses of the same age have the same lag left, so only their longest backlog matters.
-data Backlog { ready_at: Duration, age: Duration }
+// Key presses of the same age have the same lag left, so the one that's ready last stands for all.
+data HeldUpPress { ready_at: Duration, age: Duration }
 
-// Says whether this entry's key press is waiting for earlier ones.
+// Says whether this entry's key press is held up by earlier ones.
 pub fn Entry.is_held_up(self, now: Duration) -> Bool {
   @ready_at > now and not @step.counts_as_decoration
 }
@@ -14,21 +15,21 @@ pub fn Entry.is_held_up(self, now: Duration) -> Bool {
 // Returns how much of the lag this entry's key press has left.
 pub fn Entry.time_left(self, max_lag: Duration) -> Duration { max(max_lag - @age, 0s) }
 
-fn backlogs_of(entries: [Entry], now: Duration) -> List<Backlog> {
-  claim are_backlogs_of(result, entries, now)
+fn held_up_in(entries: [Entry], now: Duration) -> List<HeldUpPress> {
+  claim are_held_up_in(result, entries, now)
 
-  var backlogs = List<Backlog>()
-  for entry in entries { add_backlog(edit backlogs, entry, now) }
+  var presses = List<HeldUpPress>()
+  for entry in entries { add_if_held_up(edit presses, entry, now) }
 
-  backlogs
+  presses
 }
 
-fn add_backlog(edit backlogs: List<Backlog>, entry: Entry, now: Duration) {
+fn add_if_held_up(edit presses: List<HeldUpPress>, entry: Entry, now: Duration) {
   if not entry.is_held_up(now) { return }
-  if edit backlogs.last() is some(last) and last.age == entry.age {
+  if edit presses.last() is some(last) and last.age == entry.age {
     last.ready_at = max(last.ready_at, entry.ready_at)
   } else {
-    backlogs.push(Backlog { ready_at: entry.ready_at, age: entry.age })
+    presses.push(HeldUpPress { ready_at: entry.ready_at, age: entry.age })
   }
 }
 
@@ -37,8 +38,11 @@ fn add_backlog(edit backlogs: List<Backlog>, entry: Entry, now: Duration) {
 // cell. That counts even if the effect that needs it also has longer to wait for its own move.
 pub fn Timeline.backlog(self) -> Duration {
   claim every entry in @entries { entry.ready_at - @now <= result }
+  claim result == 0s
+    or any entry in @entries { entry.is_held_up(@now) and entry.ready_at - @now == result }
 
-  max(@summary.caught_up_at - @now, 0s)
+  last = @held_up.max_by(press => press.ready_at) else return 0s
+  last.ready_at - @now
 }
 
 // Returns what decides how fast the queue plays from here.
@@ -51,8 +55,8 @@ pub fn Timeline.hurry(self, speed: Speed, max_lag: Duration) -> Hurry {
     }
   }
 
-  waits = @backlogs.map(it => {
-    Wait { backlog: it.ready_at - @now, time_left: max(max_lag - it.age, 0s) }
+  waits = @held_up.map(press => {
+    Wait { backlog: press.ready_at - @now, time_left: max(max_lag - press.age, 0s) }
   })
 
   Hurry.new(speed, waits)
@@ -60,20 +64,19 @@ pub fn Timeline.hurry(self, speed: Speed, max_lag: Duration) -> Hurry {
 
 // The rest is only for claims.
 
-spec fn are_backlogs_of(backlogs: [Backlog], entries: [Entry], now: Duration) -> Bool {
-  (every backlog in backlogs {
+spec fn are_held_up_in(presses: [HeldUpPress], entries: [Entry], now: Duration) -> Bool {
+  (every press in presses {
     any entry in entries {
-      entry.is_held_up(now) and entry.ready_at == backlog.ready_at and entry.age == backlog.age
+      entry.is_held_up(now) and entry.ready_at == press.ready_at and entry.age == press.age
     }
   })
     and every entry in entries {
-      not entry.is_held_up(now) or any backlog in backlogs {
-        entry.ready_at <= backlog.ready_at and entry.age == backlog.age
-      }
+      not entry.is_held_up(now)
+        or any press in presses { entry.ready_at <= press.ready_at and entry.age == press.age }
     }
 }
 
-// Says whether the speed gives `length` in one frame, or some key press that's waiting needs it.
+// Says whether the speed gives `length` in one frame, or some key press that's held up needs it.
 pub spec fn Timeline.plays(
   self,
   length: Duration,

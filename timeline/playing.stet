@@ -37,7 +37,7 @@ pub fn Timeline.play(edit self, length: Duration, elapsed: Duration) -> List<Cue
 
   prove every entry in @entries { entry.end > now and @summary.covers(entry) }
   @summary.held_until.retain((_, end) => end > now)
-  @backlogs = backlogs_of(@entries, now)
+  @held_up = held_up_in(@entries, now)
   @now = now
 
   if @entries.is_empty() { self = Timeline {} }

@@ -50,6 +50,11 @@ fn Timeline.ready_at(self, steps: [Step], begins_in_order: Bool = true) -> Durat
   time
 }
 
+// Returns the same for one of its steps, which is ready by its own start.
+fn Timeline.step_ready_at(self, step: Step, press_ready_at: Duration, start: Duration) -> Duration {
+  if step.counts_as_decoration { @now } else { min(press_ready_at, start) }
+}
+
 // Schedules a move that has no moment, or its undo. Each step waits for all that's linked to it.
 fn Timeline.schedule(edit self, take steps: List<Step>, ready_at: Duration) {
   proved require @can_take(steps)
@@ -71,7 +76,7 @@ fn Timeline.schedule(edit self, take steps: List<Step>, ready_at: Duration) {
     end = start + step.clip.effect.duration
     follows_another = step.needs.any(key => key is :effect(_, _) and @summary.held_until.has(key))
     is_opening = not step.counts_as_decoration and not follows_another
-    @push(Entry { step, ready_at: min(ready_at, start), start, end, is_opening })
+    @push(Entry { step, ready_at: @step_ready_at(step, ready_at, start), start, end, is_opening })
   }
 }
 
@@ -114,7 +119,7 @@ fn Timeline.schedule_overlapping(
 
     is_opening = not step.counts_as_decoration and step.clip.effect.causes.is_empty()
     Span { start, end } = spans[at]
-    @push(Entry { step, ready_at: min(ready_at, start), start, end, is_opening })
+    @push(Entry { step, ready_at: @step_ready_at(step, ready_at, start), start, end, is_opening })
   }
 }
 
@@ -131,6 +136,7 @@ fn Timeline.schedule_film(
     step.clip.is_backward and step.move_has_moments and step.clip.index < spans.size
   }
 
+  proved require every step in finished { not step.counts_as_decoration }
   proved require @can_take(finished), ready_at >= @now, are_times(spans)
   proved require every entry in unfinished { entry.is_timely(@now) }
   proved require every step in finished {
@@ -192,10 +198,11 @@ fn Timeline.push(edit self, take entry: Entry) {
   proved require entry.begins_in_order or entry.step.is_in_film()
   proved require entry.is_timely(@now), entry.age == 0s, entry.ready_at <= entry.start
   proved require entry.is_whole() or (entry.has_started and entry.step.clip.is_backward)
+  proved require entry.ready_at <= @now or not entry.step.counts_as_decoration
   claim @entries == old @entries + [entry]
 
   @summary.add(entry)
-  add_backlog(edit @backlogs, entry, @now)
+  add_if_held_up(edit @held_up, entry, @now)
   @entries.push(entry)
 }
 

@@ -7,8 +7,6 @@ data Summary {
   held_until: Map<Key, Duration> = Map(),
   // When the last opening step starts. A new move can't begin before then.
   opened_at: Duration = 0s,
-  // When no move has an earlier one left to wait for.
-  caught_up_at: Duration = 0s,
   // No bump is waiting to start after this.
   last_bump_at: Duration = 0s,
 }
@@ -22,7 +20,7 @@ fn Summary.of(entries: [Entry]) -> Summary {
 }
 
 fn Summary.add(edit self, entry: Entry) {
-  claim @covers(entry) and @opened_at >= old @opened_at and @caught_up_at >= old @caught_up_at
+  claim @covers(entry) and @opened_at >= old @opened_at
   claim @last_bump_at >= old @last_bump_at
   claim every key, end in old @held_until { @held_until.get(key) is some(later) and end <= later }
 
@@ -33,7 +31,6 @@ fn Summary.add(edit self, entry: Entry) {
 
   if entry.is_opening { @opened_at = max(@opened_at, entry.start) }
   if entry.step.is_in_bump { @last_bump_at = max(@last_bump_at, entry.start) }
-  @caught_up_at = max(@caught_up_at, entry.ready_at)
 }
 
 // Returns the first time, from `earliest` on, by which these keys have all been let go.
@@ -53,7 +50,6 @@ fn Summary.free_at(self, keys: [Key], earliest: Duration) -> Duration {
 
 spec fn Summary.covers(self, entry: Entry) -> Bool {
   (entry.start <= @opened_at or not entry.is_opening)
-    and entry.ready_at <= @caught_up_at
     and (entry.start <= @last_bump_at or not entry.is_waiting_bump())
     and every key in entry.step.holds { @held_until.get(key) is some(end) and entry.end <= end }
 }

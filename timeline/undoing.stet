@@ -77,7 +77,7 @@ fn Timeline.withdraw(edit self, move: MoveNumber) -> List<Entry> {
   if not withdrawn.is_empty() {
     @entries.retain(entry => not entry.is_forward_in(move))
     @summary = Summary.of(@entries)
-    @backlogs = backlogs_of(@entries, @now)
+    @held_up = held_up_in(@entries, @now)
   }
 
   withdrawn

@@ -17,7 +17,7 @@ import ./hurry { Hurry, Speed, forever }
 import ./overlap { Span, are_times }
 import ./picture { Animation, Pose }
 import ./steps
-import ./timeline { Deadlines, Entry, Timeline }
+import ./timeline { Entry, Timeline }
 import ./transcript
 
 // How hard to hurry.
@@ -173,8 +173,9 @@ export fn Conductor.report(edit self, effects: [Effect]) -> MoveNumber fails Pro
 
   claim if succeeds {
     every entry in old @timeline.entries {
-      is_missed = entry.is_waiting_bump() and (@is_late(entry) or @is_overtaken(entry, result))
-      @keeps(entry, result) or (is_missed and @has_dropped(entry.step.clip))
+      is_late_or_overtaken =
+        entry.is_waiting_bump() and (@is_late_by_whole_lag(entry) or @is_overtaken(entry, result))
+      @keeps(entry, result) or (is_late_or_overtaken and @has_dropped(entry.step.clip))
     }
   }
 
@@ -276,10 +277,7 @@ fn Conductor.drop_decoration(edit self, newest: MoveNumber) {
 
   claim every entry in @timeline.entries { (old @timeline.entries).has(entry) }
 
-  if @timeline.backlog() > @pace.max_decorated_backlog {
-    @pending.append(@timeline.drop_decoration(newest))
-  }
-
+  @pending.append(@timeline.drop_decoration(newest, @pace.max_decorated_backlog))
   proof transcript.dropping_keeps_causes(@given, old @timeline, @timeline.entries)
 }
 
@@ -291,18 +289,17 @@ fn Conductor.drop_bumps(edit self, newest: MoveNumber, first_start: Duration?) {
   claim (old @pending).is_prefix_of(@pending) and @starts_bumps_within(@pace.max_lag)
   claim every entry in @timeline.entries { (old @timeline.entries).has(entry) }
   claim every entry in old @timeline.entries {
-    is_behind =
+    is_overtaken =
       entry.step.clip.move != newest and first_start is some(start) and start < entry.start
-    if entry.is_waiting_bump() and (@is_late(entry) or is_behind) {
+    if entry.is_waiting_bump() and (@is_late_by_whole_lag(entry) or is_overtaken) {
       @has_dropped(entry.step.clip) and not @timeline.entries.has(entry)
     } else {
       @timeline.entries.has(entry)
     }
   }
 
-  own = @timeline.now + @hurry().reach(@pace.max_lag)
-  earlier = if first_start is some(start) { min(start, own) } else { own }
-  @pending.append(@timeline.drop_bumps(Deadlines { newest, own, earlier }))
+  deadlines = @timeline.deadlines(newest, first_start, @speed, @pace.max_lag)
+  @pending.append(@timeline.drop_bumps_at_report(deadlines))
   proof transcript.dropping_keeps_causes(@given, old @timeline, @timeline.entries)
 }
 
@@ -336,13 +333,13 @@ spec fn has_bumps_within(queue: Timeline, hurry: Hurry, limit: Duration) -> Bool
   }
 }
 
-spec fn Conductor.is_late(self, entry: Entry) -> Bool {
+spec fn Conductor.is_late_by_whole_lag(self, entry: Entry) -> Bool {
   entry.start > @timeline.now + @hurry().reach(@pace.max_lag)
 }
 
 // Says whether an entry is a bump's that won't start within what's left of its lag.
-spec fn Conductor.is_overdue(self, entry: Entry) -> Bool {
-  entry.is_overdue(@timeline.now, @hurry(), @pace.max_lag)
+spec fn Conductor.is_late(self, entry: Entry) -> Bool {
+  entry.is_late(@timeline.now, @hurry(), @pace.max_lag)
 }
 
 spec fn Conductor.has_dropped_decoration(self, newest: MoveNumber) -> Bool {
@@ -364,7 +361,7 @@ spec fn is_forward_in(entry: Entry, move: MoveNumber) -> Bool {
 // order.
 export fn Conductor.advance(edit self, elapsed: Duration) -> List<Cue> fails Problem {
   // What's left of the queue once the bumps that have become late are dropped.
-  spec queue = (old @timeline.entries).filter(entry => not (old self).is_overdue(entry))
+  spec queue = (old @timeline.entries).filter(entry => not (old self).is_late(entry))
   claim fails == (elapsed < 0s)
   claim identical(@board, old @board) and identical(@history, old @history)
   claim identical(@first_board, old @first_board) and @next_move == old @next_move
@@ -398,7 +395,7 @@ export fn Conductor.advance(edit self, elapsed: Duration) -> List<Cue> fails Pro
   }
 
   spec first_played =
-    (old @pending).size + (old @timeline.entries).count(entry => (old self).is_overdue(entry))
+    (old @pending).size + (old @timeline.entries).count(entry => (old self).is_late(entry))
   claim if succeeds {
     timeline.has_all_due(result, queue, until)
       and timeline.are_all_due(result[first_played..], queue, until)
@@ -432,7 +429,7 @@ export fn Conductor.advance(edit self, elapsed: Duration) -> List<Cue> fails Pro
   // make one late.
   claim if succeeds {
     every entry in @timeline.entries {
-      if entry.is_waiting_bump() { entry.age < @pace.max_lag and not @is_overdue(entry) }
+      if entry.is_waiting_bump() { entry.age < @pace.max_lag and not @is_late(entry) }
     }
   }
 
@@ -451,7 +448,7 @@ export fn Conductor.advance(edit self, elapsed: Duration) -> List<Cue> fails Pro
   claim if succeeds { (old @pending).is_prefix_of(result) and @pending.is_empty() }
   claim if succeeds {
     every entry in old @timeline.entries {
-      not (old self).is_overdue(entry) or result.has(Cue { kind: :drop, clip: entry.step.clip })
+      not (old self).is_late(entry) or result.has(Cue { kind: :drop, clip: entry.step.clip })
     }
   }
 
@@ -470,7 +467,7 @@ export fn Conductor.advance(edit self, elapsed: Duration) -> List<Cue> fails Pro
   // This waits for the frame, since only the last speed that was set counts.
   proof frame_plays_what_is_needed(self, elapsed)
   hurry = @hurry()
-  @pending.append(@timeline.drop_overdue(hurry, @pace.max_lag))
+  @pending.append(@timeline.drop_bumps_at_frame(hurry, @pace.max_lag))
   proof transcript.dropping_keeps_causes(@given, old @timeline, @timeline.entries)
   proof timeline.others_keep_decoration_brief(
     old @timeline.entries,

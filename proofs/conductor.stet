@@ -29,12 +29,12 @@ proof fn frame_keeps_limits(
   require elapsed >= 0s, max_lag >= 0s, length >= planned.reach(elapsed)
   require timeline.is_played_until(after.entries, before.entries, before.now + length, elapsed)
   require after.entries.is_empty() or after.now == before.now + length
-  require every entry in before.entries { not entry.is_overdue(before.now, planned, max_lag) }
+  require every entry in before.entries { not entry.is_late(before.now, planned, max_lag) }
 
   claim every entry in after.entries { not entry.is_held_up(after.now) or entry.age < max_lag }
   claim every entry in after.entries {
     if entry.is_waiting_bump() {
-      entry.age < max_lag and not entry.is_overdue(after.now, left, max_lag)
+      entry.age < max_lag and not entry.is_late(after.now, left, max_lag)
     }
   }
 

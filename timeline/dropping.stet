@@ -1,17 +1,22 @@
-// Takes waiting decoration out of the queue.
+// Takes waiting decoration out of the queue. It held nothing up, so no other step's times change.
+// There are three reasons:
+// - The backlog is long.
+// - A bump is overtaken, which means that a later move would start before it.
+// - A bump is late, which means that it wouldn't start within what's left of its lag.
+//
+// A report and a frame both look for late bumps, with different measures. A report uses the whole
+// lag. That's what a new bump has left, and it gives all the bumps one deadline, so most reports
+// needn't go over the queue. An older bump has less left, so it may be late and still meet that
+// deadline. The next frame measures it against what's left, at the speed that's set by then.
 
 part of timeline
 
-// Drops the decoration that hasn't started, apart from the newest move's. It held nothing up, so no
-// other step's times change.
-pub fn Timeline.drop_decoration(edit self, newest: MoveNumber) -> List<Cue> {
-  cues =
-    @entries.filter(entry => entry.is_earlier_decoration(newest)).map(entry => entry.cue(:drop))
-  @entries.retain(entry => not entry.is_earlier_decoration(newest))
-  cues
+// Drops the decoration that's waiting, apart from the newest move's, if the backlog is long.
+pub fn Timeline.drop_decoration(edit self, newest: MoveNumber, max_backlog: Duration) -> List<Cue> {
+  if @backlog() <= max_backlog { return [] }
+  @drop_where(entry => entry.is_earlier_decoration(newest))
 }
 
-// Says whether this is decoration that's waiting, and isn't the newest move's.
 fn Entry.is_earlier_decoration(self, newest: MoveNumber) -> Bool {
   @step.counts_as_decoration and not @has_started and @step.clip.move != newest
 }
@@ -19,58 +24,68 @@ fn Entry.is_earlier_decoration(self, newest: MoveNumber) -> Bool {
 // The latest that a bump's effects may start, once a move has been reported.
 pub data Deadlines {
   newest: MoveNumber,
-  // For that move, if it's a bump.
+  // For that move, if it's a bump. It's as far as a whole lag would play.
   own: Duration,
-  // For the bumps before it.
+  // For the bumps before it, which that move mustn't overtake either.
   earlier: Duration,
 }
 
-// Drops the effects of bumps that would start after their deadline.
-pub fn Timeline.drop_bumps(edit self, deadlines: Deadlines) -> List<Cue> {
-  claim @now == old @now and @backlog() == old @backlog()
-  claim @entries == (old @entries).filter(entry => not entry.misses(deadlines))
-  claim every cue in result { cue.kind is :drop }
-  claim every entry in old @entries { not entry.misses(deadlines) or result.has(entry.cue(:drop)) }
+// `first_start` is when the newest move's first effect starts, if it has any.
+pub fn Timeline.deadlines(
+  self,
+  newest: MoveNumber,
+  first_start: Duration?,
+  speed: Speed,
+  max_lag: Duration,
+) -> Deadlines {
+  proved require max_lag >= 0s
 
-  // Most moves have no bump to drop, and needn't go over the queue.
-  if @summary.last_bump_at <= min(deadlines.own, deadlines.earlier) { return [] }
-
-  cues = @entries.filter(entry => entry.misses(deadlines)).map(entry => entry.cue(:drop))
-  @entries.retain(entry => not entry.misses(deadlines))
-  @summary.last_bump_at = last_bump_at(@entries)
-  cues
+  own = @now + @hurry(speed, max_lag).reach(max_lag)
+  earlier = if first_start is some(start) { min(start, own) } else { own }
+  Deadlines { newest, own, earlier }
 }
 
-fn Entry.misses(self, deadlines: Deadlines) -> Bool {
+pub fn Timeline.drop_bumps_at_report(edit self, deadlines: Deadlines) -> List<Cue> {
+  claim @has_dropped(old self, result, entry => entry.is_late_or_overtaken(deadlines))
+
+  if @summary.last_bump_at <= min(deadlines.own, deadlines.earlier) { return [] }
+  @drop_where(entry => entry.is_late_or_overtaken(deadlines))
+}
+
+fn Entry.is_late_or_overtaken(self, deadlines: Deadlines) -> Bool {
   deadline = if @step.clip.move == deadlines.newest { deadlines.own } else { deadlines.earlier }
   @step.is_in_bump and not @has_started and @start > deadline
 }
 
-// Drops the effects of bumps that were in time when they were reported, but no longer are.
-pub fn Timeline.drop_overdue(edit self, hurry: Hurry, max_lag: Duration) -> List<Cue> {
-  claim @now == old @now and @backlog() == old @backlog()
-  claim every speed: Speed { @hurry(speed, max_lag) == (old self).hurry(speed, max_lag) }
-  claim @entries == (old @entries).filter(entry => not entry.is_overdue(@now, hurry, max_lag))
-  claim result.size == (old @entries).count(entry => entry.is_overdue(@now, hurry, max_lag))
-  claim every cue in result { cue.kind is :drop }
-  claim every entry in old @entries {
-    not entry.is_overdue(@now, hurry, max_lag) or result.has(entry.cue(:drop))
-  }
+pub fn Timeline.drop_bumps_at_frame(edit self, hurry: Hurry, max_lag: Duration) -> List<Cue> {
+  claim @has_dropped(old self, result, entry => entry.is_late(@now, hurry, max_lag))
 
-  // Most frames have no bump that's waiting, and needn't go over the queue.
   now = @now
   if @summary.last_bump_at <= now { return [] }
-
-  overdue = @entries.filter(entry => entry.is_overdue(now, hurry, max_lag))
-  @entries.retain(entry => not entry.is_overdue(now, hurry, max_lag))
-  overdue.map(entry => entry.cue(:drop))
+  @drop_where(entry => entry.is_late(now, hurry, max_lag))
 }
 
-// Says whether this is a bump's effect that won't start before its key press's lag is over.
-pub fn Entry.is_overdue(self, now: Duration, hurry: Hurry, max_lag: Duration) -> Bool {
+pub fn Entry.is_late(self, now: Duration, hurry: Hurry, max_lag: Duration) -> Bool {
   claim result == (@is_waiting_bump() and not hurry.plays(@start - now, @time_left(max_lag)))
 
   @step.is_in_bump and not @has_started and not hurry.reaches(@start - now, @time_left(max_lag))
+}
+
+// Removes some of the decoration that's waiting, and returns its cues.
+fn Timeline.drop_where(edit self, is_dropped: pure fn(Entry) -> Bool) -> List<Cue> {
+  proved require every entry in @entries {
+    if is_dropped(entry) { entry.step.counts_as_decoration and not entry.has_started }
+  }
+
+  claim @has_dropped(old self, result, is_dropped)
+
+  cues = @entries.filter(is_dropped).map(entry => entry.cue(:drop))
+  if cues.is_empty() { return cues }
+  @entries.retain(entry => not is_dropped(entry))
+
+  // A dropped bump's time would send later calls over the queue for nothing.
+  if @summary.last_bump_at > @now { @summary.last_bump_at = last_bump_at(@entries) }
+  cues
 }
 
 fn last_bump_at(entries: [Entry]) -> Duration {
@@ -85,6 +100,21 @@ fn last_bump_at(entries: [Entry]) -> Duration {
 }
 
 // The rest is only for claims.
+
+// Says whether a timeline is an earlier one without just these entries, each of which has a cue.
+spec fn Timeline.has_dropped(
+  self,
+  before: Timeline,
+  cues: [Cue],
+  is_dropped: pure fn(Entry) -> Bool,
+) -> Bool {
+  @now == before.now
+    and @held_up == before.held_up
+    and @entries == before.entries.filter(entry => not is_dropped(entry))
+    and cues.size == before.entries.count(is_dropped)
+    and (every cue in cues { cue.kind is :drop })
+    and every entry in before.entries { not is_dropped(entry) or cues.has(entry.cue(:drop)) }
+}
 
 pub spec fn Entry.is_waiting_bump(self) -> Bool { @step.is_in_bump and not @has_started }
 

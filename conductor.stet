@@ -469,7 +469,7 @@ export fn Conductor.advance(edit self, elapsed: Duration) -> List<Cue> fails Pro
   hurry = @hurry()
   @pending.append(@timeline.drop_bumps_at_frame(hurry, @pace.max_lag))
   proof transcript.dropping_keeps_causes(@given, old @timeline, @timeline.entries)
-  proof timeline.others_keep_decoration_brief(
+  proof timeline.others_leave_none_lingering(
     old @timeline.entries,
     @timeline.entries,
     @timeline.now,
@@ -494,7 +494,7 @@ export fn Conductor.advance(edit self, elapsed: Duration) -> List<Cue> fails Pro
     @next_move,
   )
   proof frame_keeps_limits(before, @timeline, @speed, elapsed, length, @pace.max_lag)
-  proof timeline.frame_keeps_decoration_brief(before, @timeline, before.now + length, elapsed)
+  proof timeline.frame_leaves_none_lingering(before, @timeline, before.now + length, elapsed)
   proof pending_keeps_bumps(pending, played, queue)
 
   // These say what was played in the claims' terms. The search takes far longer without them.

@@ -5,7 +5,8 @@ part of timeline
 // Says whether a timeline is an earlier one, with one undo's lingering decoration ended.
 spec fn Timeline.has_ended_lingering(self, before: Timeline, move: MoveNumber) -> Bool {
   @now == before.now and @entries.size == before.entries.size and every i, entry in before.entries {
-    is_ended = entry.is_decoration_turned_around_in(move) and before.outlasts_undo(entry.end, move)
+    is_ended =
+      entry.is_decoration_turned_around_in(move) and before.would_linger_at(entry.end, move)
     @entries[i] == if is_ended { Entry { ..entry, end: @now } } else { entry }
   }
 }
@@ -13,18 +14,17 @@ spec fn Timeline.has_ended_lingering(self, before: Timeline, move: MoveNumber) -
 proof fn ending_keeps_the_rest(before: Timeline, after: Timeline, move: MoveNumber) {
   require after.has_ended_lingering(before, move)
   require every entry in before.entries {
-    entry.is_decoration_turned_around_in(move) or entry.is_brief(before.entries, before.now)
+    entry.is_decoration_turned_around_in(move) or not entry.lingers(before.entries, before.now)
   }
 
   claim has_no_lingering_decoration(after.entries, after.now)
   claim every entry in before.entries {
-    after.entries.has(entry) or not entry.is_brief(before.entries, before.now)
+    after.entries.has(entry) or entry.lingers(before.entries, before.now)
   }
 
   claim every entry in after.entries {
     before.entries.has(entry) or any earlier in before.entries {
-      entry == Entry { ..earlier, end: after.now }
-        and not earlier.is_brief(before.entries, before.now)
+      entry == Entry { ..earlier, end: after.now } and earlier.lingers(before.entries, before.now)
     }
   }
 
@@ -37,7 +37,7 @@ proof fn ending_keeps_the_rest(before: Timeline, after: Timeline, move: MoveNumb
   }
 }
 
-pub proof fn frame_keeps_decoration_brief(
+pub proof fn frame_leaves_none_lingering(
   before: Timeline,
   after: Timeline,
   now: Duration,
@@ -49,11 +49,11 @@ pub proof fn frame_keeps_decoration_brief(
   claim has_no_lingering_decoration(after.entries, after.now)
 }
 
-pub proof fn others_keep_decoration_brief(before: [Entry], after: [Entry], now: Duration) {
+pub proof fn others_leave_none_lingering(before: [Entry], after: [Entry], now: Duration) {
   require has_no_lingering_decoration(before, now)
   require every entry in before {
     entry.step.counts_as_decoration or not entry.step.clip.is_backward or after.has(entry)
   }
 
-  claim every entry in before { entry.is_brief(after, now) }
+  claim every entry in before { not entry.lingers(after, now) }
 }

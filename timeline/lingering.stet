@@ -6,9 +6,18 @@ part of timeline
 // How long an undone move's decoration may outlast the rest of its undo.
 const max_linger = 1s
 
-// Ends at once the decoration of an undo that would get back too long after the rest of it.
-fn Timeline.end_lingering_decoration(edit self, move: MoveNumber) {
+// Ends at once the decoration of an undo that would linger, given what its move hadn't finished.
+fn Timeline.end_lingering_decoration(edit self, move: MoveNumber, unfinished: [Entry]) {
+  proved require every entry in @entries {
+    not entry.lingers(@entries, @now)
+      or (entry.is_decoration_turned_around_in(move)
+        and is_turned_around_from_any(entry, unfinished, @now))
+  }
+
   claim @has_ended_lingering(old self, move)
+
+  // Most undos turn no decoration around, and needn't go over the queue.
+  if not unfinished.any(entry => entry.has_started and entry.step.counts_as_decoration) { return }
 
   var rest_end = @now
   for entry in @entries {
@@ -42,22 +51,24 @@ fn Entry.is_decoration_turned_around_in(self, move: MoveNumber) -> Bool {
 // The rest is only for claims.
 
 pub spec fn has_no_lingering_decoration(queue: [Entry], now: Duration) -> Bool {
-  every entry in queue { entry.is_brief(queue, now) }
+  every entry in queue { not entry.lingers(queue, now) }
 }
 
-// Says whether undone decoration ends within a second of now, or of the rest of its undo.
-pub spec fn Entry.is_brief(self, queue: [Entry], now: Duration) -> Bool {
-  not (@step.counts_as_decoration and @step.clip.is_backward)
-    or @end <= now + 1s
-    or any other in queue {
-      is_same_press(other.step, @step)
-        and not other.step.counts_as_decoration
-        and @end <= other.end + 1s
+// Says whether this is undone decoration that ends over a second after now, and after the rest of
+// its undo.
+spec fn Entry.lingers(self, queue: [Entry], now: Duration) -> Bool {
+  @step.counts_as_decoration
+    and @step.clip.is_backward
+    and @end > now + 1s
+    and every other in queue {
+      not is_same_press(other.step, @step)
+        or other.step.counts_as_decoration
+        or @end > other.end + 1s
     }
 }
 
 // Says whether a time is over a second after now, and after all of a move's undo but decoration.
-spec fn Timeline.outlasts_undo(self, time: Duration, move: MoveNumber) -> Bool {
+spec fn Timeline.would_linger_at(self, time: Duration, move: MoveNumber) -> Bool {
   time > @now + 1s and every other in @entries {
     other.step.counts_as_decoration or not other.is_backward_in(move) or time > other.end + 1s
   }

@@ -4,7 +4,7 @@ part of timeline
 
 // Undoes a move, given its steps and when they were to play. It has to be the latest that hasn't
 // been undone. What's waiting is dropped, what's playing turns around, and what has finished is
-// scheduled backward. A film that has turned around has begun, so the rest needn't begin in order.
+// scheduled backward.
 pub fn Timeline.rewind(edit self, move: MoveNumber, steps: [Step], spans: [Span]) -> List<Cue> {
   proved require are_times(spans), has_no_lingering_decoration(@entries, @now)
   proved require every a in steps {
@@ -37,33 +37,45 @@ pub fn Timeline.rewind(edit self, move: MoveNumber, steps: [Step], spans: [Span]
 
   unfinished = @withdraw(move)
   finished = finished_backward(steps, unfinished)
-  is_film = finished.any(step => step.move_has_moments)
-  begins_in_order = not (is_film
-    and unfinished.any(entry => entry.has_started and not entry.step.counts_as_decoration))
-
-  // This comes first, since waiting for a step of the same move isn't a backlog.
-  ready_at = @ready_at(finished, begins_in_order)
-  cues = @turn_around_or_drop(unfinished)
-  if is_film {
-    @schedule_film(finished, spans, unfinished, ready_at, begins_in_order)
+  cues = if finished.any(step => step.move_has_moments) {
+    @rewind_film(finished, unfinished, spans)
   } else {
-    @schedule(finished, ready_at)
+    @rewind_plain(finished, unfinished)
   }
 
+  proof others_leave_none_lingering(old @entries, @entries, @now)
   spec scheduled = self
-  proof others_keep_decoration_brief(old @entries, @entries, @now)
-  prove every entry in @entries {
-    (old @entries).has(entry)
-      or (entry.age == 0s
-        and (not entry.step.counts_as_decoration
-          or is_turned_around_from_any(entry, unfinished, @now)))
-  }
+  @end_lingering_decoration(move, unfinished)
+  proof ending_keeps_the_rest(scheduled, self, move)
+  cues
+}
 
-  if unfinished.any(entry => entry.has_started and entry.step.counts_as_decoration) {
-    @end_lingering_decoration(move)
-    proof ending_keeps_the_rest(scheduled, self, move)
-  }
+// In a move with no moment, what has finished goes back once its pieces and cells are free, and its
+// effects have gone back.
+inline fn Timeline.rewind_plain(
+  edit self,
+  take finished: List<Step>,
+  unfinished: [Entry],
+) -> List<Cue> {
+  // This comes first, since waiting for a step of the same move isn't a backlog.
+  ready_at = @ready_at(finished)
+  cues = @turn_around_or_drop(unfinished)
+  @schedule(finished, ready_at)
+  cues
+}
 
+// A film that turns anything but decoration around has begun already. If the rest of it waited for
+// earlier key presses to begin, it would fall out of step (rule 8).
+inline fn Timeline.rewind_film(
+  edit self,
+  take finished: List<Step>,
+  unfinished: [Entry],
+  spans: [Span],
+) -> List<Cue> {
+  has_begun = unfinished.any(entry => entry.has_started and not entry.step.counts_as_decoration)
+  ready_at = @ready_at(finished, begins_in_order: not has_begun)
+  cues = @turn_around_or_drop(unfinished)
+  @schedule_film(finished, spans, unfinished, ready_at, begins_in_order: not has_begun)
   cues
 }
 
@@ -191,7 +203,7 @@ spec fn is_turned_around_from_any(turned: Entry, unfinished: [Entry], now: Durat
 pub spec fn Timeline.has_turned_around(self, entry: Entry) -> Bool {
   clip = Clip { ..entry.step.clip, is_backward: true }
   back_at = @now + (@now - entry.start)
-  would_linger = entry.step.counts_as_decoration and @outlasts_undo(back_at, clip.move)
+  would_linger = entry.step.counts_as_decoration and @would_linger_at(back_at, clip.move)
   any turned in @entries {
     turned.has_started
       and turned.step.clip == clip

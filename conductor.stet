@@ -3,12 +3,12 @@
 // A panic would end the game, so every index, sum and contract has to be proved.
 must only panic explicitly
 
-part proofs/conductor
+part promises, laws, proofs/conductor
 
 import ./board { Board, places_each_once }
 import ./cues { Clip, Cue, MoveNumber, is_cause, is_earlier_move }
 import ./effects {
-  Cell, Effect, Piece, Placement, Problem, are_playable, are_short_enough, cell_after,
+  Cell, Effect, Piece, Placement, Problem, are_playable, are_related, are_short_enough, cell_after,
   check_effects, has_causes_first, has_moments, has_moments_in_causes, is_bump,
   counts_as_decoration, move_same_piece,
 }
@@ -79,17 +79,6 @@ pub type Conductor {
   claim every pub method {
     if (old self).has_bumps_in_order() { @has_bumps_in_order() }
   }
-
-spec fn Conductor.has_bumps_in_order(self) -> Bool {
-  timeline.has_bumps_in_order(@timeline.entries)
-}
-
-fn Conductor.hurry(self) -> Hurry { @timeline.hurry(@speed, @pace.max_lag) }
-
-// Where the game has put a piece, by its placements and the moves that it hasn't undone.
-spec fn Conductor.reported_cell(self, piece: Piece) -> Cell? {
-  cell_after_moves(@history, piece, @first_board.cell_of(piece))
-}
 
 // Begins a level, with its pieces at rest.
 export fn Conductor.new(placements: [Placement], pace: Pace) -> Conductor fails Problem {
@@ -264,97 +253,6 @@ export fn Conductor.set_speed(edit self, percent: Int) fails Problem {
   claim identical(self, Conductor { ..old self, speed: @speed })
 
   @speed = Speed.of(percent) else fail :speed_out_of_range(percent)
-}
-
-fn Conductor.drop_decoration(edit self, newest: MoveNumber) {
-  claim @keeps_others(old self, newest) and @has_dropped_decoration(newest)
-
-  // Hurrying drops only decoration, and changes nothing's place in the schedule.
-  claim every entry in old @timeline.entries {
-    (entry.step.counts_as_decoration and entry.step.clip.move != newest)
-      or @timeline.entries.has(entry)
-  }
-
-  claim every entry in @timeline.entries { (old @timeline.entries).has(entry) }
-
-  @pending.append(@timeline.drop_decoration(newest, @pace.max_decorated_backlog))
-  proof transcript.dropping_keeps_causes(@given, old @timeline, @timeline.entries)
-}
-
-// Drops each effect of a bump that would start after the lag, or after a later move. It would
-// answer no key press.
-fn Conductor.drop_bumps(edit self, newest: MoveNumber, first_start: Duration?) {
-  claim identical(self, Conductor { ..old self, timeline: @timeline, pending: @pending })
-  claim @timeline.now == old @timeline.now and @timeline.backlog() == old @timeline.backlog()
-  claim (old @pending).is_prefix_of(@pending) and @starts_bumps_within(@pace.max_lag)
-  claim every entry in @timeline.entries { (old @timeline.entries).has(entry) }
-  claim every entry in old @timeline.entries {
-    is_overtaken =
-      entry.step.clip.move != newest and first_start is some(start) and start < entry.start
-    if entry.is_waiting_bump() and (@is_late_by_whole_lag(entry) or is_overtaken) {
-      @has_dropped(entry.step.clip) and not @timeline.entries.has(entry)
-    } else {
-      @timeline.entries.has(entry)
-    }
-  }
-
-  deadlines = @timeline.deadlines(newest, first_start, @speed, @pace.max_lag)
-  @pending.append(@timeline.drop_bumps_at_report(deadlines))
-  proof transcript.dropping_keeps_causes(@given, old @timeline, @timeline.entries)
-}
-
-// Says whether a key press for one move has lost no cue, and has left the other moves' effects as
-// they were. The exception is decoration that's waiting behind a long backlog, which gets a cue.
-spec fn Conductor.keeps_others(self, before: Conductor, move: MoveNumber) -> Bool {
-  before.pending.is_prefix_of(@pending)
-    and every entry in before.timeline.entries { @keeps(entry, move) }
-}
-
-spec fn Conductor.keeps(self, entry: Entry, move: MoveNumber) -> Bool {
-  is_dropped =
-    @is_far_behind() and is_earlier_decoration(entry, move) and @has_dropped(entry.step.clip)
-  is_forward_in(entry, move) or is_dropped or @timeline.entries.has(entry)
-}
-
-spec fn Conductor.has_dropped(self, clip: Clip) -> Bool { @pending.has(Cue { kind: :drop, clip }) }
-
-spec fn Conductor.is_overtaken(self, entry: Entry, move: MoveNumber) -> Bool {
-  any later in @timeline.entries { is_forward_in(later, move) and later.start < entry.start }
-}
-
-spec fn Conductor.starts_bumps_within(self, limit: Duration) -> Bool {
-  has_bumps_within(@timeline, @hurry(), limit)
-}
-
-// The limit is on the game's clock.
-spec fn has_bumps_within(queue: Timeline, hurry: Hurry, limit: Duration) -> Bool {
-  every entry in queue.entries {
-    not entry.is_waiting_bump() or (limit >= 0s and hurry.plays(entry.start - queue.now, limit))
-  }
-}
-
-spec fn Conductor.is_late_by_whole_lag(self, entry: Entry) -> Bool {
-  entry.start > @timeline.now + @hurry().reach(@pace.max_lag)
-}
-
-// Says whether an entry is a bump's that won't start within what's left of its lag.
-spec fn Conductor.is_late(self, entry: Entry) -> Bool {
-  entry.is_late(@timeline.now, @hurry(), @pace.max_lag)
-}
-
-spec fn Conductor.has_dropped_decoration(self, newest: MoveNumber) -> Bool {
-  not @is_far_behind()
-    or every entry in @timeline.entries { not is_earlier_decoration(entry, newest) }
-}
-
-spec fn Conductor.is_far_behind(self) -> Bool { @timeline.backlog() > @pace.max_decorated_backlog }
-
-spec fn is_earlier_decoration(entry: Entry, newest: MoveNumber) -> Bool {
-  entry.step.counts_as_decoration and not entry.has_started and entry.step.clip.move != newest
-}
-
-spec fn is_forward_in(entry: Entry, move: MoveNumber) -> Bool {
-  entry.step.clip.move == move and not entry.step.clip.is_backward
 }
 
 // Call this once a frame, with the time since the last call. It returns what has happened, in
@@ -614,16 +512,41 @@ export fn Conductor.is_idle(self) -> Bool { @timeline.entries.is_empty() and @pe
 // Returns a sentence for the programmer about a refused call.
 export fn explain(problem: Problem) -> Text { problem.text() }
 
-// Only here to be proved. An undo puts back the cells and the history that its move found, however
-// much of the move has been shown.
-pub fn undo_takes_back_a_move(edit conductor: Conductor, effects: [Effect], elapsed: Duration) {
-  claim if succeeds {
-    identical(conductor.history, old conductor.history) and every piece: Piece {
-      conductor.board.cell_of(piece) == (old conductor.board).cell_of(piece)
+fn Conductor.hurry(self) -> Hurry { @timeline.hurry(@speed, @pace.max_lag) }
+
+fn Conductor.drop_decoration(edit self, newest: MoveNumber) {
+  claim @keeps_others(old self, newest) and @has_dropped_decoration(newest)
+
+  // Hurrying drops only decoration, and changes nothing's place in the schedule.
+  claim every entry in old @timeline.entries {
+    (entry.step.counts_as_decoration and entry.step.clip.move != newest)
+      or @timeline.entries.has(entry)
+  }
+
+  claim every entry in @timeline.entries { (old @timeline.entries).has(entry) }
+
+  @pending.append(@timeline.drop_decoration(newest, @pace.max_decorated_backlog))
+  proof transcript.dropping_keeps_causes(@given, old @timeline, @timeline.entries)
+}
+
+// Drops each effect of a bump that would start after the lag, or after a later move. It would
+// answer no key press.
+fn Conductor.drop_bumps(edit self, newest: MoveNumber, first_start: Duration?) {
+  claim identical(self, Conductor { ..old self, timeline: @timeline, pending: @pending })
+  claim @timeline.now == old @timeline.now and @timeline.backlog() == old @timeline.backlog()
+  claim (old @pending).is_prefix_of(@pending) and @starts_bumps_within(@pace.max_lag)
+  claim every entry in @timeline.entries { (old @timeline.entries).has(entry) }
+  claim every entry in old @timeline.entries {
+    is_overtaken =
+      entry.step.clip.move != newest and first_start is some(start) and start < entry.start
+    if entry.is_waiting_bump() and (@is_late_by_whole_lag(entry) or is_overtaken) {
+      @has_dropped(entry.step.clip) and not @timeline.entries.has(entry)
+    } else {
+      @timeline.entries.has(entry)
     }
   }
 
-  _ = conductor.report(effects)
-  _ = conductor.advance(elapsed)
-  _ = conductor.undo()
+  deadlines = @timeline.deadlines(newest, first_start, @speed, @pace.max_lag)
+  @pending.append(@timeline.drop_bumps_at_report(deadlines))
+  proof transcript.dropping_keeps_causes(@given, old @timeline, @timeline.entries)
 }

@@ -128,7 +128,7 @@ spec fn may_overlap(earlier: Entry, later: Entry) -> Bool {
 }
 
 // Says whether two steps are from one key press, for a move that has moments.
-spec fn share_moments(a: Step, b: Step) -> Bool {
+pub spec fn share_moments(a: Step, b: Step) -> Bool {
   is_same_press(a, b) and (a.move_has_moments or b.move_has_moments)
 }
 
@@ -136,21 +136,5 @@ spec fn share_moments(a: Step, b: Step) -> Bool {
 pub spec fn Entry.has_reached_moment(self, later: Clip, time: Duration) -> Bool {
   is_partway(@step.clip, later) and @start <= time and every moment in later.effect.moments {
     moment.cause != @step.clip.index or @start + moment.at <= time
-  }
-}
-
-// Effects that involve the same piece or cell take turns, unless one of them is decoration.
-// `all_take_turns` covers two of one move that has moments.
-pub proof fn related_effects_take_turns(timeline: Timeline, i: Size, j: Size) {
-  require i < j < timeline.entries.size
-
-  spec earlier = timeline.entries[i]
-  spec later = timeline.entries[j]
-
-  require not earlier.step.counts_as_decoration, not later.step.counts_as_decoration
-  require not share_moments(earlier.step, later.step)
-
-  claim if are_related(earlier.step.clip.effect, later.step.clip.effect) {
-    is_linked(earlier.step, later.step) and earlier.end <= later.start and not later.has_started
   }
 }

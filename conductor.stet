@@ -258,156 +258,30 @@ export fn Conductor.set_speed(edit self, percent: Int) fails Problem {
 // Call this once a frame, with the time since the last call. It returns what has happened, in
 // order.
 export fn Conductor.advance(edit self, elapsed: Duration) -> List<Cue> fails Problem {
-  // What's left of the queue once the bumps that have become late are dropped.
-  spec queue = (old @timeline.entries).filter(entry => not (old self).is_late(entry))
+  spec frame = Frame { before: old self, elapsed }
   claim fails == (elapsed < 0s)
-  claim identical(@board, old @board) and identical(@history, old @history)
-  claim identical(@first_board, old @first_board) and @next_move == old @next_move
-  claim if fails { identical(self, old self) } else { @given == old @given + result }
-
-  // The transcript can't tell when an effect that's marked as decoration isn't treated as that.
+  claim if fails { identical(self, old self) } else { @has_only_given(result, old self) }
   claim if succeeds {
-    timeline.waits_for_earlier_moves(result, old @timeline.entries)
+    frame.gives_what_is_due(result) and frame.loses_no_cue(result, @timeline)
   }
 
-  // Nor how far a cause has played. One that's still in the queue has reached its moment.
-  claim if succeeds {
-    every cue in result {
-      every entry in @timeline.entries {
-        if cue.kind is :start and is_cause(entry.step.clip, cue.clip) {
-          entry.has_reached_moment(cue.clip, @timeline.now)
-        }
-      }
-    }
-  }
-
-  // Nor can it tell which moves are bumps.
-  claim if succeeds and (old self).has_bumps_in_order() { timeline.waits_for_bumps(result, queue) }
-
-  // A frame plays as far as the speed or the hurry reaches, whichever is faster, and has the cues
-  // that fall in that time.
-  spec until = if elapsed == forever {
-    forever
-  } else {
-    old @timeline.now + (old self).hurry().reach(max(elapsed, 0s))
-  }
-
-  spec first_played =
-    (old @pending).size + (old @timeline.entries).count(entry => (old self).is_late(entry))
-  claim if succeeds {
-    timeline.has_all_due(result, queue, until)
-      and timeline.are_all_due(result[first_played..], queue, until)
-  }
-
-  claim if succeeds and not @timeline.entries.is_empty() {
-    @timeline.now == until and timeline.is_played_until(@timeline.entries, queue, until, elapsed)
-  }
-
-  // Rule 6. That's all that the waiting key presses need, and no more.
-  claim if succeeds and elapsed < forever and not @timeline.entries.is_empty() {
-    every length: Duration {
-      (length <= @timeline.now - old @timeline.now)
-        == (old @timeline).plays(length, elapsed, @speed, @pace.max_lag)
-    }
-  }
-
-  // Rule 5. A frame of no length moves nothing, unless no lag is allowed.
-  claim if elapsed == 0s and @pace.max_lag > 0s {
-    every entry in queue {
-      entry.end <= old @timeline.now
-        or (@timeline.now == old @timeline.now
-          and any kept in @timeline.entries { kept.step == entry.step })
-    }
-  }
-
-  // Rule 6. Once a key press's lag is over, no earlier one is holding it up.
-  claim if succeeds { timeline.is_caught_up(@timeline.entries, @pace.max_lag) }
-
-  // Rule 7. No bump waits past its lag, whatever came since its key press. And frames alone never
-  // make one late.
-  claim if succeeds {
-    every entry in @timeline.entries {
-      if entry.is_waiting_bump() { entry.age < @pace.max_lag and not @is_late(entry) }
-    }
-  }
-
-  // Frames of any length count a bump's wait down, and when that's over it has started.
-  claim every limit: Duration {
-    if succeeds and (old self).starts_bumps_within(limit) {
-      if elapsed < limit {
-        @starts_bumps_within(limit - elapsed)
-      } else {
-        every entry in @timeline.entries { not entry.is_waiting_bump() }
-      }
-    }
-  }
-
-  // No cue is lost, and an effect only leaves the queue with its cue to finish, or to drop.
-  claim if succeeds { (old @pending).is_prefix_of(result) and @pending.is_empty() }
-  claim if succeeds {
-    every entry in old @timeline.entries {
-      not (old self).is_late(entry) or result.has(Cue { kind: :drop, clip: entry.step.clip })
-    }
-  }
-
-  claim if succeeds {
-    every entry in queue {
-      clip = entry.step.clip
-      is_told = entry.has_started or result.has(Cue { kind: :start, clip })
-      (is_told and result.has(Cue { kind: :finish, clip })) or any kept in @timeline.entries {
-        kept.step == entry.step and (is_told or not kept.has_started)
-      }
-    }
-  }
+  claim if succeeds { starts_after_moments(result, @timeline) }                  // Rule 1.
+  claim if succeeds { frame.starts_moves_in_order(result) }                      // Rule 4.
+  claim if succeeds { frame.moves_only_with_time(@timeline) }                    // Rule 5.
+  claim if succeeds { frame.plays_what_is_needed(@timeline) }                    // Rule 6.
+  claim if succeeds { timeline.is_caught_up(@timeline.entries, @pace.max_lag) }  // Rule 6.
+  claim if succeeds { frame.keeps_bumps_in_time(@timeline) }                     // Rule 7.
 
   if elapsed < 0s { fail :negative_time }
 
-  // This waits for the frame, since only the last speed that was set counts.
-  proof frame_plays_what_is_needed(self, elapsed)
   hurry = @hurry()
-  @pending.append(@timeline.drop_bumps_at_frame(hurry, @pace.max_lag))
-  proof transcript.dropping_keeps_causes(@given, old @timeline, @timeline.entries)
-  proof timeline.others_leave_none_lingering(
-    old @timeline.entries,
-    @timeline.entries,
-    @timeline.now,
-  )
-  prove @timeline.entries == queue and @hurry() == hurry
   length = if elapsed == forever { forever } else { hurry.reach(elapsed) }
-  spec before = @timeline
-  prove every limit: Duration {
-    if (old self).starts_bumps_within(limit) { has_bumps_within(before, hurry, limit) }
-  }
-
-  pending = replace(edit @pending, [])
+  @pending.append(@timeline.drop_bumps_at_frame(hurry, @pace.max_lag))
+  spec trimmed = @timeline
   played = @timeline.play(length, elapsed)
-  proof transcript.frame_keeps_rules(
-    @given,
-    pending,
-    played,
-    before,
-    @timeline.entries,
-    before.now + length,
-    elapsed,
-    @next_move,
-  )
-  proof frame_keeps_limits(before, @timeline, @speed, elapsed, length, @pace.max_lag)
-  proof timeline.frame_leaves_none_lingering(before, @timeline, before.now + length, elapsed)
-  proof pending_keeps_bumps(pending, played, queue)
+  proof frame_keeps_promises(frame, trimmed, @timeline, @pending, played)
 
-  // These say what was played in the claims' terms. The search takes far longer without them.
-  prove pending.size == first_played
-  prove (pending + played)[first_played..] == played
-  prove before.now + length == until
-  prove every cue in played {
-    any entry in queue {
-      entry.step.clip == cue.clip and entry.is_due(cue.kind, until)
-    }
-  }
-
-  proof starts_follow_moments(before, @timeline, played, until, elapsed)
-  prove if (old self).has_bumps_in_order() { timeline.has_bumps_in_order(queue) }
-  cues = pending + played
+  cues = replace(edit @pending, []) + played
   @given = proof_only(@given + cues)
   cues
 }

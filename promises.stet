@@ -64,3 +64,121 @@ spec fn has_bumps_within(queue: Timeline, hurry: Hurry, limit: Duration) -> Bool
     not entry.is_waiting_bump() or (limit >= 0s and hurry.plays(entry.start - queue.now, limit))
   }
 }
+
+// Says whether a frame has added its cues to the transcript, kept none back, and changed nothing
+// else but the queue. Conductor's claims about the transcript then hold of those cues.
+spec fn Conductor.has_only_given(self, cues: [Cue], before: Conductor) -> Bool {
+  @given == before.given + cues
+    and @pending.is_empty()
+    and identical(@board, before.board)
+    and identical(@history, before.history)
+    and identical(@first_board, before.first_board)
+    and @next_move == before.next_move
+}
+
+// One call of `advance`. Its methods are given the cues that it returns, or the queue that it
+// leaves.
+spec data Frame { before: Conductor, elapsed: Duration }
+
+// What's left of the queue once the bumps that have become late are dropped.
+spec fn Frame.queue(self) -> [Entry] {
+  @before.timeline.entries.filter(entry => not @before.is_late(entry))
+}
+
+// A frame plays as far as the speed or the hurry reaches, whichever is faster.
+spec fn Frame.until(self) -> Duration {
+  if @elapsed == forever {
+    forever
+  } else {
+    @before.timeline.now + @before.hurry().reach(max(@elapsed, 0s))
+  }
+}
+
+// After the cues from earlier calls and for late bumps, it has just those that fall in that time.
+spec fn Frame.gives_what_is_due(self, cues: [Cue]) -> Bool {
+  first_played =
+    @before.pending.size + @before.timeline.entries.count(entry => @before.is_late(entry))
+  first_played <= cues.size
+    and timeline.has_all_due(cues, @queue(), @until())
+    and timeline.are_all_due(cues[first_played..], @queue(), @until())
+}
+
+// No cue is lost, and an effect only leaves the queue with its cue to finish, or to drop.
+spec fn Frame.loses_no_cue(self, cues: [Cue], after: Timeline) -> Bool {
+  @before.pending.is_prefix_of(cues)
+    and (every entry in @before.timeline.entries {
+      not @before.is_late(entry) or cues.has(Cue { kind: :drop, clip: entry.step.clip })
+    })
+    and every entry in @queue() {
+      clip = entry.step.clip
+      is_told = entry.has_started or cues.has(Cue { kind: :start, clip })
+      (is_told and cues.has(Cue { kind: :finish, clip })) or any kept in after.entries {
+        kept.step == entry.step and (is_told or not kept.has_started)
+      }
+    }
+}
+
+// The transcript can't tell how far a cause has played. One that's still in the queue has reached
+// the moment of each effect that starts.
+spec fn starts_after_moments(cues: [Cue], after: Timeline) -> Bool {
+  every cue in cues {
+    every entry in after.entries {
+      if cue.kind is :start and is_cause(entry.step.clip, cue.clip) {
+        entry.has_reached_moment(cue.clip, after.now)
+      }
+    }
+  }
+}
+
+// Nor can it tell when an effect's mark as decoration is ignored, or which moves are bumps.
+spec fn Frame.starts_moves_in_order(self, cues: [Cue]) -> Bool {
+  timeline.waits_for_earlier_moves(cues, @before.timeline.entries)
+    and if @before.has_bumps_in_order() { timeline.waits_for_bumps(cues, @queue()) }
+}
+
+// A frame of no length moves nothing, unless no lag is allowed.
+spec fn Frame.moves_only_with_time(self, after: Timeline) -> Bool {
+  if @elapsed == 0s and @before.pace.max_lag > 0s {
+    every entry in @queue() {
+      entry.end <= @before.timeline.now
+        or (after.now == @before.timeline.now
+          and any kept in after.entries { kept.step == entry.step })
+    }
+  }
+}
+
+// It plays all that the speed gives or a key press that's held up needs, and no more. The playhead
+// of an empty queue has gone back to 0.
+spec fn Frame.plays_what_is_needed(self, after: Timeline) -> Bool {
+  if not after.entries.is_empty() {
+    after.now == @until()
+      and timeline.is_played_until(after.entries, @queue(), @until(), @elapsed)
+      and if @elapsed < forever {
+        every length: Duration {
+          (length <= after.now - @before.timeline.now)
+            == @before.timeline.plays(length, @elapsed, @before.speed, @before.pace.max_lag)
+        }
+      }
+  }
+}
+
+// No bump waits past its lag, whatever came since its key press, and frames alone never make one
+// late. Frames of any length count a bump's wait down, and when that's over it has started.
+spec fn Frame.keeps_bumps_in_time(self, after: Timeline) -> Bool {
+  max_lag = @before.pace.max_lag
+  hurry = after.hurry(@before.speed, max_lag)
+  (every entry in after.entries {
+    if entry.is_waiting_bump() {
+      entry.age < max_lag and not entry.is_late(after.now, hurry, max_lag)
+    }
+  })
+    and every limit: Duration {
+      if @before.starts_bumps_within(limit) {
+        if @elapsed < limit {
+          has_bumps_within(after, hurry, limit - @elapsed)
+        } else {
+          every entry in after.entries { not entry.is_waiting_bump() }
+        }
+      }
+    }
+}

@@ -2,6 +2,73 @@
 
 part of conductor
 
+// `trimmed` is the queue once late bumps are dropped, and `pending` has their cues at its end.
+proof fn frame_keeps_promises(
+  frame: Frame,
+  trimmed: Timeline,
+  after: Timeline,
+  pending: [Cue],
+  played: [Cue],
+) {
+  spec before = frame.before
+  spec elapsed = frame.elapsed
+  spec max_lag = before.pace.max_lag
+  spec until = frame.until()
+  spec cues = pending + played
+
+  require elapsed >= 0s, before.pending.is_prefix_of(pending)
+  require trimmed.has_dropped(
+    before.timeline,
+    pending[before.pending.size..],
+    entry => before.is_late(entry),
+  )
+  require timeline.are_cues_until(played, trimmed.entries, until)
+  require timeline.is_played_until(after.entries, trimmed.entries, until, elapsed)
+  require after.entries.is_empty() or after.now == until
+  require if timeline.has_bumps_in_order(trimmed.entries) {
+    timeline.waits_for_bumps(played, trimmed.entries)
+  }
+
+  claim frame.gives_what_is_due(cues)
+  claim frame.loses_no_cue(cues, after)
+  claim starts_after_moments(cues, after)
+  claim frame.starts_moves_in_order(cues)
+  claim frame.moves_only_with_time(after)
+  claim frame.plays_what_is_needed(after)
+  claim frame.keeps_bumps_in_time(after)
+  claim every entry in after.entries { not entry.is_held_up(after.now) or entry.age < max_lag }
+  claim timeline.has_no_lingering_decoration(after.entries, after.now)
+
+  spec longer = before.given + cues
+  claim transcript.has_starts_after_causes(longer)
+    and transcript.accounts_for_causes(longer, after.entries)
+  claim transcript.has_one_movement_at_a_time(longer)
+    and transcript.accounts_for_starts(longer, after.entries)
+  claim transcript.has_moves_in_order(longer)
+    and transcript.accounts_for_moves(longer, after.entries, before.next_move)
+
+  spec hurry = before.hurry()
+  spec length = if elapsed == forever { forever } else { hurry.reach(elapsed) }
+  frame_plays_what_is_needed(before, elapsed)
+  transcript.dropping_keeps_causes(before.given, before.timeline, trimmed.entries)
+  timeline.others_leave_none_lingering(before.timeline.entries, trimmed.entries, trimmed.now)
+  prove trimmed.entries == frame.queue() and trimmed.hurry(before.speed, max_lag) == hurry
+  prove trimmed.now + length == until
+  prove every limit: Duration {
+    if before.starts_bumps_within(limit) { has_bumps_within(trimmed, hurry, limit) }
+  }
+
+  transcript.frame_keeps_rules(
+    before.given, pending, played, trimmed, after.entries, until, elapsed, before.next_move,
+  )
+  frame_keeps_limits(trimmed, after, before.speed, elapsed, length, max_lag)
+  timeline.frame_leaves_none_lingering(trimmed, after, until, elapsed)
+  pending_keeps_bumps(pending, played, trimmed.entries)
+  starts_follow_moments(trimmed, after, played, until, elapsed)
+  prove cues[pending.size..] == played
+  prove if before.has_bumps_in_order() { timeline.has_bumps_in_order(trimmed.entries) }
+}
+
 proof fn frame_plays_what_is_needed(conductor: Conductor, elapsed: Duration) {
   spec reach = conductor.hurry().reach(elapsed)
 

@@ -102,7 +102,7 @@ fn last_bump_at(entries: [Entry]) -> Duration {
 // The rest is only for claims.
 
 // Says whether a timeline is an earlier one without just these entries, each of which has a cue.
-spec fn Timeline.has_dropped(
+pub spec fn Timeline.has_dropped(
   self,
   before: Timeline,
   cues: [Cue],

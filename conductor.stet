@@ -106,67 +106,14 @@ export fn Conductor.new(placements: [Placement], pace: Pace) -> Conductor fails 
 // Queues a move's effects, which are listed in the order that they happened, and returns the move's
 // number.
 export fn Conductor.report(edit self, effects: [Effect]) -> MoveNumber fails Problem {
-  spec make_sense =
-    has_causes_first(effects) and has_moments_in_causes(effects) and are_playable(effects)
-  claim succeeds == (make_sense and are_short_enough(effects) and (old @board).can_play(effects))
-  claim if fails { identical(self, old self) }
-  claim if succeeds {
-    every piece: Piece {
-      @board.cell_of(piece) == cell_after(effects, piece, (old @board).cell_of(piece))
-    }
-  }
-
-  claim if succeeds {
-    @history.last() is some(past)
-      and past.move == result
-      and past.effects == effects
-      and identical(@history, old @history + [past])
-  }
-
-  claim if succeeds { result == old @next_move and @next_move == result + 1 }
-  claim identical(@first_board, old @first_board) and @timeline.now == old @timeline.now
-
-  // Every effect is queued, so the rules about the queue leave none out, unless it's in a bump and
-  // has its cue to drop. What those rules call decoration, or a bump, is just what the game
-  // reported as that.
-  claim if succeeds {
-    every index in 0..effects.size {
-      clip = Clip { move: result, index, effect: effects[index] }
-      (is_bump(effects) and @has_dropped(clip)) or any entry in @timeline.entries {
-        entry.step.clip == clip
-          and not entry.has_started
-          and entry.age == 0s
-          and entry.step.counts_as_decoration == counts_as_decoration(effects, index)
-          and entry.step.is_in_bump == is_bump(effects)
-      }
-    }
-  }
-
-  // Its related effects take turns, unless one is in the other's chain.
-  claim if succeeds {
-    every a in @timeline.entries {
-      every b in @timeline.entries {
-        if is_forward_in(a, result)
-            and is_forward_in(b, result)
-            and a.step.clip.index < b.step.clip.index {
-          timeline.take_turns(a, b, effects)
-        }
-      }
-    }
-  }
-
-  claim if succeeds { @starts_bumps_within(@pace.max_lag) }
-  claim if succeeds {
-    (old @pending).is_prefix_of(@pending) and @has_dropped_decoration(result)
-  }
-
-  claim if succeeds {
-    every entry in old @timeline.entries {
-      is_late_or_overtaken =
-        entry.is_waiting_bump() and (@is_late_by_whole_lag(entry) or @is_overtaken(entry, result))
-      @keeps(entry, result) or (is_late_or_overtaken and @has_dropped(entry.step.clip))
-    }
-  }
+  claim succeeds == (old self).accepts(effects)
+  claim if fails { identical(self, old self) } else { @has_queued(result, effects) }
+  claim @timeline.now == old @timeline.now
+  claim if succeeds { @has_related_taking_turns(result, effects) }  // Rule 2.
+  claim if succeeds { @has_recorded(result, effects, old self) }    // Rule 3.
+  claim if succeeds { @keeps_others_but_bumps(old self, result) }   // Rule 4.
+  claim if succeeds { @has_dropped_decoration(result) }             // Rule 4.
+  claim if succeeds { @starts_bumps_within(@pace.max_lag) }         // Rule 7.
 
   check_effects(effects)
   destinations = @board.destinations(effects)
@@ -175,56 +122,47 @@ export fn Conductor.report(edit self, effects: [Effect]) -> MoveNumber fails Pro
   @next_move += 1
   origins = @board.origins(destinations)
   @board.apply(destinations)
-  new_steps = steps.forward(move, effects)
-  spec added = new_steps
-  spec queued = @timeline.entries
-  first_start = @timeline.add(effects, new_steps)
+  first_start = @timeline.add(effects, steps.forward(move, effects))
   spans: List<Span> = if has_moments(effects) { @timeline.last_spans(effects.size) } else { [] }
   @history.push(PastMove { move, effects, origins, spans })
-  proof transcript.report_keeps_causes(@given, queued, @timeline.entries, added, move, effects)
+  proof transcript.report_keeps_causes(
+    @given,
+    old @timeline.entries,
+    @timeline.entries,
+    move,
+    effects,
+  )
+
   spec scheduled = @timeline.entries
   @drop_decoration(move)
   @drop_bumps(move, first_start)
-  prove every index in 0..effects.size {
-    entry = scheduled[queued.size + index]
-    entry.step == added[index]
-      and not entry.has_started
-      and entry.age == 0s
-      and (@timeline.entries.has(entry) or (is_bump(effects) and @has_dropped(entry.step.clip)))
-  }
-
+  proof drops_leave_the_move_queued(self, scheduled, (old @timeline.entries).size, move, effects)
   move
 }
 
 // Call this when the game has undone its latest move. It returns that move's number, or none if
 // there are no moves to undo. To redo a move, report it again.
 export fn Conductor.undo(edit self) -> MoveNumber? {
-  // So after any run of undos, `reported_cell` goes by just the moves that are left.
+  claim identical(@first_board, old @first_board) and @next_move == old @next_move
+  claim @timeline.now == old @timeline.now
+
+  // Rule 3. After any run of undos, `reported_cell` goes by just the moves that are left.
   claim if (old @history).last() is some(latest) {
     result == latest.move and identical(@history + [latest], old @history)
   } else {
     result is none and identical(self, old self)
   }
 
-  claim identical(@first_board, old @first_board) and @next_move == old @next_move
+  // Rule 4.
   claim if result is some(move) {
     @keeps_others(old self, move) and @has_dropped_decoration(move)
   }
 
-  claim @timeline.now == old @timeline.now
+  // Rule 5.
+  claim if result is some(move) { @has_turned_around_or_dropped(old self, move) }
+
+  // Rule 6. An undo has its whole lag. That rule says less of one that doesn't begin in order.
   claim every entry in @timeline.entries { entry.age == 0s or (old @timeline.entries).has(entry) }
-
-  // What was playing turns around where it is, and what was waiting is dropped.
-  claim if result is some(move) {
-    every entry in old @timeline.entries {
-      if is_forward_in(entry, move) {
-        @pending.has(entry.undo_cue())
-          and (not entry.has_started or @timeline.has_turned_around(entry))
-      }
-    }
-  }
-
-  // Rule 6 says less of an undo that doesn't begin in order.
   claim if result is some(move) {
     timeline.begins_in_order_unless_turned_around(@timeline.entries, old @timeline.entries, move)
   }
@@ -288,7 +226,7 @@ export fn Conductor.advance(edit self, elapsed: Duration) -> List<Cue> fails Pro
 
 // Returns where to draw each piece that's in view, in order of their numbers.
 export fn Conductor.poses(self) -> List<Pose> {
-  // When the queue is empty, the pieces are in exactly the cells that the game reported.
+  // Rule 3. When the queue is empty, the pieces are in exactly the cells that the game reported.
   claim if @is_idle() {
     every pose in result {
       pose.position is :resting(cell) and @reported_cell(pose.piece) == cell
@@ -301,7 +239,7 @@ export fn Conductor.poses(self) -> List<Pose> {
     }
   }
 
-  // At any time, a piece is shown once, where its first motion in the queue has it.
+  // Rule 5. At any time, a piece is shown once, where its first motion in the queue has it.
   claim every pose in result {
     picture.is_shown_right(pose.position, pose.piece, @board, @timeline)
   }
@@ -343,15 +281,15 @@ export fn Conductor.animations(self) -> List<Animation> {
     any entry in @timeline.entries { entry.has_started and playing.clip == entry.step.clip }
   }
 
-  // No piece is in two movement animations at once.
+  // Rule 2. No piece is in two movement animations at once.
   claim every j in 0..result.size {
     every i in 0..j {
       not move_same_piece(result[i].clip.effect, result[j].clip.effect)
     }
   }
 
-  // An effect doesn't play while any of its causes is waiting, or is playing short of its moment or
-  // without one.
+  // Rule 1. An effect doesn't play while any of its causes is waiting, or is playing short of its
+  // moment or without one.
   claim every playing in result {
     every entry in @timeline.entries {
       if is_cause(entry.step.clip, playing.clip) {
@@ -360,7 +298,7 @@ export fn Conductor.animations(self) -> List<Animation> {
     }
   }
 
-  // Nor while an earlier move has yet to begin.
+  // Rule 4. Nor while an earlier move has yet to begin.
   claim every playing in result {
     every entry in @timeline.entries {
       if entry.step.is_direct() and is_earlier_move(entry.step.clip, playing.clip) {

@@ -65,6 +65,85 @@ spec fn has_bumps_within(queue: Timeline, hurry: Hurry, limit: Duration) -> Bool
   }
 }
 
+// Says whether a move makes sense, and begins where its pieces are.
+spec fn Conductor.accepts(self, effects: [Effect]) -> Bool {
+  has_causes_first(effects)
+    and has_moments_in_causes(effects)
+    and are_playable(effects)
+    and are_short_enough(effects)
+    and @board.can_play(effects)
+}
+
+// Every effect is queued, so the rules about the queue leave none out, unless it's in a bump and
+// has its cue to drop. What those rules call decoration, or a bump, is just what the game reported
+// as that.
+spec fn Conductor.has_queued(self, move: MoveNumber, effects: [Effect]) -> Bool {
+  every index in 0..effects.size {
+    clip = Clip { move, index, effect: effects[index] }
+    (is_bump(effects) and @has_dropped(clip))
+      or any entry in @timeline.entries { is_new_entry(entry, move, effects, index) }
+  }
+}
+
+spec fn is_new_entry(entry: Entry, move: MoveNumber, effects: [Effect], index: Size) -> Bool {
+  entry.step.clip == Clip { move, index, effect: effects[index] }
+    and not entry.has_started
+    and entry.age == 0s
+    and entry.step.counts_as_decoration == counts_as_decoration(effects, index)
+    and entry.step.is_in_bump == is_bump(effects)
+}
+
+// A move's related effects take turns, unless one is in the other's chain.
+spec fn Conductor.has_related_taking_turns(self, move: MoveNumber, effects: [Effect]) -> Bool {
+  every a in @timeline.entries {
+    every b in @timeline.entries {
+      if is_forward_in(a, move)
+          and is_forward_in(b, move)
+          and a.step.clip.index < b.step.clip.index {
+        timeline.take_turns(a, b, effects)
+      }
+    }
+  }
+}
+
+// Says whether a move has taken the next number, moved its pieces and been added to the history.
+spec fn Conductor.has_recorded(
+  self,
+  move: MoveNumber,
+  effects: [Effect],
+  before: Conductor,
+) -> Bool {
+  move == before.next_move
+    and @next_move == move + 1
+    and identical(@first_board, before.first_board)
+    and (every piece: Piece {
+      @board.cell_of(piece) == cell_after(effects, piece, before.board.cell_of(piece))
+    })
+    and @history.last() is some(past)
+    and past.move == move
+    and past.effects == effects
+    and identical(@history, before.history + [past])
+}
+
+// This is `keeps_others`, except that a report may also drop a bump that's late or overtaken.
+spec fn Conductor.keeps_others_but_bumps(self, before: Conductor, move: MoveNumber) -> Bool {
+  before.pending.is_prefix_of(@pending) and every entry in before.timeline.entries {
+    is_late_or_overtaken =
+      entry.is_waiting_bump() and (@is_late_by_whole_lag(entry) or @is_overtaken(entry, move))
+    @keeps(entry, move) or (is_late_or_overtaken and @has_dropped(entry.step.clip))
+  }
+}
+
+// What was playing of an undone move turns around where it is, and what was waiting is dropped.
+spec fn Conductor.has_turned_around_or_dropped(self, before: Conductor, move: MoveNumber) -> Bool {
+  every entry in before.timeline.entries {
+    if is_forward_in(entry, move) {
+      @pending.has(entry.undo_cue())
+        and (not entry.has_started or @timeline.has_turned_around(entry))
+    }
+  }
+}
+
 // Says whether a frame has added its cues to the transcript, kept none back, and changed nothing
 // else but the queue. Conductor's claims about the transcript then hold of those cues.
 spec fn Conductor.has_only_given(self, cues: [Cue], before: Conductor) -> Bool {

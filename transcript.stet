@@ -5,8 +5,7 @@ part proofs/transcript
 
 import ./cues { Clip, Cue, MoveNumber, is_cause, is_earlier_move, is_partway }
 import ./effects { Effect, move_same_piece }
-import ./steps { Step }
-import ./timeline { Entry, Timeline, are_cues_until, is_extended, is_played_until }
+import ./timeline { Entry, Timeline, are_cues_until, is_played_until }
 
 // Rule 1. An effect starts forward only after each of its causes has played forward to its finish,
 // or has started if the effect has a moment before its end.

@@ -142,3 +142,22 @@ proof fn pending_keeps_bumps(pending: [Cue], cues: [Cue], queue: [Entry]) {
   require every cue in pending { cue.kind is :drop | :turn_around }
   claim if timeline.waits_for_bumps(cues, queue) { timeline.waits_for_bumps(pending + cues, queue) }
 }
+
+// `scheduled` is the queue before the drops, and the move's entries begin there at `first`.
+proof fn drops_leave_the_move_queued(
+  after: Conductor,
+  scheduled: [Entry],
+  first: Size,
+  move: MoveNumber,
+  effects: [Effect],
+) {
+  require scheduled.size == first + effects.size
+  require every index in 0..effects.size {
+    entry = scheduled[first + index]
+    is_new_entry(entry, move, effects, index)
+      and (after.timeline.entries.has(entry)
+        or (is_bump(effects) and after.has_dropped(entry.step.clip)))
+  }
+
+  claim after.has_queued(move, effects)
+}

@@ -90,19 +90,19 @@ pub proof fn report_keeps_causes(
   transcript: [Cue],
   before: [Entry],
   after: [Entry],
-  steps: [Step],
   move: MoveNumber,
   reported: [Effect],
 ) {
-  require accounts_for_causes(transcript, before), is_extended(after, before, steps)
-  require effects.has_causes_first(reported), steps.size == reported.size
-  require every i in 0..steps.size {
-    steps[i].clip == Clip { move, index: i, effect: reported[i] }
+  require accounts_for_causes(transcript, before), effects.has_causes_first(reported)
+  require after.size == before.size + reported.size, after[..before.size] == before
+  require every i in 0..reported.size {
+    entry = after[before.size + i]
+    entry.step.clip == Clip { move, index: i, effect: reported[i] } and not entry.has_started
   }
 
   claim accounts_for_causes(transcript, after)
 
-  prove every i in 0..steps.size {
+  prove every i in 0..reported.size {
     every cause in reported[i].causes {
       other = after[before.size + cause].step.clip
       other.index == cause and is_cause(other, after[before.size + i].step.clip)

@@ -344,6 +344,7 @@ fn Conductor.drop_decoration(edit self, newest: MoveNumber) {
 // Drops each effect of a bump that would start after the lag, or after a later move. It would
 // answer no key press.
 fn Conductor.drop_bumps(edit self, newest: MoveNumber, first_start: Duration?) {
+  proved require if first_start is some(start) { start >= @timeline.now }
   claim identical(self, Conductor { ..old self, timeline: @timeline, pending: @pending })
   claim @timeline.now == old @timeline.now and @timeline.backlog() == old @timeline.backlog()
   claim (old @pending).is_prefix_of(@pending) and @starts_bumps_within(@pace.max_lag)
@@ -358,6 +359,7 @@ fn Conductor.drop_bumps(edit self, newest: MoveNumber, first_start: Duration?) {
     }
   }
 
+  if not @timeline.may_have_bump_ahead() { return }
   deadlines = @timeline.deadlines(newest, first_start, @speed, @pace.max_lag)
   @pending.append(@timeline.drop_bumps_at_report(deadlines))
   proof transcript.dropping_keeps_causes(@given, old @timeline, @timeline.entries)

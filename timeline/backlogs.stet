@@ -41,8 +41,15 @@ pub fn Timeline.backlog(self) -> Duration {
   claim result == 0s
     or any entry in @entries { entry.is_held_up(@now) and entry.ready_at - @now == result }
 
-  last = @held_up.max_by(press => press.ready_at) else return 0s
-  last.ready_at - @now
+  var caught_up_at = @now
+  for at, press in @held_up {
+    invariant every done in @held_up[..at] { done.ready_at <= caught_up_at }
+    invariant caught_up_at == @now or any done in @held_up { done.ready_at == caught_up_at }
+
+    caught_up_at = max(caught_up_at, press.ready_at)
+  }
+
+  caught_up_at - @now
 }
 
 // Returns what decides how fast the queue plays from here.

@@ -60,8 +60,8 @@ fn Entry.is_late_or_overtaken(self, deadlines: Deadlines) -> Bool {
 pub fn Timeline.drop_bumps_at_frame(edit self, hurry: Hurry, max_lag: Duration) -> List<Cue> {
   claim @has_dropped(old self, result, entry => entry.is_late(@now, hurry, max_lag))
 
+  if not @may_have_bump_ahead() { return [] }
   now = @now
-  if @summary.last_bump_at <= now { return [] }
   @drop_where(entry => entry.is_late(now, hurry, max_lag))
 }
 
@@ -70,6 +70,9 @@ pub fn Entry.is_late(self, now: Duration, hurry: Hurry, max_lag: Duration) -> Bo
 
   @step.is_in_bump and not @has_started and not hurry.reaches(@start - now, @time_left(max_lag))
 }
+
+// Most of the time no bump starts after now, and then none can be late or overtaken.
+pub fn Timeline.may_have_bump_ahead(self) -> Bool { @summary.last_bump_at > @now }
 
 // Removes some of the decoration that's waiting, and returns its cues.
 fn Timeline.drop_where(edit self, is_dropped: pure fn(Entry) -> Bool) -> List<Cue> {
@@ -84,7 +87,7 @@ fn Timeline.drop_where(edit self, is_dropped: pure fn(Entry) -> Bool) -> List<Cu
   @entries.retain(entry => not is_dropped(entry))
 
   // A dropped bump's time would send later calls over the queue for nothing.
-  if @summary.last_bump_at > @now { @summary.last_bump_at = last_bump_at(@entries) }
+  if @may_have_bump_ahead() { @summary.last_bump_at = last_bump_at(@entries) }
   cues
 }
 

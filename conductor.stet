@@ -1,4 +1,5 @@
-// Schedules the animations for puzzle moves that have already happened.
+// Schedules the animations for puzzle moves that have already happened. The claims cite the
+// rules in NOTES.md by number, and promises.stet defines their terms.
 
 // A panic would end the game, so every index, sum and contract has to be proved.
 must only panic explicitly
@@ -9,8 +10,8 @@ import ./board { Board, places_each_once }
 import ./cues { Clip, Cue, MoveNumber, is_cause, is_earlier_move }
 import ./effects {
   Cell, Effect, Piece, Placement, Problem, are_playable, are_related, are_short_enough, cell_after,
-  check_effects, has_causes_first, has_moments, has_moments_in_causes, is_bump,
-  counts_as_decoration, move_same_piece,
+  check_effects, counts_as_decoration, has_causes_first, has_moments, has_moments_in_causes,
+  is_bump, move_same_piece,
 }
 import ./history { PastMove, can_take_back, cell_after_moves }
 import ./hurry { Hurry, Speed, forever }
@@ -47,7 +48,7 @@ pub type Conductor {
   // Every cue that the game has been given, in order.
   given: ProofOnly<List<Cue>> = proof_only([]),
 }
-  // Rules 1, 2 and 4 in NOTES.md, and what it takes for the next frame to keep them.
+  // Rules 1, 2 and 4, and what it takes for the next frame to keep them.
   claim transcript.has_starts_after_causes(@given)
   claim transcript.has_one_movement_at_a_time(@given)
   claim transcript.has_moves_in_order(@given)
@@ -214,6 +215,8 @@ export fn Conductor.advance(edit self, elapsed: Duration) -> List<Cue> fails Pro
 
   hurry = @hurry()
   length = if elapsed == forever { forever } else { hurry.reach(elapsed) }
+
+  // `set_speed` leaves this to the frame, since only the last speed that was set counts.
   @pending.append(@timeline.drop_bumps_at_frame(hurry, @pace.max_lag))
   spec trimmed = @timeline
   played = @timeline.play(length, elapsed)
@@ -326,6 +329,8 @@ export fn explain(problem: Problem) -> Text { problem.text() }
 
 fn Conductor.hurry(self) -> Hurry { @timeline.hurry(@speed, @pace.max_lag) }
 
+// timeline/dropping.stet decides what this and `drop_bumps` drop. They keep the cues for the next
+// frame.
 fn Conductor.drop_decoration(edit self, newest: MoveNumber) {
   claim @keeps_others(old self, newest) and @has_dropped_decoration(newest)
 
@@ -341,8 +346,7 @@ fn Conductor.drop_decoration(edit self, newest: MoveNumber) {
   proof transcript.dropping_keeps_causes(@given, old @timeline, @timeline.entries)
 }
 
-// Drops each effect of a bump that would start after the lag, or after a later move. It would
-// answer no key press.
+// A bump that's late or overtaken would answer no key press.
 fn Conductor.drop_bumps(edit self, newest: MoveNumber, first_start: Duration?) {
   proved require if first_start is some(start) { start >= @timeline.now }
   claim identical(self, Conductor { ..old self, timeline: @timeline, pending: @pending })

@@ -10,8 +10,8 @@ pub type Speed = Int where 10 <= it <= 1000
 // Times end here, so this also stands for any that's longer.
 pub const forever = Duration.from_ms(Int.max_value())
 
-// What has to be played before a key press stops waiting, and how much of the game's time that may
-// take.
+// What has to be played before a key press is no longer held up, and how much of the game's time
+// that may take.
 pub data Wait { backlog: Duration, time_left: Duration }
 
 // Says whether a key press needs a frame to play `length`. Its backlog is spread evenly over its

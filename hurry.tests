@@ -8,7 +8,7 @@ test "a backlog within the allowed lag plays at normal speed" {
   expect one_key(40ms, 40ms).reach(60ms) == 60ms
 }
 
-test "a longer one is squeezed into the lag, and then the speed is normal again" {
+test "a backlog that's longer than the lag is squeezed into it, and then the speed is normal again" {
   expect one_key(400ms, 100ms).reach(25ms) == 100ms
   expect one_key(300ms, 75ms).reach(85ms) == 310ms
   expect Hurry.new(100, []).reach(25ms) == 25ms

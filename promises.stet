@@ -65,6 +65,8 @@ spec fn has_bumps_within(queue: Timeline, hurry: Hurry, limit: Duration) -> Bool
   }
 }
 
+// Terms for `report` and `undo`.
+
 // Says whether a move makes sense, and begins where its pieces are.
 spec fn Conductor.accepts(self, effects: [Effect]) -> Bool {
   has_causes_first(effects)
@@ -143,6 +145,8 @@ spec fn Conductor.has_turned_around_or_dropped(self, before: Conductor, move: Mo
     }
   }
 }
+
+// Terms for `advance`.
 
 // Says whether a frame has added its cues to the transcript, kept none back, and changed nothing
 // else but the queue. Conductor's claims about the transcript then hold of those cues.

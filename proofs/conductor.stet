@@ -1,4 +1,4 @@
-// Why a frame keeps each key press within its lag, and its cues in order.
+// Why a frame and a report keep their claims.
 
 part of conductor
 
@@ -17,7 +17,7 @@ proof fn frame_keeps_promises(
   spec cues = pending + played
 
   require elapsed >= 0s, before.pending.is_prefix_of(pending)
-  require trimmed.has_dropped(
+  require trimmed.is_left_after_dropping(
     before.timeline,
     pending[before.pending.size..],
     entry => before.is_late(entry),

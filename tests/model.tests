@@ -211,7 +211,7 @@ fn Model.advance(edit self, elapsed: Duration) -> List<Cue> {
   @play(length)
 }
 
-// A frame plays the most that any waiting key press needs, or what the speed gives.
+// A frame plays the most that any held-up key press needs, or what the speed gives.
 fn Model.frame_length(self, elapsed: Duration) -> Duration {
   needs = @backlogs().map((press, backlog) => {
     lag = @lag_left(press)

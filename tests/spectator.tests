@@ -320,7 +320,7 @@ test "an undo shows the frames of a move with moments in reverse, with no gaps" 
 }
 
 // Rule 8.
-test "unrelated keys don't change that, once the move has turned around" (seed: Int) {
+test "unrelated keys don't change an undo's frames, once its move has turned around" (seed: Int) {
   var game = Game.new(seed)
   var conductor = Conductor.new(game.placements(), Pace { max_lag: 1h, max_decorated_backlog: 1h })
   for _ in 0..20 {
@@ -394,7 +394,7 @@ test "a move that's played or undone alone has the same cues at every speed" (se
   }
 }
 
-// Rule 6. Only the keys that are still waiting, and the speed that's set, decide a frame.
+// Rule 6. Only the keys that are still held up, and the speed that's set, decide a frame.
 test "a speed that's put back before the next frame changes no frame" (seed: Int) {
   var game = Game.new(seed)
   pace = Pace { max_lag: game.below(8) * 27ms, max_decorated_backlog: 1h }

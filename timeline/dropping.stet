@@ -46,7 +46,7 @@ pub fn Timeline.deadlines(
 }
 
 pub fn Timeline.drop_bumps_at_report(edit self, deadlines: Deadlines) -> List<Cue> {
-  claim @has_dropped(old self, result, entry => entry.is_late_or_overtaken(deadlines))
+  claim @is_left_after_dropping(old self, result, entry => entry.is_late_or_overtaken(deadlines))
 
   if @summary.last_bump_at <= min(deadlines.own, deadlines.earlier) { return [] }
   @drop_where(entry => entry.is_late_or_overtaken(deadlines))
@@ -58,7 +58,7 @@ fn Entry.is_late_or_overtaken(self, deadlines: Deadlines) -> Bool {
 }
 
 pub fn Timeline.drop_bumps_at_frame(edit self, hurry: Hurry, max_lag: Duration) -> List<Cue> {
-  claim @has_dropped(old self, result, entry => entry.is_late(@now, hurry, max_lag))
+  claim @is_left_after_dropping(old self, result, entry => entry.is_late(@now, hurry, max_lag))
 
   if not @may_have_bump_ahead() { return [] }
   now = @now
@@ -80,7 +80,7 @@ fn Timeline.drop_where(edit self, is_dropped: pure fn(Entry) -> Bool) -> List<Cu
     if is_dropped(entry) { entry.step.counts_as_decoration and not entry.has_started }
   }
 
-  claim @has_dropped(old self, result, is_dropped)
+  claim @is_left_after_dropping(old self, result, is_dropped)
 
   cues = @entries.filter(is_dropped).map(entry => entry.cue(:drop))
   if cues.is_empty() { return cues }
@@ -105,7 +105,7 @@ fn last_bump_at(entries: [Entry]) -> Duration {
 // The rest is only for claims.
 
 // Says whether a timeline is an earlier one without just these entries, each of which has a cue.
-pub spec fn Timeline.has_dropped(
+pub spec fn Timeline.is_left_after_dropping(
   self,
   before: Timeline,
   cues: [Cue],

@@ -36,6 +36,8 @@ pub fn Timeline.play(edit self, length: Duration, elapsed: Duration) -> List<Cue
   }
 
   prove every entry in @entries { entry.end > now and @summary.covers(entry) }
+
+  // The summary's other times do no harm once they've passed, but the key presses have all aged.
   @summary.held_until.retain((_, end) => end > now)
   @held_up = held_up_in(@entries, now)
   @now = now

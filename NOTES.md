@@ -19,23 +19,22 @@ None.
 These are the ones that neither SPEC.md nor README.md gives. README.md defines their words.
 
 **Moves and cues**
-- Things that happen as one, such as a push, are one effect with several motions.
 - Several pieces may share a cell. That's for the game's rules to allow or forbid.
 - A move with no effects gets a number and can be undone, so the library's undo stays in step with the game's.
 - If a cause is given two moments, the effect waits for the later one. At the moment 0, an effect's cues follow its cause's cues to start and sound. At the very end, they follow its cue to finish.
 - A long frame loses no cues, and repeated sounds aren't merged.
-- Times end at about 36,000 years, and the C++ header passes a longer one as that. They count at normal speed from when the queue was last empty, so frames that play that much end whatever is playing, even endless decoration. One frame of that length does so at any speed.
+- The 36,000 years at which times end count at normal speed from when the queue was last empty. So frames that play that much end whatever is playing, even endless decoration. One frame of that length does so at any speed.
 
 **Hurries**
-- A backlog lasts until earlier key presses have freed every piece and cell that a move or an undo needs, however late in its chain it needs them. So a key press can cause a hurry, and drop decoration, even if it wouldn't have been delayed.
+- A key press is held up for a piece or a cell however late in its chain it needs it. So it can cause a hurry, and drop decoration, even if it wouldn't have been delayed.
 - A hurry speeds up everything that's playing, related or not. At a slow speed, it may still be slower than normal.
 - In a frame that uses up a key press's lag, that key press needs its whole backlog, and the speed for the rest of the frame.
 
 **Decoration and bumps**
 - Decoration never causes a hurry. Outside a bump, it may wait longer than `max_lag` for an earlier move's piece or cell.
-- Once decoration has started, no hurry or later move ends it early, so it may still be playing in a cell when the next effect starts there.
+- Once decoration has started, no backlog or later move cuts it short, so it may still be playing in a cell when the next effect starts there.
 - Whether a later move starts sooner than a bump goes by the schedule at normal speed. So the bump is dropped even if a hurry would fit both into one frame.
-- A bump that becomes late while it waits is dropped as the next frame begins, so it's kept if the speed is put back before then. A move that's reported in between drops it only if a whole `max_lag`, at the speed that's then set, wouldn't reach its start.
+- A bump that becomes late while it waits is dropped as the next frame begins, so it's kept if the speed is put back before then. A move that's reported in between counts it as late only if a whole `max_lag`, at the speed that's then set, wouldn't reach its start.
 - A bump that would only be in time because of a later move's hurry is dropped if that move is undone.
 
 **Undo**

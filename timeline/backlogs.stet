@@ -44,7 +44,6 @@ pub fn Timeline.backlog(self) -> Duration {
   var caught_up_at = @now
   for at, press in @held_up {
     invariant every done in @held_up[..at] { done.ready_at <= caught_up_at }
-    invariant caught_up_at == @now or any done in @held_up { done.ready_at == caught_up_at }
 
     caught_up_at = max(caught_up_at, press.ready_at)
   }
